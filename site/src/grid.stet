@@ -1,0 +1,71 @@
+// Cells, lines and filled grids, and the basic rules that hold whatever the clues say.
+
+pub const max_side = 5
+pub const max_cells = max_side * max_side
+
+// How many cells a grid has along each edge.
+pub type Side = Int where 3 <= it <= max_side
+
+// Cells are numbered row by row as if every grid were the largest, so a cell has the same number
+// and the same name in a grid of any size.
+pub type Cell = Int where 0 <= it < max_cells
+pub type Position = Int where 0 <= it < max_side
+pub type Digit = Int where 1 <= it <= max_side
+
+pub fn cell_at(row: Position, column: Position) -> Cell { row * max_side + column }
+pub fn row_of(cell: Cell) -> Position { cell / max_side }
+pub fn column_of(cell: Cell) -> Position { cell % max_side }
+
+pub fn is_inside(side: Side, cell: Cell) -> Bool { row_of(cell) < side and column_of(cell) < side }
+
+pub fn cells_of(side: Side) -> List<Cell> {
+  claim every cell in 0..max_cells { result.has(cell) == is_inside(side, cell) }
+
+  var cells = List<Cell>()
+  for cell in 0..max_cells {
+    if is_inside(side, cell) { cells.push(cell) }
+  }
+
+  cells
+}
+
+// Whether these are two different cells of one row or one column.
+pub fn are_in_line(a: Cell, b: Cell) -> Bool {
+  a != b and (row_of(a) == row_of(b) or column_of(a) == column_of(b))
+}
+
+const column_names = "ABCDE"
+
+// Columns have letters and rows have numbers, as in a spreadsheet.
+pub fn cell_name(cell: Cell) -> Text { "{column_name(column_of(cell))}{row_of(cell) + 1}" }
+pub fn column_name(column: Position) -> Text { column_names[column..column + 1] }
+
+pub fn parse_cell(name: Str) -> Cell? {
+  cells_of(max_side).first_where(it => cell_name(it) == name)
+}
+
+// A number for each cell, where 0 is a blank. Nothing reads the cells outside a smaller grid.
+pub data Grid { digits: [u8; max_cells] = [0; max_cells] }
+
+pub fn Grid.at(self, cell: Cell) -> Int { @digits[cell] }
+
+// The basic rules: each cell holds a digit from 1 to `side`, and none repeats in a row or a column.
+pub fn Grid.obeys_basic_rules(self, side: Side) -> Bool {
+  claim result == every a in 0..max_cells {
+    if is_inside(side, a) {
+      1 <= @at(a) <= side and every b in 0..max_cells {
+        if is_inside(side, b) and are_in_line(a, b) { @at(a) != @at(b) }
+      }
+    }
+  }
+
+  for a in 0..max_cells {
+    if not is_inside(side, a) { continue }
+    if not (1 <= @at(a) <= side) { return false }
+    for b in 0..max_cells {
+      if is_inside(side, b) and are_in_line(a, b) and @at(a) == @at(b) { return false }
+    }
+  }
+
+  true
+}
