@@ -49,6 +49,12 @@ pub data Grid { digits: [u8; max_cells] = [0; max_cells] }
 
 pub fn Grid.at(self, cell: Cell) -> Int { @digits[cell] }
 
+pub fn Grid.with_digit(self, cell: Cell, digit: Digit) -> Grid {
+  var filled = self
+  filled.digits[cell] = u8(digit)
+  filled
+}
+
 // The basic rules: each cell holds a digit from 1 to `side`, and none repeats in a row or a column.
 pub fn Grid.obeys_basic_rules(self, side: Side) -> Bool {
   claim result == every a in 0..max_cells {
@@ -68,4 +74,33 @@ pub fn Grid.obeys_basic_rules(self, side: Side) -> Bool {
   }
 
   true
+}
+
+pub type Line = row(Position) | column(Position)
+
+pub fn lines_of(side: Side) -> List<Line> {
+  List.filled_by(side, i => Line.row(i)) + List.filled_by(side, i => Line.column(i))
+}
+
+pub fn Line.cell(self, along: Position) -> Cell {
+  match self {
+    :row(row) => cell_at(row, along)
+    :column(column) => cell_at(along, column)
+  }
+}
+
+pub fn Line.cells(self, side: Side) -> List<Cell> { List.filled_by(side, along => @cell(along)) }
+
+pub fn Line.has(self, cell: Cell) -> Bool {
+  match self {
+    :row(row) => row_of(cell) == row
+    :column(column) => column_of(cell) == column
+  }
+}
+
+pub fn Line.label(self) -> Text {
+  match self {
+    :row(row) => "row {row + 1}"
+    :column(column) => "column {column_name(column)}"
+  }
 }

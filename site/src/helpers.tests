@@ -1,5 +1,6 @@
 import ./clue { Clue, parse_clues }
 import ./grid { Cell, Grid, cell_at, parse_cell }
+import ./marks { Marks }
 
 pub fn cell(name: Str) -> Cell { parse_cell(name) else panic("{name} isn't a cell") }
 pub fn clues(labels: Str) -> List<Clue> { parse_clues(labels) else panic("can't read {labels}") }
@@ -61,4 +62,22 @@ fn differ_everywhere(a: Str, b: Str) -> Bool {
   }
 
   true
+}
+
+// Reads marks that are written row by row, as in "12 . 3 / . - . / . . .". A dot is a cell that
+// still has every digit, and a dash is one that has none.
+pub fn marks_of(text: Str) -> Marks {
+  rows = text.split('/').list()
+  var marks = Marks.everything(rows.size)
+  for row, cells in rows {
+    for column, left in cells.words().list() {
+      for digit in 1..=rows.size {
+        if left != "." and not left.contains("{digit}") {
+          marks.strike(cell_at(row, column), digit)
+        }
+      }
+    }
+  }
+
+  marks
 }

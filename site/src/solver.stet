@@ -48,8 +48,7 @@ fn complete(side: Side, clues: [Clue], pending: [Cell], partial: Grid) -> Grid? 
     }
 
     if is_in_line_with(side, partial, cell, digit) { continue }
-    var guess = partial
-    guess.digits[cell] = u8(digit)
+    guess = partial.with_digit(cell, digit)
     if not clues.all(clue => may_hold(side, clue, guess)) { continue }
     if complete(side, clues, pending[1..], guess) is some(grid) { return grid }
   }

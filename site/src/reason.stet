@@ -1,0 +1,101 @@
+// The kinds of deduction that a person makes with a pencil.
+import ./clue { Cage, Clue }
+import ./grid { Cell, Digit, Grid, Line, Side, column_of, is_inside, max_side, row_of }
+import ./marks { Marks }
+import ./ways { is_among, keep_used, reserve, ways_to_fill }
+
+pub type Reason =
+  // A clue rules out digits in its own cells.
+  | clue(Clue)
+  // However a clue is satisfied it puts some digit in a line, so the rest of the line can't have
+  // it.
+  | reserved(Clue, Line)
+  // A cell has one digit left, so the rest of its row and its column can't have that.
+  | settled(Cell)
+  // Two or three cells of a line have just enough digits left to go round.
+  | crowded(Cage, Line)
+  // A line has one place left for a digit.
+  | only_place(Line, Digit)
+
+pub fn Reason.cites(self) -> Clue? {
+  match self {
+    :clue(clue) | :reserved(clue, _) => clue
+    else => none
+  }
+}
+
+// Going from `before` to `after` loses no grid that obeys the basic rules and the reason's clue. If
+// `after` is none, there was no such grid to lose.
+pub spec fn is_sound(side: Side, reason: Reason, before: Marks, after: Marks?) -> Bool {
+  every grid: Grid {
+    if before.admit(side, grid) and (if reason.cites() is some(clue) { clue.holds_in(grid) }) {
+      after is some(left) and left.admit(side, grid)
+    }
+  }
+}
+
+// Returns the marks that are left after the deduction, or none if it meets a contradiction.
+pub fn follow(side: Side, reason: Reason, marks: Marks) -> Marks? {
+  claim is_sound(side, reason, marks, result)
+
+  match reason {
+    :clue(clue) => keep_used(side, marks, try ways_to_satisfy(side, marks, clue), clue.cells())
+    :reserved(clue, line) =>
+      reserve(side, marks, try ways_to_satisfy(side, marks, clue), clue.cells(), line)
+    :settled(cell) => {
+      across = try crowd_out(side, marks, [cell], :row(row_of(cell)))
+      crowd_out(side, across, [cell], :column(column_of(cell)))
+    }
+    :crowded(cells, line) => crowd_out(side, marks, cells, line)
+    :only_place(line, digit) => place(side, marks, line, digit)
+  }
+}
+
+fn ways_to_satisfy(side: Side, marks: Marks, clue: Clue) -> List<Grid>? {
+  claim every grid: Grid {
+    if marks.admit(side, grid) and clue.holds_in(grid) {
+      result is some(ways) and is_among(ways, clue.cells(), grid)
+    }
+  }
+
+  ways = ways_to_fill(side, marks, clue.cells()).filter(way => clue.holds_in(way))
+  if ways.is_empty() { none } else { ways }
+}
+
+fn crowd_out(side: Side, marks: Marks, cells: [Cell], line: Line) -> Marks? {
+  claim every grid: Grid {
+    if marks.admit(side, grid) { result is some(left) and left.admit(side, grid) }
+  }
+
+  if marks.digits_among(cells).size > cells.size { return marks }
+  ways = ways_to_fill(side, marks, cells)
+  if ways.is_empty() { none } else { reserve(side, marks, ways, cells, line) }
+}
+
+fn place(side: Side, marks: Marks, line: Line, digit: Digit) -> Marks? {
+  require digit <= side and is_inside(side, line.cell(0))
+  claim every grid: Grid {
+    if marks.admit(side, grid) { result is some(left) and left.admit(side, grid) }
+  }
+
+  prove every grid: Grid {
+    if grid.obeys_basic_rules(side) {
+      any cell in line.cells(side) { grid.at(cell) == digit }
+    }
+  } by {
+    has_every_digit(side, grid, line, digit)
+  }
+
+  places = line.cells(side).filter(cell => marks.allows(cell, digit))
+  cell = try places.first()
+  if places.size > 1 { return marks }
+  keep_used(side, marks, [Grid {}.with_digit(cell, digit)], [cell])
+}
+
+// The basic rules only forbid repeats, but a line has as many cells as there are digits.
+proof fn has_every_digit(side: Side, grid: Grid, line: Line, digit: Digit) {
+  require grid.obeys_basic_rules(side) and digit <= side and is_inside(side, line.cell(0))
+  claim any cell in line.cells(side) { grid.at(cell) == digit }
+
+  pigeonhole_in_range(line.cells(side), cell => grid.at(cell), 1, side + 1)
+}
