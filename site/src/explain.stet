@@ -1,0 +1,89 @@
+// Looks for a short argument that some clues are impossible. Nothing here has to be trusted, since
+// only `Argument.check` can make an argument.
+import random
+import ./argument { Argument }
+import ./clue { Clue }
+import ./grid { Cell, Line, Side, cells_of, lines_of }
+import ./marks { Marks }
+import ./reason { Reason, follow }
+
+// How many orders of the clues to try, in search of the shortest argument.
+const orders = 6
+
+// Returns none if pencil work alone finds no contradiction.
+pub fn explain(side: Side, clues: [Clue]) -> Argument? {
+  var rng = random.new(0), order: List<Clue> = clues, drafts = List<List<Reason>>()
+  for _ in 0..orders {
+    drafts.push(try draft(side, order))
+    rng.shuffle(edit order)
+  }
+
+  shortest = try drafts.min_by(reasons => reasons.size)
+  Argument.check(side, end_early(side, clues, shortest))
+}
+
+// The plainest reason why these marks can't be right, if one step is enough to show it.
+pub fn find_break(side: Side, clues: [Clue], marks: Marks) -> Reason? {
+  reasons_by_ease(side, clues).first_where(reason => follow(side, reason, marks) is none)
+}
+
+// Always takes the easiest deduction that strikes something out, and then cuts what wasn't needed.
+fn draft(side: Side, clues: [Clue]) -> List<Reason>? {
+  choices = reasons_by_ease(side, clues)
+  var marks = Marks.everything(side), reasons = List<Reason>()
+  loop {
+    reason = try choices.first_where(it => follow(side, it, marks) != some(marks))
+    reasons.push(reason)
+    marks = follow(side, reason, marks) else return prune(side, reasons)
+  }
+}
+
+fn prune(side: Side, take reasons: List<Reason>) -> List<Reason> {
+  for i in reverse 0..reasons.size {
+    if i >= reasons.size { continue }
+    if Argument.check(side, reasons[..i] + reasons[i + 1..]) is some(shorter) {
+      reasons = shorter.steps.map(step => step.reason)
+    }
+  }
+
+  reasons
+}
+
+// Stops at the first point where a contradiction is in plain sight, and ends on the plainest one.
+fn end_early(side: Side, clues: [Clue], reasons: [Reason]) -> List<Reason> {
+  var marks = Marks.everything(side)
+  for i, reason in reasons {
+    if find_break(side, clues, marks) is some(ending) {
+      shorter = prune(side, reasons[..i] + [ending])
+      return if shorter.size < reasons.size { end_early(side, clues, shorter) } else { shorter }
+    }
+
+    marks = follow(side, reason, marks) else break
+  }
+
+  reasons
+}
+
+// Every deduction that could apply, beginning with those that a person would see first.
+fn reasons_by_ease(side: Side, clues: [Clue]) -> List<Reason> {
+  lines = lines_of(side)
+  cells_of(side).map(cell => Reason.settled(cell))
+    + clues.map(clue => Reason.clue(clue))
+    + lines.flat_map(line => crowds(side, line, 2))
+    + clues.flat_map(clue => reservations(lines, clue))
+    + lines.flat_map(line => List.filled_by(side, i => Reason.only_place(line, i + 1)))
+    + lines.flat_map(line => crowds(side, line, 3))
+}
+
+fn reservations(lines: [Line], clue: Clue) -> List<Reason> {
+  lines
+    .filter(line => clue.cells().count(cell => line.has(cell)) >= 2)
+    .map(line => Reason.reserved(clue, line))
+}
+
+// A reason for each choice of `count` cells of the line.
+fn crowds(side: Side, line: Line, count: Int) -> List<Reason> {
+  var groups: List<List<Cell>> = [[]]
+  for cell in line.cells(side) { groups += groups.map(group => group + [cell]) }
+  groups.filter(group => group.size == count).map(group => Reason.crowded(group, line))
+}
