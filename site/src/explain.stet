@@ -12,6 +12,8 @@ const orders = 6
 
 // Returns none if pencil work alone finds no contradiction.
 pub fn explain(side: Side, clues: [Clue]) -> Argument? {
+  claim if result is some(argument) { argument.side == side }
+
   var rng = random.new(0), order: List<Clue> = clues, drafts = List<List<Reason>>()
   for _ in 0..orders {
     drafts.push(try draft(side, order))

@@ -1,0 +1,76 @@
+// A puzzle is a grid with no solution, in which one handful of clues, its core, is to blame.
+import ./argument { Argument, is_conclusive }
+import ./clue { Clue, all_inside, is_impossible, is_solution }
+import ./explain { explain }
+import ./grid { Grid, Side }
+import ./solver { solve }
+import ./verdict { Verdict, judge }
+
+// How many clues a player may cite beyond those that are needed.
+const allowance = 2
+
+pub type Puzzle {
+  pub readonly side: Side,
+  pub readonly clues: List<Clue>,
+  pub readonly core: List<Clue>,
+  pub readonly argument: Argument,
+}
+  claim all_inside(@side, @clues)
+  claim @argument.side == @side and @argument.rests_on(@core)
+  claim every clue in @core { @clues.has(clue) and is_to_blame(@side, @clues, clue) }
+
+// Whether there's a grid in which every clue but this one is true.
+spec fn is_to_blame(side: Side, clues: [Clue], suspect: Clue) -> Bool {
+  any grid: Grid {
+    grid.obeys_basic_rules(side) and every clue in clues { clue == suspect or clue.holds_in(grid) }
+  }
+}
+
+// Returns none unless the clues have just one core, and pencil work can show that it's impossible.
+pub fn Puzzle.of(side: Side, clues: [Clue]) -> Puzzle? {
+  if not all_inside(side, clues) { return none }
+
+  var core = List<Clue>()
+  for suspect in clues {
+    if solve(side, clues.filter(clue => clue != suspect)) is not none { core.push(suspect) }
+  }
+
+  argument = try explain(side, core)
+  if not argument.rests_on(core) { return none }
+  Puzzle { side, clues, core, argument }
+}
+
+// The most clues that may be cited. Without a limit, citing them all would always win.
+pub fn Puzzle.handful(self) -> Int { @core.size + allowance }
+
+// Tries the cited clues by themselves. The rest of the puzzle has no say.
+pub fn Puzzle.try_clues(self, cited: [Clue]) -> Verdict {
+  require cited.all(clue => @clues.has(clue))
+  claim result == judge(@side, cited)
+
+  // A selection wins exactly when it has the whole core, so the page can point out the spare clues.
+  claim result.is_win() == every clue in @core { cited.has(clue) }
+
+  // The argument that's shown for a win uses no clue that wasn't cited.
+  claim if result.is_win() { @argument.rests_on(cited) }
+
+  proof needs_whole_core(self, cited)
+  judge(@side, cited)
+}
+
+proof fn needs_whole_core(puzzle: Puzzle, cited: [Clue]) {
+  require every clue in cited { puzzle.clues.has(clue) }
+  claim is_impossible(puzzle.side, cited) == every clue in puzzle.core { cited.has(clue) }
+  claim if is_impossible(puzzle.side, cited) { puzzle.argument.rests_on(cited) }
+
+  prove every clue in puzzle.core { cited.has(clue) or not is_impossible(puzzle.side, cited) }
+
+  if every clue in puzzle.core { cited.has(clue) } { is_conclusive(puzzle.argument, cited) }
+}
+
+pub proof fn has_no_solution(puzzle: Puzzle) {
+  claim is_impossible(puzzle.side, puzzle.clues) and is_impossible(puzzle.side, puzzle.core)
+
+  is_conclusive(puzzle.argument, puzzle.clues)
+  is_conclusive(puzzle.argument, puzzle.core)
+}
