@@ -34,6 +34,10 @@ pub fn are_in_line(a: Cell, b: Cell) -> Bool {
   a != b and (row_of(a) == row_of(b) or column_of(a) == column_of(b))
 }
 
+pub fn are_adjacent(a: Cell, b: Cell) -> Bool {
+  (row_of(a) - row_of(b)).abs() + (column_of(a) - column_of(b)).abs() == 1
+}
+
 const column_names = "ABCDE"
 
 // Columns have letters and rows have numbers, as in a spreadsheet.

@@ -13,8 +13,7 @@ pub fn solve(side: Side, clues: [Clue]) -> Grid? {
 
   claim terminates
 
-  // The clues' cells come first, so that a bad guess is found out early.
-  complete(side, clues, clues.flat_map(clue => clue.cells()) + cells_of(side), Grid {})
+  complete(side, clues, cells_of(side), Grid {})
 }
 
 // Whether `full` has every digit that's been written in `partial`.
@@ -22,10 +21,11 @@ spec fn extends(full: Grid, partial: Grid) -> Bool {
   every cell in 0..max_cells { partial.at(cell) == 0 or partial.at(cell) == full.at(cell) }
 }
 
-// Fills the blanks in the order of `pending`, which may also name cells that are filled already.
+// Tries each digit in one of the blanks, which are listed in `pending`, and then does the rest.
 fn complete(side: Side, clues: [Clue], pending: [Cell], partial: Grid) -> Grid? {
   proved require all_inside(side, clues)
-  proved require every cell in pending { is_inside(side, cell) }
+  proved require every cell in pending { is_inside(side, cell) and partial.at(cell) == 0 }
+  proved require pending.all_distinct(cell => cell)
   proved require every cell in 0..max_cells {
     if is_inside(side, cell) and partial.at(cell) == 0 { pending.has(cell) }
   }
@@ -39,8 +39,12 @@ fn complete(side: Side, clues: [Clue], pending: [Cell], partial: Grid) -> Grid? 
 
   decreases pending.size
 
-  cell = pending.first() else return if is_solution(side, clues, partial) { partial } else { none }
-  if partial.at(cell) != 0 { return complete(side, clues, pending[1..], partial) }
+  if pending.is_empty() {
+    return if is_solution(side, clues, partial) { partial } else { none }
+  }
+
+  at = tightest(side, clues, pending, partial)
+  (cell, rest) = (pending[at], pending[..at] + pending[at + 1..])
 
   for digit in 1..side + 1 {
     invariant every grid: Grid {
@@ -50,7 +54,7 @@ fn complete(side: Side, clues: [Clue], pending: [Cell], partial: Grid) -> Grid? 
     if is_in_line_with(side, partial, cell, digit) { continue }
     guess = partial.with_digit(cell, digit)
     if not clues.all(clue => may_hold(side, clue, guess)) { continue }
-    if complete(side, clues, pending[1..], guess) is some(grid) { return grid }
+    if complete(side, clues, rest, guess) is some(grid) { return grid }
   }
 
   none
@@ -93,4 +97,60 @@ fn least(partial: Grid, cell: Cell) -> Int { max(partial.at(cell), 1) }
 
 fn most(side: Side, partial: Grid, cell: Cell) -> Int {
   if partial.at(cell) == 0 { side } else { partial.at(cell) }
+}
+
+// The position in `pending` of the blank with the fewest digits to try, for the number of clues
+// that it's in. Filling that one next finds a bad guess out early. Any other choice would give as
+// right an answer, but far more slowly.
+fn tightest(side: Side, clues: [Clue], pending: [Cell], partial: Grid) -> Size {
+  proved require pending.size > 0 and every cell in pending { is_inside(side, cell) }
+  claim result < pending.size
+
+  bounds = bounds_from(side, clues, partial)
+  var best = 0, best_score = Int.max_value()
+  for at, cell in pending {
+    var choices = 0
+    for digit in bounds.low[cell]..bounds.high[cell] + 1 {
+      if not is_in_line_with(side, partial, cell, digit) { choices += 1 }
+    }
+
+    if choices == 0 { return at }
+    score = choices * 100 / (1 + 2 * bounds.clue_count[cell])
+    if score < best_score { (best, best_score) = (at, score) }
+  }
+
+  best
+}
+
+// How low and how high each blank can be, and how many clues it's in.
+type Bounds { low: [Int; max_cells], high: [Int; max_cells], clue_count: [Int; max_cells] }
+
+fn bounds_from(side: Side, clues: [Clue], partial: Grid) -> Bounds {
+  var bounds = Bounds {
+    low: [1; max_cells],
+    high: [Int(side); max_cells],
+    clue_count: [0; max_cells],
+  }
+
+  for clue in clues {
+    match clue {
+      :sum(cage, total) => {
+        to_gain = total - cage.sum(cell => least(partial, cell))
+        to_lose = cage.sum(cell => most(side, partial, cell)) - total
+        for cell in cage { bounds.narrow(cell, side - to_lose, 1 + to_gain) }
+      }
+      :less(smaller, larger) => {
+        bounds.narrow(smaller, 1, most(side, partial, larger) - 1)
+        bounds.narrow(larger, least(partial, smaller) + 1, side)
+      }
+    }
+  }
+
+  bounds
+}
+
+fn Bounds.narrow(edit self, cell: Cell, low: Int, high: Int) {
+  @low[cell] = max(@low[cell], low)
+  @high[cell] = min(@high[cell], high)
+  @clue_count[cell] += 1
 }
