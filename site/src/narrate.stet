@@ -1,0 +1,116 @@
+// Puts a deduction into words.
+import ./argument { Step }
+import ./clue { Clue }
+import ./grid { Cell, Digit, Line, Side, cell_name, cells_of, column_of, row_of }
+import ./marks { Marks }
+import ./reason { Reason }
+
+// The sentence is in three parts, so that the clue in the middle can be drawn as a clue.
+pub data Sentence { opening: Text, clue: Clue? = none, closing: Text = "" }
+
+pub fn Sentence.plain(self) -> Text { "{@opening}{@clue?.label() else ""}{@closing}" }
+
+pub fn narrate(side: Side, step: Step) -> Sentence {
+  match step.after {
+    some(after) => deduction(side, step.reason, step.before, after)
+    none => contradiction(side, step.reason, step.before)
+  }
+}
+
+fn deduction(side: Side, reason: Reason, before: Marks, after: Marks) -> Sentence {
+  changed = cells_of(side).filter(cell => before.digits(cell) != after.digits(cell))
+  lost = before.digits_among(changed).filter(
+    digit => changed.any(cell => before.allows(cell, digit) and not after.allows(cell, digit))
+  )
+
+  match reason {
+    :clue(clue) => {
+      known = premises(side, before, clue.cells())
+      opening = if known == "" { "By " } else { "We know that {known}. So by " }
+      Sentence { opening, clue, closing: ", {contents(after, changed)}." }
+    }
+    :reserved(clue, line) => {
+      known = premises(side, before, clue.cells())
+      opening = if known == "" { "Every way to make " } else { "As {known}, every way to make " }
+      closing = " puts {all_of(lost)} in {line.label()}. So no other cell there is {any_of(lost)}."
+      Sentence { opening, clue, closing }
+    }
+    :settled(cell) => {
+      premise = contents(before, [cell])
+      Sentence {
+        opening: "As {premise}, no other cell in {lines_through(cell)} is {any_of(lost)}.",
+      }
+    }
+    :crowded(cells, line) => {
+      digits = before.digits_among(cells)
+      premise = "Between them, {names(cells)} use up {all_of(digits)}."
+      Sentence { opening: "{premise} So no other cell in {line.label()} is {any_of(digits)}." }
+    }
+    :only_place(line, digit) => Sentence {
+      opening: "The only place left for a {digit} in {line.label()} is {names(changed)}.",
+    }
+  }
+}
+
+// Says why the marks can't be right, given that following the reason from them breaks.
+pub fn contradiction(side: Side, reason: Reason, marks: Marks) -> Sentence {
+  match reason {
+    :clue(clue) | :reserved(clue, _) => {
+      known = premises(side, marks, clue.cells())
+      lead = if known == "" { "There's" } else { "Now {known}, so there's" }
+      closing = if needs_a_repeat(marks, clue) { " without a repeat." } else { "." }
+      Sentence { opening: "{lead} no way to make ", clue, closing }
+    }
+    :settled(cell) => Sentence { opening: "Now no digit is left for {cell_name(cell)}." }
+    :crowded(cells, line) => Sentence {
+      opening: "Now {contents(marks, cells)}, so {line.label()} has to repeat a digit.",
+    }
+    :only_place(line, digit) => Sentence {
+      opening: "Now {line.label()} needs a {digit}, and has no place left for one.",
+    }
+  }
+}
+
+// Whether a sum that can't be made could be, if digits were allowed to repeat in a line.
+fn needs_a_repeat(marks: Marks, clue: Clue) -> Bool {
+  :sum(cage, total) = clue else return false
+  var totals: List<Int> = [0]
+  for cell in cage {
+    totals = totals.flat_map(so_far => marks.digits(cell).map(digit => so_far + digit))
+  }
+
+  totals.has(total)
+}
+
+// What's known of these cells, leaving out those that could still be anything.
+fn premises(side: Side, marks: Marks, cells: [Cell]) -> Text {
+  contents(marks, cells.filter(cell => marks.digits(cell).size < side))
+}
+
+// Says what's left in the cells, as in "A1 is 3, and B1 and C1 are each 1 or 2".
+pub fn contents(marks: Marks, cells: [Cell]) -> Text {
+  var alike = Map<List<Digit>, List<Cell>>()
+  for cell in cells { alike.get_or_insert(marks.digits(cell), []).push(cell) }
+
+  listed(alike.map((digits, group) => clause(group, digits)), ", and ")
+}
+
+fn clause(cells: [Cell], digits: [Digit]) -> Text {
+  verb = if cells.size == 1 { "is" } else { "are each" }
+  "{names(cells)} {verb} {if digits.is_empty() { "out of digits" } else { any_of(digits) }}"
+}
+
+fn lines_through(cell: Cell) -> Text {
+  "{Line.row(row_of(cell)).label()} or {Line.column(column_of(cell)).label()}"
+}
+
+fn names(cells: [Cell]) -> Text { listed(cells.map(cell_name), " and ") }
+
+fn all_of(digits: [Digit]) -> Text { listed(digits.map(digit => "{digit}"), " and ") }
+fn any_of(digits: [Digit]) -> Text { listed(digits.map(digit => "{digit}"), " or ") }
+
+// Joins words as in "1, 2 or 3".
+fn listed(words: [Text], before_last: Str) -> Text {
+  if words.size < 2 { return words.join("") }
+  words[..words.size - 1].join(", ") + before_last + words[words.size - 1]
+}
