@@ -24,6 +24,27 @@ pub fn explain(side: Side, clues: [Clue]) -> Argument? {
   Argument.check(side, end_early(side, clues, shortest))
 }
 
+// Puts off each step for as long as it can wait, so that a fact comes just before it's needed.
+pub fn in_reading_order(take argument: Argument) -> Argument {
+  claim result.side == old argument.side
+
+  count = argument.steps.size
+  for start in reverse 0..count - 1 {
+    for at in start..count - 2 {
+      var reasons = argument.steps.map(step => step.reason)
+      reasons.swap(at, at + 1)
+      swapped = Argument.check(argument.side, reasons) else break
+      if swapped.steps.size < count or swapped.steps.any(step => step.after == some(step.before)) {
+        break
+      }
+
+      argument = swapped
+    }
+  }
+
+  argument
+}
+
 // The plainest reason why these marks can't be right, if one step is enough to show it.
 pub fn find_break(side: Side, clues: [Clue], marks: Marks) -> Reason? {
   reasons_by_ease(side, clues).first_where(reason => follow(side, reason, marks) is none)

@@ -13,6 +13,13 @@ test "a bystander is left out of the argument" {
   expect not argument.rests_on(clues("A1 + B1 = 3"))
 }
 
+test "in reading order, a pair is used straight after it's found" {
+  core = clues("E1 + E2 = 3, A4 + A5 + B5 = 10, B4 + C4 = 4, E4 < D4")
+  steps = in_reading_order(explain(5, core) else panic("there's an argument")).steps
+  found = steps.find_where(step => step.reason == :clue(core[0])) else panic("it's needed")
+  expect steps[found + 1].reason == :crowded([cell("E1"), cell("E2")], :column(4))
+}
+
 expect explain(4, clues("A1 + B1 = 3, B1 < C1")) is none
 expect Argument.check(4, []) is none
 
@@ -20,7 +27,7 @@ test "an argument is only found for impossible clues, and each step does some wo
   sketches: List<Sketch>,
 ) {
   drawn = sketches.map(sketch => sketch.clue())
-  argument = explain(4, drawn) else return
+  argument = in_reading_order(explain(4, drawn) else return)
   expect solve(4, drawn) is none and argument.rests_on(drawn)
   expect argument.steps.all(step => step.after != some(step.before))
 }

@@ -27,7 +27,7 @@ fn deduction(side: Side, reason: Reason, before: Marks, after: Marks) -> Sentenc
     :clue(clue) => {
       known = premises(side, before, clue.cells())
       opening = if known == "" { "By " } else { "We know that {known}. So by " }
-      Sentence { opening, clue, closing: ", {contents(after, changed)}." }
+      Sentence { opening, clue, closing: ", {contents(side, after, changed)}." }
     }
     :reserved(clue, line) => {
       known = premises(side, before, clue.cells())
@@ -36,7 +36,7 @@ fn deduction(side: Side, reason: Reason, before: Marks, after: Marks) -> Sentenc
       Sentence { opening, clue, closing }
     }
     :settled(cell) => {
-      premise = contents(before, [cell])
+      premise = contents(side, before, [cell])
       Sentence {
         opening: "As {premise}, no other cell in {lines_through(cell)} is {any_of(lost)}.",
       }
@@ -63,7 +63,7 @@ pub fn contradiction(side: Side, reason: Reason, marks: Marks) -> Sentence {
     }
     :settled(cell) => Sentence { opening: "Now no digit is left for {cell_name(cell)}." }
     :crowded(cells, line) => Sentence {
-      opening: "Now {contents(marks, cells)}, so {line.label()} has to repeat a digit.",
+      opening: "Now {contents(side, marks, cells)}, so {line.label()} has to repeat a digit.",
     }
     :only_place(line, digit) => Sentence {
       opening: "Now {line.label()} needs a {digit}, and has no place left for one.",
@@ -84,20 +84,22 @@ fn needs_a_repeat(marks: Marks, clue: Clue) -> Bool {
 
 // What's known of these cells, leaving out those that could still be anything.
 fn premises(side: Side, marks: Marks, cells: [Cell]) -> Text {
-  contents(marks, cells.filter(cell => marks.digits(cell).size < side))
+  contents(side, marks, cells.filter(cell => marks.digits(cell).size < side))
 }
 
 // Says what's left in the cells, as in "A1 is 3, and B1 and C1 are each 1 or 2".
-pub fn contents(marks: Marks, cells: [Cell]) -> Text {
+fn contents(side: Side, marks: Marks, cells: [Cell]) -> Text {
   var alike = Map<List<Digit>, List<Cell>>()
   for cell in cells { alike.get_or_insert(marks.digits(cell), []).push(cell) }
 
-  listed(alike.map((digits, group) => clause(group, digits)), ", and ")
+  listed(alike.map((digits, group) => clause(side, group, digits)), ", and ")
 }
 
-fn clause(cells: [Cell], digits: [Digit]) -> Text {
+fn clause(side: Side, cells: [Cell], digits: [Digit]) -> Text {
+  missing = List.filled_by(side, i => i + 1).filter(digit => not digits.has(digit))
+  if missing is [digit] { return "{names(cells)} can't be {digit}" }
   verb = if cells.size == 1 { "is" } else { "are each" }
-  "{names(cells)} {verb} {if digits.is_empty() { "out of digits" } else { any_of(digits) }}"
+  "{names(cells)} {verb} {any_of(digits)}"
 }
 
 fn lines_through(cell: Cell) -> Text {

@@ -11,7 +11,7 @@ fn by_clue(label: Str) -> Reason { :clue(clues(label)[0]) }
 
 test "a clue's step says what was known, and what follows" {
   expect said(by_clue("A1 + B1 = 7"), ". . . .") == "By A1 + B1 = 7, A1 and B1 are each 3 or 4."
-  expect said(by_clue("A1 < B1"), ". . . .") == "By A1 < B1, A1 is 1, 2 or 3, and B1 is 2, 3 or 4."
+  expect said(by_clue("A1 < B1"), ". . . .") == "By A1 < B1, A1 can't be 4, and B1 can't be 1."
   expect said(by_clue("A1 + B1 = 5"), "12 . . .")
     == "We know that A1 is 1 or 2. So by A1 + B1 = 5, B1 is 3 or 4."
 }

@@ -1,7 +1,7 @@
 // A puzzle is a grid with no solution, in which one handful of clues, its core, is to blame.
 import ./argument { Argument, is_conclusive }
 import ./clue { Clue, all_inside, is_impossible, is_solution }
-import ./explain { explain }
+import ./explain { explain, in_reading_order }
 import ./grid { Grid, Side }
 import ./solver { solve }
 import ./verdict { Verdict, judge }
@@ -35,7 +35,7 @@ pub fn Puzzle.of(side: Side, clues: [Clue]) -> Puzzle? {
     if solve(side, clues.filter(clue => clue != suspect)) is not none { core.push(suspect) }
   }
 
-  argument = try explain(side, core)
+  argument = in_reading_order(try explain(side, core))
   if not argument.rests_on(core) { return none }
   Puzzle { side, clues, core, argument }
 }
