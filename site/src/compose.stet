@@ -11,6 +11,7 @@ import ./verdict { without }
 
 pub data Span { least: Int, most: Int }
 
+pub fn Span.new(least: Int, most: Int) -> Span { Span { least, most } }
 pub fn Span.has(self, count: Int) -> Bool { @least <= count <= @most }
 
 // What to compose: how many clues there are, how many are to blame, and how long the argument is.

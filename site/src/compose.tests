@@ -1,12 +1,7 @@
 import ./grid { are_adjacent }
 import ./helpers { latin_squares }
 
-const recipe = Recipe {
-  side: 4,
-  clues: 9,
-  core: Span { least: 3, most: 4 },
-  steps: Span { least: 4, most: 9 },
-}
+const recipe = Recipe { side: 4, clues: 9, core: Span(3, 4), steps: Span(4, 9) }
 
 const squares_of_four = latin_squares(4)
 
