@@ -1,0 +1,26 @@
+.board { display: block; width: 100%; height: auto; overflow: visible; user-select: none; }
+text { text-anchor: middle; dominant-baseline: central; fill: var(--ink); }
+
+.paper { fill: var(--sheet); }
+.frame { fill: none; stroke: var(--ink); stroke-width: 4; }
+.rules { stroke: var(--ink); stroke-width: 1.2; opacity: 0.4; }
+.axes text { font-size: 17px; font-style: italic; fill: var(--faded); }
+
+/* A cage is several overlapping boxes. Its fill is painted last, to hide the strokes inside it. */
+.cage { fill: var(--yellow-wash); stroke: var(--yellow); stroke-width: 5; paint-order: stroke; }
+.cage.is-lit { fill: var(--blue-wash); stroke: var(--blue); }
+.cage.is-broken { fill: var(--red-wash); stroke: var(--red); }
+.cage.is-dimmed { fill: var(--ghost-wash); stroke: var(--ghost); }
+
+.seal { --face: var(--yellow); --edge: var(--yellow-edge); --symbol: var(--on-yellow); }
+.seal.is-lit { --face: var(--blue); --edge: var(--blue); --symbol: var(--sheet); }
+.seal.is-broken { --face: var(--red); --edge: var(--red); --symbol: var(--sheet); }
+.seal.is-dimmed { --face: var(--ghost-wash); --edge: var(--ghost); --symbol: var(--ghost-ink); }
+.seal text { font: 700 19px var(--font-figures); fill: var(--symbol); }
+.reach { fill: transparent; }
+.face { fill: var(--face); stroke: var(--edge); stroke-width: 2; }
+.sign { fill: none; stroke: var(--symbol); stroke-width: 3.2; stroke-linecap: round; stroke-linejoin: round; }
+
+.cage, .face, .sign, text { transition: fill 0.25s, stroke 0.25s; }
+
+.digit { font: 50px var(--font-figures); }

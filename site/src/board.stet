@@ -1,0 +1,77 @@
+// Draws a scene in SVG.
+import ./grid { Side, cell_name, column_name }
+import ./scene { Scene, SceneCell, SceneClue }
+import ./shapes { cage_path, cell_size, corner_of, edge_between, rules_path, sign_angle, view_box }
+
+// A picture that's only for looking at.
+pub view Figure(scene: Scene, label: Str) {
+  <svg class="board" viewBox={view_box(scene.side)} role="img" aria-label={label}>
+    <Ground scene={scene}/>
+    for shown in scene.clues { <Badge shown={shown}/> }
+  </svg>
+}
+
+// Everything but the clues' badges, which go on top.
+pub view Ground(scene: Scene) {
+  length = scene.side * cell_size
+
+  <Axes side={scene.side}/>
+  <rect class="paper" width={length} height={length}/>
+  for shown in scene.clues {
+    if shown.clue is :sum(cage, _) {
+      <path class="cage is-{shown.tone.name}" d={cage_path(cage)}/>
+    }
+  }
+  <path class="rules" d={rules_path(scene.side)}/>
+  <rect class="frame" width={length} height={length}/>
+  for shown in scene.cells { <Contents shown={shown}/> }
+}
+
+view Axes(side: Side) {
+  <g class="axes" aria-hidden="true">
+    for i in 0..side {
+      middle = i * cell_size + cell_size / 2
+      <text x={middle} y="-17">{column_name(i)}</text>
+      <text x="-17" y={middle}>"{i + 1}"</text>
+    }
+  </g>
+}
+
+view Contents(shown: SceneCell) {
+  corner = corner_of(shown.cell)
+
+  <g
+    class="cell is-{shown.tone.name}"
+    data-cell={cell_name(shown.cell)}
+    transform="translate({corner.x} {corner.y})"
+  >
+    match shown.content {
+      :blank => {}
+      :digit(digit) => <text class="digit" x="50" y="53">"{digit}"</text>
+    }
+  </g>
+}
+
+// A sum's total, in the corner of its cage, or an inequality's sign, on the edge between its cells.
+pub view Badge(shown: SceneClue, ...g) {
+  <g class="seal is-{shown.tone.name}" data-clue={shown.clue.label()} ...>
+    match shown.clue {
+      :sum(cage, total) => {
+        corner = corner_of(cage[0])
+        <g transform="translate({corner.x + 17} {corner.y + 17})">
+          <circle class="reach" r="22"/>
+          <rect class="face" x="-14" y="-14" width="28" height="28" rx="8"/>
+          <text y="1">"{total}"</text>
+        </g>
+      }
+      :less(smaller, larger) => {
+        edge = edge_between(smaller, larger)
+        <g transform="translate({edge.x} {edge.y}) rotate({sign_angle(smaller, larger)})">
+          <circle class="reach" r="21"/>
+          <circle class="face" r="14"/>
+          <path class="sign" d="M4 -7L-6 0L4 7"/>
+        </g>
+      }
+    }
+  </g>
+}

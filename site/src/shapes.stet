@@ -1,0 +1,71 @@
+// Where things go in a drawing of the grid.
+import ./clue { Cage }
+import ./grid { Cell, Side, are_adjacent, column_of, row_of }
+
+pub const cell_size = 100
+
+// The room above and to the left of the grid, for the names of its rows and columns.
+const margin = 30
+const frame_width = 4
+
+const cage_inset = 7
+const cage_radius = 12
+
+pub data Point { x: Int, y: Int }
+
+pub fn view_box(side: Side) -> Text {
+  extent = margin + side * cell_size + frame_width
+  "{-margin} {-margin} {extent} {extent}"
+}
+
+pub fn corner_of(cell: Cell) -> Point {
+  Point { x: column_of(cell) * cell_size, y: row_of(cell) * cell_size }
+}
+
+// The middle of the edge between two neighbors.
+pub fn edge_between(a: Cell, b: Cell) -> Point {
+  (from, to) = (corner_of(a), corner_of(b))
+  Point { x: (from.x + to.x + cell_size) / 2, y: (from.y + to.y + cell_size) / 2 }
+}
+
+// How many degrees clockwise to turn a "<" so that it points at the smaller cell.
+pub fn sign_angle(smaller: Cell, larger: Cell) -> Int {
+  if row_of(smaller) == row_of(larger) {
+    if smaller < larger { 0 } else { 180 }
+  } else {
+    if smaller < larger { 90 } else { 270 }
+  }
+}
+
+// A rounded box over each pair of neighbors. The boxes overlap to make a bar or an L.
+pub fn cage_path(cage: Cage) -> Text {
+  var path = ""
+  for first in cage {
+    for last in cage {
+      if first < last and are_adjacent(first, last) { path += rounded_box(first, last) }
+    }
+  }
+
+  path
+}
+
+fn rounded_box(first: Cell, last: Cell) -> Text {
+  (from, to) = (corner_of(first), corner_of(last))
+  straight = cell_size - 2 * (cage_inset + cage_radius)
+  (width, height) = (to.x - from.x + straight, to.y - from.y + straight)
+  r = cage_radius
+  arc = "a{r} {r} 0 0 1"
+  "M{from.x + cage_inset + r} {from.y + cage_inset}h{width}{arc} {r} {r}v{height}{arc} -{r} {r}"
+    + "h-{width}{arc} -{r} -{r}v-{height}{arc} {r} -{r}z"
+}
+
+// The lines between the cells.
+pub fn rules_path(side: Side) -> Text {
+  length = side * cell_size
+  var path = ""
+  for i in 1..side {
+    path += "M{i * cell_size} 0v{length}M0 {i * cell_size}h{length}"
+  }
+
+  path
+}
