@@ -46,3 +46,5 @@ body { font-variant-numeric: lining-nums; }
 
 .masthead h1 { margin: 0 auto 0 0; font-size: clamp(1.1rem, 4vw, 1.6rem); letter-spacing: 0; }
 .masthead em { color: var(--red); }
+
+.eyebrow { font-size: 0.78rem; letter-spacing: 0.12em; text-transform: uppercase; color: var(--faded); }

@@ -24,3 +24,9 @@ text { text-anchor: middle; dominant-baseline: central; fill: var(--ink); }
 .cage, .face, .sign, text { transition: fill 0.25s, stroke 0.25s; }
 
 .digit { font: 50px var(--font-figures); }
+.cell.is-lit .digit { font-weight: 700; fill: var(--blue); }
+
+.is-live .seal { cursor: pointer; }
+@media (hover: hover) {
+  .seal.is-pointed .reach { fill: var(--edge); opacity: 0.35; }
+}

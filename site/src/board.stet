@@ -1,4 +1,5 @@
 // Draws a scene in SVG.
+import ./clue { Clue }
 import ./grid { Side, cell_name, column_name }
 import ./scene { Scene, SceneCell, SceneClue }
 import ./shapes { cage_path, cell_size, corner_of, edge_between, rules_path, sign_angle, view_box }
@@ -11,8 +12,27 @@ pub view Figure(scene: Scene, label: Str) {
   </svg>
 }
 
+// The picture that the player works on. The list of clues does for the keyboard what the badges do
+// for the pointer.
+pub view Board(scene: Scene, pointed: Clue?, on.toggle: Clue, on.point: Clue?) {
+  <svg class="board is-live" viewBox={view_box(scene.side)} role="group" aria-label="The grid">
+    <Ground scene={scene}/>
+    for shown in scene.clues {
+      <Badge
+        shown={shown}
+        class.is-pointed={pointed == shown.clue}
+        role="presentation"
+        aria-hidden="true"
+        on.click={on.toggle(shown.clue)}
+        on.pointerenter={on.point(shown.clue)}
+        on.pointerleave={on.point(none)}
+      />
+    }
+  </svg>
+}
+
 // Everything but the clues' badges, which go on top.
-pub view Ground(scene: Scene) {
+view Ground(scene: Scene) {
   length = scene.side * cell_size
 
   <Axes side={scene.side}/>
@@ -53,7 +73,7 @@ view Contents(shown: SceneCell) {
 }
 
 // A sum's total, in the corner of its cage, or an inequality's sign, on the edge between its cells.
-pub view Badge(shown: SceneClue, ...g) {
+view Badge(shown: SceneClue, ...g) {
   <g class="seal is-{shown.tone.name}" data-clue={shown.clue.label()} ...>
     match shown.clue {
       :sum(cage, total) => {

@@ -19,3 +19,20 @@ pub fn bare(side: Side, clues: [Clue], cited: [Clue]) -> Scene {
     clues: clues.map(clue => SceneClue { clue, tone: if cited.has(clue) { :lit } else { :plain } }),
   }
 }
+
+// A grid that satisfies the cited clues. The others had no say in it, so they're dimmed.
+pub fn filled(side: Side, clues: [Clue], cited: [Clue], grid: Grid) -> Scene {
+  Scene {
+    side,
+    cells: cells_of(side).map(cell => SceneCell {
+      cell,
+      content: :digit(grid.at(cell)),
+      tone: if cited.any(clue => clue.cells().has(cell)) { :lit } else { :plain },
+    }),
+    clues: only_lit(clues, cited),
+  }
+}
+
+fn only_lit(clues: [Clue], lit: [Clue]) -> List<SceneClue> {
+  clues.map(clue => SceneClue { clue, tone: if lit.has(clue) { :lit } else { :dimmed } })
+}

@@ -1,0 +1,92 @@
+// The screen on which a puzzle is worked: the board, and beside it the clues to cite.
+import icons { Icon }
+import ./board { Board }
+import ./clue { Clue }
+import ./grid { Grid }
+import ./puzzle { Puzzle }
+import ./scene { bare, filled }
+import ./session { session }
+
+pub view Desk(puzzle: Puzzle, title: Str, source: Str) {
+  live game = session(puzzle)
+  live counterexample = if @game.verdict is some(:rejected(grid)) { some(grid) } else { none }
+  live scene = match @counterexample {
+    some(grid) => filled(puzzle.side, puzzle.clues, @game.cited, grid)
+    none => bare(puzzle.side, puzzle.clues, @game.cited)
+  }
+
+  <main class="desk">
+    <header>
+      <p class="eyebrow">{source}</p>
+      <h2>{title} " " <em>"This grid has no solution."</em></h2>
+      <p>
+        "Each row and column should hold 1 to {puzzle.side} once. A box adds up to its number, "
+        "and a sign points at the smaller digit. Which few clues can't all be true?"
+      </p>
+    </header>
+    <div class="easel" id="easel">
+      <Board
+        scene={@scene}
+        pointed={@game.pointed}
+        on.toggle={@game.toggle(value)}
+        on.point={@game.point_at(value)}
+      />
+    </div>
+    <div class="workings">
+      if @counterexample is not none { <Rejection game={@game}/> }
+      if @game.verdict?.is_win() else false { <p>"Proved."</p> }
+    </div>
+    <Citations puzzle={puzzle} game={@game} counterexample={@counterexample}/>
+  </main>
+}
+
+view Rejection(game: session) {
+  <section class="rejection" role="alert">
+    <h3>"Not impossible yet."</h3>
+    <p>
+      "The grid on the board obeys the basic rules and every clue that you cited. "
+      "To rule it out, you'll need a clue that it breaks."
+    </p>
+    <button on.click={game.resume()}><Icon name={icons.pencil}/>"Back to my pencil marks"</button>
+  </section>
+}
+
+view Citations(puzzle: Puzzle, game: session, counterexample: Grid?) {
+  fn try_cited() {
+    game.try_cited()
+    Window.scroll_into_view("easel")
+  }
+
+  <section class="citations">
+    <h3>
+      "Cite the clues to blame"
+      <span class="tally">"{game.cited.size} of at most {puzzle.handful()}"</span>
+    </h3>
+    <ul>
+      for clue in puzzle.clues key clue {
+        <li><Citation clue={clue} game={game} counterexample={counterexample}/></li>
+      }
+    </ul>
+    <button class="primary" disabled={not game.can_try} on.click={try_cited()}>
+      "These can't all be true"
+    </button>
+  </section>
+}
+
+// Beside a counterexample, a cited clue shows the digits that make it true.
+view Citation(clue: Clue, game: session, counterexample: Grid?) {
+  is_cited = game.cited.has(clue)
+
+  <button
+    class="plain citation"
+    class.is-dimmed={counterexample is not none and not is_cited}
+    class.is-pointed={game.pointed == clue}
+    aria-pressed={is_cited}
+    on.click={game.toggle(clue)}
+    on.pointerenter={game.point_at(clue)}
+    on.pointerleave={game.point_at(none)}
+  >
+    <span>{clue.label()}</span>
+    if is_cited and counterexample is some(grid) { <small>"{clue.worked_out(grid)} ✓"</small> }
+  </button>
+}

@@ -1,0 +1,26 @@
+// What a player has done on one puzzle.
+import ./clue { Clue }
+import ./puzzle { Puzzle }
+
+pub data Work { picked: List<Clue> = [] }
+
+// The clues that count as cited, in the puzzle's order.
+pub fn Work.cited(self, puzzle: Puzzle) -> List<Clue> {
+  claim every clue: Clue {
+    result.has(clue) == (puzzle.clues.has(clue) and @picked.has(clue))
+  }
+
+  puzzle.clues.filter(clue => @picked.has(clue))
+}
+
+// Cites the clue, or drops it if it's cited. Returns false if the player has a handful already.
+pub fn Work.toggle(edit self, puzzle: Puzzle, clue: Clue) -> Bool {
+  if @picked.has(clue) {
+    @picked.retain(other => other != clue)
+    return true
+  }
+
+  if @cited(puzzle).size >= puzzle.handful() { return false }
+  @picked.push(clue)
+  true
+}
