@@ -48,3 +48,15 @@ body { font-variant-numeric: lining-nums; }
 .masthead em { color: var(--red); }
 
 .eyebrow { font-size: 0.78rem; letter-spacing: 0.12em; text-transform: uppercase; color: var(--faded); }
+
+/* A clue in the middle of a sentence. */
+.quoted {
+  padding: 0 0.3em;
+  border-radius: 4px;
+  background: var(--blue-wash);
+  color: var(--blue);
+  font-weight: 700;
+  white-space: nowrap;
+}
+
+.is-absurd .quoted { background: var(--red-wash); color: var(--red); }

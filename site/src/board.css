@@ -4,7 +4,8 @@ text { text-anchor: middle; dominant-baseline: central; fill: var(--ink); }
 .paper { fill: var(--sheet); }
 .frame { fill: none; stroke: var(--ink); stroke-width: 4; }
 .rules { stroke: var(--ink); stroke-width: 1.2; opacity: 0.4; }
-.axes text { font-size: 17px; font-style: italic; fill: var(--faded); }
+.axes text { font-size: 24px; font-style: italic; fill: var(--faded); }
+.is-live .axes text { font-size: 18px; }
 
 /* A cage is several overlapping boxes. Its fill is painted last, to hide the strokes inside it. */
 .cage { fill: var(--yellow-wash); stroke: var(--yellow); stroke-width: 5; paint-order: stroke; }
@@ -23,8 +24,18 @@ text { text-anchor: middle; dominant-baseline: central; fill: var(--ink); }
 
 .cage, .face, .sign, text { transition: fill 0.25s, stroke 0.25s; }
 
+.band { fill: var(--blue-wash); opacity: 0.45; }
+.band.is-broken { fill: var(--red-wash); opacity: 0.7; }
+.band-edge { fill: none; stroke: var(--blue); stroke-width: 4; }
+.band-edge.is-broken { stroke: var(--red); stroke-width: 6; }
+
 .digit { font: 50px var(--font-figures); }
-.cell.is-lit .digit { font-weight: 700; fill: var(--blue); }
+.mark text { font: 700 26px var(--font-figures); }
+.cell.is-lit text { font-weight: 700; fill: var(--blue); }
+.cell.is-broken text { font-weight: 700; fill: var(--red); }
+.cell.is-dimmed text { font-weight: 400; fill: var(--ghost-ink); }
+.cell .mark.struck text { font-weight: 400; fill: var(--faded); opacity: 0.7; }
+.struck path { stroke: var(--red); stroke-width: 2.5; stroke-linecap: round; }
 
 .is-live .seal { cursor: pointer; }
 @media (hover: hover) {

@@ -1,8 +1,11 @@
 // Draws a scene in SVG.
 import ./clue { Clue }
-import ./grid { Side, cell_name, column_name }
+import ./grid { Digit, Side, cell_name, column_name }
 import ./scene { Scene, SceneCell, SceneClue }
-import ./shapes { cage_path, cell_size, corner_of, edge_between, rules_path, sign_angle, view_box }
+import ./shapes {
+  band_path, cage_path, cell_size, corner_of, edge_between, mark_place, rules_path, sign_angle,
+  view_box,
+}
 
 // A picture that's only for looking at.
 pub view Figure(scene: Scene, label: Str) {
@@ -37,6 +40,9 @@ view Ground(scene: Scene) {
 
   <Axes side={scene.side}/>
   <rect class="paper" width={length} height={length}/>
+  for shown in scene.lines {
+    <path class="band is-{shown.tone.name}" d={band_path(scene.side, shown.line)}/>
+  }
   for shown in scene.clues {
     if shown.clue is :sum(cage, _) {
       <path class="cage is-{shown.tone.name}" d={cage_path(cage)}/>
@@ -44,7 +50,10 @@ view Ground(scene: Scene) {
   }
   <path class="rules" d={rules_path(scene.side)}/>
   <rect class="frame" width={length} height={length}/>
-  for shown in scene.cells { <Contents shown={shown}/> }
+  for shown in scene.lines {
+    <path class="band-edge is-{shown.tone.name}" d={band_path(scene.side, shown.line)}/>
+  }
+  for shown in scene.cells { <Contents side={scene.side} shown={shown}/> }
 }
 
 view Axes(side: Side) {
@@ -57,7 +66,7 @@ view Axes(side: Side) {
   </g>
 }
 
-view Contents(shown: SceneCell) {
+view Contents(side: Side, shown: SceneCell) {
   corner = corner_of(shown.cell)
 
   <g
@@ -68,7 +77,23 @@ view Contents(shown: SceneCell) {
     match shown.content {
       :blank => {}
       :digit(digit) => <text class="digit" x="50" y="53">"{digit}"</text>
+      :marks(left, struck) => {
+        for digit in left { <Mark side={side} digit={digit} is_struck={false}/> }
+        for digit in struck { <Mark side={side} digit={digit} is_struck={true}/> }
+      }
     }
+  </g>
+}
+
+view Mark(side: Side, digit: Digit, is_struck: Bool) {
+  place = mark_place(side, digit)
+
+  <g
+    class={if is_struck { "mark struck" } else { "mark left" }}
+    transform="translate({place.x} {place.y})"
+  >
+    <text>"{digit}"</text>
+    if is_struck { <path d="M-8 9L8 -9"/> }
   </g>
 }
 

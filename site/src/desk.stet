@@ -3,16 +3,33 @@ import icons { Icon }
 import ./board { Board }
 import ./clue { Clue }
 import ./grid { Grid }
+import ./proof_page { Proof }
 import ./puzzle { Puzzle }
 import ./scene { bare, filled }
 import ./session { session }
 
 pub view Desk(puzzle: Puzzle, title: Str, source: Str) {
   live game = session(puzzle)
-  live counterexample = if @game.verdict is some(:rejected(grid)) { some(grid) } else { none }
+
+  if @game.verdict is some(verdict) and verdict.is_win() {
+    <Proof
+      puzzle={puzzle}
+      title={title}
+      source={source}
+      cited={@game.cited}
+      verdict={verdict}
+      on.resume={@game.resume()}
+    />
+  } else {
+    <Workings puzzle={puzzle} title={title} source={source} game={@game}/>
+  }
+}
+
+view Workings(puzzle: Puzzle, title: Str, source: Str, game: session) {
+  live counterexample = if game.verdict is some(:rejected(grid)) { some(grid) } else { none }
   live scene = match @counterexample {
-    some(grid) => filled(puzzle.side, puzzle.clues, @game.cited, grid)
-    none => bare(puzzle.side, puzzle.clues, @game.cited)
+    some(grid) => filled(puzzle.side, puzzle.clues, game.cited, grid)
+    none => bare(puzzle.side, puzzle.clues, game.cited)
   }
 
   <main class="desk">
@@ -27,16 +44,15 @@ pub view Desk(puzzle: Puzzle, title: Str, source: Str) {
     <div class="easel" id="easel">
       <Board
         scene={@scene}
-        pointed={@game.pointed}
-        on.toggle={@game.toggle(value)}
-        on.point={@game.point_at(value)}
+        pointed={game.pointed}
+        on.toggle={game.toggle(value)}
+        on.point={game.point_at(value)}
       />
     </div>
     <div class="workings">
-      if @counterexample is not none { <Rejection game={@game}/> }
-      if @game.verdict?.is_win() else false { <p>"Proved."</p> }
+      if @counterexample is not none { <Rejection game={game}/> }
     </div>
-    <Citations puzzle={puzzle} game={@game} counterexample={@counterexample}/>
+    <Citations puzzle={puzzle} game={game} counterexample={@counterexample}/>
   </main>
 }
 

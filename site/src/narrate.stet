@@ -1,7 +1,7 @@
 // Puts a deduction into words.
 import ./argument { Step }
 import ./clue { Clue }
-import ./grid { Cell, Digit, Line, Side, cell_name, cells_of, column_of, row_of }
+import ./grid { Cell, Digit, Side, cell_name, cells_of }
 import ./marks { Marks }
 import ./reason { Reason }
 
@@ -36,10 +36,9 @@ fn deduction(side: Side, reason: Reason, before: Marks, after: Marks) -> Sentenc
       Sentence { opening, clue, closing }
     }
     :settled(cell) => {
+      lines = listed(reason.lines().map(line => line.label()), " or ")
       premise = contents(side, before, [cell])
-      Sentence {
-        opening: "As {premise}, no other cell in {lines_through(cell)} is {any_of(lost)}.",
-      }
+      Sentence { opening: "As {premise}, no other cell in {lines} is {any_of(lost)}." }
     }
     :crowded(cells, line) => {
       digits = before.digits_among(cells)
@@ -100,10 +99,6 @@ fn clause(side: Side, cells: [Cell], digits: [Digit]) -> Text {
   if missing is [digit] { return "{names(cells)} can't be {digit}" }
   verb = if cells.size == 1 { "is" } else { "are each" }
   "{names(cells)} {verb} {any_of(digits)}"
-}
-
-fn lines_through(cell: Cell) -> Text {
-  "{Line.row(row_of(cell)).label()} or {Line.column(column_of(cell)).label()}"
 }
 
 fn names(cells: [Cell]) -> Text { listed(cells.map(cell_name), " and ") }

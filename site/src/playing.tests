@@ -1,5 +1,7 @@
 // Steps and questions that the page tests share.
 import test_tabs { BrowserTab, css }
+import ./grid { Grid }
+import ./helpers { grid_of }
 
 pub const submit = "These can't all be true"
 
@@ -13,4 +15,19 @@ pub fn press_clues(tab: BrowserTab, labels: Str) {
 
 pub fn cited(tab: BrowserTab) -> Text {
   tab.texts(css(".citation[aria-pressed=true] span")).join(", ")
+}
+
+pub fn try_clues(tab: BrowserTab, labels: Str) {
+  press_clues(tab, labels)
+  tab.click(submit)
+}
+
+// The marks that are left in a cell of the picture that `within` selects, as in "12".
+pub fn marks_in(tab: BrowserTab, within: Str, cell: Str) -> Text {
+  tab.texts(css("{within} [data-cell={cell}] .left")).join("")
+}
+
+// The filled grid in the picture that `within` selects.
+pub fn grid_in(tab: BrowserTab, within: Str, side: Int) -> Grid {
+  grid_of(tab.texts(css("{within} .digit")).chunks(side).map(row => row.join("")).join(" "))
 }

@@ -24,6 +24,25 @@ pub fn Reason.cites(self) -> Clue? {
   }
 }
 
+// The cells that the deduction starts from.
+pub fn Reason.cells(self) -> List<Cell> {
+  match self {
+    :clue(clue) | :reserved(clue, _) => clue.cells()
+    :settled(cell) => [cell]
+    :crowded(cells, _) => cells
+    :only_place(..) => []
+  }
+}
+
+// The rows and columns whose basic rule it relies on.
+pub fn Reason.lines(self) -> List<Line> {
+  match self {
+    :clue(_) => []
+    :settled(cell) => [:row(row_of(cell)), :column(column_of(cell))]
+    :reserved(_, line) | :crowded(_, line) | :only_place(line, _) => [line]
+  }
+}
+
 // Going from `before` to `after` loses no grid that obeys the basic rules and the reason's clue. If
 // `after` is none, there was no such grid to lose.
 pub spec fn is_sound(side: Side, reason: Reason, before: Marks, after: Marks?) -> Bool {

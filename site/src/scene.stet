@@ -1,15 +1,24 @@
 // A scene says what a picture of the grid shows. The board draws any scene in the same way, so what
 // is lit and what is dimmed gets decided here, where it can be tested without a browser.
+import ./argument { Step }
 import ./clue { Clue }
-import ./grid { Cell, Digit, Grid, Side, cells_of }
+import ./grid { Cell, Digit, Grid, Line, Side, cells_of }
+import ./reason { Reason }
 
 pub type Tone = plain | lit | dimmed | broken
 
-pub type Content = blank | digit(Digit)
+pub type Content = blank | digit(Digit) | marks(left: List<Digit>, struck: List<Digit>)
 
 pub data SceneCell { key cell: Cell, content: Content = :blank, tone: Tone = :plain }
 pub data SceneClue { key clue: Clue, tone: Tone }
-pub data Scene { side: Side, cells: List<SceneCell>, clues: List<SceneClue> }
+pub data SceneLine { key line: Line, tone: Tone }
+
+pub data Scene {
+  side: Side,
+  cells: List<SceneCell>,
+  clues: List<SceneClue>,
+  lines: List<SceneLine> = [],
+}
 
 // An empty grid, on which the cited clues are lit.
 pub fn bare(side: Side, clues: [Clue], cited: [Clue]) -> Scene {
@@ -31,6 +40,59 @@ pub fn filled(side: Side, clues: [Clue], cited: [Clue], grid: Grid) -> Scene {
     }),
     clues: only_lit(clues, cited),
   }
+}
+
+// The clues that are to blame, with everything else dimmed.
+pub fn blamed(side: Side, clues: [Clue], core: [Clue]) -> Scene {
+  Scene { ..bare(side, clues, []), clues: only_lit(clues, core) }
+}
+
+// A grid that satisfies all of the core but one clue, which is shown as broken.
+pub fn escape(side: Side, core: [Clue], dropped: Clue, grid: Grid) -> Scene {
+  var scene = filled(side, core, core, grid)
+  for edit shown in scene.clues {
+    if shown.clue == dropped { shown.tone = :broken }
+  }
+
+  scene
+}
+
+// One step of a proof. What earlier steps found is dimmed, unless this one has a use for it.
+pub fn illustrate(side: Side, core: [Clue], step: Step) -> Scene {
+  var scene = bare(side, core, [])
+  for edit shown in scene.clues { shown.tone = :dimmed }
+  for edit shown in scene.cells {
+    before = step.before.digits(shown.cell)
+    left = step.after?.digits(shown.cell) else before
+    struck = before.filter(digit => not left.has(digit))
+    is_examined = step.reason.cells().has(shown.cell)
+      or (step.reason is :only_place(line, _) and line.has(shown.cell))
+
+    if struck.is_empty() and not is_examined { shown.tone = :dimmed }
+    if left.size < side or is_examined { shown.content = marks_or_digit(left, struck) }
+  }
+
+  scene.spotlight(step.reason, if step.after is none { :broken } else { :lit })
+  scene
+}
+
+fn marks_or_digit(left: [Digit], struck: [Digit]) -> Content {
+  if left is [digit] and struck.is_empty() { :digit(digit) } else { :marks(left, struck) }
+}
+
+// Gives a tone to the clue, the cells and the lines that a deduction is about.
+pub fn Scene.spotlight(edit self, reason: Reason, tone: Tone) {
+  for edit shown in @clues {
+    if reason.cites() == shown.clue { shown.tone = tone }
+  }
+
+  for edit shown in @cells {
+    if reason.cells().has(shown.cell) { shown.tone = tone }
+  }
+
+  // An empty cell is a contradiction by itself, whatever its row and column hold.
+  if reason is :settled(_) and tone == :broken { return }
+  @lines = reason.lines().map(line => SceneLine { line, tone })
 }
 
 fn only_lit(clues: [Clue], lit: [Clue]) -> List<SceneClue> {

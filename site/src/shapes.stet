@@ -1,6 +1,6 @@
 // Where things go in a drawing of the grid.
 import ./clue { Cage }
-import ./grid { Cell, Side, are_adjacent, column_of, row_of }
+import ./grid { Cell, Digit, Line, Side, are_adjacent, column_of, row_of }
 
 pub const cell_size = 100
 
@@ -68,4 +68,23 @@ pub fn rules_path(side: Side) -> Text {
   }
 
   path
+}
+
+// Where a digit is penciled in its cell. Each digit has its own place, as on a die.
+pub fn mark_place(side: Side, digit: Digit) -> Point {
+  upper = (side + 1) / 2
+  (index, count, y) = if digit <= upper {
+    (digit - 1, upper, 43)
+  } else {
+    (digit - 1 - upper, side - upper, 69)
+  }
+
+  gap = if side == 5 { 22 } else { 26 }
+  Point { x: 51 + index * gap - (count - 1) * gap / 2, y }
+}
+
+// A band round a whole row or column.
+pub fn band_path(side: Side, line: Line) -> Text {
+  (from, to) = (corner_of(line.cell(0)), corner_of(line.cell(side - 1)))
+  "M{from.x} {from.y}H{to.x + cell_size}V{to.y + cell_size}H{from.x}z"
 }
