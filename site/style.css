@@ -60,3 +60,9 @@ body { font-variant-numeric: lining-nums; }
 }
 
 .is-absurd .quoted { background: var(--red-wash); color: var(--red); }
+
+h3 { margin: 0 0 0.5rem; font-size: 1.05rem; }
+
+/* A remark at the far end of a heading. */
+h3:has(.aside) { display: flex; align-items: baseline; }
+.aside { margin-left: auto; font-size: 0.9rem; font-weight: 400; font-style: italic; color: var(--faded); }

@@ -41,3 +41,6 @@ text { text-anchor: middle; dominant-baseline: central; fill: var(--ink); }
 @media (hover: hover) {
   .seal.is-pointed .reach { fill: var(--edge); opacity: 0.35; }
 }
+.is-live .mark text { font-size: 22px; }
+.is-live .struck path { stroke: var(--faded); stroke-width: 1.5; }
+.is-live .cell .mark.struck text { opacity: 0.4; }

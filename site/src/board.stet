@@ -1,5 +1,4 @@
 // Draws a scene in SVG.
-import ./clue { Clue }
 import ./grid { Digit, Side, cell_name, column_name }
 import ./scene { Scene, SceneCell, SceneClue }
 import ./shapes {
@@ -9,33 +8,18 @@ import ./shapes {
 
 // A picture that's only for looking at.
 pub view Figure(scene: Scene, label: Str) {
-  <svg class="board" viewBox={view_box(scene.side)} role="img" aria-label={label}>
+  <Sheet side={scene.side} role="img" aria-label={label}>
     <Ground scene={scene}/>
     for shown in scene.clues { <Badge shown={shown}/> }
-  </svg>
+  </Sheet>
 }
 
-// The picture that the player works on. The list of clues does for the keyboard what the badges do
-// for the pointer.
-pub view Board(scene: Scene, pointed: Clue?, on.toggle: Clue, on.point: Clue?) {
-  <svg class="board is-live" viewBox={view_box(scene.side)} role="group" aria-label="The grid">
-    <Ground scene={scene}/>
-    for shown in scene.clues {
-      <Badge
-        shown={shown}
-        class.is-pointed={pointed == shown.clue}
-        role="presentation"
-        aria-hidden="true"
-        on.click={on.toggle(shown.clue)}
-        on.pointerenter={on.point(shown.clue)}
-        on.pointerleave={on.point(none)}
-      />
-    }
-  </svg>
+pub view Sheet(side: Side, children: view(), ...svg) {
+  <svg class="board" viewBox={view_box(side)} ...>children()</svg>
 }
 
 // Everything but the clues' badges, which go on top.
-view Ground(scene: Scene) {
+pub view Ground(scene: Scene) {
   length = scene.side * cell_size
 
   <Axes side={scene.side}/>
@@ -98,7 +82,7 @@ view Mark(side: Side, digit: Digit, is_struck: Bool) {
 }
 
 // A sum's total, in the corner of its cage, or an inequality's sign, on the edge between its cells.
-view Badge(shown: SceneClue, ...g) {
+pub view Badge(shown: SceneClue, ...g) {
   <g class="seal is-{shown.tone.name}" data-clue={shown.clue.label()} ...>
     match shown.clue {
       :sum(cage, total) => {

@@ -17,7 +17,6 @@ header { grid-area: header; }
 header p { margin: 0; }
 h2 { margin: 0 0 0.35rem; font-size: clamp(1.2rem, 2.2vw, 1.5rem); }
 h2 em { font-weight: 400; }
-h3 { display: flex; align-items: baseline; margin: 0 0 0.5rem; font-size: 1.05rem; }
 
 .easel { grid-area: easel; width: 100%; max-width: 36rem; justify-self: center; scroll-margin: 1rem; }
 .workings { grid-area: workings; }
@@ -26,8 +25,6 @@ h3 { display: flex; align-items: baseline; margin: 0 0 0.5rem; font-size: 1.05re
 
 .rejection { padding: 0.8rem 1rem; background: var(--sheet); border-left: 5px solid var(--blue); }
 .rejection p { margin: 0 0 0.7rem; }
-
-.tally { margin-left: auto; font-size: 0.9rem; font-weight: 400; font-style: italic; color: var(--faded); }
 
 ul {
   display: grid;

@@ -1,11 +1,14 @@
 // The screen on which a puzzle is worked: the board, and beside it the clues to cite.
 import icons { Icon }
-import ./board { Board }
+import widgets/shortcuts
 import ./clue { Clue }
+import ./easel { Easel, focus_cell }
 import ./grid { Grid }
+import ./keys { commands }
+import ./pad { Pad }
 import ./proof_page { Proof }
 import ./puzzle { Puzzle }
-import ./scene { bare, filled }
+import ./scene { filled, penciled }
 import ./session { session }
 
 pub view Desk(puzzle: Puzzle, title: Str, source: Str) {
@@ -29,10 +32,19 @@ view Workings(puzzle: Puzzle, title: Str, source: Str, game: session) {
   live counterexample = if game.verdict is some(:rejected(grid)) { some(grid) } else { none }
   live scene = match @counterexample {
     some(grid) => filled(puzzle.side, puzzle.clues, game.cited, grid)
-    none => bare(puzzle.side, puzzle.clues, game.cited)
+    none => penciled(puzzle.side, puzzle.clues, game.cited, game.notes)
   }
 
-  <main class="desk">
+  var listener = shortcuts.Listener()
+
+  fn press(key: KeyEvent) {
+    if @counterexample is not none { return }
+    stroke = @listener.press(key, commands(puzzle.side, game.cursor is not none)) else return
+    game.run(stroke)
+    if stroke is :move(..) and game.cursor is some(cell) { focus_cell(cell) }
+  }
+
+  <main class="desk" on.keydown={press(event)}>
     <header>
       <p class="eyebrow">{source}</p>
       <h2>{title} " " <em>"This grid has no solution."</em></h2>
@@ -42,15 +54,14 @@ view Workings(puzzle: Puzzle, title: Str, source: Str, game: session) {
       </p>
     </header>
     <div class="easel" id="easel">
-      <Board
-        scene={@scene}
-        pointed={game.pointed}
-        on.toggle={game.toggle(value)}
-        on.point={game.point_at(value)}
-      />
+      <Easel scene={@scene} game={game}/>
     </div>
     <div class="workings">
-      if @counterexample is not none { <Rejection game={game}/> }
+      if @counterexample is not none {
+        <Rejection game={game}/>
+      } else {
+        <Pad side={puzzle.side} game={game}/>
+      }
     </div>
     <Citations puzzle={puzzle} game={game} counterexample={@counterexample}/>
   </main>
@@ -76,7 +87,7 @@ view Citations(puzzle: Puzzle, game: session, counterexample: Grid?) {
   <section class="citations">
     <h3>
       "Cite the clues to blame"
-      <span class="tally">"{game.cited.size} of at most {puzzle.handful()}"</span>
+      <span class="aside tally">"{game.cited.size} of at most {puzzle.handful()}"</span>
     </h3>
     <ul>
       for clue in puzzle.clues key clue {

@@ -38,6 +38,11 @@ pub fn are_adjacent(a: Cell, b: Cell) -> Bool {
   (row_of(a) - row_of(b)).abs() + (column_of(a) - column_of(b)).abs() == 1
 }
 
+// The cell that's this far away, or the nearest one that's in the grid.
+pub fn moved(side: Side, cell: Cell, down: Int, right: Int) -> Cell {
+  cell_at((row_of(cell) + down).clamp(0, side - 1), (column_of(cell) + right).clamp(0, side - 1))
+}
+
 const column_names = "ABCDE"
 
 // Columns have letters and rows have numbers, as in a spreadsheet.

@@ -31,3 +31,5 @@ pub fn marks_in(tab: BrowserTab, within: Str, cell: Str) -> Text {
 pub fn grid_in(tab: BrowserTab, within: Str, side: Int) -> Grid {
   grid_of(tab.texts(css("{within} .digit")).chunks(side).map(row => row.join("")).join(" "))
 }
+
+pub fn choose(tab: BrowserTab, cell: Str) { tab.click(css("#cell-{cell}")) }

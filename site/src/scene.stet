@@ -3,11 +3,22 @@
 import ./argument { Step }
 import ./clue { Clue }
 import ./grid { Cell, Digit, Grid, Line, Side, cells_of }
+import ./notes { Notes }
 import ./reason { Reason }
 
 pub type Tone = plain | lit | dimmed | broken
 
 pub type Content = blank | digit(Digit) | marks(left: List<Digit>, struck: List<Digit>)
+
+// For someone who can't see the picture.
+pub fn Content.spoken(self) -> Text {
+  match self {
+    :blank => "blank"
+    :digit(digit) => "{digit}"
+    :marks([], _) => "nothing left"
+    :marks(left, _) => "could be {left.map(digit => "{digit}").join(" ")}"
+  }
+}
 
 pub data SceneCell { key cell: Cell, content: Content = :blank, tone: Tone = :plain }
 pub data SceneClue { key clue: Clue, tone: Tone }
@@ -27,6 +38,24 @@ pub fn bare(side: Side, clues: [Clue], cited: [Clue]) -> Scene {
     cells: cells_of(side).map(cell => SceneCell { cell }),
     clues: clues.map(clue => SceneClue { clue, tone: if cited.has(clue) { :lit } else { :plain } }),
   }
+}
+
+// The player's own pencil work. A cell about which nothing is known has its marks dimmed.
+pub fn penciled(side: Side, clues: [Clue], cited: [Clue], notes: Notes) -> Scene {
+  marks = notes.marks(side)
+  var scene = bare(side, clues, cited)
+  for edit shown in scene.cells {
+    left = marks.digits(shown.cell)
+    crossed = notes.crossed.filter(note => note.cell == shown.cell).map(note => note.digit)
+    shown.content = match notes.written.get(shown.cell) {
+      some(digit) => :digit(digit)
+      none => :marks(left, crossed.sorted())
+    }
+
+    if left.size == side { shown.tone = :dimmed }
+  }
+
+  scene
 }
 
 // A grid that satisfies the cited clues. The others had no say in it, so they're dimmed.

@@ -1,16 +1,27 @@
 // The state of one session at a puzzle, and all that the player can do in it.
+import extra/undo
 import widgets/toasts
 import ./clue { Clue }
+import ./grid { Cell, moved }
+import ./keys { Stroke }
+import ./notes { Notes }
 import ./puzzle { Puzzle }
 import ./work { Work }
 
 pub helper session(puzzle: Puzzle) {
   var work = Work {}
   var tried: List<Clue>? = none
+  var history = undo.History<Notes>.new()
+
+  // The cell that the pencil is on.
+  pub var cursor: Cell? = none
 
   // The clue that the pointer is on, in the list or on the board.
   pub var pointed: Clue? = none
 
+  pub live notes = @work.notes
+  pub live can_undo = @history.can_undo()
+  pub live can_redo = @history.can_redo()
   pub live cited = @work.cited(puzzle)
   pub live can_try = 1 <= @cited.size <= puzzle.handful()
 
@@ -32,4 +43,28 @@ pub helper session(puzzle: Puzzle) {
   }
 
   pub fn resume() { @tried = none }
+
+  pub fn choose(cell: Cell) { @cursor = cell }
+
+  pub fn run(stroke: Stroke) {
+    var changed = copy @notes
+    match (stroke, @cursor) {
+      (:undo, _) => @history.undo(edit changed)
+      (:redo, _) => @history.redo(edit changed)
+      (_, none) => return
+      (:write(digit), some(cell)) => @history.change(edit changed, it => it.write(cell, digit))
+      (:cross(digit), some(cell)) => @history.change(edit changed, it => it.cross(cell, digit))
+      (:erase, some(cell)) => @history.change(edit changed, it => it.erase(cell))
+      (:move(down, right), some(cell)) => return choose(moved(puzzle.side, cell, down, right))
+    }
+
+    keep(changed)
+  }
+
+  pub fn erase_all() {
+    @history.record(@notes)
+    keep(Notes {})
+  }
+
+  fn keep(changed: Notes) { @work.notes = changed }
 }

@@ -74,9 +74,9 @@ pub fn rules_path(side: Side) -> Text {
 pub fn mark_place(side: Side, digit: Digit) -> Point {
   upper = (side + 1) / 2
   (index, count, y) = if digit <= upper {
-    (digit - 1, upper, 43)
+    (digit - 1, upper, 41)
   } else {
-    (digit - 1 - upper, side - upper, 69)
+    (digit - 1 - upper, side - upper, 66)
   }
 
   gap = if side == 5 { 22 } else { 26 }

@@ -1,8 +1,9 @@
 // What a player has done on one puzzle.
 import ./clue { Clue }
+import ./notes { Notes }
 import ./puzzle { Puzzle }
 
-pub data Work { picked: List<Clue> = [] }
+pub data Work { picked: List<Clue> = [], notes: Notes = Notes {} }
 
 // The clues that count as cited, in the puzzle's order.
 pub fn Work.cited(self, puzzle: Puzzle) -> List<Clue> {

@@ -1,0 +1,69 @@
+// The picture that the player works on.
+import ./board { Badge, Ground, Sheet }
+import ./grid { Cell, Side, cell_name }
+import ./scene { Scene, SceneCell }
+import ./session { session }
+import ./shapes { corner_of, mark_place }
+
+pub fn focus_cell(cell: Cell) { Window.focus("cell-{cell_name(cell)}") }
+
+// The list of clues does for the keyboard what the badges do for the pointer.
+pub view Easel(scene: Scene, game: session) {
+  <Sheet side={scene.side} class="is-live" role="group" aria-label="The grid">
+    <Ground scene={scene}/>
+    for shown in scene.cells { <Target side={scene.side} shown={shown} game={game}/> }
+    for shown in scene.clues {
+      <Badge
+        shown={shown}
+        class.is-pointed={game.pointed == shown.clue}
+        role="presentation"
+        aria-hidden="true"
+        on.click={game.toggle(shown.clue)}
+        on.pointerenter={game.point_at(shown.clue)}
+        on.pointerleave={game.point_at(none)}
+      />
+    }
+  </Sheet>
+}
+
+// The part of a cell that can be pressed. Tab stops at only one cell, and the arrows do the rest.
+view Target(side: Side, shown: SceneCell, game: session) {
+  (cell, corner) = (shown.cell, corner_of(shown.cell))
+  has_cursor = game.cursor == cell and game.verdict is none
+
+  fn choose() {
+    game.resume()
+    game.choose(shown.cell)
+  }
+
+  <g transform="translate({corner.x} {corner.y})">
+    <rect
+      id="cell-{cell_name(cell)}"
+      class="target"
+      class.has-cursor={has_cursor}
+      x="3"
+      y="3"
+      width="94"
+      height="94"
+      role="button"
+      tabindex={if (game.cursor else 0) == cell { 0 } else { -1 }}
+      aria-label="{cell_name(cell)}, {shown.content.spoken()}"
+      on.click={choose()}
+      on.keydown.enter={choose()}
+      on.keydown.space.prevent={choose()}
+    />
+    if has_cursor and shown.content is :marks(..) {
+      for digit in 1..=side {
+        place = mark_place(side, digit)
+        <circle
+          class="mark-target"
+          cx={place.x}
+          cy={place.y}
+          r="12"
+          role="presentation"
+          on.click={game.run(:cross(digit))}
+        />
+      }
+    }
+  </g>
+}

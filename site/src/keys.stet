@@ -1,0 +1,33 @@
+// The keyboard's shortcuts for the pencil.
+import widgets/shortcuts { Command }
+import ./grid { Digit, Side }
+
+pub type Stroke = write(Digit) | cross(Digit) | erase | undo | redo | move(down: Int, right: Int)
+
+// The keys under the digits cross them out, as the second row of the pad does.
+const crossing_keys = "qwert"
+
+pub fn crossing_key(digit: Digit) -> Text { crossing_keys[digit - 1..digit] }
+
+// Until a cell is chosen, the arrows are left to scroll the page.
+pub fn commands(side: Side, has_cursor: Bool) -> List<Command<Stroke>> {
+  var all: List<Command<Stroke>> = [
+    Command { id: :undo, label: "Undo", keys: "mod+z" },
+    Command { id: :redo, label: "Redo", keys: "mod+shift+z" },
+  ]
+  if not has_cursor { return all }
+
+  for digit in 1..=side {
+    all.push(Command { id: :write(digit), label: "Write {digit}", keys: "{digit}" })
+    all.push(Command { id: :cross(digit), label: "Cross out {digit}", keys: crossing_key(digit) })
+  }
+
+  all + [
+    Command { id: :erase, label: "Erase", keys: "backspace" },
+    Command { id: :erase, label: "Erase", keys: "delete" },
+    Command { id: :move(-1, 0), label: "Up", keys: "up" },
+    Command { id: :move(1, 0), label: "Down", keys: "down" },
+    Command { id: :move(0, -1), label: "Left", keys: "left" },
+    Command { id: :move(0, 1), label: "Right", keys: "right" },
+  ]
+}

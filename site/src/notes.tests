@@ -1,0 +1,27 @@
+import ./helpers { cell, marks_of }
+
+test "a written digit leaves its row and column, until it's rubbed out" {
+  var notes = Notes {}
+  notes.cross(cell("A1"), 3)
+  notes.write(cell("B1"), 2)
+  expect notes.marks(3) == marks_of("1 2 13 / . 13 . / . 13 .")
+  notes.write(cell("B1"), 2)
+  expect notes.marks(3) == marks_of("12 . . / . . . / . . .")
+}
+
+test "crossing out twice puts a digit back, and erasing clears just one cell" {
+  var notes = Notes {}
+  for digit in [1, 2, 1] { notes.cross(cell("A1"), digit) }
+  notes.cross(cell("C3"), 1)
+  expect notes.marks(3) == marks_of("13 . . / . . . / . . 23")
+  notes.write(cell("A1"), 2)
+  notes.erase(cell("A1"))
+  expect notes.marks(3) == marks_of(". . . / . . . / . . 23")
+}
+
+test "two digits that clash both stay, so that the clash can be seen" {
+  var notes = Notes {}
+  notes.write(cell("A1"), 1)
+  notes.write(cell("C1"), 1)
+  expect notes.marks(3) == marks_of("1 23 1 / 23 . 23 / 23 . 23")
+}

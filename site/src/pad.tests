@@ -1,0 +1,68 @@
+import test_tabs { css, open_tab }
+import ./playing { choose, marks_in, submit }
+
+with test_tabs
+
+test "the pad waits for a cell, and then writes and crosses out there" {
+  tab = open_tab("/")
+  expect tab.is_disabled("Write 1") and tab.is_disabled("Undo") and tab.is_disabled("Erase all")
+  choose(tab, "B2")
+  tab.click("Cross out 3")
+  tab.click("Cross out 4")
+  expect marks_in(tab, ".easel", "B2") == "12"
+  expect tab.texts(css("[data-cell=B2] .struck")) == ["3", "4"]
+  expect tab.attribute("Cross out 3", "aria-pressed") == "true"
+
+  choose(tab, "D2")
+  expect tab.attribute("Cross out 3", "aria-pressed") == "false"
+  tab.click("Write 2")
+  expect tab.texts(css("[data-cell=D2] .digit")) == ["2"]
+  expect ["B2", "D4", "A1"].map(cell => marks_in(tab, ".easel", cell)) == ["1", "134", "1234"]
+  expect tab.attribute(css("#cell-D4"), "aria-label") == "D4, could be 1 3 4"
+}
+
+test "a mark in the chosen cell is crossed out by pressing it" {
+  tab = open_tab("/")
+  choose(tab, "D3")
+  tab.click(css(".mark-target:nth-of-type(2)"))
+  expect marks_in(tab, ".easel", "D3") == "134"
+}
+
+test "the keyboard does all that the pad does, and stays inside the grid" {
+  tab = open_tab("/")
+  tab.press("3")
+  expect tab.count(css(".digit")) == 0
+  choose(tab, "C1")
+  for key in ["right", "right", "up", "down", "q", "r", "t", "5"] { tab.press(key) }
+  expect tab.is_focused(css("#cell-D2")) and marks_in(tab, ".easel", "D2") == "23"
+  tab.press("3")
+  expect tab.texts(css("[data-cell=D2] .digit")) == ["3"]
+  tab.press("backspace")
+  expect marks_in(tab, ".easel", "D2") == "1234"
+  tab.press("ctrl+z")
+  expect tab.texts(css("[data-cell=D2] .digit")) == ["3"]
+}
+
+test "erasing everything can be undone, and redone" {
+  tab = open_tab("/")
+  choose(tab, "A3")
+  tab.click("Cross out 1")
+  tab.click("Erase all")
+  expect marks_in(tab, ".easel", "A3") == "1234"
+  tab.click("Undo")
+  expect marks_in(tab, ".easel", "A3") == "234"
+  tab.click("Redo")
+  expect marks_in(tab, ".easel", "A3") == "1234" and tab.is_disabled("Redo")
+}
+
+test "pencil marks have no say in a verdict, and can't be changed while it hides them" {
+  tab = open_tab("/")
+  choose(tab, "A1")
+  tab.click("Write 4")
+  tab.click("A1 < A2")
+  tab.click(submit)
+  expect tab.is_visible("Not impossible yet.")
+  tab.press("2")
+  choose(tab, "D3")
+  expect tab.texts(css(".digit")) == ["4"] and tab.is_visible("in D3")
+}
