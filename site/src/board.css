@@ -44,3 +44,11 @@ text { text-anchor: middle; dominant-baseline: central; fill: var(--ink); }
 .is-live .mark text { font-size: 22px; }
 .is-live .struck path { stroke: var(--faded); stroke-width: 1.5; }
 .is-live .cell .mark.struck text { opacity: 0.4; }
+
+.alarm { fill: var(--red); fill-opacity: 0.13; stroke: var(--red); stroke-width: 4; }
+
+@media (prefers-reduced-motion: no-preference) {
+  .is-live .alarm, .is-live .band-edge.is-broken { animation: crack 0.7s ease-out; }
+}
+
+@keyframes crack { from { stroke-width: 26; stroke-opacity: 0.2; fill-opacity: 0.7; } }

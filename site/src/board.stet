@@ -58,6 +58,9 @@ view Contents(side: Side, shown: SceneCell) {
     data-cell={cell_name(shown.cell)}
     transform="translate({corner.x} {corner.y})"
   >
+    if shown.tone == :broken {
+      <rect class="alarm" x="4" y="4" width="92" height="92" rx="6"/>
+    }
     match shown.content {
       :blank => {}
       :digit(digit) => <text class="digit" x="50" y="53">"{digit}"</text>

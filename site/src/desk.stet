@@ -32,7 +32,12 @@ view Workings(puzzle: Puzzle, title: Str, source: Str, game: session) {
   live counterexample = if game.verdict is some(:rejected(grid)) { some(grid) } else { none }
   live scene = match @counterexample {
     some(grid) => filled(puzzle.side, puzzle.clues, game.cited, grid)
-    none => penciled(puzzle.side, puzzle.clues, game.cited, game.notes)
+    none => {
+      var sketch = penciled(puzzle.side, puzzle.clues, game.cited, game.notes)
+      if game.hint is some(:deduce(step)) { sketch.spotlight(step.reason, :lit) }
+      if game.breakage is some(reason) { sketch.show_break(reason) }
+      sketch
+    }
   }
 
   var listener = shortcuts.Listener()

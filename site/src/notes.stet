@@ -22,6 +22,12 @@ pub fn Notes.cross(edit self, cell: Cell, digit: Digit) {
   if @crossed.has(note) { @crossed.retain(other => other != note) } else { @crossed.push(note) }
 }
 
+// Crosses the digit out for good, and rubs it out if it had been written in.
+pub fn Notes.rule_out(edit self, note: Note) {
+  if @written.get(note.cell) == note.digit { _ = @written.swap_remove(note.cell) }
+  if not @crossed.has(note) { @crossed.push(note) }
+}
+
 pub fn Notes.erase(edit self, cell: Cell) {
   _ = @written.swap_remove(cell)
   @crossed.retain(note => note.cell != cell)

@@ -32,3 +32,4 @@ small { position: absolute; right: 0.35rem; bottom: 0; font-size: 0.65rem; text-
 }
 
 .tools { display: flex; flex-wrap: wrap; margin-top: 0.35rem; }
+.last { margin-left: auto; }

@@ -3,6 +3,7 @@ import icons { Icon }
 import ./grid { Side, cell_name }
 import ./keys { crossing_key }
 import ./notes { Notes }
+import ./remark { Remark }
 import ./session { session }
 
 pub view Pad(side: Side, game: session) {
@@ -40,6 +41,7 @@ pub view Pad(side: Side, game: session) {
       }
     </div>
     <Tools game={game}/>
+    <Remark side={side} game={game}/>
   </section>
 }
 
@@ -53,6 +55,9 @@ view Tools(game: session) {
     </button>
     <button class="ghost small" disabled={game.notes == Notes {}} on.click={game.erase_all()}>
       <Icon name={icons.eraser}/>"Erase all"
+    </button>
+    <button class="ghost small last" disabled={not game.has_hint} on.click={game.take_hint()}>
+      <Icon name={icons.lightbulb}/>"Hint"
     </button>
   </div>
 }

@@ -89,7 +89,11 @@ pub fn escape(side: Side, core: [Clue], dropped: Clue, grid: Grid) -> Scene {
 // One step of a proof. What earlier steps found is dimmed, unless this one has a use for it.
 pub fn illustrate(side: Side, core: [Clue], step: Step) -> Scene {
   var scene = bare(side, core, [])
-  for edit shown in scene.clues { shown.tone = :dimmed }
+  tone: Tone = if step.after is none { :broken } else { :lit }
+  for edit shown in scene.clues {
+    shown.tone = if step.reason.cites() == shown.clue { tone } else { :dimmed }
+  }
+
   for edit shown in scene.cells {
     before = step.before.digits(shown.cell)
     left = step.after?.digits(shown.cell) else before
@@ -101,7 +105,7 @@ pub fn illustrate(side: Side, core: [Clue], step: Step) -> Scene {
     if left.size < side or is_examined { shown.content = marks_or_digit(left, struck) }
   }
 
-  scene.spotlight(step.reason, if step.after is none { :broken } else { :lit })
+  scene.spotlight(step.reason, tone)
   scene
 }
 
@@ -109,12 +113,16 @@ fn marks_or_digit(left: [Digit], struck: [Digit]) -> Content {
   if left is [digit] and struck.is_empty() { :digit(digit) } else { :marks(left, struck) }
 }
 
-// Gives a tone to the clue, the cells and the lines that a deduction is about.
-pub fn Scene.spotlight(edit self, reason: Reason, tone: Tone) {
+// Shows where the pencil work has broken. A cited clue stays lit, or citing it wouldn't show.
+pub fn Scene.show_break(edit self, reason: Reason) {
+  @spotlight(reason, :broken)
   for edit shown in @clues {
-    if reason.cites() == shown.clue { shown.tone = tone }
+    if reason.cites() == shown.clue and shown.tone != :lit { shown.tone = :broken }
   }
+}
 
+// Gives a tone to the cells and the lines that a deduction is about.
+pub fn Scene.spotlight(edit self, reason: Reason, tone: Tone) {
   for edit shown in @cells {
     if reason.cells().has(shown.cell) { shown.tone = tone }
   }

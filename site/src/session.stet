@@ -2,7 +2,9 @@
 import extra/undo
 import widgets/toasts
 import ./clue { Clue }
+import ./explain { find_break }
 import ./grid { Cell, moved }
+import ./hint { Hint, next_hint, struck_by }
 import ./keys { Stroke }
 import ./notes { Notes }
 import ./puzzle { Puzzle }
@@ -19,11 +21,18 @@ pub helper session(puzzle: Puzzle) {
   // The clue that the pointer is on, in the list or on the board.
   pub var pointed: Clue? = none
 
+  // The latest hint, until the player does something else.
+  pub var hint: Hint? = none
+
   pub live notes = @work.notes
   pub live can_undo = @history.can_undo()
   pub live can_redo = @history.can_redo()
+  pub live breakage = find_break(puzzle.side, puzzle.clues, @notes.marks(puzzle.side))
   pub live cited = @work.cited(puzzle)
   pub live can_try = 1 <= @cited.size <= puzzle.handful()
+
+  live coming_hint = next_hint(puzzle, @notes, @cited)
+  pub live has_hint = @coming_hint is not none
 
   // A verdict is never stored, so it can't outlast the selection that it's about.
   pub live verdict = if @tried == some(@cited) { some(puzzle.try_clues(@cited)) } else { none }
@@ -31,6 +40,7 @@ pub helper session(puzzle: Puzzle) {
   pub fn toggle(clue: Clue) {
     if @work.toggle(puzzle, clue) {
       @tried = none
+      @hint = none
     } else {
       toasts.show("A handful here is {puzzle.handful()} clues. Drop one to cite another.")
     }
@@ -66,5 +76,22 @@ pub helper session(puzzle: Puzzle) {
     keep(Notes {})
   }
 
-  fn keep(changed: Notes) { @work.notes = changed }
+  pub fn take_hint() {
+    given = @coming_hint else return
+    if given is :deduce(step) {
+      var changed = copy @notes
+      @history.change(
+        edit changed,
+        it => for note in struck_by(puzzle.side, step) { it.rule_out(note) },
+      )
+      keep(changed)
+    }
+
+    @hint = given
+  }
+
+  fn keep(changed: Notes) {
+    @work.notes = changed
+    @hint = none
+  }
 }

@@ -1,0 +1,44 @@
+import test_tabs { css, open_tab }
+import ./playing { choose, marks_in, press_clues }
+
+with test_tabs
+
+test "a contradiction is pointed out when the pencil reaches it, and goes when it's undone" {
+  tab = open_tab("/")
+  choose(tab, "B2")
+  tab.click("Write 2")
+  choose(tab, "A2")
+  expect tab.count(css(".breakage")) == 0
+  tab.click("Cross out 1")
+  expect tab.texts(css(".breakage")) == [
+    "Something broke. Now A2 is 3 or 4, and B2 is 2, so there's no way to make A2 < B2. "
+      + "If your marks are right, cite the clues that led here.",
+  ]
+  expect tab.attribute(css(".seal.is-broken"), "data-clue") == "A2 < B2"
+  expect tab.texts(css(".cell.is-broken .left, .cell.is-broken .digit")) == ["3", "4", "2"]
+
+  // The clue that broke can still be seen to be cited.
+  tab.click("A2 < B2")
+  expect tab.attribute(css(".seal.is-lit"), "data-clue") == "A2 < B2"
+
+  tab.click("Undo")
+  expect tab.count(css(".breakage")) == 0 and tab.count(css(".cell.is-broken")) == 0
+}
+
+test "a hint pencils in one step, and Undo takes it back" {
+  tab = open_tab("/")
+  tab.click("Hint")
+  expect tab.texts(css(".hint")) == ["By A1 < A2, A1 can't be 4, and A2 can't be 1."]
+  expect ["A1", "A2", "B1"].map(cell => marks_in(tab, ".easel", cell)) == ["123", "234", "1234"]
+  tab.click("Undo")
+  expect marks_in(tab, ".easel", "A1") == "1234" and tab.count(css(".hint")) == 0
+}
+
+test "once the pencil work is done, hints name the clues, and then run out" {
+  tab = open_tab("/")
+  tab.click("B1 + B2 = 3")
+  for _ in 0..3 { tab.click("Hint") }
+  expect tab.texts(css(".hint")) == ["One of the clues to blame is A1 < A2."]
+  press_clues(tab, "A1 < A2, A2 < B2")
+  expect tab.is_disabled("Hint") and tab.count(css(".hint")) == 0
+}
