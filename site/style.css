@@ -66,3 +66,6 @@ h3 { margin: 0 0 0.5rem; font-size: 1.05rem; }
 /* A remark at the far end of a heading. */
 h3:has(.aside) { display: flex; align-items: baseline; }
 .aside { margin-left: auto; font-size: 0.9rem; font-weight: 400; font-style: italic; color: var(--faded); }
+
+/* A screen that has no puzzle on it. */
+.interlude { display: grid; justify-items: center; gap: 1rem; padding-block: 18vh; text-align: center; }

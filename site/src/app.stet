@@ -1,14 +1,52 @@
+import icons { Icon }
+import site
 import widgets/toasts
-import ./books { clues_of }
+import ./books { Number, book_of, clues_of }
+import ./contents { Contents }
 import ./desk { Desk }
+import ./place { Place }
 import ./puzzle { Puzzle }
 
-view Page() {
-  live puzzle = Puzzle.of(4, clues_of(1)) else panic("every proposition is a puzzle")
+const config = site.Config { base: "./" }
+
+var shows_contents = false
+
+view Page(proposition: Text = "1") at "/" {
+  live place = Place.from_query(proposition)
 
   <div class="page">
-    <header class="masthead"><h1>"Prove It " <em>"Impossible"</em></h1></header>
-    <Desk puzzle={@puzzle} title="Proposition 1." source="Book I"/>
+    <Masthead/>
+    match @place {
+      some(:proposition(number)) => <Proposition key={number} number={number}/>
+      none => <Missing/>
+    }
+    if @shows_contents {
+      <Contents current={@place} on.close={@shows_contents = false}/>
+    }
     <toasts.ToastList/>
   </div>
+}
+
+view Masthead() {
+  <header class="masthead">
+    <h1>"Prove It " <em>"Impossible"</em></h1>
+    <button class="ghost" on.click={@shows_contents = true}>
+      <Icon name={icons.book_open}/>"Contents"
+    </button>
+  </header>
+}
+
+view Proposition(number: Number) {
+  live puzzle = Puzzle.of(book_of(number).recipe().side, clues_of(number))
+    else panic("every proposition is a puzzle")
+
+  <Desk puzzle={@puzzle} place={:proposition(number)}/>
+}
+
+view Missing() {
+  <main class="interlude">
+    <title>"Prove It Impossible"</title>
+    <h2>"There's no such puzzle."</h2>
+    <button class="primary" on.click={@shows_contents = true}>"See what there is"</button>
+  </main>
 }

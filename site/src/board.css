@@ -52,3 +52,6 @@ text { text-anchor: middle; dominant-baseline: central; fill: var(--ink); }
 }
 
 @keyframes crack { from { stroke-width: 26; stroke-opacity: 0.2; fill-opacity: 0.7; } }
+
+.is-thumbnail { margin: -3.5% 0 0 -3.5%; }
+.is-thumbnail .axes { display: none; }

@@ -7,8 +7,8 @@ import ./shapes {
 }
 
 // A picture that's only for looking at.
-pub view Figure(scene: Scene, label: Str) {
-  <Sheet side={scene.side} role="img" aria-label={label}>
+pub view Figure(scene: Scene, label: Str, ...svg) {
+  <Sheet side={scene.side} role="img" aria-label={label} ...>
     <Ground scene={scene}/>
     for shown in scene.clues { <Badge shown={shown}/> }
   </Sheet>

@@ -14,6 +14,10 @@ pub data Span { least: Int, most: Int }
 pub fn Span.new(least: Int, most: Int) -> Span { Span { least, most } }
 pub fn Span.has(self, count: Int) -> Bool { @least <= count <= @most }
 
+pub fn Span.label(self) -> Text {
+  if @least == @most { "{@least}" } else { "{@least} or {@most}" }
+}
+
 // What to compose: how many clues there are, how many are to blame, and how long the argument is.
 pub data Recipe { side: Side, clues: Int, core: Span, steps: Span }
 

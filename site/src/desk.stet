@@ -7,28 +7,29 @@ import ./grid { Grid }
 import ./keys { commands }
 import ./pad { Pad }
 import ./proof_page { Proof }
+import ./place { Place }
 import ./puzzle { Puzzle }
 import ./scene { filled, penciled }
 import ./session { session }
 
-pub view Desk(puzzle: Puzzle, title: Str, source: Str) {
+pub view Desk(puzzle: Puzzle, place: Place) {
   live game = session(puzzle)
 
+  <title>"{place.title()} · Prove It Impossible"</title>
   if @game.verdict is some(verdict) and verdict.is_win() {
     <Proof
       puzzle={puzzle}
-      title={title}
-      source={source}
+      place={place}
       cited={@game.cited}
       verdict={verdict}
       on.resume={@game.resume()}
     />
   } else {
-    <Workings puzzle={puzzle} title={title} source={source} game={@game}/>
+    <Workings puzzle={puzzle} place={place} game={@game}/>
   }
 }
 
-view Workings(puzzle: Puzzle, title: Str, source: Str, game: session) {
+view Workings(puzzle: Puzzle, place: Place, game: session) {
   live counterexample = if game.verdict is some(:rejected(grid)) { some(grid) } else { none }
   live scene = match @counterexample {
     some(grid) => filled(puzzle.side, puzzle.clues, game.cited, grid)
@@ -51,8 +52,8 @@ view Workings(puzzle: Puzzle, title: Str, source: Str, game: session) {
 
   <main class="desk" on.keydown={press(event)}>
     <header>
-      <p class="eyebrow">{source}</p>
-      <h2>{title} " " <em>"This grid has no solution."</em></h2>
+      <p class="eyebrow">{place.source()}</p>
+      <h2>"{place.title()}. " <em>"This grid has no solution."</em></h2>
       <p>
         "Each row and column should hold 1 to {puzzle.side} once. A box adds up to its number, "
         "and a sign points at the smaller digit. Which few clues can't all be true?"

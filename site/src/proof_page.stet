@@ -5,19 +5,13 @@ import ./board { Figure }
 import ./clue { Clue }
 import ./grid { Grid }
 import ./narrate { narrate }
+import ./place { Place }
 import ./puzzle { Puzzle }
 import ./scene { blamed, escape, illustrate }
 import ./verdict { Verdict }
 import ./words { Words }
 
-pub view Proof(
-  puzzle: Puzzle,
-  title: Str,
-  source: Str,
-  cited: [Clue],
-  verdict: Verdict,
-  on.resume,
-) {
+pub view Proof(puzzle: Puzzle, place: Place, cited: [Clue], verdict: Verdict, on.resume) {
   is_tight = verdict is :tight(_)
 
   <main class="proof">
@@ -25,8 +19,8 @@ pub view Proof(
       <Figure scene={blamed(puzzle.side, puzzle.clues, puzzle.core)} label="The clues to blame"/>
       <div class="stamp" class.is-gold={is_tight} aria-hidden="true">"Q.E.D."</div>
       <div class="theorem">
-        <p class="eyebrow">{source}</p>
-        <h2 tabindex="-1" autofocus>{title} " " <em>"Proved impossible."</em></h2>
+        <p class="eyebrow">{place.source()}</p>
+        <h2 tabindex="-1" autofocus>"{place.title()}. " <em>"Proved impossible."</em></h2>
         <p>"Under the basic rules, these clues can't all be true."</p>
         <ul class="premises">
           for clue in cited key clue {
@@ -35,7 +29,12 @@ pub view Proof(
         </ul>
         <Credit is_tight={is_tight} spare={cited.count(clue => not puzzle.core.has(clue))}/>
         <div class="row">
-          <button on.click={on.resume()}><Icon name={icons.pencil}/>"Back to the grid"</button>
+          <a class="button" class.primary={is_tight} href={place.next().address()}>
+            "Next puzzle"<Icon name={icons.arrow_right}/>
+          </a>
+          <button class.primary={not is_tight} on.click={on.resume()}>
+            <Icon name={icons.pencil}/>"Back to the grid"
+          </button>
         </div>
       </div>
     </header>

@@ -1,0 +1,25 @@
+.contents { width: min(50rem, 100vw - 1rem); max-width: none; background: var(--page); }
+header { display: flex; align-items: center; justify-content: space-between; }
+h2 { margin: 0; font-size: 1.5rem; }
+h3 { flex-wrap: wrap; column-gap: 1rem; }
+section { margin: 0; padding-top: 0.6rem; border-top: 1px solid var(--hairline); }
+
+ul { display: grid; grid-template-columns: repeat(6, minmax(0, 1fr)); gap: 0.4rem; margin: 0; padding: 0; list-style: none; }
+li { margin: 0; }
+
+@media (max-width: 36rem) {
+  ul { grid-template-columns: repeat(3, minmax(0, 1fr)); }
+}
+
+a {
+  display: grid;
+  gap: 0.15rem;
+  padding: 0.45rem 0.45rem 0.1rem;
+  border-radius: var(--radius);
+  color: var(--ink);
+  text-decoration: none;
+}
+
+a:hover { background: var(--ghost); }
+a[aria-current] { background: var(--blue-wash); color: var(--blue); font-weight: 700; }
+a span { display: flex; align-items: center; justify-content: center; gap: 0.3rem; }

@@ -1,0 +1,52 @@
+// The table of contents, with a small picture of each proposition.
+import icons { Icon }
+import widgets/dialog
+import ./board { Figure }
+import ./books { Book, Number, book_of, clues_of }
+import ./place { Place }
+import ./scene { bare }
+
+pub view Contents(current: Place?, on.close) {
+  <dialog.Dialog class="contents" aria-label="Contents" on.close={on.close()}>
+    <header>
+      <h2>"Contents"</h2>
+      <button class="ghost icon" aria-label="Close" on.click={on.close()}>
+        <Icon name={icons.x}/>
+      </button>
+    </header>
+    for book in Book.all {
+      recipe = book.recipe()
+      <section>
+        <h3>
+          "Book {book.numeral}. {book.title}"
+          <span class="aside">
+            "{recipe.side} by {recipe.side}, {recipe.core.label()} clues to blame"
+          </span>
+        </h3>
+        <ul>
+          for number in book.numbers() {
+            <li><Entry number={number} current={current} on.leave={on.close()}/></li>
+          }
+        </ul>
+      </section>
+    }
+  </dialog.Dialog>
+}
+
+view Entry(number: Number, current: Place?, on.leave) {
+  place = Place.proposition(number)
+
+  <a
+    href={place.address()}
+    aria-label={place.title()}
+    aria-current={if current == place { "page" }}
+    on.click={on.leave()}
+  >
+    <Figure
+      scene={bare(book_of(number).recipe().side, clues_of(number), [])}
+      label="Its grid"
+      class="is-thumbnail"
+    />
+    <span>"{number}"</span>
+  </a>
+}
