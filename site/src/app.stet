@@ -5,14 +5,17 @@ import ./books { Number, book_of, clues_of }
 import ./contents { Contents }
 import ./desk { Desk }
 import ./place { Place }
+import ./progress
 import ./puzzle { Puzzle }
 
 const config = site.Config { base: "./" }
 
 var shows_contents = false
 
-view Page(proposition: Text = "1") at "/" {
-  live place = Place.from_query(proposition)
+view Page(proposition: Text = "") at "/" {
+  // This is chosen once, so that a win doesn't sweep its own proof away.
+  var opening = Place.proposition(progress.honors.first_unproved())
+  live place = if proposition == "" { some(@opening) } else { Place.from_query(proposition) }
 
   <div class="page">
     <Masthead/>

@@ -1,8 +1,11 @@
 // The two kinds of clue, and what it means for some clues to be impossible.
+import json { Json }
 import ./grid { Cell, Grid, Side, cell_name, is_inside, parse_cell }
 
 pub type Cage = List<Cell> where 2 <= it.size <= 3
 pub type Clue = sum(cage: Cage, total: Int) | less(smaller: Cell, larger: Cell)
+
+pub Clue is Json
 
 pub fn Clue.holds_in(self, grid: Grid) -> Bool {
   match self {

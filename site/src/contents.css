@@ -1,8 +1,8 @@
 .contents { width: min(50rem, 100vw - 1rem); max-width: none; background: var(--page); }
-header { display: flex; align-items: center; justify-content: space-between; }
+header { display: flex; align-items: center; gap: 1rem; }
 h2 { margin: 0; font-size: 1.5rem; }
 h3 { flex-wrap: wrap; column-gap: 1rem; }
-section { margin: 0; padding-top: 0.6rem; border-top: 1px solid var(--hairline); }
+section { margin: 0; padding-block: 0.6rem 0.3rem; border-top: 1px solid var(--hairline); }
 
 ul { display: grid; grid-template-columns: repeat(6, minmax(0, 1fr)); gap: 0.4rem; margin: 0; padding: 0; list-style: none; }
 li { margin: 0; }
@@ -12,6 +12,7 @@ li { margin: 0; }
 }
 
 a {
+  position: relative;
   display: grid;
   gap: 0.15rem;
   padding: 0.45rem 0.45rem 0.1rem;
@@ -22,4 +23,23 @@ a {
 
 a:hover { background: var(--ghost); }
 a[aria-current] { background: var(--blue-wash); color: var(--blue); font-weight: 700; }
-a span { display: flex; align-items: center; justify-content: center; gap: 0.3rem; }
+a span { text-align: center; }
+
+.score { flex: 1; margin: 0; font-size: 0.9rem; font-style: italic; color: var(--faded); }
+
+i {
+  position: absolute;
+  right: 0;
+  bottom: 0.7rem;
+  display: grid;
+  place-content: center;
+  width: 2rem;
+  aspect-ratio: 1;
+  border: 2px solid var(--page);
+  border-radius: 50%;
+  background: var(--red);
+  color: var(--sheet);
+}
+
+i.is-gold { background: var(--yellow); color: var(--on-yellow); }
+i.is-gold :global(svg) { fill: currentColor; }

@@ -2,14 +2,16 @@
 import icons { Icon }
 import widgets/dialog
 import ./board { Figure }
-import ./books { Book, Number, book_of, clues_of }
+import ./books { Book, Number, book_of, clues_of, proposition_count }
 import ./place { Place }
+import ./progress
 import ./scene { bare }
 
 pub view Contents(current: Place?, on.close) {
   <dialog.Dialog class="contents" aria-label="Contents" on.close={on.close()}>
     <header>
       <h2>"Contents"</h2>
+      <Score/>
       <button class="ghost icon" aria-label="Close" on.click={on.close()}>
         <Icon name={icons.x}/>
       </button>
@@ -33,12 +35,27 @@ pub view Contents(current: Place?, on.close) {
   </dialog.Dialog>
 }
 
+view Score() {
+  earned = Book.all
+    .flat_map(book => book.numbers())
+    .filter_map(number => progress.honors.of(:proposition(number)))
+  credits = earned.count(honor => honor == :extra_credit)
+
+  <p class="score">"{earned.size} of {proposition_count} proved, {credits} with extra credit"</p>
+}
+
 view Entry(number: Number, current: Place?, on.leave) {
   place = Place.proposition(number)
+  honor = progress.honors.of(place)
+  standing = match honor {
+    none => ""
+    some(:proved) => ", proved"
+    some(:extra_credit) => ", extra credit"
+  }
 
   <a
     href={place.address()}
-    aria-label={place.title()}
+    aria-label="{place.title()}{standing}"
     aria-current={if current == place { "page" }}
     on.click={on.leave()}
   >
@@ -48,5 +65,10 @@ view Entry(number: Number, current: Place?, on.leave) {
       class="is-thumbnail"
     />
     <span>"{number}"</span>
+    if honor is some(earned) {
+      <i class.is-gold={earned == :extra_credit}>
+        <Icon name={if earned == :extra_credit { icons.star } else { icons.check }}/>
+      </i>
+    }
   </a>
 }

@@ -13,7 +13,7 @@ import ./scene { filled, penciled }
 import ./session { session }
 
 pub view Desk(puzzle: Puzzle, place: Place) {
-  live game = session(puzzle)
+  live game = session(place, puzzle)
 
   <title>"{place.title()} · Prove It Impossible"</title>
   if @game.verdict is some(verdict) and verdict.is_win() {

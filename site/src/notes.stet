@@ -1,9 +1,10 @@
 // A player's pencil work. It has no say in a verdict, so it may be as wrong as they like.
+import json { Json }
 import ./grid { Cell, Digit, Side, are_in_line, cells_of }
 import ./marks { Marks }
 
-pub data Note { cell: Cell, digit: Digit }
-pub data Notes { written: Map<Cell, Digit> = Map(), crossed: List<Note> = [] }
+pub data Note is Json { cell: Cell, digit: Digit }
+pub data Notes is Json { written: Map<Cell, Digit> = Map(), crossed: List<Note> = [] }
 
 // Writes the digit in the cell, or rubs it out if it's there already.
 pub fn Notes.write(edit self, cell: Cell, digit: Digit) {

@@ -17,6 +17,13 @@ pub fn Place.title(self) -> Text {
 
 pub fn Place.source(self) -> Text { "Book {@book().numeral} · {@book().title}" }
 
+// What the puzzle's work and honor are saved under.
+pub fn Place.key(self) -> Text {
+  match self {
+    :proposition(number) => "proposition-{number}"
+  }
+}
+
 // It's all in the query, so that any host of plain files can serve it.
 pub fn Place.address(self) -> Href {
   match self {

@@ -96,7 +96,7 @@ pub fn illustrate(side: Side, core: [Clue], step: Step) -> Scene {
 
   for edit shown in scene.cells {
     before = step.before.digits(shown.cell)
-    left = step.after?.digits(shown.cell) else before
+    left = step.after?.digits(shown.cell) else copy before
     struck = before.filter(digit => not left.has(digit))
     is_examined = step.reason.cells().has(shown.cell)
       or (step.reason is :only_place(line, _) and line.has(shown.cell))

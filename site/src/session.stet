@@ -1,4 +1,5 @@
 // The state of one session at a puzzle, and all that the player can do in it.
+import storage
 import extra/undo
 import widgets/toasts
 import ./clue { Clue }
@@ -7,13 +8,17 @@ import ./grid { Cell, moved }
 import ./hint { Hint, next_hint, struck_by }
 import ./keys { Stroke }
 import ./notes { Notes }
+import ./place { Place }
+import ./progress
 import ./puzzle { Puzzle }
 import ./work { Work }
 
-pub helper session(puzzle: Puzzle) {
-  var work = Work {}
+pub helper session(place: Place, puzzle: Puzzle) {
   var tried: List<Clue>? = none
   var history = undo.History<Notes>.new()
+
+  live saved = storage.slot("work/{place.key()}", Work {}, on.outside_change: forget_steps())
+  live work = @saved.value
 
   // The cell that the pencil is on.
   pub var cursor: Cell? = none
@@ -38,7 +43,8 @@ pub helper session(puzzle: Puzzle) {
   pub live verdict = if @tried == some(@cited) { some(puzzle.try_clues(@cited)) } else { none }
 
   pub fn toggle(clue: Clue) {
-    if @work.toggle(puzzle, clue) {
+    this_puzzle = puzzle
+    if @saved.change(it => it.toggle(this_puzzle, clue)) {
       @tried = none
       @hint = none
     } else {
@@ -49,7 +55,9 @@ pub helper session(puzzle: Puzzle) {
   pub fn point_at(take clue: Clue?) { @pointed = clue }
 
   pub fn try_cited() {
-    if @can_try { @tried = @cited }
+    if not @can_try { return }
+    @tried = @cited
+    if @verdict is some(verdict) and verdict.is_win() { progress.record(place, verdict) }
   }
 
   pub fn resume() { @tried = none }
@@ -90,8 +98,14 @@ pub helper session(puzzle: Puzzle) {
     @hint = given
   }
 
+  // Another tab has changed the work, which Undo would now erase.
+  fn forget_steps() {
+    @history.clear()
+    @hint = none
+  }
+
   fn keep(changed: Notes) {
-    @work.notes = changed
+    @saved.change(it => it.notes = changed)
     @hint = none
   }
 }

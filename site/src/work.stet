@@ -1,9 +1,10 @@
 // What a player has done on one puzzle.
+import json { Json }
 import ./clue { Clue }
 import ./notes { Notes }
 import ./puzzle { Puzzle }
 
-pub data Work { picked: List<Clue> = [], notes: Notes = Notes {} }
+pub data Work is Json { picked: List<Clue> = [], notes: Notes = Notes {} }
 
 // The clues that count as cited, in the puzzle's order.
 pub fn Work.cited(self, puzzle: Puzzle) -> List<Clue> {
