@@ -1,26 +1,37 @@
 import icons { Icon }
 import site
+import worker
 import widgets/toasts
-import ./books { Number, book_of, clues_of }
+import ./books { Book, Number, book_of, clues_of }
 import ./contents { Contents }
 import ./desk { Desk }
+import ./exercises { Seed, exercise_clues }
 import ./place { Place }
 import ./progress
 import ./puzzle { Puzzle }
 
-const config = site.Config { base: "./" }
+const config = site.Config { base: "./", wasm: ["site/src/exercises"] }
 
 var shows_contents = false
 
-view Page(proposition: Text = "") at "/" {
+view Page(proposition: Text = "", book: Text = "", exercise: Text = "") at "/" {
   // This is chosen once, so that a win doesn't sweep its own proof away.
   var opening = Place.proposition(progress.honors.first_unproved())
-  live place = if proposition == "" { some(@opening) } else { Place.from_query(proposition) }
+  live place = if proposition == "" and exercise == "" {
+    some(@opening)
+  } else {
+    Place.from_query(proposition, book, exercise)
+  }
 
   <div class="page">
     <Masthead/>
     match @place {
       some(:proposition(number)) => <Proposition key={number} number={number}/>
+      some(:exercise(its_book, seed)) => <Exercise
+        key={(its_book, seed)}
+        book={its_book}
+        seed={seed}
+      />
       none => <Missing/>
     }
     if @shows_contents {
@@ -44,6 +55,28 @@ view Proposition(number: Number) {
     else panic("every proposition is a puzzle")
 
   <Desk puzzle={@puzzle} place={:proposition(number)}/>
+}
+
+view Exercise(book: Book, seed: Seed) {
+  var puzzle: Puzzle? = none
+
+  // Composing can take a second or two, so it's only done on this thread if no worker will start.
+  task compose {
+    (wanted, number) = (book, seed)
+    clues =
+      (await worker.run(() => exercise_clues(wanted, number))) else exercise_clues(wanted, number)
+    @puzzle = Puzzle.of(wanted.recipe().side, clues) else panic("every exercise is a puzzle")
+  }
+
+  if @puzzle is some(puzzle) {
+    <Desk puzzle={puzzle} place={:exercise(book, seed)}/>
+  } else {
+    <main class="interlude" aria-busy="true">
+      <title>"Prove It Impossible"</title>
+      <span class="spinner"></span>
+      <p role="status">"Planting a flaw…"</p>
+    </main>
+  }
 }
 
 view Missing() {

@@ -1,4 +1,4 @@
-import test_tabs { css, open_tab }
+import test_tabs { css, open_tab, wait }
 import ./playing { cited, first_core, try_clues }
 
 with test_tabs
@@ -15,7 +15,7 @@ test "the contents lead to any proposition, and Back returns" {
   tab = open_tab("/?proposition=2")
   tab.click("C2 < C1")
   tab.click("Contents")
-  expect tab.count(css("dialog li")) == 24
+  expect tab.count(css("dialog a")) == 24
   expect tab.attribute(css("[aria-current]"), "aria-label") == "Proposition 2"
   tab.click("Proposition 19")
   expect tab.count(css("dialog")) == 0 and tab.address() == "/?proposition=19"
@@ -33,9 +33,37 @@ test "a proof leads on to the next puzzle" {
 }
 
 test "an address that names no puzzle says so" {
-  tab = open_tab(each("/?proposition=25", "/?proposition=0", "/?proposition=x"))
+  tab = open_tab(each("/?proposition=25", "/?proposition=0", "/?proposition=x", "/?exercise=5"))
   expect tab.is_visible("There's no such puzzle.")
   tab.click("See what there is")
   tab.click("Proposition 3")
   expect tab.count(css(".target")) == 16
+}
+
+test "an exercise is composed from its address, and can be won" {
+  tab = open_tab("/?book=I&exercise=1001")
+  expect tab.is_visible("Planting a flaw…")
+  wait(1s)
+  try_clues(tab, "A3 + B3 = 5, C3 + D3 + D4 = 9, D4 < D3")
+  expect tab.texts(css("h2")) == ["Exercise 1001. Proved impossible."]
+  tab.click("Next puzzle")
+  wait(1s)
+  expect tab.texts(css("h2")) == ["Exercise 1002. This grid has no solution."] and cited(tab) == ""
+
+  // Exercises aren't counted among the propositions.
+  tab.click("Contents")
+  expect tab.texts(css(".score")) == ["0 of 24 proved, 0 with extra credit"]
+}
+
+test "the contents offer a new exercise, and leaving while it's composed does no harm" {
+  tab = open_tab("/")
+  tab.click("Contents")
+  tab.click("A new exercise for Book II")
+  expect tab.address().starts_with("/?book=II&exercise=")
+  tab.back()
+  wait(1s)
+  expect tab.texts(css("h2")) == ["Proposition 1. This grid has no solution."]
+  tab.forward()
+  wait(1s)
+  expect tab.count(css(".citation")) == 11
 }

@@ -1,14 +1,14 @@
-.contents { width: min(50rem, 100vw - 1rem); max-width: none; background: var(--page); }
+.contents { width: min(52rem, 100vw - 1rem); max-width: none; background: var(--page); }
 header { display: flex; align-items: center; gap: 1rem; }
 h2 { margin: 0; font-size: 1.5rem; }
 h3 { flex-wrap: wrap; column-gap: 1rem; }
 section { margin: 0; padding-block: 0.6rem 0.3rem; border-top: 1px solid var(--hairline); }
 
-ul { display: grid; grid-template-columns: repeat(6, minmax(0, 1fr)); gap: 0.4rem; margin: 0; padding: 0; list-style: none; }
+ul { display: grid; grid-template-columns: repeat(7, minmax(0, 1fr)); gap: 0.4rem; margin: 0; padding: 0; list-style: none; }
 li { margin: 0; }
 
 @media (max-width: 36rem) {
-  ul { grid-template-columns: repeat(3, minmax(0, 1fr)); }
+  ul { grid-template-columns: repeat(4, minmax(0, 1fr)); }
 }
 
 a {
@@ -43,3 +43,22 @@ i {
 
 i.is-gold { background: var(--yellow); color: var(--on-yellow); }
 i.is-gold :global(svg) { fill: currentColor; }
+
+.fresh {
+  display: grid;
+  place-content: center;
+  justify-items: center;
+  gap: 0.2rem;
+  width: calc(100% - 0.9rem);
+  height: auto;
+  aspect-ratio: 1;
+  margin: 0.45rem;
+  padding: 0;
+  border: 1px dashed var(--faded);
+  font-size: clamp(0.7rem, 2vw, 0.85rem);
+  line-height: 1.1;
+  text-align: center;
+  white-space: normal;
+}
+
+.fresh:hover { background: var(--ghost); }

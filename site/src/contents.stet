@@ -1,13 +1,20 @@
 // The table of contents, with a small picture of each proposition.
 import icons { Icon }
+import router
 import widgets/dialog
 import ./board { Figure }
 import ./books { Book, Number, book_of, clues_of, proposition_count }
+import ./exercises { last_seed }
 import ./place { Place }
 import ./progress
 import ./scene { bare }
 
 pub view Contents(current: Place?, on.close) {
+  fn open_exercise(book: Book) {
+    router.push(Place.exercise(book, 1 + Random.below(last_seed)).address())
+    on.close()
+  }
+
   <dialog.Dialog class="contents" aria-label="Contents" on.close={on.close()}>
     <header>
       <h2>"Contents"</h2>
@@ -29,6 +36,15 @@ pub view Contents(current: Place?, on.close) {
           for number in book.numbers() {
             <li><Entry number={number} current={current} on.leave={on.close()}/></li>
           }
+          <li>
+            <button
+              class="plain fresh"
+              aria-label="A new exercise for Book {book.numeral}"
+              on.click={open_exercise(book)}
+            >
+              <Icon name={icons.dices}/>"A new exercise"
+            </button>
+          </li>
         </ul>
       </section>
     }

@@ -1,17 +1,20 @@
 // A place is where a puzzle is found: its address, its title and what comes after it.
 import ./books { Book, Number, book_of, proposition_count }
+import ./exercises { Seed, last_seed }
 
-pub type Place = proposition(Number)
+pub type Place = proposition(Number) | exercise(Book, Seed)
 
 pub fn Place.book(self) -> Book {
   match self {
     :proposition(number) => book_of(number)
+    :exercise(book, _) => book
   }
 }
 
 pub fn Place.title(self) -> Text {
   match self {
     :proposition(number) => "Proposition {number}"
+    :exercise(_, seed) => "Exercise {seed}"
   }
 }
 
@@ -21,6 +24,7 @@ pub fn Place.source(self) -> Text { "Book {@book().numeral} · {@book().title}" 
 pub fn Place.key(self) -> Text {
   match self {
     :proposition(number) => "proposition-{number}"
+    :exercise(book, seed) => "exercise-{book.numeral}-{seed}"
   }
 }
 
@@ -28,15 +32,20 @@ pub fn Place.key(self) -> Text {
 pub fn Place.address(self) -> Href {
   match self {
     :proposition(number) => "?proposition={number}"
+    :exercise(book, seed) => "?book={book.numeral}&exercise={seed}"
   }
 }
 
-pub fn Place.from_query(proposition: Str) -> Place? {
-  :proposition(try Number.of(try proposition.to_int()))
+pub fn Place.from_query(proposition: Str, book: Str, exercise: Str) -> Place? {
+  if proposition != "" { return :proposition(try Number.of(try proposition.to_int())) }
+  :exercise(try Book.all.first_where(it => it.numeral == book), try Seed.of(try exercise.to_int()))
 }
 
+// After the last proposition come the last book's exercises.
 pub fn Place.next(self) -> Place {
   match self {
-    :proposition(number) => :proposition(number % proposition_count + 1)
+    :proposition(number) if number < proposition_count => :proposition(number + 1)
+    :proposition(_) => :exercise(@book(), 1)
+    :exercise(book, seed) => :exercise(book, seed % last_seed + 1)
   }
 }
