@@ -10,7 +10,7 @@ import ./place { Place }
 import ./progress
 import ./puzzle { Puzzle }
 
-const config = site.Config { base: "./", wasm: ["site/src/exercises"] }
+const config = site.Config { wasm: ["site/src/exercises"] }
 
 var shows_contents = false
 
