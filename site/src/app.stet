@@ -6,6 +6,7 @@ import ./books { Book, Number, book_of, clues_of }
 import ./contents { Contents }
 import ./desk { Desk }
 import ./exercises { Seed, exercise_clues }
+import ./help { Help }
 import ./place { Place }
 import ./progress
 import ./puzzle { Puzzle }
@@ -13,6 +14,7 @@ import ./puzzle { Puzzle }
 const config = site.Config { wasm: ["site/src/exercises"] }
 
 var shows_contents = false
+var shows_help = false
 
 view Page(proposition: Text = "", book: Text = "", exercise: Text = "") at "/" {
   // This is chosen once, so that a win doesn't sweep its own proof away.
@@ -37,6 +39,7 @@ view Page(proposition: Text = "", book: Text = "", exercise: Text = "") at "/" {
     if @shows_contents {
       <Contents current={@place} on.close={@shows_contents = false}/>
     }
+    if @shows_help { <Help on.close={@shows_help = false}/> }
     <toasts.ToastList/>
   </div>
 }
@@ -44,8 +47,11 @@ view Page(proposition: Text = "", book: Text = "", exercise: Text = "") at "/" {
 view Masthead() {
   <header class="masthead">
     <h1>"Prove It " <em>"Impossible"</em></h1>
-    <button class="ghost" on.click={@shows_contents = true}>
-      <Icon name={icons.book_open}/>"Contents"
+    <button class="ghost" aria-label="How to play" on.click={@shows_help = true}>
+      <Icon name={icons.circle_help}/><span class="wide-only">"How to play"</span>
+    </button>
+    <button class="ghost" aria-label="Contents" on.click={@shows_contents = true}>
+      <Icon name={icons.book_open}/><span class="wide-only">"Contents"</span>
     </button>
   </header>
 }

@@ -1,6 +1,3 @@
-.contents { width: min(52rem, 100vw - 1rem); max-width: none; background: var(--page); }
-header { display: flex; align-items: center; gap: 1rem; }
-h2 { margin: 0; font-size: 1.5rem; }
 h3 { flex-wrap: wrap; column-gap: 1rem; }
 section { margin: 0; padding-block: 0.6rem 0.3rem; border-top: 1px solid var(--hairline); }
 
@@ -25,7 +22,7 @@ a:hover { background: var(--ghost); }
 a[aria-current] { background: var(--blue-wash); color: var(--blue); font-weight: 700; }
 a span { text-align: center; }
 
-.score { flex: 1; margin: 0; font-size: 0.9rem; font-style: italic; color: var(--faded); }
+.score { margin: 0 0 0.5rem; font-size: 0.9rem; font-style: italic; color: var(--faded); }
 
 i {
   position: absolute;

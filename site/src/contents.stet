@@ -1,10 +1,10 @@
 // The table of contents, with a small picture of each proposition.
 import icons { Icon }
 import router
-import widgets/dialog
 import ./board { Figure }
 import ./books { Book, Number, book_of, clues_of, proposition_count }
 import ./exercises { last_seed }
+import ./leaflet { Leaflet }
 import ./place { Place }
 import ./progress
 import ./scene { bare }
@@ -15,14 +15,8 @@ pub view Contents(current: Place?, on.close) {
     on.close()
   }
 
-  <dialog.Dialog class="contents" aria-label="Contents" on.close={on.close()}>
-    <header>
-      <h2>"Contents"</h2>
-      <Score/>
-      <button class="ghost icon" aria-label="Close" on.click={on.close()}>
-        <Icon name={icons.x}/>
-      </button>
-    </header>
+  <Leaflet title="Contents" on.close={on.close()}>
+    <Score/>
     for book in Book.all {
       recipe = book.recipe()
       <section>
@@ -48,7 +42,7 @@ pub view Contents(current: Place?, on.close) {
         </ul>
       </section>
     }
-  </dialog.Dialog>
+  </Leaflet>
 }
 
 view Score() {
