@@ -3,6 +3,7 @@ import icons { Icon }
 import widgets/shortcuts
 import ./clue { Clue }
 import ./easel { Easel, focus_cell }
+import ./frame { Frame }
 import ./grid { Grid }
 import ./keys { commands }
 import ./pad { Pad }
@@ -15,18 +16,28 @@ import ./session { session }
 pub view Desk(puzzle: Puzzle, place: Place) {
   live game = session(place, puzzle)
 
-  <title>"{place.title()} · Prove It Impossible"</title>
-  if @game.verdict is some(verdict) and verdict.is_win() {
-    <Proof
-      puzzle={puzzle}
-      place={place}
-      cited={@game.cited}
-      verdict={verdict}
-      on.resume={@game.resume()}
-    />
-  } else {
-    <Workings puzzle={puzzle} place={place} game={@game}/>
+  var listener = shortcuts.Listener()
+
+  fn press(key: KeyEvent) {
+    if @game.verdict is not none { return }
+    stroke = @listener.press(key, commands(puzzle.side, @game.cursor is not none)) else return
+    @game.run(stroke)
+    if stroke is :move(..) and @game.cursor is some(cell) { focus_cell(cell) }
   }
+
+  <Frame place={place} on.keydown={press(event)}>
+    if @game.verdict is some(verdict) and verdict.is_win() {
+      <Proof
+        puzzle={puzzle}
+        place={place}
+        cited={@game.cited}
+        verdict={verdict}
+        on.resume={@game.resume()}
+      />
+    } else {
+      <Workings puzzle={puzzle} place={place} game={@game}/>
+    }
+  </Frame>
 }
 
 view Workings(puzzle: Puzzle, place: Place, game: session) {
@@ -41,16 +52,7 @@ view Workings(puzzle: Puzzle, place: Place, game: session) {
     }
   }
 
-  var listener = shortcuts.Listener()
-
-  fn press(key: KeyEvent) {
-    if @counterexample is not none { return }
-    stroke = @listener.press(key, commands(puzzle.side, game.cursor is not none)) else return
-    game.run(stroke)
-    if stroke is :move(..) and game.cursor is some(cell) { focus_cell(cell) }
-  }
-
-  <main class="desk" on.keydown={press(event)}>
+  <main class="desk">
     <header>
       <p class="eyebrow">{place.source()}</p>
       <h2>"{place.title()}. " <em>"This grid has no solution."</em></h2>

@@ -66,3 +66,16 @@ test "pencil marks have no say in a verdict, and can't be changed while it hides
   choose(tab, "D3")
   expect tab.texts(css(".digit")) == ["4"] and tab.is_visible("in D3")
 }
+
+test "keys reach the chosen cell wherever the focus has gone" {
+  tab = open_tab("/")
+  choose(tab, "C2")
+  tab.click(css("[data-clue='A1 < A2']"))
+  tab.press("q")
+  tab.click(css("h1"))
+  tab.press("w")
+  tab.click("How to play")
+  tab.click("Close")
+  tab.press("e")
+  expect marks_in(tab, ".easel", "C2") == "4"
+}
