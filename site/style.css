@@ -47,7 +47,12 @@ body { font-variant-numeric: lining-nums; }
 .masthead h1 { margin: 0 auto 0 0; font-size: clamp(1.1rem, 4vw, 1.6rem); letter-spacing: 0; }
 .masthead em { color: var(--red); }
 
-.eyebrow { font-size: 0.78rem; letter-spacing: 0.12em; text-transform: uppercase; color: var(--faded); }
+.eyebrow {
+  font-size: 0.78rem;
+  letter-spacing: 0.12em;
+  text-transform: uppercase;
+  color: var(--faded);
+}
 
 /* A clue in the middle of a sentence. */
 .quoted {
@@ -65,7 +70,27 @@ h3 { margin: 0 0 0.5rem; font-size: 1.05rem; }
 
 /* A remark at the far end of a heading. */
 h3:has(.aside) { display: flex; align-items: baseline; }
-.aside { margin-left: auto; font-size: 0.9rem; font-weight: 400; font-style: italic; color: var(--faded); }
+
+.aside {
+  margin-left: auto;
+  font-size: 0.9rem;
+  font-weight: 400;
+  font-style: italic;
+  color: var(--faded);
+}
 
 /* A screen that has no puzzle on it. */
-.interlude { display: grid; justify-items: center; gap: 1rem; padding-block: 18vh; text-align: center; }
+.interlude {
+  display: grid;
+  justify-items: center;
+  gap: 1rem;
+  padding-block: 18vh;
+  text-align: center;
+}
+
+/* A screen's heading takes the focus as it appears, which also scrolls back to the top. */
+h2[tabindex] { outline: none; scroll-margin-top: 100vh; }
+
+@media print {
+  button, .button { display: none; }
+}

@@ -1,5 +1,5 @@
 import test_tabs { css, open_tab, wait }
-import ./playing { cited, first_core, try_clues }
+import ./playing { cited, first_core, submit, try_clues }
 
 with test_tabs
 
@@ -66,4 +66,36 @@ test "the contents offer a new exercise, and leaving while it's composed does no
   tab.forward()
   wait(1s)
   expect tab.count(css(".citation")) == 11
+}
+
+test "the largest puzzle and its proof fit a small phone" {
+  set_time_limit(120s)
+  tab = open_tab("/?proposition=23")
+  tab.resize(340, 640)
+  expect not tab.overflows_horizontally(css("html"))
+  try_clues(
+    tab,
+    "E1 + E2 = 3, B2 + C2 = 9, A3 + B3 + A4 = 11, B4 + C4 = 4, C1 < D1, B3 < A3, E4 < D4",
+  )
+  expect tab.count(css(".escapes li")) == 7 and not tab.overflows_horizontally(css("html"))
+
+  // The button was at the foot of the page, and the proof begins at its top.
+  expect tab.is_focused(css("h2")) and tab.bounding_box(css("h1")).y >= 0.0
+}
+
+test "a rejection doesn't move the clues" {
+  set_time_limit(120s)
+  tab = open_tab("/")
+  tab.resize(1280, 900)
+  tab.click("A1 < A2")
+  before = tab.bounding_box("C1 < D1")
+  tab.click(submit)
+  expect tab.is_visible("Not impossible yet.") and tab.bounding_box("C1 < D1") == before
+}
+
+test "nothing that's pressed at random breaks the page" {
+  set_time_limit(120s)
+  tab = open_tab(each("/", "/?proposition=14"))
+  tab.run_random_steps(80)
+  expect tab.count(css("h1")) == 1
 }

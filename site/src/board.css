@@ -20,7 +20,14 @@ text { text-anchor: middle; dominant-baseline: central; fill: var(--ink); }
 .seal text { font: 700 19px var(--font-figures); fill: var(--symbol); }
 .reach { fill: transparent; }
 .face { fill: var(--face); stroke: var(--edge); stroke-width: 2; }
-.sign { fill: none; stroke: var(--symbol); stroke-width: 3.2; stroke-linecap: round; stroke-linejoin: round; }
+
+.sign {
+  fill: none;
+  stroke: var(--symbol);
+  stroke-width: 3.2;
+  stroke-linecap: round;
+  stroke-linejoin: round;
+}
 
 .cage, .face, .sign, text { transition: fill 0.25s, stroke 0.25s; }
 
@@ -42,8 +49,8 @@ text { text-anchor: middle; dominant-baseline: central; fill: var(--ink); }
   .seal.is-pointed .reach { fill: var(--edge); opacity: 0.35; }
 }
 .is-live .mark text { font-size: 22px; }
-.is-live .struck path { stroke: var(--faded); stroke-width: 1.5; }
-.is-live .cell .mark.struck text { opacity: 0.4; }
+.is-live .struck path { stroke: var(--ghost-ink); stroke-width: 1.5; }
+.is-live .cell .mark.struck text { opacity: 0.3; }
 
 .alarm { fill: var(--red); fill-opacity: 0.13; stroke: var(--red); stroke-width: 4; }
 

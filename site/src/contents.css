@@ -1,7 +1,15 @@
 h3 { flex-wrap: wrap; column-gap: 1rem; }
 section { margin: 0; padding-block: 0.6rem 0.3rem; border-top: 1px solid var(--hairline); }
 
-ul { display: grid; grid-template-columns: repeat(7, minmax(0, 1fr)); gap: 0.4rem; margin: 0; padding: 0; list-style: none; }
+ul {
+  display: grid;
+  grid-template-columns: repeat(7, minmax(0, 1fr));
+  gap: 0.4rem;
+  margin: 0;
+  padding: 0;
+  list-style: none;
+}
+
 li { margin: 0; }
 
 @media (max-width: 36rem) {

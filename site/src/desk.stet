@@ -55,7 +55,7 @@ view Workings(puzzle: Puzzle, place: Place, game: session) {
   <main class="desk">
     <header>
       <p class="eyebrow">{place.source()}</p>
-      <h2>"{place.title()}. " <em>"This grid has no solution."</em></h2>
+      <h2 tabindex="-1" autofocus>"{place.title()}. " <em>"This grid has no solution."</em></h2>
       <p>
         "Each row and column should hold 1 to {puzzle.side} once. A box adds up to its number, "
         "and a sign points at the smaller digit. Which few clues can't all be true?"
@@ -65,24 +65,28 @@ view Workings(puzzle: Puzzle, place: Place, game: session) {
       <Easel scene={@scene} game={game}/>
     </div>
     <div class="workings">
-      if @counterexample is not none {
-        <Rejection game={game}/>
-      } else {
+      <div class.is-covered={@counterexample is not none}>
         <Pad side={puzzle.side} game={game}/>
-      }
+      </div>
+      if @counterexample is not none { <Rejection game={game}/> }
     </div>
     <Citations puzzle={puzzle} game={game} counterexample={@counterexample}/>
   </main>
 }
 
 view Rejection(game: session) {
+  fn resume() {
+    game.resume()
+    focus_cell(game.cursor else 0)
+  }
+
   <section class="rejection" role="alert">
     <h3>"Not impossible yet."</h3>
     <p>
       "The grid on the board obeys the basic rules and every clue that you cited. "
       "To rule it out, you'll need a clue that it breaks."
     </p>
-    <button on.click={game.resume()}><Icon name={icons.pencil}/>"Back to my pencil marks"</button>
+    <button on.click={resume()}><Icon name={icons.pencil}/>"Back to my pencil marks"</button>
   </section>
 }
 

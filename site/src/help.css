@@ -1,4 +1,12 @@
-ol { display: grid; grid-template-columns: repeat(auto-fit, minmax(13rem, 1fr)); gap: 1.5rem; margin: 0; padding: 0; list-style: none; }
+ol {
+  display: grid;
+  grid-template-columns: repeat(auto-fit, minmax(13rem, 1fr));
+  gap: 1.5rem;
+  margin: 0;
+  padding: 0;
+  list-style: none;
+}
+
 li { margin: 0; }
 li :global(svg) { max-width: 14rem; }
 p { margin: 0.6rem 0 0; line-height: 1.4; }

@@ -26,7 +26,14 @@ s {
 }
 
 /* The key that does the same, which is no use without a keyboard. */
-small { position: absolute; right: 0.35rem; bottom: 0; font-size: 0.65rem; text-transform: uppercase; }
+small {
+  position: absolute;
+  right: 0.35rem;
+  bottom: 0;
+  font-size: 0.65rem;
+  text-transform: uppercase;
+}
+
 @media (hover: none) {
   small { display: none; }
 }
