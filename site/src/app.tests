@@ -1,5 +1,5 @@
 import test_tabs { css, open_tab, wait }
-import ./playing { cited, first_core, submit, try_clues }
+import ./playing { cited, first_core, grid_in, submit, try_clues }
 
 with test_tabs
 
@@ -98,4 +98,22 @@ test "nothing that's pressed at random breaks the page" {
   tab = open_tab(each("/", "/?proposition=14"))
   tab.run_random_steps(80)
   expect tab.count(css("h1")) == 1
+}
+
+test "every proposition can be won on the page, and each step of its proof has a figure" {
+  set_time_limit(5m)
+  number = each(1..=24)
+  puzzle = Puzzle.of(book_of(number).recipe().side, clues_of(number)) else panic("it's a puzzle")
+  tab = open_tab("/?proposition={number}")
+  try_clues(tab, puzzle.core.map(clue => clue.label()).join(", "))
+  expect tab.count(css(".steps li svg")) == puzzle.argument.steps.size
+  expect tab.count(css(".steps .absurd")) == 1
+
+  // The proof quotes each of the player's clues, and no others.
+  expect Set.of(tab.texts(css(".steps .quoted"))) == Set.of(tab.texts(css(".premises li")))
+  for i, dropped in puzzle.core {
+    grid = grid_in(tab, ".escapes li:nth-child({i + 1})", puzzle.side)
+    expect grid.obeys_basic_rules(puzzle.side)
+    expect puzzle.core.filter(clue => not clue.holds_in(grid)) == [dropped]
+  }
 }

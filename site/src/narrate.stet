@@ -95,6 +95,7 @@ fn contents(side: Side, marks: Marks, cells: [Cell]) -> Text {
 }
 
 fn clause(side: Side, cells: [Cell], digits: [Digit]) -> Text {
+  if digits.is_empty() { return "nothing is left for {names(cells)}" }
   missing = List.filled_by(side, i => i + 1).filter(digit => not digits.has(digit))
   if missing is [digit] { return "{names(cells)} can't be {digit}" }
   verb = if cells.size == 1 { "is" } else { "are each" }

@@ -33,6 +33,8 @@ test "each kind of contradiction is spelled out" {
   expect said(by_clue("A1 + B1 = 4"), "24 . . .")
     == "Now A1 is 2 or 4, so there's no way to make A1 + B1 = 4 without a repeat."
   expect said(by_clue("A1 + B1 = 9"), ". . . .") == "There's no way to make A1 + B1 = 9."
+  expect said(by_clue("A1 < B1"), "- . . .")
+    == "Now nothing is left for A1, so there's no way to make A1 < B1."
   expect said(:settled(cell("B1")), ". - . .") == "Now no digit is left for B1."
   expect said(:crowded([cell("A1"), cell("D1")], :row(0)), "2 . . 2")
     == "Now A1 and D1 are each 2, so row 1 has to repeat a digit."
