@@ -37,7 +37,7 @@ pub view Ground(scene: Scene) {
   for shown in scene.lines {
     <path class="band-edge is-{shown.tone.name}" d={band_path(scene.side, shown.line)}/>
   }
-  for shown in scene.cells { <Contents side={scene.side} shown={shown}/> }
+  for shown in scene.cells { <CellContents side={scene.side} shown={shown}/> }
 }
 
 view Axes(side: Side) {
@@ -50,7 +50,7 @@ view Axes(side: Side) {
   </g>
 }
 
-view Contents(side: Side, shown: SceneCell) {
+view CellContents(side: Side, shown: SceneCell) {
   corner = corner_of(shown.cell)
 
   <g
