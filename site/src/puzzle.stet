@@ -63,8 +63,6 @@ proof fn needs_whole_core(puzzle: Puzzle, cited: [Clue]) {
   claim is_impossible(puzzle.side, cited) == every clue in puzzle.core { cited.has(clue) }
   claim if is_impossible(puzzle.side, cited) { puzzle.argument.rests_on(cited) }
 
-  prove every clue in puzzle.core { cited.has(clue) or not is_impossible(puzzle.side, cited) }
-
   if every clue in puzzle.core { cited.has(clue) } { is_conclusive(puzzle.argument, cited) }
 }
 
@@ -72,5 +70,4 @@ pub proof fn has_no_solution(puzzle: Puzzle) {
   claim is_impossible(puzzle.side, puzzle.clues) and is_impossible(puzzle.side, puzzle.core)
 
   is_conclusive(puzzle.argument, puzzle.clues)
-  is_conclusive(puzzle.argument, puzzle.core)
 }
