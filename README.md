@@ -46,8 +46,8 @@ These hold for every grid and every selection, whenever the code gives an answer
 - **Every puzzle has no solution,** and a selection from it is impossible exactly when it has the
   whole core (puzzle.stet). Clues are checked for this each time that a puzzle is opened.
 - **Every proof is valid.** It starts from a blank grid, each step strikes out only digits that the
-  basic rules and that step's clue forbid, and it ends in a contradiction (argument.stet,
-  reason.stet). It uses no clue that the winning selection lacks.
+  basic rules, that step's clue and the earlier steps forbid, and it ends in a contradiction
+  (argument.stet, reason.stet). It uses no clue that the winning selection lacks.
 - **Recording a verdict** adds an honor only for a win, adds extra credit only for a selection with
   nothing to spare, and never lowers an honor (honors.stet).
 

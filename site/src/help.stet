@@ -37,7 +37,7 @@ pub view Help(on.close) {
         <p>
           <strong>"Pencil until something breaks. "</strong>
           "Here the box in row 1 has to hold 2 and 3, which leaves 1 for C1. But C1 is meant to be "
-          "more than B1."
+          "more than B1. (Beware that a box with a bend may hold one digit at both ends.)"
         </p>
       </li>
       <li>
