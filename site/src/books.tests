@@ -1,3 +1,4 @@
+import ./model { faults_of }
 import ./puzzle { Puzzle }
 import ./scatter { has_room }
 
@@ -12,4 +13,13 @@ test "each proposition is a puzzle of its book's depth, and its core earns the e
   expect puzzle.handful() < puzzle.clues.size
   expect puzzle.try_clues(puzzle.core) is :tight(_)
   for i, clue in puzzle.clues { expect has_room(puzzle.clues[..i], clue) }
+}
+
+test "every Latin square breaks a clue of a proposition's core, and each is some square's only fault" {
+  set_time_limit(5m)
+  number = each(1..=proposition_count)
+  puzzle = Puzzle.of(book_of(number).recipe().side, clues_of(number)) else panic("it's a puzzle")
+  faults = faults_of(puzzle.side, puzzle.clues)
+  for broken in faults { expect broken.any(i => puzzle.core.has(puzzle.clues[i])) }
+  for i, clue in puzzle.clues { expect faults.has([i]) == puzzle.core.has(clue) }
 }

@@ -1,5 +1,5 @@
 import ./grid { are_adjacent }
-import ./helpers { latin_squares }
+import ./model { latin_squares }
 
 const recipe = Recipe { side: 4, clues: 9, core: Span(3, 4), steps: Span(4, 9) }
 

@@ -1,5 +1,6 @@
 import test_tabs { css, open_tab }
-import ./helpers { grid_of, latin_squares }
+import ./helpers { grid_of }
+import ./model { latin_squares }
 import ./playing { cited, first_core, press_clues, submit }
 
 with test_tabs

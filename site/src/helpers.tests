@@ -1,6 +1,8 @@
+import random { Rng }
 import ./clue { Clue, parse_clues }
-import ./grid { Cell, Grid, cell_at, parse_cell }
+import ./grid { Cell, Grid, Side, are_adjacent, cell_at, cells_of, parse_cell }
 import ./marks { Marks }
+import ./model { Reading, latin_squares }
 
 pub fn cell(name: Str) -> Cell { parse_cell(name) else panic("{name} isn't a cell") }
 pub fn clues(labels: Str) -> List<Clue> { parse_clues(labels) else panic("can't read {labels}") }
@@ -34,34 +36,31 @@ pub fn Sketch.clue(self) -> Clue {
   }
 }
 
-// Every Latin square of this size, made by stacking orderings of the digits. It shares no code with
-// the solver.
-pub fn latin_squares(side: Int) -> List<Grid> {
-  var rows: List<Text> = [""]
-  for _ in 0..side {
-    rows = rows.flat_map(
-      row => "12345"[..side].chars.list().filter(c => not row.contains("{c}")).map(c => "{row}{c}")
-    )
+// A clue anywhere in the grid, which is true of the square. A sum of three may turn a corner.
+fn clue_about(edit rng: Rng, side: Side, square: Grid) -> Clue {
+  middle = rng.sample(cells_of(side), 1)[0]
+  ends = rng.sample(cells_of(side).filter(other => are_adjacent(middle, other)), 2)
+  if rng.below(2) == 0 {
+    pair = [middle, ends[0]].sorted_by(it => square.at(it))
+    return :less(pair[0], pair[1])
   }
 
-  var stacks: List<List<Text>> = [[]]
-  for _ in 0..side {
-    stacks = stacks.flat_map(
-      stack => rows
-        .filter(row => stack.all(above => differ_everywhere(above, row)))
-        .map(row => stack + [row])
-    )
-  }
-
-  stacks.map(stack => grid_of(stack.join(" ")))
+  cage = [middle] + ends[..1 + rng.below(2)]
+  :sum(cage.sorted(), cage.sum(it => square.at(it)))
 }
 
-fn differ_everywhere(a: Str, b: Str) -> Bool {
-  for i in 0..a.size {
-    if a[i] == b[i] { return false }
+// Random clues that no Latin square satisfies, though some square satisfies all but the last.
+pub fn barely_impossible(side: Side, seed: Int) -> List<Clue> {
+  all = latin_squares(side)
+  var rng = random.new(seed), left = copy all, drawn = List<Clue>()
+  while not left.is_empty() {
+    clue = clue_about(edit rng, side, all[rng.below(all.size)])
+    reading = Reading(clue.label())
+    left.retain(square => reading.is_true_of(square))
+    drawn.push(clue)
   }
 
-  true
+  drawn
 }
 
 // Reads marks that are written row by row, as in "12 . 3 / . - . / . . .". A dot is a cell that

@@ -1,5 +1,6 @@
 import test_tabs { css, open_tab }
-import ./helpers { clues, latin_squares }
+import ./helpers { clues }
+import ./model { latin_squares }
 import ./playing { cited, first_core, grid_in, marks_in, submit, try_clues }
 
 with test_tabs

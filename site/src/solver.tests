@@ -1,4 +1,5 @@
-import ./helpers { Sketch, clues, latin_squares }
+import ./helpers { Sketch, barely_impossible, clues }
+import ./model { broken_by, latin_squares }
 
 expect solve(4, []) is not none
 expect solve(4, clues("A1 + B1 = 2")) is none
@@ -20,3 +21,19 @@ test "the solver agrees with a look at every 4 by 4 Latin square" (sketches: Lis
     none => expect not is_possible
   }
 }
+
+test "on every size of grid, the solver gives up just when the Latin squares run out" (seed: u16) {
+  set_time_limit(5m)
+  side = each(3, 4, 5)
+  drawn = barely_impossible(side, seed)
+  expect solve(side, drawn) is none
+
+  possible = drawn[..drawn.size - 1]
+  grid = solve(side, possible) else panic("some square satisfies these")
+  expect latin_squares(side).has(grid) and broken_by(grid, possible) == []
+}
+
+// A row of five adds up to 15, and so does a column.
+expect solve(5, clues("A5 + B5 + C5 = 9, D5 + E5 = 7")) is none
+expect solve(5, clues("E1 + E2 + E3 = 9, E4 + E5 = 7")) is none
+expect solve(5, clues("E1 + E2 + E3 = 9, E4 + E5 = 6")) is not none

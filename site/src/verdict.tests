@@ -1,4 +1,5 @@
-import ./helpers { Sketch, clues, latin_squares }
+import ./helpers { Sketch, barely_impossible, clues }
+import ./model { broken_by, faults_of, latin_squares }
 
 // A1 and B1 are 1 and 2, so nothing in their row is smaller than B1 but A1.
 const chain = "A1 + B1 = 3, C1 < B1"
@@ -34,4 +35,21 @@ test "verdicts agree with a look at every 4 by 4 Latin square" (sketches: List<S
   if verdict.is_win() {
     expect (verdict is :tight(_)) == cited.all(clue => faults.has([clue]))
   }
+}
+
+// Dropping the spare clue each time goes from a loose win to a tight one.
+test "on every size of grid, each kind of verdict agrees with the Latin squares" (seed: u16) {
+  set_time_limit(5m)
+  side = each(3, 4, 5)
+  squares = latin_squares(side)
+  var cited = barely_impossible(side, seed)
+  while judge(side, cited) is :loose(spare) { cited.remove(spare) }
+  expect not faults_of(side, cited).has([])
+
+  :tight(grids) = judge(side, cited) else panic("only a clue that wasn't spare was dropped")
+  expect grids.size == cited.size
+  for i, grid in grids { expect squares.has(grid) and broken_by(grid, cited) == [i] }
+
+  :rejected(grid) = judge(side, cited[1..]) else panic("the first clue is needed")
+  expect squares.has(grid) and broken_by(grid, cited) == [0]
 }
