@@ -1,5 +1,8 @@
+import json
 import test_tabs { css, open_tab }
+import ./books { clues_of }
 import ./playing { choose, cited, first_core, marks_in, submit, try_clues }
+import ./work { Work }
 
 with test_tabs
 
@@ -67,4 +70,31 @@ test "saved clues that aren't in the puzzle don't count, and damaged work is set
   tab.store(:local, "work/proposition-1", `{"picked": [{"less": [0, 99]}]}`)
   tab.reload()
   expect cited(tab) == "" and tab.count(css(".target")) == 16
+}
+
+test "saved work with more than a handful can't be tried until enough clues are dropped" {
+  tab = open_tab("/?proposition=1")
+  tab.store(:local, "work/proposition-1", json.encode(Work { picked: clues_of(1) }))
+  tab.reload()
+  expect tab.texts(css(".tally")) == ["7 of at most 5"] and tab.is_disabled(submit)
+  tab.click("C1 < D1")
+  expect tab.texts(css(".tally")) == ["6 of at most 5"] and tab.is_disabled(submit)
+  tab.click("C1 < D1")
+  expect tab.texts(css(".tally")) == ["6 of at most 5"]
+  try_clues(tab, "B4 < B3")
+  expect tab.texts(css("h2")) == ["Proposition 1. Proved impossible."]
+}
+
+test "a proof goes when another tab takes its clues past a handful" {
+  tab = open_tab("/?proposition=1")
+  try_clues(tab, first_core)
+  expect tab.count(css(".proof")) == 1
+  tab.store(:local, "work/proposition-1", json.encode(Work { picked: clues_of(1) }))
+  expect tab.count(css(".proof")) == 0 and tab.is_disabled(submit)
+}
+
+test "two tabs can't cite more than a handful between them" {
+  (one, two) = (open_tab("/"), open_tab("/"))
+  for i, clue in clues_of(1) { [one, two][i % 2].click(clue.label()) }
+  for tab in [one, two] { expect tab.texts(css(".tally")) == ["5 of at most 5"] }
 }

@@ -41,11 +41,24 @@ pub fn Puzzle.of(side: Side, clues: [Clue]) -> Puzzle? {
 }
 
 // The most clues that may be cited. Without a limit, citing them all would always win.
-pub fn Puzzle.handful(self) -> Int { @core.size + allowance }
+pub fn Puzzle.handful(self) -> Int {
+  claim result == @core.size + 2
+
+  @core.size + allowance
+}
+
+pub fn Puzzle.may_try(self, cited: [Clue]) -> Bool {
+  claim result == (1 <= cited.size <= @handful())
+
+  not cited.is_empty() and cited.size <= @handful()
+}
 
 // Tries the cited clues by themselves. The rest of the puzzle has no say.
 pub fn Puzzle.try_clues(self, cited: [Clue]) -> Verdict {
   require cited.all(clue => @clues.has(clue))
+
+  // There's no verdict on more than a handful, however they came to be cited.
+  proved require cited.size <= @handful()
   claim result == judge(@side, cited)
 
   // A selection wins exactly when it has the whole core, so the page can point out the spare clues.

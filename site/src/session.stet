@@ -34,13 +34,13 @@ pub helper session(place: Place, puzzle: Puzzle) {
   pub live can_redo = @history.can_redo()
   pub live breakage = find_break(puzzle.side, puzzle.clues, @notes.marks(puzzle.side))
   pub live cited = @work.cited(puzzle)
-  pub live can_try = 1 <= @cited.size <= puzzle.handful()
+  pub live can_try = puzzle.may_try(@cited)
 
   live coming_hint = next_hint(puzzle, @notes, @cited)
   pub live has_hint = @coming_hint is not none
 
   // A verdict is never stored, so it can't outlast the selection that it's about.
-  pub live verdict = if @tried == some(@cited) { some(puzzle.try_clues(@cited)) } else { none }
+  pub live verdict = if @tried == some(@cited) { @work.verdict(puzzle) } else { none }
 
   pub fn toggle(clue: Clue) {
     this_puzzle = puzzle
