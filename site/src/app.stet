@@ -8,8 +8,13 @@ import ./frame { Frame, open_contents }
 import ./place { Place }
 import ./progress
 import ./puzzle { Puzzle }
+import ./verdict
+import ./work
 
 const config = site.Config { wasm: ["site/src/exercises"] }
+
+// Every verdict on the page is about the clues that the player has cited in a puzzle.
+claim never uses verdict.judge except [work.Work.verdict]
 
 view Page(proposition: Text = "", book: Text = "", exercise: Text = "") at "/" {
   // This is chosen once, so that a win doesn't sweep its own proof away.
