@@ -8,6 +8,14 @@ pub type Clue = sum(cage: Cage, total: Int) | less(smaller: Cell, larger: Cell)
 pub Clue is Json
 
 pub fn Clue.holds_in(self, grid: Grid) -> Bool {
+  claim result == match self {
+    :sum(cage, total) => total
+      == Int(grid.digits[cage[0]])
+        + grid.digits[cage[1]]
+        + if cage.size == 3 { grid.digits[cage[2]] } else { 0 }
+    :less(smaller, larger) => grid.digits[larger] > grid.digits[smaller]
+  }
+
   match self {
     :sum(cage, total) => cage.sum(cell => grid.at(cell)) == total
     :less(smaller, larger) => grid.at(smaller) < grid.at(larger)
@@ -26,6 +34,8 @@ pub fn all_inside(side: Side, clues: [Clue]) -> Bool {
 }
 
 pub fn is_solution(side: Side, clues: [Clue], grid: Grid) -> Bool {
+  claim result == (grid.obeys_basic_rules(side) and every clue in clues { clue.holds_in(grid) })
+
   grid.obeys_basic_rules(side) and clues.all(clue => clue.holds_in(grid))
 }
 

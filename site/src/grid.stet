@@ -85,6 +85,18 @@ pub fn Grid.obeys_basic_rules(self, side: Side) -> Bool {
   true
 }
 
+// The same rules by row and column. It uses none of the helpers above, so a slip in one shows here.
+pub proof fn basic_rules_make_a_latin_square(side: Side, grid: Grid) {
+  claim grid.obeys_basic_rules(side) == every row in 0..side {
+    every column in 0..side {
+      1 <= grid.digits[row * 5 + column] <= side and every other in 0..side {
+        (other == column or grid.digits[row * 5 + other] != grid.digits[row * 5 + column])
+          and (other == row or grid.digits[other * 5 + column] != grid.digits[row * 5 + column])
+      }
+    }
+  }
+}
+
 pub type Line = row(Position) | column(Position)
 
 pub fn lines_of(side: Side) -> List<Line> {

@@ -4,7 +4,7 @@ import ./clue { Clue, all_inside, is_impossible, is_solution }
 import ./explain { explain, in_reading_order }
 import ./grid { Grid, Side }
 import ./solver { solve }
-import ./verdict { Verdict, judge }
+import ./verdict { Verdict, judge, without }
 
 // How many clues a player may cite beyond those that are needed.
 const allowance = 2
@@ -16,6 +16,7 @@ pub type Puzzle {
   pub readonly argument: Argument,
 }
   claim all_inside(@side, @clues)
+  claim @clues.all_distinct(clue => clue) and @core.all_distinct(clue => clue)
   claim @argument.side == @side and @argument.rests_on(@core)
   claim every clue in @core { @clues.has(clue) and is_to_blame(@side, @clues, clue) }
 
@@ -28,7 +29,9 @@ spec fn is_to_blame(side: Side, clues: [Clue], suspect: Clue) -> Bool {
 
 // Returns none unless the clues have just one core, and pencil work can show that it's impossible.
 pub fn Puzzle.of(side: Side, clues: [Clue]) -> Puzzle? {
-  if not all_inside(side, clues) { return none }
+  claim if result is some(puzzle) { puzzle.side == side and puzzle.clues == clues }
+
+  if not all_inside(side, clues) or has_repeat(clues) { return none }
 
   var core = List<Clue>()
   for suspect in clues {
@@ -38,6 +41,18 @@ pub fn Puzzle.of(side: Side, clues: [Clue]) -> Puzzle? {
   argument = in_reading_order(try explain(side, core))
   if not argument.rests_on(core) { return none }
   Puzzle { side, clues, core, argument }
+}
+
+fn has_repeat(clues: [Clue]) -> Bool {
+  claim result != clues.all_distinct(clue => clue)
+
+  for i, clue in clues {
+    invariant clues[..i].all_distinct(it => it)
+
+    if clues[..i].has(clue) { return true }
+  }
+
+  false
 }
 
 // The most clues that may be cited. Without a limit, citing them all would always win.
@@ -64,10 +79,16 @@ pub fn Puzzle.try_clues(self, cited: [Clue]) -> Verdict {
   // A selection wins exactly when it has the whole core, so the page can point out the spare clues.
   claim result.is_win() == every clue in @core { cited.has(clue) }
 
+  // Extra credit is for the core and nothing else, so a win without it has a clue to dim.
+  claim if result.is_win() and cited.all_distinct(clue => clue) {
+    (result is :tight(_)) == every clue in cited { @core.has(clue) }
+  }
+
   // The argument that's shown for a win uses no clue that wasn't cited.
   claim if result.is_win() { @argument.rests_on(cited) }
 
   proof needs_whole_core(self, cited)
+  proof spares_all_but_core(self, cited)
   judge(@side, cited)
 }
 
@@ -77,6 +98,23 @@ proof fn needs_whole_core(puzzle: Puzzle, cited: [Clue]) {
   claim if is_impossible(puzzle.side, cited) { puzzle.argument.rests_on(cited) }
 
   if every clue in puzzle.core { cited.has(clue) } { is_conclusive(puzzle.argument, cited) }
+}
+
+proof fn spares_all_but_core(puzzle: Puzzle, cited: [Clue]) {
+  require every clue in cited { puzzle.clues.has(clue) }
+  claim if cited.all_distinct(clue => clue) and every clue in puzzle.core { cited.has(clue) } {
+    every i, clue in cited {
+      is_impossible(puzzle.side, without(cited, i)) != puzzle.core.has(clue)
+    }
+  }
+
+  if cited.all_distinct(clue => clue) and every clue in puzzle.core { cited.has(clue) } {
+    prove every i in 0..cited.size {
+      is_impossible(puzzle.side, without(cited, i)) != puzzle.core.has(cited[i])
+    } by {
+      needs_whole_core(puzzle, without(cited, i))
+    }
+  }
 }
 
 pub proof fn has_no_solution(puzzle: Puzzle) {

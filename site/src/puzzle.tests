@@ -20,3 +20,7 @@ test "nor are clues that can be refuted in two ways" {
 test "nor are clues that are off the grid" {
   expect Puzzle.of(3, clues("A1 + B1 = 3, C1 < B1, D1 < D2")) is none
 }
+
+test "nor are clues of which one is given twice" {
+  expect Puzzle.of(4, clues("A1 + B1 = 3, C1 < B1, C1 < B1")) is none
+}

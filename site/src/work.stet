@@ -13,6 +13,8 @@ pub fn Work.cited(self, puzzle: Puzzle) -> List<Clue> {
     result.has(clue) == (puzzle.clues.has(clue) and @picked.has(clue))
   }
 
+  claim result.all_distinct(clue => clue)
+
   puzzle.clues.filter(clue => @picked.has(clue))
 }
 
