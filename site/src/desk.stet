@@ -10,7 +10,7 @@ import ./pad { Pad }
 import ./proof_page { Proof }
 import ./place { Place }
 import ./puzzle { Puzzle }
-import ./scene { filled, penciled }
+import ./scene { penciled, satisfied }
 import ./session { session }
 
 pub view Desk(puzzle: Puzzle, place: Place) {
@@ -43,7 +43,7 @@ pub view Desk(puzzle: Puzzle, place: Place) {
 view Workings(puzzle: Puzzle, place: Place, game: session) {
   live counterexample = if game.verdict is some(:rejected(grid)) { some(grid) } else { none }
   live scene = match @counterexample {
-    some(grid) => filled(puzzle.side, puzzle.clues, game.cited, grid)
+    some(grid) => satisfied(puzzle, game.cited, grid)
     none => {
       var sketch = penciled(puzzle.side, puzzle.clues, game.cited, game.notes)
       if game.hint is some(:deduce(step)) { sketch.spotlight(step.reason, :lit) }

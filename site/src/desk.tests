@@ -1,7 +1,7 @@
 import test_tabs { css, open_tab }
-import ./helpers { grid_of }
-import ./model { latin_squares }
-import ./playing { cited, first_core, press_clues, submit }
+import ./helpers { grid_of, proposition }
+import ./model { broken_by, index_of, latin_squares }
+import ./playing { cited, clues_in, first_core, grid_in, labels, press_clues, submit, try_clues }
 
 with test_tabs
 
@@ -51,4 +51,34 @@ test "the counterexample goes when the selection changes, and stays away if that
   tab.click(submit)
   tab.click("Back to my pencil marks")
   expect tab.count(css(".digit")) == 0 and cited(tab) == "A1 < A2"
+}
+
+test "in every proposition, a handful that lacks one clue to blame is shown a whole grid" {
+  set_time_limit(5m)
+  number = each(1..=24)
+  puzzle = proposition(number)
+  missed = puzzle.core[number % puzzle.core.size]
+  decoys = puzzle.clues.filter(clue => not puzzle.core.has(clue))[..3]
+  chosen = puzzle.clues.filter(clue => clue != missed and (puzzle.core + decoys).has(clue))
+  tab = open_tab("/?proposition={number}")
+  try_clues(tab, labels(chosen))
+  expect tab.is_visible("Not impossible yet.")
+
+  side = if number <= 12 { 4 } else { 5 }
+  grid = grid_in(tab, ".easel", side)
+  expect latin_squares(side).has(grid) and broken_by(grid, chosen) == []
+
+  others = puzzle.clues.filter(clue => not chosen.has(clue))
+  expect clues_in(tab, ".easel", "lit", puzzle.clues) == chosen
+  expect clues_in(tab, ".easel", "dimmed", puzzle.clues) == others
+  expect tab.texts(css(".citation.is-dimmed")).join(", ") == labels(others)
+  expect tab.texts(css(".citation small"))
+    == chosen.map(clue => "{with_digits(clue.label(), grid)} ✓")
+}
+
+// Puts the grid's digits in place of the cells' names.
+fn with_digits(label: Str, grid: Grid) -> Text {
+  label.split_text(" ")
+    .map(word => if word[0] is 'A'..='E' { "{grid.digits[index_of(word)]}" } else { word })
+    .join(" ")
 }

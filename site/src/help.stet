@@ -41,7 +41,7 @@ pub view Help(on.close) {
         </p>
       </li>
       <li>
-        <Figure scene={blamed(3, @puzzle.clues, @puzzle.core)} label="The two clues to blame"/>
+        <Figure scene={blamed(@puzzle)} label="The two clues to blame"/>
         <p>
           <strong>"Cite the clues to blame. "</strong>
           "They're tried alone. If they can all be true, you're shown how. If not, you get your "

@@ -1,11 +1,17 @@
 import random { Rng }
+import ./books { Number, book_of, clues_of }
 import ./clue { Clue, parse_clues }
 import ./grid { Cell, Grid, Side, are_adjacent, cell_at, cells_of, parse_cell }
 import ./marks { Marks }
 import ./model { Reading, latin_squares }
+import ./puzzle { Puzzle }
 
 pub fn cell(name: Str) -> Cell { parse_cell(name) else panic("{name} isn't a cell") }
 pub fn clues(labels: Str) -> List<Clue> { parse_clues(labels) else panic("can't read {labels}") }
+
+pub fn proposition(number: Number) -> Puzzle {
+  Puzzle.of(book_of(number).recipe().side, clues_of(number)) else panic("it isn't a puzzle")
+}
 
 // Reads a grid that's written row by row, as in "123 231 312".
 pub fn grid_of(rows: Str) -> Grid {

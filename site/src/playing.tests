@@ -1,5 +1,6 @@
 // Steps and questions that the page tests share.
 import test_tabs { BrowserTab, css }
+import ./clue { Clue }
 import ./grid { Grid }
 import ./helpers { grid_of }
 
@@ -9,16 +10,16 @@ pub const submit = "These can't all be true"
 pub const first_core = "B1 + B2 = 3, A1 < A2, A2 < B2"
 
 // Presses each of these clues in the list.
-pub fn press_clues(tab: BrowserTab, labels: Str) {
-  for label in labels.split_text(", ") { tab.click(label) }
+pub fn press_clues(tab: BrowserTab, chosen: Str) {
+  for label in chosen.split_text(", ") { tab.click(label) }
 }
 
 pub fn cited(tab: BrowserTab) -> Text {
   tab.texts(css(".citation[aria-pressed=true] span")).join(", ")
 }
 
-pub fn try_clues(tab: BrowserTab, labels: Str) {
-  press_clues(tab, labels)
+pub fn try_clues(tab: BrowserTab, chosen: Str) {
+  press_clues(tab, chosen)
   tab.click(submit)
 }
 
@@ -27,9 +28,19 @@ pub fn marks_in(tab: BrowserTab, within: Str, cell: Str) -> Text {
   tab.texts(css("{within} [data-cell={cell}] .left")).join("")
 }
 
-// The filled grid in the picture that `within` selects.
+// The filled grid in the picture that `within` selects, which has to be of this size.
 pub fn grid_in(tab: BrowserTab, within: Str, side: Int) -> Grid {
-  grid_of(tab.texts(css("{within} .digit")).chunks(side).map(row => row.join("")).join(" "))
+  digits = tab.texts(css("{within} .digit"))
+  expect digits.size == side * side
+  expect tab.attribute(css("{within} .paper"), "width") == "{side * 100}"
+  grid_of(digits.chunks(side).map(row => row.join("")).join(" "))
 }
+
+// Those of the clues that have this tone in the picture that `within` selects.
+pub fn clues_in(tab: BrowserTab, within: Str, tone: Str, clues: [Clue]) -> List<Clue> {
+  clues.filter(clue => tab.count(css("{within} .seal.is-{tone}[data-clue='{clue.label()}']")) == 1)
+}
+
+pub fn labels(clues: [Clue]) -> Text { clues.map(clue => clue.label()).join(", ") }
 
 pub fn choose(tab: BrowserTab, cell: Str) { tab.click(css("#cell-{cell}")) }

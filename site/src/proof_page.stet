@@ -16,7 +16,7 @@ pub view Proof(puzzle: Puzzle, place: Place, cited: [Clue], verdict: Verdict, on
 
   <main class="proof">
     <header>
-      <Figure scene={blamed(puzzle.side, puzzle.clues, puzzle.core)} label="The clues to blame"/>
+      <Figure scene={blamed(puzzle)} label="The clues to blame"/>
       <div class="stamp" class.is-gold={is_tight} aria-hidden="true">"Q.E.D."</div>
       <div class="theorem">
         <p class="eyebrow">{place.source()}</p>
@@ -78,7 +78,7 @@ view Escapes(puzzle: Puzzle, cited: [Clue], grids: [Grid]) {
     for i, clue in cited key clue {
       <li class="is-absurd">
         <Figure
-          scene={escape(puzzle.side, cited, clue, grids[i])}
+          scene={escape(puzzle, clue, grids[i])}
           label="A grid that satisfies all but {clue.label()}"
         />
         <p>"Without " <span class="quoted">{clue.label()}</span></p>

@@ -1,7 +1,7 @@
 import test_tabs { css, open_tab }
-import ./helpers { clues }
+import ./helpers { clues, proposition }
 import ./model { latin_squares }
-import ./playing { cited, first_core, grid_in, marks_in, submit, try_clues }
+import ./playing { cited, clues_in, first_core, grid_in, labels, marks_in, submit, try_clues }
 
 with test_tabs
 
@@ -57,4 +57,23 @@ test "a spare clue is dimmed and costs the extra credit, until it's dropped" {
   tab.click("C1 < D1")
   tab.click(submit)
   expect tab.texts(css(".credit")) == [extra_credit]
+}
+
+test "on a 5 by 5 grid, two spare clues are both dimmed, and only the core is lit" {
+  puzzle = proposition(19)
+  decoys = puzzle.clues.filter(clue => not puzzle.core.has(clue))
+  tab = open_tab("/?proposition=19")
+  try_clues(tab, labels(puzzle.core + decoys[..2]))
+  expect tab.texts(css(".premises .is-spare")).join(", ") == labels(decoys[..2])
+  expect tab.count(css("header .cell")) == 25
+  expect clues_in(tab, "header", "lit", puzzle.clues) == puzzle.core
+  expect clues_in(tab, "header", "dimmed", puzzle.clues) == decoys
+  expect tab.count(css(".is-gold")) == 0 and tab.count(css(".escapes")) == 0
+  expect tab.texts(css(".credit")) == [
+    "The proof has no use for the dimmed clues. Cite only what's needed to earn the extra credit.",
+  ]
+
+  tab.click("Back to the grid")
+  try_clues(tab, labels(decoys[..2]))
+  expect tab.count(css(".is-gold")) == 2 and tab.texts(css(".credit")) == [extra_credit]
 }

@@ -1,9 +1,10 @@
 // A scene says what a picture of the grid shows. The board draws any scene in the same way, so what
 // is lit and what is dimmed gets decided here, where it can be tested without a browser.
 import ./argument { Step }
-import ./clue { Clue }
+import ./clue { Clue, is_solution }
 import ./grid { Cell, Digit, Grid, Line, Side, cells_of }
 import ./notes { Notes }
+import ./puzzle { Puzzle }
 import ./reason { Reason }
 
 pub type Tone = plain | lit | dimmed | broken
@@ -58,8 +59,31 @@ pub fn penciled(side: Side, clues: [Clue], cited: [Clue], notes: Notes) -> Scene
   scene
 }
 
-// A grid that satisfies the cited clues. The others had no say in it, so they're dimmed.
-pub fn filled(side: Side, clues: [Clue], cited: [Clue], grid: Grid) -> Scene {
+// Whether the scene has every cell of the grid, each with its digit, and no other cell.
+spec fn Scene.shows(self, side: Side, grid: Grid) -> Bool {
+  @side == side and @cells.size == cells_of(side).size and every i, shown in @cells {
+    shown.cell == cells_of(side)[i]
+      and shown.content is :digit(digit)
+      and digit == grid.at(shown.cell)
+  }
+}
+
+// Whether the scene has just these clues, with the chosen ones lit and all the others dimmed.
+spec fn Scene.picks_out(self, clues: [Clue], chosen: [Clue]) -> Bool {
+  @clues.size == clues.size and every i, shown in @clues {
+    shown.clue == clues[i] and shown.tone == if chosen.has(clues[i]) { Tone.lit } else { :dimmed }
+  }
+}
+
+// The answer to a rejected selection. The other clues had no say in its grid, so they're dimmed.
+pub fn satisfied(puzzle: Puzzle, cited: [Clue], grid: Grid) -> Scene {
+  require is_solution(puzzle.side, cited, grid)
+  claim result.shows(puzzle.side, grid) and result.picks_out(puzzle.clues, cited)
+
+  filled(puzzle.side, puzzle.clues, cited, grid)
+}
+
+fn filled(side: Side, clues: [Clue], cited: [Clue], grid: Grid) -> Scene {
   Scene {
     side,
     cells: cells_of(side).map(cell => SceneCell {
@@ -72,13 +96,18 @@ pub fn filled(side: Side, clues: [Clue], cited: [Clue], grid: Grid) -> Scene {
 }
 
 // The clues that are to blame, with everything else dimmed.
-pub fn blamed(side: Side, clues: [Clue], core: [Clue]) -> Scene {
-  Scene { ..bare(side, clues, []), clues: only_lit(clues, core) }
+pub fn blamed(puzzle: Puzzle) -> Scene {
+  claim result.side == puzzle.side and result.picks_out(puzzle.clues, puzzle.core)
+
+  Scene { ..bare(puzzle.side, puzzle.clues, []), clues: only_lit(puzzle.clues, puzzle.core) }
 }
 
 // A grid that satisfies all of the core but one clue, which is shown as broken.
-pub fn escape(side: Side, core: [Clue], dropped: Clue, grid: Grid) -> Scene {
-  var scene = filled(side, core, core, grid)
+pub fn escape(puzzle: Puzzle, dropped: Clue, grid: Grid) -> Scene {
+  require is_solution(puzzle.side, puzzle.core.filter(clue => clue != dropped), grid)
+  claim result.shows(puzzle.side, grid)
+
+  var scene = filled(puzzle.side, puzzle.core, puzzle.core, grid)
   for edit shown in scene.clues {
     if shown.clue == dropped { shown.tone = :broken }
   }
