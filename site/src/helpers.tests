@@ -43,7 +43,7 @@ pub fn Sketch.clue(self) -> Clue {
 }
 
 // A clue anywhere in the grid, which is true of the square. A sum of three may turn a corner.
-fn clue_about(edit rng: Rng, side: Side, square: Grid) -> Clue {
+pub fn clue_about(edit rng: Rng, side: Side, square: Grid) -> Clue {
   middle = rng.sample(cells_of(side), 1)[0]
   ends = rng.sample(cells_of(side).filter(other => are_adjacent(middle, other)), 2)
   if rng.below(2) == 0 {

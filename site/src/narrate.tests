@@ -1,4 +1,8 @@
-import ./helpers { cell, clues, marks_of }
+import random { Rng }
+import ./grid { lines_of }
+import ./helpers { cell, clue_about, clues, marks_of }
+import ./reader { Reader }
+import ./scatter { random_grid }
 import ./reason { follow }
 
 // The words for a step on a 4 by 4 grid, of which only the top row has been marked.
@@ -40,4 +44,87 @@ test "each kind of contradiction is spelled out" {
     == "Now A1 and D1 are each 2, so row 1 has to repeat a digit."
   expect said(:only_place(:row(0), 4), "12 1 123 23")
     == "Now row 1 needs a 4, and has no place left for one."
+}
+
+test "on a 5 by 5 grid, three crowded cells are all named, and so is every digit that's left" {
+  rest = "/ . . . . . / . . . . . / . . . . . / . . . . ."
+  before = marks_of("12 23 . 13 . {rest}")
+  words = [Reason.crowded([cell("A1"), cell("B1"), cell("D1")], :row(0)), by_clue("B1 < C1")].map(
+    reason => narrate(5, Step { reason, before, after: follow(5, reason, before) }).plain()
+  )
+  expect words == [
+    "Between them, A1, B1 and D1 use up 1, 2 and 3. So no other cell in row 1 is 1, 2 or 3.",
+    "We know that B1 is 2 or 3. So by B1 < C1, C1 is 3, 4 or 5.",
+  ]
+}
+
+test "from any marks, a step's words are true, and tell a reader all that it found" (seed: u16) {
+  var rng = random.new(seed)
+  side = each(3, 4, 5)
+  for _ in 0..20 { _ = check_words(side, random_step(edit rng, side)) }
+}
+
+test "those random steps reach every kind of deduction and of contradiction" {
+  var rng = random.new(1), kinds = Set<(Text, Int, Bool)>()
+  for _ in 0..4000 {
+    step = random_step(edit rng, 5)
+    if check_words(5, step) {
+      kinds.add((kind_of(step.reason), step.reason.cells().size, step.after is none))
+    }
+  }
+
+  // Three of the five kinds come with two cells or with three, and each kind can break.
+  expect kinds.size == 16
+}
+
+// Returns false for a step that does no work, which is never shown.
+fn check_words(side: Side, step: Step) -> Bool {
+  if step.after == some(step.before) { return false }
+  var reader = Reader(side)
+  for it in cells_of(side) {
+    reader.left[it] = step.before.digits(it).map(digit => Int(digit))
+  }
+
+  reader.read(narrate(side, step).plain())
+  expect reader.is_convinced == (step.after is none)
+  expect reader.used.join(", ") == (step.reason.cites()?.label() else "")
+  if step.after is some(after) {
+    for it in cells_of(side) {
+      expect reader.left[it] == after.digits(it).map(digit => Int(digit))
+    }
+  }
+
+  true
+}
+
+fn kind_of(reason: Reason) -> Text {
+  match reason {
+    :clue(_) => "clue"
+    :reserved(..) => "reserved"
+    :settled(_) => "settled"
+    :crowded(..) => "crowded"
+    :only_place(..) => "only place"
+  }
+}
+
+fn random_step(edit rng: Rng, side: Side) -> Step {
+  var before = Marks.everything(side)
+  for digit in 1..=side {
+    chance = rng.below(10)
+    for it in cells_of(side) {
+      if rng.below(10) < chance { before.strike(it, digit) }
+    }
+  }
+
+  line = rng.sample(lines_of(side), 1)[0]
+  clue = clue_about(edit rng, side, random_grid(edit rng, side))
+  reason: Reason = match rng.below(5) {
+    0 => :clue(clue)
+    1 => :reserved(clue, lines_of(side).max_by(it => clue.cells().count(c => it.has(c))) else line)
+    2 => :settled(rng.sample(cells_of(side), 1)[0])
+    3 => :crowded(rng.sample(line.cells(side), 2 + rng.below(2)).sorted(), line)
+    else => :only_place(line, 1 + rng.below(side))
+  }
+
+  Step { reason, before, after: follow(side, reason, before) }
 }
