@@ -44,3 +44,8 @@ pub fn clues_in(tab: BrowserTab, within: Str, tone: Str, clues: [Clue]) -> List<
 pub fn labels(clues: [Clue]) -> Text { clues.map(clue => clue.label()).join(", ") }
 
 pub fn choose(tab: BrowserTab, cell: Str) { tab.click(css("#cell-{cell}")) }
+
+// The places in a grid's digits of the cells that a picture of this size has, in reading order.
+pub fn cells_drawn(side: Int) -> List<Int> {
+  List.filled_by(side * side, i => i / side * 5 + i % side)
+}

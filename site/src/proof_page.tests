@@ -1,7 +1,10 @@
-import test_tabs { css, open_tab }
+import test_tabs { BrowserTab, css, open_tab }
 import ./helpers { clues, proposition }
 import ./model { latin_squares }
-import ./playing { cited, clues_in, first_core, grid_in, labels, marks_in, submit, try_clues }
+import ./playing {
+  cells_drawn, cited, clues_in, first_core, grid_in, labels, marks_in, submit, try_clues,
+}
+import ./reader { Reader }
 
 with test_tabs
 
@@ -76,4 +79,44 @@ test "on a 5 by 5 grid, two spare clues are both dimmed, and only the core is li
   tab.click("Back to the grid")
   try_clues(tab, labels(decoys[..2]))
   expect tab.count(css(".is-gold")) == 2 and tab.texts(css(".credit")) == [extra_credit]
+}
+
+test "every proposition's proof convinces a reader, and its figures show what the reader knows" {
+  set_time_limit(5m)
+  number = each(1..=24)
+  puzzle = proposition(number)
+  tab = open_tab("/?proposition={number}")
+  try_clues(tab, labels(puzzle.core))
+
+  var reader = Reader(puzzle.side)
+  for i, text in tab.texts(css(".steps p")) {
+    before = copy reader
+    reader.read(text.trim_prefix("{i + 1}. ").trim_suffix(" Which is absurd. ∎"))
+    expect text.ends_with("∎") == reader.is_convinced
+    check_figure(tab, ".steps li:nth-child({i + 1})", before, reader)
+  }
+
+  expect reader.is_convinced and Set.of(reader.used) == Set.of(tab.texts(css(".premises li")))
+}
+
+fn check_figure(tab: BrowserTab, plate: Str, before: Reader, after: Reader) {
+  drawn = tab.texts(css("{plate} .cell"))
+  expect drawn.size == after.side * after.side
+
+  var all_struck = List<Text>()
+  for i, cell in cells_drawn(after.side) {
+    left = after.left[cell].map(digit => "{digit}")
+    struck = before.left[cell].filter(digit => not after.left[cell].has(digit)).map(it => "{it}")
+    all_struck += struck
+
+    // A cell of which nothing is known may be left blank.
+    if drawn[i] == "" and left.size == after.side { continue }
+    expect drawn[i].replace(" ", "") == (left + struck).join("")
+  }
+
+  expect tab.texts(css("{plate} .struck")) == all_struck
+  shown = css("{plate} .seal:not(.is-dimmed)")
+  quoted = after.used[before.used.size..]
+  expect tab.count(shown) == quoted.size
+  for label in quoted { expect tab.attribute(shown, "data-clue") == label }
 }

@@ -1,5 +1,6 @@
 import test_tabs { css, open_tab }
-import ./playing { choose, marks_in, press_clues }
+import ./playing { cells_drawn, choose, marks_in, press_clues }
+import ./reader { Reader }
 
 with test_tabs
 
@@ -41,4 +42,23 @@ test "once the pencil work is done, hints name the clues, and then run out" {
   expect tab.texts(css(".hint")) == ["One of the clues to blame is A1 < A2."]
   press_clues(tab, "A1 < A2, A2 < B2")
   expect tab.is_disabled("Hint") and tab.count(css(".hint")) == 0
+}
+
+test "on a 5 by 5 grid, a reader can follow the hints to the break, and they're all penciled in" {
+  set_time_limit(5m)
+  tab = open_tab("/?proposition={each(13..=24)}")
+  var reader = Reader(5)
+  while tab.count(css(".breakage")) == 0 {
+    tab.click("Hint")
+    reader.read(tab.texts(css(".hint"))[0])
+    expect tab.texts(css(".easel .left"))
+      == cells_drawn(5).flat_map(cell => reader.left[cell].map(digit => "{digit}"))
+  }
+
+  remark = tab.texts(css(".breakage"))[0]
+  reader.read(
+    remark.trim_prefix("Something broke. ")
+      .trim_suffix(" If your marks are right, cite the clues that led here.")
+  )
+  expect reader.is_convinced
 }
