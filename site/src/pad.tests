@@ -79,3 +79,20 @@ test "keys reach the chosen cell wherever the focus has gone" {
   tab.press("e")
   expect marks_in(tab, ".easel", "C2") == "4"
 }
+
+test "on a 5 by 5 grid, the pad and the keys reach the fifth digit, row and column" {
+  tab = open_tab("/?proposition=13")
+  choose(tab, "D4")
+  for key in ["right", "right", "down", "down", "t"] { tab.press(key) }
+  expect tab.is_focused(css("#cell-E5")) and marks_in(tab, ".easel", "E5") == "1234"
+  tab.click("Cross out 5")
+  expect marks_in(tab, ".easel", "E5") == "12345"
+  tab.click(css(".mark-target:nth-of-type(5)"))
+  expect tab.texts(css("[data-cell=E5] .struck")) == ["5"]
+
+  tab.press("5")
+  expect tab.texts(css("[data-cell=E5] .digit")) == ["5"]
+  expect ["A5", "E1", "D4"].map(cell => marks_in(tab, ".easel", cell)) == ["1234", "1234", "12345"]
+  tab.click("Write 5")
+  expect tab.count(css(".digit")) == 0
+}

@@ -1,7 +1,8 @@
 import json
 import test_tabs { css, open_tab }
 import ./books { clues_of }
-import ./playing { choose, cited, first_core, marks_in, submit, try_clues }
+import ./helpers { proposition }
+import ./playing { choose, cited, first_core, labels, marks_in, submit, try_clues }
 import ./work { Work }
 
 with test_tabs
@@ -97,4 +98,12 @@ test "two tabs can't cite more than a handful between them" {
   (one, two) = (open_tab("/"), open_tab("/"))
   for i, clue in clues_of(1) { [one, two][i % 2].click(clue.label()) }
   for tab in [one, two] { expect tab.texts(css(".tally")) == ["5 of at most 5"] }
+}
+
+test "an honor goes to the puzzle that was won, and to no other" {
+  tab = open_tab("/?proposition=14")
+  try_clues(tab, labels(proposition(14).core))
+  tab.click("Contents")
+  expect tab.texts(css(".score")) == ["1 of 24 proved, 1 with extra credit"]
+  expect tab.is_visible("Proposition 14, extra credit")
 }
