@@ -3,7 +3,7 @@ import site
 import worker
 import ./books { Book, Number, book_of, clues_of }
 import ./desk { Desk }
-import ./exercises { Seed, exercise_clues }
+import ./exercises { Seed, draft_exercise }
 import ./frame { Frame, open_contents }
 import ./place { Place }
 import ./progress
@@ -45,9 +45,10 @@ view Exercise(book: Book, seed: Seed) {
   // Composing can take a second, so it's only done on this thread if no worker will start.
   task compose {
     (level, number) = (book, seed)
-    composed = await worker.run(() => exercise_clues(level, number))
-    clues = composed else exercise_clues(level, number)
-    @puzzle = Puzzle.of(level.recipe().side, clues) else panic("every exercise is a puzzle")
+    composed = await worker.run(() => draft_exercise(level, number))
+    draft = composed else draft_exercise(level, number)
+    @puzzle = Puzzle.argued(level.recipe().side, draft.clues, draft.reasons)
+      else panic("every exercise is a puzzle")
   }
 
   if @puzzle is some(puzzle) {

@@ -27,6 +27,8 @@ pub fn Argument.check(side: Side, reasons: [Reason]) -> Argument? {
   none
 }
 
+pub fn Argument.reasons(self) -> List<Reason> { @steps.map(step => step.reason) }
+
 pub fn Argument.rests_on(self, clues: [Clue]) -> Bool {
   claim result == every step in @steps {
     if step.reason.cites() is some(clue) { clues.has(clue) }

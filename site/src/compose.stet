@@ -2,7 +2,7 @@
 // the flaw does no harm or is too easy to see.
 import random { Rng }
 import ./clue { Clue, all_inside }
-import ./explain { explain }
+import ./explain { explain, in_reading_order }
 import ./grid { Grid, Side }
 import ./puzzle { Puzzle }
 import ./scatter { falsified, has_room, random_grid, true_clues }
@@ -35,7 +35,11 @@ fn attempt(edit rng: Rng, recipe: Recipe) -> Puzzle? {
   chosen = try disguise(recipe, core, truths[1..])
 
   // The clues are listed by where they are, so that their order gives nothing away.
-  Puzzle.of(recipe.side, chosen.sorted_by(clue => (clue is :less(..), clue.cells().sorted())))
+  clues = chosen.sorted_by(clue => (clue is :less(..), clue.cells().sorted()))
+
+  // This is the argument that was measured. One that's found from that order may be much longer.
+  argument = in_reading_order(try explain(recipe.side, core))
+  Puzzle.argued(recipe.side, clues, argument.reasons())
 }
 
 // Starts from the flaw, and keeps adding a true clue that spoils the latest solution. A clue that

@@ -2,10 +2,15 @@
 import ./books { Book }
 import ./clue { Clue }
 import ./compose { compose }
+import ./reason { Reason }
 
 pub const last_seed = 999_999
 pub type Seed = Int where 1 <= it <= last_seed
 
-export fn exercise_clues(book: Book, seed: Seed) -> List<Clue> {
-  compose(book.recipe(), seed).clues
+// What a worker hands back. The page checks all of it again, to make a Puzzle.
+pub data Draft { clues: List<Clue>, reasons: List<Reason> }
+
+export fn draft_exercise(book: Book, seed: Seed) -> Draft {
+  puzzle = compose(book.recipe(), seed)
+  Draft { clues: puzzle.clues, reasons: puzzle.argument.reasons() }
 }

@@ -31,7 +31,7 @@ pub fn in_reading_order(take argument: Argument) -> Argument {
   count = argument.steps.size
   for start in reverse 0..count - 1 {
     for at in start..count - 2 {
-      var reasons = argument.steps.map(step => step.reason)
+      var reasons = argument.reasons()
       reasons.swap(at, at + 1)
       swapped = Argument.check(argument.side, reasons) else break
       if swapped.steps.size < count or swapped.steps.any(step => step.after == some(step.before)) {
@@ -65,7 +65,7 @@ fn prune(side: Side, take reasons: List<Reason>) -> List<Reason> {
   for i in reverse 0..reasons.size {
     if i >= reasons.size { continue }
     if Argument.check(side, reasons[..i] + reasons[i + 1..]) is some(shorter) {
-      reasons = shorter.steps.map(step => step.reason)
+      reasons = shorter.reasons()
     }
   }
 

@@ -3,6 +3,7 @@ import ./argument { Argument, is_conclusive }
 import ./clue { Clue, all_inside, is_impossible, is_solution }
 import ./explain { explain, in_reading_order }
 import ./grid { Grid, Side }
+import ./reason { Reason }
 import ./solver { solve }
 import ./verdict { Verdict, judge, without }
 
@@ -31,6 +32,31 @@ spec fn is_to_blame(side: Side, clues: [Clue], suspect: Clue) -> Bool {
 pub fn Puzzle.of(side: Side, clues: [Clue]) -> Puzzle? {
   claim if result is some(puzzle) { puzzle.side == side and puzzle.clues == clues }
 
+  core = try core_of(side, clues)
+  argument = in_reading_order(try explain(side, core))
+  if not argument.rests_on(core) { return none }
+  Puzzle { side, clues, core, argument }
+}
+
+// The same, with an argument that's been found already. Returns none if that doesn't hold up.
+pub fn Puzzle.argued(side: Side, clues: [Clue], reasons: [Reason]) -> Puzzle? {
+  claim if result is some(puzzle) { puzzle.side == side and puzzle.clues == clues }
+
+  core = try core_of(side, clues)
+  argument = try Argument.check(side, reasons)
+  if not argument.rests_on(core) { return none }
+  Puzzle { side, clues, core, argument }
+}
+
+// The clues without any one of which the rest can be satisfied.
+fn core_of(side: Side, clues: [Clue]) -> List<Clue>? {
+  claim if result is some(found) {
+    all_inside(side, clues)
+      and clues.all_distinct(clue => clue)
+      and found.all_distinct(clue => clue)
+      and every clue in found { clues.has(clue) and is_to_blame(side, clues, clue) }
+  }
+
   if not all_inside(side, clues) or has_repeat(clues) { return none }
 
   var core = List<Clue>()
@@ -38,9 +64,7 @@ pub fn Puzzle.of(side: Side, clues: [Clue]) -> Puzzle? {
     if solve(side, clues.filter(clue => clue != suspect)) is not none { core.push(suspect) }
   }
 
-  argument = in_reading_order(try explain(side, core))
-  if not argument.rests_on(core) { return none }
-  Puzzle { side, clues, core, argument }
+  core
 }
 
 fn has_repeat(clues: [Clue]) -> Bool {

@@ -24,3 +24,11 @@ test "nor are clues that are off the grid" {
 test "nor are clues of which one is given twice" {
   expect Puzzle.of(4, clues("A1 + B1 = 3, C1 < B1, C1 < B1")) is none
 }
+
+test "an argument that's handed in has to reach a contradiction, from the core alone" {
+  given = clues("A1 + B1 = 3, C1 < B1, A1 < B1")
+  reasons = Puzzle.of(4, given)?.argument.reasons() else panic("it's sound")
+  expect Puzzle.argued(4, given, reasons)?.core == some(given[..2])
+  expect Puzzle.argued(4, given, reasons[..reasons.size - 1]) is none
+  expect Puzzle.argued(4, given, [Reason.clue(given[2])] + reasons) is none
+}
