@@ -5,7 +5,7 @@ import ./argument { Argument }
 import ./clue { Clue }
 import ./grid { Cell, Line, Side, cells_of, lines_of }
 import ./marks { Marks }
-import ./reason { Reason, follow }
+import ./reason { Reason, follow, is_sound }
 
 // How many orders of the clues to try, in search of the shortest argument.
 const orders = 6
@@ -47,6 +47,9 @@ pub fn in_reading_order(take argument: Argument) -> Argument {
 
 // The plainest reason why these marks can't be right, if one step is enough to show it.
 pub fn find_break(side: Side, clues: [Clue], marks: Marks) -> Reason? {
+  // No grid fits the marks and the one clue, if any, that's said to break.
+  claim if result is some(reason) { is_sound(side, reason, marks, none) }
+
   reasons_by_ease(side, clues).first_where(reason => follow(side, reason, marks) is none)
 }
 

@@ -9,6 +9,13 @@ pub type Hint = deduce(Step) | blame(Clue)
 
 // The first step that the pencil marks lack, or else a clue that has yet to be cited.
 pub fn next_hint(puzzle: Puzzle, notes: Notes, cited: [Clue]) -> Hint? {
+  // A hint never blames a bystander, and hints don't run out until the cited clues would win.
+  claim match result {
+    some(:deduce(step)) => puzzle.argument.steps.has(step)
+    some(:blame(clue)) => puzzle.core.has(clue) and not cited.has(clue)
+    none => every clue in puzzle.core { cited.has(clue) }
+  }
+
   marks = notes.marks(puzzle.side)
   for step in puzzle.argument.steps {
     if struck_by(puzzle.side, step).any(note => marks.allows(note.cell, note.digit)) {

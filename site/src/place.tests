@@ -10,3 +10,19 @@ expect Place.exercise(:second, 999_999).next() == :exercise(:second, 1)
 test "no two puzzles are saved under one key" (a: Place, b: Place) {
   expect (a.key() == b.key()) == (a == b)
 }
+
+test "an address leads back to its own puzzle" (place: Place) {
+  var query = Map<Text, Text>()
+  for pair in "{place.address()}".trim_prefix("?").split('&') {
+    (name, value) = pair.cut('=')
+    query[name] = value else ""
+  }
+
+  [number, book, seed] = ["proposition", "book", "exercise"].map(it => copy query.get(it) else "")
+    else panic("there are three")
+  expect Place.from_query(number, book, seed) == place
+}
+
+// If this fails, the work and the honors that people have saved would be lost.
+expect [Place.proposition(24).key(), Place.exercise(:fourth, 77).key()]
+  == ["proposition-24", "exercise-IV-77"]

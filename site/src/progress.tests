@@ -107,3 +107,24 @@ test "an honor goes to the puzzle that was won, and to no other" {
   expect tab.texts(css(".score")) == ["1 of 24 proved, 1 with extra credit"]
   expect tab.is_visible("Proposition 14, extra credit")
 }
+
+test "saved pencil marks that no player could make don't stop the puzzle from being won" {
+  tab = open_tab("/?proposition=1")
+  notes = each(
+    `{"written": [[24, 5], [0, 5]]}`,
+    `{"crossed": [{"cell": 0, "digit": 5}, {"cell": 24, "digit": 1}]}`,
+    `{"crossed": [{"cell": 0, "digit": 2}, {"cell": 0, "digit": 2}]}`,
+  )
+  tab.store(:local, "work/proposition-1", `{"picked": [{"less": [0, 5]}], "notes": ` + notes + "}")
+  tab.reload()
+  expect cited(tab) == "A1 < A2" and tab.count(css(".cell")) == 16
+  try_clues(tab, "B1 + B2 = 3, A2 < B2")
+  expect tab.texts(css("h2")) == ["Proposition 1. Proved impossible."]
+}
+
+test "a puzzle can be won when the browser has no room to save it" {
+  tab = open_tab("/?proposition=1")
+  tab.set_storage_full(true)
+  try_clues(tab, first_core)
+  expect tab.texts(css("h2")) == ["Proposition 1. Proved impossible."]
+}
