@@ -71,8 +71,6 @@ fn has_repeat(clues: [Clue]) -> Bool {
   claim result != clues.all_distinct(clue => clue)
 
   for i, clue in clues {
-    invariant clues[..i].all_distinct(it => it)
-
     if clues[..i].has(clue) { return true }
   }
 
