@@ -77,3 +77,9 @@ test "so does the last exercise of each of the other books" {
   )
   expect draft_exercise(book, last_seed).clues == clues(expected)
 }
+
+// A small change to a recipe alters only some of its exercises, which may not be the ones above.
+expect Book.all
+    .map(book => book.recipe())
+    .map(it => (it.side, it.clues, it.core.least, it.core.most, it.steps.least, it.steps.most))
+  == [(4, 8, 3, 3, 3, 6), (4, 11, 4, 5, 7, 10), (5, 12, 4, 5, 7, 11), (5, 15, 6, 7, 11, 16)]
