@@ -43,27 +43,52 @@ These hold for every grid and every selection, whenever the code gives an answer
 
 - **The three rules above** (verdict.stet, solver.stet). It's also proved that impossible clues are
   never rejected, that a win without extra credit really has a clue to spare, and that judging ends.
-- **Every puzzle has no solution,** and a selection from it is impossible exactly when it has the
-  whole core (puzzle.stet). Clues are checked for this each time that a puzzle is opened.
-- **Every proof is valid.** It starts from a blank grid, each step strikes out only digits that the
-  basic rules, that step's clue and the earlier steps forbid, and it ends in a contradiction
-  (argument.stet, reason.stet). It uses no clue that the winning selection lacks.
+  The basic rules and the clues are each stated a second time, on a grid's bare digits, and the code
+  is proved to agree (grid.stet, clue.stet).
+- **Every puzzle has no solution.** A selection from it is impossible exactly when it has the whole
+  core, and earns the extra credit exactly when it has nothing else (puzzle.stet).
+- **More than a handful gets no verdict,** even from saved work. One clue up to a handful always
+  gets one, on which pencil marks have no say (work.stet). The page has no other way to the judge.
+- **Every proof's steps are valid.** It starts from a blank grid, each step strikes out only digits
+  that the basic rules, that step's clue and the earlier steps forbid, and it ends in a
+  contradiction (argument.stet, reason.stet). It uses no clue that the winning selection lacks.
+  Putting the steps into words and figures is only tested.
+- **The picture for a rejection** has the puzzle's size and every digit of the grid, with the cited
+  clues lit and the others dimmed. The extra credit's pictures have their whole grids too, and a
+  win's lights just the core (scene.stet). Turning a picture into SVG is only tested.
+- **A hint** is a step of the puzzle's proof, or a clue of the core that hasn't been cited, and hints
+  don't run out before the whole core is cited (hint.stet).
+- **A break** is only found when no grid fits the marks and the clue, if any, that it names
+  (explain.stet). Working out the marks from what was penciled is only tested.
 - **Recording a verdict** adds an honor only for a win, adds extra credit only for a selection with
   nothing to spare, and never lowers an honor (honors.stet).
 
+## What's checked as it runs
+
+- Each time that a puzzle is opened, its core is worked out and its proof is followed, including a
+  proof that came from the composer. What's proved above is about the puzzles that pass. That the
+  propositions and the exercises do pass is only tested.
+- A filled grid is checked against the basic rules and its clues before it's drawn.
+
 ## What's only tested
 
-- That the code's definitions of the basic rules and the clues, on which the claims rest, are the
-  right ones. Verdicts are compared with a separate list of all 576 Latin squares of side 4.
-- That the page passes your selection to the judge, and shows what comes back. That includes the
-  figures, the dimming and the proof's sentences. Page tests win all 24 propositions.
-- That the composer finds a puzzle, and how deep it is and how short its proof is. Nothing proves
-  that composing ends. It took under a second for each of 25 exercises of the hardest kind.
-- The limit of a handful, pencil marks, hints, Undo, addresses, saving and two tabs at once.
+- **That the rules are the right ones.** The solver, the judge and every proposition's core are
+  compared with a separate list of all the Latin squares, of sides 3, 4 and 5 (model.tests).
+- **That the sentences are true.** A reader that has only the words works each one out for itself
+  (reader.tests). It reads random steps of every kind and size, every proposition's proof, and the
+  hints on 5 by 5 grids. The figures have to show what it knows.
+- **That the page shows what was judged,** and gives the honor to the right puzzle. Page tests win
+  all 24 propositions, are rejected in each, and read each one's clues back off its board.
+- **That exercises follow their book's recipe** for clues, depth and length of proof, and that an
+  address keeps its clues. The tests try a few from each book. Nothing proves that composing ends,
+  though it did for the first 1,000 of each book.
+- That a handful is fewer than all of a puzzle's clues.
+- Pencil marks, that a break is noticed, Undo, addresses, saving and two tabs at once.
 
 ## The code
 
-It's all in site/src, with each file's tests and styles beside it.
+It's all in site/src, with each file's tests and styles beside it. The tests share helpers, playing,
+model and reader.
 
 | Part | Files |
 |-|-|
