@@ -56,8 +56,8 @@ These hold for every grid and every selection, whenever the code gives an answer
 - **The picture for a rejection** has the puzzle's size and every digit of the grid, with the cited
   clues lit and the others dimmed. The extra credit's pictures have their whole grids too, and a
   win's lights just the core (scene.stet). Turning a picture into SVG is only tested.
-- **A hint** is a step of the puzzle's proof, or a clue of the core that hasn't been cited, and hints
-  don't run out before the whole core is cited (hint.stet).
+- **A hint** is a step of the puzzle's proof, or a clue of the core that hasn't been cited, and
+  hints don't run out before the whole core is cited (hint.stet).
 - **A break** is only found when no grid fits the marks and the clue, if any, that it names
   (explain.stet). Working out the marks from what was penciled is only tested.
 - **Recording a verdict** adds an honor only for a win, adds extra credit only for a selection with
