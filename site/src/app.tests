@@ -41,6 +41,15 @@ test "an address that names no puzzle says so" {
   expect tab.count(css(".target")) == 16
 }
 
+test "the puzzle that the page chose is still there after a win with a spare clue and a reload" {
+  tab = open_tab("/")
+  try_clues(tab, "C1 < D1, {first_core}")
+  tab.click("Back to the grid")
+  tab.reload()
+  expect tab.texts(css("h2")) == ["Proposition 1. This grid has no solution."]
+  expect cited(tab) == "B1 + B2 = 3, A1 < A2, C1 < D1, A2 < B2"
+}
+
 test "an exercise is composed from its address, and can be won" {
   tab = open_tab("/?book=I&exercise=1001")
   expect tab.is_visible("Planting a flaw…")
