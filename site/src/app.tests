@@ -1,4 +1,6 @@
-import test_tabs { css, open_tab, wait }
+import json
+import test_tabs { BrowserTab, css, open_tab, wait }
+import ./honors { Honors }
 import ./model { broken_by, latin_squares }
 import ./playing { cited, first_core, grid_in, labels, submit, try_clues }
 
@@ -34,7 +36,9 @@ test "a proof leads on to the next puzzle" {
 }
 
 test "an address that names no puzzle says so" {
-  tab = open_tab(each("/?proposition=25", "/?proposition=0", "/?proposition=x", "/?exercise=5"))
+  tab = open_tab(
+    each("/?proposition=25", "/?proposition=0", "/?proposition=x", "/?exercise=5", "/?book=II")
+  )
   expect tab.is_visible("There's no such puzzle.")
   tab.click("See what there is")
   tab.click("Proposition 3")
@@ -48,6 +52,29 @@ test "the puzzle that the page chose is still there after a win with a spare clu
   tab.reload()
   expect tab.texts(css("h2")) == ["Proposition 1. This grid has no solution."]
   expect cited(tab) == "B1 + B2 = 3, A1 < A2, C1 < D1, A2 < B2"
+}
+
+test "however a player came to a puzzle, the address leads a stranger to the same one" {
+  set_time_limit(120s)
+  tab = open_tab("/")
+  var honors = Honors {}
+  for number in 1..=each(1, 24) { honors.by_key[Place.proposition(number).key()] = :proved }
+  tab.store(:local, "honors", json.encode(honors))
+  tab.visit(each("/", "/?from=mail", "/?proposition=", "/?proposition=5", "/?book=I&exercise=7"))
+  expect_shareable(tab)
+  tab.click("Contents")
+  tab.click(css("dialog a[href='?proposition=3']"))
+  expect_shareable(tab)
+  tab.back()
+  expect_shareable(tab)
+}
+
+fn expect_shareable(tab: BrowserTab) {
+  stranger = open_tab(tab.address(), browser: "stranger")
+  wait(1s)
+  expect tab.count(css(".citation")) > 0 and stranger.title() == tab.title()
+  expect stranger.texts(css(".citation")) == tab.texts(css(".citation"))
+  stranger.close()
 }
 
 test "an exercise is composed from its address, and can be won" {
