@@ -1,4 +1,5 @@
 // Opens the puzzle that the address names.
+import router
 import site
 import worker
 import ./books { Book, Number, book_of, clues_of }
@@ -17,12 +18,20 @@ const config = site.Config { wasm: ["site/src/exercises"] }
 claim never uses verdict.judge except [work.Work.verdict]
 
 view Page(proposition: Text = "", book: Text = "", exercise: Text = "") at "/" {
-  // This is chosen once, so that a win doesn't sweep its own proof away.
-  var opening = Place.proposition(progress.honors.first_unproved())
-  live place = if proposition == "" and exercise == "" {
+  live is_unnamed = proposition == "" and book == "" and exercise == ""
+  live opening = Place.proposition(progress.honors.first_unproved())
+  live place = if @is_unnamed {
     some(@opening)
   } else {
     Place.from_query(proposition, book, exercise)
+  }
+
+  // A puzzle that the page chose gets its address at once, so that a win or a reload doesn't
+  // change it, and so that it can be shared.
+  task name_opening {
+    run while @is_unnamed
+
+    router.replace(@opening.address())
   }
 
   match @place {
