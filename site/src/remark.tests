@@ -62,3 +62,13 @@ test "on a 5 by 5 grid, a reader can follow the hints to the break, and they're 
   )
   expect reader.is_convinced
 }
+
+test "a hint that rubs out a guess doesn't say one thing while the board shows another" {
+  tab = open_tab("/?proposition=6")
+  choose(tab, "B4")
+  tab.click("Write 4")
+  while tab.count(css(".easel .digit")) == 1 { tab.click("Hint") }
+  expect tab.texts(css(".hint"))
+    == ["We know that B4 can't be 1. So by B3 + B4 = 3, B3 is 1, and B4 is 2."]
+  expect ["B3", "B4"].map(cell => marks_in(tab, ".easel", cell)) == ["1", "2"]
+}
