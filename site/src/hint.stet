@@ -16,18 +16,28 @@ pub fn next_hint(puzzle: Puzzle, notes: Notes, cited: [Clue]) -> Hint? {
     none => every clue in puzzle.core { cited.has(clue) }
   }
 
-  marks = notes.marks(puzzle.side)
-  for step in puzzle.argument.steps {
-    if struck_by(puzzle.side, step).any(note => marks.allows(note.cell, note.digit)) {
-      return :deduce(step)
-    }
-  }
+  (side, steps) = (puzzle.side, puzzle.argument.steps)
+  at = first_lacking(side, steps, notes)
+    else return :blame(try puzzle.core.first_where(clue => not cited.has(clue)))
 
-  :blame(try puzzle.core.first_where(clue => not cited.has(clue)))
+  // A step that rubs out a guess brings back the marks that the guess hid. If an earlier step
+  // strikes those, it has to come first.
+  var after = copy notes
+  pencil_in(side, steps[at], edit after)
+  :deduce(steps[first_lacking(side, steps[..at], after) else at])
+}
+
+fn first_lacking(side: Side, steps: [Step], notes: Notes) -> Size? {
+  marks = notes.marks(side)
+  steps.find_where(step => struck_by(side, step).any(note => marks.allows(note.cell, note.digit)))
+}
+
+pub fn pencil_in(side: Side, step: Step, edit notes: Notes) {
+  for note in struck_by(side, step) { notes.rule_out(note) }
 }
 
 // The marks that a step strikes out.
-pub fn struck_by(side: Side, step: Step) -> List<Note> {
+fn struck_by(side: Side, step: Step) -> List<Note> {
   after = step.after else return []
   cells_of(side)
     .flat_map(

@@ -8,7 +8,7 @@ import ./helpers { cell, proposition }
 fn take_hints(puzzle: Puzzle, edit notes: Notes) -> Int {
   var count = 0
   while next_hint(puzzle, notes, []) is some(:deduce(step)) {
-    for note in struck_by(puzzle.side, step) { notes.rule_out(note) }
+    pencil_in(puzzle.side, step, edit notes)
     (marks, known) = (notes.marks(puzzle.side), step.after else panic("a hint strikes something"))
     for it in cells_of(puzzle.side) {
       expect marks.digits(it).all(digit => known.allows(it, digit))

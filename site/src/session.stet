@@ -5,7 +5,7 @@ import widgets/toasts
 import ./clue { Clue }
 import ./explain { find_break }
 import ./grid { Cell, moved }
-import ./hint { Hint, next_hint, struck_by }
+import ./hint { Hint, next_hint, pencil_in }
 import ./keys { Stroke }
 import ./notes { Notes }
 import ./place { Place }
@@ -88,10 +88,7 @@ pub helper session(place: Place, puzzle: Puzzle) {
     given = @coming_hint else return
     if given is :deduce(step) {
       var changed = copy @notes
-      @history.change(
-        edit changed,
-        it => for note in struck_by(puzzle.side, step) { it.rule_out(note) },
-      )
+      @history.change(edit changed, it => pencil_in(puzzle.side, step, edit it))
       keep(changed)
     }
 
