@@ -62,6 +62,15 @@ test "two tabs share their work, and neither keeps a verdict or an Undo that's o
   expect one.is_disabled("Undo")
 }
 
+test "a tab that missed another's pencil work doesn't write over it" {
+  tab = open_tab("/?proposition=1")
+  choose(tab, "D4")
+  tab.store(:local, "work/proposition-1", `{"notes": {"written": [[0, 2]]}}`, is_heard: false)
+  tab.click("Cross out 1")
+  tab.reload()
+  expect tab.texts(css("[data-cell=A1] .digit")) == ["2"] and marks_in(tab, ".easel", "D4") == "234"
+}
+
 test "saved clues that aren't in the puzzle don't count, and damaged work is set aside" {
   tab = open_tab("/")
   tab.store(:local, "work/proposition-1", `{"picked": [{"sum": [[0, 1], 2]}, {"less": [0, 5]}]}`)
