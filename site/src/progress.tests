@@ -1,7 +1,9 @@
 import json
-import test_tabs { css, open_tab }
+import test_tabs { BrowserTab, css, open_tab }
 import ./books { clues_of }
+import ./grid { cell_at }
 import ./helpers { proposition }
+import ./notes { Note }
 import ./playing { choose, cited, first_core, labels, marks_in, submit, try_clues }
 import ./work { Work }
 
@@ -69,6 +71,53 @@ test "a tab that missed another's pencil work doesn't write over it" {
   tab.click("Cross out 1")
   tab.reload()
   expect tab.texts(css("[data-cell=A1] .digit")) == ["2"] and marks_in(tab, ".easel", "D4") == "234"
+}
+
+// `elsewhere` is another tab's stroke, which this one may not hear of.
+type Move = write | cross | erase | undo | redo | hint | cite | elsewhere(is_heard: Bool)
+type Moves = List<Move> where it.size <= 12
+
+test "whatever a tab does in its own cells, another tab's marks stay saved" (moves: Moves) {
+  set_time_limit(120s)
+  tab = open_tab("/?proposition=1")
+  choose(tab, "D4")
+  tab.press("e")
+
+  var theirs = List<Note>()
+  for move in moves + [:undo, :undo] {
+    match move {
+      :write => tab.press("1")
+      :cross => tab.press("w")
+      :erase => tab.press("backspace")
+      :undo => tab.press("ctrl+z")
+      :redo => tab.press("ctrl+shift+z")
+      :hint => tab.click("Hint")
+      :cite => tab.click("C1 < D1")
+      :elsewhere(is_heard) => {
+        note = Note { cell: cell_at(theirs.size / 4, 2), digit: 1 + theirs.size % 4 }
+        var work = saved_work(tab)
+        work.notes.crossed.push(note)
+        theirs.push(note)
+        tab.store(:local, "work/proposition-1", json.encode(work), is_heard: is_heard)
+      }
+    }
+
+    expect saved_work(tab).notes.crossed.filter(note => theirs.has(note)) == theirs
+  }
+}
+
+fn saved_work(tab: BrowserTab) -> Work {
+  json.decode<Work>(tab.stored(:local, "work/proposition-1") else panic("nothing is saved"))
+}
+
+test "Undo brings back all that was erased, even marks that the tab had missed" {
+  tab = open_tab("/?proposition=1")
+  tab.click("Hint")
+  tab.store(:local, "work/proposition-1", `{"notes": {"written": [[18, 2]]}}`, is_heard: false)
+  tab.click("Erase all")
+  expect saved_work(tab) == Work {}
+  tab.click("Undo")
+  expect tab.texts(css("[data-cell=D4] .digit")) == ["2"]
 }
 
 test "saved clues that aren't in the puzzle don't count, and damaged work is set aside" {
