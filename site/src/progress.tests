@@ -73,6 +73,14 @@ test "a tab that missed another's pencil work doesn't write over it" {
   expect tab.texts(css("[data-cell=A1] .digit")) == ["2"] and marks_in(tab, ".easel", "D4") == "234"
 }
 
+test "nor does its Undo" {
+  tab = open_tab("/?proposition=1")
+  tab.click("Hint")
+  tab.store(:local, "work/proposition-1", `{"notes": {"written": [[18, 2]]}}`, is_heard: false)
+  tab.click("Undo")
+  expect tab.texts(css("[data-cell=D4] .digit")) == ["2"] and tab.is_disabled("Redo")
+}
+
 // `elsewhere` is another tab's stroke, which this one may not hear of.
 type Move = write | cross | erase | undo | redo | hint | cite | elsewhere(is_heard: Bool)
 type Moves = List<Move> where it.size <= 12
@@ -185,4 +193,13 @@ test "a puzzle can be won when the browser has no room to save it" {
   tab.set_storage_full(true)
   try_clues(tab, first_core)
   expect tab.texts(css("h2")) == ["Proposition 1. Proved impossible."]
+}
+
+test "and the pencil and Undo still work there" {
+  tab = open_tab("/?proposition=1")
+  choose(tab, "D4")
+  tab.press("q")
+  tab.set_storage_full(true)
+  for key in ["w", "e", "ctrl+z"] { tab.press(key) }
+  expect marks_in(tab, ".easel", "D4") == "34"
 }

@@ -65,44 +65,49 @@ pub helper session(place: Place, puzzle: Puzzle) {
   pub fn choose(cell: Cell) { @cursor = cell }
 
   pub fn run(stroke: Stroke) {
-    var changed = copy @notes
     match (stroke, @cursor) {
-      (:undo, _) => @history.undo(edit changed)
-      (:redo, _) => @history.redo(edit changed)
-      (_, none) => return
-      (:write(digit), some(cell)) => @history.change(edit changed, it => it.write(cell, digit))
-      (:cross(digit), some(cell)) => @history.change(edit changed, it => it.cross(cell, digit))
-      (:erase, some(cell)) => @history.change(edit changed, it => it.erase(cell))
-      (:move(down, right), some(cell)) => return choose(moved(puzzle.side, cell, down, right))
+      (:undo | :redo, _) => retrace(stroke)
+      (_, none) => {}
+      (:write(digit), some(cell)) => pencil(it => it.write(cell, digit))
+      (:cross(digit), some(cell)) => pencil(it => it.cross(cell, digit))
+      (:erase, some(cell)) => pencil(it => it.erase(cell))
+      (:move(down, right), some(cell)) => choose(moved(puzzle.side, cell, down, right))
     }
-
-    keep(changed)
   }
 
-  pub fn erase_all() {
-    @history.record(@notes)
-    keep(Notes {})
-  }
+  pub fn erase_all() { pencil(it => it = Notes {}) }
 
   pub fn take_hint() {
     given = @coming_hint else return
-    if given is :deduce(step) {
-      var changed = copy @notes
-      @history.change(edit changed, it => pencil_in(puzzle.side, step, edit it))
-      keep(changed)
-    }
-
+    side = puzzle.side
+    if given is :deduce(step) { pencil(it => pencil_in(side, step, edit it)) }
     @hint = given
+  }
+
+  // Changes the newest saved notes, which may not be the ones that this tab last heard of.
+  fn pencil(make_change: pure fn(edit Notes)) {
+    before = @saved.change(it => {
+      found = copy it.notes
+      make_change(edit it.notes)
+      found
+    })
+
+    if before != @notes { @history.record(before) }
+    @hint = none
+  }
+
+  // Undo and Redo put back a whole copy, so they do nothing if another tab has changed the notes.
+  fn retrace(stroke: Stroke) {
+    seen = copy @notes
+    var changed = copy seen
+    if stroke is :undo { @history.undo(edit changed) } else { @history.redo(edit changed) }
+    @saved.change(it => if it.notes == seen { it.notes = changed })
+    @hint = none
   }
 
   // Another tab has changed the work, which Undo would now erase.
   fn forget_steps() {
     @history.clear()
-    @hint = none
-  }
-
-  fn keep(changed: Notes) {
-    @saved.change(it => it.notes = changed)
     @hint = none
   }
 }
