@@ -64,6 +64,15 @@ test "two tabs share their work, and neither keeps a verdict or an Undo that's o
   expect one.is_disabled("Undo")
 }
 
+test "a rejection that another tab put out of date stays away if that tab changes back" {
+  (one, two) = (open_tab("/"), open_tab("/"))
+  try_clues(one, "A1 < A2")
+  expect one.is_visible("Not impossible yet.")
+  two.click("A2 < B2")
+  two.click("A2 < B2")
+  expect not one.is_visible("Not impossible yet.")
+}
+
 test "a tab that missed another's pencil work doesn't write over it" {
   tab = open_tab("/?proposition=1")
   choose(tab, "D4")
