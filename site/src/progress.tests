@@ -73,6 +73,20 @@ test "a rejection that another tab put out of date stays away if that tab change
   expect not one.is_visible("Not impossible yet.")
 }
 
+test "any verdict lasts until its selection changes, and no longer, whichever tab changes it" {
+  (one, two) = (open_tab("/"), open_tab("/"))
+  try_clues(one, each("A1 < A2", first_core))
+  verdict = css(".rejection, .proof")
+  two.click("Hint")
+  expect one.count(verdict) == 1
+
+  clue = each("A1 < A2", "C1 < D1")
+  two.click(clue)
+  expect one.count(verdict) == 0
+  each(one, two).click(clue)
+  expect one.count(verdict) == 0
+}
+
 test "a tab that missed another's pencil work doesn't write over it" {
   tab = open_tab("/?proposition=1")
   choose(tab, "D4")
