@@ -17,7 +17,7 @@ pub helper session(place: Place, puzzle: Puzzle) {
   var tried: List<Clue>? = none
   var history = undo.History<Notes>.new()
 
-  live saved = storage.slot("work/{place.key()}", Work {}, on.outside_change: forget_steps())
+  live saved = storage.slot("work/{place.key()}", Work {}, on.outside_change: catch_up())
   live work = @saved.value
 
   // The cell that the pencil is on.
@@ -106,8 +106,9 @@ pub helper session(place: Place, puzzle: Puzzle) {
   }
 
   // Another tab has changed the work, which Undo would now erase.
-  fn forget_steps() {
+  fn catch_up() {
     @history.clear()
     @hint = none
+    if @tried != some(@cited) { @tried = none }
   }
 }
