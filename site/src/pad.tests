@@ -96,3 +96,12 @@ test "on a 5 by 5 grid, the pad and the keys reach the fifth digit, row and colu
   tab.click("Write 5")
   expect tab.count(css(".digit")) == 0
 }
+
+test "a digit's key that's held down doesn't rub out what it wrote" {
+  tab = open_tab("/")
+  choose(tab, "D4")
+  tab.key_down("2")
+  tab.key_repeat("2")
+  tab.key_up("2")
+  expect tab.texts(css("[data-cell=D4] .digit")) == ["2"]
+}
