@@ -1,4 +1,4 @@
-import test_tabs { css, open_tab }
+import test_tabs { BrowserTab, css, open_tab }
 import ./playing { choose, marks_in, submit }
 
 with test_tabs
@@ -104,4 +104,34 @@ test "a digit's key that's held down doesn't rub out what it wrote" {
   tab.key_repeat("2")
   tab.key_up("2")
   expect tab.texts(css("[data-cell=D4] .digit")) == ["2"]
+}
+
+test "each of the pencil's keys makes one stroke, however long it's held" {
+  set_time_limit(120s)
+  (held, pressed) = (open_tab("/?proposition=13"), open_tab("/?proposition=13", browser: "other"))
+  for tab in [held, pressed] { choose(tab, "C3") }
+  repeats = each(1, 2)
+  for key in "1 2 3 4 5 backspace q w e r t delete".words() {
+    hold(held, key, repeats)
+    pressed.press(key)
+    expect held.texts(css(".cell")) == pressed.texts(css(".cell"))
+  }
+
+  for _ in 0..12 {
+    for tab in [held, pressed] { tab.click("Undo") }
+    expect held.texts(css(".cell")) == pressed.texts(css(".cell"))
+  }
+}
+
+test "an arrow that's held keeps moving" {
+  tab = open_tab("/")
+  choose(tab, "A1")
+  hold(tab, "right", 2)
+  expect tab.is_focused(css("#cell-D1"))
+}
+
+fn hold(tab: BrowserTab, key: Str, repeats: Int) {
+  tab.key_down(key)
+  for _ in 0..repeats { tab.key_repeat(key) }
+  tab.key_up(key)
 }
