@@ -21,6 +21,9 @@ pub view Desk(puzzle: Puzzle, place: Place) {
   fn press(key: KeyEvent) {
     if @game.verdict is not none { return }
     stroke = @listener.press(key, commands(puzzle.side, @game.cursor is not none)) else return
+
+    // A second press takes a mark back, so a key that's held counts once.
+    if key.repeat and stroke is :write(_) | :cross(_) { return }
     @game.run(stroke)
     if stroke is :move(..) and @game.cursor is some(cell) { focus_cell(cell) }
   }
