@@ -3,7 +3,7 @@ import test_tabs { BrowserTab, css, open_tab }
 import ./books { clues_of }
 import ./grid { cell_at }
 import ./helpers { proposition }
-import ./notes { Note }
+import ./notes { Note, Notes }
 import ./playing { choose, cited, first_core, labels, marks_in, submit, try_clues }
 import ./work { Work }
 
@@ -209,6 +209,13 @@ test "saved pencil marks that no player could make don't stop the puzzle from be
   expect cited(tab) == "A1 < A2" and tab.count(css(".cell")) == 16
   try_clues(tab, "B1 + B2 = 3, A2 < B2")
   expect tab.texts(css("h2")) == ["Proposition 1. Proved impossible."]
+}
+
+test "a saved crossing is drawn once, and only if the grid has that digit" {
+  tab = open_tab("/?proposition=1")
+  crossed = [2, 5, 2].map(digit => Note { cell: 0, digit })
+  tab.store(:local, "work/proposition-1", json.encode(Work { notes: Notes { crossed } }))
+  expect tab.texts(css(".struck")) == ["2"]
 }
 
 test "a puzzle can be won when the browser has no room to save it" {
