@@ -26,3 +26,17 @@ test "a line with no place for a digit is shown as broken, with all of its marks
   expect scene.lines == [SceneLine { line: :row(0), tone: :broken }]
   expect scene.cells[..3].all(shown => shown.content == :marks([1, 2], []) and shown.tone == :plain)
 }
+
+test "whatever notes were saved, a cell has each of the grid's digits at most once" (
+  side: Side,
+  notes: Notes,
+) {
+  for shown in penciled(side, [], [], notes).cells {
+    :marks(left, struck) = shown.content else continue
+    digits = left + struck
+    expect digits.all(digit => digit <= side) and Set.of(digits).size == digits.size
+    for note in notes.crossed {
+      if note.cell == shown.cell and note.digit <= side { expect struck.has(note.digit) }
+    }
+  }
+}
