@@ -44,13 +44,14 @@ pub fn bare(side: Side, clues: [Clue], cited: [Clue]) -> Scene {
 // The player's own pencil work. A cell about which nothing is known has its marks dimmed.
 pub fn penciled(side: Side, clues: [Clue], cited: [Clue], notes: Notes) -> Scene {
   marks = notes.marks(side)
+  digits: List<Digit> = List.filled_by(side, i => i + 1)
   var scene = bare(side, clues, cited)
   for edit shown in scene.cells {
     left = marks.digits(shown.cell)
-    crossed = notes.crossed.filter(note => note.cell == shown.cell).map(note => note.digit)
+    crossed = digits.filter(digit => notes.is_crossed(shown.cell, digit))
     shown.content = match notes.written.get(shown.cell) {
       some(digit) => :digit(digit)
-      none => :marks(left, crossed.sorted())
+      none => :marks(left, crossed)
     }
 
     if left.size == side { shown.tone = :dimmed }
