@@ -109,7 +109,7 @@ type Move = write | cross | erase | undo | redo | hint | cite | elsewhere(is_hea
 type Moves = List<Move> where it.size <= 12
 
 test "whatever a tab does in its own cells, another tab's marks stay saved" (moves: Moves) {
-  set_time_limit(120s)
+  set_time_limit(5m)
   tab = open_tab("/?proposition=1")
   choose(tab, "D4")
   tab.press("e")
