@@ -19,6 +19,18 @@ It's written in Stet, whose pages are experimental. It has only been tried in Ch
     stet test --scripts # runs the tests, some of which need Chromium
     stet release        # writes the site to site/dist, to be served at the top of a site
 
+## Questions for the owner
+
+- **Should a break prefer a clue that's to blame?** It names the plainest contradiction, which may
+  go through a spare clue. Hints alone end on one in about 2 exercises in 100, such as Book I's 59,
+  though in no proposition. The break is true, but citing that clue costs the extra credit until
+  it's dropped. Preferring the core would give a little away, and sometimes show a harder break.
+- **Should the contents list exercises?** Their work and honors are saved, but only an exercise's
+  address leads back to its work, and its honor is shown nowhere.
+- **May an exercise repeat a proposition?** Twenty of those numbered 1001 to 1012 do. Skipping them
+  would change where their links lead.
+- **Should other paths open the page?** Only `/` does, so `/index.html` says that nothing is there.
+
 ## The rules that it keeps
 
 The *basic rules* are that each cell of an n by n grid holds a digit from 1 to n, and that no digit
@@ -36,6 +48,9 @@ The brief left these open, and they were decided here.
 - A sum that turns a corner may repeat a digit at its two ends.
 - Hints and retries cost nothing. A win with spare clues shows which they are, and dropping them
   still earns the extra credit.
+- With no puzzle in its address, the page opens the first proposition that's unproved, and takes
+  that one's address.
+- A hint rubs out a written digit that it rules out. Any step that the digit was hiding comes first.
 
 ## What's proved
 
@@ -55,13 +70,16 @@ These hold for every grid and every selection, whenever the code gives an answer
   Putting the steps into words and figures is only tested.
 - **The picture for a rejection** has the puzzle's size and every digit of the grid, with the cited
   clues lit and the others dimmed. The extra credit's pictures have their whole grids too, and a
-  win's lights just the core (scene.stet). Turning a picture into SVG is only tested.
+  win's lights just the core (scene.stet). Which clue an extra credit's picture shows as broken, and
+  turning a picture into SVG, are only tested.
 - **A hint** is a step of the puzzle's proof, or a clue of the core that hasn't been cited, and
-  hints don't run out before the whole core is cited (hint.stet).
+  hints don't run out before the whole core is cited (hint.stet). Which step comes next, and what
+  it pencils in, are only tested.
 - **A break** is only found when no grid fits the marks and the clue, if any, that it names
   (explain.stet). Working out the marks from what was penciled is only tested.
 - **Recording a verdict** adds an honor only for a win, adds extra credit only for a selection with
-  nothing to spare, and never lowers an honor (honors.stet).
+  nothing to spare, and never lowers an honor (honors.stet). That the page records the judge's
+  verdict, and no other, is only tested.
 
 ## What's checked as it runs
 
@@ -81,9 +99,11 @@ These hold for every grid and every selection, whenever the code gives an answer
   all 24 propositions, are rejected in each, and read each one's clues back off its board.
 - **That exercises follow their book's recipe** for clues, depth and length of proof, and that an
   address keeps its clues. The tests try a few from each book. Nothing proves that composing ends,
-  though it did for the first 1,000 of each book.
+  though it did for the first 20,000 of each book.
 - That a handful is fewer than all of a puzzle's clues.
-- Pencil marks, that a break is noticed, Undo, addresses, saving and two tabs at once.
+- That hints agree with the board and lead to a break, after any one guess or random pencil work.
+- Pencil marks, that a break is noticed, Undo, held keys, addresses, saving and two tabs at once,
+  including a tab that has missed the other's saves.
 
 ## The code
 

@@ -14,7 +14,8 @@ import ./work
 
 const config = site.Config { wasm: ["site/src/exercises"] }
 
-// Every verdict on the page is about the clues that the player has cited in a puzzle.
+// The page reaches the judge only through the clues that some work cites. That it shows and records
+// that verdict, and no other, is left to the tests.
 claim never uses verdict.judge except [work.Work.verdict]
 
 view Page(proposition: Text = "", book: Text = "", exercise: Text = "") at "/" {
