@@ -19,18 +19,6 @@ It's written in Stet, whose pages are experimental. It has only been tried in Ch
     stet test --scripts # runs the tests, some of which need Chromium
     stet release        # writes the site to site/dist, to be served at the top of a site
 
-## Questions for the owner
-
-- **Should a break prefer a clue that's to blame?** It names the plainest contradiction, which may
-  go through a spare clue. Hints alone end on one in about 2 exercises in 100, such as Book I's 59,
-  though in no proposition. The break is true, but citing that clue costs the extra credit until
-  it's dropped. Preferring the core would give a little away, and sometimes show a harder break.
-- **Should the contents list exercises?** Their work and honors are saved, but only an exercise's
-  address leads back to its work, and its honor is shown nowhere.
-- **May an exercise repeat a proposition?** Twenty of those numbered 1001 to 1012 do. Skipping them
-  would change where their links lead.
-- **Should other paths open the page?** Only `/` does, so `/index.html` says that nothing is there.
-
 ## The rules that it keeps
 
 The *basic rules* are that each cell of an n by n grid holds a digit from 1 to n, and that no digit
@@ -39,6 +27,22 @@ repeats in a row or a column.
 - A selection wins only when those clues alone are impossible under the basic rules.
 - A rejected selection comes with a filled grid that satisfies it.
 - Extra credit requires that removing any single clue makes the selection solvable.
+
+The owner has decided these since.
+
+- A *break* is a contradiction in the pencil marks, and is always true. The page shows the plainest
+  that names no spare clue. If they all name one, it shows the plainest, and doesn't say that its
+  clue is spare.
+- A cell that gets the keyboard's focus is the chosen cell. Tab passes the grid in one stop, and
+  leaves a rejection's grid on show. Until a cell is chosen, the arrows scroll the page.
+- `/index.html` does all that `/` does, with the same saved work. No other path opens the page.
+- Under each book, the contents list its exercises that have a pencil mark, a cited clue or an honor,
+  from any tab. The unproved come first, and each group is by rising number. Listing them composes
+  nothing, and the score counts propositions alone.
+- An exercise may repeat a proposition, since its address has to keep its clues. No two propositions
+  share more than three clues.
+- No puzzle shows work or an honor that belongs to another. So what was saved for the first
+  Propositions 22 to 24, which were replaced, doesn't carry over.
 
 The brief left these open, and they were decided here.
 
