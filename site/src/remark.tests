@@ -1,4 +1,4 @@
-import test_tabs { css, open_tab }
+import test_tabs { css, open_tab, wait }
 import ./playing { cells_drawn, choose, marks_in, press_clues }
 import ./reader { Reader }
 
@@ -71,4 +71,29 @@ test "a hint that rubs out a guess doesn't say one thing while the board shows a
   expect tab.texts(css(".hint"))
     == ["We know that B4 can't be 1. So by B3 + B4 = 3, B3 is 1, and B4 is 2."]
   expect ["B3", "B4"].map(cell => marks_in(tab, ".easel", cell)) == ["1", "2"]
+}
+
+test "hints don't end on a break that blames a bystander" {
+  tab = open_tab("/?book=I&exercise=59")
+  wait(1s)
+  for _ in 0..3 { tab.click("Hint") }
+  expect ["A4", "B4", "C4", "D4"].map(cell => marks_in(tab, ".easel", cell))
+    == ["1", "2", "24", "124"]
+  expect tab.texts(css(".breakage")) == [
+    "Something broke. Now row 4 needs a 3, and has no place left for one. "
+      + "If your marks are right, cite the clues that led here.",
+  ]
+  expect tab.count(css(".band.is-broken")) == 1
+  expect tab.count(css(".seal.is-broken, .cage.is-broken, .cell.is-broken")) == 0
+}
+
+test "a bystander that's the only thing to break is shown as any other clue would be" {
+  tab = open_tab("/?proposition=1")
+  choose(tab, "C1")
+  tab.click("Write 4")
+  expect tab.texts(css(".breakage")) == [
+    "Something broke. Now C1 is 4, and D1 can't be 4, so there's no way to make C1 < D1. "
+      + "If your marks are right, cite the clues that led here.",
+  ]
+  expect tab.attribute(css(".seal.is-broken"), "data-clue") == "C1 < D1"
 }
