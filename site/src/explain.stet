@@ -91,7 +91,7 @@ fn end_early(side: Side, clues: [Clue], reasons: [Reason]) -> List<Reason> {
 }
 
 // Every deduction that could apply, beginning with those that a person would see first.
-fn reasons_by_ease(side: Side, clues: [Clue]) -> List<Reason> {
+pub fn reasons_by_ease(side: Side, clues: [Clue]) -> List<Reason> {
   lines = lines_of(side)
   cells_of(side).map(cell => Reason.settled(cell))
     + clues.map(clue => Reason.clue(clue))

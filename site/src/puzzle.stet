@@ -1,9 +1,10 @@
 // A puzzle is a grid with no solution, in which one handful of clues, its core, is to blame.
 import ./argument { Argument, is_conclusive }
 import ./clue { Clue, all_inside, is_impossible, is_solution }
-import ./explain { explain, in_reading_order }
+import ./explain { explain, find_break, in_reading_order, reasons_by_ease }
 import ./grid { Grid, Side }
-import ./reason { Reason }
+import ./marks { Marks }
+import ./reason { Reason, follow, is_sound }
 import ./solver { solve }
 import ./verdict { Verdict, judge, without }
 
@@ -88,6 +89,28 @@ pub fn Puzzle.may_try(self, cited: [Clue]) -> Bool {
   claim result == (1 <= cited.size <= @handful())
 
   not cited.is_empty() and cited.size <= @handful()
+}
+
+// The break to show a player who has these marks.
+pub fn Puzzle.break_in(self, marks: Marks) -> Reason? {
+  // No grid fits the marks and the one clue, if any, that's said to break.
+  claim if result is some(reason) { is_sound(@side, reason, marks, none) }
+
+  // Marks break whenever one deduction shows it, whichever of the puzzle's clues that takes.
+  spec deductions = reasons_by_ease(@side, @clues)
+  claim match result {
+    some(reason) => deductions.has(reason) and follow(@side, reason, marks) is none
+    none => every reason in deductions { follow(@side, reason, marks) is not none }
+  }
+
+  // A player is only pointed at a spare clue if every break would point at one.
+  claim if result is some(reason) and reason.cites() is some(named) and not @core.has(named) {
+    every other in deductions {
+      if follow(@side, other, marks) is none { other.cites() is some(clue) and not @core.has(clue) }
+    }
+  }
+
+  find_break(@side, @clues, marks)
 }
 
 // Tries the cited clues by themselves. The rest of the puzzle has no say.

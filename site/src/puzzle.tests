@@ -1,4 +1,8 @@
-import ./helpers { clues }
+import random
+import ./explain { find_break }
+import ./grid { cells_of }
+import ./helpers { clues, proposition }
+import ./notes { Notes }
 
 test "a puzzle knows its core" {
   puzzle = Puzzle.of(4, clues("A4 < B4, A1 + B1 = 3, C3 < D3, C1 < B1")) else panic("it's sound")
@@ -31,4 +35,24 @@ test "an argument that's handed in has to reach a contradiction, from the core a
   expect Puzzle.argued(4, given, reasons)?.core == some(given[..2])
   expect Puzzle.argued(4, given, reasons[..reasons.size - 1]) is none
   expect Puzzle.argued(4, given, [Reason.clue(given[2])] + reasons) is none
+}
+
+test "after any pencil work, the break is the core's plainest, or else the plainest of all" {
+  set_time_limit(120s)
+  number = each(1..=24)
+  puzzle = proposition(number)
+  var rng = random.new(number)
+  for _ in 0..10 {
+    var notes = Notes {}
+    for _ in 0..20 {
+      (cell, digit) = (rng.sample(cells_of(puzzle.side), 1)[0], 1 + rng.below(puzzle.side))
+      if rng.below(4) == 0 { notes.write(cell, digit) } else { notes.cross(cell, digit) }
+      marks = notes.marks(puzzle.side)
+      if find_break(puzzle.side, puzzle.core, marks) is some(reason) {
+        expect puzzle.break_in(marks) == reason
+      } else {
+        expect puzzle.break_in(marks) == find_break(puzzle.side, puzzle.clues, marks)
+      }
+    }
+  }
 }

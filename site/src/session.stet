@@ -3,7 +3,6 @@ import storage
 import extra/undo
 import widgets/toasts
 import ./clue { Clue }
-import ./explain { find_break }
 import ./grid { Cell, moved }
 import ./hint { Hint, next_hint, pencil_in }
 import ./keys { Stroke }
@@ -32,7 +31,7 @@ pub helper session(place: Place, puzzle: Puzzle) {
   pub live notes = @work.notes
   pub live can_undo = @history.can_undo()
   pub live can_redo = @history.can_redo()
-  pub live breakage = find_break(puzzle.side, puzzle.clues, @notes.marks(puzzle.side))
+  pub live breakage = puzzle.break_in(@notes.marks(puzzle.side))
   pub live cited = @work.cited(puzzle)
   pub live can_try = puzzle.may_try(@cited)
 
