@@ -79,8 +79,10 @@ These hold for every grid and every selection, whenever the code gives an answer
 - **A hint** is a step of the puzzle's proof, or a clue of the core that hasn't been cited, and
   hints don't run out before the whole core is cited (hint.stet). Which step comes next, and what
   it pencils in, are only tested.
-- **A break** is only found when no grid fits the marks and the clue, if any, that it names
-  (explain.stet). Working out the marks from what was penciled is only tested.
+- **A break** is only found when no grid fits the marks and the clue, if any, that it names. There is
+  one whenever a deduction on the page's list meets a contradiction, and it names a spare clue only
+  if every such deduction does (puzzle.stet). What's on that list, that the plainest is chosen, and
+  working out the marks from what was penciled are only tested.
 - **Recording a verdict** adds an honor only for a win, adds extra credit only for a selection with
   nothing to spare, and never lowers an honor (honors.stet). That the page records the judge's
   verdict, and no other, is only tested.

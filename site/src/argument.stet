@@ -34,7 +34,7 @@ pub fn Argument.rests_on(self, clues: [Clue]) -> Bool {
     if step.reason.cites() is some(clue) { clues.has(clue) }
   }
 
-  @steps.all(step => step.reason.cites().map(clue => clues.has(clue)) else true)
+  @steps.all(step => step.reason.rests_on(clues))
 }
 
 pub proof fn is_conclusive(argument: Argument, clues: [Clue]) {

@@ -1,7 +1,7 @@
 // A puzzle is a grid with no solution, in which one handful of clues, its core, is to blame.
 import ./argument { Argument, is_conclusive }
 import ./clue { Clue, all_inside, is_impossible, is_solution }
-import ./explain { explain, find_break, in_reading_order, reasons_by_ease }
+import ./explain { explain, in_reading_order, reasons_by_ease }
 import ./grid { Grid, Side }
 import ./marks { Marks }
 import ./reason { Reason, follow, is_sound }
@@ -91,7 +91,7 @@ pub fn Puzzle.may_try(self, cited: [Clue]) -> Bool {
   not cited.is_empty() and cited.size <= @handful()
 }
 
-// The break to show a player who has these marks.
+// The break to show for these marks: the plainest that names no spare clue, or else the plainest.
 pub fn Puzzle.break_in(self, marks: Marks) -> Reason? {
   // No grid fits the marks and the one clue, if any, that's said to break.
   claim if result is some(reason) { is_sound(@side, reason, marks, none) }
@@ -110,7 +110,8 @@ pub fn Puzzle.break_in(self, marks: Marks) -> Reason? {
     }
   }
 
-  find_break(@side, @clues, marks)
+  breaks = reasons_by_ease(@side, @clues).filter(reason => follow(@side, reason, marks) is none)
+  breaks.first_where(reason => reason.rests_on(@core)) else breaks.first()
 }
 
 // Tries the cited clues by themselves. The rest of the puzzle has no say.

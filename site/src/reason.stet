@@ -24,6 +24,11 @@ pub fn Reason.cites(self) -> Clue? {
   }
 }
 
+// Whether the deduction needs no clue but these.
+pub fn Reason.rests_on(self, clues: [Clue]) -> Bool {
+  @cites().map(clue => clues.has(clue)) else true
+}
+
 // The cells that the deduction starts from.
 pub fn Reason.cells(self) -> List<Cell> {
   match self {
