@@ -1,5 +1,6 @@
 import test_tabs { BrowserTab, css, open_tab }
-import ./playing { marks_in, try_clues }
+import ./helpers { cell }
+import ./playing { choose, marks_in, submit, try_clues }
 
 with test_tabs
 
@@ -35,4 +36,42 @@ test "Tab passes a rejection's grid in one stop, either way, and leaves it on sh
 
   expect tab.is_visible("Not impossible yet.")
   expect grid.size == 16 and tab.texts(css(".digit")) == grid
+}
+
+// `jump` is how a screen reader moves the focus, and `resume` is the way back from a rejection.
+type Way = tab | shift_tab | click | jump | resume
+
+test "however the focus comes to a cell, that cell is chosen, looks it and takes the keys" {
+  set_time_limit(120s)
+  tab = open_tab("/?proposition=1")
+  tab.click("A1 < A2")
+  if each(false, true) { choose(tab, "B2") }
+  tab.focus(submit)
+  match each(Way.all) {
+    :tab => tab.press_in("Contents", "tab")
+    :shift_tab => tab_to_grid(tab, "shift+tab")
+    :click => choose(tab, "C3")
+    :jump => tab.focus(css("#cell-D1"))
+    :resume => {
+      tab.click(submit)
+      tab.click("Back to my pencil marks")
+    }
+  }
+
+  name = chosen(tab)
+  tab.press("w")
+  expect marks_in(tab, ".easel", name) == "134"
+  tab.press("3")
+  expect tab.texts(css("[data-cell={name}] .digit")) == ["3"]
+  tab.press("down")
+  expect cell(chosen(tab)) == cell(name) + 5
+  tab.press("tab")
+  expect tab.is_focused("Write 1")
+}
+
+// The name of the cell that has the focus, which has to be the one that's shown as chosen.
+fn chosen(tab: BrowserTab) -> Text {
+  expect tab.count(css(".has-cursor")) == 1 and tab.is_focused(css(".has-cursor"))
+  id = tab.attribute(css(".has-cursor"), "id") else panic("a cell has an id")
+  id.trim_prefix("cell-")
 }
