@@ -31,7 +31,8 @@ view Target(side: Side, shown: SceneCell, game: session) {
   (cell, corner) = (shown.cell, corner_of(shown.cell))
   has_cursor = game.cursor == cell and game.verdict is none
 
-  fn choose() {
+  // A press puts a rejection away. The focus alone doesn't, since it may be passing through.
+  fn press() {
     game.resume()
     game.choose(shown.cell)
   }
@@ -48,9 +49,10 @@ view Target(side: Side, shown: SceneCell, game: session) {
       role="button"
       tabindex={if (game.cursor else 0) == cell { 0 } else { -1 }}
       aria-label="{cell_name(cell)}, {shown.content.spoken()}"
-      on.click={choose()}
-      on.keydown.enter={choose()}
-      on.keydown.space.prevent={choose()}
+      on.focus={game.choose(cell)}
+      on.click={press()}
+      on.keydown.enter={press()}
+      on.keydown.space.prevent={press()}
     />
     if has_cursor and shown.content is :marks(..) {
       for digit in 1..=side {

@@ -1,4 +1,4 @@
-import test_tabs { BrowserTab, css, open_tab }
+import test_tabs { BrowserTab, becomes_true, css, open_tab }
 import ./helpers { cell }
 import ./playing { choose, marks_in, submit, try_clues }
 
@@ -74,4 +74,29 @@ fn chosen(tab: BrowserTab) -> Text {
   expect tab.count(css(".has-cursor")) == 1 and tab.is_focused(css(".has-cursor"))
   id = tab.attribute(css(".has-cursor"), "id") else panic("a cell has an id")
   id.trim_prefix("cell-")
+}
+
+test "the arrows scroll the page until a cell is chosen" {
+  set_time_limit(120s)
+  tab = open_tab("/?proposition=1")
+  tab.resize(390, 500)
+  top = tab.bounding_box(css("h1")).y
+  tab.press("down")
+  expect becomes_true(10s, () => tab.bounding_box(css("h1")).y < top)
+  expect tab.count(css(".has-cursor")) == 0
+}
+
+// The focus comes as the button goes down, so the cell's marks can be pressed before it's up again.
+test "the click that chooses a cell doesn't cross out the mark that's under it" {
+  set_time_limit(120s)
+  tab = open_tab("/?proposition=1")
+  mark = tab.bounding_boxes(css("[data-cell=D3] .left"))[0]
+  target = tab.bounding_box(css("#cell-D3"))
+  (x, y) = (mark.x + mark.width / 2.0 - target.x, mark.y + mark.height / 2.0 - target.y)
+  tab.point_at(css("#cell-D3"), x, y)
+  for left in ["1234", "234"] {
+    tab.pointer_down()
+    tab.pointer_up()
+    expect tab.is_visible("in D3") and marks_in(tab, ".easel", "D3") == left
+  }
 }
