@@ -2,7 +2,7 @@ import json
 import test_tabs { BrowserTab, css, open_tab, wait }
 import ./honors { Honors }
 import ./model { broken_by, latin_squares }
-import ./playing { cited, first_core, grid_in, labels, submit, try_clues }
+import ./playing { choose, cited, first_core, grid_in, labels, submit, try_clues }
 
 with test_tabs
 
@@ -43,6 +43,19 @@ test "an address that names no puzzle says so" {
   tab.click("See what there is")
   tab.click("Proposition 3")
   expect tab.count(css(".target")) == 16
+}
+
+test "/index.html opens the page, with the work that was saved at /" {
+  tab = open_tab("/?proposition=3")
+  choose(tab, "A1")
+  tab.click("Write 2")
+  tab.visit("/index.html?proposition=3")
+  expect tab.texts(css("h2")) == ["Proposition 3. This grid has no solution."]
+  expect tab.texts(css("[data-cell=A1] .digit")) == ["2"]
+  tab.visit("/index.html")
+  expect tab.texts(css("h2")) == ["Proposition 1. This grid has no solution."]
+  tab.visit("/index.html?proposition=25")
+  expect tab.is_visible("There's no such puzzle.")
 }
 
 test "the puzzle that the page chose is still there after a win with a spare clue and a reload" {
