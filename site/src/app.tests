@@ -58,6 +58,36 @@ test "/index.html opens the page, with the work that was saved at /" {
   expect tab.is_visible("There's no such puzzle.")
 }
 
+test "with any query, /index.html shows what / does, and leads to the same places" {
+  set_time_limit(120s)
+  query =
+    each("", "?from=mail", "?proposition=2", "?proposition=x", "?book=I&exercise=7", "?book=II")
+  (top, file) = (open_tab("/{query}"), open_tab("/index.html{query}", browser: "other"))
+  expect_alike(top, file)
+  for link in ["Proposition 3", "A new exercise for Book I"] {
+    for tab in [top, file] {
+      tab.click("Contents")
+      tab.click(link)
+      wait(1s)
+      expect tab.count(css(".target")) == 16
+      tab.back()
+    }
+
+    expect_alike(top, file)
+  }
+}
+
+fn expect_alike(top: BrowserTab, file: BrowserTab) {
+  wait(1s)
+  expect file.title() == top.title()
+  expect file.screen().replace("/index.html", "/") == top.screen()
+}
+
+test "no other path opens the page" {
+  tab = open_tab("/{each("index", "index.htm", "other.html", "a/index.html")}?proposition=3")
+  expect tab.is_visible("There's nothing at this address.")
+}
+
 test "the puzzle that the page chose is still there after a win with a spare clue and a reload" {
   tab = open_tab("/")
   try_clues(tab, "C1 < D1, {first_core}")
