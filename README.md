@@ -35,7 +35,8 @@ The owner has decided these since.
   clue is spare.
 - A cell that gets the keyboard's focus is the chosen cell. Tab passes the grid in one stop, and
   leaves a rejection's grid on show. Until a cell is chosen, the arrows scroll the page.
-- `/index.html` does all that `/` does, with the same saved work. No other path opens the page.
+- `/index.html` does all that `/` does, with the same saved work. No other path opens the page,
+  though the router ignores a slash at the end.
 - Under each book, the contents list its exercises that have a pencil mark, a cited clue or an honor,
   from any tab. The unproved come first, and each group is by rising number. Listing them composes
   nothing, and the score counts propositions alone.

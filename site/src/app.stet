@@ -19,6 +19,15 @@ const config = site.Config { wasm: ["site/src/exercises"] }
 claim never uses verdict.judge except [work.Work.verdict]
 
 view Page(proposition: Text = "", book: Text = "", exercise: Text = "") at "/" {
+  <Screen proposition={proposition} book={book} exercise={exercise}/>
+}
+
+// A host of plain files serves the page under its file's name too.
+view Index(proposition: Text = "", book: Text = "", exercise: Text = "") at "/index.html" {
+  <Screen proposition={proposition} book={book} exercise={exercise}/>
+}
+
+view Screen(proposition: Str, book: Str, exercise: Str) {
   live is_unnamed = proposition == "" and book == "" and exercise == ""
   live opening = Place.proposition(progress.honors.first_unproved())
   live place = if @is_unnamed {

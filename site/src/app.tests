@@ -52,6 +52,13 @@ test "/index.html opens the page, with the work that was saved at /" {
   tab.visit("/index.html?proposition=3")
   expect tab.texts(css("h2")) == ["Proposition 3. This grid has no solution."]
   expect tab.texts(css("[data-cell=A1] .digit")) == ["2"]
+
+  // The keys are heard there too when nothing has the focus.
+  choose(tab, "D4")
+  tab.click(css("h1"))
+  tab.press("3")
+  expect tab.texts(css("[data-cell=D4] .digit")) == ["3"]
+
   tab.visit("/index.html")
   expect tab.texts(css("h2")) == ["Proposition 1. This grid has no solution."]
   tab.visit("/index.html?proposition=25")
