@@ -1,5 +1,6 @@
 import json
 import test_tabs { BrowserTab, css, open_tab, wait }
+import ./helpers { proposition }
 import ./honors { Honors }
 import ./model { broken_by, latin_squares }
 import ./playing { choose, cited, first_core, grid_in, labels, submit, try_clues }
@@ -173,10 +174,7 @@ test "the largest puzzle and its proof fit a small phone" {
   tab = open_tab("/?proposition=23")
   tab.resize(340, 640)
   expect not tab.overflows_horizontally(css("html"))
-  try_clues(
-    tab,
-    "E1 + E2 = 3, B2 + C2 = 9, A3 + B3 + A4 = 11, B4 + C4 = 4, C1 < D1, B3 < A3, E4 < D4",
-  )
+  try_clues(tab, labels(proposition(23).core))
   expect tab.count(css(".escapes li")) == 7 and not tab.overflows_horizontally(css("html"))
 
   // The button was at the foot of the page, and the proof begins at its top.

@@ -36,6 +36,12 @@ pub fn clues_of(number: Number) -> List<Clue> {
   parse_clues(propositions.split(';').list()[number - 1]) else panic("a proposition is misspelled")
 }
 
+// A number that's given a new puzzle goes into a new edition, which starts with nothing saved.
+pub table edition_of(number: Number) -> Int {
+  22..=24 => 2
+  else    => 1
+}
+
 const propositions = """
   B1+B2=3, B3+A4+B4=9, C4+D4=5, A1<A2, C1<D1, A2<B2, B4<B3;
   A2+A3=4, B2+C2=6, B4+C4=4, C2<C1, B2<B3, C4<C3, C4<D4;
@@ -69,10 +75,10 @@ const propositions = """
     D2<C2, C3<C2, E2<E3, A4<A3, C3<C4;
   A1+B1=8, D2+E2=8, A3+B3=6, A4+A5=6, C4+D4=7, C1<D1, C1<C2, D1<E1, D1<D2, B2<B3, C2<C3, A3<A4,
     B4<C4, B4<B5, E5<E4;
-  A1+B1+A2=11, B2+B3=5, C2+D2+E2=9, D3+E3=6, D5+E5=7, A1<B1, C1<D1, E1<D1, B2<B3, E2<E3, E3<D3,
-    C4<B4, B5<B4, D4<E4, B5<A5;
-  E1+E2=3, B2+C2=9, A3+B3+A4=11, D3+D4+D5=8, E3+E4=7, B4+C4=4, A2<A1, C1<D1, E1<D1, A2<B2,
-    D2<C2, B3<A3, B4<B3, E4<D4, D5<D4;
-  A1+B1+A2=10, D2+D3=8, B4+C4=8, D4+E4+E5=5, A5+B5+C5=12, B2<A2, C2<B2, C2<D2, D2<E2, D2<D3,
-    A3<A4, C3<D3, D4<D3, E4<E5, D5<C5
+  B1+B2=9, D1+D2=6, A2+A3=8, E2+E3=5, B3+B4=4, C5+D5=8, C1<B1, E2<E1, D3<D2, B4<B3, D3<C3,
+    D3<E3, D3<D4, E3<E4, D4<E4;
+  D1+E1=8, A2+A3=5, B2+B3=6, C2+C3+C4=12, A5+B5=9, C1<C2, D2<D1, A3<A2, D2<C2, D2<E2, D2<D3,
+    B4<B3, E4<E3, B4<B5, C5<B5;
+  A1+A2=7, C1+D1=5, B2+B3=7, C2+C3=9, A4+B4+A5=9, A2<A3, C2<C3, B3<C3, E3<D3, D4<D3, E3<E4,
+    A5<A4, D4<E4, D4<D5, C5<D5
   """

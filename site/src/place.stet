@@ -1,5 +1,5 @@
 // A place is where a puzzle is found: its address, its title and what comes after it.
-import ./books { Book, Number, book_of, proposition_count }
+import ./books { Book, Number, book_of, edition_of, proposition_count }
 import ./exercises { Seed, last_seed }
 
 pub type Place = proposition(Number) | exercise(Book, Seed)
@@ -23,7 +23,8 @@ pub fn Place.source(self) -> Text { "Book {@book().numeral} · {@book().title}" 
 // What the puzzle's work and honor are saved under.
 pub fn Place.key(self) -> Text {
   match self {
-    :proposition(number) => "proposition-{number}"
+    :proposition(number) if edition_of(number) == 1 => "proposition-{number}"
+    :proposition(number) => "proposition-{number}-edition-{edition_of(number)}"
     :exercise(book, seed) => "exercise-{book.numeral}-{seed}"
   }
 }

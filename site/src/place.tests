@@ -24,5 +24,14 @@ test "an address leads back to its own puzzle" (place: Place) {
 }
 
 // If this fails, the work and the honors that people have saved would be lost.
-expect [Place.proposition(24).key(), Place.exercise(:fourth, 77).key()]
-  == ["proposition-24", "exercise-IV-77"]
+test "each puzzle keeps its key" {
+  for number in 1..=21 {
+    expect Place.proposition(number).key() == "proposition-{number}"
+  }
+
+  for number in 22..=24 {
+    expect Place.proposition(number).key() == "proposition-{number}-edition-2"
+  }
+
+  expect Place.exercise(:fourth, 77).key() == "exercise-IV-77"
+}

@@ -1,5 +1,5 @@
 import json
-import test_tabs { BrowserTab, css, open_tab }
+import test_tabs { BrowserTab, css, open_blank_tab, open_tab }
 import ./books { clues_of }
 import ./grid { cell_at }
 import ./helpers { proposition }
@@ -195,6 +195,46 @@ test "an honor goes to the puzzle that was won, and to no other" {
   tab.click("Contents")
   expect tab.texts(css(".score")) == ["1 of 24 proved, 1 with extra credit"]
   expect tab.is_visible("Proposition 14, extra credit")
+}
+
+// What the page saved for wins in Propositions 21 and 23, before 23 was replaced.
+const first_edition_notes = `"notes":{"written":[[0,2]],"crossed":[{"cell":24,"digit":1}]}}`
+
+const first_edition: List<(Text, Text)> = [
+  ("honors", `{"by_key":{"proposition-21":"extra_credit","proposition-23":"extra_credit"}}`),
+  (
+    "work/proposition-21",
+    `{"picked":[{"sum":[[8,9],8]},{"sum":[[10,11],6]},{"sum":[[15,20],6]},{"sum":[[17,18],7]},`
+      + `{"less":[10,15]},{"less":[24,19]}],`
+      + first_edition_notes,
+  ),
+  (
+    "work/proposition-23",
+    `{"picked":[{"sum":[[4,9],3]},{"sum":[[6,7],9]},{"sum":[[10,11,15],11]},{"sum":[[16,17],4]},`
+      + `{"less":[2,3]},{"less":[11,10]},{"less":[19,18]}],`
+      + first_edition_notes,
+  ),
+]
+
+test "a proposition that was replaced starts afresh, and the others keep their work and honors" {
+  set_time_limit(120s)
+  tab = open_blank_tab()
+  for (key, text) in first_edition { tab.store(:local, key, text) }
+  tab.visit("/?proposition=21")
+  expect tab.texts(css(".digit, .struck")) == ["2", "1"]
+    and cited(tab) == labels(proposition(21).core)
+  tab.visit("/?proposition=23")
+  expect tab.count(css(".left")) == 125 and cited(tab) == ""
+  tab.click("Contents")
+  expect tab.texts(css(".score")) == ["1 of 24 proved, 1 with extra credit"]
+  expect tab.is_visible("Proposition 21, extra credit")
+
+  tab.click("Proposition 23")
+  try_clues(tab, labels(proposition(23).core))
+  tab.reload()
+  expect cited(tab) == labels(proposition(23).core)
+  tab.click("Contents")
+  expect tab.is_visible("Proposition 23, extra credit")
 }
 
 test "saved pencil marks that no player could make don't stop the puzzle from being won" {
