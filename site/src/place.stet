@@ -29,6 +29,17 @@ pub fn Place.key(self) -> Text {
   }
 }
 
+// The number of the book's exercise that has this key, if one does.
+pub fn seed_in(key: Str, book: Book) -> Seed? {
+  claim every seed: Seed {
+    (result == seed) == (Place.exercise(book, seed).key() == key)
+  }
+
+  digits = try key.strip_prefix("exercise-{book.numeral}-")
+  number = try digits.to_int()
+  if "{number}" == digits { Seed.of(number) } else { none }
+}
+
 // It's all in the query, so that any host of plain files can serve it.
 pub fn Place.address(self) -> Href {
   match self {

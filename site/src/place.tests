@@ -11,6 +11,17 @@ test "no two puzzles are saved under one key" (a: Place, b: Place) {
   expect (a.key() == b.key()) == (a == b)
 }
 
+test "a key gives back an exercise's number, in its own book alone" (place: Place, book: Book) {
+  expected: Seed? = if place is :exercise(own, seed) and own == book { seed } else { none }
+  expect seed_in(place.key(), book) == expected
+}
+
+// Storage keeps the copies that it sets aside under keys like the first two.
+expect seed_in(
+  "exercise-I-{each("7.unread", "7.replaced", "07", "+7", "0", "1000000", "")}",
+  :first,
+) is none
+
 test "an address leads back to its own puzzle" (place: Place) {
   var query = Map<Text, Text>()
   for pair in "{place.address()}".trim_prefix("?").split('&') {

@@ -7,6 +7,12 @@ import ./verdict { Verdict, judge }
 
 pub data Work is Json { picked: List<Clue> = [], notes: Notes = Notes {} }
 
+pub fn Work.is_blank(self) -> Bool {
+  claim result == (@picked.size + @notes.written.size + @notes.crossed.size == 0)
+
+  self == Work {}
+}
+
 // The clues that count as cited, in the puzzle's order.
 pub fn Work.cited(self, puzzle: Puzzle) -> List<Clue> {
   claim every clue: Clue {
