@@ -67,3 +67,20 @@ i.is-gold :global(svg) { fill: currentColor; }
 }
 
 .fresh:hover { background: var(--ghost); }
+
+h4 { margin: 0.2rem 0 0.3rem; }
+
+.exercises { display: flex; flex-wrap: wrap; margin-bottom: 0.5rem; }
+
+.exercises a {
+  display: flex;
+  align-items: center;
+  justify-content: center;
+  gap: 0.3rem;
+  min-width: 2.75rem;
+  height: 2.75rem;
+  padding: 0 0.4rem;
+  border: 1px solid var(--hairline);
+}
+
+.exercises i { position: static; width: 1.5rem; border: none; }

@@ -1,15 +1,24 @@
-// The table of contents, with a small picture of each proposition.
+// The table of contents, with a small picture of each proposition, and the player's own exercises.
 import icons { Icon }
 import router
+import storage
 import ./board { Figure }
-import ./books { Book, Number, book_of, clues_of, proposition_count }
-import ./exercises { last_seed }
+import ./books { Book, clues_of, proposition_count }
+import ./exercises { Seed, last_seed }
 import ./leaflet { Leaflet }
+import ./listing { listed_exercises }
 import ./place { Place }
 import ./progress
 import ./scene { bare }
 
 pub view Contents(current: Place?, on.close) {
+  var works = progress.read_works()
+  live other_tabs = storage.watch(progress.work_prefix, on.outside_change: catch_up())
+
+  task refresh_honors { progress.refresh_honors() }
+
+  fn catch_up() { @works = progress.read_works() }
+
   fn open_exercise(book: Book) {
     router.push(Place.exercise(book, 1 + Random.below(last_seed)).address())
     on.close()
@@ -28,7 +37,16 @@ pub view Contents(current: Place?, on.close) {
         </h3>
         <ul>
           for number in book.numbers() {
-            <li><Entry number={number} current={current} on.leave={on.close()}/></li>
+            <li>
+              <Entry place={:proposition(number)} current={current} on.leave={on.close()}>
+                <Figure
+                  scene={bare(recipe.side, clues_of(number), [])}
+                  label="Its grid"
+                  class="is-thumbnail"
+                />
+                <span>"{number}"</span>
+              </Entry>
+            </li>
           }
           <li>
             <button
@@ -40,6 +58,12 @@ pub view Contents(current: Place?, on.close) {
             </button>
           </li>
         </ul>
+        <Exercises
+          book={book}
+          seeds={listed_exercises(book, progress.honors, @works)}
+          current={current}
+          on.leave={on.close()}
+        />
       </section>
     }
   </Leaflet>
@@ -54,8 +78,23 @@ view Score() {
   <p class="score">"{earned.size} of {proposition_count} proved, {credits} with extra credit"</p>
 }
 
-view Entry(number: Number, current: Place?, on.leave) {
-  place = Place.proposition(number)
+view Exercises(book: Book, seeds: [Seed], current: Place?, on.leave) {
+  if seeds.is_empty() { return }
+
+  <h4 class="aside">"Your exercises"</h4>
+  <ul class="exercises" aria-label="Your exercises in Book {book.numeral}">
+    for seed in seeds {
+      <li>
+        <Entry place={:exercise(book, seed)} current={current} on.leave={on.leave()}>
+          "{seed}"
+        </Entry>
+      </li>
+    }
+  </ul>
+}
+
+// A link to a puzzle, with the sign of its honor.
+view Entry(place: Place, current: Place?, children: view(), on.leave) {
   honor = progress.honors.of(place)
   standing = match honor {
     none => ""
@@ -69,12 +108,7 @@ view Entry(number: Number, current: Place?, on.leave) {
     aria-current={if current == place { "page" }}
     on.click={on.leave()}
   >
-    <Figure
-      scene={bare(book_of(number).recipe().side, clues_of(number), [])}
-      label="Its grid"
-      class="is-thumbnail"
-    />
-    <span>"{number}"</span>
+    children()
     if honor is some(earned) {
       <i class.is-gold={earned == :extra_credit}>
         <Icon name={if earned == :extra_credit { icons.star } else { icons.check }}/>
