@@ -1,6 +1,6 @@
 #!/usr/bin/env node
 // Page tests don't run real workers, so this opens the built site in Chromium, and checks that the
-// largest kind of exercise is composed, in a worker, in reasonable time.
+// largest kind of exercise is composed, in a worker, in reasonable time, at both of the page's paths.
 import { spawn, spawnSync } from "node:child_process";
 import { mkdtempSync, readFileSync, rmSync, writeFileSync } from "node:fs";
 import { createServer } from "node:http";
@@ -54,8 +54,8 @@ function call(method, params = {}, sessionId = undefined) {
   });
 }
 
-async function checkExercise(seed) {
-  const url = `http://127.0.0.1:${server.address().port}/?book=IV&exercise=${seed}`;
+async function checkExercise(path, seed) {
+  const url = `http://127.0.0.1:${server.address().port}${path}?book=IV&exercise=${seed}`;
   const [started, workersBefore] = [Date.now(), workers];
   const { targetId } = await call("Target.createTarget", { url });
   const { sessionId } = await call("Target.attachToTarget", { targetId, flatten: true });
@@ -66,13 +66,15 @@ async function checkExercise(seed) {
   }
 
   if (workers === workersBefore) throw new Error(`Exercise ${seed} wasn't composed in a worker.`);
-  console.log(`Exercise ${seed} took ${Date.now() - started} ms.`);
+  console.log(`Exercise ${seed} at ${path} took ${Date.now() - started} ms.`);
   await call("Target.closeTarget", { targetId });
 }
 
 try {
   await call("Target.setDiscoverTargets", { discover: true });
-  for (const seed of seeds) await checkExercise(seed);
+  for (const path of ["/", "/index.html"]) {
+    for (const seed of seeds) await checkExercise(path, seed);
+  }
 } finally {
   call("Browser.close");
   await exited;
