@@ -10,7 +10,7 @@ inequalities, one of which is a lie. Your job is to find the few clues that can'
    dimmed. If they can't, you get an illustrated proof, and extra credit if none can be dropped.
 
 There are 24 propositions in four books, and each book can compose new exercises. Every puzzle has an
-address to share, and your work is kept in your browser.
+address to share. Your work is kept in your browser, and the contents lead back to it.
 
 It's written in Stet, whose pages are experimental. It has only been tried in Chromium.
 
@@ -56,6 +56,10 @@ The brief left these open, and they were decided here.
 - With no puzzle in its address, the page opens the first proposition that's unproved, and takes
   that one's address.
 - A hint rubs out a written digit that it rules out. Any step that the digit was hiding comes first.
+- A rejection's grid hides the pencil marks, so the pencil's keys wait until it's put away, even if a
+  cell has the focus. Enter or Space on that cell does it.
+- The contents go by what's saved. Work that the browser has no room for isn't listed, and the page
+  says that it couldn't be saved.
 
 ## What's proved
 
@@ -87,6 +91,9 @@ These hold for every grid and every selection, whenever the code gives an answer
 - **Recording a verdict** adds an honor only for a win, adds extra credit only for a selection with
   nothing to spare, and never lowers an honor (honors.stet). That the page records the judge's
   verdict, and no other, is only tested.
+- **A book's list of exercises** has just those with an honor or with work that isn't blank, once
+  each, the unproved first and each group by rising number (listing.stet). Reading the work from the
+  browser, and drawing the list, are only tested.
 
 ## What's checked as it runs
 
@@ -107,10 +114,12 @@ These hold for every grid and every selection, whenever the code gives an answer
 - **That exercises follow their book's recipe** for clues, depth and length of proof, and that an
   address keeps its clues. The tests try a few from each book. Nothing proves that composing ends,
   though it did for the first 20,000 of each book.
+- That no two propositions share more than three clues, and that no two puzzles are saved under one
+  key, counting the three that were replaced.
 - That a handful is fewer than all of a puzzle's clues.
 - That hints agree with the board and lead to a break, after any one guess or random pencil work.
-- Pencil marks, that a break is noticed, Undo, held keys, addresses, saving and two tabs at once,
-  including a tab that has missed the other's saves.
+- Pencil marks, how a break is shown, Undo, held keys, the focus, addresses, saving and two tabs at
+  once, including a tab that has missed the other's saves.
 
 ## The code
 
@@ -122,7 +131,7 @@ model and reader.
 | The rules, and judging | grid, clue, solver, verdict, puzzle |
 | Proofs | marks, ways, reason, argument, and explain and narrate, which find and word them |
 | Puzzles | books, exercises, compose, scatter, place |
-| The player's work | notes, work, hint, honors, keys, and session and progress, which hold the state |
+| The player's work | notes, work, hint, honors, listing, keys, and session and progress, which hold the state |
 | Pictures | scene, shapes, board, easel |
 | Screens | app, frame, desk, pad, remark, words, proof_page, contents, help, leaflet |
 
