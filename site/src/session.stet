@@ -16,7 +16,9 @@ pub helper session(place: Place, puzzle: Puzzle) {
   var tried: List<Clue>? = none
   var history = undo.History<Notes>.new()
 
-  live saved = storage.slot("{progress.work_prefix}{place.key()}", Work {}, on.outside_change: catch_up())
+  live saved =
+    storage.slot("{progress.work_prefix}{place.key()}", Work {}, on.outside_change: catch_up())
+
   live work = @saved.value
 
   // The cell that the pencil is on.
