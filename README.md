@@ -5,6 +5,7 @@ inequalities, one of which is a lie. Your job is to find the few clues that can'
 
 1. **Pencil in what follows,** until something breaks. Choose a cell, and use the pad or the keys:
    1 to 5 write a digit, Q to T cross one out, and the arrows move. Hint takes one step for you.
+   A mark in a dashed ring is a guess, and Why?, or Y, says why a cell's digits are gone.
 2. **Cite the clues to blame,** from the list or by their badges on the grid.
 3. **Try them.** If they can all be true, you're shown a grid in which they are, with the other clues
    dimmed. If they can't, you get an illustrated proof, and extra credit if none can be dropped.
@@ -30,9 +31,25 @@ repeats in a row or a column.
 
 The owner has decided these since.
 
-- A *break* is a contradiction in the pencil marks, and is always true. The page shows the plainest
-  that names no spare clue. If they all name one, it shows the plainest, and doesn't say that its
-  clue is spare.
+- A *mark* is a crossing or a written digit. A crossing *follows* if one of the deductions that proofs
+  use, with any of the puzzle's clues, rules its digit out from a blank grid or from some other marks
+  that follow. A written digit follows if every other digit of its cell is ruled out like that, and
+  then what it takes from its row and column counts too. The marks' order doesn't matter.
+- Every other mark is a *guess*. Guesses are ringed, named for a screen reader and counted. "Rub out
+  guesses" removes them and nothing else, as one step for Undo. They have no say in a verdict.
+- Why? accounts for each digit that's gone from the chosen cell: by a deduction, by a digit written in
+  its row or column, or as a guess. Every reason is true, lists no mark that it could do without, and
+  has the fewest steps back, whichever clues are spare. No mark that follows rests on a guess, and
+  going back always ends. A reason's clue can be cited from there, but the page never cites.
+- Changing a mark puts the reasons away, and asking saves nothing. While a rejection's grid shows,
+  guesses and reasons wait.
+- A *break* is a contradiction in the pencil marks, and is always true. It's *real* if the marks that
+  follow break by themselves, and the clues met on the whole way back from it are then impossible by
+  themselves. Any other says which guesses it rests on, and doesn't say to cite anything.
+- A real break is shown ahead of any other. Within each kind, the page shows the plainest that names
+  no spare clue. If they all name one, it shows the plainest, and doesn't say that its clue is spare.
+- Hints go by the marks that follow, and what a hint has just penciled in is never a guess.
+- A proof that has emptied a cell ends by saying just that.
 - A cell that gets the keyboard's focus is the chosen cell. Tab passes the grid in one stop, and
   leaves a rejection's grid on show. Until a cell is chosen, the arrows scroll the page.
 - `/index.html` does all that `/` does, with the same saved work. No other path opens the page,
@@ -55,7 +72,15 @@ The brief left these open, and they were decided here.
   still earns the extra credit.
 - With no puzzle in its address, the page opens the first proposition that's unproved, and takes
   that one's address.
-- A hint rubs out a written digit that it rules out. Any step that the digit was hiding comes first.
+- A hint rubs out a written digit that it rules out, or that the proof has ruled out on the way to it.
+  Any step that the digit was hiding comes first.
+- A deduction that breaks rules nothing out, though the same one may from fewer marks.
+- *Steps back* are counted along the longest way back. Of reasons that tie, the one that lists the
+  fewest marks is given, and then the plainest.
+- A digit that's gone only because of a written one is put down to that, even if a clue rules it out too.
+- A crossing that a written digit covers is still a mark. It's drawn under the digit while it's a
+  guess, or while a reason or a break needs it.
+- The reasons stay while another cell is chosen. Escape goes back one, and from the first closes them.
 - A rejection's grid hides the pencil marks, so the pencil's keys wait until it's put away, even if a
   cell has the focus. Enter or Space on that cell does it.
 - The contents go by what's saved. Work that the browser has no room for isn't listed, and the page
