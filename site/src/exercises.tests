@@ -1,4 +1,4 @@
-import ./grid { are_adjacent }
+import ./grid { are_adjacent, cells_of }
 import ./helpers { clues }
 import ./model { faults_of }
 import ./narrate { narrate }
@@ -29,6 +29,12 @@ fn check_exercise(book: Book, seed: Seed) {
   var reader = Reader(puzzle.side)
   for step in puzzle.argument.steps { reader.read(narrate(puzzle.side, step).plain()) }
   expect reader.is_convinced
+
+  for step in puzzle.argument.steps {
+    if cells_of(puzzle.side).any(cell => step.before.digits(cell).is_empty()) {
+      expect narrate(puzzle.side, step).plain().starts_with("Now no digit is left for ")
+    }
+  }
 }
 
 test "an exercise follows its recipe, agrees with the Latin squares and convinces a reader" {
@@ -83,3 +89,10 @@ expect Book.all
     .map(book => book.recipe())
     .map(it => (it.side, it.clues, it.core.least, it.core.most, it.steps.least, it.steps.most))
   == [(4, 8, 3, 3, 3, 6), (4, 11, 4, 5, 7, 10), (5, 12, 4, 5, 7, 11), (5, 15, 6, 7, 11, 16)]
+
+test "a proof that has emptied a cell ends by saying just that" {
+  set_time_limit(120s)
+  for seed in [9, 209, 517675] { check_exercise(:fourth, seed) }
+  steps = exercise(:fourth, 517675).argument.steps
+  expect narrate(5, steps[steps.size - 1]).plain() == "Now no digit is left for A5."
+}

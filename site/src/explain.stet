@@ -42,6 +42,20 @@ pub fn in_reading_order(take argument: Argument) -> Argument {
     }
   }
 
+  end_at_empty_cell(argument)
+}
+
+// A new order can empty a cell that the old one didn't, and no contradiction is plainer than that.
+fn end_at_empty_cell(argument: Argument) -> Argument {
+  claim result.side == argument.side
+
+  for i, step in argument.steps {
+    cell =
+      cells_of(argument.side).first_where(it => step.before.digits(it).is_empty()) else continue
+    return Argument.check(argument.side, argument.reasons()[..i] + [Reason.settled(cell)])
+      else panic("an empty cell is a contradiction")
+  }
+
   argument
 }
 
