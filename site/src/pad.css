@@ -40,3 +40,10 @@ small {
 
 .tools { display: flex; flex-wrap: wrap; margin-top: 0.35rem; }
 .last { margin-left: auto; }
+
+/* On a phone the tools close up, so that they keep to one line. */
+@media (max-width: 26rem) {
+  .tools { justify-content: space-between; }
+  .tools button { gap: 0.2rem; padding-inline: 0.15rem; }
+  .last { margin-left: 0; }
+}

@@ -135,3 +135,12 @@ fn hold(tab: BrowserTab, key: Str, repeats: Int) {
   for _ in 0..repeats { tab.key_repeat(key) }
   tab.key_up(key)
 }
+
+test "on a small phone, Hint stays on the line of the other tools" {
+  set_time_limit(120s)
+  tab = open_tab("/?proposition=23")
+  tab.resize(each(320, 340, 360, 390), 640)
+  (undo, hint) = (tab.bounding_box("Undo"), tab.bounding_box("Hint"))
+  expect hint.y == undo.y and hint.height == undo.height
+  expect not tab.overflows_horizontally(css(".tools"))
+}
