@@ -26,6 +26,16 @@ pub fn Marks.strike(edit self, cell: Cell, digit: Digit) {
   @bits[cell] &= ~(u8(1) << digit)
 }
 
+pub fn Marks.restore(edit self, cell: Cell, digit: Digit) {
+  claim every other in 0..max_cells {
+    every kept in 1..=max_side {
+      @allows(other, kept) == (old @allows(other, kept) or (other == cell and kept == digit))
+    }
+  }
+
+  @bits[cell] |= u8(1) << digit
+}
+
 // The digits that are left in a cell, from the least.
 pub fn Marks.digits(self, cell: Cell) -> List<Digit> { @digits_among([cell]) }
 

@@ -1,6 +1,6 @@
 // A player's pencil work. It has no say in a verdict, so it may be as wrong as they like.
 import json { Json }
-import ./grid { Cell, Digit, Side, are_in_line, cells_of }
+import ./grid { Cell, Digit, Side, are_in_line, cell_at, cells_of, column_of, max_cells, row_of }
 import ./marks { Marks }
 
 pub data Note is Json { cell: Cell, digit: Digit }
@@ -34,21 +34,74 @@ pub fn Notes.erase(edit self, cell: Cell) {
   @crossed.retain(note => note.cell != cell)
 }
 
-// What's left in each cell. A written digit is ruled out of its row and column here, and not when
-// it's written, so that rubbing it out brings the marks back.
-pub fn Notes.marks(self, side: Side) -> Marks {
-  var marks = Marks.everything(side)
+// One thing that the player has penciled. A crossing is still a mark under a written digit.
+pub type Mark = written(Note) | crossed(Note)
+
+pub fn Mark.note(self) -> Note {
+  match self {
+    :written(note) | :crossed(note) => note
+  }
+}
+
+// Whether the mark takes this digit from this cell.
+pub fn Mark.removes(self, note: Note) -> Bool {
+  match self {
+    :written(own) if own.cell == note.cell => own.digit != note.digit
+    :written(own) => own.digit == note.digit and are_in_line(own.cell, note.cell)
+    :crossed(own) => own == note
+  }
+}
+
+// Each mark once, in an order that doesn't depend on when it was made.
+pub fn Notes.listed(self, side: Side) -> List<Mark> {
+  var marks = List<Mark>()
+  for cell in 0..max_cells {
+    if @written.get(cell) is some(digit) { marks.push(:written(Note { cell, digit })) }
+  }
+
   for cell in cells_of(side) {
     for digit in 1..=side {
-      if not @allows(cell, digit) { marks.strike(cell, digit) }
+      if @is_crossed(cell, digit) { marks.push(:crossed(Note { cell, digit })) }
     }
   }
 
   marks
 }
 
-fn Notes.allows(self, cell: Cell, digit: Digit) -> Bool {
-  if @written.get(cell) is some(written) { return written == digit }
-  not @is_crossed(cell, digit)
-    and not @written.any((other, written) => written == digit and are_in_line(cell, other))
+pub fn Notes.rub_out(edit self, marks: [Mark]) {
+  @written.retain((cell, digit) => not marks.has(:written(Note { cell, digit })))
+  @crossed.retain(note => not marks.has(:crossed(note)))
+}
+
+pub fn Notes.marks(self, side: Side) -> Marks { left_by(side, @listed(side)) }
+
+// What these marks leave in each cell. A written digit is ruled out of its row and column here, and
+// not when it's written, so that rubbing it out brings the marks back.
+pub fn left_by(side: Side, marks: [Mark]) -> Marks {
+  var left = Marks.everything(side)
+  for mark in marks {
+    match mark {
+      :written(note) => clear_for(side, note, edit left)
+      :crossed(note) => left.strike(note.cell, note.digit)
+    }
+  }
+
+  // A written digit stays in its own cell whatever else is marked, so that a clash can be seen.
+  for mark in marks {
+    if mark is :written(note) and note.digit <= side { left.restore(note.cell, note.digit) }
+  }
+
+  left
+}
+
+fn clear_for(side: Side, written: Note, edit left: Marks) {
+  for digit in 1..side + 1 {
+    if digit != written.digit { left.strike(written.cell, digit) }
+  }
+
+  for along in 0..side {
+    (across, down) = (cell_at(row_of(written.cell), along), cell_at(along, column_of(written.cell)))
+    if across != written.cell { left.strike(across, written.digit) }
+    if down != written.cell { left.strike(down, written.digit) }
+  }
 }

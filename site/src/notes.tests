@@ -25,3 +25,31 @@ test "two digits that clash both stay, so that the clash can be seen" {
   notes.write(cell("C1"), 1)
   expect notes.marks(3) == marks_of("1 23 1 / 23 . 23 / 23 . 23")
 }
+
+test "whatever is saved, a cell has its written digit, or else what no mark takes from it" (
+  side: Side,
+  notes: Notes,
+) {
+  left = notes.marks(side)
+  for it in cells_of(side) {
+    for digit in 1..=side {
+      is_taken = notes.written.any((other, written) => written == digit and are_in_line(it, other))
+      expect left.allows(it, digit) == match notes.written.get(it) {
+        some(written) => written == digit
+        none => not notes.is_crossed(it, digit) and not is_taken
+      }
+    }
+
+    expect left.digits(it).all(digit => digit <= side)
+  }
+}
+
+test "rubbing out a written digit leaves the crossings that it covered" {
+  var notes = Notes {}
+  for digit in [3, 1] { notes.cross(cell("A1"), digit) }
+  notes.write(cell("A1"), 1)
+  (one, three) = (Note { cell: 0, digit: 1 }, Note { cell: 0, digit: 3 })
+  expect notes.listed(3) == [:written(one), :crossed(one), :crossed(three)]
+  notes.rub_out([:written(one), :crossed(three)])
+  expect notes == Notes { crossed: [one] }
+}
