@@ -1,0 +1,26 @@
+import random
+import ./explain { reasons_by_ease }
+import ./helpers { barely_impossible, clues }
+import ./penciling { board_of, choices_of, every_note, marks_named, notes_of }
+
+fn check_against_every_choice(side: Side, reason: Reason, marks: [Mark]) {
+  wanted = every_note(side).filter(note => not marks.any(mark => mark.removes(note)))
+  afters = choices_of(marks).filter_map(choice => follow(side, reason, board_of(side, choice)))
+  expect Set.of(rulings_by(side, reason, marks, wanted).map(ruling => ruling.note))
+    == Set.of(wanted.filter(note => afters.any(after => not after.allows(note.cell, note.digit))))
+}
+
+test "a deduction rules out all that it can from any choice of the marks, and no more" (seed: u16) {
+  set_time_limit(120s)
+  var rng = random.new(seed)
+  drawn = rng.sample(every_note(3), 7)
+    .map(note => if rng.below(3) == 0 { Mark.written(note) } else { :crossed(note) })
+  for reason in reasons_by_ease(3, barely_impossible(3, seed)) {
+    check_against_every_choice(3, reason, notes_of(drawn).listed(3))
+  }
+}
+
+// It takes both of them to rule out 4 in A1.
+test "two written digits that clash can both be needed" {
+  check_against_every_choice(5, :clue(clues("A1 + B1 + A2 = 8")[0]), marks_named("A2=2 B2=2"))
+}
