@@ -3,7 +3,7 @@
 @palette { color: #17558f; gray: warm }
 
 /* The colors are after Oliver Byrne's Euclid of 1847. Yellow is a clue, blue is a clue that's in
-   use, and red is a contradiction. */
+   use, and red is a contradiction. Violet, which he did without, is a guess. */
 :root {
   --page: light-dark(#f6efdf, #191815);
   --sheet: light-dark(#fffcf4, #23211d);
@@ -18,6 +18,7 @@
   --blue-wash: light-dark(#d3e5f5, #1f3850);
   --red: light-dark(#c9301c, #ff8873);
   --red-wash: light-dark(#fadbd2, #502720);
+  --guess: light-dark(#7a3d9c, #d3a6f0);
   --ghost: light-dark(#e4dccb, #38342c);
   --ghost-wash: light-dark(#f8f4e9, #282621);
   --ghost-ink: light-dark(#b3a993, #686153);

@@ -52,6 +52,13 @@ text { text-anchor: middle; dominant-baseline: central; fill: var(--ink); }
 .is-live .struck path { stroke: var(--ghost-ink); stroke-width: 1.5; }
 .is-live .cell .mark.struck text { opacity: 0.3; }
 
+/* A guess has a dashed ring and leans, so that it doesn't take color to see one. */
+.ring { fill: none; stroke-width: 2; }
+.ring.is-guess { stroke: var(--guess); stroke-dasharray: 4.5 3.2; }
+.cell .digit.is-guess { font-style: italic; fill: var(--guess); }
+.is-live .cell .mark.is-guess text { font-style: italic; fill: var(--guess); opacity: 1; }
+.is-live .is-guess path { stroke: var(--guess); }
+
 .alarm { fill: var(--red); fill-opacity: 0.13; stroke: var(--red); stroke-width: 4; }
 
 @media (prefers-reduced-motion: no-preference) {

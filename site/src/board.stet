@@ -1,9 +1,10 @@
 // Draws a scene in SVG.
 import ./grid { Digit, Side, cell_name, column_name }
+import ./notes { Note }
 import ./scene { Scene, SceneCell, SceneClue }
 import ./shapes {
-  band_path, cage_path, cell_size, corner_of, edge_between, mark_place, rules_path, sign_angle,
-  view_box,
+  band_path, cage_path, cell_size, corner_of, covered_place, edge_between, mark_place, rules_path,
+  sign_angle, view_box,
 }
 
 // A picture that's only for looking at.
@@ -63,24 +64,41 @@ view CellContents(side: Side, shown: SceneCell) {
     }
     match shown.content {
       :blank => {}
-      :digit(digit) => <text class="digit" x="50" y="53">"{digit}"</text>
+      :digit(digit) => <Written side={side} shown={shown} digit={digit}/>
       :marks(left, struck) => {
-        for digit in left { <Mark side={side} digit={digit} is_struck={false}/> }
-        for digit in struck { <Mark side={side} digit={digit} is_struck={true}/> }
+        for digit in left {
+          place = mark_place(side, digit)
+          <g class="mark left" transform="translate({place.x} {place.y})"><text>"{digit}"</text></g>
+        }
+        for digit in struck {
+          place = mark_place(side, digit)
+          <Crossing shown={shown} digit={digit} transform="translate({place.x} {place.y})"/>
+        }
       }
     }
   </g>
 }
 
-view Mark(side: Side, digit: Digit, is_struck: Bool) {
-  place = mark_place(side, digit)
+// The crossings that a digit covers are drawn under it, if there's something to say about them.
+view Written(side: Side, shown: SceneCell, digit: Digit) {
+  is_guess = shown.guesses.has(:written(Note { cell: shown.cell, digit }))
 
-  <g
-    class={if is_struck { "mark struck" } else { "mark left" }}
-    transform="translate({place.x} {place.y})"
-  >
+  if is_guess { <circle class="ring is-guess" cx="50" cy="51" r="25"/> }
+  <text class="digit" class.is-guess={is_guess} x="50" y="53">"{digit}"</text>
+  for covered in 1..=side {
+    if not shown.guesses.has(:crossed(Note { cell: shown.cell, digit: covered })) { continue }
+    place = covered_place(side, covered)
+    <Crossing shown={shown} digit={covered} transform="translate({place.x} {place.y}) scale(0.7)"/>
+  }
+}
+
+view Crossing(shown: SceneCell, digit: Digit, ...g) {
+  is_guess = shown.guesses.has(:crossed(Note { cell: shown.cell, digit }))
+
+  <g class="mark struck" class.is-guess={is_guess} ...>
+    if is_guess { <circle class="ring is-guess" r="11"/> }
     <text>"{digit}"</text>
-    if is_struck { <path d="M-8 9L8 -9"/> }
+    <path d="M-8 9L8 -9"/>
   </g>
 }
 

@@ -49,6 +49,7 @@ view Workings(puzzle: Puzzle, place: Place, game: session) {
     some(grid) => satisfied(puzzle, game.cited, grid)
     none => {
       var sketch = penciled(puzzle.side, puzzle.clues, game.cited, game.notes)
+      sketch.show_guesses(game.ledger.guesses)
       if game.hint is some(:deduce(step)) { sketch.spotlight(step.reason, :lit) }
       if game.breakage is some(reason) { sketch.show_break(reason) }
       sketch

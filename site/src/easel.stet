@@ -48,7 +48,7 @@ view Target(side: Side, shown: SceneCell, game: session) {
       height="94"
       role="button"
       tabindex={if (game.cursor else 0) == cell { 0 } else { -1 }}
-      aria-label="{cell_name(cell)}, {shown.content.spoken()}"
+      aria-label={shown.spoken()}
       on.focus={game.choose(cell)}
       on.click={press()}
       on.keydown.enter={press()}

@@ -41,6 +41,17 @@ small {
 .tools { display: flex; flex-wrap: wrap; margin-top: 0.35rem; }
 .last { margin-left: auto; }
 
+.guess-count {
+  align-self: center;
+  margin-left: auto;
+  padding-inline: 0.4rem;
+  font-size: 0.9rem;
+  font-style: italic;
+  color: var(--faded);
+}
+
+.guess-count.has-some { font-weight: 700; color: var(--guess); }
+
 /* On a phone the tools close up, so that they keep to one line. */
 @media (max-width: 26rem) {
   .tools { justify-content: space-between; }

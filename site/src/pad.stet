@@ -41,6 +41,7 @@ pub view Pad(side: Side, game: session) {
       }
     </div>
     <Tools game={game}/>
+    <Guesses game={game}/>
     <Remark side={side} game={game}/>
   </section>
 }
@@ -58,6 +59,19 @@ view Tools(game: session) {
     </button>
     <button class="ghost small last" disabled={not game.has_hint} on.click={game.take_hint()}>
       <Icon name={icons.lightbulb}/>"Hint"
+    </button>
+  </div>
+}
+
+view Guesses(game: session) {
+  count = game.ledger.guesses.size
+
+  <div class="tools">
+    <span class="guess-count" class.has-some={count > 0} role="status">
+      if count == 0 { "No guesses" } else { {count.with_noun("guess", "guesses")} }
+    </span>
+    <button class="ghost small" disabled={count == 0} on.click={game.rub_out_guesses()}>
+      <Icon name={icons.circle_dashed}/>"Rub out guesses"
     </button>
   </div>
 }

@@ -1,5 +1,5 @@
 import test_tabs { BrowserTab, css, open_tab }
-import ./playing { choose, marks_in, submit }
+import ./playing { choose, guesses, marks_in, pencil, submit, try_clues }
 
 with test_tabs
 
@@ -142,5 +142,76 @@ test "on a small phone, Hint stays on the line of the other tools" {
   tab.resize(each(320, 340, 360, 390), 640)
   (undo, hint) = (tab.bounding_box("Undo"), tab.bounding_box("Hint"))
   expect hint.y == undo.y and hint.height == undo.height
-  expect not tab.overflows_horizontally(css(".tools"))
+  expect not tab.overflows_horizontally(css(".tools:has(.last)"))
+}
+
+test "a guess is shown and counted for just as long as its missing step is" {
+  tab = open_tab("/?proposition=1")
+  expect guesses(tab) == "" and tab.is_disabled("Rub out guesses")
+  pencil(tab, "B2-2")
+  expect guesses(tab) == "B2-2"
+  expect tab.attribute(css("#cell-B2"), "aria-label")
+    == "B2, could be 1 3 4; crossing out 2 is a guess"
+  pencil(tab, "A2-1")
+  expect guesses(tab) == ""
+  tab.click("Undo")
+  expect guesses(tab) == "B2-2"
+  tab.click("Redo")
+  tab.reload()
+  expect guesses(tab) == "" and marks_in(tab, ".easel", "B2") == "134"
+}
+
+test "marks that only vouch for each other are guesses, and so is a digit that has lost its reason" {
+  tab = open_tab("/?proposition=1")
+  pencil(tab, "C4-1 D4-4 C1-4")
+  expect guesses(tab) == "C4-1 D4-4"
+  tab.click("Erase all")
+  pencil(tab, "B2=2 B1=1")
+  expect guesses(tab) == ""
+  pencil(tab, "B2=2")
+  expect guesses(tab) == "B1=1"
+}
+
+test "rubbing out the guesses leaves every other mark, and is one step for Undo" {
+  tab = open_tab("/?proposition=1")
+  tab.click("A1 < A2")
+  pencil(tab, "A2-1 C2-3 B1=4")
+  expect guesses(tab) == "B1=4 C2-3" and tab.count(css(".breakage")) == 1
+  tab.click("Rub out guesses")
+  expect guesses(tab) == "" and tab.count(css(".breakage")) == 0
+  expect tab.stored(:local, "work/proposition-1")
+    == `{"picked":[{"less":[0,5]}],"notes":{"written":[],"crossed":[{"cell":5,"digit":1}]}}`
+  tab.click("Undo")
+  expect guesses(tab) == "B1=4 C2-3"
+}
+
+test "a guess that a written digit covers is still drawn, and what follows there is kept" {
+  tab = open_tab("/?proposition=1")
+  pencil(tab, "B1-3 B1-1 B1=2")
+  expect guesses(tab) == "B1-1 B1=2" and tab.texts(css(".struck")) == ["1"]
+  tab.click("Rub out guesses")
+  expect marks_in(tab, ".easel", "B1") == "124"
+}
+
+test "rubbing out goes by marks that the tab had missed" {
+  tab = open_tab("/?proposition=1")
+  pencil(tab, "B2-2")
+  theirs =
+    `{"notes": {"crossed": [{"cell":6,"digit":2}, {"cell":5,"digit":1}, {"cell":7,"digit":3}]}}`
+  tab.store(:local, "work/proposition-1", theirs, is_heard: false)
+  tab.click("Rub out guesses")
+  expect guesses(tab) == "" and tab.texts(css(".struck")) == ["1", "2"]
+}
+
+test "work that was saved before there were guesses has them, and a rejection's grid doesn't" {
+  tab = open_tab("/?proposition=1")
+  saved = `{"picked":[],"notes":{"written":[[0,2]],"crossed":[{"cell":1,"digit":3}]}}`
+  tab.store(:local, "work/proposition-1", saved)
+  tab.reload()
+  expect guesses(tab) == "A1=2"
+  try_clues(tab, "A1 < A2")
+  expect tab.count(css(".is-guess, [aria-label*=guess]")) == 0
+  expect not tab.is_visible("1 guess") and not tab.is_visible("Rub out guesses")
+  tab.click("Back to my pencil marks")
+  expect guesses(tab) == "A1=2" and tab.is_visible("1 guess")
 }

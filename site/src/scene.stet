@@ -2,8 +2,8 @@
 // is lit and what is dimmed gets decided here, where it can be tested without a browser.
 import ./argument { Step }
 import ./clue { Clue, is_solution }
-import ./grid { Cell, Digit, Grid, Line, Side, cells_of }
-import ./notes { Notes }
+import ./grid { Cell, Digit, Grid, Line, Side, cell_name, cells_of }
+import ./notes { Mark, Notes }
 import ./puzzle { Puzzle }
 import ./reason { Reason }
 
@@ -12,7 +12,7 @@ pub type Tone = plain | lit | dimmed | broken
 pub type Content = blank | digit(Digit) | marks(left: List<Digit>, struck: List<Digit>)
 
 // For someone who can't see the picture.
-pub fn Content.spoken(self) -> Text {
+fn Content.spoken(self) -> Text {
   match self {
     :blank => "blank"
     :digit(digit) => "{digit}"
@@ -21,7 +21,22 @@ pub fn Content.spoken(self) -> Text {
   }
 }
 
-pub data SceneCell { key cell: Cell, content: Content = :blank, tone: Tone = :plain }
+pub data SceneCell {
+  key cell: Cell,
+  content: Content = :blank,
+  tone: Tone = :plain,
+  guesses: List<Mark> = [],
+}
+
+pub fn SceneCell.spoken(self) -> Text {
+  guesses = @guesses.map(mark => match mark {
+    :written(note) => "; the written {note.digit} is a guess"
+    :crossed(note) => "; crossing out {note.digit} is a guess"
+  })
+
+  "{cell_name(@cell)}, {@content.spoken()}{guesses.join("")}"
+}
+
 pub data SceneClue { key clue: Clue, tone: Tone }
 pub data SceneLine { key line: Line, tone: Tone }
 
@@ -58,6 +73,12 @@ pub fn penciled(side: Side, clues: [Clue], cited: [Clue], notes: Notes) -> Scene
   }
 
   scene
+}
+
+pub fn Scene.show_guesses(edit self, guesses: [Mark]) {
+  for edit shown in @cells {
+    shown.guesses = guesses.filter(it => it.note().cell == shown.cell)
+  }
 }
 
 // Whether the scene has every cell of the grid, each with its digit, and no other cell.

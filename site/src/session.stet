@@ -6,6 +6,7 @@ import ./clue { Clue }
 import ./grid { Cell, moved }
 import ./hint { Hint, next_hint, pencil_in }
 import ./keys { Stroke }
+import ./ledger { Ledger, without_guesses }
 import ./notes { Notes }
 import ./place { Place }
 import ./progress
@@ -31,6 +32,7 @@ pub helper session(place: Place, puzzle: Puzzle) {
   pub var hint: Hint? = none
 
   pub live notes = @work.notes
+  pub live ledger = Ledger(puzzle.side, puzzle.clues, @notes)
   pub live can_undo = @history.can_undo()
   pub live can_redo = @history.can_redo()
   pub live breakage = puzzle.break_in(@notes.marks(puzzle.side))
@@ -77,6 +79,11 @@ pub helper session(place: Place, puzzle: Puzzle) {
   }
 
   pub fn erase_all() { pencil(it => it = Notes {}) }
+
+  pub fn rub_out_guesses() {
+    (side, clues) = (puzzle.side, puzzle.clues)
+    pencil(it => it = without_guesses(side, clues, it))
+  }
 
   pub fn take_hint() {
     given = @coming_hint else return

@@ -83,6 +83,11 @@ pub fn mark_place(side: Side, digit: Digit) -> Point {
   Point { x: 51 + index * gap - (count - 1) * gap / 2, y }
 }
 
+// Where a crossing goes when a written digit has taken its place, which is along the cell's foot.
+pub fn covered_place(side: Side, digit: Digit) -> Point {
+  Point { x: 50 + (2 * digit - side - 1) * 8, y: 85 }
+}
+
 // A band round a whole row or column.
 pub fn band_path(side: Side, line: Line) -> Text {
   (from, to) = (corner_of(line.cell(0)), corner_of(line.cell(side - 1)))
