@@ -2,12 +2,14 @@
 import ./argument { Step }
 import ./clue { Clue }
 import ./grid { Side, cells_of }
-import ./notes { Note, Notes }
+import ./ledger { Ledger, without_guesses }
+import ./marks { Marks }
+import ./notes { Note, Notes, left_by }
 import ./puzzle { Puzzle }
 
 pub type Hint = deduce(Step) | blame(Clue)
 
-// The first step that the pencil marks lack, or else a clue that has yet to be cited.
+// The first step that the marks that follow lack, or else a clue that has yet to be cited.
 pub fn next_hint(puzzle: Puzzle, notes: Notes, cited: [Clue]) -> Hint? {
   // A hint never blames a bystander, and hints don't run out until the cited clues would win.
   claim match result {
@@ -17,23 +19,41 @@ pub fn next_hint(puzzle: Puzzle, notes: Notes, cited: [Clue]) -> Hint? {
   }
 
   (side, steps) = (puzzle.side, puzzle.argument.steps)
-  at = first_lacking(side, steps, notes)
+  sound = without_guesses(side, puzzle.clues, notes)
+  at = first_lacking(side, steps, sound.marks(side))
     else return :blame(try puzzle.core.first_where(clue => not cited.has(clue)))
+  if holds_up(puzzle, sound, at) { return :deduce(steps[at]) }
 
-  // A step that rubs out a guess brings back the marks that the guess hid. If an earlier step
-  // strikes those, it has to come first.
-  var after = copy notes
-  pencil_in(side, steps[at], edit after)
-  :deduce(steps[first_lacking(side, steps[..at], after) else at])
+  // A step always follows from the crossings of those before it, so make sure of those first.
+  uncrossed =
+    steps[..at].find_where(step => not struck_by(side, step).all(note => sound.crossed.has(note)))
+  :deduce(steps[uncrossed else at])
 }
 
-fn first_lacking(side: Side, steps: [Step], notes: Notes) -> Size? {
-  marks = notes.marks(side)
+// Whether `next_hint` has one to give, which is much less work than choosing it.
+pub fn is_hint_left(puzzle: Puzzle, ledger: Ledger, cited: [Clue]) -> Bool {
+  first_lacking(puzzle.side, puzzle.argument.steps, left_by(puzzle.side, ledger.following))
+      is not none
+    or not puzzle.core.all(clue => cited.has(clue))
+}
+
+fn first_lacking(side: Side, steps: [Step], marks: Marks) -> Size? {
   steps.find_where(step => struck_by(side, step).any(note => marks.allows(note.cell, note.digit)))
 }
 
+// Whether the step would follow once it was penciled in, and leave no earlier one lacking. It may
+// not if a written digit stands in for earlier steps, since it can rub that out or break on it.
+fn holds_up(puzzle: Puzzle, take notes: Notes, at: Size) -> Bool {
+  (side, steps) = (puzzle.side, puzzle.argument.steps)
+  pencil_in(side, steps[at], edit notes)
+  first_lacking(side, steps[..=at], without_guesses(side, puzzle.clues, notes).marks(side)) is none
+}
+
+// A guess that's written over an earlier step's crossing goes too, or the board would gainsay the
+// hint's words.
 pub fn pencil_in(side: Side, step: Step, edit notes: Notes) {
   for note in struck_by(side, step) { notes.rule_out(note) }
+  notes.written.retain((cell, digit) => step.before.allows(cell, digit))
 }
 
 // The marks that a step strikes out.

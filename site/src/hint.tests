@@ -2,23 +2,31 @@ import random
 import ./books { book_of, clues_of }
 import ./explain { find_break }
 import ./helpers { cell, proposition }
+import ./penciling { marks_named, notes_of, play }
 
 // Takes hints for as long as they're deductions, and returns how many there were. After each, the
 // board has to show all that the proof knows by then, since the hint's words rely on that.
 fn take_hints(puzzle: Puzzle, edit notes: Notes) -> Int {
-  var count = 0
+  var count = 0, ledger = Ledger(puzzle.side, puzzle.clues, notes)
   while next_hint(puzzle, notes, []) is some(:deduce(step)) {
+    expect is_hint_left(puzzle, ledger, puzzle.core)
     pencil_in(puzzle.side, step, edit notes)
     (marks, known) = (notes.marks(puzzle.side), step.after else panic("a hint strikes something"))
     for it in cells_of(puzzle.side) {
       expect marks.digits(it).all(digit => known.allows(it, digit))
     }
 
+    ledger = Ledger(puzzle.side, puzzle.clues, notes)
+    expect struck_by(puzzle.side, step).all(note => not ledger.guesses.has(:crossed(note)))
+
     // No step is given twice.
     count += 1
     expect count < puzzle.argument.steps.size
   }
 
+  // By then the marks that follow break by themselves.
+  expect find_break(puzzle.side, puzzle.clues, left_by(puzzle.side, ledger.following)) is not none
+  expect is_hint_left(puzzle, ledger, []) and not is_hint_left(puzzle, ledger, puzzle.core)
   count
 }
 
@@ -28,6 +36,7 @@ test "hints lead from a blank grid to a break, and then name each clue to blame"
   var notes = Notes {}
   expect find_break(puzzle.side, puzzle.clues, notes.marks(puzzle.side)) is none
   expect take_hints(puzzle, edit notes) == puzzle.argument.steps.size - 1
+  expect Ledger(puzzle.side, puzzle.clues, notes).guesses == []
   expect find_break(puzzle.side, puzzle.clues, notes.marks(puzzle.side)) is not none
 
   for i, clue in puzzle.core {
@@ -76,4 +85,48 @@ test "so they do after any pencil work, right or wrong" (seed: u16) {
 
     expect_hints_to_break(puzzle, notes)
   }
+}
+
+test "so they do after work that mostly follows, with digits written in place of crossings" {
+  set_time_limit(5m)
+  number = each(1..=24)
+  puzzle = proposition(number)
+  var rng = random.new(number)
+  for strokes in 1..12 {
+    marks = play(edit rng, puzzle.side, puzzle.core, strokes * 6)
+    expect_hints_to_break(puzzle, notes_of(marks))
+
+    // The written digits that follow stay, with as few of the crossings as will keep them so.
+    var bare = notes_of(marks)
+    written = Ledger(puzzle.side, puzzle.clues, bare).following.filter(it => it is :written(_))
+    for mark in marks {
+      var fewer = copy bare
+      fewer.rub_out([mark])
+      following = Ledger(puzzle.side, puzzle.clues, fewer).following
+      if written.all(it => following.has(it)) { bare = fewer }
+    }
+
+    expect_hints_to_break(puzzle, bare)
+  }
+}
+
+// D1 and D4 both follow as 2, so a step that takes them for a pair breaks, and rules nothing out.
+test "a step that would break on the written digits waits for the crossings that it needs" {
+  marks = "A1=1 A2=2 A4=2 A5=3 B1=5 B2=2 B3=1 B4=1 B5=2 C1=3 C3=2 C5=5 D1=2 D2=5 D3=5 D4=2 D5-3 "
+    + "D5-4 D5-5 D5=1 E1=3 E2-1 E2-2 E2-3 E2=4 E3-1 E3-2 E3-3 E3=5 E4=1 E5-3 E5-4 E5-5"
+  expect_hints_to_break(proposition(13), notes_of(marks_named(marks)))
+}
+
+test "a guess doesn't make a hint skip a step, and a digit that follows does" {
+  puzzle = proposition(1)
+  steps = puzzle.argument.steps
+  expect next_hint(puzzle, notes_of(marks_named("A1=2 A2=3")), []) == :deduce(steps[0])
+  expect next_hint(puzzle, notes_of(marks_named("A1-4 A2-1 B1=2 B2=2")), []) is some(:deduce(_))
+  expect next_hint(puzzle, notes_of(marks_named("A1-4 A2-1 B1=1 B2=2")), []) is some(:blame(_))
+}
+
+test "a hint rubs out a guess that's written over an earlier step's crossing" {
+  puzzle = proposition(1)
+  var notes = notes_of(marks_named("A1-4 A2-1 A2=1"))
+  expect take_hints(puzzle, edit notes) == 1 and notes.written.is_empty()
 }

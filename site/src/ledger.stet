@@ -27,9 +27,11 @@ pub fn Ledger.new(side: Side, clues: [Clue], notes: Notes) -> Ledger {
   var wanted = Set.of(guesses.flat_map(mark => to_rule_out(side, mark))).keys()
   var newest = List<Mark>(), steps = 0
   loop {
-    // A deduction can only find something new if one of the newest marks bears on it.
+    // On a blank grid it takes a clue to find anything, and after that it takes a new mark.
     worth_trying = deductions
-      .filter(((_, cells)) => steps == 0 or newest.any(mark => bears_on(mark, cells)))
+      .filter(((reason, cells)) => {
+        if steps == 0 { reason.cites() is not none } else { newest.any(it => bears_on(it, cells)) }
+      })
       .map(((reason, _)) => reason)
     for ruling in one_round(side, worth_trying, following, wanted) {
       _ = entries.get_or_insert(ruling.note, Entry { ruling, steps })

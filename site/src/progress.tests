@@ -273,3 +273,13 @@ test "and the pencil and Undo still work there" {
   for key in ["w", "e", "ctrl+z"] { tab.press(key) }
   expect marks_in(tab, ".easel", "D4") == "34"
 }
+
+test "and so do hints, which lose none of the marks that couldn't be saved" {
+  tab = open_tab("/?proposition=1")
+  choose(tab, "D4")
+  tab.press("q")
+  tab.set_storage_full(true)
+  tab.press("w")
+  for _ in 0..2 { tab.click("Hint") }
+  expect ["D4", "A1", "B1"].map(cell => marks_in(tab, ".easel", cell)) == ["34", "123", "12"]
+}

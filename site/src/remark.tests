@@ -1,5 +1,5 @@
 import test_tabs { css, open_tab, wait }
-import ./playing { cells_drawn, choose, marks_in, press_clues }
+import ./playing { cells_drawn, choose, guesses, marks_in, press_clues }
 import ./reader { Reader }
 
 with test_tabs
@@ -96,4 +96,12 @@ test "a bystander that's the only thing to break is shown as any other clue woul
       + "If your marks are right, cite the clues that led here.",
   ]
   expect tab.attribute(css(".seal.is-broken"), "data-clue") == "C1 < D1"
+}
+
+test "a hint goes by the newest marks, even if the tab missed their being rubbed out" {
+  tab = open_tab("/?proposition=19")
+  for _ in 0..6 { tab.click("Hint") }
+  tab.store(:local, "work/proposition-19", "\{}", is_heard: false)
+  tab.click("Hint")
+  expect guesses(tab) == "" and tab.texts(css(".hint"))[0].starts_with("By ")
 }

@@ -4,7 +4,7 @@ import extra/undo
 import widgets/toasts
 import ./clue { Clue }
 import ./grid { Cell, moved }
-import ./hint { Hint, next_hint, pencil_in }
+import ./hint { Hint, is_hint_left, next_hint, pencil_in }
 import ./keys { Stroke }
 import ./ledger { Ledger, without_guesses }
 import ./notes { Notes }
@@ -39,8 +39,7 @@ pub helper session(place: Place, puzzle: Puzzle) {
   pub live cited = @work.cited(puzzle)
   pub live can_try = puzzle.may_try(@cited)
 
-  live coming_hint = next_hint(puzzle, @notes, @cited)
-  pub live has_hint = @coming_hint is not none
+  pub live has_hint = is_hint_left(puzzle, @ledger, @cited)
 
   // A verdict is never stored, so it can't outlast the selection that it's about.
   pub live verdict = if @tried == some(@cited) { @work.verdict(puzzle) } else { none }
@@ -86,7 +85,9 @@ pub helper session(place: Place, puzzle: Puzzle) {
   }
 
   pub fn take_hint() {
-    given = @coming_hint else return
+    // A step that followed from marks that another tab has rubbed out would be a guess.
+    @saved.read_again()
+    given = next_hint(puzzle, @notes, @cited) else return
     side = puzzle.side
     if given is :deduce(step) { pencil(it => pencil_in(side, step, edit it)) }
     @hint = given
