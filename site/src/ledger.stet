@@ -1,10 +1,10 @@
 // Sorts a player's marks into those that follow and those that are guesses.
 import ./clue { Clue }
 import ./explain { reasons_by_ease }
-import ./grid { Cell, Line, Side, is_inside }
+import ./grid { Side, is_inside }
 import ./notes { Mark, Note, Notes }
 import ./reason { Reason }
-import ./ruling { Ruling, bears_on, cells_read, ruling_by_writing, rulings_by }
+import ./ruling { Ruling, bears_on, cells_read, pared, ruling_by_writing, rulings_by }
 
 // `steps` is the length of the longest way back from the ruling, which is 0 if it needs no marks.
 data Entry { ruling: Ruling, steps: Size }
@@ -46,6 +46,23 @@ pub fn Ledger.new(side: Side, clues: [Clue], notes: Notes) -> Ledger {
   }
 }
 
+// Why a mark's digit is ruled out, if it is. Of the rulings with the fewest steps back, it's the
+// plainest of those that need the fewest marks.
+pub fn Ledger.ruling_on(self, note: Note) -> Ruling? {
+  entry = try @entries.get(note)
+  earlier = @following.filter(mark => is_shown(@side, @entries, mark, entry.steps))
+  var rulings: List<Ruling> = [entry.ruling]
+  if not earlier.any(mark => mark.removes(note)) {
+    for reason in reasons_by_ease(@side, @clues) {
+      rulings += rulings_by(@side, reason, earlier, [note])
+    }
+  }
+
+  rulings
+    .map(it => Ruling { ..it, needs: pared(@side, it.reason, it.needs, note) })
+    .min_by(it => it.needs.size)
+}
+
 // The digits that have to be ruled out for the mark to follow.
 pub fn to_rule_out(side: Side, mark: Mark) -> List<Note> {
   :written(own) = mark else return [mark.note()]
@@ -74,10 +91,7 @@ fn one_round(side: Side, deductions: [Reason], marks: [Mark], wanted: [Note]) ->
   }
 
   for reason in deductions {
-    (cells, lines) = (reason.cells(), reason.lines())
-    in_reach = open.filter(note => cells.has(note.cell) or lines.any(line => line.has(note.cell)))
-    if in_reach.is_empty() { continue }
-    for ruling in rulings_by(side, reason, marks, in_reach) {
+    for ruling in rulings_by(side, reason, marks, open) {
       open.retain(note => note != ruling.note)
       found.push(ruling)
     }

@@ -8,6 +8,31 @@ import ./ways { ways_to_fill }
 // A digit that's ruled out of a cell, by a deduction that starts from these marks and no others.
 pub data Ruling { note: Note, reason: Reason, needs: List<Mark> }
 
+// Whether the deduction, from just these marks, rules the digit out. With no digit, whether it
+// breaks.
+pub fn reaches(side: Side, reason: Reason, marks: [Mark], goal: Note?) -> Bool {
+  match follow(side, reason, left_by(side, marks)) {
+    some(after) => goal is some(note) and not after.allows(note.cell, note.digit)
+    none => goal is none
+  }
+}
+
+// Drops every mark that the deduction can reach its goal without, trying the last ones first.
+pub fn pared(side: Side, reason: Reason, marks: [Mark], goal: Note?) -> List<Mark> {
+  var kept: List<Mark> = marks
+
+  // Dropping a written digit uncovers other marks, so one that was needed may no longer be.
+  loop {
+    count = kept.size
+    for i in reverse 0..count {
+      rest = kept[..i] + kept[i + 1..]
+      if reaches(side, reason, rest, goal) { kept = rest }
+    }
+
+    if kept.size == count { return kept }
+  }
+}
+
 // What a written digit takes from its row and column.
 pub fn ruling_by_writing(written: Note, note: Note) -> Ruling {
   Ruling { note, reason: :settled(written.cell), needs: [:written(written)] }
@@ -16,18 +41,20 @@ pub fn ruling_by_writing(written: Note, note: Note) -> Ruling {
 // A ruling for each of the `wanted` digits that the deduction rules out from some of the marks.
 // Callers leave out any digit that one of the marks removes by itself.
 pub fn rulings_by(side: Side, reason: Reason, marks: [Mark], wanted: [Note]) -> List<Ruling> {
-  cells = cells_read(side, reason)
+  (cells, lines) = (cells_read(side, reason), reason.lines())
+  in_reach = wanted.filter(note => cells.has(note.cell) or lines.any(line => line.has(note.cell)))
+  if in_reach.is_empty() { return [] }
   near = marks.filter(mark => bears_on(mark, cells))
 
   // More marks rule out more, until the deduction breaks or a written digit covers another mark.
-  if not has_covered(near) and rulings_from(side, reason, near, wanted) is some(found) {
+  if not has_covered(near) and rulings_from(side, reason, near, in_reach) is some(found) {
     return found
   }
 
   // Marks from which it doesn't break leave it some way through, so try the most that leave each.
   ways_through(side, reason).flat_map(way => {
     fitting = near.filter(mark => way.all(it => not mark.removes(it) or near.has(:written(it))))
-    rulings_from(side, reason, fitting, wanted) else []
+    rulings_from(side, reason, fitting, in_reach) else []
   })
 }
 

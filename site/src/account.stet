@@ -1,0 +1,66 @@
+// The answers to "Why?", which account for each digit that's gone.
+import ./argument { Step }
+import ./clue { Clue }
+import ./grid { Cell, Side, cell_name, column_of, row_of }
+import ./ledger { Ledger, to_rule_out }
+import ./narrate { Sentence, narrate }
+import ./notes { Mark, Note, left_by }
+import ./ruling { Ruling, ruling_by_writing }
+
+// A player asks about a cell, and goes on to ask about the marks that the answer lists.
+pub type Subject = cell(Cell) | mark(Mark)
+
+// Why one digit is gone from a cell. With no ruling, it's a guess.
+pub data Account { key note: Note, ruling: Ruling? }
+
+pub fn Account.needs(self) -> List<Mark> { @ruling?.needs else [] }
+pub fn Account.cites(self) -> Clue? { @ruling?.reason.cites() }
+
+pub fn accounts_of(ledger: Ledger, subject: Subject) -> List<Account> {
+  match subject {
+    :mark(mark) => accounts_of_mark(ledger, mark)
+    :cell(cell) => accounts_of_cell(ledger, cell)
+  }
+}
+
+pub fn accounts_of_mark(ledger: Ledger, mark: Mark) -> List<Account> {
+  to_rule_out(ledger.side, mark).map(note => Account { note, ruling: ledger.ruling_on(note) })
+}
+
+fn accounts_of_cell(ledger: Ledger, cell: Cell) -> List<Account> {
+  marks = ledger.following + ledger.guesses
+  if marks.first_where(it => it is :written(own) and own.cell == cell) is some(written) {
+    return accounts_of_mark(ledger, written)
+  }
+
+  var accounts = List<Account>()
+  for digit in 1..ledger.side + 1 {
+    note = Note { cell, digit }
+    if marks.has(:crossed(note)) {
+      accounts.push(Account { note, ruling: ledger.ruling_on(note) })
+    } else if marks.first_where(it => it.removes(note)) is some(:written(taker)) {
+      accounts.push(Account { note, ruling: ruling_by_writing(taker, note) })
+    }
+  }
+
+  accounts
+}
+
+pub fn Account.sentence(self, side: Side) -> Sentence {
+  ruling = @ruling else return Sentence {
+    opening: "That's a guess. No one step gets there from the marks that follow.",
+  }
+
+  if ruling.needs is [:written(taker)] and ruling == ruling_by_writing(taker, @note) {
+    line = if row_of(taker.cell) == row_of(@note.cell) { "row" } else { "column" }
+    return Sentence {
+      opening: "A {taker.digit} is written in {cell_name(taker.cell)}, in the same {line}.",
+    }
+  }
+
+  // The deduction may rule out more, but this digit is the one that was asked about.
+  before = left_by(side, ruling.needs)
+  var after = before
+  after.strike(@note.cell, @note.digit)
+  narrate(side, Step { reason: ruling.reason, before, after })
+}
