@@ -9,7 +9,7 @@ text { text-anchor: middle; dominant-baseline: central; fill: var(--ink); }
 
 /* A cage is several overlapping boxes. Its fill is painted last, to hide the strokes inside it. */
 .cage { fill: var(--yellow-wash); stroke: var(--yellow); stroke-width: 5; paint-order: stroke; }
-.cage.is-lit { fill: var(--blue-wash); stroke: var(--blue); }
+.cage.is-lit, .cage.is-used { fill: var(--blue-wash); stroke: var(--blue); }
 .cage.is-broken { fill: var(--red-wash); stroke: var(--red); }
 .cage.is-dimmed { fill: var(--ghost-wash); stroke: var(--ghost); }
 
@@ -19,6 +19,7 @@ text { text-anchor: middle; dominant-baseline: central; fill: var(--ink); }
 .seal.is-dimmed { --face: var(--ghost-wash); --edge: var(--ghost); --symbol: var(--ghost-ink); }
 .seal text { font: 700 19px var(--font-figures); fill: var(--symbol); }
 .reach { fill: transparent; }
+.is-used .reach { fill: var(--blue-wash); stroke: var(--blue); stroke-width: 4; }
 .face { fill: var(--face); stroke: var(--edge); stroke-width: 2; }
 
 .sign {
@@ -46,7 +47,7 @@ text { text-anchor: middle; dominant-baseline: central; fill: var(--ink); }
 
 .is-live .seal { cursor: pointer; }
 @media (hover: hover) {
-  .seal.is-pointed .reach { fill: var(--edge); opacity: 0.35; }
+  .seal.is-pointed:not(.is-used) .reach { fill: var(--edge); opacity: 0.35; }
 }
 .is-live .mark text { font-size: 22px; }
 .is-live .struck path { stroke: var(--ghost-ink); stroke-width: 1.5; }
@@ -58,6 +59,13 @@ text { text-anchor: middle; dominant-baseline: central; fill: var(--ink); }
 .cell .digit.is-guess { font-style: italic; fill: var(--guess); }
 .is-live .cell .mark.is-guess text { font-style: italic; fill: var(--guess); opacity: 1; }
 .is-live .is-guess path { stroke: var(--guess); }
+
+/* A mark that a reason or a break needs is on a solid disc. */
+.ring.is-needed { fill: var(--blue); }
+.ring.is-needed.is-guess { fill: var(--guess); stroke: var(--sheet); }
+.is-live .cell .digit.is-needed,
+.is-live .cell .mark.is-needed text { font-weight: 700; fill: var(--sheet); opacity: 1; }
+.is-live .is-needed path { stroke: var(--sheet); }
 
 .alarm { fill: var(--red); fill-opacity: 0.13; stroke: var(--red); stroke-width: 4; }
 

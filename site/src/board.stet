@@ -1,6 +1,6 @@
 // Draws a scene in SVG.
 import ./grid { Digit, Side, cell_name, column_name }
-import ./notes { Note }
+import ./notes { Mark, Note }
 import ./scene { Scene, SceneCell, SceneClue }
 import ./shapes {
   band_path, cage_path, cell_size, corner_of, covered_place, edge_between, mark_place, rules_path,
@@ -30,7 +30,7 @@ pub view Ground(scene: Scene) {
   }
   for shown in scene.clues {
     if shown.clue is :sum(cage, _) {
-      <path class="cage is-{shown.tone.name}" d={cage_path(cage)}/>
+      <path class="cage is-{shown.tone.name}" class.is-used={shown.is_used} d={cage_path(cage)}/>
     }
   }
   <path class="rules" d={rules_path(scene.side)}/>
@@ -81,22 +81,29 @@ view CellContents(side: Side, shown: SceneCell) {
 
 // The crossings that a digit covers are drawn under it, if there's something to say about them.
 view Written(side: Side, shown: SceneCell, digit: Digit) {
-  is_guess = shown.guesses.has(:written(Note { cell: shown.cell, digit }))
+  mark = Mark.written(Note { cell: shown.cell, digit })
+  (is_guess, is_needed) = (shown.guesses.has(mark), shown.needed.has(mark))
 
-  if is_guess { <circle class="ring is-guess" cx="50" cy="51" r="25"/> }
-  <text class="digit" class.is-guess={is_guess} x="50" y="53">"{digit}"</text>
+  if is_guess or is_needed {
+    <circle class="ring" class.is-guess={is_guess} class.is-needed={is_needed} cx="50" cy="51" r="25"/>
+  }
+  <text class="digit" class.is-guess={is_guess} class.is-needed={is_needed} x="50" y="53">"{digit}"</text>
   for covered in 1..=side {
-    if not shown.guesses.has(:crossed(Note { cell: shown.cell, digit: covered })) { continue }
+    crossing = Mark.crossed(Note { cell: shown.cell, digit: covered })
+    if not shown.guesses.has(crossing) and not shown.needed.has(crossing) { continue }
     place = covered_place(side, covered)
     <Crossing shown={shown} digit={covered} transform="translate({place.x} {place.y}) scale(0.7)"/>
   }
 }
 
 view Crossing(shown: SceneCell, digit: Digit, ...g) {
-  is_guess = shown.guesses.has(:crossed(Note { cell: shown.cell, digit }))
+  mark = Mark.crossed(Note { cell: shown.cell, digit })
+  (is_guess, is_needed) = (shown.guesses.has(mark), shown.needed.has(mark))
 
-  <g class="mark struck" class.is-guess={is_guess} ...>
-    if is_guess { <circle class="ring is-guess" r="11"/> }
+  <g class="mark struck" class.is-guess={is_guess} class.is-needed={is_needed} ...>
+    if is_guess or is_needed {
+      <circle class="ring" class.is-guess={is_guess} class.is-needed={is_needed} r="11"/>
+    }
     <text>"{digit}"</text>
     <path d="M-8 9L8 -9"/>
   </g>
@@ -104,7 +111,7 @@ view Crossing(shown: SceneCell, digit: Digit, ...g) {
 
 // A sum's total, in the corner of its cage, or an inequality's sign, on the edge between its cells.
 pub view Badge(shown: SceneClue, ...g) {
-  <g class="seal is-{shown.tone.name}" data-clue={shown.clue.label()} ...>
+  <g class="seal is-{shown.tone.name}" class.is-used={shown.is_used} data-clue={shown.clue.label()} ...>
     match shown.clue {
       :sum(cage, total) => {
         corner = corner_of(cage[0])

@@ -12,6 +12,7 @@ import ./place { Place }
 import ./puzzle { Puzzle }
 import ./scene { penciled, satisfied }
 import ./session { session }
+import ./why { focus_after, focus_reasons }
 
 pub view Desk(puzzle: Puzzle, place: Place) {
   live game = session(place, puzzle)
@@ -20,12 +21,16 @@ pub view Desk(puzzle: Puzzle, place: Place) {
 
   fn press(key: KeyEvent) {
     if @game.verdict is not none { return }
-    stroke = @listener.press(key, commands(puzzle.side, @game.cursor is not none)) else return
+    offered = commands(puzzle.side, @game.cursor is not none, not @game.trail.is_empty())
+    stroke = @listener.press(key, offered) else return
 
     // A second press takes a mark back, so a key that's held counts once.
     if key.repeat and stroke is :write(_) | :cross(_) { return }
+    left = @game.trail.last()
     @game.run(stroke)
     if stroke is :move(..) and @game.cursor is some(cell) { focus_cell(cell) }
+    if stroke is :ask { focus_reasons() }
+    if stroke is :go_back { focus_after(left, @game.trail, @game.cursor) }
   }
 
   <Frame place={place} on.keydown={press(event)}>
@@ -50,8 +55,13 @@ view Workings(puzzle: Puzzle, place: Place, game: session) {
     none => {
       var sketch = penciled(puzzle.side, puzzle.clues, game.cited, game.notes)
       sketch.show_guesses(game.ledger.guesses)
-      if game.hint is some(:deduce(step)) { sketch.spotlight(step.reason, :lit) }
-      if game.breakage is some(reason) { sketch.show_break(reason) }
+      if game.trail.is_empty() {
+        if game.hint is some(:deduce(step)) { sketch.spotlight(step.reason, :lit) }
+        if game.breakage is some(reason) { sketch.show_break(reason) }
+      } else {
+        sketch.show_accounts(game.accounts)
+      }
+
       sketch
     }
   }

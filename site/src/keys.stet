@@ -2,7 +2,7 @@
 import widgets/shortcuts { Command }
 import ./grid { Digit, Side }
 
-pub type Stroke = write(Digit) | cross(Digit) | erase | undo | redo | move(down: Int, right: Int)
+pub type Stroke = write(Digit) | cross(Digit) | erase | undo | redo | move(down: Int, right: Int) | ask | go_back
 
 // The keys under the digits cross them out, as the second row of the pad does.
 const crossing_keys = "qwert"
@@ -10,11 +10,12 @@ const crossing_keys = "qwert"
 pub fn crossing_key(digit: Digit) -> Text { crossing_keys[digit - 1..digit] }
 
 // Until a cell is chosen, the arrows are left to scroll the page.
-pub fn commands(side: Side, has_cursor: Bool) -> List<Command<Stroke>> {
+pub fn commands(side: Side, has_cursor: Bool, is_asking: Bool) -> List<Command<Stroke>> {
   var all: List<Command<Stroke>> = [
     Command { id: :undo, label: "Undo", keys: "mod+z" },
     Command { id: :redo, label: "Redo", keys: "mod+shift+z" },
   ]
+  if is_asking { all.push(Command { id: :go_back, label: "Back", keys: "escape" }) }
   if not has_cursor { return all }
 
   for digit in 1..=side {
@@ -23,6 +24,7 @@ pub fn commands(side: Side, has_cursor: Bool) -> List<Command<Stroke>> {
   }
 
   all + [
+    Command { id: :ask, label: "Why?", keys: "y" },
     Command { id: :erase, label: "Erase", keys: "backspace" },
     Command { id: :erase, label: "Erase", keys: "delete" },
     Command { id: :move(-1, 0), label: "Up", keys: "up" },

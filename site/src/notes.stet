@@ -1,6 +1,6 @@
 // A player's pencil work. It has no say in a verdict, so it may be as wrong as they like.
 import json { Json }
-import ./grid { Cell, Digit, Side, are_in_line, cell_at, cells_of, column_of, max_cells, row_of }
+import ./grid { Cell, Digit, Side, are_in_line, cell_at, cell_name, cells_of, column_of, max_cells, row_of }
 import ./marks { Marks }
 
 pub data Note is Json { cell: Cell, digit: Digit }
@@ -41,6 +41,11 @@ pub fn Mark.note(self) -> Note {
   match self {
     :written(note) | :crossed(note) => note
   }
+}
+
+// The mark in the pad's words, as in "A2 isn't 1".
+pub fn Mark.label(self) -> Text {
+  "{cell_name(@note().cell)} {if self is :written(_) { "is" } else { "isn't" }} {@note().digit}"
 }
 
 // Whether the mark takes this digit from this cell.

@@ -5,6 +5,7 @@ import ./keys { crossing_key }
 import ./notes { Notes }
 import ./remark { Remark }
 import ./session { session }
+import ./why { Reasons, focus_reasons }
 
 pub view Pad(side: Side, game: session) {
   <section class="pad">
@@ -43,6 +44,7 @@ pub view Pad(side: Side, game: session) {
     <Tools game={game}/>
     <Guesses game={game}/>
     <Remark side={side} game={game}/>
+    if game.trail.last() is some(subject) { <Reasons subject={subject} game={game}/> }
   </section>
 }
 
@@ -66,7 +68,15 @@ view Tools(game: session) {
 view Guesses(game: session) {
   count = game.ledger.guesses.size
 
+  fn ask() {
+    game.run(:ask)
+    focus_reasons()
+  }
+
   <div class="tools">
+    <button class="ghost small" disabled={game.cursor is none} on.click={ask()}>
+      <Icon name={icons.message_circle_question}/>"Why?"
+    </button>
     <span class="guess-count" class.has-some={count > 0} role="status">
       if count == 0 { "No guesses" } else { {count.with_noun("guess", "guesses")} }
     </span>

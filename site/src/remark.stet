@@ -29,7 +29,7 @@ pub view Remark(side: Side, game: session) {
           " If your marks are right, cite the clues that led here."
         </span>
       </p>
-    } else if game.hint is none {
+    } else if game.hint is none and game.trail.is_empty() {
       <p class="advice">
         "Cross out the digits that the clues forbid, and keep going until something breaks."
       </p>

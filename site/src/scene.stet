@@ -1,5 +1,6 @@
 // A scene says what a picture of the grid shows. The board draws any scene in the same way, so what
 // is lit and what is dimmed gets decided here, where it can be tested without a browser.
+import ./account { Account }
 import ./argument { Step }
 import ./clue { Clue, is_solution }
 import ./grid { Cell, Digit, Grid, Line, Side, cell_name, cells_of }
@@ -26,6 +27,7 @@ pub data SceneCell {
   content: Content = :blank,
   tone: Tone = :plain,
   guesses: List<Mark> = [],
+  needed: List<Mark> = [],
 }
 
 pub fn SceneCell.spoken(self) -> Text {
@@ -37,7 +39,8 @@ pub fn SceneCell.spoken(self) -> Text {
   "{cell_name(@cell)}, {@content.spoken()}{guesses.join("")}"
 }
 
-pub data SceneClue { key clue: Clue, tone: Tone }
+// A clue that a reason uses isn't lit as a cited one is, since the page never cites.
+pub data SceneClue { key clue: Clue, tone: Tone, is_used: Bool = false }
 pub data SceneLine { key line: Line, tone: Tone }
 
 pub data Scene {
@@ -169,6 +172,31 @@ pub fn Scene.show_break(edit self, reason: Reason) {
   @spotlight(reason, :broken)
   for edit shown in @clues {
     if reason.cites() == shown.clue and shown.tone != :lit { shown.tone = :broken }
+  }
+}
+
+// Lights each reason that's on show, with its clue and the marks that it needs.
+pub fn Scene.show_accounts(edit self, accounts: [Account]) {
+  var lines = List<Line>()
+  for account in accounts {
+    ruling = account.ruling else continue
+    @spotlight(ruling.reason, :lit)
+    @show_needs(ruling.needs)
+    for line in ruling.reason.lines() {
+      if line.has(account.note.cell) { lines.push_unique(line) }
+    }
+
+    for edit shown in @clues {
+      if account.cites() == shown.clue { shown.is_used = true }
+    }
+  }
+
+  @lines = lines.map(line => SceneLine { line, tone: :lit })
+}
+
+fn Scene.show_needs(edit self, needs: [Mark]) {
+  for edit shown in @cells {
+    shown.needed += needs.filter(it => it.note().cell == shown.cell)
   }
 }
 

@@ -2,12 +2,13 @@
 import storage
 import extra/undo
 import widgets/toasts
+import ./account { Subject, accounts_of }
 import ./clue { Clue }
 import ./grid { Cell, moved }
 import ./hint { Hint, is_hint_left, next_hint, pencil_in }
 import ./keys { Stroke }
 import ./ledger { Ledger, without_guesses }
-import ./notes { Notes }
+import ./notes { Mark, Notes }
 import ./place { Place }
 import ./progress
 import ./puzzle { Puzzle }
@@ -31,6 +32,11 @@ pub helper session(place: Place, puzzle: Puzzle) {
   // The latest hint, until the player does something else.
   pub var hint: Hint? = none
 
+  // What the player has asked about, from the first question to the one on show, and the notes that
+  // they asked it of.
+  pub var trail: List<Subject> = []
+  var questioned = Notes {}
+
   pub live notes = @work.notes
   pub live ledger = Ledger(puzzle.side, puzzle.clues, @notes)
   pub live can_undo = @history.can_undo()
@@ -40,6 +46,8 @@ pub helper session(place: Place, puzzle: Puzzle) {
   pub live can_try = puzzle.may_try(@cited)
 
   pub live has_hint = is_hint_left(puzzle, @ledger, @cited)
+
+  pub live accounts = @trail.last().map(subject => accounts_of(@ledger, subject)) else []
 
   // A verdict is never stored, so it can't outlast the selection that it's about.
   pub live verdict = if @tried == some(@cited) { @work.verdict(puzzle) } else { none }
@@ -69,13 +77,24 @@ pub helper session(place: Place, puzzle: Puzzle) {
   pub fn run(stroke: Stroke) {
     match (stroke, @cursor) {
       (:undo | :redo, _) => retrace(stroke)
+      (:go_back, _) => @trail.pop()
       (_, none) => {}
+      (:ask, some(cell)) => ask(:cell(cell))
       (:write(digit), some(cell)) => pencil(it => it.write(cell, digit))
       (:cross(digit), some(cell)) => pencil(it => it.cross(cell, digit))
       (:erase, some(cell)) => pencil(it => it.erase(cell))
       (:move(down, right), some(cell)) => choose(moved(puzzle.side, cell, down, right))
     }
   }
+
+  pub fn ask(subject: Subject) {
+    @trail = [subject]
+    @questioned = @notes
+    @hint = none
+  }
+
+  pub fn go_on(mark: Mark) { @trail.push(:mark(mark)) }
+  pub fn stop_asking() { @trail = [] }
 
   pub fn erase_all() { pencil(it => it = Notes {}) }
 
@@ -102,7 +121,7 @@ pub helper session(place: Place, puzzle: Puzzle) {
     })
 
     if before != @notes { @history.record(before) }
-    @hint = none
+    move_on()
   }
 
   // Undo and Redo put back a whole copy, so they do nothing if another tab has changed the notes.
@@ -111,13 +130,19 @@ pub helper session(place: Place, puzzle: Puzzle) {
     var changed = copy seen
     if stroke is :undo { @history.undo(edit changed) } else { @history.redo(edit changed) }
     @saved.change(it => if it.notes == seen { it.notes = changed })
-    @hint = none
+    move_on()
   }
 
   // Another tab has changed the work, which Undo would now erase.
   fn catch_up() {
     @history.clear()
-    @hint = none
+    move_on()
     if @tried != some(@cited) { @tried = none }
+  }
+
+  // The reasons go for good once a mark has changed, even if it's changed back.
+  fn move_on() {
+    @hint = none
+    if @questioned != @notes { stop_asking() }
   }
 }

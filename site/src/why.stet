@@ -1,0 +1,95 @@
+// The answer to "Why?", from which a player goes on to each mark that it lists, and comes back.
+import icons { Icon }
+import ./account { Account, Subject }
+import ./clue { Clue }
+import ./easel { focus_cell }
+import ./grid { Cell, cell_name }
+import ./notes { Mark }
+import ./session { session }
+import ./words { Words }
+
+pub fn focus_reasons() { Window.focus("reasons") }
+
+// Gives the focus back to whatever led to the subject that has just been left.
+pub fn focus_after(left: Subject?, trail: [Subject], cursor: Cell?) {
+  if left is some(:mark(mark)) and not trail.is_empty() {
+    Window.focus_match(".reasons [data-mark=\"{mark.label()}\"]", 0)
+  } else if cursor is some(cell) {
+    focus_cell(cell)
+  }
+}
+
+pub view Reasons(subject: Subject, game: session) {
+  title = match subject {
+    :cell(cell) => "What's gone from {cell_name(cell)}"
+    :mark(mark) => "Why {mark.label()}"
+  }
+
+  fn go_back() {
+    left = game.trail.last()
+    game.run(:go_back)
+    focus_after(left, game.trail, game.cursor)
+  }
+
+  fn close() {
+    first = game.trail.first()
+    game.stop_asking()
+    focus_after(first, game.trail, game.cursor)
+  }
+
+  // Each subject gets an element of its own, so that a screen reader hears the focus come to it.
+  <section key={subject} id="reasons" class="reasons" tabindex="-1" aria-label={title}>
+    <header>
+      <h4>{title}</h4>
+      if game.trail.size > 1 {
+        <button class="ghost small" on.click={go_back()}>
+          <Icon name={icons.arrow_left}/>"Back"
+        </button>
+      }
+      <button class="ghost small icon" aria-label="Put the reasons away" on.click={close()}>
+        <Icon name={icons.x}/>
+      </button>
+    </header>
+    if game.accounts.is_empty() { <p>"Nothing yet."</p> }
+    for account in game.accounts { <Answer account={account} game={game}/> }
+  </section>
+}
+
+view Answer(account: Account, game: session) {
+  fn go_on(mark: Mark) {
+    game.go_on(mark)
+    focus_reasons()
+  }
+
+  <div class="answer">
+    <p>
+      <strong>"Not {account.note.digit}. "</strong>
+      <Words sentence={account.sentence(game.ledger.side)}/>
+    </p>
+    <Leads needs={account.needs()} clue={account.cites()} game={game} on.choose={go_on(value)}/>
+  </div>
+}
+
+// The marks that something needs, each of which leads to its own reason, and the clue that it uses.
+view Leads(needs: [Mark], clue: Clue?, game: session, on.choose: Mark) {
+  <div class="leads">
+    if not needs.is_empty() { <span>"It needs"</span> }
+    for mark in needs key mark {
+      is_guess = game.ledger.guesses.has(mark)
+      <button
+        class="small need"
+        class.is-guess={is_guess}
+        data-mark={mark.label()}
+        on.click={on.choose(mark)}
+      >
+        "{mark.label()}{if is_guess { " (a guess)" } else { "" }}"
+      </button>
+    }
+    if clue is some(used) {
+      is_cited = game.cited.has(used)
+      <button class="small cite" class.is-cited={is_cited} on.click={game.toggle(used)}>
+        "{if is_cited { "Drop" } else { "Cite" }} {used.label()}"
+      </button>
+    }
+  </div>
+}
