@@ -57,7 +57,7 @@ view Workings(puzzle: Puzzle, place: Place, game: session) {
       sketch.show_guesses(game.ledger.guesses)
       if game.trail.is_empty() {
         if game.hint is some(:deduce(step)) { sketch.spotlight(step.reason, :lit) }
-        if game.breakage is some(reason) { sketch.show_break(reason) }
+        if game.breakage is some(breakage) { sketch.show_break(breakage.reason, breakage.needs) }
       } else {
         sketch.show_accounts(game.accounts)
       }

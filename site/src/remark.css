@@ -5,5 +5,6 @@ p { display: flex; gap: 0.5rem; margin: 0 0 0.3rem; line-height: 1.4; }
 p :global(svg) { flex: none; margin-top: 0.15rem; }
 .advice { font-style: italic; color: var(--faded); }
 .hint :global(svg) { color: var(--blue); }
-.breakage :global(svg) { fill: var(--red); color: var(--red); }
-.breakage strong { color: var(--red); }
+.breakage :global(svg), .breakage strong { color: var(--guess); }
+.is-real :global(svg) { fill: var(--red); color: var(--red); }
+.is-real strong { color: var(--red); }

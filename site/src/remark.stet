@@ -1,8 +1,11 @@
 // What the page has to say about the pencil work: a hint that was asked for, or a contradiction.
 import icons { Icon }
+import ./breakage { Breakage }
 import ./grid { Side }
 import ./narrate { contradiction, narrate }
+import ./notes { Mark }
 import ./session { session }
+import ./why { Leads, focus_reasons }
 import ./words { Words }
 
 pub view Remark(side: Side, game: session) {
@@ -20,19 +23,36 @@ pub view Remark(side: Side, game: session) {
         </span>
       </p>
     }
-    if game.breakage is some(reason) {
-      <p class="breakage is-absurd">
-        <Icon name={icons.zap}/>
-        <span>
-          <strong>"Something broke. "</strong>
-          <Words sentence={contradiction(side, reason, game.notes.marks(side))}/>
-          " If your marks are right, cite the clues that led here."
-        </span>
-      </p>
+    if game.breakage is some(breakage) {
+      <Break side={side} breakage={breakage} game={game}/>
     } else if game.hint is none and game.trail.is_empty() {
       <p class="advice">
         "Cross out the digits that the clues forbid, and keep going until something breaks."
       </p>
     }
   </div>
+}
+
+view Break(side: Side, breakage: Breakage, game: session) {
+  fn ask(mark: Mark) {
+    game.ask(:mark(mark))
+    focus_reasons()
+  }
+
+  <p class="breakage is-absurd" class.is-real={breakage.is_real}>
+    <Icon name={icons.zap}/>
+    <span>
+      <strong>
+        if breakage.is_real { "Something broke. " } else { "This break rests on a guess. " }
+      </strong>
+      <Words sentence={contradiction(side, breakage.reason, breakage.left)}/>
+      if breakage.is_real { " Cite the clues that led here." }
+    </span>
+  </p>
+  <Leads
+    needs={breakage.needs}
+    clue={if breakage.is_real { breakage.reason.cites() } else { none }}
+    game={game}
+    on.choose={ask(value)}
+  />
 }

@@ -1,5 +1,7 @@
-import test_tabs { css, open_tab, wait }
-import ./playing { cells_drawn, choose, guesses, marks_in, press_clues }
+import test_tabs { BrowserTab, css, open_tab, wait }
+import ./playing {
+  cells_drawn, choose, cited, guesses, marks_drawn, marks_in, pencil, submit, press_clues,
+}
 import ./reader { Reader }
 
 with test_tabs
@@ -13,7 +15,7 @@ test "a contradiction is pointed out when the pencil reaches it, and goes when i
   tab.click("Cross out 1")
   expect tab.texts(css(".breakage")) == [
     "Something broke. Now A2 is 3 or 4, and B2 is 2, so there's no way to make A2 < B2. "
-      + "If your marks are right, cite the clues that led here.",
+      + "Cite the clues that led here.",
   ]
   expect tab.attribute(css(".seal.is-broken"), "data-clue") == "A2 < B2"
   expect tab.texts(css(".cell.is-broken .left, .cell.is-broken .digit")) == ["3", "4", "2"]
@@ -56,10 +58,7 @@ test "on a 5 by 5 grid, a reader can follow the hints to the break, and they're 
   }
 
   remark = tab.texts(css(".breakage"))[0]
-  reader.read(
-    remark.trim_prefix("Something broke. ")
-      .trim_suffix(" If your marks are right, cite the clues that led here.")
-  )
+  reader.read(remark.trim_prefix("Something broke. ").trim_suffix(" Cite the clues that led here."))
   expect reader.is_convinced
 }
 
@@ -81,7 +80,7 @@ test "hints don't end on a break that blames a bystander" {
     == ["1", "2", "24", "124"]
   expect tab.texts(css(".breakage")) == [
     "Something broke. Now row 4 needs a 3, and has no place left for one. "
-      + "If your marks are right, cite the clues that led here.",
+      + "Cite the clues that led here.",
   ]
   expect tab.count(css(".band.is-broken")) == 1
   expect tab.count(css(".seal.is-broken, .cage.is-broken, .cell.is-broken")) == 0
@@ -92,8 +91,7 @@ test "a bystander that's the only thing to break is shown as any other clue woul
   choose(tab, "C1")
   tab.click("Write 4")
   expect tab.texts(css(".breakage")) == [
-    "Something broke. Now C1 is 4, and D1 can't be 4, so there's no way to make C1 < D1. "
-      + "If your marks are right, cite the clues that led here.",
+    "This break rests on a guess. Now C1 is 4, and D1 can't be 4, so there's no way to make C1 < D1.",
   ]
   expect tab.attribute(css(".seal.is-broken"), "data-clue") == "C1 < D1"
 }
@@ -104,4 +102,97 @@ test "a hint goes by the newest marks, even if the tab missed their being rubbed
   tab.store(:local, "work/proposition-19", "\{}", is_heard: false)
   tab.click("Hint")
   expect guesses(tab) == "" and tab.texts(css(".hint"))[0].starts_with("By ")
+}
+
+fn needs(tab: BrowserTab) -> List<Text> { tab.texts(css(".remarks .need")) }
+
+test "a break that rests on a guess singles it out, and doesn't say to cite anything" {
+  tab = open_tab("/?proposition=1")
+  pencil(tab, "A2-1 C2-3 B1=4")
+  expect tab.texts(css(".breakage")) == [
+    "This break rests on a guess. Now B1 is 4, and B2 can't be 4, so there's no way to make "
+      + "B1 + B2 = 3.",
+  ]
+  expect needs(tab) == ["B1 is 4 (a guess)"] and marks_drawn(tab, "is-needed") == "B1=4"
+  expect not tab.texts(css(".remarks"))[0].lower_ascii().contains("cite")
+
+  tab.click("B1 is 4 (a guess)")
+  expect tab.texts(css(".reasons h4")) == ["Why B1 is 4"]
+  expect tab.texts(css(".answer p")).map(it => it.contains("a guess")) == [true, true, false]
+}
+
+test "it lists the marks that follow too, after the guesses" {
+  tab = open_tab("/?proposition=1")
+  pencil(tab, "B2=2 D2=1")
+  expect needs(tab) == ["D2 is 1 (a guess)", "B2 is 2"]
+}
+
+const real_break = "A2-1 B2-3 B2-4 C1-4"
+
+test "going back from a real break meets the clues to blame, which can be cited on the way" {
+  tab = open_tab("/?proposition=1")
+  pencil(tab, real_break)
+  expect tab.texts(css(".breakage")) == [
+    "Something broke. Now A2 can't be 1, and B2 is 1 or 2, so there's no way to make A2 < B2. "
+      + "Cite the clues that led here.",
+  ]
+  expect needs(tab) == ["A2 isn't 1", "B2 isn't 3", "B2 isn't 4"] and cited(tab) == ""
+  expect marks_drawn(tab, "is-needed") == "A2-1 B2-3 B2-4"
+
+  tab.click("Cite A2 < B2")
+  for (mark, button) in [
+    ("A2 isn't 1", "Cite A1 < A2"),
+    ("B2 isn't 3", "Cite B1 + B2 = 3"),
+    ("B2 isn't 4", "Drop B1 + B2 = 3"),
+  ] {
+    tab.click(mark)
+    expect tab.texts(css(".reasons .leads button")) == [button]
+    if button.starts_with("Cite") { tab.click(button) }
+    tab.press("escape")
+    expect tab.is_focused(mark) and tab.count(css(".reasons")) == 0
+  }
+
+  tab.click(submit)
+  expect tab.texts(css(".credit")) == ["Extra credit. Not one of your clues can be dropped."]
+}
+
+test "a real break is shown ahead of a plainer one that's made of guesses" {
+  tab = open_tab("/?proposition=1")
+  pencil(tab, "{real_break} D3-1 D3-2 D3-3 D3-4")
+  expect guesses(tab) == "D3-1 D3-2 D3-3 D3-4"
+  expect tab.texts(css(".breakage.is-real .quoted")) == ["A2 < B2"]
+  pencil(tab, "B2-1 B2-2")
+  expect guesses(tab) == "D3-1 D3-2 D3-3 D3-4"
+  expect tab.texts(css(".breakage"))
+    == ["Something broke. Now no digit is left for B2. Cite the clues that led here."]
+  expect needs(tab) == ["B2 isn't 1", "B2 isn't 2", "B2 isn't 3", "B2 isn't 4"]
+}
+
+test "a real break's words don't lean on a guess" {
+  tab = open_tab("/?proposition=1")
+  pencil(tab, "{real_break} B4=2")
+  expect guesses(tab) == "B4=2" and marks_in(tab, ".easel", "B2") == "1"
+  expect tab.has_text(css(".breakage.is-real"), "Now A2 can't be 1, and B2 is 1 or 2, so")
+}
+
+test "hints reach a real break from two guesses, and it outlasts rubbing guesses out" {
+  tab = open_tab("/?proposition=1")
+  pencil(tab, "B1=2 B2=1")
+  expect guesses(tab) == "B1=2 B2=1" and tab.count(css(".breakage:not(.is-real)")) == 1
+  while not tab.has_text(css(".remarks"), "One of the clues to blame") { tab.click("Hint") }
+  real = tab.texts(css(".breakage.is-real"))
+  pencil(tab, "D4=1")
+  tab.click("Rub out guesses")
+  expect real.size == 1 and tab.texts(css(".breakage.is-real")) == real
+}
+
+test "in every proposition, hints from a blank grid make no guess, and reach a real break" {
+  set_time_limit(5m)
+  tab = open_tab("/?proposition={each(1..=24)}")
+  while not tab.has_text(css(".remarks"), "One of the clues to blame") {
+    tab.click("Hint")
+    expect tab.is_visible("No guesses")
+  }
+
+  expect tab.count(css(".breakage.is-real")) == 1
 }

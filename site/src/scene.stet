@@ -168,8 +168,9 @@ fn marks_or_digit(left: [Digit], struck: [Digit]) -> Content {
 }
 
 // Shows where the pencil work has broken. A cited clue stays lit, or citing it wouldn't show.
-pub fn Scene.show_break(edit self, reason: Reason) {
+pub fn Scene.show_break(edit self, reason: Reason, needs: [Mark]) {
   @spotlight(reason, :broken)
+  @show_needs(needs)
   for edit shown in @clues {
     if reason.cites() == shown.clue and shown.tone != :lit { shown.tone = :broken }
   }

@@ -3,6 +3,7 @@ import storage
 import extra/undo
 import widgets/toasts
 import ./account { Subject, accounts_of }
+import ./breakage { breakage_of }
 import ./clue { Clue }
 import ./grid { Cell, moved }
 import ./hint { Hint, is_hint_left, next_hint, pencil_in }
@@ -41,7 +42,7 @@ pub helper session(place: Place, puzzle: Puzzle) {
   pub live ledger = Ledger(puzzle.side, puzzle.clues, @notes)
   pub live can_undo = @history.can_undo()
   pub live can_redo = @history.can_redo()
-  pub live breakage = puzzle.break_in(@notes.marks(puzzle.side))
+  pub live breakage = breakage_of(puzzle, @ledger)
   pub live cited = @work.cited(puzzle)
   pub live can_try = puzzle.may_try(@cited)
 

@@ -12,8 +12,9 @@ pub fn focus_reasons() { Window.focus("reasons") }
 
 // Gives the focus back to whatever led to the subject that has just been left.
 pub fn focus_after(left: Subject?, trail: [Subject], cursor: Cell?) {
-  if left is some(:mark(mark)) and not trail.is_empty() {
-    Window.focus_match(".reasons [data-mark=\"{mark.label()}\"]", 0)
+  if left is some(:mark(mark)) {
+    within = if trail.is_empty() { ".remarks" } else { ".reasons" }
+    Window.focus_match("{within} [data-mark=\"{mark.label()}\"]", 0)
   } else if cursor is some(cell) {
     focus_cell(cell)
   }
@@ -71,11 +72,14 @@ view Answer(account: Account, game: session) {
 }
 
 // The marks that something needs, each of which leads to its own reason, and the clue that it uses.
-view Leads(needs: [Mark], clue: Clue?, game: session, on.choose: Mark) {
+pub view Leads(needs: [Mark], clue: Clue?, game: session, on.choose: Mark) {
+  guesses = game.ledger.guesses
+  in_order = needs.sorted_by(it => (not guesses.has(it), it.note().cell, it.note().digit))
+
   <div class="leads">
     if not needs.is_empty() { <span>"It needs"</span> }
-    for mark in needs key mark {
-      is_guess = game.ledger.guesses.has(mark)
+    for mark in in_order key mark {
+      is_guess = guesses.has(mark)
       <button
         class="small need"
         class.is-guess={is_guess}

@@ -67,7 +67,7 @@ test "written digits account for what they take, and lead on to their own cell's
     "D3 is 4 (a guess)",
   ]
   expect marks_drawn(tab, "is-needed") == "B1=1 B2=2 D3=4" and tab.count(css(".band.is-lit")) == 2
-  tab.click("B2 is 2")
+  tab.click(css(".reasons .need", text: "B2 is 2"))
   expect shown(tab) == [
     "Why B2 is 2",
     "Not 1. By A2 < B2, B2 can't be 1.",
