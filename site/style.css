@@ -19,6 +19,7 @@
   --red: light-dark(#c9301c, #ff8873);
   --red-wash: light-dark(#fadbd2, #502720);
   --guess: light-dark(#7a3d9c, #d3a6f0);
+  --guess-wash: light-dark(#ead7f7, #46305a);
   --ghost: light-dark(#e4dccb, #38342c);
   --ghost-wash: light-dark(#f8f4e9, #282621);
   --ghost-ink: light-dark(#b3a993, #686153);

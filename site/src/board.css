@@ -53,19 +53,19 @@ text { text-anchor: middle; dominant-baseline: central; fill: var(--ink); }
 .is-live .struck path { stroke: var(--ghost-ink); stroke-width: 1.5; }
 .is-live .cell .mark.struck text { opacity: 0.3; }
 
-/* A guess has a dashed ring and leans, so that it doesn't take color to see one. */
-.ring { fill: none; stroke-width: 2; }
+/* A guess has a dashed ring and leans, so that it doesn't take color to see one. A mark that a
+   reason or a break needs is bold, on a disc. */
+.ring { fill: none; stroke: var(--blue); stroke-width: 2; }
+.ring.is-needed { fill: var(--sheet); stroke-width: 3; }
 .ring.is-guess { stroke: var(--guess); stroke-dasharray: 4.5 3.2; }
-.cell .digit.is-guess { font-style: italic; fill: var(--guess); }
-.is-live .cell .mark.is-guess text { font-style: italic; fill: var(--guess); opacity: 1; }
-.is-live .is-guess path { stroke: var(--guess); }
+.ring.is-guess.is-needed { fill: var(--guess-wash); }
 
-/* A mark that a reason or a break needs is on a solid disc. */
-.ring.is-needed { fill: var(--blue); }
-.ring.is-needed.is-guess { fill: var(--guess); stroke: var(--sheet); }
-.is-live .cell .digit.is-needed,
-.is-live .cell .mark.is-needed text { font-weight: 700; fill: var(--sheet); opacity: 1; }
-.is-live .is-needed path { stroke: var(--sheet); }
+.board .cell .digit.is-needed,
+.board .cell .mark.is-needed text { font-weight: 700; fill: var(--blue); opacity: 1; }
+.board .cell .digit.is-guess,
+.board .cell .mark.is-guess text { font-style: italic; fill: var(--guess); opacity: 1; }
+.board .is-needed path { stroke: var(--blue); }
+.board .is-guess path { stroke: var(--guess); }
 
 .alarm { fill: var(--red); fill-opacity: 0.13; stroke: var(--red); stroke-width: 4; }
 

@@ -1,3 +1,5 @@
+.pad { display: flex; flex-direction: column; }
+
 .keys {
   display: grid;
   grid-template-columns: 3.6rem repeat(var(--side), minmax(0, 1fr));

@@ -1,5 +1,5 @@
 /* The height is kept, so that the clues below don't move when a remark comes or goes. */
-.remarks { min-height: 4.2rem; margin-top: 0.3rem; font-size: 0.95rem; }
+.remarks { min-height: 6.6rem; margin-top: 0.3rem; font-size: 0.95rem; }
 .remarks:has(+ :global(.reasons)) { min-height: 0; }
 p { display: flex; gap: 0.5rem; margin: 0 0 0.3rem; line-height: 1.4; }
 p :global(svg) { flex: none; margin-top: 0.15rem; }

@@ -1,4 +1,5 @@
 .reasons {
+  margin-top: 0.3rem;
   padding: 0.3rem 0.4rem 0.5rem 0.75rem;
   border-left: 5px solid var(--blue);
   outline: none;
@@ -21,3 +22,8 @@ p { margin: 0; line-height: 1.4; }
 
 .cite { margin-left: auto; border: 2px solid var(--yellow); background: var(--yellow-wash); }
 .cite.is-cited { border-color: var(--blue); background: var(--blue); color: var(--sheet); }
+
+/* On a phone the reasons go just under the board, so that both can be seen. */
+@media (max-width: 50rem) {
+  .reasons { order: -1; margin: 0 0 0.8rem; }
+}

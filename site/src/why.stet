@@ -8,7 +8,10 @@ import ./notes { Mark }
 import ./session { session }
 import ./words { Words }
 
-pub fn focus_reasons() { Window.focus("reasons") }
+pub fn focus_reasons() {
+  Window.scroll_into_view("easel")
+  Window.focus("reasons")
+}
 
 // Gives the focus back to whatever led to the subject that has just been left.
 pub fn focus_after(left: Subject?, trail: [Subject], cursor: Cell?) {

@@ -155,3 +155,15 @@ test "the reasons wait while a rejection's grid shows" {
   tab.click("Back to my pencil marks")
   expect shown(tab) == before and tab.is_visible(css(".reasons")) == is_asking
 }
+
+test "on a phone, the reasons are in sight with the board that they light" {
+  set_time_limit(120s)
+  tab = open_tab("/?proposition=1")
+  tab.resize(each(320, 360), 640)
+  pencil(tab, "A2-1 B2-3 B2-4 C2-3 D3-1")
+  if each(false, true) { tab.click("B2 isn't 3") } else { tab.click("Why?") }
+  (board, reasons) = (tab.bounding_box(css(".easel")), tab.bounding_box(css(".reasons")))
+  expect board.y >= 0.0 and reasons.y + reasons.height <= 640.0
+  expect not tab.overflows_horizontally(css("html"))
+  expect tab.bounding_box("Why?").y == tab.bounding_box("Rub out guesses").y
+}
