@@ -1,11 +1,15 @@
 // How to play, told through one tiny puzzle.
 import widgets/shortcuts { KeyCaps }
+import ./account { accounts_of }
 import ./argument { Argument, Step }
 import ./board { Figure }
 import ./clue { parse_clues }
+import ./grid { cell_at }
 import ./leaflet { Leaflet }
+import ./ledger { Ledger }
+import ./notes { Note, Notes }
 import ./puzzle { Puzzle }
-import ./scene { bare, blamed, illustrate }
+import ./scene { Scene, bare, blamed, illustrate, penciled }
 
 fn example() -> Puzzle? {
   Puzzle.of(3, try parse_clues("A1 + B1 = 5, B3 + C3 = 4, B1 < C1, A2 < B2"))
@@ -16,6 +20,24 @@ fn breaking_step(puzzle: Puzzle) -> Step? {
   [sum, less] = puzzle.core else return none
   argument = try Argument.check(3, [:clue(sum), :only_place(:row(0), 1), :clue(less)])
   argument.steps.last()
+}
+
+// Crossing out 2 in A1 is a guess until 3 has been crossed out in B1.
+const second_step = Note { cell: cell_at(0, 0), digit: 2 }
+const first_step = Note { cell: cell_at(0, 1), digit: 3 }
+
+fn with_a_guess(puzzle: Puzzle) -> Scene {
+  notes = Notes { crossed: [second_step] }
+  var scene = penciled(3, puzzle.clues, [], notes)
+  scene.show_guesses(Ledger(3, puzzle.clues, notes).guesses)
+  scene
+}
+
+fn asked_why(puzzle: Puzzle) -> Scene {
+  notes = Notes { crossed: [first_step, second_step] }
+  var scene = penciled(3, puzzle.clues, [], notes)
+  scene.show_accounts(accounts_of(Ledger(3, puzzle.clues, notes), :cell(second_step.cell)))
+  scene
 }
 
 pub view Help(on.close) {
@@ -48,6 +70,24 @@ pub view Help(on.close) {
           "proof, with extra credit if none can be dropped."
         </p>
       </li>
+      <li>
+        <Figure scene={with_a_guess(@puzzle)} label="A guess"/>
+        <p>
+          <strong>"Mind your guesses. "</strong>
+          "A mark follows if one step gets there, from a blank grid or from marks that follow. Any "
+          "other is a guess, like crossing out this 2. It has a dashed ring until you supply the "
+          "missing step, or press Rub out guesses."
+        </p>
+      </li>
+      <li>
+        <Figure scene={asked_why(@puzzle)} label="A reason, and the mark that it needs"/>
+        <p>
+          <strong>"Ask why. "</strong>
+          "Why? explains each digit that's gone from the chosen cell. Now A1 isn't 2 because B1 "
+          "isn't 3. Press a mark that's listed to see its own reason. If a break rests on no "
+          "guess, the clues on the way back from it can't all be true."
+        </p>
+      </li>
     </ol>
     <Keys/>
   </Leaflet>
@@ -64,6 +104,8 @@ view Keys() {
     <div><dt>"Write"</dt><dd><KeyCaps keys="1"/>"to"<KeyCaps keys="5"/></dd></div>
     <div><dt>"Cross out"</dt><dd><KeyCaps keys="q"/>"to"<KeyCaps keys="t"/></dd></div>
     <div><dt>"Erase"</dt><dd><KeyCaps keys="backspace"/></dd></div>
+    <div><dt>"Why?"</dt><dd><KeyCaps keys="y"/></dd></div>
+    <div><dt>"Back from a reason"</dt><dd><KeyCaps keys="escape"/></dd></div>
     <div><dt>"Undo"</dt><dd><KeyCaps keys="mod+z"/></dd></div>
   </dl>
 }

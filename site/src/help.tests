@@ -19,3 +19,14 @@ test "the help shows the contradiction that it tells of, and keeps the keys to i
   tab.press("escape")
   expect tab.count(css("dialog")) == 0 and tab.count(css(".digit")) == 0
 }
+
+test "the help's guess and its reason are the ones that its words tell of" with test_tabs {
+  tab = open_tab("/")
+  tab.click("How to play")
+  (guessing, asking) = ("dialog li:nth-child(4)", "dialog li:nth-child(5)")
+  expect tab.texts(css("{guessing} [data-cell=A1] .struck.is-guess")) == ["2"]
+  expect tab.texts(css("{asking} [data-cell=A1] .struck")) == ["2"]
+  expect tab.texts(css("{asking} [data-cell=B1] .struck.is-needed")) == ["3"]
+  expect tab.attribute(css("{asking} .seal.is-used"), "data-clue") == "A1 + B1 = 5"
+  expect tab.texts(css("dialog dt")).has("Why?")
+}
