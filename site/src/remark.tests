@@ -148,7 +148,7 @@ test "going back from a real break meets the clues to blame, which can be cited 
     tab.click(mark)
     expect tab.texts(css(".reasons .leads button")) == [button]
     if button.starts_with("Cite") { tab.click(button) }
-    tab.press("escape")
+    if mark.ends_with("3") { tab.click("Back") } else { tab.press("escape") }
     expect tab.is_focused(mark) and tab.count(css(".reasons")) == 0
   }
 

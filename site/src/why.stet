@@ -45,7 +45,7 @@ pub view Reasons(subject: Subject, game: session) {
   <section key={subject} id="reasons" class="reasons" tabindex="-1" aria-label={title}>
     <header>
       <h4>{title}</h4>
-      if game.trail.size > 1 {
+      if subject is :mark(_) {
         <button class="ghost small" on.click={go_back()}>
           <Icon name={icons.arrow_left}/>"Back"
         </button>
