@@ -1,64 +1,14 @@
 #!/usr/bin/env node
 // Page tests don't run real workers, so this opens the built site in Chromium, and checks that the
 // largest kind of exercise is composed, in a worker, in reasonable time, at both of the page's paths.
-import { spawn, spawnSync } from "node:child_process";
-import { mkdtempSync, readFileSync, rmSync, writeFileSync } from "node:fs";
-import { createServer } from "node:http";
-import { tmpdir } from "node:os";
-import { extname, join } from "node:path";
 import { setTimeout as sleep } from "node:timers/promises";
+import { call, open, shutDown, workers } from "./support/browser.mjs";
 
-const types = { ".html": "text/html", ".js": "text/javascript", ".wasm": "application/wasm" };
-const chromium = process.env.CHROME_PATH ?? "chromium";
 const seeds = process.argv.length > 2 ? process.argv.slice(2) : [1, 2];
 
-if (spawnSync(chromium, ["--version"]).error) {
-  writeFileSync(process.env.SKIP_FILE, "Chromium isn't installed.");
-  process.exit(0);
-}
-
-const server = createServer((request, response) => {
-  const { pathname } = new URL(request.url, "http://localhost");
-  const file = join(process.env.SITE, pathname === "/" ? "index.html" : pathname);
-  try {
-    const body = readFileSync(file);
-    response.writeHead(200, { "content-type": types[extname(file)] ?? "text/plain" }).end(body);
-  } catch {
-    response.writeHead(404).end();
-  }
-});
-await new Promise((resolve) => server.listen(0, "127.0.0.1", resolve));
-
-const profile = mkdtempSync(join(tmpdir(), "impossible-"));
-const flags = ["--headless", "--no-sandbox", "--remote-debugging-pipe", `--user-data-dir=${profile}`];
-const browser = spawn(chromium, flags, { stdio: ["ignore", "ignore", "ignore", "pipe", "pipe"] });
-const exited = new Promise((resolve) => browser.on("exit", resolve));
-
-// Chromium's protocol is JSON messages, each of which ends with a zero byte.
-const waiting = [];
-let unread = "";
-let workers = 0;
-browser.stdio[4].on("data", (chunk) => {
-  const messages = (unread + chunk).split("\0");
-  unread = messages.pop();
-  for (const message of messages.map((text) => JSON.parse(text))) {
-    if (message.id !== undefined) waiting[message.id](message.result);
-    if (message.method === "Target.targetCreated" && message.params.targetInfo.type === "worker") workers++;
-  }
-});
-
-function call(method, params = {}, sessionId = undefined) {
-  return new Promise((resolve) => {
-    const id = waiting.push(resolve) - 1;
-    browser.stdio[3].write(JSON.stringify({ id, method, params, sessionId }) + "\0");
-  });
-}
-
 async function checkExercise(path, seed) {
-  const url = `http://127.0.0.1:${server.address().port}${path}?book=IV&exercise=${seed}`;
   const [started, workersBefore] = [Date.now(), workers];
-  const { targetId } = await call("Target.createTarget", { url });
-  const { sessionId } = await call("Target.attachToTarget", { targetId, flatten: true });
+  const { targetId, sessionId } = await open(`${path}?book=IV&exercise=${seed}`);
   const expression = `document.querySelectorAll(".citation").length`;
   while ((await call("Runtime.evaluate", { expression }, sessionId))?.result.value !== 15) {
     if (Date.now() - started > 25_000) throw new Error(`Exercise ${seed} never appeared.`);
@@ -76,8 +26,5 @@ try {
     for (const seed of seeds) await checkExercise(path, seed);
   }
 } finally {
-  call("Browser.close");
-  await exited;
-  server.close();
-  rmSync(profile, { recursive: true, force: true, maxRetries: 5 });
+  await shutDown();
 }
