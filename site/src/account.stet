@@ -17,13 +17,33 @@ pub fn Account.needs(self) -> List<Mark> { @ruling?.needs else [] }
 pub fn Account.cites(self) -> Clue? { @ruling?.reason.cites() }
 
 pub fn accounts_of(ledger: Ledger, subject: Subject) -> List<Account> {
+  // Every reason is true, and its marks are the player's own.
+  claim every account in result {
+    if account.ruling is some(ruling) {
+      ruling.note == account.note
+        and ruling.is_true(ledger.side)
+        and every need in ruling.needs { ledger.following.has(need) or ledger.guesses.has(need) }
+    }
+  }
+
+  // A mark that follows has a reason for each digit that it removes, and none of them lists a
+  // guess.
+  claim if subject is :mark(mark) and ledger.following.has(mark) {
+    result.map(account => account.note) == to_rule_out(ledger.side, mark)
+      and every account in result {
+        account.ruling is some(ruling)
+          and ledger.stands_behind(ruling)
+          and every need in ruling.needs { not ledger.guesses.has(need) }
+      }
+  }
+
   match subject {
     :mark(mark) => accounts_of_mark(ledger, mark)
     :cell(cell) => accounts_of_cell(ledger, cell)
   }
 }
 
-pub fn accounts_of_mark(ledger: Ledger, mark: Mark) -> List<Account> {
+fn accounts_of_mark(ledger: Ledger, mark: Mark) -> List<Account> {
   to_rule_out(ledger.side, mark).map(note => Account { note, ruling: ledger.ruling_on(note) })
 }
 

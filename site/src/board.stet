@@ -85,9 +85,18 @@ view Written(side: Side, shown: SceneCell, digit: Digit) {
   (is_guess, is_needed) = (shown.guesses.has(mark), shown.needed.has(mark))
 
   if is_guess or is_needed {
-    <circle class="ring" class.is-guess={is_guess} class.is-needed={is_needed} cx="50" cy="51" r="25"/>
+    <circle
+      class="ring"
+      class.is-guess={is_guess}
+      class.is-needed={is_needed}
+      cx="50"
+      cy="51"
+      r="25"
+    />
   }
-  <text class="digit" class.is-guess={is_guess} class.is-needed={is_needed} x="50" y="53">"{digit}"</text>
+  <text class="digit" class.is-guess={is_guess} class.is-needed={is_needed} x="50" y="53">
+    "{digit}"
+  </text>
   for covered in 1..=side {
     crossing = Mark.crossed(Note { cell: shown.cell, digit: covered })
     if not shown.guesses.has(crossing) and not shown.needed.has(crossing) { continue }
@@ -111,7 +120,12 @@ view Crossing(shown: SceneCell, digit: Digit, ...g) {
 
 // A sum's total, in the corner of its cage, or an inequality's sign, on the edge between its cells.
 pub view Badge(shown: SceneClue, ...g) {
-  <g class="seal is-{shown.tone.name}" class.is-used={shown.is_used} data-clue={shown.clue.label()} ...>
+  <g
+    class="seal is-{shown.tone.name}"
+    class.is-used={shown.is_used}
+    data-clue={shown.clue.label()}
+    ...
+  >
     match shown.clue {
       :sum(cage, total) => {
         corner = corner_of(cage[0])

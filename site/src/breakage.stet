@@ -1,15 +1,32 @@
 // The break that the page shows, and whether it's real or rests on a guess.
-import ./ledger { Ledger }
+import ./account { accounts_of }
+import ./clue { Clue, is_impossible, is_solution }
+import ./grid { Grid }
+import ./ledger { Ledger, way_back_holds }
 import ./marks { Marks }
 import ./notes { Mark, left_by }
 import ./puzzle { Puzzle }
 import ./reason { Reason }
-import ./ruling { pared }
+import ./ruling { fits, has_none_to_spare, pared }
 
 // `left` is what the break's words go by, which for a real one leaves out the guesses.
 pub data Breakage { reason: Reason, is_real: Bool, left: Marks, needs: List<Mark> }
 
 pub fn breakage_of(puzzle: Puzzle, ledger: Ledger) -> Breakage? {
+  // No grid fits the marks that are listed and the one clue, if any, that's said to break.
+  claim if result is some(it) {
+    every grid: Grid { not fits(puzzle.side, it.reason, it.needs, grid) }
+  }
+
+  claim if result is some(it) { has_none_to_spare(puzzle.side, it.reason, it.needs, none) }
+
+  // A break is real whenever the marks that follow break, and then it lists no others.
+  spec real = puzzle.break_in(left_by(puzzle.side, ledger.following))
+  claim (result is some(it) and it.is_real) == (real is not none)
+  claim if result is some(it) and it.is_real {
+    real == it.reason and every need in it.needs { ledger.following.has(need) }
+  }
+
   if break_among(puzzle, ledger.following, true) is some(real) { return real }
   if ledger.guesses.is_empty() { return none }
 
@@ -18,7 +35,48 @@ pub fn breakage_of(puzzle: Puzzle, ledger: Ledger) -> Breakage? {
 }
 
 fn break_among(puzzle: Puzzle, marks: [Mark], is_real: Bool) -> Breakage? {
+  claim result?.reason == puzzle.break_in(left_by(puzzle.side, marks))
+  claim if result is some(it) {
+    it.is_real == is_real
+      and has_none_to_spare(puzzle.side, it.reason, it.needs, none)
+      and (every need in it.needs { marks.has(need) })
+      and every grid: Grid { not fits(puzzle.side, it.reason, it.needs, grid) }
+  }
+
   left = left_by(puzzle.side, marks)
   reason = try puzzle.break_in(left)
   Breakage { reason, is_real, left, needs: pared(puzzle.side, reason, marks, none) }
+}
+
+// A player starts at a real break, and goes on to every mark that's listed. If `marks` and `clues`
+// have all that they meet, then those clues are impossible by themselves.
+pub proof fn way_back_is_impossible(puzzle: Puzzle, ledger: Ledger, marks: [Mark], clues: [Clue]) {
+  require ledger.side == puzzle.side
+  require breakage_of(puzzle, ledger) is some(it)
+    and it.is_real
+    and it.reason.rests_on(clues)
+    and every need in it.needs { marks.has(need) }
+  require every mark in marks { accounts_of(ledger, :mark(mark)) returns _ }
+  require every mark in marks {
+    every account in accounts_of(ledger, :mark(mark)) {
+      (if account.cites() is some(clue) { clues.has(clue) })
+        and every need in account.needs() { marks.has(need) }
+    }
+  }
+
+  claim is_impossible(puzzle.side, clues)
+
+  sound = marks.filter(mark => ledger.following.has(mark))
+  prove every mark in sound {
+    every account in accounts_of(ledger, :mark(mark)) {
+      account.ruling is some(ruling)
+        and ruling.note == account.note
+        and ledger.keeps_within(ruling, sound, clues)
+    }
+  }
+
+  prove ledger.leads_only_to(sound, clues)
+  prove every grid: Grid { not is_solution(puzzle.side, clues, grid) } by {
+    if is_solution(puzzle.side, clues, grid) { way_back_holds(ledger, sound, clues, grid) }
+  }
 }

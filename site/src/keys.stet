@@ -2,7 +2,15 @@
 import widgets/shortcuts { Command }
 import ./grid { Digit, Side }
 
-pub type Stroke = write(Digit) | cross(Digit) | erase | undo | redo | move(down: Int, right: Int) | ask | go_back
+pub type Stroke =
+  | write(Digit)
+  | cross(Digit)
+  | erase
+  | undo
+  | redo
+  | move(down: Int, right: Int)
+  | ask
+  | go_back
 
 // The keys under the digits cross them out, as the second row of the pad does.
 const crossing_keys = "qwert"
@@ -15,7 +23,10 @@ pub fn commands(side: Side, has_cursor: Bool, is_asking: Bool) -> List<Command<S
     Command { id: :undo, label: "Undo", keys: "mod+z" },
     Command { id: :redo, label: "Redo", keys: "mod+shift+z" },
   ]
-  if is_asking { all.push(Command { id: :go_back, label: "Back", keys: "escape" }) }
+  if is_asking {
+    all.push(Command { id: :go_back, label: "Back", keys: "escape" })
+  }
+
   if not has_cursor { return all }
 
   for digit in 1..=side {

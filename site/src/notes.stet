@@ -1,6 +1,9 @@
 // A player's pencil work. It has no say in a verdict, so it may be as wrong as they like.
 import json { Json }
-import ./grid { Cell, Digit, Side, are_in_line, cell_at, cell_name, cells_of, column_of, max_cells, row_of }
+import ./grid {
+  Cell, Digit, Grid, Side, is_inside, are_in_line, cell_at, cell_name, max_side, column_of,
+  max_cells, row_of,
+}
 import ./marks { Marks }
 
 pub data Note is Json { cell: Cell, digit: Digit }
@@ -43,6 +46,13 @@ pub fn Mark.note(self) -> Note {
   }
 }
 
+pub spec fn Mark.is_true_of(self, side: Side, grid: Grid) -> Bool {
+  match self {
+    :written(note) => is_inside(side, note.cell) and grid.at(note.cell) == note.digit
+    :crossed(note) => not is_inside(side, note.cell) or grid.at(note.cell) != note.digit
+  }
+}
+
 // The mark in the pad's words, as in "A2 isn't 1".
 pub fn Mark.label(self) -> Text {
   "{cell_name(@note().cell)} {if self is :written(_) { "is" } else { "isn't" }} {@note().digit}"
@@ -59,21 +69,32 @@ pub fn Mark.removes(self, note: Note) -> Bool {
 
 // Each mark once, in an order that doesn't depend on when it was made.
 pub fn Notes.listed(self, side: Side) -> List<Mark> {
-  var marks = List<Mark>()
-  for cell in 0..max_cells {
-    if @written.get(cell) is some(digit) { marks.push(:written(Note { cell, digit })) }
-  }
-
-  for cell in cells_of(side) {
-    for digit in 1..=side {
-      if @is_crossed(cell, digit) { marks.push(:crossed(Note { cell, digit })) }
+  claim every mark: Mark {
+    result.has(mark) == match mark {
+      :written(note) => @written.get(note.cell) == note.digit
+      :crossed(note) => @crossed.has(note) and is_inside(side, note.cell) and note.digit <= side
     }
   }
 
-  marks
+  all = List.filled_by(max_cells * max_side, i => Note {
+    cell: i / max_side,
+    digit: 1 + i % max_side,
+  })
+
+  prove every note: Note { all[note.cell * max_side + note.digit - 1] == note }
+  written = all.filter(note => @written.get(note.cell) == note.digit)
+  crossed =
+    all.filter(note => is_inside(side, note.cell) and note.digit <= side and @crossed.has(note))
+  written.map(note => Mark.written(note)) + crossed.map(note => Mark.crossed(note))
 }
 
 pub fn Notes.rub_out(edit self, marks: [Mark]) {
+  claim every note: Note {
+    @crossed.has(note) == (old @crossed.has(note) and not marks.has(:crossed(note)))
+      and (@written.get(note.cell) == note.digit)
+        == (old @written.get(note.cell) == note.digit and not marks.has(:written(note)))
+  }
+
   @written.retain((cell, digit) => not marks.has(:written(Note { cell, digit })))
   @crossed.retain(note => not marks.has(:crossed(note)))
 }
@@ -83,6 +104,13 @@ pub fn Notes.marks(self, side: Side) -> Marks { left_by(side, @listed(side)) }
 // What these marks leave in each cell. A written digit is ruled out of its row and column here, and
 // not when it's written, so that rubbing it out brings the marks back.
 pub fn left_by(side: Side, marks: [Mark]) -> Marks {
+  // No grid is lost in which the marks are all true.
+  claim every grid: Grid {
+    if grid.obeys_basic_rules(side) and every mark in marks { mark.is_true_of(side, grid) } {
+      result.admit(side, grid)
+    }
+  }
+
   var left = Marks.everything(side)
   for mark in marks {
     match mark {
@@ -100,6 +128,12 @@ pub fn left_by(side: Side, marks: [Mark]) -> Marks {
 }
 
 fn clear_for(side: Side, written: Note, edit left: Marks) {
+  claim every grid: Grid {
+    if (old left).admit(side, grid) and Mark.written(written).is_true_of(side, grid) {
+      left.admit(side, grid)
+    }
+  }
+
   for digit in 1..side + 1 {
     if digit != written.digit { left.strike(written.cell, digit) }
   }

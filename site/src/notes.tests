@@ -1,3 +1,4 @@
+import ./grid { cells_of }
 import ./helpers { cell, marks_of }
 
 test "a written digit leaves its row and column, until it's rubbed out" {

@@ -1,5 +1,5 @@
 // Finds what one deduction can rule out, from some of a player's marks.
-import ./grid { Cell, Side, are_in_line }
+import ./grid { Cell, Grid, Side, are_in_line }
 import ./marks { Marks }
 import ./notes { Mark, Note, left_by }
 import ./reason { Reason, follow }
@@ -8,24 +8,82 @@ import ./ways { ways_to_fill }
 // A digit that's ruled out of a cell, by a deduction that starts from these marks and no others.
 pub data Ruling { note: Note, reason: Reason, needs: List<Mark> }
 
+// Whether the grid obeys the basic rules, the deduction's clue, if it has one, and these marks.
+pub spec fn fits(side: Side, reason: Reason, marks: [Mark], grid: Grid) -> Bool {
+  grid.obeys_basic_rules(side)
+    and (if reason.cites() is some(clue) { clue.holds_in(grid) })
+    and every mark in marks { mark.is_true_of(side, grid) }
+}
+
+pub spec fn Ruling.is_true(self, side: Side) -> Bool {
+  every grid: Grid {
+    if fits(side, @reason, @needs, grid) { Mark.crossed(@note).is_true_of(side, grid) }
+  }
+}
+
+// Whether the ruling is true, and starts from none but these marks.
+pub spec fn Ruling.is_drawn_from(self, side: Side, marks: [Mark]) -> Bool {
+  @is_true(side) and every need in @needs { marks.has(need) }
+}
+
+// The same ruling, with no mark that it could do without.
+pub fn Ruling.pared(self, side: Side) -> Ruling {
+  claim result.note == @note and if @is_true(side) { result.is_drawn_from(side, @needs) }
+  claim has_none_to_spare(side, result.reason, result.needs, @note)
+
+  Ruling { ..self, needs: pared(side, @reason, @needs, @note) }
+}
+
 // Whether the deduction, from just these marks, rules the digit out. With no digit, whether it
 // breaks.
 pub fn reaches(side: Side, reason: Reason, marks: [Mark], goal: Note?) -> Bool {
+  claim every grid: Grid {
+    if result and fits(side, reason, marks, grid) {
+      goal is some(note) and Mark.crossed(note).is_true_of(side, grid)
+    }
+  }
+
   match follow(side, reason, left_by(side, marks)) {
     some(after) => goal is some(note) and not after.allows(note.cell, note.digit)
     none => goal is none
   }
 }
 
+pub spec fn has_none_to_spare(side: Side, reason: Reason, marks: [Mark], goal: Note?) -> Bool {
+  every i in 0..marks.size { not reaches(side, reason, all_but(marks, i), goal) }
+}
+
+fn all_but(marks: [Mark], position: Size) -> List<Mark> {
+  marks[..position] + marks[position + 1..]
+}
+
 // Drops every mark that the deduction can reach its goal without, trying the last ones first.
 pub fn pared(side: Side, reason: Reason, marks: [Mark], goal: Note?) -> List<Mark> {
+  claim every mark in result { marks.has(mark) }
+  claim result == marks or every grid: Grid {
+    if fits(side, reason, result, grid) {
+      goal is some(note) and Mark.crossed(note).is_true_of(side, grid)
+    }
+  }
+
+  claim has_none_to_spare(side, reason, result, goal)
+
   var kept: List<Mark> = marks
 
   // Dropping a written digit uncovers other marks, so one that was needed may no longer be.
   loop {
+    invariant every mark in kept { marks.has(mark) }
+    invariant kept == marks or reaches(side, reason, kept, goal)
+
     count = kept.size
     for i in reverse 0..count {
-      rest = kept[..i] + kept[i + 1..]
+      invariant i <= kept.size <= count and every mark in kept { marks.has(mark) }
+      invariant kept == marks or reaches(side, reason, kept, goal)
+      invariant if kept.size == count {
+        every tried in i..count { not reaches(side, reason, all_but(kept, tried), goal) }
+      }
+
+      rest = all_but(kept, i)
       if reaches(side, reason, rest, goal) { kept = rest }
     }
 
@@ -41,6 +99,10 @@ pub fn ruling_by_writing(written: Note, note: Note) -> Ruling {
 // A ruling for each of the `wanted` digits that the deduction rules out from some of the marks.
 // Callers leave out any digit that one of the marks removes by itself.
 pub fn rulings_by(side: Side, reason: Reason, marks: [Mark], wanted: [Note]) -> List<Ruling> {
+  claim every ruling in result {
+    wanted.has(ruling.note) and ruling.is_drawn_from(side, marks)
+  }
+
   (cells, lines) = (cells_read(side, reason), reason.lines())
   in_reach = wanted.filter(note => cells.has(note.cell) or lines.any(line => line.has(note.cell)))
   if in_reach.is_empty() { return [] }
@@ -60,6 +122,12 @@ pub fn rulings_by(side: Side, reason: Reason, marks: [Mark], wanted: [Note]) -> 
 
 // Returns none if the deduction breaks, which rules nothing out.
 fn rulings_from(side: Side, reason: Reason, needs: [Mark], wanted: [Note]) -> List<Ruling>? {
+  claim if result is some(rulings) {
+    every ruling in rulings {
+      wanted.has(ruling.note) and ruling.is_drawn_from(side, needs)
+    }
+  }
+
   after = try follow(side, reason, left_by(side, needs))
   wanted
     .filter(note => not after.allows(note.cell, note.digit))
