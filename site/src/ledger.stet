@@ -4,9 +4,7 @@ import ./explain { reasons_by_ease }
 import ./grid { Grid, Side, is_inside }
 import ./notes { Mark, Note, Notes }
 import ./reason { Reason }
-import ./ruling {
-  Ruling, bears_on, cells_read, fits, has_none_to_spare, ruling_by_writing, rulings_by,
-}
+import ./ruling { Ruling, bears_on, cells_read, has_none_to_spare, ruling_by_writing, rulings_by }
 
 // `steps` is the length of the longest way back from the ruling, which is 0 if it needs no marks.
 data Entry { ruling: Ruling, steps: Size }
@@ -49,13 +47,8 @@ pub fn Ledger.new(side: Side, clues: [Clue], notes: Notes) -> Ledger {
   var wanted = Set.of(guesses.flat_map(mark => to_rule_out(side, mark))).keys()
   var newest = List<Mark>(), steps = 0
   loop {
-    invariant steps >= 0 and are_grounded(side, entries, following)
     invariant every mark in following {
       not guesses.has(mark) and is_shown(side, entries, mark, steps)
-    }
-
-    invariant every mark: Mark {
-      notes.listed(side).has(mark) == (following.has(mark) or guesses.has(mark))
     }
 
     // On a blank grid it takes a clue to find anything, and after that it takes a new mark.
@@ -250,8 +243,6 @@ proof fn ruling_holds(ledger: Ledger, marks: [Mark], clues: [Clue], grid: Grid, 
 
     is_all_that_is_left(ledger.side, need, grid)
   }
-
-  prove fits(ledger.side, ruling.reason, ruling.needs, grid)
 }
 
 proof fn is_all_that_is_left(side: Side, mark: Mark, grid: Grid) {

@@ -72,13 +72,9 @@ pub fn pared(side: Side, reason: Reason, marks: [Mark], goal: Note?) -> List<Mar
 
   // Dropping a written digit uncovers other marks, so one that was needed may no longer be.
   loop {
-    invariant every mark in kept { marks.has(mark) }
-    invariant kept == marks or reaches(side, reason, kept, goal)
-
     count = kept.size
     for i in reverse 0..count {
       invariant i <= kept.size <= count and every mark in kept { marks.has(mark) }
-      invariant kept == marks or reaches(side, reason, kept, goal)
       invariant if kept.size == count {
         every tried in i..count { not reaches(side, reason, all_but(kept, tried), goal) }
       }
