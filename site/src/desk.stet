@@ -28,9 +28,15 @@ pub view Desk(puzzle: Puzzle, place: Place) {
     if key.repeat and stroke is :write(_) | :cross(_) { return }
     left = @game.trail.last()
     @game.run(stroke)
-    if stroke is :move(..) and @game.cursor is some(cell) { focus_cell(cell) }
-    if stroke is :ask { focus_reasons() }
-    if stroke is :go_back { focus_after(left, @game.trail, @game.cursor) }
+    match stroke {
+      :ask => focus_reasons()
+      :go_back => focus_after(left, @game.trail, @game.cursor)
+      else => {
+        // The reasons may have had the focus, if the stroke has put them away.
+        has_closed = left is not none and @game.trail.is_empty()
+        if (stroke is :move(..) or has_closed) and @game.cursor is some(cell) { focus_cell(cell) }
+      }
+    }
   }
 
   <Frame place={place} on.keydown={press(event)}>

@@ -52,6 +52,10 @@ test "the keyboard goes there and back too" {
   expect shown(tab) == ["What's gone from B3", "Nothing yet."]
   tab.press("escape")
   expect shown(tab) == [] and tab.is_focused(css("#cell-B3"))
+
+  // A mark puts the reasons away, and the focus goes back to its cell.
+  for key in ["y", "q"] { tab.press(key) }
+  expect shown(tab) == [] and tab.is_focused(css("#cell-B3"))
 }
 
 test "written digits account for what they take, and lead on to their own cell's digits" {
