@@ -107,12 +107,24 @@ These hold for every grid and every selection, whenever the code gives an answer
   win's lights just the core (scene.stet). Which clue an extra credit's picture shows as broken, and
   turning a picture into SVG, are only tested.
 - **A hint** is a step of the puzzle's proof, or a clue of the core that hasn't been cited, and
-  hints don't run out before the whole core is cited (hint.stet). Which step comes next, and what
-  it pencils in, are only tested.
+  hints don't run out before the whole core is cited (hint.stet). Which step comes next, what it
+  pencils in and that this is never a guess, and when its button is on, are only tested.
 - **A break** is only found when no grid fits the marks and the clue, if any, that it names. There is
   one whenever a deduction on the page's list meets a contradiction, and it names a spare clue only
-  if every such deduction does (puzzle.stet). What's on that list, that the plainest is chosen, and
-  working out the marks from what was penciled are only tested.
+  if every such deduction does (puzzle.stet). It's called real exactly when the marks that were found
+  to follow break, and then it lists no guess. Either kind breaks on the marks that it lists, and
+  wouldn't without any one of them (breakage.stet). What's on the page's list, that the plainest is
+  chosen, and that a break which isn't real is found and lists the right guesses are only tested.
+- **The clues met on the whole way back from a real break are impossible by themselves**
+  (breakage.stet).
+- **Every reason is true:** no grid that obeys the basic rules, its clue and its listed marks has the
+  digit. A mark that's said to follow has such a reason for its digit, or for each other digit of its
+  cell if it's written. None of those lists a guess, or a mark that it could do without, and each
+  needs only marks of fewer steps, so going back ends (ledger.stet, account.stet). That no mark which
+  follows is called a guess, that the steps are the fewest, that every missing digit is accounted for,
+  and the words and lighting are only tested.
+- **Every mark is either a guess or follows,** and rubbing out a list of marks removes just those
+  (ledger.stet, notes.stet). That the button passes it the guesses is only tested.
 - **Recording a verdict** adds an honor only for a win, adds extra credit only for a selection with
   nothing to spare, and never lowers an honor (honors.stet). That the page records the judge's
   verdict, and no other, is only tested.
@@ -142,14 +154,20 @@ These hold for every grid and every selection, whenever the code gives an answer
 - That no two propositions share more than three clues, and that no two puzzles are saved under one
   key, counting the three that were replaced.
 - That a handful is fewer than all of a puzzle's clues.
-- That hints agree with the board and lead to a break, after any one guess or random pencil work.
-- Pencil marks, how a break is shown, Undo, held keys, the focus, addresses, saving and two tabs at
-  once, including a tab that has missed the other's saves.
+- **That the marks which follow are just the ones that should,** in the fewest steps. They're compared
+  with a model that tries every deduction from every choice of marks (penciling.tests). The reader
+  checks the reasons' words, knowing only the marks that they list.
+- That hints agree with the board and lead to a real break, after any one guess or random pencil work.
+- That a proof which has emptied a cell ends by saying so.
+- That the pencil stays quick. test/penciling.mjs fills 5 by 5 grids with marks in Chromium, where a
+  press has usually taken 5 ms, and at worst about 25.
+- Pencil marks, how guesses, reasons and breaks are shown, Undo, held keys, the focus, addresses, saving
+  and two tabs at once, including a tab that has missed the other's saves.
 
 ## The code
 
 It's all in site/src, with each file's tests and styles beside it. The tests share helpers, playing,
-model and reader.
+penciling, model and reader.
 
 | Part | Files |
 |-|-|
@@ -157,9 +175,11 @@ model and reader.
 | Proofs | marks, ways, reason, argument, and explain and narrate, which find and word them |
 | Puzzles | books, exercises, compose, scatter, place |
 | The player's work | notes, work, hint, honors, listing, keys, and session and progress, which hold the state |
+| Guesses, reasons and breaks | ruling, ledger, account, breakage |
 | Pictures | scene, shapes, board, easel |
-| Screens | app, frame, desk, pad, remark, words, proof_page, contents, help, leaflet |
+| Screens | app, frame, desk, pad, remark, why, words, proof_page, contents, help, leaflet |
 
 It uses Stet's look, icons, dialog, toasts, shortcuts and extra/undo. It leaves the shortcuts' help
 sheet, which would give each digit's two keys a row apiece, and list_keys, which moves along a list
-and not over a grid. The colors are after Oliver Byrne's edition of Euclid.
+and not over a grid. It also leaves tree_view for the reasons, which are several lines each and share
+their marks, and are read one step at a time beside the board. The colors are after Oliver Byrne's edition of Euclid.
