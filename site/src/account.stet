@@ -5,7 +5,7 @@ import ./grid { Cell, Side, cell_name, column_of, row_of }
 import ./ledger { Ledger, to_rule_out }
 import ./narrate { Sentence, narrate }
 import ./notes { Mark, Note, left_by }
-import ./ruling { Ruling, ruling_by_writing }
+import ./ruling { Ruling, has_none_to_spare, ruling_by_writing }
 
 // A player asks about a cell, and goes on to ask about the marks that the answer lists.
 pub type Subject = cell(Cell) | mark(Mark)
@@ -33,6 +33,7 @@ pub fn accounts_of(ledger: Ledger, subject: Subject) -> List<Account> {
       and every account in result {
         account.ruling is some(ruling)
           and ledger.stands_behind(ruling)
+          and has_none_to_spare(ledger.side, ruling.reason, ruling.needs, ruling.note)
           and every need in ruling.needs { not ledger.guesses.has(need) }
       }
   }

@@ -49,11 +49,23 @@ pub fn reaches(side: Side, reason: Reason, marks: [Mark], goal: Note?) -> Bool {
   }
 }
 
+// Without any one of the marks, the deduction no longer rules the digit out, or no longer breaks.
 pub spec fn has_none_to_spare(side: Side, reason: Reason, marks: [Mark], goal: Note?) -> Bool {
-  every i in 0..marks.size { not reaches(side, reason, all_but(marks, i), goal) }
+  every i in 0..marks.size {
+    after = follow(side, reason, left_by(side, all_but(marks, i)))
+    match goal {
+      some(note) => if after is some(left) { left.allows(note.cell, note.digit) }
+      none => after is not none
+    }
+  }
 }
 
 fn all_but(marks: [Mark], position: Size) -> List<Mark> {
+  claim result.size == marks.size - 1
+  claim every i, mark in result {
+    mark == marks[if i < position { i } else { i + 1 }]
+  }
+
   marks[..position] + marks[position + 1..]
 }
 
