@@ -120,7 +120,7 @@ These hold for every grid and every selection, whenever the code gives an answer
 - **Every reason is true:** no grid that obeys the basic rules, its clue and its listed marks has the
   digit. A mark that's said to follow has such a reason for its digit, or for each other digit of its
   cell if it's written. None of those lists a guess, or a mark that it could do without, and each
-  needs only marks of fewer steps, so going back ends (ledger.stet, account.stet). That no mark which
+  needs only marks of fewer steps, so going back from it ends (ledger.stet, account.stet). That no mark which
   follows is called a guess, that the steps are the fewest, that every missing digit is accounted for,
   and the words and lighting are only tested.
 - **Every mark is either a guess or follows,** and rubbing out a list of marks removes just those
@@ -161,8 +161,8 @@ These hold for every grid and every selection, whenever the code gives an answer
 - That a proof which has emptied a cell ends by saying so.
 - That the pencil stays quick. test/penciling.mjs fills 5 by 5 grids with marks in Chromium, where a
   press has usually taken 5 ms, and at worst about 25.
-- Pencil marks, how guesses, reasons and breaks are shown, Undo, held keys, the focus, addresses, saving
-  and two tabs at once, including a tab that has missed the other's saves.
+- Pencil marks, how guesses, reasons and breaks are shown, Undo, held keys, the focus, addresses,
+  saving and two tabs at once, including a tab that has missed the other's saves.
 
 ## The code
 
@@ -182,4 +182,5 @@ penciling, model and reader.
 It uses Stet's look, icons, dialog, toasts, shortcuts and extra/undo. It leaves the shortcuts' help
 sheet, which would give each digit's two keys a row apiece, and list_keys, which moves along a list
 and not over a grid. It also leaves tree_view for the reasons, which are several lines each and share
-their marks, and are read one step at a time beside the board. The colors are after Oliver Byrne's edition of Euclid.
+their marks, and are read one step at a time beside the board. The colors are after Oliver
+Byrne's edition of Euclid.
