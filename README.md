@@ -48,6 +48,12 @@ The owner has decided these since.
   themselves. Any other says which guesses it rests on, and doesn't say to cite anything.
 - A real break is shown ahead of any other. Within each kind, the page shows the plainest that names
   no spare clue. If they all name one, it shows the plainest, and doesn't say that its clue is spare.
+- A rejection's grid starts from the player's written digits, guesses included, and crossings play no
+  part. The digits that it keeps are underlined, called "mine" for a screen reader and counted in the
+  message, and aren't ringed as guesses. With nothing written, the grid is the judge's own, and the
+  message counts nothing. The same clues and written digits always give the same grid.
+- A digit that's shown as the player's is one that they wrote in that cell, and trying clues never
+  changes the pencil marks. Proofs and the extra credit's grids take no notice of written digits.
 - Hints go by the marks that follow, and what a hint has just penciled in is never a guess.
 - A proof that has emptied a cell ends by saying just that.
 - A cell that gets the keyboard's focus is the chosen cell. Tab passes the grid in one stop, and
@@ -81,6 +87,10 @@ The brief left these open, and they were decided here.
 - A crossing that a written digit covers is still a mark. It's drawn under the digit while it's a
   guess, or while a reason or a break needs it.
 - The reasons stay while another cell is chosen. Escape goes back one, and from the first closes them.
+- Written digits may clash with each other or with the cited clues. A rejection's grid still obeys the
+  basic rules and those clues, and keeps as many of the digits as any such grid can, which may be none.
+  The message then says that no grid keeps more. Which of two equally good grids is shown doesn't
+  depend on the order of writing or citing, or on which digits are guesses.
 - A rejection's grid hides the pencil marks, so the pencil's keys wait until it's put away, even if a
   cell has the focus. Enter or Space on that cell does it.
 - The contents go by what's saved. Work that the browser has no room for isn't listed, and the page
