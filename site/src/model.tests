@@ -49,6 +49,20 @@ fn falsehoods(grid: Grid, readings: [Reading]) -> List<Int> {
   positions
 }
 
+// The cells in which the grid has the digit that's written, where 0 is nothing.
+pub fn agreements(grid: Grid, written: Grid) -> List<Int> {
+  List.filled_by(25, i => i).filter(i => written.digits[i] != 0 and written.digits[i] == grid.digits[i])
+}
+
+// The most written digits that a Latin square keeps while it satisfies the clues.
+pub fn most_kept(side: Int, clues: [Clue], written: Grid) -> Int? {
+  readings = clues.map(clue => Reading(clue.label()))
+  latin_squares(side)
+    .filter(square => readings.all(reading => reading.is_true_of(square)))
+    .map(square => agreements(square, written).size)
+    .max()
+}
+
 // Stacks orderings of the digits under 1, 2, 3 and so on, and then renames the digits in every way.
 pub fn latin_squares(side: Int) -> List<Grid> {
   rows = orderings(side)

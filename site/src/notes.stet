@@ -1,7 +1,7 @@
 // A player's pencil work. It has no say in a verdict, so it may be as wrong as they like.
 import json { Json }
 import ./grid {
-  Cell, Digit, Grid, Side, is_inside, are_in_line, cell_at, cell_name, max_side, column_of,
+  Cell, Digit, Grid, Side, is_inside, are_in_line, cell_at, cell_name, cells_of, max_side, column_of,
   max_cells, row_of,
 }
 import ./marks { Marks }
@@ -86,6 +86,17 @@ pub fn Notes.listed(self, side: Side) -> List<Mark> {
   crossed =
     all.filter(note => is_inside(side, note.cell) and note.digit <= side and @crossed.has(note))
   written.map(note => Mark.written(note)) + crossed.map(note => Mark.crossed(note))
+}
+
+// The digits that are written in a grid of this size, in reading order.
+pub fn Notes.written_in(self, side: Side) -> List<Note> {
+  claim every note: Note {
+    result.has(note) == (is_inside(side, note.cell) and @written.get(note.cell) == note.digit)
+  }
+
+  claim result.all_distinct(note => note)
+
+  cells_of(side).filter_map(cell => @written.get(cell).map(digit => Note { cell, digit }))
 }
 
 pub fn Notes.rub_out(edit self, marks: [Mark]) {

@@ -17,7 +17,7 @@ pub fn solve(side: Side, clues: [Clue]) -> Grid? {
 }
 
 // Whether `full` has every digit that's been written in `partial`.
-spec fn extends(full: Grid, partial: Grid) -> Bool {
+pub spec fn extends(full: Grid, partial: Grid) -> Bool {
   every cell in 0..max_cells { partial.at(cell) == 0 or partial.at(cell) == full.at(cell) }
 }
 
@@ -61,7 +61,7 @@ fn complete(side: Side, clues: [Clue], pending: [Cell], partial: Grid) -> Grid? 
 }
 
 // Whether the digit has been written in the cell's row or column.
-fn is_in_line_with(side: Side, partial: Grid, cell: Cell, digit: Digit) -> Bool {
+pub fn is_in_line_with(side: Side, partial: Grid, cell: Cell, digit: Digit) -> Bool {
   proved require is_inside(side, cell)
   claim if result {
     any other in 0..max_cells {
@@ -80,7 +80,7 @@ fn is_in_line_with(side: Side, partial: Grid, cell: Cell, digit: Digit) -> Bool 
 }
 
 // Whether the clue could still be true if each blank could be any digit.
-fn may_hold(side: Side, clue: Clue, partial: Grid) -> Bool {
+pub fn may_hold(side: Side, clue: Clue, partial: Grid) -> Bool {
   proved require every cell in clue.cells() { is_inside(side, cell) }
   claim result or every grid: Grid {
     not (grid.obeys_basic_rules(side) and clue.holds_in(grid) and extends(grid, partial))
