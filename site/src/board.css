@@ -67,6 +67,10 @@ text { text-anchor: middle; dominant-baseline: central; fill: var(--ink); }
 .board .is-needed path { stroke: var(--blue); }
 .board .is-guess path { stroke: var(--guess); }
 
+/* In a rejection's grid, the player's own digits are underlined. */
+.underline { stroke: var(--ink); stroke-width: 4; stroke-linecap: round; }
+.cell.is-lit .underline { stroke: var(--blue); }
+
 .alarm { fill: var(--red); fill-opacity: 0.13; stroke: var(--red); stroke-width: 4; }
 
 @media (prefers-reduced-motion: no-preference) {

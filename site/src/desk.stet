@@ -55,9 +55,8 @@ pub view Desk(puzzle: Puzzle, place: Place) {
 }
 
 view Workings(puzzle: Puzzle, place: Place, game: session) {
-  live counterexample = if game.verdict is some(:rejected(grid)) { some(grid) } else { none }
-  live scene = match @counterexample {
-    some(grid) => satisfied(puzzle, game.cited, grid)
+  live scene = match game.counterexample {
+    some(grid) => satisfied(puzzle, game.cited, grid, game.notes)
     none => {
       var sketch = penciled(puzzle.side, puzzle.clues, game.cited, game.notes)
       sketch.show_guesses(game.ledger.guesses)
@@ -85,12 +84,12 @@ view Workings(puzzle: Puzzle, place: Place, game: session) {
       <Easel scene={@scene} game={game}/>
     </div>
     <div class="workings">
-      <div class.is-covered={@counterexample is not none}>
+      <div class.is-covered={game.counterexample is not none}>
         <Pad side={puzzle.side} game={game}/>
       </div>
-      if @counterexample is not none { <Rejection game={game}/> }
+      if game.counterexample is not none { <Rejection game={game}/> }
     </div>
-    <Citations puzzle={puzzle} game={game} counterexample={@counterexample}/>
+    <Citations puzzle={puzzle} game={game} counterexample={game.counterexample}/>
   </main>
 }
 

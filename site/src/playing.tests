@@ -86,6 +86,21 @@ pub fn guesses(tab: BrowserTab) -> Text {
   drawn
 }
 
+// The digits that are shown as the player's own, each of which has to be underlined and spoken.
+pub fn mine(tab: BrowserTab) -> Text {
+  drawn = marks_drawn(tab, "is-mine")
+  names = drawn.words().list()
+  expect tab.count(css(".underline")) == names.size
+  expect tab.count(css(".target[aria-label*=mine]")) == names.size
+  for name in names {
+    (cell, digit) = (name[..2], name[3..])
+    expect tab.count(css(".easel [data-cell={cell}] .underline")) == 1
+    expect tab.attribute(css("#cell-{cell}"), "aria-label") == "{cell}, {digit}, mine"
+  }
+
+  drawn
+}
+
 // The places in a grid's digits of the cells that a picture of this size has, in reading order.
 pub fn cells_drawn(side: Int) -> List<Int> {
   List.filled_by(side * side, i => i / side * 5 + i % side)

@@ -28,6 +28,8 @@ pub data SceneCell {
   tone: Tone = :plain,
   guesses: List<Mark> = [],
   needed: List<Mark> = [],
+  // In a rejection's grid, whether the player wrote this digit here.
+  is_mine: Bool = false,
 }
 
 pub fn SceneCell.spoken(self) -> Text {
@@ -36,7 +38,7 @@ pub fn SceneCell.spoken(self) -> Text {
     :crossed(note) => "; crossing out {note.digit} is a guess"
   })
 
-  "{cell_name(@cell)}, {@content.spoken()}{guesses.join("")}"
+  "{cell_name(@cell)}, {@content.spoken()}{if @is_mine { ", mine" } else { "" }}{guesses.join("")}"
 }
 
 // A clue that a reason uses isn't lit as a cited one is, since the page never cites.
@@ -101,11 +103,23 @@ spec fn Scene.picks_out(self, clues: [Clue], chosen: [Clue]) -> Bool {
 }
 
 // The answer to a rejected selection. The other clues had no say in its grid, so they're dimmed.
-pub fn satisfied(puzzle: Puzzle, cited: [Clue], grid: Grid) -> Scene {
+pub fn satisfied(puzzle: Puzzle, cited: [Clue], grid: Grid, notes: Notes) -> Scene {
   require is_solution(puzzle.side, cited, grid)
   claim result.shows(puzzle.side, grid) and result.picks_out(puzzle.clues, cited)
 
-  filled(puzzle.side, puzzle.clues, cited, grid)
+  // A digit is shown as the player's exactly when they wrote it in that cell, and never as a guess.
+  claim every shown in result.cells {
+    shown.content is :digit(digit)
+      and shown.is_mine == (notes.written.get(shown.cell) == digit)
+      and shown.guesses.is_empty()
+  }
+
+  var scene = filled(puzzle.side, puzzle.clues, cited, grid)
+  for edit shown in scene.cells {
+    shown.is_mine = notes.written.get(shown.cell) is some(digit) and digit == grid.at(shown.cell)
+  }
+
+  scene
 }
 
 fn filled(side: Side, clues: [Clue], cited: [Clue], grid: Grid) -> Scene {
@@ -131,6 +145,7 @@ pub fn blamed(puzzle: Puzzle) -> Scene {
 pub fn escape(puzzle: Puzzle, dropped: Clue, grid: Grid) -> Scene {
   require is_solution(puzzle.side, puzzle.core.filter(clue => clue != dropped), grid)
   claim result.shows(puzzle.side, grid)
+  claim every shown in result.cells { not shown.is_mine }
 
   var scene = filled(puzzle.side, puzzle.core, puzzle.core, grid)
   for edit shown in scene.clues {

@@ -1,6 +1,8 @@
 // What a player has done on one puzzle.
 import json { Json }
-import ./clue { Clue }
+import ./closest { closest, kept_by }
+import ./clue { Clue, is_solution }
+import ./grid { Grid }
 import ./notes { Notes }
 import ./puzzle { Puzzle }
 import ./verdict { Verdict, judge }
@@ -32,6 +34,21 @@ pub fn Work.verdict(self, puzzle: Puzzle) -> Verdict? {
 
   selection = @cited(puzzle)
   if puzzle.may_try(selection) { puzzle.try_clues(selection) } else { none }
+}
+
+// The grid to show for a rejection, given the one that the judge found.
+pub fn Work.counterexample(self, puzzle: Puzzle, found: Grid) -> Grid {
+  require is_solution(puzzle.side, @cited(puzzle), found)
+  spec cited = @cited(puzzle)
+  spec written = @notes.written_in(puzzle.side)
+  claim is_solution(puzzle.side, cited, result)
+  claim every grid: Grid {
+    if is_solution(puzzle.side, cited, grid) { kept_by(grid, written) <= kept_by(result, written) }
+  }
+
+  claim if @notes.written.size == 0 { result == found }
+
+  closest(puzzle.side, @cited(puzzle), @notes.written_in(puzzle.side), found)
 }
 
 // Cites the clue, or drops it if it's cited. Returns false if the player has a handful already.
