@@ -3,7 +3,7 @@ import test_tabs { BrowserTab, css, open_tab, wait }
 import ./helpers { proposition }
 import ./honors { Honors }
 import ./model { broken_by, latin_squares }
-import ./playing { choose, cited, first_core, grid_in, labels, submit, try_clues }
+import ./playing { choose, cited, first_core, grid_in, labels, pencil, submit, try_clues }
 
 with test_tabs
 
@@ -189,6 +189,18 @@ test "a rejection doesn't move the clues" {
   before = tab.bounding_box("C1 < D1")
   tab.click(submit)
   expect tab.is_visible("Not impossible yet.") and tab.bounding_box("C1 < D1") == before
+}
+
+test "nor does the longest message, even on a small phone" {
+  set_time_limit(120s)
+  tab = open_tab("/")
+  tab.resize(each(340, 820, 1280), 900)
+  pencil(tab, "A1=4 C3=2 D4=1")
+  tab.click("A1 < A2")
+  before = tab.bounding_box(css(".workings")).height
+  tab.click(submit)
+  expect tab.has_text(css(".rejection"), "No such grid can keep more, so it replaces the rest.")
+  expect tab.bounding_box(css(".workings")).height == before
 }
 
 test "nothing that's pressed at random breaks the page" {

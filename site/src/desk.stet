@@ -1,11 +1,13 @@
 // The screen on which a puzzle is worked: the board, and beside it the clues to cite.
 import icons { Icon }
 import widgets/shortcuts
+import ./closest { kept_by }
 import ./clue { Clue }
 import ./easel { Easel, focus_cell }
 import ./frame { Frame }
-import ./grid { Grid }
+import ./grid { Grid, Side }
 import ./keys { commands }
+import ./notes { Note }
 import ./pad { Pad }
 import ./proof_page { Proof }
 import ./place { Place }
@@ -87,13 +89,15 @@ view Workings(puzzle: Puzzle, place: Place, game: session) {
       <div class.is-covered={game.counterexample is not none}>
         <Pad side={puzzle.side} game={game}/>
       </div>
-      if game.counterexample is not none { <Rejection game={game}/> }
+      if game.counterexample is some(grid) {
+        <Rejection side={puzzle.side} grid={grid} game={game}/>
+      }
     </div>
     <Citations puzzle={puzzle} game={game} counterexample={game.counterexample}/>
   </main>
 }
 
-view Rejection(game: session) {
+view Rejection(side: Side, grid: Grid, game: session) {
   fn resume() {
     game.resume()
     focus_cell(game.cursor else 0)
@@ -103,10 +107,26 @@ view Rejection(game: session) {
     <h3>"Not impossible yet."</h3>
     <p>
       "The grid on the board obeys the basic rules and every clue that you cited. "
+      {what_it_keeps(grid, game.notes.written_in(side))}
       "To rule it out, you'll need a clue that it breaks."
     </p>
     <button on.click={resume()}><Icon name={icons.pencil}/>"Back to my pencil marks"</button>
   </section>
+}
+
+fn what_it_keeps(grid: Grid, written: [Note]) -> Text {
+  if written.is_empty() { return "" }
+  kept = kept_by(grid, written)
+  if kept == 0 {
+    return "It keeps no digit that you wrote. No such grid can. "
+  }
+
+  count = "It keeps {kept.with_noun("digit", "digits")} that you wrote. "
+  if kept == written.size {
+    count
+  } else {
+    "{count}No such grid can keep more, so it replaces the rest. "
+  }
 }
 
 view Citations(puzzle: Puzzle, game: session, counterexample: Grid?) {

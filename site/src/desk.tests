@@ -1,4 +1,4 @@
-import test_tabs { css, open_tab }
+import test_tabs { BrowserTab, css, open_tab }
 import ./helpers { cell, clues, grid_of, proposition }
 import ./model { broken_by, index_of, latin_squares }
 import ./playing {
@@ -88,6 +88,13 @@ fn with_digits(label: Str, grid: Grid) -> Text {
 
 const back = "Back to my pencil marks"
 
+// Whether the rejection's message has just these sentences between its usual two.
+fn adds(tab: BrowserTab, sentences: [Str]) -> Bool {
+  opening = "The grid on the board obeys the basic rules and every clue that you cited."
+  closing = "To rule it out, you'll need a clue that it breaks."
+  tab.texts(css(".rejection p")) == [([opening] + sentences + [closing]).join(" ")]
+}
+
 test "a rejection's grid keeps a written digit, and shows it as mine but not as a guess" {
   tab = open_tab("/")
   pencil(tab, "A1=2")
@@ -95,6 +102,7 @@ test "a rejection's grid keeps a written digit, and shows it as mine but not as 
   grid = grid_in(tab, ".easel", 4)
   expect latin_squares(4).has(grid) and grid.at(cell("A1")) == 2 and grid.at(cell("A2")) is 3 | 4
   expect mine(tab) == "A1=2" and tab.count(css(".ring, .is-guess")) == 0
+  expect adds(tab, ["It keeps 1 digit that you wrote."])
   expect tab.texts(css(".citation small")) == ["2 < {grid.at(cell("A2"))} ✓"]
 }
 
@@ -106,6 +114,7 @@ test "a rejection finishes my grid, and leaves my marks and my Undo as they were
   saved = tab.stored(:local, "work/proposition-1")
   tab.click(submit)
   expect grid_in(tab, ".easel", 4) == finished and mine(tab) == written
+  expect adds(tab, ["It keeps 4 digits that you wrote."])
 
   tab.click(back)
   expect guesses(tab) == written and tab.count(css(".digit")) == 4 and mine(tab) == ""
@@ -115,6 +124,7 @@ test "a rejection finishes my grid, and leaves my marks and my Undo as they were
   for _ in 0..2 {
     tab.click(submit)
     expect grid_in(tab, ".easel", 4) == finished and mine(tab) == "A1=4 A3=2 C1=3"
+    expect adds(tab, ["It keeps 3 digits that you wrote."])
     tab.reload()
   }
 }
@@ -124,6 +134,7 @@ test "crossings play no part in a rejection's grid" {
   pencil(tab, "A1-1")
   try_clues(tab, "A1 < A2")
   expect grid_in(tab, ".easel", 4) == grid_of("1234 2413 3142 4321") and mine(tab) == ""
+  expect adds(tab, [])
 
   // Nor does one that's under the digit that it crosses out.
   tab.click(back)
@@ -167,8 +178,20 @@ test "a digit that can't be kept gives way, isn't shown as mine, and is still in
   grid = grid_in(tab, ".easel", 4)
   expect latin_squares(4).has(grid) and broken_by(grid, clues("A1 < A2")) == []
   expect mine(tab) == "C3=2"
+  expect adds(tab, [
+    "It keeps 1 digit that you wrote.",
+    "No such grid can keep more, so it replaces the rest.",
+  ])
   tab.click(back)
   expect guesses(tab) == "A1=4 C3=2"
+}
+
+test "when no digit can be kept, there's still a grid, and the message says so" {
+  tab = open_tab("/")
+  pencil(tab, "A1=4 A2=1")
+  try_clues(tab, "A1 < A2")
+  expect grid_in(tab, ".easel", 4) == grid_of("1234 2413 3142 4321") and mine(tab) == ""
+  expect adds(tab, ["It keeps no digit that you wrote.", "No such grid can."])
 }
 
 test "which of two clashing digits is kept doesn't depend on the order of my work, or on crossings" {
