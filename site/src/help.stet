@@ -67,7 +67,8 @@ pub view Help(on.close) {
         <p>
           <strong>"Cite the clues to blame. "</strong>
           "They're tried alone. If they can all be true, you're shown how. If not, you get your "
-          "proof, with extra credit if none can be dropped."
+          "proof, with extra credit if none can be dropped. When they're turned down, the grid "
+          "keeps as many of your written digits as it can, and underlines them."
         </p>
       </li>
       <li>

@@ -30,3 +30,12 @@ test "the help's guess and its reason are the ones that its words tell of" with 
   expect tab.attribute(css("{asking} .seal.is-used"), "data-clue") == "A1 + B1 = 5"
   expect tab.texts(css("dialog dt")).has("Why?")
 }
+
+test "the help says what a rejection's grid does with written digits" with test_tabs {
+  tab = open_tab("/")
+  tab.click("How to play")
+  expect tab.has_text(
+    css("dialog li:nth-child(3)"),
+    "keeps as many of your written digits as it can",
+  )
+}
