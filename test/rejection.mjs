@@ -18,6 +18,9 @@ const cases = [
   [16, ["E3 + E4 = 7"], "25350 25050 20350 25352 25111"],
   [22, ["C5 + D5 = 8"], "52335 12335 11335 12335 55244"],
   [18, ["D5 + E5 = 7", "D5 < C5", "B5 < A5"], "51545 12545 11045 12545 52211"],
+  [24, ["B3 < C3", "A5 < A4"], "12345 12345 12345 02111 12345"],
+  [22, ["D4 < E4"], "12345 12345 12345 15345 25222"],
+  [21, ["E5 < E4"], "12335 12335 12344 12335 44434"],
 ];
 
 // This runs in the page.

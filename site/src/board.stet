@@ -95,7 +95,14 @@ view Written(side: Side, shown: SceneCell, digit: Digit) {
     />
   }
   if shown.is_mine { <path class="underline" d="M34 77H66"/> }
-  <text class="digit" class.is-mine={shown.is_mine} class.is-guess={is_guess} class.is-needed={is_needed} x="50" y="53">
+  <text
+    class="digit"
+    class.is-mine={shown.is_mine}
+    class.is-guess={is_guess}
+    class.is-needed={is_needed}
+    x="50"
+    y="53"
+  >
     "{digit}"
   </text>
   for covered in 1..=side {

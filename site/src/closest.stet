@@ -1,8 +1,6 @@
 // Finds the grid that satisfies some clues and keeps the most of the digits that a player wrote.
 import ./clue { Clue, all_inside, is_solution }
-import ./grid {
-  Cell, Grid, Position, Side, cells_of, column_of, is_inside, max_cells, max_side, row_of,
-}
+import ./grid { Cell, Grid, Side, cells_of, column_of, is_inside, max_cells, max_side, row_of }
 import ./notes { Mark, Note }
 import ./solver { extends, is_in_line_with, may_hold }
 
@@ -41,9 +39,30 @@ fn beat(
   record: Int,
 ) -> Grid? {
   proved require all_inside(side, clues)
-  proved require every cell in pending { is_inside(side, cell) }
+  proved require every cell in pending { is_inside(side, cell) and partial.at(cell) == 0 }
+  proved require pending.all_distinct(cell => cell)
+  proved require every cell in 0..max_cells {
+    if is_inside(side, cell) and partial.at(cell) == 0 { pending.has(cell) }
+  }
 
-  if ceiling(hopes, row_of) <= record or ceiling(hopes, column_of) <= record { return none }
+  proved require hopes.all_distinct(note => note)
+  proved require every note in hopes { is_inside(side, note.cell) }
+  claim if result is some(grid) {
+    is_solution(side, clues, grid) and extends(grid, partial) and kept_by(grid, hopes) > record
+  }
+
+  claim every grid: Grid {
+    if is_solution(side, clues, grid) and extends(grid, partial) {
+      kept_by(grid, hopes) <= if result is some(best) { kept_by(best, hopes) } else { record }
+    }
+  }
+
+  decreases pending.size
+
+  if ceiling(side, hopes, by_row: true) <= record or ceiling(side, hopes, by_row: false) <= record {
+    return none
+  }
+
   if pending.is_empty() {
     return if is_solution(side, clues, partial) and kept_by(partial, hopes) > record {
       partial
@@ -55,6 +74,20 @@ fn beat(
   cell = pending[0]
   var best: Grid? = none, most = record
   for digit in 1..side + 1 {
+    invariant match best {
+      some(grid) => is_solution(side, clues, grid)
+        and extends(grid, partial)
+        and most == kept_by(grid, hopes)
+        and most > record
+      none => most == record
+    }
+
+    invariant every grid: Grid {
+      if is_solution(side, clues, grid) and extends(grid, partial) and grid.at(cell) < digit {
+        kept_by(grid, hopes) <= most
+      }
+    }
+
     if is_in_line_with(side, partial, cell, digit) { continue }
     guess = partial.with_digit(cell, digit)
     if not clues.all(clue => may_hold(side, clue, guess)) { continue }
@@ -69,11 +102,67 @@ fn beat(
 // No grid keeps more than this, since a line holds each digit once however often it's written
 // there. Without that, a grid that's been filled with 1s would have nearly every Latin square
 // tried.
-fn ceiling(hopes: [Note], line_of: fn(Cell) -> Position) -> Int {
-  var is_hoped = [false; max_side * max_side]
-  for note in hopes {
-    is_hoped[line_of(note.cell) * max_side + note.digit - 1] = true
+fn ceiling(side: Side, hopes: [Note], by_row: Bool) -> Int {
+  proved require hopes.all_distinct(note => note)
+  proved require every note in hopes { is_inside(side, note.cell) }
+  claim every grid: Grid {
+    if grid.obeys_basic_rules(side) { kept_by(grid, hopes) <= result }
   }
 
-  is_hoped.count(it => it)
+  var slots: u32 = 0
+  for at, note in hopes {
+    invariant every seen in hopes[..at] { has_slot(slots, slot_of(seen, by_row)) }
+
+    slots |= u32(1) << slot_of(note, by_row)
+  }
+
+  prove every grid: Grid {
+    if grid.obeys_basic_rules(side) { kept_by(grid, hopes) <= slots.count_ones() }
+  } by {
+    if grid.obeys_basic_rules(side) {
+      kept_digits_take_a_slot_each(side, grid, hopes, by_row, slots)
+    }
+  }
+
+  slots.count_ones()
+}
+
+// A number for the note's digit in its row, or else in its column.
+fn slot_of(note: Note, by_row: Bool) -> Int {
+  (if by_row { row_of(note.cell) } else { column_of(note.cell) }) * max_side + note.digit - 1
+}
+
+spec fn has_slot(slots: u32, slot: Int) -> Bool { 0 <= slot < 32 and ((slots >> slot) & 1) == 1 }
+
+proof fn kept_digits_take_a_slot_each(
+  side: Side,
+  grid: Grid,
+  hopes: [Note],
+  by_row: Bool,
+  slots: u32,
+) {
+  require grid.obeys_basic_rules(side) and hopes.all_distinct(note => note)
+  require every note in hopes {
+    is_inside(side, note.cell) and has_slot(slots, slot_of(note, by_row))
+  }
+
+  claim kept_by(grid, hopes) <= slots.count_ones()
+
+  kept = hopes.filter(note => grid.at(note.cell) == note.digit)
+  taken = range_list(0, 32).filter(slot => has_slot(slots, slot))
+  prove kept.all_distinct(note => note)
+  prove every a in kept {
+    every b in kept { a == b or slot_of(a, by_row) != slot_of(b, by_row) }
+  }
+
+  prove kept.all_distinct(note => slot_of(note, by_row))
+  prove every slot in 0..32 { range_list(0, 32)[slot] == slot }
+  prove every slot in 0..32 { taken.has(slot) == has_slot(slots, slot) }
+  prove every note in kept { taken.has(slot_of(note, by_row)) }
+  pigeonhole(kept, note => slot_of(note, by_row), taken)
+  ones_are_slots(slots)
+}
+
+proof fn ones_are_slots(slots: u32) {
+  claim slots.count_ones() == range_list(0, 32).count(slot => has_slot(slots, slot))
 }

@@ -20,6 +20,7 @@ pub fn is_inside(side: Side, cell: Cell) -> Bool { row_of(cell) < side and colum
 
 pub fn cells_of(side: Side) -> List<Cell> {
   claim every cell in 0..max_cells { result.has(cell) == is_inside(side, cell) }
+  claim result.all_distinct(cell => cell)
 
   var cells = List<Cell>()
   for cell in 0..max_cells {

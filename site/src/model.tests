@@ -51,7 +51,9 @@ fn falsehoods(grid: Grid, readings: [Reading]) -> List<Int> {
 
 // The cells in which the grid has the digit that's written, where 0 is nothing.
 pub fn agreements(grid: Grid, written: Grid) -> List<Int> {
-  List.filled_by(25, i => i).filter(i => written.digits[i] != 0 and written.digits[i] == grid.digits[i])
+  List
+    .filled_by(25, i => i)
+    .filter(i => written.digits[i] != 0 and written.digits[i] == grid.digits[i])
 }
 
 // The most written digits that a Latin square keeps while it satisfies the clues.

@@ -1,8 +1,8 @@
 // A player's pencil work. It has no say in a verdict, so it may be as wrong as they like.
 import json { Json }
 import ./grid {
-  Cell, Digit, Grid, Side, is_inside, are_in_line, cell_at, cell_name, cells_of, max_side, column_of,
-  max_cells, row_of,
+  Cell, Digit, Grid, Side, is_inside, are_in_line, cell_at, cell_name, cells_of, max_side,
+  column_of, max_cells, row_of,
 }
 import ./marks { Marks }
 
@@ -95,8 +95,32 @@ pub fn Notes.written_in(self, side: Side) -> List<Note> {
   }
 
   claim result.all_distinct(note => note)
+  claim every grid: Grid {
+    result.count(note => grid.at(note.cell) == note.digit) == @agreement(side, grid)
+  }
 
-  cells_of(side).filter_map(cell => @written.get(cell).map(digit => Note { cell, digit }))
+  cells = cells_of(side)
+  var found = List<Note>()
+  for at, cell in cells {
+    invariant every note: Note {
+      found.has(note) == (cells[..at].has(note.cell) and @written.get(note.cell) == note.digit)
+    }
+
+    invariant every grid: Grid {
+      found.count(note => grid.at(note.cell) == note.digit) == cells[..at].count(
+        done => @written.get(done) is some(digit) and digit == grid.digits[done]
+      )
+    }
+
+    if @written.get(cell) is some(digit) { found.push(Note { cell, digit }) }
+  }
+
+  found
+}
+
+// How many of the grid's cells have the digit that's written there.
+pub spec fn Notes.agreement(self, side: Side, grid: Grid) -> Int {
+  cells_of(side).count(cell => @written.get(cell) is some(digit) and digit == grid.digits[cell])
 }
 
 pub fn Notes.rub_out(edit self, marks: [Mark]) {

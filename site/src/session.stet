@@ -53,8 +53,11 @@ pub helper session(place: Place, puzzle: Puzzle) {
   // A verdict is never stored, so it can't outlast the selection that it's about.
   pub live verdict = if @tried == some(@cited) { @work.verdict(puzzle) } else { none }
 
-  pub live counterexample =
-    if @verdict is some(:rejected(found)) { some(@work.counterexample(puzzle, found)) } else { none }
+  pub live counterexample = if @verdict is some(:rejected(found)) {
+    some(@work.counterexample(puzzle, found))
+  } else {
+    none
+  }
 
   pub fn toggle(clue: Clue) {
     this_puzzle = puzzle

@@ -1,6 +1,6 @@
 // What a player has done on one puzzle.
 import json { Json }
-import ./closest { closest, kept_by }
+import ./closest { closest }
 import ./clue { Clue, is_solution }
 import ./grid { Grid }
 import ./notes { Notes }
@@ -40,10 +40,11 @@ pub fn Work.verdict(self, puzzle: Puzzle) -> Verdict? {
 pub fn Work.counterexample(self, puzzle: Puzzle, found: Grid) -> Grid {
   require is_solution(puzzle.side, @cited(puzzle), found)
   spec cited = @cited(puzzle)
-  spec written = @notes.written_in(puzzle.side)
   claim is_solution(puzzle.side, cited, result)
   claim every grid: Grid {
-    if is_solution(puzzle.side, cited, grid) { kept_by(grid, written) <= kept_by(result, written) }
+    if is_solution(puzzle.side, cited, grid) {
+      @notes.agreement(puzzle.side, grid) <= @notes.agreement(puzzle.side, result)
+    }
   }
 
   claim if @notes.written.size == 0 { result == found }
