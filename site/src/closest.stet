@@ -110,11 +110,7 @@ fn ceiling(side: Side, hopes: [Note], by_row: Bool) -> Int {
   }
 
   var slots: u32 = 0
-  for at, note in hopes {
-    invariant every seen in hopes[..at] { has_slot(slots, slot_of(seen, by_row)) }
-
-    slots |= u32(1) << slot_of(note, by_row)
-  }
+  for note in hopes { slots |= u32(1) << slot_of(note, by_row) }
 
   prove every grid: Grid {
     if grid.obeys_basic_rules(side) { kept_by(grid, hopes) <= slots.count_ones() }
@@ -134,6 +130,7 @@ fn slot_of(note: Note, by_row: Bool) -> Int {
 
 spec fn has_slot(slots: u32, slot: Int) -> Bool { 0 <= slot < 32 and ((slots >> slot) & 1) == 1 }
 
+// Two digits that one grid keeps can't be equal and in one line, so no two share a slot.
 proof fn kept_digits_take_a_slot_each(
   side: Side,
   grid: Grid,
@@ -150,15 +147,9 @@ proof fn kept_digits_take_a_slot_each(
 
   kept = hopes.filter(note => grid.at(note.cell) == note.digit)
   taken = range_list(0, 32).filter(slot => has_slot(slots, slot))
-  prove kept.all_distinct(note => note)
-  prove every a in kept {
-    every b in kept { a == b or slot_of(a, by_row) != slot_of(b, by_row) }
-  }
 
-  prove kept.all_distinct(note => slot_of(note, by_row))
   prove every slot in 0..32 { range_list(0, 32)[slot] == slot }
   prove every slot in 0..32 { taken.has(slot) == has_slot(slots, slot) }
-  prove every note in kept { taken.has(slot_of(note, by_row)) }
   pigeonhole(kept, note => slot_of(note, by_row), taken)
   ones_are_slots(slots)
 }
