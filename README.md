@@ -7,8 +7,9 @@ inequalities, one of which is a lie. Your job is to find the few clues that can'
    1 to 5 write a digit, Q to T cross one out, and the arrows move. Hint takes one step for you.
    A mark in a dashed ring is a guess, and Why?, or Y, says why a cell's digits are gone.
 2. **Cite the clues to blame,** from the list or by their badges on the grid.
-3. **Try them.** If they can all be true, you're shown a grid in which they are, with the other clues
-   dimmed. If they can't, you get an illustrated proof, and extra credit if none can be dropped.
+3. **Try them.** If they can all be true, you're shown a grid in which they are, built on the digits
+   that you wrote, with the other clues dimmed. If they can't, you get an illustrated proof, and extra
+   credit if none can be dropped.
 
 There are 24 propositions in four books, and each book can compose new exercises. Every puzzle has an
 address to share. Your work is kept in your browser, and the contents lead back to it.
@@ -112,6 +113,14 @@ These hold for every grid and every selection, whenever the code gives an answer
   that the basic rules, that step's clue and the earlier steps forbid, and it ends in a
   contradiction (argument.stet, reason.stet). It uses no clue that the winning selection lacks.
   Putting the steps into words and figures is only tested.
+- **A rejection's grid keeps as many of the written digits as any grid can** that obeys the basic rules
+  and the cited clues, so it keeps them all if they fit. With nothing written, it's the judge's own grid
+  (work.stet, closest.stet). That the same clues and digits always give the same grid, and the message's
+  count, are only tested.
+- **A digit is marked as the player's exactly when they wrote it in that cell,** and none in a
+  rejection's grid is marked as a guess. None in the extra credit's grids is marked as theirs
+  (scene.stet). That the page passes it the player's notes, and underlines and names those digits, is
+  only tested.
 - **The picture for a rejection** has the puzzle's size and every digit of the grid, with the cited
   clues lit and the others dimmed. The extra credit's pictures have their whole grids too, and a
   win's lights just the core (scene.stet). Which clue an extra credit's picture shows as broken, and
@@ -151,8 +160,9 @@ These hold for every grid and every selection, whenever the code gives an answer
 
 ## What's only tested
 
-- **That the rules are the right ones.** The solver, the judge and every proposition's core are
-  compared with a separate list of all the Latin squares, of sides 3, 4 and 5 (model.tests).
+- **That the rules are the right ones.** The solver, the judge, a rejection's grid and every
+  proposition's core are compared with a separate list of all the Latin squares, of sides 3, 4 and 5
+  (model.tests).
 - **That the sentences are true.** A reader that has only the words works each one out for itself
   (reader.tests). It reads random steps of every kind and size, every proposition's proof, and the
   hints on 5 by 5 grids. The figures have to show what it knows.
@@ -171,6 +181,9 @@ These hold for every grid and every selection, whenever the code gives an answer
 - That a proof which has emptied a cell ends by saying so.
 - That the pencil stays quick. test/penciling.mjs fills 5 by 5 grids with marks in Chromium, where a
   press has usually taken 5 ms, and at worst about 25.
+- That trying clues leaves the pencil marks, their saved copy and Undo as they were.
+- That a rejection comes quickly. test/rejection.mjs times the slowest written digits that a search
+  turned up on 5 by 5 grids, which have taken up to about 60 ms in Chromium.
 - Pencil marks, how guesses, reasons and breaks are shown, Undo, held keys, the focus, addresses,
   saving and two tabs at once, including a tab that has missed the other's saves.
 
@@ -181,7 +194,7 @@ penciling, model and reader.
 
 | Part | Files |
 |-|-|
-| The rules, and judging | grid, clue, solver, verdict, puzzle |
+| The rules, and judging | grid, clue, solver, verdict, puzzle, and closest, which builds a rejection's grid |
 | Proofs | marks, ways, reason, argument, and explain and narrate, which find and word them |
 | Puzzles | books, exercises, compose, scatter, place |
 | The player's work | notes, work, hint, honors, listing, keys, and session and progress, which hold the state |
