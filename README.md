@@ -117,9 +117,9 @@ These hold for every grid and every selection, whenever the code gives an answer
   and the cited clues, so it keeps them all if they fit. With nothing written, it's the judge's own grid
   (work.stet, closest.stet). That the same clues and digits always give the same grid, and the message's
   count, are only tested.
-- **A digit is marked as the player's exactly when they wrote it in that cell,** and none in a
-  rejection's grid is marked as a guess. None in the extra credit's grids is marked as theirs
-  (scene.stet). That the page passes it the player's notes, and underlines and names those digits, is
+- **A digit in a rejection's picture is marked as the player's exactly when they wrote it in that
+  cell,** and none is marked as a guess. None in the extra credit's pictures is marked as theirs
+  (scene.stet). That the page passes on the player's notes, and underlines and names those digits, is
   only tested.
 - **The picture for a rejection** has the puzzle's size and every digit of the grid, with the cited
   clues lit and the others dimmed. The extra credit's pictures have their whole grids too, and a
@@ -183,7 +183,7 @@ These hold for every grid and every selection, whenever the code gives an answer
   press has usually taken 5 ms, and at worst about 25.
 - That trying clues leaves the pencil marks, their saved copy and Undo as they were.
 - That a rejection comes quickly. test/rejection.mjs times the slowest written digits that a search
-  turned up on 5 by 5 grids, which have taken up to about 60 ms in Chromium.
+  turned up on 5 by 5 grids, which have taken 10 to 90 ms in Chromium.
 - Pencil marks, how guesses, reasons and breaks are shown, Undo, held keys, the focus, addresses,
   saving and two tabs at once, including a tab that has missed the other's saves.
 
