@@ -99,12 +99,15 @@ The brief left these open, and they were decided here.
 
 ## What's proved
 
-These hold for every grid and every selection, whenever the code gives an answer.
+These hold for every grid and every selection, whenever the code gives an answer. They're about the
+answers that the code works out. That the page passes in the right work, and then words, draws and
+saves those answers rightly, is only tested.
 
-- **The three rules above** (verdict.stet, solver.stet). It's also proved that impossible clues are
-  never rejected, that a win without extra credit really has a clue to spare, and that judging ends.
-  The basic rules and the clues are each stated a second time, on a grid's bare digits, and the code
-  is proved to agree (grid.stet, clue.stet).
+### Verdicts
+
+- **The three rules above** (verdict.stet, solver.stet). Also, impossible clues are never rejected, a
+  win without extra credit really has a clue to spare, and judging ends. The basic rules and the
+  clues are each stated a second time, and the code is proved to agree (grid.stet, clue.stet).
 - **Every puzzle has no solution.** A selection from it is impossible exactly when it has the whole
   core, and earns the extra credit exactly when it has nothing else (puzzle.stet).
 - **More than a handful gets no verdict,** even from saved work. One clue up to a handful always
@@ -112,44 +115,47 @@ These hold for every grid and every selection, whenever the code gives an answer
 - **Every proof's steps are valid.** It starts from a blank grid, each step strikes out only digits
   that the basic rules, that step's clue and the earlier steps forbid, and it ends in a
   contradiction (argument.stet, reason.stet). It uses no clue that the winning selection lacks.
-  Putting the steps into words and figures is only tested.
 - **A rejection's grid keeps as many of the written digits as any grid can** that obeys the basic rules
-  and the cited clues, so it keeps them all if they fit. With nothing written, it's the judge's own grid
-  (work.stet, closest.stet). That the same clues and digits always give the same grid, and the message's
-  count, are only tested.
-- **A digit in a rejection's picture is marked as the player's exactly when they wrote it in that
-  cell,** and none is marked as a guess. None in the extra credit's pictures is marked as theirs
-  (scene.stet). That the page passes on the player's notes, and underlines and names those digits, is
-  only tested.
-- **The picture for a rejection** has the puzzle's size and every digit of the grid, with the cited
-  clues lit and the others dimmed. The extra credit's pictures have their whole grids too, and a
-  win's lights just the core (scene.stet). Which clue an extra credit's picture shows as broken, and
-  turning a picture into SVG, are only tested.
+  and the cited clues, so it keeps them all if they fit. With nothing written, it's the grid that the
+  judge found (work.stet, closest.stet). That the same clues and digits always give the same grid, and
+  the message's count, are only tested.
+- **A rejection's picture** has the whole grid, with the cited clues lit and the others dimmed. A digit
+  is marked as the player's exactly when they wrote it in that cell, and never as a guess (scene.stet).
+- **A win's picture** lights just the core. The extra credit's pictures have their whole grids, with no
+  digit marked as the player's (scene.stet). Which clue each shows as broken is only tested.
+
+### Hints, reasons and breaks
+
+It's proved that a deduction never rules out too much. That it rules out all that it should, and that
+the page tries all the right deductions, with the puzzle's clues and no others, is only tested. So
+below, a mark is *needed* if the page's deduction fails without it.
+
 - **A hint** is a step of the puzzle's proof, or a clue of the core that hasn't been cited, and
   hints don't run out before the whole core is cited (hint.stet). Which step comes next, what it
   pencils in and that this is never a guess, and when its button is on, are only tested.
-- **A break** is only found when no grid fits the marks and the clue, if any, that it names. There is
-  one whenever a deduction on the page's list meets a contradiction, and it names a spare clue only
-  if every such deduction does (puzzle.stet). It's called real exactly when the marks that were found
-  to follow break, and then it lists no guess. Either kind breaks on the marks that it lists, and
-  wouldn't without any one of them (breakage.stet). What's on the page's list, that the plainest is
-  chosen, and that a break which isn't real is found and lists the right guesses are only tested.
-- **The clues met on the whole way back from a real break are impossible by themselves**
-  (breakage.stet).
-- **Every reason is true:** no grid that obeys the basic rules, its clue and its listed marks has the
-  digit. A mark that's said to follow has such a reason for its digit, or for each other digit of its
-  cell if it's written. None of those lists a guess, or a mark that it could do without, and each
-  needs only marks of fewer steps, so going back from it ends (ledger.stet, account.stet). That no mark which
-  follows is called a guess, that the steps are the fewest, that every missing digit is accounted for,
-  and the words and lighting are only tested.
 - **Every mark is either a guess or follows,** and rubbing out a list of marks removes just those
-  (ledger.stet, notes.stet). That the button passes it the guesses is only tested.
+  (ledger.stet, notes.stet). That no mark which follows is called a guess is only tested.
+- **Every reason is true:** no grid that obeys the basic rules, its clue and its listed marks has the
+  digit (account.stet).
+- **A mark that's said to follow has reasons that rest on no guess.** They list only marks that are
+  needed, and going back from them ends (ledger.stet, account.stet). That's proved of the answer about
+  a listed mark. Why?'s first answer, about a whole cell, is only proved to be true. That it accounts
+  for every missing digit, and that a reason has the fewest steps back, are only tested. A reason
+  should also list the fewest marks, but now and then it doesn't (REVIEWS.md).
+- **Every break is true:** no grid obeys the basic rules, its listed marks and the clue, if any, that
+  it names. Each of those marks is needed (breakage.stet). That the plainest break is chosen, and that
+  one which rests on a guess is found and lists the right guesses, are only tested.
+- **There's a real break exactly when a deduction breaks on the marks that are said to follow.** It
+  lists no guess, and names a spare clue only if every real break would (puzzle.stet, breakage.stet).
+- **The clues met on the whole way back from a real break are impossible by themselves**
+  (breakage.stet). They may include spare ones, and may be more than the handful that can be cited.
+
+### Honors and the contents
+
 - **Recording a verdict** adds an honor only for a win, adds extra credit only for a selection with
-  nothing to spare, and never lowers an honor (honors.stet). That the page records the judge's
-  verdict, and no other, is only tested.
+  nothing to spare, and never lowers an honor (honors.stet).
 - **A book's list of exercises** has just those with an honor or with work that isn't blank, once
-  each, the unproved first and each group by rising number (listing.stet). Reading the work from the
-  browser, and drawing the list, are only tested.
+  each, the unproved first and each group by rising number (listing.stet).
 
 ## What's checked as it runs
 
