@@ -48,3 +48,61 @@ reason, in Propositions 13, 18 and 23.
   left the marks unchanged, and they always reached a real break.
 
 I had no other browser, and no screen reader.
+
+## 2027-01-09, of dbeb6be
+
+A second look at the same code, where the first review didn't go. One small bug, in the drawing. I
+found no wrong verdict, no false reason or break, and no new way to lose work.
+
+### The bug
+
+**A sign hides a crossing that a reason needs.**
+
+- Input: in Proposition 8 with nothing saved, cross out 3 and 4 in A1, and then write 1 there. Cross
+  out 2 in A2, and press Why? there. "Not 2" is by A2 < A1, and needs "A1 isn't 3" and "A1 isn't 4".
+- The right answer: both crossings can be seen under A1's digit. README.md says that a covered
+  crossing is "drawn under the digit while it's a guess, or while a reason or a break needs it".
+- What it did: only the 4 can be seen. The 3 is behind the lit sign of A2 < A1, all but a sliver of
+  its ring.
+
+A covered 2 is hidden in the same way. On a 5 by 5, even a sign that isn't lit hides the lower half of
+a covered 3: in Proposition 22, cross out 3 in B3 and write 1 there. The words and the count of guesses
+are right in each case.
+
+### For the owner to decide
+
+1. **Why? can seem to get its arithmetic wrong.** In Proposition 1, write 2 in B2, cross out 3 in A2,
+   and press Why? there. It says "Not 3. We know that A2 can't be 2, and B2 is 2. So by A2 < B2, A2 is
+   1 or 4." But 4 isn't less than 2. Proposition 21 gave "We know that A4 is 5, and A5 can't be 5. So
+   by A4 + A5 = 6, A5 is 1, 3 or 4." Such a sentence is true, and leaves out just the digit that was
+   asked about, so no rule is broken. But it offers digits that its own clue forbids, where a proof's
+   sentence in the same words doesn't. About 1 in 80 answers in my random games did this. Should it
+   end "A2 can't be 3"?
+2. **A screen reader isn't told which clue is spare.** Win Proposition 1 with C1 < D1 cited too. The
+   page says "The proof has no use for the dimmed clue", but only styling marks it, and Chromium's
+   accessibility tree names all four alike. The player has to work it out from the proof's steps.
+3. **Without WebAssembly the page is blank, and doesn't say why.** I saw this in Chromium with
+   `--js-flags=--jitless`, at Proposition 1, though only exercises are composed in it. Some browsers'
+   hardened modes turn it off.
+4. **Crossing out a digit rubs out the one that's written in that cell.** Write 2 in B2, and cross out
+   1 there. The 2 goes. It's deliberate, and Undo brings it back, but neither README.md nor How to
+   play says so.
+
+### What I tried
+
+All of it was on the released site, in Chromium.
+
+- 193 random games of 200 moves, on all 24 propositions and on exercises from each book, checked
+  against my own list of Latin squares. They had 2,209 rejections, 1,340 wins and 17,721 answers from
+  Why?. I checked each verdict, grid, count of kept digits, reason and break, the words of reasons
+  about what a cell holds, and Undo and Redo. After each game, a reload drew the same board.
+- Opening an exercise with the network gone, and with the worker's script missing or slow. Opening a
+  dialog while one is composed, and pressing Back with one open.
+- A tab that was frozen, and one that came back from the browser's Back cache, while another tab
+  changed the work. Both kept the other's marks, and their Undo erased nothing.
+- French, German and Russian keys, the number pad and keys with Ctrl or Alt. The letters go by what's
+  typed, so on a Russian layout the key in Q's place crosses nothing out. The pad still does.
+- A 320 pixel screen, phones on their sides, and printing a proof from dark mode. On paper the cited
+  clues are pale gray, but can be read.
+
+I too had no other browser, and no screen reader.
