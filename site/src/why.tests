@@ -81,6 +81,15 @@ test "written digits account for what they take, and lead on to their own cell's
   expect tab.count(css(".seal.is-used")) == 2 and tab.count(css(".cage.is-used")) == 1
 }
 
+test "a written digit is listed in place of the two crossings that would do its work" {
+  tab = open_tab("/?proposition=13")
+  pencil(tab, "{each("E1-4 E1-5", "")} E1=3 E4-3 D4=2 B1-1")
+  ask(tab, "B1")
+  expect guesses(tab) == "" and shown(tab)[1].starts_with("Not 1. ")
+  expect tab.texts(css(".answer:first-of-type .leads button"))
+    == ["E1 is 3", "D4 is 2", "Cite D1 < E1"]
+}
+
 test "a guess is called one, and a spare clue is given as any other is" {
   tab = open_tab("/?proposition=1")
   pencil(tab, "C4-1 D4-4 C1-4")
