@@ -1,7 +1,10 @@
-import random
+import random { Rng }
 import ./books { clues_of }
+import ./grid { are_in_line, cells_of }
 import ./helpers { barely_impossible, clues }
-import ./penciling { marks_named, modeled, names_of, notes_of, play }
+import ./notes { left_by }
+import ./penciling { choices_up_to, every_note, marks_named, modeled, names_of, notes_of, play }
+import ./reason { follow }
 
 // The guesses among these marks, in Proposition 1.
 fn guessed(marks: Str) -> Text {
@@ -61,4 +64,69 @@ test "so they are in every proposition" {
   var rng = random.new(number)
   side = if number <= 12 { 4 } else { 5 }
   check_against_model(side, clues_of(number), play(edit rng, side, clues_of(number), 11))
+}
+
+// Crosses out most of what follows, and writes most of the digits that do, so that there are often
+// several ways to say one thing.
+fn crowded_ledger(edit rng: Rng, side: Side, given: [Clue]) -> Ledger {
+  var marks = every_note(side).filter(_ => rng.below(4) > 0).map(note => Mark.crossed(note))
+  for _ in 0..8 {
+    sound = Ledger(side, given, notes_of(marks)).following
+    marks.retain(mark => mark is :crossed(_) or sound.has(mark))
+    unwritten =
+      cells_of(side).filter(cell => not marks.any(it => it is :written(own) and own.cell == cell))
+    marks += unwritten.map(cell => Mark.written(Note { cell, digit: 1 + rng.below(side) }))
+  }
+
+  Ledger(side, given, notes_of(marks))
+}
+
+// A better reason than the one that's given, from trying each deduction on each choice of marks.
+fn better_than(ledger: Ledger, given: Ruling) -> Ruling? {
+  (side, note) = (ledger.side, given.note)
+  steps = ledger.entries.get(note)?.steps else panic("it's ruled out")
+  earlier = ledger.following.filter(mark => is_shown(side, ledger.entries, mark, steps))
+  if earlier.first_where(mark => mark.removes(note)) is some(taker) {
+    return if given.needs == [taker] { none } else { ruling_by_writing(taker.note(), note) }
+  }
+
+  var most = given.needs.size
+  for reason in reasons_by_ease(side, ledger.clues) {
+    // A plainer deduction is better with as many marks, and any other has to have fewer.
+    if reason == given.reason { most -= 1 }
+    cells = reason.cells() + if reason is :only_place(line, _) { line.cells(side) } else { [] }
+    if not cells.has(note.cell) and not reason.lines().any(line => line.has(note.cell)) { continue }
+    near = earlier.filter(
+      mark => cells.any(
+        cell => cell == mark.note().cell or (mark is :written(own) and are_in_line(own.cell, cell))
+      )
+    )
+    for needs in choices_up_to(near, most) {
+      after = follow(side, reason, left_by(side, needs)) else continue
+      if not after.allows(note.cell, note.digit) { return Ruling { note, reason, needs } }
+    }
+  }
+
+  none
+}
+
+fn check_ties(side: Side, given: [Clue], seed: Int) {
+  var rng = random.new(seed)
+  ledger = crowded_ledger(edit rng, side, given)
+  for note, _ in ledger.entries {
+    ruling = ledger.ruling_on(note) else panic("it's ruled out")
+    expect better_than(ledger, ruling) is none
+  }
+}
+
+test "no reason with as few steps back lists fewer marks, or is plainer and lists as few" {
+  set_time_limit(5m)
+  seed = each(0..72)
+  number = 1 + seed % 24
+  check_ties(if number <= 12 { 4 } else { 5 }, clues_of(number), seed)
+}
+
+test "nor is there a better reason on a 3 by 3 grid" (seed: u16) {
+  set_time_limit(5m)
+  check_ties(3, barely_impossible(3, seed), seed)
 }

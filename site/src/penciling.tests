@@ -142,3 +142,12 @@ pub fn choices_of(marks: [Mark]) -> List<List<Mark>> {
   for mark in marks { choices += choices.map(choice => choice + [mark]) }
   choices
 }
+
+pub fn choices_up_to(marks: [Mark], most: Int) -> List<List<Mark>> {
+  var choices: List<List<Mark>> = if most < 0 { [] } else { [[]] }
+  for mark in marks {
+    choices += choices.filter(choice => choice.size < most).map(choice => choice + [mark])
+  }
+
+  choices
+}
