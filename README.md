@@ -140,8 +140,8 @@ below, a mark is *needed* if the page's deduction fails without it.
 - **A mark that's said to follow has reasons that rest on no guess.** They list only marks that are
   needed, and going back from them ends (ledger.stet, account.stet). That's proved of the answer about
   a listed mark. Why?'s first answer, about a whole cell, is only proved to be true. That it accounts
-  for every missing digit, and that a reason has the fewest steps back, are only tested. A reason
-  should also list the fewest marks, but now and then it doesn't (REVIEWS.md).
+  for every missing digit, and that a reason has the fewest steps back and then the fewest marks, are
+  only tested.
 - **Every break is true:** no grid obeys the basic rules, its listed marks and the clue, if any, that
   it names. Each of those marks is needed (breakage.stet). That the plainest break is chosen, and that
   one which rests on a guess is found and lists the right guesses, are only tested.
@@ -183,6 +183,8 @@ below, a mark is *needed* if the page's deduction fails without it.
 - **That the marks which follow are just the ones that should,** in the fewest steps. They're compared
   with a model that tries every deduction from every choice of marks (penciling.tests). The reader
   checks the reasons' words, knowing only the marks that they list.
+- **That a reason lists the fewest marks, and is then the plainest.** On crowded grids, every deduction
+  is tried from every choice of marks that would beat it (ledger.tests).
 - That hints agree with the board and lead to a real break, after any one guess or random pencil work.
 - That a proof which has emptied a cell ends by saying so.
 - That the pencil stays quick. test/penciling.mjs fills 5 by 5 grids with marks in Chromium, where a

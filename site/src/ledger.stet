@@ -4,7 +4,9 @@ import ./explain { reasons_by_ease }
 import ./grid { Grid, Side, is_inside }
 import ./notes { Mark, Note, Notes }
 import ./reason { Reason }
-import ./ruling { Ruling, bears_on, cells_read, has_none_to_spare, ruling_by_writing, rulings_by }
+import ./ruling {
+  Ruling, bears_on, cells_read, has_none_to_spare, ruling_by_writing, rulings_by, shortest_ruling,
+}
 
 // `steps` is the length of the longest way back from the ruling, which is 0 if it needs no marks.
 data Entry { ruling: Ruling, steps: Size }
@@ -109,21 +111,18 @@ pub fn Ledger.ruling_on(self, note: Note) -> Ruling? {
 
   entry = try @entries.get(note)
   earlier = @following.filter(mark => is_shown(@side, @entries, mark, entry.steps))
-  rivals = if earlier.any(mark => mark.removes(note)) {
-    List<Ruling>()
-  } else {
-    reasons_by_ease(@side, @clues).flat_map(reason => rulings_by(@side, reason, earlier, [note]))
-  }
-
   prove entry.ruling.is_drawn_from(@side, earlier)
-  prove every it in rivals { it.note == note and it.is_drawn_from(@side, earlier) }
+
+  // The first ruling that was found is the plainest, and with one mark or none it can't be beaten.
   var best = entry.ruling.pared(@side)
-  for rival in rivals {
+  for reason in reasons_by_ease(@side, @clues) {
     invariant best.note == note and best.is_drawn_from(@side, earlier)
     invariant has_none_to_spare(@side, best.reason, best.needs, note)
 
-    ruling = rival.pared(@side)
-    if ruling.needs.size < best.needs.size { best = ruling }
+    if best.needs.size <= 1 { break }
+    if shortest_ruling(@side, reason, earlier, note, best.needs.size) is some(shorter) {
+      best = shorter
+    }
   }
 
   best

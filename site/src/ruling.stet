@@ -142,6 +142,77 @@ fn rulings_from(side: Side, reason: Reason, needs: [Mark], wanted: [Note]) -> Li
     .map(note => Ruling { note, reason, needs })
 }
 
+// The deduction's ruling on the digit that needs the fewest of the marks, if that's under `limit`.
+// None of the marks may remove the digit by itself. A crowd's ruling may be missed if some of its
+// cells would do without the rest, but then a plainer deduction needs no more marks.
+pub fn shortest_ruling(
+  side: Side,
+  reason: Reason,
+  marks: [Mark],
+  note: Note,
+  limit: Size,
+) -> Ruling? {
+  claim if result is some(ruling) {
+    ruling.note == note
+      and ruling.is_drawn_from(side, marks)
+      and has_none_to_spare(side, ruling.reason, ruling.needs, note)
+  }
+
+  cells = cells_read(side, reason)
+  if not cells.has(note.cell) and not reason.lines().any(line => line.has(note.cell)) {
+    return none
+  }
+
+  near = marks.filter(mark => bears_on(mark, cells))
+  to_block =
+    ways_through(side, reason).filter(way => not way.any(it => Mark.written(it).removes(note)))
+  needs = try fewest_marks(side, reason, note, to_block, [], near, limit)
+
+  // Paring favors the marks that come first, so it settles a tie if it gets down to as few.
+  (rulings_by(side, reason, marks, [note]) + [Ruling { note, reason, needs }])
+    .map(ruling => ruling.pared(side))
+    .min_by(ruling => ruling.needs.size)
+}
+
+// Adds to `chosen` the fewest of the `others` with which the deduction rules the digit out, if that
+// makes fewer than `limit` in all. It has to block each way through that leaves room for the digit.
+fn fewest_marks(
+  side: Side,
+  reason: Reason,
+  note: Note,
+  to_block: [List<Note>],
+  chosen: [Mark],
+  others: [Mark],
+  limit: Size,
+) -> List<Mark>? {
+  claim if result is some(needs) {
+    Ruling { note, reason, needs }.is_true(side)
+      and every need in needs { chosen.has(need) or others.has(need) }
+  }
+
+  if chosen.size >= limit { return none }
+  left = left_by(side, chosen)
+  options = if to_block.first_where(way => way.all(it => left.allows(it.cell, it.digit)))
+      is some(way) {
+    others.filter(mark => way.any(it => mark.removes(it)))
+  } else if reaches(side, reason, chosen, note) {
+    return chosen
+  } else {
+    // Only a written digit can mend a break, by putting back what another mark took from its cell.
+    others.filter(mark => mark is :written(own) and cells_read(side, reason).has(own.cell))
+  }
+
+  var best: List<Mark>? = none, untried: List<Mark> = others
+  for option in options {
+    untried.retain(mark => mark != option)
+    found =
+      fewest_marks(side, reason, note, to_block, chosen + [option], untried, best?.size else limit)
+    if found is not none { best = found }
+  }
+
+  best
+}
+
 // The cells whose marks make a difference to the deduction.
 pub fn cells_read(side: Side, reason: Reason) -> List<Cell> {
   if reason is :only_place(line, _) { line.cells(side) } else { reason.cells() }
