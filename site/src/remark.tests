@@ -1,6 +1,7 @@
 import test_tabs { BrowserTab, css, open_tab, wait }
 import ./playing {
   cells_drawn, choose, cited, guesses, marks_drawn, marks_in, pencil, submit, press_clues,
+  try_clues,
 }
 import ./reader { Reader }
 
@@ -195,4 +196,34 @@ test "in every proposition, hints from a blank grid make no guess, and reach a r
   }
 
   expect tab.count(css(".breakage.is-real")) == 1
+}
+
+fn take_hints(number: Int, count: Int) -> BrowserTab {
+  tab = open_tab("/?proposition={number}")
+  for _ in 0..count { tab.click("Hint") }
+  tab
+}
+
+test "a break that more than a handful led to says so, and doesn't say to cite them" {
+  tab = take_hints(18, 10)
+  expect tab.texts(css(".breakage")) == [
+    "Something broke. Now row 5 needs a 1, and has no place left for one. "
+      + "8 clues led here, and a handful is 7. Not all of them are needed.",
+  ]
+  for label in tab.texts(css(".citation"))[..8] { tab.click(label) }
+  expect tab.is_visible("A handful here is 7 clues. Drop one to cite another.")
+  expect tab.texts(css(".tally")) == ["7 of at most 7"]
+
+  expect take_hints(8, 7)
+    .texts(css(".breakage"))[0]
+    .ends_with(". 7 clues led here, and a handful is 6. Not all of them are needed.")
+}
+
+test "a break that exactly a handful led to says to cite them, and they win" {
+  tab = take_hints(11, 8)
+  expect tab.texts(css(".breakage"))[0].ends_with(". Cite the clues that led here.")
+  try_clues(tab, "A3 + A4 = 6, B3 + C3 = 4, D2 + D3 = 5, B3 < A3, D2 < D1, C4 < C3, A4 < B4")
+  expect tab.texts(css(".credit")) == [
+    "The proof has no use for the dimmed clues. Cite only what's needed to earn the extra credit.",
+  ]
 }
