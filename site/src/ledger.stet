@@ -115,11 +115,11 @@ pub fn Ledger.ruling_on(self, note: Note) -> Ruling? {
 
   // The first ruling that was found is the plainest, and with one mark or none it can't be beaten.
   var best = entry.ruling.pared(@side)
+  if best.needs.size <= 1 { return best }
   for reason in reasons_by_ease(@side, @clues) {
     invariant best.note == note and best.is_drawn_from(@side, earlier)
     invariant has_none_to_spare(@side, best.reason, best.needs, note)
 
-    if best.needs.size <= 1 { break }
     if shortest_ruling(@side, reason, earlier, note, best.needs.size) is some(shorter) {
       best = shorter
     }

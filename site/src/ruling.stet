@@ -158,18 +158,14 @@ pub fn shortest_ruling(
       and has_none_to_spare(side, ruling.reason, ruling.needs, note)
   }
 
-  cells = cells_read(side, reason)
-  if not cells.has(note.cell) and not reason.lines().any(line => line.has(note.cell)) {
-    return none
-  }
-
-  near = marks.filter(mark => bears_on(mark, cells))
+  rulings = rulings_by(side, reason, marks, [note])
+  if rulings.is_empty() { return none }
   to_block =
     ways_through(side, reason).filter(way => not way.any(it => Mark.written(it).removes(note)))
-  needs = try fewest_marks(side, reason, note, to_block, [], near, limit)
+  needs = try fewest_marks(side, reason, note, to_block, [], marks, limit)
 
   // Paring favors the marks that come first, so it settles a tie if it gets down to as few.
-  (rulings_by(side, reason, marks, [note]) + [Ruling { note, reason, needs }])
+  (rulings + [Ruling { note, reason, needs }])
     .map(ruling => ruling.pared(side))
     .min_by(ruling => ruling.needs.size)
 }
