@@ -48,6 +48,75 @@ fn break_among(puzzle: Puzzle, marks: [Mark], is_real: Bool) -> Breakage? {
   Breakage { reason, is_real, left, needs: pared(puzzle.side, reason, marks, none) }
 }
 
+// What a real break says about the clues that led to it.
+pub type Advice = cite(List<Clue>)
+
+pub fn advice_on(puzzle: Puzzle, ledger: Ledger, breakage: Breakage) -> Advice? {
+  spec is_shown = ledger.side == puzzle.side and breakage_of(puzzle, ledger) == some(breakage)
+  claim (result is not none) == breakage.is_real
+
+  // A player who is told to cite some clues has room for them all, and they're impossible.
+  claim if result is some(:cite(clues)) { clues.size <= puzzle.handful() }
+  claim if result is some(:cite(clues)) and is_shown { is_impossible(puzzle.side, clues) }
+
+  if not breakage.is_real { return none }
+  met = way_back(ledger, breakage)
+  prove if is_shown { is_impossible(puzzle.side, met.clues) } by {
+    if is_shown { way_back_is_impossible(puzzle, ledger, met.marks, met.clues) }
+  }
+
+  :cite(met.clues)
+}
+
+// The marks and the clues that a player has met, in going back from a break.
+data Met { marks: List<Mark> = [], clues: List<Clue> = [] }
+
+spec fn Met.has(self, marks: [Mark], clue: Clue?) -> Bool {
+  (if clue is some(it) { @clues.has(it) }) and every mark in marks { @marks.has(mark) }
+}
+
+spec fn Met.has_all_behind(self, ledger: Ledger, mark: Mark) -> Bool {
+  accounts_of(ledger, :mark(mark)) returns _
+    and every account in accounts_of(ledger, :mark(mark)) { @has(account.needs(), account.cites()) }
+}
+
+fn Met.add(edit self, marks: [Mark], clue: Clue?) {
+  claim @has(marks, clue) and @has(old @marks, none) and every it in old @clues { @clues.has(it) }
+  claim @marks.size >= old @marks.size and every i, mark in old @marks { @marks[i] == mark }
+
+  if clue is some(it) { @clues.push_unique(it) }
+  for mark in marks { @marks.push_unique(mark) }
+}
+
+// Goes back through every mark that's listed.
+fn way_back(ledger: Ledger, breakage: Breakage) -> Met {
+  claim result.has(breakage.needs, breakage.reason.cites())
+  claim every mark in result.marks { result.has_all_behind(ledger, mark) }
+
+  var met = Met {}, at = 0
+  met.add(breakage.needs, breakage.reason.cites())
+  while at < met.marks.size {
+    invariant met.has(breakage.needs, breakage.reason.cites())
+    invariant 0 <= at <= met.marks.size
+      and every i in 0..at { met.has_all_behind(ledger, met.marks[i]) }
+
+    accounts = accounts_of(ledger, :mark(met.marks[at]))
+    spec before = met
+    for i, account in accounts {
+      invariant met.has(before.marks, none) and every it in before.clues { met.clues.has(it) }
+      invariant met.marks.size >= before.marks.size
+        and every j, mark in before.marks { met.marks[j] == mark }
+      invariant every done in accounts[..i] { met.has(done.needs(), done.cites()) }
+
+      met.add(account.needs(), account.cites())
+    }
+
+    at += 1
+  }
+
+  met
+}
+
 // A player starts at a real break, and goes on to every mark that's listed. If `marks` and `clues`
 // have all that they meet, then those clues are impossible by themselves.
 pub proof fn way_back_is_impossible(puzzle: Puzzle, ledger: Ledger, marks: [Mark], clues: [Clue]) {

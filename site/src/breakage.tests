@@ -6,6 +6,7 @@ import ./hint { pencil_in }
 import ./model { faults_of }
 import ./penciling { board_of, every_note, notes_of, play }
 import ./reason { follow }
+import ./work { Work }
 
 // The clues that a player meets who goes back from the break through every mark that's listed.
 fn clues_met(ledger: Ledger, breakage: Breakage) -> List<Clue> {
@@ -68,6 +69,12 @@ test "after any pencil work, a break is of the right kind, and lists just the ma
     if breakage.is_real {
       met = clues_met(ledger, breakage)
       expect faults.keys().all(broken => broken.any(i => met.has(puzzle.clues[i])))
+      match advice_on(puzzle, ledger, breakage) else panic("a real break has advice") {
+        :cite(clues) => {
+          expect clues == met and puzzle.may_try(clues)
+          expect Work { picked: clues }.verdict(puzzle)?.is_win() == true
+        }
+      }
     }
   }
 

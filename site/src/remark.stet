@@ -46,7 +46,10 @@ view Break(side: Side, breakage: Breakage, game: session) {
         if breakage.is_real { "Something broke. " } else { "This break rests on a guess. " }
       </strong>
       <Words sentence={contradiction(side, breakage.reason, breakage.left)}/>
-      if breakage.is_real { " Cite the clues that led here." }
+      match game.advice {
+        some(:cite(_)) => " Cite the clues that led here."
+        none => {}
+      }
     </span>
   </p>
   <Leads

@@ -227,3 +227,49 @@ test "a break that exactly a handful led to says to cite them, and they win" {
     "The proof has no use for the dimmed clues. Cite only what's needed to earn the extra credit.",
   ]
 }
+
+// Presses each mark that's listed in `within`, and all that they list, and notes the clues on
+// offer.
+fn go_back(tab: BrowserTab, within: Str, edit seen: Set<Text>, edit met: Set<Text>) {
+  max_depth 100
+
+  for button in tab.texts(css("{within} .cite")) { met.add(button.trim_prefix("Cite ")) }
+  for mark in tab.texts(css("{within} .need")) {
+    if seen.has(mark) { continue }
+    seen.add(mark)
+    answer = first_answer_with(tab, within, mark)
+    tab.click(css("{answer} .need", text: mark))
+    go_back(tab, ".reasons", edit seen, edit met)
+    tab.click("Back")
+  }
+}
+
+// Several answers may list one mark.
+fn first_answer_with(tab: BrowserTab, within: Str, mark: Str) -> Text {
+  List
+      .filled_by(4, i => "{within} .answer:nth-of-type({i + 1})")
+      .first_where(answer => tab.texts(css("{answer} .need")).has(mark))
+    else within
+}
+
+test "a player who does as a break says wins, and any other is told how many clues they'd meet" {
+  set_time_limit(5m)
+  tab = open_tab("/?proposition={each(7..=18)}")
+  while tab.count(css(".breakage")) == 0 { tab.click("Hint") }
+  var seen = Set<Text>(), met = Set<Text>()
+  go_back(tab, ".remarks", edit seen, edit met)
+  remark = tab.texts(css(".breakage"))[0]
+  if remark.ends_with(". Cite the clues that led here.") {
+    for label in met { tab.click(label) }
+    expect Set.of(tab.texts(css(".citation[aria-pressed=true] span"))) == met
+    tab.click(submit)
+    expect tab.count(css(".credit")) == 1
+  } else {
+    handful =
+      tab.texts(css(".tally"))[0].trim_prefix("0 of at most ").to_int() else panic("no tally")
+    expect met.size > handful
+      and remark.ends_with(
+        ". {met.size} clues led here, and a handful is {handful}. Not all of them are needed."
+      )
+  }
+}

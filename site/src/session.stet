@@ -3,7 +3,7 @@ import storage
 import extra/undo
 import widgets/toasts
 import ./account { Subject, accounts_of }
-import ./breakage { breakage_of }
+import ./breakage { advice_on, breakage_of }
 import ./clue { Clue }
 import ./grid { Cell, moved }
 import ./hint { Hint, is_hint_left, next_hint, pencil_in }
@@ -43,6 +43,13 @@ pub helper session(place: Place, puzzle: Puzzle) {
   pub live can_undo = @history.can_undo()
   pub live can_redo = @history.can_redo()
   pub live breakage = breakage_of(puzzle, @ledger)
+
+  pub live advice = if @breakage is some(breakage) {
+    advice_on(puzzle, @ledger, breakage)
+  } else {
+    none
+  }
+
   pub live cited = @work.cited(puzzle)
   pub live can_try = puzzle.may_try(@cited)
 
