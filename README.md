@@ -47,6 +47,8 @@ The owner has decided these since.
 - A *break* is a contradiction in the pencil marks, and is always true. It's *real* if the marks that
   follow break by themselves, and the clues met on the whole way back from it are then impossible by
   themselves. Any other says which guesses it rests on, and doesn't say to cite anything.
+- A real break says to cite the clues that led to it only if they fit in a handful, counting its own
+  clue. Otherwise it says how many they are and how many a handful is, but not which are spare.
 - A real break is shown ahead of any other. Within each kind, the page shows the plainest that names
   no spare clue. If they all name one, it shows the plainest, and doesn't say that its clue is spare.
 - A rejection's grid starts from the player's written digits, guesses included, and crossings play no
@@ -148,7 +150,10 @@ below, a mark is *needed* if the page's deduction fails without it.
 - **There's a real break exactly when a deduction breaks on the marks that are said to follow.** It
   lists no guess, and names a spare clue only if every real break would (puzzle.stet, breakage.stet).
 - **The clues met on the whole way back from a real break are impossible by themselves**
-  (breakage.stet). They may include spare ones, and may be more than the handful that can be cited.
+  (breakage.stet). They may include spare ones.
+- **When a break says to cite clues, they fit in a handful and are impossible,** so they win. It only
+  gives a count in place of that when the count is over a handful (breakage.stet). That the count has
+  just the clues that a player meets, once each, is only tested.
 
 ### Honors and the contents
 

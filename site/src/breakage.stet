@@ -1,4 +1,4 @@
-// The break that the page shows, and whether it's real or rests on a guess.
+// The break that the page shows, whether it's real or rests on a guess, and what it advises.
 import ./account { accounts_of }
 import ./clue { Clue, is_impossible, is_solution }
 import ./grid { Grid }
@@ -49,7 +49,7 @@ fn break_among(puzzle: Puzzle, marks: [Mark], is_real: Bool) -> Breakage? {
 }
 
 // What a real break says about the clues that led to it.
-pub type Advice = cite(List<Clue>)
+pub type Advice = cite(List<Clue>) | too_many(count: Size, handful: Int)
 
 pub fn advice_on(puzzle: Puzzle, ledger: Ledger, breakage: Breakage) -> Advice? {
   spec is_shown = ledger.side == puzzle.side and breakage_of(puzzle, ledger) == some(breakage)
@@ -58,9 +58,11 @@ pub fn advice_on(puzzle: Puzzle, ledger: Ledger, breakage: Breakage) -> Advice? 
   // A player who is told to cite some clues has room for them all, and they're impossible.
   claim if result is some(:cite(clues)) { clues.size <= puzzle.handful() }
   claim if result is some(:cite(clues)) and is_shown { is_impossible(puzzle.side, clues) }
+  claim if result is some(:too_many(count, handful)) { count > handful == puzzle.handful() }
 
   if not breakage.is_real { return none }
   met = way_back(ledger, breakage)
+  if met.clues.size > puzzle.handful() { return :too_many(met.clues.size, puzzle.handful()) }
   prove if is_shown { is_impossible(puzzle.side, met.clues) } by {
     if is_shown { way_back_is_impossible(puzzle, ledger, met.marks, met.clues) }
   }

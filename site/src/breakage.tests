@@ -74,6 +74,7 @@ test "after any pencil work, a break is of the right kind, and lists just the ma
           expect clues == met and puzzle.may_try(clues)
           expect Work { picked: clues }.verdict(puzzle)?.is_win() == true
         }
+        :too_many(count, handful) => expect count == met.size > handful == puzzle.core.size + 2
       }
     }
   }

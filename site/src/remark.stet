@@ -48,6 +48,9 @@ view Break(side: Side, breakage: Breakage, game: session) {
       <Words sentence={contradiction(side, breakage.reason, breakage.left)}/>
       match game.advice {
         some(:cite(_)) => " Cite the clues that led here."
+        some(
+          :too_many(count, handful)
+        ) => " {count} clues led here, and a handful is {handful}. Not all of them are needed."
         none => {}
       }
     </span>

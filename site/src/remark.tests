@@ -58,8 +58,10 @@ test "on a 5 by 5 grid, a reader can follow the hints to the break, and they're 
       == cells_drawn(5).flat_map(cell => reader.left[cell].map(digit => "{digit}"))
   }
 
-  remark = tab.texts(css(".breakage"))[0]
-  reader.read(remark.trim_prefix("Something broke. ").trim_suffix(" Cite the clues that led here."))
+  (words, advice) = tab.texts(css(".breakage"))[0].trim_prefix("Something broke. ").cut_text(". ")
+  expect advice is some(it)
+    and (it == "Cite the clues that led here." or it.ends_with(". Not all of them are needed."))
+  reader.read("{words}.")
   expect reader.is_convinced
 }
 
