@@ -90,6 +90,16 @@ test "a written digit is listed in place of the two crossings that would do its 
     == ["E1 is 3", "D4 is 2", "Cite D1 < E1"]
 }
 
+test "a reason by a clue ends on the digit that was asked about, and a hint on all that's left" {
+  tab = open_tab("/?proposition=1")
+  pencil(tab, "B2=2 A2-3")
+  ask(tab, "A2")
+  expect shown(tab)[3..]
+    == ["Not 3. We know that A2 can't be 2, and B2 is 2. So by A2 < B2, A2 can't be 3.", "B2 is 2"]
+  for button in ["Erase all", "Hint", "Hint"] { tab.click(button) }
+  expect tab.texts(css(".hint")) == ["By B1 + B2 = 3, B1 and B2 are each 1 or 2."]
+}
+
 test "a guess is called one, and a spare clue is given as any other is" {
   tab = open_tab("/?proposition=1")
   pencil(tab, "C4-1 D4-4 C1-4")
