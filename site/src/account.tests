@@ -67,6 +67,10 @@ fn check_words(side: Side, account: Account) {
   expect reader.left[note.cell].has(note.digit)
   reader.read(words)
   expect not reader.left[note.cell].has(note.digit) and not reader.is_convinced
+  if account.ruling?.reason is some(:clue(clue)) {
+    expect words.ends_with(" {clue.label()}, {cell_name(note.cell)} can't be {note.digit}.")
+  }
+
   expect reader.used.join(", ") == (account.cites()?.label() else "")
 }
 

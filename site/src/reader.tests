@@ -80,7 +80,15 @@ fn Reader.by_clue(edit self, known: Str, clue: Str, found: Str) -> Bool {
   ways = @ways(known, clue).filter(has_no_repeat)
   for cell, digits in @facts(found) {
     if not ways.all(way => way.get(cell) is some(digit) and digits.has(digit)) { return false }
-    @left[cell] = digits
+
+    // "A1 can't be 3" offers nothing, but "A1 is 1 or 2" offers both, so the clue has to allow
+    // both.
+    is_denial = digits.size == @side - 1 and found.contains("can't be ")
+    if not is_denial and not digits.all(digit => ways.any(way => way.get(cell) == digit)) {
+      return false
+    }
+
+    @left[cell].retain(digit => digits.has(digit))
   }
 
   true
@@ -227,6 +235,7 @@ test "the reader objects to a sentence that's false, or that doesn't follow" {
   sentence = each(
     "By D1 < E1, D1 can't be 1.",
     "By C1 < D1, C1 is 1, 2 or 3.",
+    "We know that C1 is 1, 2 or 3. So by C1 < D1, D1 is 1, 2, 3, 4 or 5.",
     "We know that C1 can't be 4. So by C1 < D1, D1 can't be 1.",
     "Every way to make A2 + B2 = 5 puts 1 in row 2. So no other cell there is 1.",
     "As A1 is 1, no other cell in row 1 or column A is 1.",
