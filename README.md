@@ -42,6 +42,8 @@ The owner has decided these since.
   its row or column, or as a guess. Every reason is true, lists no mark that it could do without, and
   has the fewest steps back, whichever clues are spare. No mark that follows rests on a guess, and
   going back always ends. A reason's clue can be cited from there, but the page never cites.
+- When Why? says that a clue takes a digit from one of its own cells, it ends on just that digit, as
+  in "A2 can't be 3". So it never offers a digit that the clue forbids. Hints and proofs say what's left.
 - Changing a mark puts the reasons away, and asking saves nothing. While a rejection's grid shows,
   guesses and reasons wait.
 - A *break* is a contradiction in the pencil marks, and is always true. It's *real* if the marks that
@@ -176,7 +178,8 @@ below, a mark is *needed* if the page's deduction fails without it.
   (model.tests).
 - **That the sentences are true.** A reader that has only the words works each one out for itself
   (reader.tests). It reads random steps of every kind and size, every proposition's proof, and the
-  hints on 5 by 5 grids. The figures have to show what it knows.
+  hints on 5 by 5 grids. It objects to a conclusion that offers a digit which its clue forbids, and
+  the figures have to show what it knows.
 - **That the page shows what was judged,** and gives the honor to the right puzzle. Page tests win
   all 24 propositions, are rejected in each, and read each one's clues back off its board.
 - **That exercises follow their book's recipe** for clues, depth and length of proof, and that an

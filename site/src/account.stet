@@ -1,9 +1,8 @@
 // The answers to "Why?", which account for each digit that's gone.
-import ./argument { Step }
 import ./clue { Clue }
 import ./grid { Cell, Side, cell_name, column_of, row_of }
 import ./ledger { Ledger, to_rule_out }
-import ./narrate { Sentence, narrate }
+import ./narrate { Sentence, narrate_one }
 import ./notes { Mark, Note, left_by }
 import ./ruling { Ruling, has_none_to_spare, ruling_by_writing }
 
@@ -79,9 +78,5 @@ pub fn Account.sentence(self, side: Side) -> Sentence {
     }
   }
 
-  // The deduction may rule out more, but this digit is the one that was asked about.
-  before = left_by(side, ruling.needs)
-  var after = before
-  after.strike(@note.cell, @note.digit)
-  narrate(side, Step { reason: ruling.reason, before, after })
+  narrate_one(side, ruling.reason, left_by(side, ruling.needs), @note)
 }

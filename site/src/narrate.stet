@@ -3,6 +3,7 @@ import ./argument { Step }
 import ./clue { Clue }
 import ./grid { Cell, Digit, Side, cell_name, cells_of }
 import ./marks { Marks }
+import ./notes { Note }
 import ./reason { Reason }
 
 // The sentence is in three parts, so that the clue in the middle can be drawn as a clue.
@@ -15,6 +16,16 @@ pub fn narrate(side: Side, step: Step) -> Sentence {
     some(after) => deduction(side, step.reason, step.before, after)
     none => contradiction(side, step.reason, step.before)
   }
+}
+
+// Words a deduction as far as it rules out one digit, though it may rule out more. So a clue's
+// sentence doesn't say what's left in the cell, which would offer digits that the clue forbids.
+pub fn narrate_one(side: Side, reason: Reason, before: Marks, lost: Note) -> Sentence {
+  var after = before
+  after.strike(lost.cell, lost.digit)
+  sentence = deduction(side, reason, before, after)
+  if reason is not :clue(_) { return sentence }
+  Sentence { ..sentence, closing: ", {cell_name(lost.cell)} can't be {lost.digit}." }
 }
 
 fn deduction(side: Side, reason: Reason, before: Marks, after: Marks) -> Sentence {
