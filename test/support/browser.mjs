@@ -27,6 +27,7 @@ await new Promise((resolve) => server.listen(0, "127.0.0.1", resolve));
 
 const profile = mkdtempSync(join(tmpdir(), "impossible-"));
 const flags = ["--headless", "--no-sandbox", "--remote-debugging-pipe", `--user-data-dir=${profile}`];
+if (process.env.JS_FLAGS) flags.push(`--js-flags=${process.env.JS_FLAGS}`);
 const browser = spawn(chromium, flags, { stdio: ["ignore", "ignore", "ignore", "pipe", "pipe"] });
 const exited = new Promise((resolve) => browser.on("exit", resolve));
 
