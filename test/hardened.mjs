@@ -1,6 +1,7 @@
 #!/usr/bin/env node
 // Plays the built site in a Chromium that, like a hardened browser, has no JIT and no WebAssembly.
 import { deepEqual } from "node:assert/strict";
+import { readdirSync } from "node:fs";
 import { setTimeout as sleep } from "node:timers/promises";
 
 process.env.JS_FLAGS = "--jitless";
@@ -35,6 +36,21 @@ async function visit(path, steps) {
 }
 
 try {
+  // Whichever screen needed it, a hardened browser couldn't run it.
+  const files = readdirSync(process.env.SITE, { recursive: true });
+  deepEqual(files.filter((file) => file.endsWith(".wasm")), []);
+
+  for (const [path, selector, count] of [
+    ["/", ".target", 16],
+    ["/index.html?proposition=24", ".target", 25],
+    ["/?book=I&exercise=1", ".citation", 8],
+    ["/?book=II&exercise=1", ".citation", 11],
+    ["/index.html?book=III&exercise=2", ".citation", 12],
+    ["/?proposition=25", ".interlude h2", 1],
+  ]) {
+    await visit(path, async ({ texts }) => deepEqual((await texts(selector)).length, count));
+  }
+
   await visit("/?proposition=1", async ({ texts, press }) => {
     for (const name of ["B1 + B2 = 3", "A1 < A2", "A2 < B2", "These can't all be true"]) await press(name);
     deepEqual(await texts(".credit"), ["Extra credit. Not one of your clues can be dropped."]);
