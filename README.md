@@ -65,6 +65,8 @@ The owner has decided these since.
   leaves a rejection's grid on show. Until a cell is chosen, the arrows scroll the page.
 - `/index.html` does all that `/` does, with the same saved work. No other path opens the page,
   though the router ignores a slash at the end.
+- The page needs no WebAssembly. In a hardened browser, the propositions play as usual, and an exercise
+  opens with its usual clues, though with no JIT that can take ten seconds or more.
 - Under each book, the contents list its exercises that have a pencil mark, a cited clue or an honor,
   from any tab. The unproved come first, and each group is by rising number. Listing them composes
   nothing, and the score counts propositions alone.
@@ -197,6 +199,8 @@ below, a mark is *needed* if the page's deduction fails without it.
 - That a proof which has emptied a cell ends by saying so.
 - That the pencil stays quick. test/penciling.mjs fills 5 by 5 grids with marks in Chromium, where a
   press has usually taken 5 ms, and at worst about 25.
+- That the page works without WebAssembly (test/hardened.mjs). With a JIT, Book IV's exercises have
+  usually opened in a quarter of a second in Chromium, and without one in three seconds.
 - That trying clues leaves the pencil marks, their saved copy and Undo as they were.
 - That a rejection comes quickly. test/rejection.mjs times the slowest written digits that a search
   turned up on 5 by 5 grids, which have taken 10 to 90 ms in Chromium.

@@ -1,6 +1,5 @@
 // Opens the puzzle that the address names.
 import router
-import site
 import worker
 import ./books { Book, Number, book_of, clues_of }
 import ./desk { Desk }
@@ -11,8 +10,6 @@ import ./progress
 import ./puzzle { Puzzle }
 import ./verdict
 import ./work
-
-const config = site.Config { wasm: ["site/src/exercises"] }
 
 // The page reaches the judge only through the clues that some work cites. That it shows and records
 // that verdict, and no other, is left to the tests.

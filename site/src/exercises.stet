@@ -1,4 +1,5 @@
-// Exercises are puzzles that are composed on demand. This module is built as Wasm, for speed.
+// Exercises are puzzles that are composed on demand. Wasm would be quicker, but the whole page
+// would wait for it, and hardened browsers have none.
 import ./books { Book }
 import ./clue { Clue }
 import ./compose { compose }
@@ -10,7 +11,7 @@ pub type Seed = Int where 1 <= it <= last_seed
 // What a worker hands back. The page checks all of it again, to make a Puzzle.
 pub data Draft { clues: List<Clue>, reasons: List<Reason> }
 
-export fn draft_exercise(book: Book, seed: Seed) -> Draft {
+pub fn draft_exercise(book: Book, seed: Seed) -> Draft {
   puzzle = compose(book.recipe(), seed)
   Draft { clues: puzzle.clues, reasons: puzzle.argument.reasons() }
 }
