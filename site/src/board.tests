@@ -1,5 +1,5 @@
 import test_tabs { BrowserTab, css, open_tab }
-import ./playing { choose }
+import ./playing { choose, guesses, marks_drawn, pencil }
 
 with test_tabs
 
@@ -78,4 +78,32 @@ test "the contents draw each proposition at its own size" {
     expect tab.count(css("a[aria-label='Proposition {number}'] .cell"))
       == if number <= 12 { 16 } else { 25 }
   }
+}
+
+// Every crossing in the cell has to be clear of every sign and badge, as large as each is when lit.
+fn check_uncovered(tab: BrowserTab, cell: Str, count: Int) {
+  crossings = tab.bounding_boxes(css(".easel [data-cell={cell}] .struck .ring"))
+  seals = tab.bounding_boxes(css(".easel .seal"))
+  expect crossings.size == count
+  expect crossings.filter(crossing => seals.any(seal => seal.overlaps(crossing))) == []
+}
+
+test "a lit sign doesn't hide the crossings that its reason needs" {
+  set_time_limit(120s)
+  tab = open_tab("/?proposition=8")
+  tab.resize(each(360, 1280), 800)
+  pencil(tab, "A1-3 A1-4 A1=1 A2-2")
+  tab.click("Why?")
+  expect marks_drawn(tab, "is-needed") == "A1-3 A1-4 A1=1"
+  expect tab.count(css(".seal.is-used[data-clue='A2 < A1']")) == 1
+  check_uncovered(tab, "A1", 2)
+}
+
+test "signs on every side don't hide the guesses under a written digit" {
+  set_time_limit(120s)
+  tab = open_tab("/?proposition=22")
+  tab.resize(each(360, 1280), 800)
+  pencil(tab, "D3-1 D3-2 D3-3 D3-4 D3-5 D3=1")
+  expect guesses(tab) == "D3-1 D3-2 D3-3 D3-4 D3=1"
+  check_uncovered(tab, "D3", 4)
 }
