@@ -3,8 +3,8 @@ import ./grid { Digit, Side, cell_name, column_name }
 import ./notes { Mark, Note }
 import ./scene { Scene, SceneCell, SceneClue }
 import ./shapes {
-  band_path, cage_path, cell_size, corner_of, covered_place, edge_between, mark_place, rules_path,
-  sign_angle, view_box,
+  badge_inset, badge_reach, band_path, cage_path, cell_size, corner_of, covered_place, edge_between,
+  mark_place, rules_path, sign_angle, sign_reach, view_box,
 }
 
 // A picture that's only for looking at.
@@ -137,8 +137,8 @@ pub view Badge(shown: SceneClue, ...g) {
     match shown.clue {
       :sum(cage, total) => {
         corner = corner_of(cage[0])
-        <g transform="translate({corner.x + 17} {corner.y + 17})">
-          <circle class="reach" r="22"/>
+        <g transform="translate({corner.x + badge_inset} {corner.y + badge_inset})">
+          <circle class="reach" r={badge_reach}/>
           <rect class="face" x="-14" y="-14" width="28" height="28" rx="8"/>
           <text y="1">"{total}"</text>
         </g>
@@ -146,7 +146,7 @@ pub view Badge(shown: SceneClue, ...g) {
       :less(smaller, larger) => {
         edge = edge_between(smaller, larger)
         <g transform="translate({edge.x} {edge.y}) rotate({sign_angle(smaller, larger)})">
-          <circle class="reach" r="21"/>
+          <circle class="reach" r={sign_reach}/>
           <circle class="face" r="14"/>
           <path class="sign" d="M4 -7L-6 0L4 7"/>
         </g>

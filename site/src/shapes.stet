@@ -11,7 +11,37 @@ const frame_width = 4
 const cage_inset = 7
 const cage_radius = 12
 
+// How far a sum's badge is from its cell's corner, and how far a badge or a sign can be pressed.
+pub const badge_inset = 17
+pub const badge_reach = 22
+pub const sign_reach = 21
+
+// A lit badge or sign has a ring round its reach, and this is how far the ring's stroke sticks out.
+const halo = 2
+
+// The room that a crossing takes under a written digit, with its ring.
+const covered_radius = 9
+
 pub data Point { x: Int, y: Int }
+
+spec fn are_apart(a: Point, x: Int, y: Int, distance: Int) -> Bool {
+  (a.x - x) * (a.x - x) + (a.y - y) * (a.y - y) >= distance * distance
+}
+
+// Whether a disc is inside its cell, and clear of every sign and badge that the cell or its
+// neighbors could have, even if they're all lit.
+spec fn is_in_the_clear(center: Point, radius: Int) -> Bool {
+  middle = cell_size / 2
+  radius <= center.x <= cell_size - radius
+    and radius <= center.y <= cell_size - radius
+    and every near in [0, cell_size] {
+      are_apart(center, near, middle, radius + sign_reach + halo)
+        and are_apart(center, middle, near, radius + sign_reach + halo)
+        and every down in [0, cell_size] {
+          are_apart(center, near + badge_inset, down + badge_inset, radius + badge_reach + halo)
+        }
+    }
+}
 
 pub fn view_box(side: Side) -> Text {
   extent = margin + side * cell_size + frame_width
@@ -86,6 +116,16 @@ pub fn mark_place(side: Side, digit: Digit) -> Point {
 // Where a crossing goes when a written digit has taken its place, which is along the cell's foot.
 pub fn covered_place(side: Side, digit: Digit) -> Point {
   Point { x: 50 + (2 * digit - side - 1) * 8, y: 85 }
+}
+
+pub proof fn covered_crossings_can_be_read(side: Side, digit: Digit) {
+  require digit <= side
+
+  spec place = covered_place(side, digit)
+  claim is_in_the_clear(place, covered_radius)
+  claim every other in 1..digit {
+    are_apart(covered_place(side, other), place.x, place.y, 2 * covered_radius)
+  }
 }
 
 // A band round a whole row or column.
