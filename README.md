@@ -93,6 +93,7 @@ The brief left these open, and they were decided here.
 - A digit that's gone only because of a written one is put down to that, even if a clue rules it out too.
 - A crossing that a written digit covers is still a mark. It's drawn under the digit while it's a
   guess, or while a reason or a break needs it.
+  The digit then shrinks to make room, so that no sign or badge covers any of them, lit or not.
 - The reasons stay while another cell is chosen. Escape goes back one, and from the first closes them.
 - Written digits may clash with each other or with the cited clues. A rejection's grid still obeys the
   basic rules and those clues, and keeps as many of the digits as any such grid can, which may be none.
@@ -158,6 +159,12 @@ below, a mark is *needed* if the page's deduction fails without it.
 - **When a break says to cite clues, they fit in a handful and are impossible,** so they win. It only
   gives a count in place of that when the count is over a handful (breakage.stet). That the count has
   just the clues that a player meets, once each, is only tested.
+
+### Drawing
+
+- **The places for a written digit's crossings** are inside their cell, and clear of each other, of the
+  digit, and of any sign or badge, even a lit one (shapes.stet). That they're drawn there, and that
+  everything is the size that the claim allows for, is only tested.
 
 ### Honors and the contents
 

@@ -4,7 +4,7 @@ import ./notes { Mark, Note }
 import ./scene { Scene, SceneCell, SceneClue }
 import ./shapes {
   badge_inset, badge_reach, band_path, cage_path, cell_size, corner_of, covered_place, edge_between,
-  mark_place, rules_path, sign_angle, sign_reach, view_box,
+  mark_place, raised_place, rules_path, sign_angle, sign_reach, view_box,
 }
 
 // A picture that's only for looking at.
@@ -83,33 +83,37 @@ view CellContents(side: Side, shown: SceneCell) {
 view Written(side: Side, shown: SceneCell, digit: Digit) {
   mark = Mark.written(Note { cell: shown.cell, digit })
   (is_guess, is_needed) = (shown.guesses.has(mark), shown.needed.has(mark))
+  covered =
+    (shown.guesses + shown.needed).filter(it => it is :crossed(_)).map(it => it.note().digit)
+  raised = "translate({raised_place.x} {raised_place.y}) scale(0.64) translate(-50 -51)"
 
-  if is_guess or is_needed {
-    <circle
-      class="ring"
+  <g transform={if covered.is_empty() { none } else { some(raised) }}>
+    if is_guess or is_needed {
+      <circle
+        class="ring"
+        class.is-guess={is_guess}
+        class.is-needed={is_needed}
+        cx="50"
+        cy="51"
+        r="25"
+      />
+    }
+    if shown.is_mine { <path class="underline" d="M34 77H66"/> }
+    <text
+      class="digit"
+      class.is-mine={shown.is_mine}
       class.is-guess={is_guess}
       class.is-needed={is_needed}
-      cx="50"
-      cy="51"
-      r="25"
-    />
-  }
-  if shown.is_mine { <path class="underline" d="M34 77H66"/> }
-  <text
-    class="digit"
-    class.is-mine={shown.is_mine}
-    class.is-guess={is_guess}
-    class.is-needed={is_needed}
-    x="50"
-    y="53"
-  >
-    "{digit}"
-  </text>
-  for covered in 1..=side {
-    crossing = Mark.crossed(Note { cell: shown.cell, digit: covered })
-    if not shown.guesses.has(crossing) and not shown.needed.has(crossing) { continue }
-    place = covered_place(side, covered)
-    <Crossing shown={shown} digit={covered} transform="translate({place.x} {place.y}) scale(0.7)"/>
+      x="50"
+      y="53"
+    >
+      "{digit}"
+    </text>
+  </g>
+  for crossed in 1..=side {
+    if not covered.has(crossed) { continue }
+    place = covered_place(side, crossed)
+    <Crossing shown={shown} digit={crossed} transform="translate({place.x} {place.y}) scale(0.7)"/>
   }
 }
 

@@ -80,12 +80,14 @@ test "the contents draw each proposition at its own size" {
   }
 }
 
-// Every crossing in the cell has to be clear of every sign and badge, as large as each is when lit.
+// Each crossing in the cell has to be clear of the written digit's ring, and of every sign and
+// badge.
 fn check_uncovered(tab: BrowserTab, cell: Str, count: Int) {
   crossings = tab.bounding_boxes(css(".easel [data-cell={cell}] .struck .ring"))
-  seals = tab.bounding_boxes(css(".easel .seal"))
+  covers =
+    tab.bounding_boxes(css(".easel .seal, .easel [data-cell={cell}] g:has(> .digit) > .ring"))
   expect crossings.size == count
-  expect crossings.filter(crossing => seals.any(seal => seal.overlaps(crossing))) == []
+  expect crossings.filter(crossing => covers.any(it => it.overlaps(crossing))) == []
 }
 
 test "a lit sign doesn't hide the crossings that its reason needs" {

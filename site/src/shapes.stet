@@ -113,16 +113,24 @@ pub fn mark_place(side: Side, digit: Digit) -> Point {
   Point { x: 51 + index * gap - (count - 1) * gap / 2, y }
 }
 
-// Where a crossing goes when a written digit has taken its place, which is along the cell's foot.
+// Where a crossing goes when a written digit has taken its place. They make an arch under the digit
+// and over any sign below, with the first and the last in the cell's corners.
 pub fn covered_place(side: Side, digit: Digit) -> Point {
-  Point { x: 50 + (2 * digit - side - 1) * 8, y: 85 }
+  if digit == 1 { return Point { x: 17, y: 82 } }
+  if digit == side { return Point { x: 83, y: 82 } }
+  Point { x: 50 + (2 * digit - side - 1) * covered_radius, y: 68 }
 }
+
+// A written digit shrinks and moves up here, to make room for that arch.
+pub const raised_place = Point { x: 50, y: 42 }
+const raised_radius = 17
 
 pub proof fn covered_crossings_can_be_read(side: Side, digit: Digit) {
   require digit <= side
 
   spec place = covered_place(side, digit)
-  claim is_in_the_clear(place, covered_radius)
+  claim is_in_the_clear(place, covered_radius) and is_in_the_clear(raised_place, raised_radius)
+  claim are_apart(raised_place, place.x, place.y, raised_radius + covered_radius)
   claim every other in 1..digit {
     are_apart(covered_place(side, other), place.x, place.y, 2 * covered_radius)
   }
