@@ -109,3 +109,15 @@ test "signs on every side don't hide the guesses under a written digit" {
   expect guesses(tab) == "D3-1 D3-2 D3-3 D3-4 D3=1"
   check_uncovered(tab, "D3", 4)
 }
+
+test "a lit badge's ring goes behind a crossing that its reason needs" {
+  tab = open_tab("/?proposition=22")
+  pencil(tab, "B3-2 B3-4 B3-5 B3-1 B4-3")
+  tab.click("Why?")
+  expect marks_drawn(tab, "is-needed") == "B3-1" and tab.count(css(".cage.is-used")) == 1
+
+  // SVG paints in order, so the ring has to come before every cell.
+  expect tab.count(css(".easel .halo")) == 1 and tab.count(css(".easel .halo ~ .cell")) == 25
+  expect tab.count(css(".easel .cell ~ .halo")) == 0
+  expect numbers_in(tab.attribute(css(".halo"), "transform") else "") == [117, 217]
+}
