@@ -19,7 +19,7 @@ text { text-anchor: middle; dominant-baseline: central; fill: var(--ink); }
 .seal.is-dimmed { --face: var(--ghost-wash); --edge: var(--ghost); --symbol: var(--ghost-ink); }
 .seal text { font: 700 19px var(--font-figures); fill: var(--symbol); }
 .reach { fill: transparent; }
-.is-used .reach { fill: var(--blue-wash); stroke: var(--blue); stroke-width: 4; }
+.halo { fill: var(--blue-wash); stroke: var(--blue); stroke-width: 4; }
 .face { fill: var(--face); stroke: var(--edge); stroke-width: 2; }
 
 .sign {

@@ -3,8 +3,8 @@ import ./grid { Digit, Side, cell_name, column_name }
 import ./notes { Mark, Note }
 import ./scene { Scene, SceneCell, SceneClue }
 import ./shapes {
-  badge_inset, badge_reach, band_path, cage_path, cell_size, corner_of, covered_place, edge_between,
-  mark_place, raised_place, rules_path, sign_angle, sign_reach, view_box,
+  band_path, cage_path, cell_size, corner_of, covered_place, mark_place, raised_place, reach_of,
+  rules_path, seal_place, sign_angle, view_box,
 }
 
 // A picture that's only for looking at.
@@ -37,6 +37,13 @@ pub view Ground(scene: Scene) {
   <rect class="frame" width={length} height={length}/>
   for shown in scene.lines {
     <path class="band-edge is-{shown.tone.name}" d={band_path(scene.side, shown.line)}/>
+  }
+
+  // The ring round a clue that a reason uses goes behind the marks, since it reaches some of them.
+  for shown in scene.clues {
+    if not shown.is_used { continue }
+    place = seal_place(shown.clue)
+    <circle class="halo" r={reach_of(shown.clue)} transform="translate({place.x} {place.y})"/>
   }
   for shown in scene.cells { <CellContents side={scene.side} shown={shown}/> }
 }
@@ -132,6 +139,8 @@ view Crossing(shown: SceneCell, digit: Digit, ...g) {
 
 // A sum's total, in the corner of its cage, or an inequality's sign, on the edge between its cells.
 pub view Badge(shown: SceneClue, ...g) {
+  (place, reach) = (seal_place(shown.clue), reach_of(shown.clue))
+
   <g
     class="seal is-{shown.tone.name}"
     class.is-used={shown.is_used}
@@ -139,18 +148,16 @@ pub view Badge(shown: SceneClue, ...g) {
     ...
   >
     match shown.clue {
-      :sum(cage, total) => {
-        corner = corner_of(cage[0])
-        <g transform="translate({corner.x + badge_inset} {corner.y + badge_inset})">
-          <circle class="reach" r={badge_reach}/>
+      :sum(_, total) => {
+        <g transform="translate({place.x} {place.y})">
+          <circle class="reach" r={reach}/>
           <rect class="face" x="-14" y="-14" width="28" height="28" rx="8"/>
           <text y="1">"{total}"</text>
         </g>
       }
       :less(smaller, larger) => {
-        edge = edge_between(smaller, larger)
-        <g transform="translate({edge.x} {edge.y}) rotate({sign_angle(smaller, larger)})">
-          <circle class="reach" r={sign_reach}/>
+        <g transform="translate({place.x} {place.y}) rotate({sign_angle(smaller, larger)})">
+          <circle class="reach" r={reach}/>
           <circle class="face" r="14"/>
           <path class="sign" d="M4 -7L-6 0L4 7"/>
         </g>

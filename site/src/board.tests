@@ -84,8 +84,9 @@ test "the contents draw each proposition at its own size" {
 // badge.
 fn check_uncovered(tab: BrowserTab, cell: Str, count: Int) {
   crossings = tab.bounding_boxes(css(".easel [data-cell={cell}] .struck .ring"))
-  covers =
-    tab.bounding_boxes(css(".easel .seal, .easel [data-cell={cell}] g:has(> .digit) > .ring"))
+  covers = tab.bounding_boxes(
+    css(".easel :is(.seal, .halo), .easel [data-cell={cell}] g:has(> .digit) > .ring")
+  )
   expect crossings.size == count
   expect crossings.filter(crossing => covers.any(it => it.overlaps(crossing))) == []
 }

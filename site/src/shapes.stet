@@ -1,5 +1,5 @@
 // Where things go in a drawing of the grid.
-import ./clue { Cage }
+import ./clue { Cage, Clue }
 import ./grid { Cell, Digit, Line, Side, are_adjacent, column_of, row_of }
 
 pub const cell_size = 100
@@ -12,9 +12,9 @@ const cage_inset = 7
 const cage_radius = 12
 
 // How far a sum's badge is from its cell's corner, and how far a badge or a sign can be pressed.
-pub const badge_inset = 17
-pub const badge_reach = 22
-pub const sign_reach = 21
+const badge_inset = 17
+const badge_reach = 22
+const sign_reach = 21
 
 // A lit badge or sign has a ring round its reach, and this is how far the ring's stroke sticks out.
 const halo = 2
@@ -53,9 +53,24 @@ pub fn corner_of(cell: Cell) -> Point {
 }
 
 // The middle of the edge between two neighbors.
-pub fn edge_between(a: Cell, b: Cell) -> Point {
+fn edge_between(a: Cell, b: Cell) -> Point {
   (from, to) = (corner_of(a), corner_of(b))
   Point { x: (from.x + to.x + cell_size) / 2, y: (from.y + to.y + cell_size) / 2 }
+}
+
+// The middle of a sum's badge, or of an inequality's sign.
+pub fn seal_place(clue: Clue) -> Point {
+  match clue {
+    :sum(cage, _) => {
+      corner = corner_of(cage[0])
+      Point { x: corner.x + badge_inset, y: corner.y + badge_inset }
+    }
+    :less(smaller, larger) => edge_between(smaller, larger)
+  }
+}
+
+pub fn reach_of(clue: Clue) -> Int {
+  if clue is :sum(..) { badge_reach } else { sign_reach }
 }
 
 // How many degrees clockwise to turn a "<" so that it points at the smaller cell.
