@@ -87,13 +87,16 @@ The brief left these open, and they were decided here.
   that one's address.
 - A hint rubs out a written digit that it rules out, or that the proof has ruled out on the way to it.
   Any step that the digit was hiding comes first.
+- Crossing out a digit rubs out the one that's written in that cell.
+- Undo doesn't outlast a reload, even after Erase all.
 - A deduction that breaks rules nothing out, though the same one may from fewer marks.
 - *Steps back* are counted along the longest way back. Of reasons that tie, the one that lists the
   fewest marks is given, and then the plainest.
 - A digit that's gone only because of a written one is put down to that, even if a clue rules it out too.
 - A crossing that a written digit covers is still a mark. It's drawn under the digit while it's a
   guess, or while a reason or a break needs it.
-  The digit then shrinks to make room, so that no sign or badge covers any of them, lit or not.
+  The digit then shrinks to make room, so that no sign or badge covers the crossing, lit or not. The
+  ring round a lit clue goes behind every mark.
 - The reasons stay while another cell is chosen. Escape goes back one, and from the first closes them.
 - Written digits may clash with each other or with the cited clues. A rejection's grid still obeys the
   basic rules and those clues, and keeps as many of the digits as any such grid can, which may be none.
@@ -103,6 +106,11 @@ The brief left these open, and they were decided here.
   cell has the focus. Enter or Space on that cell does it.
 - The contents go by what's saved. Work that the browser has no room for isn't listed, and the page
   says that it couldn't be saved.
+
+## Limits
+
+- Marks that can't be saved last only while their puzzle is open.
+- A win's spare clues are dimmed, and aren't named for a screen reader.
 
 ## What's proved
 
