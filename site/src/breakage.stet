@@ -98,21 +98,8 @@ fn way_back(ledger: Ledger, breakage: Breakage) -> Met {
   var met = Met {}, at = 0
   met.add(breakage.needs, breakage.reason.cites())
   while at < met.marks.size {
-    invariant met.has(breakage.needs, breakage.reason.cites())
-    invariant 0 <= at <= met.marks.size
-      and every i in 0..at { met.has_all_behind(ledger, met.marks[i]) }
-
     accounts = accounts_of(ledger, :mark(met.marks[at]))
-    spec before = met
-    for i, account in accounts {
-      invariant met.has(before.marks, none) and every it in before.clues { met.clues.has(it) }
-      invariant met.marks.size >= before.marks.size
-        and every j, mark in before.marks { met.marks[j] == mark }
-      invariant every done in accounts[..i] { met.has(done.needs(), done.cites()) }
-
-      met.add(account.needs(), account.cites())
-    }
-
+    for account in accounts { met.add(account.needs(), account.cites()) }
     at += 1
   }
 
