@@ -43,7 +43,8 @@ The owner has decided these since.
   has the fewest steps back, whichever clues are spare. No mark that follows rests on a guess, and
   going back always ends. A reason's clue can be cited from there, but the page never cites.
 - When Why? says that a clue takes a digit from one of its own cells, it ends on just that digit, as
-  in "A2 can't be 3". So it never offers a digit that the clue forbids. Hints and proofs say what's left.
+  in "A2 can't be 3". So it never offers a digit that the clue forbids. Hints and proofs say what's
+  left in the cell.
 - Changing a mark puts the reasons away, and asking saves nothing. While a rejection's grid shows,
   guesses and reasons wait.
 - A *break* is a contradiction in the pencil marks, and is always true. It's *real* if the marks that
@@ -164,9 +165,9 @@ below, a mark is *needed* if the page's deduction fails without it.
   lists no guess, and names a spare clue only if every real break would (puzzle.stet, breakage.stet).
 - **The clues met on the whole way back from a real break are impossible by themselves**
   (breakage.stet). They may include spare ones.
-- **When a break says to cite clues, they fit in a handful and are impossible,** so they win. It only
-  gives a count in place of that when the count is over a handful (breakage.stet). That the count has
-  just the clues that a player meets, once each, is only tested.
+- **When a break says to cite clues, they fit in a handful and are impossible.** Any other real break
+  gives a count that's over a handful (breakage.stet). That these are just the clues that a player
+  meets, once each, and that citing them on the page wins, are only tested.
 
 ### Drawing
 
@@ -213,7 +214,7 @@ below, a mark is *needed* if the page's deduction fails without it.
 - That hints agree with the board and lead to a real break, after any one guess or random pencil work.
 - That a proof which has emptied a cell ends by saying so.
 - That the pencil stays quick. test/penciling.mjs fills 5 by 5 grids with marks in Chromium, where a
-  press has usually taken 5 ms, and at worst about 25.
+  press has usually taken 5 ms, and at worst about 35.
 - That the page works without WebAssembly (test/hardened.mjs). With a JIT, Book IV's exercises have
   usually opened in a quarter of a second in Chromium, and without one in three seconds.
 - That trying clues leaves the pencil marks, their saved copy and Undo as they were.
