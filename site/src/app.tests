@@ -36,6 +36,18 @@ test "a proof leads on to the next puzzle" {
   expect tab.texts(css("h2")) == ["Proposition 2. This grid has no solution."]
 }
 
+test "the last proposition leads on to Book IV's first exercise" {
+  set_time_limit(5m)
+  tab = open_tab("/?proposition=24")
+  try_clues(tab, "A1 + A2 = 7, B2 + B3 = 7, C2 + C3 = 9, A4 + B4 + A5 = 9, A2 < A3, A5 < A4")
+  expect tab.texts(css(".credit")) == ["Extra credit. Not one of your clues can be dropped."]
+  tab.click("Next puzzle")
+  wait(1s)
+  expect tab.address() == "/?book=IV&exercise=1"
+  listed = tab.texts(css(".citation"))
+  expect listed.size == 15 and listed[0] == "A1 + B1 = 7" and listed[14] == "D4 < C4"
+}
+
 test "an address that names no puzzle says so" {
   tab = open_tab(
     each("/?proposition=25", "/?proposition=0", "/?proposition=x", "/?exercise=5", "/?book=II")

@@ -20,6 +20,22 @@ test "a clue is cited and dropped from the list or from the board" {
   expect cited(tab) == "C4 + D4 = 5"
 }
 
+test "the clue under the pointer is pointed out in the list and on the board, and isn't cited" {
+  tab = open_tab("/?proposition=1")
+  all = proposition(1).clues
+  for (target, label) in [
+    ("C4 + D4 = 5", "C4 + D4 = 5"),
+    (css("[data-clue='A1 < A2']"), "A1 < A2"),
+  ] {
+    tab.hover(target)
+    expect tab.texts(css(".citation.is-pointed")) == [label]
+    expect clues_in(tab, ".easel", "pointed", all) == clues(label)
+  }
+
+  tab.hover(css("h1"))
+  expect tab.count(css(".is-pointed")) == 0 and cited(tab) == ""
+}
+
 test "more than a handful can't be cited" {
   tab = open_tab("/")
   press_clues(tab, "{first_core}, C1 < D1, B4 < B3, C4 + D4 = 5")

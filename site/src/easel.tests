@@ -1,6 +1,6 @@
 import test_tabs { BrowserTab, becomes_true, css, open_tab }
 import ./helpers { cell }
-import ./playing { choose, marks_in, submit, try_clues }
+import ./playing { choose, guesses, marks_in, submit, try_clues }
 
 with test_tabs
 
@@ -36,6 +36,19 @@ test "Tab passes a rejection's grid in one stop, either way, and leaves it on sh
 
   expect tab.is_visible("Not impossible yet.")
   expect grid.size == 16 and tab.texts(css(".digit")) == grid
+}
+
+test "the pencil's keys wait until Enter or Space on a cell has put a rejection away" {
+  tab = open_tab("/?proposition=1")
+  try_clues(tab, "A1 < A2")
+  tab_to_grid(tab, "tab")
+  expect tab.is_focused(css("#cell-A1"))
+  tab.press("3")
+  expect tab.is_visible("Not impossible yet.")
+  tab.press(each("enter", "space"))
+  expect not tab.is_visible("Not impossible yet.") and tab.count(css(".digit")) == 0
+  tab.press("3")
+  expect tab.texts(css("[data-cell=A1] .digit")) == ["3"] and guesses(tab) == "A1=3"
 }
 
 // `jump` is how a screen reader moves the focus, and `resume` is the way back from a rejection.

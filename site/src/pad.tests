@@ -43,6 +43,15 @@ test "the keyboard does all that the pad does, and stays inside the grid" {
   expect tab.texts(css("[data-cell=D2] .digit")) == ["3"]
 }
 
+test "crossing out a digit rubs out the one that's written there, and one Undo brings that back" {
+  tab = open_tab("/?proposition=1")
+  pencil(tab, "B2=2 B2-1")
+  expect tab.count(css(".digit")) == 0
+  expect ["B2", "D2"].map(cell => marks_in(tab, ".easel", cell)) == ["234", "1234"]
+  tab.click("Undo")
+  expect tab.texts(css("[data-cell=B2] .digit")) == ["2"] and marks_in(tab, ".easel", "D2") == "134"
+}
+
 test "erasing everything can be undone, and redone" {
   tab = open_tab("/")
   choose(tab, "A3")

@@ -4,7 +4,7 @@ import ./books { clues_of }
 import ./grid { cell_at }
 import ./helpers { proposition }
 import ./notes { Note, Notes }
-import ./playing { choose, cited, first_core, labels, marks_in, submit, try_clues }
+import ./playing { choose, cited, first_core, labels, marks_in, pencil, submit, try_clues }
 import ./work { Work }
 
 with test_tabs
@@ -21,6 +21,18 @@ test "pencil marks and cited clues outlast a reload, and belong to their own puz
   expect cited(tab) == "A1 < A2"
   tab.visit("/?proposition=2")
   expect marks_in(tab, ".easel", "B2") == "1234" and cited(tab) == ""
+}
+
+test "Undo doesn't outlast a reload, even after Erase all, which leaves the cited clues" {
+  tab = open_tab("/?proposition=1")
+  tab.click("A1 < A2")
+  pencil(tab, "B2=2")
+  tab.click("Erase all")
+  expect tab.is_enabled("Undo")
+  tab.reload()
+  expect tab.count(css(".digit, .struck")) == 0 and tab.count(css(".left")) == 64
+  expect ["Undo", "Redo", "Erase all"].all(button => tab.is_disabled(button))
+  expect cited(tab) == "A1 < A2"
 }
 
 test "the contents show the best result, which a worse try doesn't take away" {

@@ -58,6 +58,17 @@ test "the keyboard goes there and back too" {
   expect shown(tab) == [] and tab.is_focused(css("#cell-B3"))
 }
 
+test "putting the reasons away closes every step, and the focus goes back to the break's mark" {
+  tab = open_tab("/?proposition=1")
+  pencil(tab, "A2-1 B2-1 B2-2 B2-3 B2-4")
+  expect tab.has_text(css(".breakage"), "Now no digit is left for B2.")
+  tab.click("B2 isn't 2")
+  tab.click(css(".reasons .need", text: "A2 isn't 1"))
+  expect shown(tab) == ["Why A2 isn't 1", first_step]
+  tab.click("Put the reasons away")
+  expect shown(tab) == [] and tab.is_focused(css(".remarks .need", text: "B2 isn't 2"))
+}
+
 test "written digits account for what they take, and lead on to their own cell's digits" {
   tab = open_tab("/?proposition=1")
   pencil(tab, "B2=2 B1=1 D3=4")
