@@ -1,7 +1,7 @@
 #!/usr/bin/env node
 // Times a rejection in Chromium, on the built site, with written digits that are hard to build on.
-import { setTimeout as sleep } from "node:timers/promises";
-import { call, open, shutDown } from "./support/browser.mjs";
+import { equal } from "node:assert/strict";
+import { withBrowser } from "./support/browser.mjs";
 
 // In milliseconds. This leaves room for a slow machine that's running other tests.
 const limit = 1000;
@@ -24,56 +24,27 @@ const cases = [
 ];
 
 // This runs in the page.
-async function play(clues, rows) {
-  const named = (name) =>
-    [...document.querySelectorAll("button")].find(
-      (button) => (button.ariaLabel ?? button.textContent) === name,
-    );
-
-  async function press(element) {
-    const started = performance.now();
-    element.dispatchEvent(new MouseEvent("click", { bubbles: true }));
-    await new Promise((resolve) => {
-      const { port1, port2 } = new MessageChannel();
-      port1.onmessage = resolve;
-      port2.postMessage(0);
-    });
-    document.body.getBoundingClientRect();
-    return performance.now() - started;
-  }
-
+async function play({ all, named, press }, clues, rows) {
   for (const [cell, digit] of [...rows.replaceAll(" ", "")].entries()) {
-    await press(document.querySelectorAll(".target")[cell]);
+    await press(all(".target")[cell]);
     if (digit !== "0") await press(named(`Write ${digit}`));
   }
 
   for (const clue of clues) await press(named(clue));
   const time = Math.round(await press(named("These can't all be true")));
-  const kept = document.querySelectorAll(".digit.is-mine").length;
+  const kept = all(".digit.is-mine").length;
   if (kept === 0) throw new Error("The grid wasn't drawn in time.");
   localStorage.clear();
   return { time, kept };
 }
 
-async function checkCase([number, clues, rows]) {
-  const started = Date.now();
-  const { targetId, sessionId } = await open(`/?proposition=${number}`);
-  const evaluate = (expression) =>
-    call("Runtime.evaluate", { expression, awaitPromise: true, returnByValue: true }, sessionId);
-  while ((await evaluate(`document.querySelectorAll(".target").length`))?.result.value !== 25) {
-    if (Date.now() - started > 25_000) throw new Error(`Proposition ${number} never appeared.`);
-    await sleep(50);
+await withBrowser({}, async ({ visit }) => {
+  for (const [number, clues, rows] of cases) {
+    await visit(`/?proposition=${number}`, async (page) => {
+      equal((await page.waitFor(".target")).length, 25);
+      const { time, kept } = await page.evaluate(play, clues, rows);
+      console.log(`Keeping ${kept} of ${rows} took ${time} ms.`);
+      if (time > limit) throw new Error("A rejection is too slow.");
+    });
   }
-
-  const { result, exceptionDetails } = await evaluate(`(${play})(...${JSON.stringify([clues, rows])})`);
-  if (exceptionDetails) throw new Error(result.description);
-  console.log(`Keeping ${result.value.kept} of ${rows} took ${result.value.time} ms.`);
-  if (result.value.time > limit) throw new Error("A rejection is too slow.");
-  await call("Target.closeTarget", { targetId });
-}
-
-try {
-  for (const each of cases) await checkCase(each);
-} finally {
-  await shutDown();
-}
+});
