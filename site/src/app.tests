@@ -36,6 +36,7 @@ test "a proof leads on to the next puzzle" {
   expect tab.texts(css("h2")) == ["Proposition 2. This grid has no solution."]
 }
 
+// test/no_worker.mjs does the same in a browser where no worker will start.
 test "the last proposition leads on to Book IV's first exercise" {
   set_time_limit(5m)
   tab = open_tab("/?proposition=24")

@@ -11,13 +11,14 @@ const chromium = process.env.CHROME_PATH ?? "chromium";
 
 // Runs `script` with a fresh Chromium, and then shuts that down. `patience` is how many milliseconds
 // a page may take to show something, and leaves room for a slow machine that's running other tests.
-export async function withBrowser({ flags = [], patience = 25_000 }, script) {
+// The site is served without any file whose path `isWithheld`.
+export async function withBrowser({ flags = [], patience = 25_000, isWithheld = () => false }, script) {
   if (spawnSync(chromium, ["--version"]).error) {
     writeFileSync(process.env.SKIP_FILE, "Chromium isn't installed.");
     return;
   }
 
-  const server = await serveSite();
+  const server = await serveSite(isWithheld);
   let workers = 0;
   const { call, shutDown } = launch(flags, ({ method, params }) => {
     if (method === "Target.targetCreated" && params.targetInfo.type === "worker") workers++;
@@ -41,9 +42,10 @@ export async function withBrowser({ flags = [], patience = 25_000 }, script) {
   }
 }
 
-async function serveSite() {
+async function serveSite(isWithheld) {
   const server = createServer((request, response) => {
     const { pathname } = new URL(request.url, "http://localhost");
+    if (isWithheld(pathname)) return response.writeHead(404).end();
     const file = join(process.env.SITE, pathname === "/" ? "index.html" : pathname);
     try {
       const body = readFileSync(file);
