@@ -231,7 +231,7 @@ penciling, model and reader.
 | Part | Files |
 |-|-|
 | The rules, and judging | grid, clue, solver, verdict, puzzle, and closest, which builds a rejection's grid |
-| Proofs | marks, ways, reason, argument, and explain and narrate, which find and word them |
+| Proofs | candidates, ways, reason, argument, and explain and narrate, which find and word them |
 | Puzzles | books, exercises, compose, scatter, place |
 | The player's work | notes, work, hint, honors, listing, keys, and session and progress, which hold the state |
 | Guesses, reasons and breaks | ruling, ledger, account, breakage |

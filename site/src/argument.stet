@@ -1,14 +1,14 @@
 // An argument is a chain of deductions that starts from a blank grid and ends in a contradiction.
 import ./clue { Clue, is_impossible, is_solution }
 import ./grid { Grid, Side }
-import ./marks { Marks }
+import ./candidates { Candidates }
 import ./reason { Reason, follow, is_sound }
 
 // `after` is none for the step that meets the contradiction.
-pub data Step { reason: Reason, before: Marks, after: Marks? }
+pub data Step { reason: Reason, before: Candidates, after: Candidates? }
 
 pub type Argument { pub readonly side: Side, pub readonly steps: List<Step> }
-  claim @steps.size > 0 and @steps[0].before == Marks.everything(@side)
+  claim @steps.size > 0 and @steps[0].before == Candidates.everything(@side)
   claim every i in 1..@steps.size { @steps[i - 1].after == some(@steps[i].before) }
   claim every step in @steps { is_sound(@side, step.reason, step.before, step.after) }
   claim @steps[@steps.size - 1].after is none
@@ -17,11 +17,11 @@ pub type Argument { pub readonly side: Side, pub readonly steps: List<Step> }
 pub fn Argument.check(side: Side, reasons: [Reason]) -> Argument? {
   claim if result is some(argument) { argument.side == side }
 
-  var steps = List<Step>(), marks = Marks.everything(side)
+  var steps = List<Step>(), candidates = Candidates.everything(side)
   for reason in reasons {
-    after = follow(side, reason, marks)
-    steps.push(Step { reason, before: marks, after })
-    marks = after else return Argument { side, steps }
+    after = follow(side, reason, candidates)
+    steps.push(Step { reason, before: candidates, after })
+    candidates = after else return Argument { side, steps }
   }
 
   none

@@ -38,20 +38,20 @@ text { text-anchor: middle; dominant-baseline: central; fill: var(--ink); }
 .band-edge.is-broken { stroke: var(--red); stroke-width: 6; }
 
 .digit { font: 50px var(--font-figures); }
-.mark text { font: 700 26px var(--font-figures); }
+.candidate text { font: 700 26px var(--font-figures); }
 .cell.is-lit text { font-weight: 700; fill: var(--blue); }
 .cell.is-broken text { font-weight: 700; fill: var(--red); }
 .cell.is-dimmed text { font-weight: 400; fill: var(--ghost-ink); }
-.cell .mark.struck text { font-weight: 400; fill: var(--faded); opacity: 0.7; }
+.cell .candidate.struck text { font-weight: 400; fill: var(--faded); opacity: 0.7; }
 .struck path { stroke: var(--red); stroke-width: 2.5; stroke-linecap: round; }
 
 .is-live .seal { cursor: pointer; }
 @media (hover: hover) {
   .seal.is-pointed:not(.is-used) .reach { fill: var(--edge); opacity: 0.35; }
 }
-.is-live .mark text { font-size: 22px; }
+.is-live .candidate text { font-size: 22px; }
 .is-live .struck path { stroke: var(--ghost-ink); stroke-width: 1.5; }
-.is-live .cell .mark.struck text { opacity: 0.3; }
+.is-live .cell .candidate.struck text { opacity: 0.3; }
 
 /* A guess has a dashed ring and leans, so that it doesn't take color to see one. A mark that a
    reason or a break needs is bold, on a disc. */
@@ -61,9 +61,9 @@ text { text-anchor: middle; dominant-baseline: central; fill: var(--ink); }
 .ring.is-guess.is-needed { fill: var(--guess-wash); }
 
 .board .cell .digit.is-needed,
-.board .cell .mark.is-needed text { font-weight: 700; fill: var(--blue); opacity: 1; }
+.board .cell .candidate.is-needed text { font-weight: 700; fill: var(--blue); opacity: 1; }
 .board .cell .digit.is-guess,
-.board .cell .mark.is-guess text { font-style: italic; fill: var(--guess); opacity: 1; }
+.board .cell .candidate.is-guess text { font-style: italic; fill: var(--guess); opacity: 1; }
 .board .is-needed path { stroke: var(--blue); }
 .board .is-guess path { stroke: var(--guess); }
 

@@ -3,8 +3,8 @@ import ./grid { Digit, Side, cell_name, column_name }
 import ./notes { Mark, Note }
 import ./scene { Scene, SceneCell, SceneClue }
 import ./shapes {
-  band_path, cage_path, cell_size, corner_of, covered_place, mark_place, raised_place, reach_of,
-  rules_path, seal_place, sign_angle, view_box,
+  band_path, cage_path, cell_size, corner_of, covered_place, candidate_place, raised_place,
+  reach_of, rules_path, seal_place, sign_angle, view_box,
 }
 
 // A picture that's only for looking at.
@@ -72,13 +72,15 @@ view CellContents(side: Side, shown: SceneCell) {
     match shown.content {
       :blank => {}
       :digit(digit) => <Written side={side} shown={shown} digit={digit}/>
-      :marks(left, struck) => {
+      :candidates(left, struck) => {
         for digit in left {
-          place = mark_place(side, digit)
-          <g class="mark left" transform="translate({place.x} {place.y})"><text>"{digit}"</text></g>
+          place = candidate_place(side, digit)
+          <g class="candidate left" transform="translate({place.x} {place.y})">
+            <text>"{digit}"</text>
+          </g>
         }
         for digit in struck {
-          place = mark_place(side, digit)
+          place = candidate_place(side, digit)
           <Crossing shown={shown} digit={digit} transform="translate({place.x} {place.y})"/>
         }
       }
@@ -128,7 +130,7 @@ view Crossing(shown: SceneCell, digit: Digit, ...g) {
   mark = Mark.crossed(Note { cell: shown.cell, digit })
   (is_guess, is_needed) = (shown.guesses.has(mark), shown.needed.has(mark))
 
-  <g class="mark struck" class.is-guess={is_guess} class.is-needed={is_needed} ...>
+  <g class="candidate struck" class.is-guess={is_guess} class.is-needed={is_needed} ...>
     if is_guess or is_needed {
       <circle class="ring" class.is-guess={is_guess} class.is-needed={is_needed} r="11"/>
     }

@@ -3,14 +3,14 @@ import ./account { accounts_of }
 import ./clue { Clue, is_impossible, is_solution }
 import ./grid { Grid }
 import ./ledger { Ledger, way_back_holds }
-import ./marks { Marks }
+import ./candidates { Candidates }
 import ./notes { Mark, left_by }
 import ./puzzle { Puzzle }
 import ./reason { Reason }
 import ./ruling { fits, has_none_to_spare, pared }
 
 // `left` is what the break's words go by, which for a real one leaves out the guesses.
-pub data Breakage { reason: Reason, is_real: Bool, left: Marks, needs: List<Mark> }
+pub data Breakage { reason: Reason, is_real: Bool, left: Candidates, needs: List<Mark> }
 
 pub fn breakage_of(puzzle: Puzzle, ledger: Ledger) -> Breakage? {
   // No grid fits the marks that are listed and the one clue, if any, that's said to break.

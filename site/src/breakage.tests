@@ -46,7 +46,7 @@ test "after any pencil work, a break is of the right kind, and lists just the ma
       notes.write(note.cell, note.digit)
     }
 
-    marks = notes.listed(puzzle.side)
+    marks = notes.marks(puzzle.side)
     ledger = Ledger(puzzle.side, puzzle.clues, notes)
     real = puzzle.break_in(board_of(puzzle.side, ledger.following))
     found = breakage_of(puzzle, ledger)

@@ -1,7 +1,7 @@
 import json
 import test_tabs { BrowserTab, css, open_blank_tab, open_tab, wait }
 import ./honors { Honors }
-import ./playing { choose, cited, marks_in, press_clues, try_clues }
+import ./playing { choose, cited, candidates_in, press_clues, try_clues }
 
 with test_tabs
 
@@ -51,7 +51,7 @@ test "the contents list an exercise for as long as it has a mark, a citation or 
   tab.click("Exercise 300")
   wait(1s)
   expect tab.count(css("dialog")) == 0 and tab.address() == "/?book=I&exercise=300"
-  expect marks_in(tab, ".easel", "C3") == "134"
+  expect candidates_in(tab, ".easel", "C3") == "134"
 
   tab.click("Erase all")
   expect glance(tab) == "1000 7 59"

@@ -9,10 +9,10 @@
   stroke-dasharray: none;
 }
 
-/* A finger is too blunt for a single mark, so only a mouse can cross one out in place. */
-.mark-target { fill: var(--red); opacity: 0; pointer-events: none; cursor: pointer; }
+/* A finger is too blunt for a single candidate, so only a mouse can cross one out in place. */
+.candidate-target { fill: var(--red); opacity: 0; pointer-events: none; cursor: pointer; }
 @media (hover: hover) {
   .target:hover { fill: var(--ink); fill-opacity: 0.05; }
-  .mark-target { pointer-events: auto; }
-  .mark-target:hover { opacity: 0.2; }
+  .candidate-target { pointer-events: auto; }
+  .candidate-target:hover { opacity: 0.2; }
 }

@@ -3,7 +3,7 @@ import ./board { Badge, Ground, Sheet }
 import ./grid { Cell, Side, cell_name }
 import ./scene { Scene, SceneCell }
 import ./session { session }
-import ./shapes { corner_of, mark_place }
+import ./shapes { corner_of, candidate_place }
 
 pub fn focus_cell(cell: Cell) { Window.focus("cell-{cell_name(cell)}") }
 
@@ -54,11 +54,11 @@ view Target(side: Side, shown: SceneCell, game: session) {
       on.keydown.enter={press()}
       on.keydown.space.prevent={press()}
     />
-    if has_cursor and shown.content is :marks(..) {
+    if has_cursor and shown.content is :candidates(..) {
       for digit in 1..=side {
-        place = mark_place(side, digit)
+        place = candidate_place(side, digit)
         <circle
-          class="mark-target"
+          class="candidate-target"
           cx={place.x}
           cy={place.y}
           r="12"

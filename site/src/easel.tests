@@ -1,6 +1,6 @@
 import test_tabs { BrowserTab, becomes_true, css, open_tab }
 import ./helpers { cell }
-import ./playing { choose, guesses, marks_in, submit, try_clues }
+import ./playing { choose, guesses, candidates_in, submit, try_clues }
 
 with test_tabs
 
@@ -20,7 +20,8 @@ test "the keys work as soon as Tab reaches the grid" {
   for key in ["2", "right", "e"] { tab.press(key) }
   expect tab.texts(css("[data-cell=A1] .digit")) == ["2"]
   expect tab.attribute(css(".has-cursor"), "id") == "cell-B1" and tab.is_visible("in B1")
-  expect tab.texts(css("[data-cell=B1] .struck")) == ["3"] and marks_in(tab, ".easel", "B1") == "14"
+  expect tab.texts(css("[data-cell=B1] .struck")) == ["3"]
+    and candidates_in(tab, ".easel", "B1") == "14"
 }
 
 test "Tab passes a rejection's grid in one stop, either way, and leaves it on show" {
@@ -73,7 +74,7 @@ test "however the focus comes to a cell, that cell is chosen, looks it and takes
 
   name = chosen(tab)
   tab.press("w")
-  expect marks_in(tab, ".easel", name) == "134"
+  expect candidates_in(tab, ".easel", name) == "134"
   tab.press("3")
   expect tab.texts(css("[data-cell={name}] .digit")) == ["3"]
   tab.press("down")
@@ -99,17 +100,17 @@ test "the arrows scroll the page until a cell is chosen" {
   expect tab.count(css(".has-cursor")) == 0
 }
 
-// The focus comes as the button goes down, so the cell's marks can be pressed before it's up again.
-test "the click that chooses a cell doesn't cross out the mark that's under it" {
+// The focus comes as the button goes down, so the cell's candidates can be pressed before it's up.
+test "the click that chooses a cell doesn't cross out the candidate that's under it" {
   set_time_limit(120s)
   tab = open_tab("/?proposition=1")
-  mark = tab.bounding_boxes(css("[data-cell=D3] .left"))[0]
+  digit = tab.bounding_boxes(css("[data-cell=D3] .left"))[0]
   target = tab.bounding_box(css("#cell-D3"))
-  (x, y) = (mark.x + mark.width / 2.0 - target.x, mark.y + mark.height / 2.0 - target.y)
+  (x, y) = (digit.x + digit.width / 2.0 - target.x, digit.y + digit.height / 2.0 - target.y)
   tab.point_at(css("#cell-D3"), x, y)
   for left in ["1234", "234"] {
     tab.pointer_down()
     tab.pointer_up()
-    expect tab.is_visible("in D3") and marks_in(tab, ".easel", "D3") == left
+    expect tab.is_visible("in D3") and candidates_in(tab, ".easel", "D3") == left
   }
 }

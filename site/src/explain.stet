@@ -4,7 +4,7 @@ import random
 import ./argument { Argument }
 import ./clue { Clue }
 import ./grid { Cell, Line, Side, cells_of, lines_of }
-import ./marks { Marks }
+import ./candidates { Candidates }
 import ./reason { Reason, follow, is_sound }
 
 // How many orders of the clues to try, in search of the shortest argument.
@@ -59,22 +59,22 @@ fn end_at_empty_cell(argument: Argument) -> Argument {
   argument
 }
 
-// The plainest reason why these marks can't be right, if one step is enough to show it.
-pub fn find_break(side: Side, clues: [Clue], marks: Marks) -> Reason? {
-  // No grid fits the marks and the one clue, if any, that's said to break.
-  claim if result is some(reason) { is_sound(side, reason, marks, none) }
+// The plainest reason why these candidates can't be right, if one step is enough to show it.
+pub fn find_break(side: Side, clues: [Clue], candidates: Candidates) -> Reason? {
+  // No grid fits the candidates and the one clue, if any, that's said to break.
+  claim if result is some(reason) { is_sound(side, reason, candidates, none) }
 
-  reasons_by_ease(side, clues).first_where(reason => follow(side, reason, marks) is none)
+  reasons_by_ease(side, clues).first_where(reason => follow(side, reason, candidates) is none)
 }
 
 // Always takes the easiest deduction that strikes something out, and then cuts what wasn't needed.
 fn draft(side: Side, clues: [Clue]) -> List<Reason>? {
   choices = reasons_by_ease(side, clues)
-  var marks = Marks.everything(side), reasons = List<Reason>()
+  var candidates = Candidates.everything(side), reasons = List<Reason>()
   loop {
-    reason = try choices.first_where(it => follow(side, it, marks) != some(marks))
+    reason = try choices.first_where(it => follow(side, it, candidates) != some(candidates))
     reasons.push(reason)
-    marks = follow(side, reason, marks) else return prune(side, reasons)
+    candidates = follow(side, reason, candidates) else return prune(side, reasons)
   }
 }
 
@@ -91,14 +91,14 @@ fn prune(side: Side, take reasons: List<Reason>) -> List<Reason> {
 
 // Stops at the first point where a contradiction is in plain sight, and ends on the plainest one.
 fn end_early(side: Side, clues: [Clue], reasons: [Reason]) -> List<Reason> {
-  var marks = Marks.everything(side)
+  var candidates = Candidates.everything(side)
   for i, reason in reasons {
-    if find_break(side, clues, marks) is some(ending) {
+    if find_break(side, clues, candidates) is some(ending) {
       shorter = prune(side, reasons[..i] + [ending])
       return if shorter.size < reasons.size { end_early(side, clues, shorter) } else { shorter }
     }
 
-    marks = follow(side, reason, marks) else break
+    candidates = follow(side, reason, candidates) else break
   }
 
   reasons

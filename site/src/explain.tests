@@ -1,4 +1,4 @@
-import ./helpers { Sketch, cell, clues, marks_of }
+import ./helpers { Sketch, cell, clues, candidates_of }
 import ./solver { solve }
 
 test "a chain that's too long is followed from one end to the other" {
@@ -34,10 +34,10 @@ test "an argument is only found for impossible clues, and each step does some wo
 
 test "the break that's reported is the plainest" {
   less = clues("A1 < B1")
-  expect find_break(3, less, marks_of(". . . / . . . / . . .")) is none
-  expect find_break(3, less, marks_of("3 . . / . . . / . . .")) == :clue(less[0])
-  expect find_break(3, less, marks_of("- . . / . . . / . . .")) == :settled(cell("A1"))
-  expect find_break(3, [], marks_of("12 12 12 / . . . / . . .")) == :only_place(:row(0), 3)
-  expect find_break(3, [], marks_of("1 . . / . . . / 1 . ."))
+  expect find_break(3, less, candidates_of(". . . / . . . / . . .")) is none
+  expect find_break(3, less, candidates_of("3 . . / . . . / . . .")) == :clue(less[0])
+  expect find_break(3, less, candidates_of("- . . / . . . / . . .")) == :settled(cell("A1"))
+  expect find_break(3, [], candidates_of("12 12 12 / . . . / . . .")) == :only_place(:row(0), 3)
+  expect find_break(3, [], candidates_of("1 . . / . . . / 1 . ."))
     == :crowded([cell("A1"), cell("A3")], :column(0))
 }

@@ -1,6 +1,6 @@
 import test_tabs { css, open_tab }
 import ./helpers { clues }
-import ./playing { choose, marks_in }
+import ./playing { choose, candidates_in }
 
 test "the example's core is the one that the words describe" {
   expect example()?.core == some(clues("A1 + B1 = 5, B1 < C1"))
@@ -12,7 +12,7 @@ test "the help shows the contradiction that it tells of, and keeps the keys to i
   choose(tab, "A1")
   tab.click("How to play")
   figure = "dialog li:nth-child(2)"
-  expect marks_in(tab, figure, "B1") == "23"
+  expect candidates_in(tab, figure, "B1") == "23"
   expect tab.texts(css("{figure} [data-cell=C1] .digit")) == ["1"]
   expect tab.attribute(css("{figure} .seal.is-broken"), "data-clue") == "B1 < C1"
   tab.press("2")

@@ -2,7 +2,7 @@ import random { Rng }
 import ./books { Number, book_of, clues_of }
 import ./clue { Clue, parse_clues }
 import ./grid { Cell, Grid, Side, are_adjacent, cell_at, cells_of, parse_cell }
-import ./marks { Marks }
+import ./candidates { Candidates }
 import ./model { Reading, latin_squares }
 import ./puzzle { Puzzle }
 
@@ -69,20 +69,20 @@ pub fn barely_impossible(side: Side, seed: Int) -> List<Clue> {
   drawn
 }
 
-// Reads marks that are written row by row, as in "12 . 3 / . - . / . . .". A dot is a cell that
-// still has every digit, and a dash is one that has none.
-pub fn marks_of(text: Str) -> Marks {
+// Reads candidates that are written row by row, as in "12 . 3 / . - . / . . .". A dot is a cell
+// that still has every digit, and a dash is one that has none.
+pub fn candidates_of(text: Str) -> Candidates {
   rows = text.split('/').list()
-  var marks = Marks.everything(rows.size)
+  var candidates = Candidates.everything(rows.size)
   for row, cells in rows {
     for column, left in cells.words().list() {
       for digit in 1..=rows.size {
         if left != "." and not left.contains("{digit}") {
-          marks.strike(cell_at(row, column), digit)
+          candidates.strike(cell_at(row, column), digit)
         }
       }
     }
   }
 
-  marks
+  candidates
 }

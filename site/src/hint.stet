@@ -3,7 +3,7 @@ import ./argument { Step }
 import ./clue { Clue }
 import ./grid { Side, cells_of }
 import ./ledger { Ledger, without_guesses }
-import ./marks { Marks }
+import ./candidates { Candidates }
 import ./notes { Note, Notes, left_by }
 import ./puzzle { Puzzle }
 
@@ -20,7 +20,7 @@ pub fn next_hint(puzzle: Puzzle, notes: Notes, cited: [Clue]) -> Hint? {
 
   (side, steps) = (puzzle.side, puzzle.argument.steps)
   sound = without_guesses(side, puzzle.clues, notes)
-  at = first_lacking(side, steps, sound.marks(side))
+  at = first_lacking(side, steps, sound.candidates(side))
     else return :blame(try puzzle.core.first_where(clue => not cited.has(clue)))
   if holds_up(puzzle, sound, at) { return :deduce(steps[at]) }
 
@@ -37,8 +37,8 @@ pub fn is_hint_left(puzzle: Puzzle, ledger: Ledger, cited: [Clue]) -> Bool {
     or not puzzle.core.all(clue => cited.has(clue))
 }
 
-fn first_lacking(side: Side, steps: [Step], marks: Marks) -> Size? {
-  steps.find_where(step => struck_by(side, step).any(note => marks.allows(note.cell, note.digit)))
+fn first_lacking(side: Side, steps: [Step], left: Candidates) -> Size? {
+  steps.find_where(step => struck_by(side, step).any(note => left.allows(note.cell, note.digit)))
 }
 
 // Whether the step would follow once it was penciled in, and leave no earlier one lacking. It may
@@ -46,7 +46,8 @@ fn first_lacking(side: Side, steps: [Step], marks: Marks) -> Size? {
 fn holds_up(puzzle: Puzzle, take notes: Notes, at: Size) -> Bool {
   (side, steps) = (puzzle.side, puzzle.argument.steps)
   pencil_in(side, steps[at], edit notes)
-  first_lacking(side, steps[..=at], without_guesses(side, puzzle.clues, notes).marks(side)) is none
+  first_lacking(side, steps[..=at], without_guesses(side, puzzle.clues, notes).candidates(side))
+    is none
 }
 
 // A guess that's written over an earlier step's crossing goes too, or the board would gainsay the
@@ -56,7 +57,7 @@ pub fn pencil_in(side: Side, step: Step, edit notes: Notes) {
   notes.written.retain((cell, digit) => step.before.allows(cell, digit))
 }
 
-// The marks that a step strikes out.
+// The candidates that a step strikes out.
 fn struck_by(side: Side, step: Step) -> List<Note> {
   after = step.after else return []
   cells_of(side)

@@ -11,10 +11,9 @@ fn take_hints(puzzle: Puzzle, edit notes: Notes) -> Int {
   while next_hint(puzzle, notes, []) is some(:deduce(step)) {
     expect is_hint_left(puzzle, ledger, puzzle.core)
     pencil_in(puzzle.side, step, edit notes)
-    (marks, known) = (notes.marks(puzzle.side), step.after else panic("a hint strikes something"))
-    for it in cells_of(puzzle.side) {
-      expect marks.digits(it).all(digit => known.allows(it, digit))
-    }
+    (left, known) =
+      (notes.candidates(puzzle.side), step.after else panic("a hint strikes something"))
+    for it in cells_of(puzzle.side) { expect left.digits(it).all(digit => known.allows(it, digit)) }
 
     ledger = Ledger(puzzle.side, puzzle.clues, notes)
     expect struck_by(puzzle.side, step).all(note => not ledger.guesses.has(:crossed(note)))
@@ -34,10 +33,10 @@ test "hints lead from a blank grid to a break, and then name each clue to blame"
   number = each(1..=24)
   puzzle = Puzzle.of(book_of(number).recipe().side, clues_of(number)) else panic("it's a puzzle")
   var notes = Notes {}
-  expect find_break(puzzle.side, puzzle.clues, notes.marks(puzzle.side)) is none
+  expect find_break(puzzle.side, puzzle.clues, notes.candidates(puzzle.side)) is none
   expect take_hints(puzzle, edit notes) == puzzle.argument.steps.size - 1
   expect Ledger(puzzle.side, puzzle.clues, notes).guesses == []
-  expect find_break(puzzle.side, puzzle.clues, notes.marks(puzzle.side)) is not none
+  expect find_break(puzzle.side, puzzle.clues, notes.candidates(puzzle.side)) is not none
 
   for i, clue in puzzle.core {
     expect next_hint(puzzle, notes, puzzle.core[..i]) == :blame(clue)
@@ -57,7 +56,7 @@ test "a hint rubs out a guess that it rules out, and leaves the others" {
 
 fn expect_hints_to_break(puzzle: Puzzle, take notes: Notes) {
   _ = take_hints(puzzle, edit notes)
-  expect find_break(puzzle.side, puzzle.clues, notes.marks(puzzle.side)) is not none
+  expect find_break(puzzle.side, puzzle.clues, notes.candidates(puzzle.side)) is not none
 }
 
 test "after any one guess, the hints agree with the board, and lead to a break" {

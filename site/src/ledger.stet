@@ -41,11 +41,11 @@ spec fn are_grounded(side: Side, entries: Map<Note, Entry>, following: [Mark]) -
 pub fn Ledger.new(side: Side, clues: [Clue], notes: Notes) -> Ledger {
   claim result.side == side
   claim every mark: Mark {
-    notes.listed(side).has(mark) == (result.following.has(mark) or result.guesses.has(mark))
+    notes.marks(side).has(mark) == (result.following.has(mark) or result.guesses.has(mark))
   }
 
   deductions = reasons_by_ease(side, clues).map(reason => (reason, cells_read(side, reason)))
-  var entries = Map<Note, Entry>(), following = List<Mark>(), guesses = notes.listed(side)
+  var entries = Map<Note, Entry>(), following = List<Mark>(), guesses = notes.marks(side)
   var wanted = Set.of(guesses.flat_map(mark => to_rule_out(side, mark))).keys()
   var newest = List<Mark>(), steps = 0
   loop {

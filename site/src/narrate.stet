@@ -2,7 +2,7 @@
 import ./argument { Step }
 import ./clue { Clue }
 import ./grid { Cell, Digit, Side, cell_name, cells_of }
-import ./marks { Marks }
+import ./candidates { Candidates }
 import ./notes { Note }
 import ./reason { Reason }
 
@@ -20,7 +20,7 @@ pub fn narrate(side: Side, step: Step) -> Sentence {
 
 // Words a deduction as far as it rules out one digit, though it may rule out more. So a clue's
 // sentence doesn't say what's left in the cell, which would offer digits that the clue forbids.
-pub fn narrate_one(side: Side, reason: Reason, before: Marks, lost: Note) -> Sentence {
+pub fn narrate_one(side: Side, reason: Reason, before: Candidates, lost: Note) -> Sentence {
   var after = before
   after.strike(lost.cell, lost.digit)
   sentence = deduction(side, reason, before, after)
@@ -28,7 +28,7 @@ pub fn narrate_one(side: Side, reason: Reason, before: Marks, lost: Note) -> Sen
   Sentence { ..sentence, closing: ", {cell_name(lost.cell)} can't be {lost.digit}." }
 }
 
-fn deduction(side: Side, reason: Reason, before: Marks, after: Marks) -> Sentence {
+fn deduction(side: Side, reason: Reason, before: Candidates, after: Candidates) -> Sentence {
   changed = cells_of(side).filter(cell => before.digits(cell) != after.digits(cell))
   lost = before.digits_among(changed).filter(
     digit => changed.any(cell => before.allows(cell, digit) and not after.allows(cell, digit))
@@ -62,18 +62,18 @@ fn deduction(side: Side, reason: Reason, before: Marks, after: Marks) -> Sentenc
   }
 }
 
-// Says why the marks can't be right, given that following the reason from them breaks.
-pub fn contradiction(side: Side, reason: Reason, marks: Marks) -> Sentence {
+// Says why the candidates can't be right, given that following the reason from them breaks.
+pub fn contradiction(side: Side, reason: Reason, candidates: Candidates) -> Sentence {
   match reason {
     :clue(clue) | :reserved(clue, _) => {
-      known = premises(side, marks, clue.cells())
+      known = premises(side, candidates, clue.cells())
       lead = if known == "" { "There's" } else { "Now {known}, so there's" }
-      closing = if needs_a_repeat(marks, clue) { " without a repeat." } else { "." }
+      closing = if needs_a_repeat(candidates, clue) { " without a repeat." } else { "." }
       Sentence { opening: "{lead} no way to make ", clue, closing }
     }
     :settled(cell) => Sentence { opening: "Now no digit is left for {cell_name(cell)}." }
     :crowded(cells, line) => Sentence {
-      opening: "Now {contents(side, marks, cells)}, so {line.label()} has to repeat a digit.",
+      opening: "Now {contents(side, candidates, cells)}, so {line.label()} has to repeat a digit.",
     }
     :only_place(line, digit) => Sentence {
       opening: "Now {line.label()} needs a {digit}, and has no place left for one.",
@@ -82,25 +82,25 @@ pub fn contradiction(side: Side, reason: Reason, marks: Marks) -> Sentence {
 }
 
 // Whether a sum that can't be made could be, if digits were allowed to repeat in a line.
-fn needs_a_repeat(marks: Marks, clue: Clue) -> Bool {
+fn needs_a_repeat(candidates: Candidates, clue: Clue) -> Bool {
   :sum(cage, total) = clue else return false
   var totals: List<Int> = [0]
   for cell in cage {
-    totals = totals.flat_map(so_far => marks.digits(cell).map(digit => so_far + digit))
+    totals = totals.flat_map(so_far => candidates.digits(cell).map(digit => so_far + digit))
   }
 
   totals.has(total)
 }
 
 // What's known of these cells, leaving out those that could still be anything.
-fn premises(side: Side, marks: Marks, cells: [Cell]) -> Text {
-  contents(side, marks, cells.filter(cell => marks.digits(cell).size < side))
+fn premises(side: Side, candidates: Candidates, cells: [Cell]) -> Text {
+  contents(side, candidates, cells.filter(cell => candidates.digits(cell).size < side))
 }
 
 // Says what's left in the cells, as in "A1 is 3, and B1 and C1 are each 1 or 2".
-fn contents(side: Side, marks: Marks, cells: [Cell]) -> Text {
+fn contents(side: Side, candidates: Candidates, cells: [Cell]) -> Text {
   var alike = Map<List<Digit>, List<Cell>>()
-  for cell in cells { alike.get_or_insert(marks.digits(cell), []).push(cell) }
+  for cell in cells { alike.get_or_insert(candidates.digits(cell), []).push(cell) }
 
   listed(alike.map((digits, group) => clause(side, group, digits)), ", and ")
 }

@@ -1,13 +1,13 @@
 import random { Rng }
 import ./grid { lines_of }
-import ./helpers { cell, clue_about, clues, marks_of }
+import ./helpers { cell, clue_about, clues, candidates_of }
 import ./reader { Reader }
 import ./scatter { random_grid }
 import ./reason { follow }
 
-// The words for a step on a 4 by 4 grid, of which only the top row has been marked.
+// The words for a step on a 4 by 4 grid, of which only the top row has lost candidates.
 fn said(reason: Reason, top_row: Str) -> Text {
-  before = marks_of("{top_row} / . . . . / . . . . / . . . .")
+  before = candidates_of("{top_row} / . . . . / . . . . / . . . .")
   narrate(4, Step { reason, before, after: follow(4, reason, before) }).plain()
 }
 
@@ -48,7 +48,7 @@ test "each kind of contradiction is spelled out" {
 
 test "on a 5 by 5 grid, three crowded cells are all named, and so is every digit that's left" {
   rest = "/ . . . . . / . . . . . / . . . . . / . . . . ."
-  before = marks_of("12 23 . 13 . {rest}")
+  before = candidates_of("12 23 . 13 . {rest}")
   words = [Reason.crowded([cell("A1"), cell("B1"), cell("D1")], :row(0)), by_clue("B1 < C1")].map(
     reason => narrate(5, Step { reason, before, after: follow(5, reason, before) }).plain()
   )
@@ -58,7 +58,9 @@ test "on a 5 by 5 grid, three crowded cells are all named, and so is every digit
   ]
 }
 
-test "from any marks, a step's words are true, and tell a reader all that it found" (seed: u16) {
+test "from any candidates, a step's words are true, and tell a reader all that it found" (
+  seed: u16,
+) {
   var rng = random.new(seed)
   side = each(3, 4, 5)
   for _ in 0..20 { _ = check_words(side, random_step(edit rng, side)) }
@@ -108,7 +110,7 @@ fn kind_of(reason: Reason) -> Text {
 }
 
 fn random_step(edit rng: Rng, side: Side) -> Step {
-  var before = Marks.everything(side)
+  var before = Candidates.everything(side)
   for digit in 1..=side {
     chance = rng.below(10)
     for it in cells_of(side) {

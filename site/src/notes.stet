@@ -1,10 +1,11 @@
-// A player's pencil work. It has no say in a verdict, so it may be as wrong as they like.
+// A player's notes, which are all the marks that they've penciled. Notes have no say in a verdict,
+// so they may be as wrong as the player likes.
 import json { Json }
 import ./grid {
   Cell, Digit, Grid, Side, is_inside, are_in_line, cell_at, cell_name, cells_of, max_side,
   column_of, max_cells, row_of,
 }
-import ./marks { Marks }
+import ./candidates { Candidates }
 
 pub data Note is Json { cell: Cell, digit: Digit }
 pub data Notes is Json { written: Map<Cell, Digit> = Map(), crossed: List<Note> = [] }
@@ -18,8 +19,7 @@ pub fn Notes.is_crossed(self, cell: Cell, digit: Digit) -> Bool {
   @crossed.has(Note { cell, digit })
 }
 
-// Crosses the digit out, or puts it back. The cell shows its marks again, if it had been written
-// in.
+// Crosses the digit out, or puts it back. Any digit that's written in the cell is rubbed out.
 pub fn Notes.cross(edit self, cell: Cell, digit: Digit) {
   _ = @written.swap_remove(cell)
   note = Note { cell, digit }
@@ -68,7 +68,7 @@ pub fn Mark.removes(self, note: Note) -> Bool {
 }
 
 // Each mark once, in an order that doesn't depend on when it was made.
-pub fn Notes.listed(self, side: Side) -> List<Mark> {
+pub fn Notes.marks(self, side: Side) -> List<Mark> {
   claim every mark: Mark {
     result.has(mark) == match mark {
       :written(note) => @written.get(note.cell) == note.digit
@@ -134,11 +134,11 @@ pub fn Notes.rub_out(edit self, marks: [Mark]) {
   @crossed.retain(note => not marks.has(:crossed(note)))
 }
 
-pub fn Notes.marks(self, side: Side) -> Marks { left_by(side, @listed(side)) }
+pub fn Notes.candidates(self, side: Side) -> Candidates { left_by(side, @marks(side)) }
 
 // What these marks leave in each cell. A written digit is ruled out of its row and column here, and
-// not when it's written, so that rubbing it out brings the marks back.
-pub fn left_by(side: Side, marks: [Mark]) -> Marks {
+// not when it's written, so that rubbing it out brings the candidates back.
+pub fn left_by(side: Side, marks: [Mark]) -> Candidates {
   // No grid is lost in which the marks are all true.
   claim every grid: Grid {
     if grid.obeys_basic_rules(side) and every mark in marks { mark.is_true_of(side, grid) } {
@@ -146,7 +146,7 @@ pub fn left_by(side: Side, marks: [Mark]) -> Marks {
     }
   }
 
-  var left = Marks.everything(side)
+  var left = Candidates.everything(side)
   for mark in marks {
     match mark {
       :written(note) => clear_for(side, note, edit left)
@@ -162,7 +162,7 @@ pub fn left_by(side: Side, marks: [Mark]) -> Marks {
   left
 }
 
-fn clear_for(side: Side, written: Note, edit left: Marks) {
+fn clear_for(side: Side, written: Note, edit left: Candidates) {
   claim every grid: Grid {
     if (old left).admit(side, grid) and Mark.written(written).is_true_of(side, grid) {
       left.admit(side, grid)

@@ -1,5 +1,5 @@
 import test_tabs { BrowserTab, css, open_tab }
-import ./playing { choose, guesses, marks_in, pencil, submit, try_clues }
+import ./playing { choose, guesses, candidates_in, pencil, submit, try_clues }
 
 with test_tabs
 
@@ -9,7 +9,7 @@ test "the pad waits for a cell, and then writes and crosses out there" {
   choose(tab, "B2")
   tab.click("Cross out 3")
   tab.click("Cross out 4")
-  expect marks_in(tab, ".easel", "B2") == "12"
+  expect candidates_in(tab, ".easel", "B2") == "12"
   expect tab.texts(css("[data-cell=B2] .struck")) == ["3", "4"]
   expect tab.attribute("Cross out 3", "aria-pressed") == "true"
 
@@ -17,15 +17,15 @@ test "the pad waits for a cell, and then writes and crosses out there" {
   expect tab.attribute("Cross out 3", "aria-pressed") == "false"
   tab.click("Write 2")
   expect tab.texts(css("[data-cell=D2] .digit")) == ["2"]
-  expect ["B2", "D4", "A1"].map(cell => marks_in(tab, ".easel", cell)) == ["1", "134", "1234"]
+  expect ["B2", "D4", "A1"].map(cell => candidates_in(tab, ".easel", cell)) == ["1", "134", "1234"]
   expect tab.attribute(css("#cell-D4"), "aria-label") == "D4, could be 1 3 4"
 }
 
-test "a mark in the chosen cell is crossed out by pressing it" {
+test "a candidate in the chosen cell is crossed out by pressing it" {
   tab = open_tab("/")
   choose(tab, "D3")
-  tab.click(css(".mark-target:nth-of-type(2)"))
-  expect marks_in(tab, ".easel", "D3") == "134"
+  tab.click(css(".candidate-target:nth-of-type(2)"))
+  expect candidates_in(tab, ".easel", "D3") == "134"
 }
 
 test "the keyboard does all that the pad does, and stays inside the grid" {
@@ -34,11 +34,11 @@ test "the keyboard does all that the pad does, and stays inside the grid" {
   expect tab.count(css(".digit")) == 0
   choose(tab, "C1")
   for key in ["right", "right", "up", "down", "q", "r", "t", "5"] { tab.press(key) }
-  expect tab.is_focused(css("#cell-D2")) and marks_in(tab, ".easel", "D2") == "23"
+  expect tab.is_focused(css("#cell-D2")) and candidates_in(tab, ".easel", "D2") == "23"
   tab.press("3")
   expect tab.texts(css("[data-cell=D2] .digit")) == ["3"]
   tab.press("backspace")
-  expect marks_in(tab, ".easel", "D2") == "1234"
+  expect candidates_in(tab, ".easel", "D2") == "1234"
   tab.press("ctrl+z")
   expect tab.texts(css("[data-cell=D2] .digit")) == ["3"]
 }
@@ -47,9 +47,10 @@ test "crossing out a digit rubs out the one that's written there, and one Undo b
   tab = open_tab("/?proposition=1")
   pencil(tab, "B2=2 B2-1")
   expect tab.count(css(".digit")) == 0
-  expect ["B2", "D2"].map(cell => marks_in(tab, ".easel", cell)) == ["234", "1234"]
+  expect ["B2", "D2"].map(cell => candidates_in(tab, ".easel", cell)) == ["234", "1234"]
   tab.click("Undo")
-  expect tab.texts(css("[data-cell=B2] .digit")) == ["2"] and marks_in(tab, ".easel", "D2") == "134"
+  expect tab.texts(css("[data-cell=B2] .digit")) == ["2"]
+    and candidates_in(tab, ".easel", "D2") == "134"
 }
 
 test "erasing everything can be undone, and redone" {
@@ -57,11 +58,11 @@ test "erasing everything can be undone, and redone" {
   choose(tab, "A3")
   tab.click("Cross out 1")
   tab.click("Erase all")
-  expect marks_in(tab, ".easel", "A3") == "1234"
+  expect candidates_in(tab, ".easel", "A3") == "1234"
   tab.click("Undo")
-  expect marks_in(tab, ".easel", "A3") == "234"
+  expect candidates_in(tab, ".easel", "A3") == "234"
   tab.click("Redo")
-  expect marks_in(tab, ".easel", "A3") == "1234" and tab.is_disabled("Redo")
+  expect candidates_in(tab, ".easel", "A3") == "1234" and tab.is_disabled("Redo")
 }
 
 test "pencil marks have no say in a verdict, and can't be changed while it hides them" {
@@ -86,22 +87,23 @@ test "keys reach the chosen cell wherever the focus has gone" {
   tab.click("How to play")
   tab.click("Close")
   tab.press("e")
-  expect marks_in(tab, ".easel", "C2") == "4"
+  expect candidates_in(tab, ".easel", "C2") == "4"
 }
 
 test "on a 5 by 5 grid, the pad and the keys reach the fifth digit, row and column" {
   tab = open_tab("/?proposition=13")
   choose(tab, "D4")
   for key in ["right", "right", "down", "down", "t"] { tab.press(key) }
-  expect tab.is_focused(css("#cell-E5")) and marks_in(tab, ".easel", "E5") == "1234"
+  expect tab.is_focused(css("#cell-E5")) and candidates_in(tab, ".easel", "E5") == "1234"
   tab.click("Cross out 5")
-  expect marks_in(tab, ".easel", "E5") == "12345"
-  tab.click(css(".mark-target:nth-of-type(5)"))
+  expect candidates_in(tab, ".easel", "E5") == "12345"
+  tab.click(css(".candidate-target:nth-of-type(5)"))
   expect tab.texts(css("[data-cell=E5] .struck")) == ["5"]
 
   tab.press("5")
   expect tab.texts(css("[data-cell=E5] .digit")) == ["5"]
-  expect ["A5", "E1", "D4"].map(cell => marks_in(tab, ".easel", cell)) == ["1234", "1234", "12345"]
+  expect ["A5", "E1", "D4"].map(cell => candidates_in(tab, ".easel", cell))
+    == ["1234", "1234", "12345"]
   tab.click("Write 5")
   expect tab.count(css(".digit")) == 0
 }
@@ -167,7 +169,7 @@ test "a guess is shown and counted for just as long as its missing step is" {
   expect guesses(tab) == "B2-2"
   tab.click("Redo")
   tab.reload()
-  expect guesses(tab) == "" and marks_in(tab, ".easel", "B2") == "134"
+  expect guesses(tab) == "" and candidates_in(tab, ".easel", "B2") == "134"
 }
 
 test "marks that only vouch for each other are guesses, and so is a digit that has lost its reason" {
@@ -199,7 +201,7 @@ test "a guess that a written digit covers is still drawn, and what follows there
   pencil(tab, "B1-3 B1-1 B1=2")
   expect guesses(tab) == "B1-1 B1=2" and tab.texts(css(".struck")) == ["1"]
   tab.click("Rub out guesses")
-  expect marks_in(tab, ".easel", "B1") == "124"
+  expect candidates_in(tab, ".easel", "B1") == "124"
 }
 
 test "rubbing out goes by marks that the tab had missed" {

@@ -5,7 +5,7 @@ import ./clue { Clue }
 import ./explain { reasons_by_ease }
 import ./grid { Cell, Side, are_in_line, cell_name, cells_of }
 import ./helpers { cell }
-import ./marks { Marks }
+import ./candidates { Candidates }
 import ./notes { Mark, Note, Notes }
 import ./reason { Reason, follow }
 
@@ -39,8 +39,8 @@ pub fn notes_of(marks: [Mark]) -> Notes {
 }
 
 // What a board would show that had just these marks.
-pub fn board_of(side: Side, marks: [Mark]) -> Marks {
-  var board = Marks.everything(side)
+pub fn board_of(side: Side, marks: [Mark]) -> Candidates {
+  var board = Candidates.everything(side)
   for it in cells_of(side) {
     own = marks.first_where(mark => mark is :written(note) and note.cell == it)
     for digit in 1..=side {
@@ -115,7 +115,7 @@ pub fn play(edit rng: Rng, side: Side, clues: [Clue], strokes: Int) -> List<Mark
   deductions = reasons_by_ease(side, clues)
   var notes = Notes {}, last = rng.sample(clues, 1)[0].cells()[0]
   for _ in 0..strokes {
-    some_marks = notes.listed(side).filter(_ => rng.below(6) > 0)
+    some_marks = notes.marks(side).filter(_ => rng.below(6) > 0)
     sound = ruled_out_from(side, deductions, some_marks)
     fresh = sound.filter(note => not notes.is_crossed(note.cell, note.digit))
     near = fresh.filter(note => note.cell == last or are_in_line(note.cell, last))
@@ -134,7 +134,7 @@ pub fn play(edit rng: Rng, side: Side, clues: [Clue], strokes: Int) -> List<Mark
     last = note.cell
   }
 
-  notes.listed(side)
+  notes.marks(side)
 }
 
 pub fn choices_of(marks: [Mark]) -> List<List<Mark>> {

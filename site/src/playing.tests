@@ -23,8 +23,8 @@ pub fn try_clues(tab: BrowserTab, chosen: Str) {
   tab.click(submit)
 }
 
-// The marks that are left in a cell of the picture that `within` selects, as in "12".
-pub fn marks_in(tab: BrowserTab, within: Str, cell: Str) -> Text {
+// The candidates that are left in a cell of the picture that `within` selects, as in "12".
+pub fn candidates_in(tab: BrowserTab, within: Str, cell: Str) -> Text {
   tab.texts(css("{within} [data-cell={cell}] .left")).join("")
 }
 

@@ -4,7 +4,7 @@ import ./books { clues_of }
 import ./grid { cell_at }
 import ./helpers { proposition }
 import ./notes { Note, Notes }
-import ./playing { choose, cited, first_core, labels, marks_in, pencil, submit, try_clues }
+import ./playing { choose, cited, first_core, labels, candidates_in, pencil, submit, try_clues }
 import ./work { Work }
 
 with test_tabs
@@ -17,10 +17,10 @@ test "pencil marks and cited clues outlast a reload, and belong to their own puz
   tab.click("Write 1")
   tab.click("A1 < A2")
   tab.reload()
-  expect marks_in(tab, ".easel", "B2") == "124" and tab.texts(css(".digit")) == ["1"]
+  expect candidates_in(tab, ".easel", "B2") == "124" and tab.texts(css(".digit")) == ["1"]
   expect cited(tab) == "A1 < A2"
   tab.visit("/?proposition=2")
-  expect marks_in(tab, ".easel", "B2") == "1234" and cited(tab) == ""
+  expect candidates_in(tab, ".easel", "B2") == "1234" and cited(tab) == ""
 }
 
 test "Undo doesn't outlast a reload, even after Erase all, which leaves the cited clues" {
@@ -72,7 +72,7 @@ test "two tabs share their work, and neither keeps a verdict or an Undo that's o
   choose(two, "D4")
   two.click("Cross out 2")
   expect cited(one) == "A1 < A2, A2 < B2" and not one.is_visible("Not impossible yet.")
-  expect ["A1", "D4"].map(cell => marks_in(one, ".easel", cell)) == ["123", "134"]
+  expect ["A1", "D4"].map(cell => candidates_in(one, ".easel", cell)) == ["123", "134"]
   expect one.is_disabled("Undo")
 }
 
@@ -105,7 +105,8 @@ test "a tab that missed another's pencil work doesn't write over it" {
   tab.store(:local, "work/proposition-1", `{"notes": {"written": [[0, 2]]}}`, is_heard: false)
   tab.click("Cross out 1")
   tab.reload()
-  expect tab.texts(css("[data-cell=A1] .digit")) == ["2"] and marks_in(tab, ".easel", "D4") == "234"
+  expect tab.texts(css("[data-cell=A1] .digit")) == ["2"]
+    and candidates_in(tab, ".easel", "D4") == "234"
 }
 
 test "nor does its Undo" {
@@ -283,7 +284,7 @@ test "and the pencil and Undo still work there" {
   tab.press("q")
   tab.set_storage_full(true)
   for key in ["w", "e", "ctrl+z"] { tab.press(key) }
-  expect marks_in(tab, ".easel", "D4") == "34"
+  expect candidates_in(tab, ".easel", "D4") == "34"
 }
 
 test "and so do hints, which lose none of the marks that couldn't be saved" {
@@ -293,5 +294,5 @@ test "and so do hints, which lose none of the marks that couldn't be saved" {
   tab.set_storage_full(true)
   tab.press("w")
   for _ in 0..2 { tab.click("Hint") }
-  expect ["D4", "A1", "B1"].map(cell => marks_in(tab, ".easel", cell)) == ["34", "123", "12"]
+  expect ["D4", "A1", "B1"].map(cell => candidates_in(tab, ".easel", cell)) == ["34", "123", "12"]
 }

@@ -2,7 +2,7 @@ import test_tabs { BrowserTab, css, open_tab }
 import ./helpers { clues, proposition }
 import ./model { latin_squares }
 import ./playing {
-  cells_drawn, cited, clues_in, first_core, grid_in, labels, marks_in, submit, try_clues,
+  cells_drawn, cited, clues_in, first_core, grid_in, labels, candidates_in, submit, try_clues,
 }
 import ./reader { Reader }
 
@@ -21,12 +21,12 @@ test "a win becomes a proof, whose figures show what its words say" {
   ]
 
   first = ".steps li:nth-child(1)"
-  expect ["A1", "A2", "B2"].map(cell => marks_in(tab, first, cell)) == ["123", "234", ""]
+  expect ["A1", "A2", "B2"].map(cell => candidates_in(tab, first, cell)) == ["123", "234", ""]
   expect tab.texts(css("{first} .struck")) == ["4", "1"]
   expect tab.attribute(css("{first} .seal.is-lit"), "data-clue") == "A1 < A2"
 
   last = ".steps li:nth-child(3)"
-  expect ["A2", "B2"].map(cell => marks_in(tab, last, cell)) == ["234", "12"]
+  expect ["A2", "B2"].map(cell => candidates_in(tab, last, cell)) == ["234", "12"]
   expect tab.attribute(css("{last} .seal.is-broken"), "data-clue") == "A2 < B2"
 }
 

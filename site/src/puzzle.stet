@@ -3,7 +3,7 @@ import ./argument { Argument, is_conclusive }
 import ./clue { Clue, all_inside, is_impossible, is_solution }
 import ./explain { explain, in_reading_order, reasons_by_ease }
 import ./grid { Grid, Side }
-import ./marks { Marks }
+import ./candidates { Candidates }
 import ./reason { Reason, follow, is_sound }
 import ./solver { solve }
 import ./verdict { Verdict, judge, without }
@@ -91,26 +91,30 @@ pub fn Puzzle.may_try(self, cited: [Clue]) -> Bool {
   not cited.is_empty() and cited.size <= @handful()
 }
 
-// The break to show for these marks: the plainest that names no spare clue, or else the plainest.
-pub fn Puzzle.break_in(self, marks: Marks) -> Reason? {
-  // No grid fits the marks and the one clue, if any, that's said to break.
-  claim if result is some(reason) { is_sound(@side, reason, marks, none) }
+// The break to show for these candidates: the plainest that names no spare clue, or else the
+// plainest.
+pub fn Puzzle.break_in(self, candidates: Candidates) -> Reason? {
+  // No grid fits the candidates and the one clue, if any, that's said to break.
+  claim if result is some(reason) { is_sound(@side, reason, candidates, none) }
 
-  // Marks break whenever one deduction shows it, whichever of the puzzle's clues that takes.
+  // Candidates break whenever one deduction shows it, whichever of the puzzle's clues that takes.
   spec deductions = reasons_by_ease(@side, @clues)
   claim match result {
-    some(reason) => deductions.has(reason) and follow(@side, reason, marks) is none
-    none => every reason in deductions { follow(@side, reason, marks) is not none }
+    some(reason) => deductions.has(reason) and follow(@side, reason, candidates) is none
+    none => every reason in deductions { follow(@side, reason, candidates) is not none }
   }
 
   // A player is only pointed at a spare clue if every break would point at one.
   claim if result is some(reason) and reason.cites() is some(named) and not @core.has(named) {
     every other in deductions {
-      if follow(@side, other, marks) is none { other.cites() is some(clue) and not @core.has(clue) }
+      if follow(@side, other, candidates) is none {
+        other.cites() is some(clue) and not @core.has(clue)
+      }
     }
   }
 
-  breaks = reasons_by_ease(@side, @clues).filter(reason => follow(@side, reason, marks) is none)
+  breaks =
+    reasons_by_ease(@side, @clues).filter(reason => follow(@side, reason, candidates) is none)
   breaks.first_where(reason => reason.rests_on(@core)) else breaks.first()
 }
 

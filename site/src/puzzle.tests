@@ -47,11 +47,11 @@ test "after any pencil work, the break is the core's plainest, or else the plain
     for _ in 0..20 {
       (cell, digit) = (rng.sample(cells_of(puzzle.side), 1)[0], 1 + rng.below(puzzle.side))
       if rng.below(4) == 0 { notes.write(cell, digit) } else { notes.cross(cell, digit) }
-      marks = notes.marks(puzzle.side)
-      if find_break(puzzle.side, puzzle.core, marks) is some(reason) {
-        expect puzzle.break_in(marks) == reason
+      candidates = notes.candidates(puzzle.side)
+      if find_break(puzzle.side, puzzle.core, candidates) is some(reason) {
+        expect puzzle.break_in(candidates) == reason
       } else {
-        expect puzzle.break_in(marks) == find_break(puzzle.side, puzzle.clues, marks)
+        expect puzzle.break_in(candidates) == find_break(puzzle.side, puzzle.clues, candidates)
       }
     }
   }

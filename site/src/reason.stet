@@ -1,7 +1,7 @@
 // The kinds of deduction that a person makes with a pencil.
 import ./clue { Cage, Clue }
 import ./grid { Cell, Digit, Grid, Line, Side, column_of, is_inside, max_side, row_of }
-import ./marks { Marks }
+import ./candidates { Candidates }
 import ./ways { is_among, keep_used, reserve, ways_to_fill }
 
 pub type Reason =
@@ -50,7 +50,7 @@ pub fn Reason.lines(self) -> List<Line> {
 
 // Going from `before` to `after` loses no grid that obeys the basic rules and the reason's clue. If
 // `after` is none, there was no such grid to lose.
-pub spec fn is_sound(side: Side, reason: Reason, before: Marks, after: Marks?) -> Bool {
+pub spec fn is_sound(side: Side, reason: Reason, before: Candidates, after: Candidates?) -> Bool {
   every grid: Grid {
     if before.admit(side, grid) and (if reason.cites() is some(clue) { clue.holds_in(grid) }) {
       after is some(left) and left.admit(side, grid)
@@ -58,48 +58,49 @@ pub spec fn is_sound(side: Side, reason: Reason, before: Marks, after: Marks?) -
   }
 }
 
-// Returns the marks that are left after the deduction, or none if it meets a contradiction.
-pub fn follow(side: Side, reason: Reason, marks: Marks) -> Marks? {
-  claim is_sound(side, reason, marks, result)
+// Returns the candidates that are left after the deduction, or none if it meets a contradiction.
+pub fn follow(side: Side, reason: Reason, candidates: Candidates) -> Candidates? {
+  claim is_sound(side, reason, candidates, result)
 
   match reason {
-    :clue(clue) => keep_used(side, marks, try ways_to_satisfy(side, marks, clue), clue.cells())
+    :clue(clue) =>
+      keep_used(side, candidates, try ways_to_satisfy(side, candidates, clue), clue.cells())
     :reserved(clue, line) =>
-      reserve(side, marks, try ways_to_satisfy(side, marks, clue), clue.cells(), line)
+      reserve(side, candidates, try ways_to_satisfy(side, candidates, clue), clue.cells(), line)
     :settled(cell) => {
-      across = try crowd_out(side, marks, [cell], :row(row_of(cell)))
+      across = try crowd_out(side, candidates, [cell], :row(row_of(cell)))
       crowd_out(side, across, [cell], :column(column_of(cell)))
     }
-    :crowded(cells, line) => crowd_out(side, marks, cells, line)
-    :only_place(line, digit) => place(side, marks, line, digit)
+    :crowded(cells, line) => crowd_out(side, candidates, cells, line)
+    :only_place(line, digit) => place(side, candidates, line, digit)
   }
 }
 
-fn ways_to_satisfy(side: Side, marks: Marks, clue: Clue) -> List<Grid>? {
+fn ways_to_satisfy(side: Side, candidates: Candidates, clue: Clue) -> List<Grid>? {
   claim every grid: Grid {
-    if marks.admit(side, grid) and clue.holds_in(grid) {
+    if candidates.admit(side, grid) and clue.holds_in(grid) {
       result is some(ways) and is_among(ways, clue.cells(), grid)
     }
   }
 
-  ways = ways_to_fill(side, marks, clue.cells()).filter(way => clue.holds_in(way))
+  ways = ways_to_fill(side, candidates, clue.cells()).filter(way => clue.holds_in(way))
   if ways.is_empty() { none } else { ways }
 }
 
-fn crowd_out(side: Side, marks: Marks, cells: [Cell], line: Line) -> Marks? {
+fn crowd_out(side: Side, candidates: Candidates, cells: [Cell], line: Line) -> Candidates? {
   claim every grid: Grid {
-    if marks.admit(side, grid) { result is some(left) and left.admit(side, grid) }
+    if candidates.admit(side, grid) { result is some(left) and left.admit(side, grid) }
   }
 
-  if marks.digits_among(cells).size > cells.size { return marks }
-  ways = ways_to_fill(side, marks, cells)
-  if ways.is_empty() { none } else { reserve(side, marks, ways, cells, line) }
+  if candidates.digits_among(cells).size > cells.size { return candidates }
+  ways = ways_to_fill(side, candidates, cells)
+  if ways.is_empty() { none } else { reserve(side, candidates, ways, cells, line) }
 }
 
-fn place(side: Side, marks: Marks, line: Line, digit: Digit) -> Marks? {
+fn place(side: Side, candidates: Candidates, line: Line, digit: Digit) -> Candidates? {
   require digit <= side and is_inside(side, line.cell(0))
   claim every grid: Grid {
-    if marks.admit(side, grid) { result is some(left) and left.admit(side, grid) }
+    if candidates.admit(side, grid) { result is some(left) and left.admit(side, grid) }
   }
 
   prove every grid: Grid {
@@ -110,10 +111,10 @@ fn place(side: Side, marks: Marks, line: Line, digit: Digit) -> Marks? {
     has_every_digit(side, grid, line, digit)
   }
 
-  places = line.cells(side).filter(cell => marks.allows(cell, digit))
+  places = line.cells(side).filter(cell => candidates.allows(cell, digit))
   cell = try places.first()
-  if places.size > 1 { return marks }
-  keep_used(side, marks, [Grid {}.with_digit(cell, digit)], [cell])
+  if places.size > 1 { return candidates }
+  keep_used(side, candidates, [Grid {}.with_digit(cell, digit)], [cell])
 }
 
 // The basic rules only forbid repeats, but a line has as many cells as there are digits.

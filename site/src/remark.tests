@@ -1,6 +1,6 @@
 import test_tabs { BrowserTab, css, open_tab, wait }
 import ./playing {
-  cells_drawn, choose, cited, guesses, marks_drawn, marks_in, pencil, submit, press_clues,
+  cells_drawn, choose, cited, guesses, marks_drawn, candidates_in, pencil, submit, press_clues,
   try_clues,
 }
 import ./reader { Reader }
@@ -33,9 +33,10 @@ test "a hint pencils in one step, and Undo takes it back" {
   tab = open_tab("/")
   tab.click("Hint")
   expect tab.texts(css(".hint")) == ["By A1 < A2, A1 can't be 4, and A2 can't be 1."]
-  expect ["A1", "A2", "B1"].map(cell => marks_in(tab, ".easel", cell)) == ["123", "234", "1234"]
+  expect ["A1", "A2", "B1"].map(cell => candidates_in(tab, ".easel", cell))
+    == ["123", "234", "1234"]
   tab.click("Undo")
-  expect marks_in(tab, ".easel", "A1") == "1234" and tab.count(css(".hint")) == 0
+  expect candidates_in(tab, ".easel", "A1") == "1234" and tab.count(css(".hint")) == 0
 }
 
 test "once the pencil work is done, hints name the clues, and then run out" {
@@ -72,14 +73,14 @@ test "a hint that rubs out a guess doesn't say one thing while the board shows a
   while tab.count(css(".easel .digit")) == 1 { tab.click("Hint") }
   expect tab.texts(css(".hint"))
     == ["We know that B4 can't be 1. So by B3 + B4 = 3, B3 is 1, and B4 is 2."]
-  expect ["B3", "B4"].map(cell => marks_in(tab, ".easel", cell)) == ["1", "2"]
+  expect ["B3", "B4"].map(cell => candidates_in(tab, ".easel", cell)) == ["1", "2"]
 }
 
 test "hints don't end on a break that blames a bystander" {
   tab = open_tab("/?book=I&exercise=59")
   wait(1s)
   for _ in 0..3 { tab.click("Hint") }
-  expect ["A4", "B4", "C4", "D4"].map(cell => marks_in(tab, ".easel", cell))
+  expect ["A4", "B4", "C4", "D4"].map(cell => candidates_in(tab, ".easel", cell))
     == ["1", "2", "24", "124"]
   expect tab.texts(css(".breakage")) == [
     "Something broke. Now row 4 needs a 3, and has no place left for one. "
@@ -174,7 +175,7 @@ test "a real break is shown ahead of a plainer one that's made of guesses" {
 test "a real break's words don't lean on a guess" {
   tab = open_tab("/?proposition=1")
   pencil(tab, "{real_break} B4=2")
-  expect guesses(tab) == "B4=2" and marks_in(tab, ".easel", "B2") == "1"
+  expect guesses(tab) == "B4=2" and candidates_in(tab, ".easel", "B2") == "1"
   expect tab.has_text(css(".breakage.is-real"), "Now A2 can't be 1, and B2 is 1 or 2, so")
 }
 

@@ -1,6 +1,6 @@
 // Finds what one deduction can rule out, from some of a player's marks.
 import ./grid { Cell, Grid, Side, are_in_line }
-import ./marks { Marks }
+import ./candidates { Candidates }
 import ./notes { Mark, Note, left_by }
 import ./reason { Reason, follow }
 import ./ways { ways_to_fill }
@@ -232,7 +232,7 @@ fn ways_through(side: Side, reason: Reason) -> List<List<Note>> {
   }
 
   cells = reason.cells()
-  ways_to_fill(side, Marks.everything(side), cells)
+  ways_to_fill(side, Candidates.everything(side), cells)
     .filter(way => reason.cites()?.holds_in(way) else true)
     .map(way => cells.map(cell => Note { cell, digit: way.at(cell) }))
 }

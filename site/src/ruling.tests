@@ -16,7 +16,7 @@ test "a deduction rules out all that it can from any choice of the marks, and no
   drawn = rng.sample(every_note(3), 7)
     .map(note => if rng.below(3) == 0 { Mark.written(note) } else { :crossed(note) })
   for reason in reasons_by_ease(3, barely_impossible(3, seed)) {
-    check_against_every_choice(3, reason, notes_of(drawn).listed(3))
+    check_against_every_choice(3, reason, notes_of(drawn).marks(3))
   }
 }
 

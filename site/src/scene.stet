@@ -10,15 +10,15 @@ import ./reason { Reason }
 
 pub type Tone = plain | lit | dimmed | broken
 
-pub type Content = blank | digit(Digit) | marks(left: List<Digit>, struck: List<Digit>)
+pub type Content = blank | digit(Digit) | candidates(left: List<Digit>, struck: List<Digit>)
 
 // For someone who can't see the picture.
 fn Content.spoken(self) -> Text {
   match self {
     :blank => "blank"
     :digit(digit) => "{digit}"
-    :marks([], _) => "nothing left"
-    :marks(left, _) => "could be {left.map(digit => "{digit}").join(" ")}"
+    :candidates([], _) => "nothing left"
+    :candidates(left, _) => "could be {left.map(digit => "{digit}").join(" ")}"
   }
 }
 
@@ -61,17 +61,17 @@ pub fn bare(side: Side, clues: [Clue], cited: [Clue]) -> Scene {
   }
 }
 
-// The player's own pencil work. A cell about which nothing is known has its marks dimmed.
+// The player's own pencil work. A cell about which nothing is known has its candidates dimmed.
 pub fn penciled(side: Side, clues: [Clue], cited: [Clue], notes: Notes) -> Scene {
-  marks = notes.marks(side)
+  candidates = notes.candidates(side)
   digits: List<Digit> = List.filled_by(side, i => i + 1)
   var scene = bare(side, clues, cited)
   for edit shown in scene.cells {
-    left = marks.digits(shown.cell)
+    left = candidates.digits(shown.cell)
     crossed = digits.filter(digit => notes.is_crossed(shown.cell, digit))
     shown.content = match notes.written.get(shown.cell) {
       some(digit) => :digit(digit)
-      none => :marks(left, crossed)
+      none => :candidates(left, crossed)
     }
 
     if left.size == side { shown.tone = :dimmed }
@@ -171,15 +171,15 @@ pub fn illustrate(side: Side, core: [Clue], step: Step) -> Scene {
       or (step.reason is :only_place(line, _) and line.has(shown.cell))
 
     if struck.is_empty() and not is_examined { shown.tone = :dimmed }
-    if left.size < side or is_examined { shown.content = marks_or_digit(left, struck) }
+    if left.size < side or is_examined { shown.content = candidates_or_digit(left, struck) }
   }
 
   scene.spotlight(step.reason, tone)
   scene
 }
 
-fn marks_or_digit(left: [Digit], struck: [Digit]) -> Content {
-  if left is [digit] and struck.is_empty() { :digit(digit) } else { :marks(left, struck) }
+fn candidates_or_digit(left: [Digit], struck: [Digit]) -> Content {
+  if left is [digit] and struck.is_empty() { :digit(digit) } else { :candidates(left, struck) }
 }
 
 // Shows where the pencil work has broken. A cited clue stays lit, or citing it wouldn't show.

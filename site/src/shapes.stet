@@ -116,7 +116,7 @@ pub fn rules_path(side: Side) -> Text {
 }
 
 // Where a digit is penciled in its cell. Each digit has its own place, as on a die.
-pub fn mark_place(side: Side, digit: Digit) -> Point {
+pub fn candidate_place(side: Side, digit: Digit) -> Point {
   upper = (side + 1) / 2
   (index, count, y) = if digit <= upper {
     (digit - 1, upper, 41)

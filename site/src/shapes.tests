@@ -13,9 +13,9 @@ test "an L is a box across and a box down" {
       + "M19 107h162a12 12 0 0 1 12 12v62a12 12 0 0 1 -12 12h-162a12 12 0 0 1 -12 -12v-62a12 12 0 0 1 12 -12z"
 }
 
-test "marks are set out in two rows, in the order that they're read" {
-  expect List.filled_by(4, i => mark_place(4, i + 1)).map(place => (place.x, place.y))
+test "candidates are set out in two rows, in the order that they're read" {
+  expect List.filled_by(4, i => candidate_place(4, i + 1)).map(place => (place.x, place.y))
     == [(38, 41), (64, 41), (38, 66), (64, 66)]
-  expect List.filled_by(5, i => mark_place(5, i + 1)).map(place => (place.x, place.y))
+  expect List.filled_by(5, i => candidate_place(5, i + 1)).map(place => (place.x, place.y))
     == [(29, 41), (51, 41), (73, 41), (40, 66), (62, 66)]
 }

@@ -1,22 +1,22 @@
-// Pencil marks, which say what digits each cell might still hold.
+// Candidates are the digits that each cell might still hold.
 import ./grid { Cell, Digit, Grid, Side, is_inside, max_cells, max_side }
 
 // Each cell has a bit for each digit, where the bit for 1 is worth 2.
-pub type Marks { bits: [u8; max_cells] }
+pub type Candidates { bits: [u8; max_cells] }
 
-pub fn Marks.everything(side: Side) -> Marks {
+pub fn Candidates.everything(side: Side) -> Candidates {
   claim every cell in 0..max_cells {
     every digit in 1..=max_side { result.allows(cell, digit) == (digit <= side) }
   }
 
-  Marks { bits: [(u8(2) << side) - 2; max_cells] }
+  Candidates { bits: [(u8(2) << side) - 2; max_cells] }
 }
 
-pub fn Marks.allows(self, cell: Cell, digit: Int) -> Bool {
+pub fn Candidates.allows(self, cell: Cell, digit: Int) -> Bool {
   1 <= digit <= max_side and ((@bits[cell] >> digit) & 1) == 1
 }
 
-pub fn Marks.strike(edit self, cell: Cell, digit: Digit) {
+pub fn Candidates.strike(edit self, cell: Cell, digit: Digit) {
   claim every other in 0..max_cells {
     every kept in 1..=max_side {
       @allows(other, kept) == (old @allows(other, kept) and not (other == cell and kept == digit))
@@ -26,7 +26,7 @@ pub fn Marks.strike(edit self, cell: Cell, digit: Digit) {
   @bits[cell] &= ~(u8(1) << digit)
 }
 
-pub fn Marks.restore(edit self, cell: Cell, digit: Digit) {
+pub fn Candidates.restore(edit self, cell: Cell, digit: Digit) {
   claim every other in 0..max_cells {
     every kept in 1..=max_side {
       @allows(other, kept) == (old @allows(other, kept) or (other == cell and kept == digit))
@@ -37,10 +37,10 @@ pub fn Marks.restore(edit self, cell: Cell, digit: Digit) {
 }
 
 // The digits that are left in a cell, from the least.
-pub fn Marks.digits(self, cell: Cell) -> List<Digit> { @digits_among([cell]) }
+pub fn Candidates.digits(self, cell: Cell) -> List<Digit> { @digits_among([cell]) }
 
 // The digits that are left in at least one of these cells, from the least.
-pub fn Marks.digits_among(self, cells: [Cell]) -> List<Digit> {
+pub fn Candidates.digits_among(self, cells: [Cell]) -> List<Digit> {
   var digits = List<Digit>()
   for digit in 1..=max_side {
     if cells.any(cell => @allows(cell, digit)) { digits.push(digit) }
@@ -50,7 +50,7 @@ pub fn Marks.digits_among(self, cells: [Cell]) -> List<Digit> {
 }
 
 // Whether the grid obeys the basic rules, and uses no digit that has been struck out.
-pub spec fn Marks.admit(self, side: Side, grid: Grid) -> Bool {
+pub spec fn Candidates.admit(self, side: Side, grid: Grid) -> Bool {
   grid.obeys_basic_rules(side) and every cell in 0..max_cells {
     if is_inside(side, cell) { @allows(cell, grid.at(cell)) }
   }
