@@ -1,16 +1,17 @@
 // The answers to "Why?", which account for each digit that's gone.
+import ./candidates { Candidate }
 import ./clue { Clue }
 import ./grid { Cell, Side, cell_name, column_of, row_of }
 import ./ledger { Ledger, to_rule_out }
 import ./narrate { Sentence, narrate_one }
-import ./notes { Mark, Note, left_by }
+import ./notes { Mark, left_by }
 import ./ruling { Ruling, has_none_to_spare, ruling_by_writing }
 
 // A player asks about a cell, and goes on to ask about the marks that the answer lists.
 pub type Subject = cell(Cell) | mark(Mark)
 
 // Why one digit is gone from a cell. With no ruling, it's a guess.
-pub data Account { key note: Note, ruling: Ruling? }
+pub data Account { key candidate: Candidate, ruling: Ruling? }
 
 pub fn Account.needs(self) -> List<Mark> { @ruling?.needs else [] }
 pub fn Account.cites(self) -> Clue? { @ruling?.reason.cites() }
@@ -19,7 +20,7 @@ pub fn accounts_of(ledger: Ledger, subject: Subject) -> List<Account> {
   // Every reason is true, and its marks are the player's own.
   claim every account in result {
     if account.ruling is some(ruling) {
-      ruling.note == account.note
+      ruling.candidate == account.candidate
         and ruling.is_true(ledger.side)
         and every need in ruling.needs { ledger.following.has(need) or ledger.guesses.has(need) }
     }
@@ -28,11 +29,11 @@ pub fn accounts_of(ledger: Ledger, subject: Subject) -> List<Account> {
   // A mark that follows has a reason for each digit that it removes, and none of them lists a
   // guess.
   claim if subject is :mark(mark) and ledger.following.has(mark) {
-    result.map(account => account.note) == to_rule_out(ledger.side, mark)
+    result.map(account => account.candidate) == to_rule_out(ledger.side, mark)
       and every account in result {
         account.ruling is some(ruling)
           and ledger.stands_behind(ruling)
-          and has_none_to_spare(ledger.side, ruling.reason, ruling.needs, ruling.note)
+          and has_none_to_spare(ledger.side, ruling.reason, ruling.needs, ruling.candidate)
           and every need in ruling.needs { not ledger.guesses.has(need) }
       }
   }
@@ -44,7 +45,8 @@ pub fn accounts_of(ledger: Ledger, subject: Subject) -> List<Account> {
 }
 
 fn accounts_of_mark(ledger: Ledger, mark: Mark) -> List<Account> {
-  to_rule_out(ledger.side, mark).map(note => Account { note, ruling: ledger.ruling_on(note) })
+  to_rule_out(ledger.side, mark)
+    .map(candidate => Account { candidate, ruling: ledger.ruling_on(candidate) })
 }
 
 fn accounts_of_cell(ledger: Ledger, cell: Cell) -> List<Account> {
@@ -55,11 +57,11 @@ fn accounts_of_cell(ledger: Ledger, cell: Cell) -> List<Account> {
 
   var accounts = List<Account>()
   for digit in 1..ledger.side + 1 {
-    note = Note { cell, digit }
-    if marks.has(:crossed(note)) {
-      accounts.push(Account { note, ruling: ledger.ruling_on(note) })
-    } else if marks.first_where(it => it.removes(note)) is some(:written(taker)) {
-      accounts.push(Account { note, ruling: ruling_by_writing(taker, note) })
+    candidate = Candidate { cell, digit }
+    if marks.has(:crossed(candidate)) {
+      accounts.push(Account { candidate, ruling: ledger.ruling_on(candidate) })
+    } else if marks.first_where(it => it.removes(candidate)) is some(:written(taker)) {
+      accounts.push(Account { candidate, ruling: ruling_by_writing(taker, candidate) })
     }
   }
 
@@ -71,12 +73,12 @@ pub fn Account.sentence(self, side: Side) -> Sentence {
     opening: "That's a guess. No one step gets there from the marks that follow.",
   }
 
-  if ruling.needs is [:written(taker)] and ruling == ruling_by_writing(taker, @note) {
-    line = if row_of(taker.cell) == row_of(@note.cell) { "row" } else { "column" }
+  if ruling.needs is [:written(taker)] and ruling == ruling_by_writing(taker, @candidate) {
+    line = if row_of(taker.cell) == row_of(@candidate.cell) { "row" } else { "column" }
     return Sentence {
       opening: "A {taker.digit} is written in {cell_name(taker.cell)}, in the same {line}.",
     }
   }
 
-  narrate_one(side, ruling.reason, left_by(side, ruling.needs), @note)
+  narrate_one(side, ruling.reason, left_by(side, ruling.needs), @candidate)
 }

@@ -9,7 +9,7 @@ import ./reason { follow }
 // What's said of a cell in Proposition 1, with the marks that each answer lists.
 fn why(marks: Str, name: Str) -> List<Text> {
   accounts_of(Ledger(4, clues_of(1), notes_of(marks_named(marks))), :cell(cell(name)))
-    .map(it => "{it.note.digit}: {it.sentence(4).plain()} [{names_of(it.needs())}]")
+    .map(it => "{it.candidate.digit}: {it.sentence(4).plain()} [{names_of(it.needs())}]")
 }
 
 const guess = "That's a guess. No one step gets there from the marks that follow. []"
@@ -48,27 +48,29 @@ test "a crossing takes the shorter way back, past a written digit" {
 
 fn rules_out(side: Side, ruling: Ruling, marks: [Mark]) -> Bool {
   follow(side, ruling.reason, board_of(side, marks)) is some(after)
-    and not after.allows(ruling.note.cell, ruling.note.digit)
+    and not after.allows(ruling.candidate.cell, ruling.candidate.digit)
 }
 
 // A reader who knows only the listed marks has to agree that the digit is gone.
 fn check_words(side: Side, account: Account) {
-  (note, words) = (account.note, account.sentence(side).plain())
+  (candidate, words) = (account.candidate, account.sentence(side).plain())
   if words.contains(" is written in ") {
     [:written(taker)] = account.needs() else panic("it lists the written digit alone")
-    expect taker.digit == note.digit and are_in_line(taker.cell, note.cell)
-    expect words.starts_with("A {note.digit} is written in {cell_name(taker.cell)}, ")
+    expect taker.digit == candidate.digit and are_in_line(taker.cell, candidate.cell)
+    expect words.starts_with("A {candidate.digit} is written in {cell_name(taker.cell)}, ")
     return
   }
 
   var reader = Reader(side)
   board = board_of(side, account.needs())
   for it in cells_of(side) { reader.left[it] = board.digits(it).map(digit => Int(digit)) }
-  expect reader.left[note.cell].has(note.digit)
+  expect reader.left[candidate.cell].has(candidate.digit)
   reader.read(words)
-  expect not reader.left[note.cell].has(note.digit) and not reader.is_convinced
+  expect not reader.left[candidate.cell].has(candidate.digit) and not reader.is_convinced
   if account.ruling?.reason is some(:clue(clue)) {
-    expect words.ends_with(" {clue.label()}, {cell_name(note.cell)} can't be {note.digit}.")
+    expect words.ends_with(
+      " {clue.label()}, {cell_name(candidate.cell)} can't be {candidate.digit}."
+    )
   }
 
   expect reader.used.join(", ") == (account.cites()?.label() else "")
@@ -98,10 +100,10 @@ fn check_accounts(side: Side, clues: [Clue], marks: [Mark]) -> Map<Mark, Int> {
   (ledger, board) = (Ledger(side, clues, notes_of(marks)), board_of(side, marks))
   for it in cells_of(side) {
     accounts = accounts_of(ledger, :cell(it))
-    expect accounts.map(account => account.note)
+    expect accounts.map(account => account.candidate)
       == List
-        .filled_by(side, i => Note { cell: it, digit: i + 1 })
-        .filter(note => not board.allows(it, note.digit))
+        .filled_by(side, i => Candidate { cell: it, digit: i + 1 })
+        .filter(candidate => not board.allows(it, candidate.digit))
     for account in accounts {
       if account.ruling is not none { check_words(side, account) }
     }

@@ -1,7 +1,7 @@
 // An argument is a chain of deductions that starts from a blank grid and ends in a contradiction.
+import ./candidates { Candidates }
 import ./clue { Clue, is_impossible, is_solution }
 import ./grid { Grid, Side }
-import ./candidates { Candidates }
 import ./reason { Reason, follow, is_sound }
 
 // `after` is none for the step that meets the contradiction.

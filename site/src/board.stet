@@ -1,9 +1,10 @@
 // Draws a scene in SVG.
+import ./candidates { Candidate }
 import ./grid { Digit, Side, cell_name, column_name }
-import ./notes { Mark, Note }
+import ./notes { Mark }
 import ./scene { Scene, SceneCell, SceneClue }
 import ./shapes {
-  band_path, cage_path, cell_size, corner_of, covered_place, candidate_place, raised_place,
+  band_path, cage_path, candidate_place, cell_size, corner_of, covered_place, raised_place,
   reach_of, rules_path, seal_place, sign_angle, view_box,
 }
 
@@ -90,10 +91,9 @@ view CellContents(side: Side, shown: SceneCell) {
 
 // The crossings that a digit covers are drawn under it, if there's something to say about them.
 view Written(side: Side, shown: SceneCell, digit: Digit) {
-  mark = Mark.written(Note { cell: shown.cell, digit })
+  mark = Mark.written(Candidate { cell: shown.cell, digit })
   (is_guess, is_needed) = (shown.guesses.has(mark), shown.needed.has(mark))
-  covered =
-    (shown.guesses + shown.needed).filter(it => it is :crossed(_)).map(it => it.note().digit)
+  covered = (shown.guesses + shown.needed).filter(it => it is :crossed(_)).map(it => it.digit())
   raised = "translate({raised_place.x} {raised_place.y}) scale(0.64) translate(-50 -51)"
 
   <g transform={if covered.is_empty() { none } else { some(raised) }}>
@@ -127,7 +127,7 @@ view Written(side: Side, shown: SceneCell, digit: Digit) {
 }
 
 view Crossing(shown: SceneCell, digit: Digit, ...g) {
-  mark = Mark.crossed(Note { cell: shown.cell, digit })
+  mark = Mark.crossed(Candidate { cell: shown.cell, digit })
   (is_guess, is_needed) = (shown.guesses.has(mark), shown.needed.has(mark))
 
   <g class="candidate struck" class.is-guess={is_guess} class.is-needed={is_needed} ...>

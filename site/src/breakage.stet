@@ -1,9 +1,9 @@
 // The break that the page shows, whether it's real or rests on a guess, and what it advises.
 import ./account { accounts_of }
+import ./candidates { Candidates }
 import ./clue { Clue, is_impossible, is_solution }
 import ./grid { Grid }
 import ./ledger { Ledger, way_back_holds }
-import ./candidates { Candidates }
 import ./notes { Mark, left_by }
 import ./puzzle { Puzzle }
 import ./reason { Reason }
@@ -128,7 +128,7 @@ pub proof fn way_back_is_impossible(puzzle: Puzzle, ledger: Ledger, marks: [Mark
   prove every mark in sound {
     every account in accounts_of(ledger, :mark(mark)) {
       account.ruling is some(ruling)
-        and ruling.note == account.note
+        and ruling.candidate == account.candidate
         and ledger.keeps_within(ruling, sound, clues)
     }
   }

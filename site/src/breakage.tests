@@ -4,7 +4,7 @@ import ./clue { Clue }
 import ./helpers { proposition }
 import ./hint { pencil_in }
 import ./model { faults_of }
-import ./penciling { board_of, every_note, notes_of, play }
+import ./penciling { board_of, every_candidate, notes_of, play }
 import ./reason { follow }
 import ./work { Work }
 
@@ -42,8 +42,8 @@ test "after any pencil work, a break is of the right kind, and lists just the ma
       }
     }
 
-    for note in rng.sample(every_note(puzzle.side), round % 3) {
-      notes.write(note.cell, note.digit)
+    for candidate in rng.sample(every_candidate(puzzle.side), round % 3) {
+      notes.write(candidate.cell, candidate.digit)
     }
 
     marks = notes.marks(puzzle.side)

@@ -1,7 +1,11 @@
 // Candidates are the digits that each cell might still hold.
+import json { Json }
 import ./grid { Cell, Digit, Grid, Side, is_inside, max_cells, max_side }
 
-// Each cell has a bit for each digit, where the bit for 1 is worth 2.
+// One digit in one cell.
+pub data Candidate is Json { cell: Cell, digit: Digit }
+
+// Those that are left. Each cell has a bit for each digit, where the bit for 1 is worth 2.
 pub type Candidates { bits: [u8; max_cells] }
 
 pub fn Candidates.everything(side: Side) -> Candidates {

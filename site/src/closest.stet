@@ -1,19 +1,20 @@
 // Finds the grid that satisfies some clues and keeps the most of the digits that a player wrote.
+import ./candidates { Candidate }
 import ./clue { Clue, all_inside, is_solution }
 import ./grid { Cell, Grid, Side, cells_of, column_of, is_inside, max_cells, max_side, row_of }
-import ./notes { Mark, Note }
+import ./notes { Mark }
 import ./solver { extends, is_in_line_with, may_hold }
 
 // How many of the written digits the grid has, each in its own cell.
-pub fn kept_by(grid: Grid, written: [Note]) -> Int {
-  written.count(note => grid.at(note.cell) == note.digit)
+pub fn kept_by(grid: Grid, written: [Candidate]) -> Int {
+  written.count(it => grid.at(it.cell) == it.digit)
 }
 
 // `found` is any grid that satisfies the clues. It's the answer unless another keeps more.
-pub fn closest(side: Side, clues: [Clue], written: [Note], found: Grid) -> Grid {
+pub fn closest(side: Side, clues: [Clue], written: [Candidate], found: Grid) -> Grid {
   proved require all_inside(side, clues)
-  proved require written.all_distinct(note => note)
-  proved require every note in written { is_inside(side, note.cell) }
+  proved require written.all_distinct(it => it)
+  proved require every candidate in written { is_inside(side, candidate.cell) }
   require is_solution(side, clues, found)
   claim is_solution(side, clues, result)
   claim every grid: Grid {
@@ -35,7 +36,7 @@ fn beat(
   clues: [Clue],
   pending: [Cell],
   partial: Grid,
-  hopes: [Note],
+  hopes: [Candidate],
   record: Int,
 ) -> Grid? {
   proved require all_inside(side, clues)
@@ -45,8 +46,8 @@ fn beat(
     if is_inside(side, cell) and partial.at(cell) == 0 { pending.has(cell) }
   }
 
-  proved require hopes.all_distinct(note => note)
-  proved require every note in hopes { is_inside(side, note.cell) }
+  proved require hopes.all_distinct(it => it)
+  proved require every candidate in hopes { is_inside(side, candidate.cell) }
   claim if result is some(grid) {
     is_solution(side, clues, grid) and extends(grid, partial) and kept_by(grid, hopes) > record
   }
@@ -91,7 +92,7 @@ fn beat(
     if is_in_line_with(side, partial, cell, digit) { continue }
     guess = partial.with_digit(cell, digit)
     if not clues.all(clue => may_hold(side, clue, guess)) { continue }
-    left = hopes.filter(note => not Mark.written(Note { cell, digit }).removes(note))
+    left = hopes.filter(it => not Mark.written(Candidate { cell, digit }).removes(it))
     grid = beat(side, clues, pending[1..], guess, left, most) else continue
     (best, most) = (grid, kept_by(grid, hopes))
   }
@@ -102,15 +103,15 @@ fn beat(
 // No grid keeps more than this, since a line holds each digit once however often it's written
 // there. Without that, a grid that's been filled with 1s would have nearly every Latin square
 // tried.
-fn ceiling(side: Side, hopes: [Note], by_row: Bool) -> Int {
-  proved require hopes.all_distinct(note => note)
-  proved require every note in hopes { is_inside(side, note.cell) }
+fn ceiling(side: Side, hopes: [Candidate], by_row: Bool) -> Int {
+  proved require hopes.all_distinct(it => it)
+  proved require every candidate in hopes { is_inside(side, candidate.cell) }
   claim every grid: Grid {
     if grid.obeys_basic_rules(side) { kept_by(grid, hopes) <= result }
   }
 
   var slots: u32 = 0
-  for note in hopes { slots |= u32(1) << slot_of(note, by_row) }
+  for candidate in hopes { slots |= u32(1) << slot_of(candidate, by_row) }
 
   prove every grid: Grid {
     if grid.obeys_basic_rules(side) { kept_by(grid, hopes) <= slots.count_ones() }
@@ -123,9 +124,10 @@ fn ceiling(side: Side, hopes: [Note], by_row: Bool) -> Int {
   slots.count_ones()
 }
 
-// A number for the note's digit in its row, or else in its column.
-fn slot_of(note: Note, by_row: Bool) -> Int {
-  (if by_row { row_of(note.cell) } else { column_of(note.cell) }) * max_side + note.digit - 1
+// A number for the candidate's digit in its row, or else in its column.
+fn slot_of(candidate: Candidate, by_row: Bool) -> Int {
+  line = if by_row { row_of(candidate.cell) } else { column_of(candidate.cell) }
+  line * max_side + candidate.digit - 1
 }
 
 spec fn has_slot(slots: u32, slot: Int) -> Bool { 0 <= slot < 32 and ((slots >> slot) & 1) == 1 }
@@ -134,23 +136,23 @@ spec fn has_slot(slots: u32, slot: Int) -> Bool { 0 <= slot < 32 and ((slots >> 
 proof fn kept_digits_take_a_slot_each(
   side: Side,
   grid: Grid,
-  hopes: [Note],
+  hopes: [Candidate],
   by_row: Bool,
   slots: u32,
 ) {
-  require grid.obeys_basic_rules(side) and hopes.all_distinct(note => note)
-  require every note in hopes {
-    is_inside(side, note.cell) and has_slot(slots, slot_of(note, by_row))
+  require grid.obeys_basic_rules(side) and hopes.all_distinct(it => it)
+  require every candidate in hopes {
+    is_inside(side, candidate.cell) and has_slot(slots, slot_of(candidate, by_row))
   }
 
   claim kept_by(grid, hopes) <= slots.count_ones()
 
-  kept = hopes.filter(note => grid.at(note.cell) == note.digit)
+  kept = hopes.filter(it => grid.at(it.cell) == it.digit)
   taken = range_list(0, 32).filter(slot => has_slot(slots, slot))
 
   prove every slot in 0..32 { range_list(0, 32)[slot] == slot }
   prove every slot in 0..32 { taken.has(slot) == has_slot(slots, slot) }
-  pigeonhole(kept, note => slot_of(note, by_row), taken)
+  pigeonhole(kept, it => slot_of(it, by_row), taken)
   ones_are_slots(slots)
 }
 

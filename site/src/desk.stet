@@ -1,16 +1,16 @@
 // The screen on which a puzzle is worked: the board, and beside it the clues to cite.
 import icons { Icon }
 import widgets/shortcuts
+import ./candidates { Candidate }
 import ./closest { kept_by }
 import ./clue { Clue }
 import ./easel { Easel, focus_cell }
 import ./frame { Frame }
 import ./grid { Grid, Side }
 import ./keys { commands }
-import ./notes { Note }
 import ./pad { Pad }
-import ./proof_page { Proof }
 import ./place { Place }
+import ./proof_page { Proof }
 import ./puzzle { Puzzle }
 import ./scene { penciled, satisfied }
 import ./session { session }
@@ -114,7 +114,7 @@ view Rejection(side: Side, grid: Grid, game: session) {
   </section>
 }
 
-fn what_it_keeps(grid: Grid, written: [Note]) -> Text {
+fn what_it_keeps(grid: Grid, written: [Candidate]) -> Text {
   if written.is_empty() { return "" }
   kept = kept_by(grid, written)
   if kept == 0 {

@@ -3,7 +3,7 @@ import ./board { Badge, Ground, Sheet }
 import ./grid { Cell, Side, cell_name }
 import ./scene { Scene, SceneCell }
 import ./session { session }
-import ./shapes { corner_of, candidate_place }
+import ./shapes { candidate_place, corner_of }
 
 pub fn focus_cell(cell: Cell) { Window.focus("cell-{cell_name(cell)}") }
 

@@ -2,9 +2,9 @@
 // only `Argument.check` can make an argument.
 import random
 import ./argument { Argument }
+import ./candidates { Candidates }
 import ./clue { Clue }
 import ./grid { Cell, Line, Side, cells_of, lines_of }
-import ./candidates { Candidates }
 import ./reason { Reason, follow, is_sound }
 
 // How many orders of the clues to try, in search of the shortest argument.

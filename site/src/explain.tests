@@ -1,4 +1,4 @@
-import ./helpers { Sketch, cell, clues, candidates_of }
+import ./helpers { Sketch, candidates_of, cell, clues }
 import ./solver { solve }
 
 test "a chain that's too long is followed from one end to the other" {

@@ -3,11 +3,12 @@ import widgets/shortcuts { KeyCaps }
 import ./account { accounts_of }
 import ./argument { Argument, Step }
 import ./board { Figure }
+import ./candidates { Candidate }
 import ./clue { parse_clues }
 import ./grid { cell_at }
 import ./leaflet { Leaflet }
 import ./ledger { Ledger }
-import ./notes { Note, Notes }
+import ./notes { Notes }
 import ./puzzle { Puzzle }
 import ./scene { Scene, bare, blamed, illustrate, penciled }
 
@@ -23,8 +24,8 @@ fn breaking_step(puzzle: Puzzle) -> Step? {
 }
 
 // Crossing out 2 in A1 is a guess until 3 has been crossed out in B1.
-const second_step = Note { cell: cell_at(0, 0), digit: 2 }
-const first_step = Note { cell: cell_at(0, 1), digit: 3 }
+const second_step = Candidate { cell: cell_at(0, 0), digit: 2 }
+const first_step = Candidate { cell: cell_at(0, 1), digit: 3 }
 
 fn with_a_guess(puzzle: Puzzle) -> Scene {
   notes = Notes { crossed: [second_step] }

@@ -1,8 +1,8 @@
 import random { Rng }
 import ./books { Number, book_of, clues_of }
+import ./candidates { Candidates }
 import ./clue { Clue, parse_clues }
 import ./grid { Cell, Grid, Side, are_adjacent, cell_at, cells_of, parse_cell }
-import ./candidates { Candidates }
 import ./model { Reading, latin_squares }
 import ./puzzle { Puzzle }
 

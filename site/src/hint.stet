@@ -1,10 +1,10 @@
 // Hints follow the puzzle's own argument, from wherever the player has got to.
 import ./argument { Step }
+import ./candidates { Candidate, Candidates }
 import ./clue { Clue }
 import ./grid { Side, cells_of }
 import ./ledger { Ledger, without_guesses }
-import ./candidates { Candidates }
-import ./notes { Note, Notes, left_by }
+import ./notes { Notes, left_by }
 import ./puzzle { Puzzle }
 
 pub type Hint = deduce(Step) | blame(Clue)
@@ -26,7 +26,7 @@ pub fn next_hint(puzzle: Puzzle, notes: Notes, cited: [Clue]) -> Hint? {
 
   // A step always follows from the crossings of those before it, so make sure of those first.
   uncrossed =
-    steps[..at].find_where(step => not struck_by(side, step).all(note => sound.crossed.has(note)))
+    steps[..at].find_where(step => not struck_by(side, step).all(it => sound.crossed.has(it)))
   :deduce(steps[uncrossed else at])
 }
 
@@ -38,7 +38,7 @@ pub fn is_hint_left(puzzle: Puzzle, ledger: Ledger, cited: [Clue]) -> Bool {
 }
 
 fn first_lacking(side: Side, steps: [Step], left: Candidates) -> Size? {
-  steps.find_where(step => struck_by(side, step).any(note => left.allows(note.cell, note.digit)))
+  steps.find_where(step => struck_by(side, step).any(it => left.allows(it.cell, it.digit)))
 }
 
 // Whether the step would follow once it was penciled in, and leave no earlier one lacking. It may
@@ -53,17 +53,17 @@ fn holds_up(puzzle: Puzzle, take notes: Notes, at: Size) -> Bool {
 // A guess that's written over an earlier step's crossing goes too, or the board would gainsay the
 // hint's words.
 pub fn pencil_in(side: Side, step: Step, edit notes: Notes) {
-  for note in struck_by(side, step) { notes.rule_out(note) }
+  for candidate in struck_by(side, step) { notes.rule_out(candidate) }
   notes.written.retain((cell, digit) => step.before.allows(cell, digit))
 }
 
 // The candidates that a step strikes out.
-fn struck_by(side: Side, step: Step) -> List<Note> {
+fn struck_by(side: Side, step: Step) -> List<Candidate> {
   after = step.after else return []
   cells_of(side)
     .flat_map(
       cell => step.before.digits(cell)
         .filter(digit => not after.allows(cell, digit))
-        .map(digit => Note { cell, digit })
+        .map(digit => Candidate { cell, digit })
     )
 }

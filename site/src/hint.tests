@@ -16,7 +16,7 @@ fn take_hints(puzzle: Puzzle, edit notes: Notes) -> Int {
     for it in cells_of(puzzle.side) { expect left.digits(it).all(digit => known.allows(it, digit)) }
 
     ledger = Ledger(puzzle.side, puzzle.clues, notes)
-    expect struck_by(puzzle.side, step).all(note => not ledger.guesses.has(:crossed(note)))
+    expect struck_by(puzzle.side, step).all(it => not ledger.guesses.has(:crossed(it)))
 
     // No step is given twice.
     count += 1

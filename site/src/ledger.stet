@@ -1,8 +1,9 @@
 // Sorts a player's marks into those that follow and those that are guesses.
+import ./candidates { Candidate }
 import ./clue { Clue, is_solution }
 import ./explain { reasons_by_ease }
 import ./grid { Grid, Side, is_inside }
-import ./notes { Mark, Note, Notes }
+import ./notes { Mark, Notes }
 import ./reason { Reason }
 import ./ruling {
   Ruling, bears_on, cells_read, has_none_to_spare, ruling_by_writing, rulings_by, shortest_ruling,
@@ -15,7 +16,7 @@ data Entry { ruling: Ruling, steps: Size }
 pub type Ledger {
   pub readonly side: Side,
   pub readonly clues: List<Clue>,
-  entries: Map<Note, Entry>,
+  entries: Map<Candidate, Entry>,
   // From the fewest steps back to the most.
   pub readonly following: List<Mark>,
   pub readonly guesses: List<Mark>,
@@ -23,14 +24,15 @@ pub type Ledger {
   claim every mark in @following { not @guesses.has(mark) and is_ruled(@side, @entries, mark) }
   claim are_grounded(@side, @entries, @following)
 
-spec fn is_ruled(side: Side, entries: Map<Note, Entry>, mark: Mark) -> Bool {
-  is_inside(side, mark.note().cell) and every note in to_rule_out(side, mark) { entries.has(note) }
+spec fn is_ruled(side: Side, entries: Map<Candidate, Entry>, mark: Mark) -> Bool {
+  is_inside(side, mark.cell())
+    and every candidate in to_rule_out(side, mark) { entries.has(candidate) }
 }
 
 // Each ruling is true, and needs only marks that follow in fewer steps.
-spec fn are_grounded(side: Side, entries: Map<Note, Entry>, following: [Mark]) -> Bool {
-  every note, entry in entries {
-    entry.ruling.note == note
+spec fn are_grounded(side: Side, entries: Map<Candidate, Entry>, following: [Mark]) -> Bool {
+  every candidate, entry in entries {
+    entry.ruling.candidate == candidate
       and entry.ruling.is_drawn_from(side, following)
       and every need in entry.ruling.needs { is_shown(side, entries, need, entry.steps) }
   }
@@ -45,7 +47,7 @@ pub fn Ledger.new(side: Side, clues: [Clue], notes: Notes) -> Ledger {
   }
 
   deductions = reasons_by_ease(side, clues).map(reason => (reason, cells_read(side, reason)))
-  var entries = Map<Note, Entry>(), following = List<Mark>(), guesses = notes.marks(side)
+  var entries = Map<Candidate, Entry>(), following = List<Mark>(), guesses = notes.marks(side)
   var wanted = Set.of(guesses.flat_map(mark => to_rule_out(side, mark))).keys()
   var newest = List<Mark>(), steps = 0
   loop {
@@ -63,7 +65,7 @@ pub fn Ledger.new(side: Side, clues: [Clue], notes: Notes) -> Ledger {
     steps += 1
     newest = guesses.filter(mark => is_shown(side, entries, mark, steps))
     if newest.is_empty() { return Ledger { side, clues, entries, following, guesses } }
-    wanted.retain(note => not entries.has(note))
+    wanted.retain(it => not entries.has(it))
     guesses.retain(mark => not newest.has(mark))
     following += newest
   }
@@ -72,7 +74,7 @@ pub fn Ledger.new(side: Side, clues: [Clue], notes: Notes) -> Ledger {
 // A digit keeps the first ruling that's found for it.
 fn record(
   side: Side,
-  edit entries: Map<Note, Entry>,
+  edit entries: Map<Candidate, Entry>,
   marks: [Mark],
   rulings: [Ruling],
   steps: Size,
@@ -87,7 +89,7 @@ fn record(
     invariant are_grounded(side, entries, marks)
     invariant every mark in marks { is_shown(side, entries, mark, steps) }
 
-    if not entries.has(ruling.note) { entries[ruling.note] = Entry { ruling, steps } }
+    if not entries.has(ruling.candidate) { entries[ruling.candidate] = Entry { ruling, steps } }
   }
 }
 
@@ -95,21 +97,21 @@ fn record(
 // ruled out in. So going back always ends.
 pub spec fn Ledger.stands_behind(self, ruling: Ruling) -> Bool {
   ruling.is_drawn_from(@side, @following)
-    and @entries.get(ruling.note) is some(entry)
+    and @entries.get(ruling.candidate) is some(entry)
     and every need in ruling.needs { is_shown(@side, @entries, need, entry.steps) }
 }
 
 // Why a mark's digit is ruled out, if it is. Of the rulings with the fewest steps back, it's the
 // plainest of those that need the fewest marks.
-pub fn Ledger.ruling_on(self, note: Note) -> Ruling? {
-  claim (result is not none) == @entries.has(note)
+pub fn Ledger.ruling_on(self, candidate: Candidate) -> Ruling? {
+  claim (result is not none) == @entries.has(candidate)
   claim if result is some(ruling) {
-    ruling.note == note
+    ruling.candidate == candidate
       and @stands_behind(ruling)
-      and has_none_to_spare(@side, ruling.reason, ruling.needs, note)
+      and has_none_to_spare(@side, ruling.reason, ruling.needs, candidate)
   }
 
-  entry = try @entries.get(note)
+  entry = try @entries.get(candidate)
   earlier = @following.filter(mark => is_shown(@side, @entries, mark, entry.steps))
   prove entry.ruling.is_drawn_from(@side, earlier)
 
@@ -117,10 +119,10 @@ pub fn Ledger.ruling_on(self, note: Note) -> Ruling? {
   var best = entry.ruling.pared(@side)
   if best.needs.size <= 1 { return best }
   for reason in reasons_by_ease(@side, @clues) {
-    invariant best.note == note and best.is_drawn_from(@side, earlier)
-    invariant has_none_to_spare(@side, best.reason, best.needs, note)
+    invariant best.candidate == candidate and best.is_drawn_from(@side, earlier)
+    invariant has_none_to_spare(@side, best.reason, best.needs, candidate)
 
-    if shortest_ruling(@side, reason, earlier, note, best.needs.size) is some(shorter) {
+    if shortest_ruling(@side, reason, earlier, candidate, best.needs.size) is some(shorter) {
       best = shorter
     }
   }
@@ -129,49 +131,50 @@ pub fn Ledger.ruling_on(self, note: Note) -> Ruling? {
 }
 
 // The digits that have to be ruled out for the mark to follow.
-pub fn to_rule_out(side: Side, mark: Mark) -> List<Note> {
-  claim every note: Note {
-    result.has(note) == match mark {
-      :written(own) => note.cell == own.cell and note.digit != own.digit and note.digit <= side
-      :crossed(own) => note == own
+pub fn to_rule_out(side: Side, mark: Mark) -> List<Candidate> {
+  claim every candidate: Candidate {
+    result.has(candidate) == match mark {
+      :written(own) =>
+        candidate.cell == own.cell and candidate.digit != own.digit and candidate.digit <= side
+      :crossed(own) => candidate == own
     }
   }
 
-  :written(own) = mark else return [mark.note()]
-  var others = List<Note>()
+  :written(own) = mark else return [mark.candidate()]
+  var others = List<Candidate>()
   for digit in 1..side + 1 {
-    if digit != own.digit { others.push(Note { cell: own.cell, digit }) }
+    if digit != own.digit { others.push(Candidate { cell: own.cell, digit }) }
   }
 
   others
 }
 
 // Whether the mark follows, in fewer than this many steps back.
-fn is_shown(side: Side, entries: Map<Note, Entry>, mark: Mark, steps: Int) -> Bool {
+fn is_shown(side: Side, entries: Map<Candidate, Entry>, mark: Mark, steps: Int) -> Bool {
   claim result
-    == (is_inside(side, mark.note().cell) and every note in to_rule_out(side, mark) {
-      entries.get(note) is some(entry) and entry.steps < steps
+    == (is_inside(side, mark.cell()) and every candidate in to_rule_out(side, mark) {
+      entries.get(candidate) is some(entry) and entry.steps < steps
     })
 
-  is_inside(side, mark.note().cell)
-    and to_rule_out(side, mark).all(note => entries.get(note) is some(it) and it.steps < steps)
+  is_inside(side, mark.cell())
+    and to_rule_out(side, mark).all(it => entries.get(it) is some(entry) and entry.steps < steps)
 }
 
 // A ruling for each of the `wanted` digits that the marks rule out in one step.
-fn one_round(side: Side, deductions: [Reason], marks: [Mark], wanted: [Note]) -> List<Ruling> {
+fn one_round(side: Side, deductions: [Reason], marks: [Mark], wanted: [Candidate]) -> List<Ruling> {
   claim every ruling in result { ruling.is_drawn_from(side, marks) }
 
-  var found = List<Ruling>(), open = List<Note>()
-  for note in wanted {
-    match marks.first_where(mark => mark is :written(_) and mark.removes(note)) {
-      some(mark) => found.push(ruling_by_writing(mark.note(), note))
-      none => open.push(note)
+  var found = List<Ruling>(), open = List<Candidate>()
+  for candidate in wanted {
+    match marks.first_where(mark => mark is :written(_) and mark.removes(candidate)) {
+      some(mark) => found.push(ruling_by_writing(mark.candidate(), candidate))
+      none => open.push(candidate)
     }
   }
 
   for reason in deductions {
     for ruling in rulings_by(side, reason, marks, open) {
-      open.retain(note => note != ruling.note)
+      open.retain(it => it != ruling.candidate)
       found.push(ruling)
     }
   }
@@ -188,8 +191,10 @@ pub fn without_guesses(side: Side, clues: [Clue], take notes: Notes) -> Notes {
 // Whether these marks all follow, by rulings that need no other mark, and no clue but these.
 pub spec fn Ledger.leads_only_to(self, marks: [Mark], clues: [Clue]) -> Bool {
   every mark in marks {
-    @following.has(mark) and every note in to_rule_out(@side, mark) {
-      any ruling: Ruling { ruling.note == note and @keeps_within(ruling, marks, clues) }
+    @following.has(mark) and every candidate in to_rule_out(@side, mark) {
+      any ruling: Ruling {
+        ruling.candidate == candidate and @keeps_within(ruling, marks, clues)
+      }
     }
   }
 }
@@ -208,7 +213,7 @@ pub proof fn way_back_holds(ledger: Ledger, marks: [Mark], clues: [Clue], grid: 
   prove every mark in marks { mark.is_true_of(ledger.side, grid) } by {
     prove every ruling: Ruling {
       if ledger.keeps_within(ruling, marks, clues) {
-        Mark.crossed(ruling.note).is_true_of(ledger.side, grid)
+        Mark.crossed(ruling.candidate).is_true_of(ledger.side, grid)
       }
     } by {
       if ledger.keeps_within(ruling, marks, clues) {
@@ -224,17 +229,17 @@ pub proof fn way_back_holds(ledger: Ledger, marks: [Mark], clues: [Clue], grid: 
 proof fn ruling_holds(ledger: Ledger, marks: [Mark], clues: [Clue], grid: Grid, ruling: Ruling) {
   require ledger.leads_only_to(marks, clues) and is_solution(ledger.side, clues, grid)
   require ledger.keeps_within(ruling, marks, clues)
-  claim Mark.crossed(ruling.note).is_true_of(ledger.side, grid)
-  decreases ledger.entries.get(ruling.note)?.steps else 0
+  claim Mark.crossed(ruling.candidate).is_true_of(ledger.side, grid)
+  decreases ledger.entries.get(ruling.candidate)?.steps else 0
 
   prove every need in ruling.needs { need.is_true_of(ledger.side, grid) } by {
     prove every earlier: Ruling {
-      if to_rule_out(ledger.side, need).has(earlier.note)
+      if to_rule_out(ledger.side, need).has(earlier.candidate)
           and ledger.keeps_within(earlier, marks, clues) {
-        Mark.crossed(earlier.note).is_true_of(ledger.side, grid)
+        Mark.crossed(earlier.candidate).is_true_of(ledger.side, grid)
       }
     } by {
-      if to_rule_out(ledger.side, need).has(earlier.note)
+      if to_rule_out(ledger.side, need).has(earlier.candidate)
           and ledger.keeps_within(earlier, marks, clues) {
         ruling_holds(ledger, marks, clues, grid, earlier)
       }
@@ -245,10 +250,10 @@ proof fn ruling_holds(ledger: Ledger, marks: [Mark], clues: [Clue], grid: Grid, 
 }
 
 proof fn is_all_that_is_left(side: Side, mark: Mark, grid: Grid) {
-  require grid.obeys_basic_rules(side) and is_inside(side, mark.note().cell)
-  require every note in to_rule_out(side, mark) { grid.at(note.cell) != note.digit }
+  require grid.obeys_basic_rules(side) and is_inside(side, mark.cell())
+  require every candidate in to_rule_out(side, mark) { grid.at(candidate.cell) != candidate.digit }
   claim mark.is_true_of(side, grid)
 
-  cell = mark.note().cell
-  prove not to_rule_out(side, mark).has(Note { cell, digit: grid.at(cell) })
+  cell = mark.cell()
+  prove not to_rule_out(side, mark).has(Candidate { cell, digit: grid.at(cell) })
 }

@@ -3,7 +3,9 @@ import ./books { clues_of }
 import ./grid { are_in_line, cells_of }
 import ./helpers { barely_impossible, clues }
 import ./notes { left_by }
-import ./penciling { choices_up_to, every_note, marks_named, modeled, names_of, notes_of, play }
+import ./penciling {
+  choices_up_to, every_candidate, marks_named, modeled, names_of, notes_of, play,
+}
 import ./reason { follow }
 
 // The guesses among these marks, in Proposition 1.
@@ -43,7 +45,7 @@ fn check_against_model(side: Side, given: [Clue], marks: [Mark]) {
   (ledger, model) = (Ledger(side, given, notes_of(marks)), modeled(side, given, marks))
   expect names_of(ledger.following) == names_of(model.marks.keys())
   expect names_of(ledger.guesses) == names_of(marks.filter(mark => not model.marks.has(mark)))
-  for note, entry in ledger.entries { expect model.digits.get(note) == entry.steps }
+  for candidate, entry in ledger.entries { expect model.digits.get(candidate) == entry.steps }
 
   // Rubbing out the guesses makes no new ones.
   left = Ledger(side, given, without_guesses(side, given, notes_of(marks)))
@@ -69,13 +71,13 @@ test "so they are in every proposition" {
 // Crosses out most of what follows, and writes most of the digits that do, so that there are often
 // several ways to say one thing.
 fn crowded_ledger(edit rng: Rng, side: Side, given: [Clue]) -> Ledger {
-  var marks = every_note(side).filter(_ => rng.below(4) > 0).map(note => Mark.crossed(note))
+  var marks = every_candidate(side).filter(_ => rng.below(4) > 0).map(it => Mark.crossed(it))
   for _ in 0..8 {
     sound = Ledger(side, given, notes_of(marks)).following
     marks.retain(mark => mark is :crossed(_) or sound.has(mark))
     unwritten =
       cells_of(side).filter(cell => not marks.any(it => it is :written(own) and own.cell == cell))
-    marks += unwritten.map(cell => Mark.written(Note { cell, digit: 1 + rng.below(side) }))
+    marks += unwritten.map(cell => Mark.written(Candidate { cell, digit: 1 + rng.below(side) }))
   }
 
   Ledger(side, given, notes_of(marks))
@@ -83,11 +85,15 @@ fn crowded_ledger(edit rng: Rng, side: Side, given: [Clue]) -> Ledger {
 
 // A better reason than the one that's given, from trying each deduction on each choice of marks.
 fn better_than(ledger: Ledger, given: Ruling) -> Ruling? {
-  (side, note) = (ledger.side, given.note)
-  steps = ledger.entries.get(note)?.steps else panic("it's ruled out")
+  (side, candidate) = (ledger.side, given.candidate)
+  steps = ledger.entries.get(candidate)?.steps else panic("it's ruled out")
   earlier = ledger.following.filter(mark => is_shown(side, ledger.entries, mark, steps))
-  if earlier.first_where(mark => mark.removes(note)) is some(taker) {
-    return if given.needs == [taker] { none } else { ruling_by_writing(taker.note(), note) }
+  if earlier.first_where(mark => mark.removes(candidate)) is some(taker) {
+    return if given.needs == [taker] {
+      none
+    } else {
+      ruling_by_writing(taker.candidate(), candidate)
+    }
   }
 
   var most = given.needs.size
@@ -95,15 +101,20 @@ fn better_than(ledger: Ledger, given: Ruling) -> Ruling? {
     // A plainer deduction is better with as many marks, and any other has to have fewer.
     if reason == given.reason { most -= 1 }
     cells = reason.cells() + if reason is :only_place(line, _) { line.cells(side) } else { [] }
-    if not cells.has(note.cell) and not reason.lines().any(line => line.has(note.cell)) { continue }
+    if not cells.has(candidate.cell) and not reason.lines().any(line => line.has(candidate.cell)) {
+      continue
+    }
+
     near = earlier.filter(
       mark => cells.any(
-        cell => cell == mark.note().cell or (mark is :written(own) and are_in_line(own.cell, cell))
+        cell => cell == mark.cell() or (mark is :written(own) and are_in_line(own.cell, cell))
       )
     )
     for needs in choices_up_to(near, most) {
       after = follow(side, reason, left_by(side, needs)) else continue
-      if not after.allows(note.cell, note.digit) { return Ruling { note, reason, needs } }
+      if not after.allows(candidate.cell, candidate.digit) {
+        return Ruling { candidate, reason, needs }
+      }
     }
   }
 
@@ -113,8 +124,8 @@ fn better_than(ledger: Ledger, given: Ruling) -> Ruling? {
 fn check_ties(side: Side, given: [Clue], seed: Int) {
   var rng = random.new(seed)
   ledger = crowded_ledger(edit rng, side, given)
-  for note, _ in ledger.entries {
-    ruling = ledger.ruling_on(note) else panic("it's ruled out")
+  for candidate, _ in ledger.entries {
+    ruling = ledger.ruling_on(candidate) else panic("it's ruled out")
     expect better_than(ledger, ruling) is none
   }
 }

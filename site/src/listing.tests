@@ -1,5 +1,5 @@
+import ./candidates { Candidate }
 import ./helpers { clues }
-import ./notes { Note }
 
 type Deed = open | write | cross | cite | erase | prove | earn_credit
 
@@ -18,7 +18,7 @@ test "each book lists its exercises once, the unproved first, and each group by 
     match deed {
       :open => {}
       :write => work.notes.written[0] = 1
-      :cross => work.notes.rule_out(Note { cell: 1, digit: 2 })
+      :cross => work.notes.rule_out(Candidate { cell: 1, digit: 2 })
       :cite => work.picked = clues("A1 < A2")
       :erase => work = Work {}
       :prove => honors.by_key[key] = :proved

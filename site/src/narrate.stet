@@ -1,9 +1,8 @@
 // Puts a deduction into words.
 import ./argument { Step }
+import ./candidates { Candidate, Candidates }
 import ./clue { Clue }
 import ./grid { Cell, Digit, Side, cell_name, cells_of }
-import ./candidates { Candidates }
-import ./notes { Note }
 import ./reason { Reason }
 
 // The sentence is in three parts, so that the clue in the middle can be drawn as a clue.
@@ -20,7 +19,7 @@ pub fn narrate(side: Side, step: Step) -> Sentence {
 
 // Words a deduction as far as it rules out one digit, though it may rule out more. So a clue's
 // sentence doesn't say what's left in the cell, which would offer digits that the clue forbids.
-pub fn narrate_one(side: Side, reason: Reason, before: Candidates, lost: Note) -> Sentence {
+pub fn narrate_one(side: Side, reason: Reason, before: Candidates, lost: Candidate) -> Sentence {
   var after = before
   after.strike(lost.cell, lost.digit)
   sentence = deduction(side, reason, before, after)

@@ -1,9 +1,9 @@
 import random { Rng }
 import ./grid { lines_of }
-import ./helpers { cell, clue_about, clues, candidates_of }
+import ./helpers { candidates_of, cell, clue_about, clues }
 import ./reader { Reader }
-import ./scatter { random_grid }
 import ./reason { follow }
+import ./scatter { random_grid }
 
 // The words for a step on a 4 by 4 grid, of which only the top row has lost candidates.
 fn said(reason: Reason, top_row: Str) -> Text {

@@ -1,14 +1,13 @@
 // A player's notes, which are all the marks that they've penciled. Notes have no say in a verdict,
 // so they may be as wrong as the player likes.
 import json { Json }
+import ./candidates { Candidate, Candidates }
 import ./grid {
-  Cell, Digit, Grid, Side, is_inside, are_in_line, cell_at, cell_name, cells_of, max_side,
-  column_of, max_cells, row_of,
+  Cell, Digit, Grid, Side, are_in_line, cell_at, cell_name, cells_of, column_of, is_inside,
+  max_cells, max_side, row_of,
 }
-import ./candidates { Candidates }
 
-pub data Note is Json { cell: Cell, digit: Digit }
-pub data Notes is Json { written: Map<Cell, Digit> = Map(), crossed: List<Note> = [] }
+pub data Notes is Json { written: Map<Cell, Digit> = Map(), crossed: List<Candidate> = [] }
 
 // Writes the digit in the cell, or rubs it out if it's there already.
 pub fn Notes.write(edit self, cell: Cell, digit: Digit) {
@@ -16,54 +15,61 @@ pub fn Notes.write(edit self, cell: Cell, digit: Digit) {
 }
 
 pub fn Notes.is_crossed(self, cell: Cell, digit: Digit) -> Bool {
-  @crossed.has(Note { cell, digit })
+  @crossed.has(Candidate { cell, digit })
 }
 
 // Crosses the digit out, or puts it back. Any digit that's written in the cell is rubbed out.
 pub fn Notes.cross(edit self, cell: Cell, digit: Digit) {
   _ = @written.swap_remove(cell)
-  note = Note { cell, digit }
-  if @crossed.has(note) { @crossed.retain(other => other != note) } else { @crossed.push(note) }
+  candidate = Candidate { cell, digit }
+  if @crossed.has(candidate) {
+    @crossed.retain(other => other != candidate)
+  } else {
+    @crossed.push(candidate)
+  }
 }
 
 // Crosses the digit out for good, and rubs it out if it had been written in.
-pub fn Notes.rule_out(edit self, note: Note) {
-  if @written.get(note.cell) == note.digit { _ = @written.swap_remove(note.cell) }
-  if not @crossed.has(note) { @crossed.push(note) }
+pub fn Notes.rule_out(edit self, candidate: Candidate) {
+  if @written.get(candidate.cell) == candidate.digit { _ = @written.swap_remove(candidate.cell) }
+  if not @crossed.has(candidate) { @crossed.push(candidate) }
 }
 
 pub fn Notes.erase(edit self, cell: Cell) {
   _ = @written.swap_remove(cell)
-  @crossed.retain(note => note.cell != cell)
+  @crossed.retain(it => it.cell != cell)
 }
 
 // One thing that the player has penciled. A crossing is still a mark under a written digit.
-pub type Mark = written(Note) | crossed(Note)
+pub type Mark = written(Candidate) | crossed(Candidate)
 
-pub fn Mark.note(self) -> Note {
+pub fn Mark.candidate(self) -> Candidate {
   match self {
-    :written(note) | :crossed(note) => note
+    :written(own) | :crossed(own) => own
   }
 }
 
+pub fn Mark.cell(self) -> Cell { @candidate().cell }
+pub fn Mark.digit(self) -> Digit { @candidate().digit }
+
 pub spec fn Mark.is_true_of(self, side: Side, grid: Grid) -> Bool {
   match self {
-    :written(note) => is_inside(side, note.cell) and grid.at(note.cell) == note.digit
-    :crossed(note) => not is_inside(side, note.cell) or grid.at(note.cell) != note.digit
+    :written(own) => is_inside(side, own.cell) and grid.at(own.cell) == own.digit
+    :crossed(own) => not is_inside(side, own.cell) or grid.at(own.cell) != own.digit
   }
 }
 
 // The mark in the pad's words, as in "A2 isn't 1".
 pub fn Mark.label(self) -> Text {
-  "{cell_name(@note().cell)} {if self is :written(_) { "is" } else { "isn't" }} {@note().digit}"
+  "{cell_name(@cell())} {if self is :written(_) { "is" } else { "isn't" }} {@digit()}"
 }
 
 // Whether the mark takes this digit from this cell.
-pub fn Mark.removes(self, note: Note) -> Bool {
+pub fn Mark.removes(self, candidate: Candidate) -> Bool {
   match self {
-    :written(own) if own.cell == note.cell => own.digit != note.digit
-    :written(own) => own.digit == note.digit and are_in_line(own.cell, note.cell)
-    :crossed(own) => own == note
+    :written(own) if own.cell == candidate.cell => own.digit != candidate.digit
+    :written(own) => own.digit == candidate.digit and are_in_line(own.cell, candidate.cell)
+    :crossed(own) => own == candidate
   }
 }
 
@@ -71,48 +77,52 @@ pub fn Mark.removes(self, note: Note) -> Bool {
 pub fn Notes.marks(self, side: Side) -> List<Mark> {
   claim every mark: Mark {
     result.has(mark) == match mark {
-      :written(note) => @written.get(note.cell) == note.digit
-      :crossed(note) => @crossed.has(note) and is_inside(side, note.cell) and note.digit <= side
+      :written(own) => @written.get(own.cell) == own.digit
+      :crossed(own) => @crossed.has(own) and is_inside(side, own.cell) and own.digit <= side
     }
   }
 
-  all = List.filled_by(max_cells * max_side, i => Note {
+  all = List.filled_by(max_cells * max_side, i => Candidate {
     cell: i / max_side,
     digit: 1 + i % max_side,
   })
 
-  prove every note: Note { all[note.cell * max_side + note.digit - 1] == note }
-  written = all.filter(note => @written.get(note.cell) == note.digit)
-  crossed =
-    all.filter(note => is_inside(side, note.cell) and note.digit <= side and @crossed.has(note))
-  written.map(note => Mark.written(note)) + crossed.map(note => Mark.crossed(note))
+  prove every candidate: Candidate {
+    all[candidate.cell * max_side + candidate.digit - 1] == candidate
+  }
+
+  written = all.filter(it => @written.get(it.cell) == it.digit)
+  crossed = all.filter(it => is_inside(side, it.cell) and it.digit <= side and @crossed.has(it))
+  written.map(it => Mark.written(it)) + crossed.map(it => Mark.crossed(it))
 }
 
 // The digits that are written in a grid of this size, in reading order.
-pub fn Notes.written_in(self, side: Side) -> List<Note> {
-  claim every note: Note {
-    result.has(note) == (is_inside(side, note.cell) and @written.get(note.cell) == note.digit)
+pub fn Notes.written_in(self, side: Side) -> List<Candidate> {
+  claim every candidate: Candidate {
+    result.has(candidate)
+      == (is_inside(side, candidate.cell) and @written.get(candidate.cell) == candidate.digit)
   }
 
-  claim result.all_distinct(note => note)
+  claim result.all_distinct(it => it)
   claim every grid: Grid {
-    result.count(note => grid.at(note.cell) == note.digit) == @agreement(side, grid)
+    result.count(it => grid.at(it.cell) == it.digit) == @agreement(side, grid)
   }
 
   cells = cells_of(side)
-  var found = List<Note>()
+  var found = List<Candidate>()
   for at, cell in cells {
-    invariant every note: Note {
-      found.has(note) == (cells[..at].has(note.cell) and @written.get(note.cell) == note.digit)
+    invariant every candidate: Candidate {
+      found.has(candidate)
+        == (cells[..at].has(candidate.cell) and @written.get(candidate.cell) == candidate.digit)
     }
 
     invariant every grid: Grid {
-      found.count(note => grid.at(note.cell) == note.digit) == cells[..at].count(
+      found.count(it => grid.at(it.cell) == it.digit) == cells[..at].count(
         done => @written.get(done) is some(digit) and digit == grid.digits[done]
       )
     }
 
-    if @written.get(cell) is some(digit) { found.push(Note { cell, digit }) }
+    if @written.get(cell) is some(digit) { found.push(Candidate { cell, digit }) }
   }
 
   found
@@ -124,14 +134,15 @@ pub spec fn Notes.agreement(self, side: Side, grid: Grid) -> Int {
 }
 
 pub fn Notes.rub_out(edit self, marks: [Mark]) {
-  claim every note: Note {
-    @crossed.has(note) == (old @crossed.has(note) and not marks.has(:crossed(note)))
-      and (@written.get(note.cell) == note.digit)
-        == (old @written.get(note.cell) == note.digit and not marks.has(:written(note)))
+  claim every candidate: Candidate {
+    @crossed.has(candidate) == (old @crossed.has(candidate) and not marks.has(:crossed(candidate)))
+      and (@written.get(candidate.cell) == candidate.digit)
+        == (old @written.get(candidate.cell) == candidate.digit
+          and not marks.has(:written(candidate)))
   }
 
-  @written.retain((cell, digit) => not marks.has(:written(Note { cell, digit })))
-  @crossed.retain(note => not marks.has(:crossed(note)))
+  @written.retain((cell, digit) => not marks.has(:written(Candidate { cell, digit })))
+  @crossed.retain(it => not marks.has(:crossed(it)))
 }
 
 pub fn Notes.candidates(self, side: Side) -> Candidates { left_by(side, @marks(side)) }
@@ -149,20 +160,20 @@ pub fn left_by(side: Side, marks: [Mark]) -> Candidates {
   var left = Candidates.everything(side)
   for mark in marks {
     match mark {
-      :written(note) => clear_for(side, note, edit left)
-      :crossed(note) => left.strike(note.cell, note.digit)
+      :written(own) => clear_for(side, own, edit left)
+      :crossed(own) => left.strike(own.cell, own.digit)
     }
   }
 
   // A written digit stays in its own cell whatever else is marked, so that a clash can be seen.
   for mark in marks {
-    if mark is :written(note) and note.digit <= side { left.restore(note.cell, note.digit) }
+    if mark is :written(own) and own.digit <= side { left.restore(own.cell, own.digit) }
   }
 
   left
 }
 
-fn clear_for(side: Side, written: Note, edit left: Candidates) {
+fn clear_for(side: Side, written: Candidate, edit left: Candidates) {
   claim every grid: Grid {
     if (old left).admit(side, grid) and Mark.written(written).is_true_of(side, grid) {
       left.admit(side, grid)

@@ -1,5 +1,5 @@
 import ./grid { cells_of }
-import ./helpers { cell, candidates_of }
+import ./helpers { candidates_of, cell }
 
 test "a written digit leaves its row and column, until it's rubbed out" {
   var notes = Notes {}
@@ -49,7 +49,7 @@ test "rubbing out a written digit leaves the crossings that it covered" {
   var notes = Notes {}
   for digit in [3, 1] { notes.cross(cell("A1"), digit) }
   notes.write(cell("A1"), 1)
-  (one, three) = (Note { cell: 0, digit: 1 }, Note { cell: 0, digit: 3 })
+  (one, three) = (Candidate { cell: 0, digit: 1 }, Candidate { cell: 0, digit: 3 })
   expect notes.marks(3) == [:written(one), :crossed(one), :crossed(three)]
   notes.rub_out([:written(one), :crossed(three)])
   expect notes == Notes { crossed: [one] }

@@ -1,5 +1,5 @@
 import test_tabs { BrowserTab, css, open_tab }
-import ./playing { choose, guesses, candidates_in, pencil, submit, try_clues }
+import ./playing { candidates_in, choose, guesses, pencil, submit, try_clues }
 
 with test_tabs
 

@@ -1,26 +1,26 @@
 // Pencil work for tests, and a slow model of which marks follow. The model tries every deduction
 // from every choice of marks, and shares only the deductions with the code.
 import random { Rng }
+import ./candidates { Candidate, Candidates }
 import ./clue { Clue }
 import ./explain { reasons_by_ease }
 import ./grid { Cell, Side, are_in_line, cell_name, cells_of }
 import ./helpers { cell }
-import ./candidates { Candidates }
-import ./notes { Mark, Note, Notes }
+import ./notes { Mark, Notes }
 import ./reason { Reason, follow }
 
 // Reads marks such as "A2-1 B1=4", which has 1 crossed out in A2 and 4 written in B1.
 pub fn marks_named(text: Str) -> List<Mark> {
   text.words().map(word => {
-    note = Note { cell: cell(word[..2]), digit: Int(word[3] - '0') }
-    if word[2] == '=' { Mark.written(note) } else { :crossed(note) }
+    candidate = Candidate { cell: cell(word[..2]), digit: Int(word[3] - '0') }
+    if word[2] == '=' { Mark.written(candidate) } else { :crossed(candidate) }
   })
 }
 
 pub fn names_of(marks: [Mark]) -> Text {
   marks
     .map(mark => {
-      "{cell_name(mark.note().cell)}{if mark is :written(_) { "=" } else { "-" }}{mark.note().digit}"
+      "{cell_name(mark.cell())}{if mark is :written(_) { "=" } else { "-" }}{mark.digit()}"
     })
     .sorted()
     .join(" ")
@@ -30,8 +30,8 @@ pub fn notes_of(marks: [Mark]) -> Notes {
   var notes = Notes {}
   for mark in marks {
     match mark {
-      :written(note) => notes.written[note.cell] = note.digit
-      :crossed(note) => notes.crossed.push_unique(note)
+      :written(own) => notes.written[own.cell] = own.digit
+      :crossed(own) => notes.crossed.push_unique(own)
     }
   }
 
@@ -42,14 +42,14 @@ pub fn notes_of(marks: [Mark]) -> Notes {
 pub fn board_of(side: Side, marks: [Mark]) -> Candidates {
   var board = Candidates.everything(side)
   for it in cells_of(side) {
-    own = marks.first_where(mark => mark is :written(note) and note.cell == it)
+    written = marks.first_where(mark => mark is :written(own) and own.cell == it)
     for digit in 1..=side {
-      is_gone = match own {
-        some(mark) => mark.note().digit != digit
+      is_gone = match written {
+        some(mark) => mark.digit() != digit
         none => marks.any(
-          mark => mark.note().digit == digit and match mark {
-            :written(note) => are_in_line(note.cell, it)
-            :crossed(note) => note.cell == it
+          mark => mark.digit() == digit and match mark {
+            :written(own) => are_in_line(own.cell, it)
+            :crossed(own) => own.cell == it
           }
         )
       }
@@ -62,25 +62,27 @@ pub fn board_of(side: Side, marks: [Mark]) -> Candidates {
 }
 
 // How many steps back each mark that follows has, and each digit that's ruled out.
-pub data Modeled { marks: Map<Mark, Int> = Map(), digits: Map<Note, Int> = Map() }
+pub data Modeled { marks: Map<Mark, Int> = Map(), digits: Map<Candidate, Int> = Map() }
 
 pub fn modeled(side: Side, clues: [Clue], marks: [Mark]) -> Modeled {
   var known = Modeled {}, choices: List<List<Mark>> = [[]], untried = copy choices
   deductions = reasons_by_ease(side, clues)
   for steps in 0..=marks.size {
     for choice in untried {
-      for note in ruled_out_from(side, deductions, choice) {
-        _ = known.digits.get_or_insert(note, steps)
+      for candidate in ruled_out_from(side, deductions, choice) {
+        _ = known.digits.get_or_insert(candidate, steps)
       }
     }
 
     untried = []
     for mark in marks {
       is_ruled = match mark {
-        :crossed(note) => known.digits.has(note)
-        :written(note) => List
+        :crossed(own) => known.digits.has(own)
+        :written(candidate) => List
           .filled_by(side, i => i + 1)
-          .all(digit => digit == note.digit or known.digits.has(Note { ..note, digit }))
+          .all(
+            digit => digit == candidate.digit or known.digits.has(Candidate { ..candidate, digit })
+          )
       }
 
       if not is_ruled or known.marks.has(mark) { continue }
@@ -94,20 +96,22 @@ pub fn modeled(side: Side, clues: [Clue], marks: [Mark]) -> Modeled {
   known
 }
 
-fn ruled_out_from(side: Side, deductions: [Reason], marks: [Mark]) -> List<Note> {
+fn ruled_out_from(side: Side, deductions: [Reason], marks: [Mark]) -> List<Candidate> {
   before = board_of(side, marks)
   afters = Set.of(deductions.filter_map(reason => follow(side, reason, before))).keys()
-  every_note(side).filter(note => {
+  every_candidate(side).filter(candidate => {
     marks.any(
-      mark => mark is :written(it) and it.digit == note.digit and are_in_line(it.cell, note.cell)
+      mark => mark is :written(it)
+        and it.digit == candidate.digit
+        and are_in_line(it.cell, candidate.cell)
     )
-      or (before.allows(note.cell, note.digit)
-        and afters.any(after => not after.allows(note.cell, note.digit)))
+      or (before.allows(candidate.cell, candidate.digit)
+        and afters.any(after => not after.allows(candidate.cell, candidate.digit)))
   })
 }
 
-pub fn every_note(side: Side) -> List<Note> {
-  cells_of(side).flat_map(it => List.filled_by(side, i => Note { cell: it, digit: i + 1 }))
+pub fn every_candidate(side: Side) -> List<Candidate> {
+  cells_of(side).flat_map(it => List.filled_by(side, i => Candidate { cell: it, digit: i + 1 }))
 }
 
 // Pencils as a player does, who mostly takes a sound step near the last and goes on past a break.
@@ -117,21 +121,26 @@ pub fn play(edit rng: Rng, side: Side, clues: [Clue], strokes: Int) -> List<Mark
   for _ in 0..strokes {
     some_marks = notes.marks(side).filter(_ => rng.below(6) > 0)
     sound = ruled_out_from(side, deductions, some_marks)
-    fresh = sound.filter(note => not notes.is_crossed(note.cell, note.digit))
-    near = fresh.filter(note => note.cell == last or are_in_line(note.cell, last))
-    settled = every_note(side).filter(note => {
-      notes.written.get(note.cell) is none
+    fresh = sound.filter(it => not notes.is_crossed(it.cell, it.digit))
+    near = fresh.filter(it => it.cell == last or are_in_line(it.cell, last))
+    settled = every_candidate(side).filter(candidate => {
+      notes.written.get(candidate.cell) is none
         and List
           .filled_by(side, i => i + 1)
-          .all(digit => digit == note.digit or sound.has(Note { ..note, digit }))
+          .all(digit => digit == candidate.digit or sound.has(Candidate { ..candidate, digit }))
     })
 
     luck = rng.below(10)
     is_writing = luck == 0 or (luck > 5 and not settled.is_empty())
     choices = if luck < 2 { [] } else if is_writing { settled } else { near }
-    note = rng.sample(if choices.is_empty() { every_note(side) } else { choices }, 1)[0]
-    if is_writing { notes.written[note.cell] = note.digit } else { notes.crossed.push_unique(note) }
-    last = note.cell
+    candidate = rng.sample(if choices.is_empty() { every_candidate(side) } else { choices }, 1)[0]
+    if is_writing {
+      notes.written[candidate.cell] = candidate.digit
+    } else {
+      notes.crossed.push_unique(candidate)
+    }
+
+    last = candidate.cell
   }
 
   notes.marks(side)

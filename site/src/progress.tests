@@ -1,10 +1,11 @@
 import json
 import test_tabs { BrowserTab, css, open_blank_tab, open_tab }
 import ./books { clues_of }
+import ./candidates { Candidate }
 import ./grid { cell_at }
 import ./helpers { proposition }
-import ./notes { Note, Notes }
-import ./playing { choose, cited, first_core, labels, candidates_in, pencil, submit, try_clues }
+import ./notes { Notes }
+import ./playing { candidates_in, choose, cited, first_core, labels, pencil, submit, try_clues }
 import ./work { Work }
 
 with test_tabs
@@ -127,7 +128,7 @@ test "whatever a tab does in its own cells, another tab's marks stay saved" (mov
   choose(tab, "D4")
   tab.press("e")
 
-  var theirs = List<Note>()
+  var theirs = List<Candidate>()
   for move in moves + [:undo, :undo] {
     match move {
       :write => tab.press("1")
@@ -138,15 +139,15 @@ test "whatever a tab does in its own cells, another tab's marks stay saved" (mov
       :hint => tab.click("Hint")
       :cite => tab.click("C1 < D1")
       :elsewhere(is_heard) => {
-        note = Note { cell: cell_at(theirs.size / 4, 2), digit: 1 + theirs.size % 4 }
+        candidate = Candidate { cell: cell_at(theirs.size / 4, 2), digit: 1 + theirs.size % 4 }
         var work = saved_work(tab)
-        work.notes.crossed.push(note)
-        theirs.push(note)
+        work.notes.crossed.push(candidate)
+        theirs.push(candidate)
         tab.store(:local, "work/proposition-1", json.encode(work), is_heard: is_heard)
       }
     }
 
-    expect saved_work(tab).notes.crossed.filter(note => theirs.has(note)) == theirs
+    expect saved_work(tab).notes.crossed.filter(it => theirs.has(it)) == theirs
   }
 }
 
@@ -266,7 +267,7 @@ test "saved pencil marks that no player could make don't stop the puzzle from be
 
 test "a saved crossing is drawn once, and only if the grid has that digit" {
   tab = open_tab("/?proposition=1")
-  crossed = [2, 5, 2].map(digit => Note { cell: 0, digit })
+  crossed = [2, 5, 2].map(digit => Candidate { cell: 0, digit })
   tab.store(:local, "work/proposition-1", json.encode(Work { notes: Notes { crossed } }))
   expect tab.texts(css(".struck")) == ["2"]
 }

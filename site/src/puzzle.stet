@@ -1,9 +1,9 @@
 // A puzzle is a grid with no solution, in which one handful of clues, its core, is to blame.
 import ./argument { Argument, is_conclusive }
+import ./candidates { Candidates }
 import ./clue { Clue, all_inside, is_impossible, is_solution }
 import ./explain { explain, in_reading_order, reasons_by_ease }
 import ./grid { Grid, Side }
-import ./candidates { Candidates }
 import ./reason { Reason, follow, is_sound }
 import ./solver { solve }
 import ./verdict { Verdict, judge, without }

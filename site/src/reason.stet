@@ -1,7 +1,7 @@
 // The kinds of deduction that a person makes with a pencil.
+import ./candidates { Candidates }
 import ./clue { Cage, Clue }
 import ./grid { Cell, Digit, Grid, Line, Side, column_of, is_inside, max_side, row_of }
-import ./candidates { Candidates }
 import ./ways { is_among, keep_used, reserve, ways_to_fill }
 
 pub type Reason =

@@ -1,4 +1,4 @@
-import ./helpers { cell, clues, candidates_of }
+import ./helpers { candidates_of, cell, clues }
 
 fn after(reason: Reason, rows: Str) -> Candidates? { follow(4, reason, candidates_of(rows)) }
 

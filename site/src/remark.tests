@@ -1,6 +1,6 @@
 import test_tabs { BrowserTab, css, open_tab, wait }
 import ./playing {
-  cells_drawn, choose, cited, guesses, marks_drawn, candidates_in, pencil, submit, press_clues,
+  candidates_in, cells_drawn, choose, cited, guesses, marks_drawn, pencil, press_clues, submit,
   try_clues,
 }
 import ./reader { Reader }

@@ -1,12 +1,12 @@
 // Finds what one deduction can rule out, from some of a player's marks.
+import ./candidates { Candidate, Candidates }
 import ./grid { Cell, Grid, Side, are_in_line }
-import ./candidates { Candidates }
-import ./notes { Mark, Note, left_by }
+import ./notes { Mark, left_by }
 import ./reason { Reason, follow }
 import ./ways { ways_to_fill }
 
 // A digit that's ruled out of a cell, by a deduction that starts from these marks and no others.
-pub data Ruling { note: Note, reason: Reason, needs: List<Mark> }
+pub data Ruling { candidate: Candidate, reason: Reason, needs: List<Mark> }
 
 // Whether the grid obeys the basic rules, the deduction's clue, if it has one, and these marks.
 pub spec fn fits(side: Side, reason: Reason, marks: [Mark], grid: Grid) -> Bool {
@@ -17,7 +17,7 @@ pub spec fn fits(side: Side, reason: Reason, marks: [Mark], grid: Grid) -> Bool 
 
 pub spec fn Ruling.is_true(self, side: Side) -> Bool {
   every grid: Grid {
-    if fits(side, @reason, @needs, grid) { Mark.crossed(@note).is_true_of(side, grid) }
+    if fits(side, @reason, @needs, grid) { Mark.crossed(@candidate).is_true_of(side, grid) }
   }
 }
 
@@ -28,33 +28,33 @@ pub spec fn Ruling.is_drawn_from(self, side: Side, marks: [Mark]) -> Bool {
 
 // The same ruling, with no mark that it could do without.
 pub fn Ruling.pared(self, side: Side) -> Ruling {
-  claim result.note == @note and if @is_true(side) { result.is_drawn_from(side, @needs) }
-  claim has_none_to_spare(side, result.reason, result.needs, @note)
+  claim result.candidate == @candidate and if @is_true(side) { result.is_drawn_from(side, @needs) }
+  claim has_none_to_spare(side, result.reason, result.needs, @candidate)
 
-  Ruling { ..self, needs: pared(side, @reason, @needs, @note) }
+  Ruling { ..self, needs: pared(side, @reason, @needs, @candidate) }
 }
 
 // Whether the deduction, from just these marks, rules the digit out. With no digit, whether it
 // breaks.
-pub fn reaches(side: Side, reason: Reason, marks: [Mark], goal: Note?) -> Bool {
+pub fn reaches(side: Side, reason: Reason, marks: [Mark], goal: Candidate?) -> Bool {
   claim every grid: Grid {
     if result and fits(side, reason, marks, grid) {
-      goal is some(note) and Mark.crossed(note).is_true_of(side, grid)
+      goal is some(candidate) and Mark.crossed(candidate).is_true_of(side, grid)
     }
   }
 
   match follow(side, reason, left_by(side, marks)) {
-    some(after) => goal is some(note) and not after.allows(note.cell, note.digit)
+    some(after) => goal is some(candidate) and not after.allows(candidate.cell, candidate.digit)
     none => goal is none
   }
 }
 
 // Without any one of the marks, the deduction no longer rules the digit out, or no longer breaks.
-pub spec fn has_none_to_spare(side: Side, reason: Reason, marks: [Mark], goal: Note?) -> Bool {
+pub spec fn has_none_to_spare(side: Side, reason: Reason, marks: [Mark], goal: Candidate?) -> Bool {
   every i in 0..marks.size {
     after = follow(side, reason, left_by(side, all_but(marks, i)))
     match goal {
-      some(note) => if after is some(left) { left.allows(note.cell, note.digit) }
+      some(candidate) => if after is some(left) { left.allows(candidate.cell, candidate.digit) }
       none => after is not none
     }
   }
@@ -70,11 +70,11 @@ fn all_but(marks: [Mark], position: Size) -> List<Mark> {
 }
 
 // Drops every mark that the deduction can reach its goal without, trying the last ones first.
-pub fn pared(side: Side, reason: Reason, marks: [Mark], goal: Note?) -> List<Mark> {
+pub fn pared(side: Side, reason: Reason, marks: [Mark], goal: Candidate?) -> List<Mark> {
   claim every mark in result { marks.has(mark) }
   claim result == marks or every grid: Grid {
     if fits(side, reason, result, grid) {
-      goal is some(note) and Mark.crossed(note).is_true_of(side, grid)
+      goal is some(candidate) and Mark.crossed(candidate).is_true_of(side, grid)
     }
   }
 
@@ -100,19 +100,19 @@ pub fn pared(side: Side, reason: Reason, marks: [Mark], goal: Note?) -> List<Mar
 }
 
 // What a written digit takes from its row and column.
-pub fn ruling_by_writing(written: Note, note: Note) -> Ruling {
-  Ruling { note, reason: :settled(written.cell), needs: [:written(written)] }
+pub fn ruling_by_writing(written: Candidate, candidate: Candidate) -> Ruling {
+  Ruling { candidate, reason: :settled(written.cell), needs: [:written(written)] }
 }
 
 // A ruling for each of the `wanted` digits that the deduction rules out from some of the marks.
 // Callers leave out any digit that one of the marks removes by itself.
-pub fn rulings_by(side: Side, reason: Reason, marks: [Mark], wanted: [Note]) -> List<Ruling> {
+pub fn rulings_by(side: Side, reason: Reason, marks: [Mark], wanted: [Candidate]) -> List<Ruling> {
   claim every ruling in result {
-    wanted.has(ruling.note) and ruling.is_drawn_from(side, marks)
+    wanted.has(ruling.candidate) and ruling.is_drawn_from(side, marks)
   }
 
   (cells, lines) = (cells_read(side, reason), reason.lines())
-  in_reach = wanted.filter(note => cells.has(note.cell) or lines.any(line => line.has(note.cell)))
+  in_reach = wanted.filter(it => cells.has(it.cell) or lines.any(line => line.has(it.cell)))
   if in_reach.is_empty() { return [] }
   near = marks.filter(mark => bears_on(mark, cells))
 
@@ -129,17 +129,17 @@ pub fn rulings_by(side: Side, reason: Reason, marks: [Mark], wanted: [Note]) -> 
 }
 
 // Returns none if the deduction breaks, which rules nothing out.
-fn rulings_from(side: Side, reason: Reason, needs: [Mark], wanted: [Note]) -> List<Ruling>? {
+fn rulings_from(side: Side, reason: Reason, needs: [Mark], wanted: [Candidate]) -> List<Ruling>? {
   claim if result is some(rulings) {
     every ruling in rulings {
-      wanted.has(ruling.note) and ruling.is_drawn_from(side, needs)
+      wanted.has(ruling.candidate) and ruling.is_drawn_from(side, needs)
     }
   }
 
   after = try follow(side, reason, left_by(side, needs))
   wanted
-    .filter(note => not after.allows(note.cell, note.digit))
-    .map(note => Ruling { note, reason, needs })
+    .filter(it => not after.allows(it.cell, it.digit))
+    .map(candidate => Ruling { candidate, reason, needs })
 }
 
 // The deduction's ruling on the digit that needs the fewest of the marks, if that's under `limit`.
@@ -149,23 +149,23 @@ pub fn shortest_ruling(
   side: Side,
   reason: Reason,
   marks: [Mark],
-  note: Note,
+  candidate: Candidate,
   limit: Size,
 ) -> Ruling? {
   claim if result is some(ruling) {
-    ruling.note == note
+    ruling.candidate == candidate
       and ruling.is_drawn_from(side, marks)
-      and has_none_to_spare(side, ruling.reason, ruling.needs, note)
+      and has_none_to_spare(side, ruling.reason, ruling.needs, candidate)
   }
 
-  rulings = rulings_by(side, reason, marks, [note])
+  rulings = rulings_by(side, reason, marks, [candidate])
   if rulings.is_empty() { return none }
   to_block =
-    ways_through(side, reason).filter(way => not way.any(it => Mark.written(it).removes(note)))
-  needs = try fewest_marks(side, reason, note, to_block, [], marks, limit)
+    ways_through(side, reason).filter(way => not way.any(it => Mark.written(it).removes(candidate)))
+  needs = try fewest_marks(side, reason, candidate, to_block, [], marks, limit)
 
   // Paring favors the marks that come first, so it settles a tie if it gets down to as few.
-  (rulings + [Ruling { note, reason, needs }])
+  (rulings + [Ruling { candidate, reason, needs }])
     .map(ruling => ruling.pared(side))
     .min_by(ruling => ruling.needs.size)
 }
@@ -175,14 +175,14 @@ pub fn shortest_ruling(
 fn fewest_marks(
   side: Side,
   reason: Reason,
-  note: Note,
-  to_block: [List<Note>],
+  candidate: Candidate,
+  to_block: [List<Candidate>],
   chosen: [Mark],
   others: [Mark],
   limit: Size,
 ) -> List<Mark>? {
   claim if result is some(needs) {
-    Ruling { note, reason, needs }.is_true(side)
+    Ruling { candidate, reason, needs }.is_true(side)
       and every need in needs { chosen.has(need) or others.has(need) }
   }
 
@@ -191,7 +191,7 @@ fn fewest_marks(
   options = if to_block.first_where(way => way.all(it => left.allows(it.cell, it.digit)))
       is some(way) {
     others.filter(mark => way.any(it => mark.removes(it)))
-  } else if reaches(side, reason, chosen, note) {
+  } else if reaches(side, reason, chosen, candidate) {
     return chosen
   } else {
     // Only a written digit can mend a break, by putting back what another mark took from its cell.
@@ -201,8 +201,15 @@ fn fewest_marks(
   var best: List<Mark>? = none, untried: List<Mark> = others
   for option in options {
     untried.retain(mark => mark != option)
-    found =
-      fewest_marks(side, reason, note, to_block, chosen + [option], untried, best?.size else limit)
+    found = fewest_marks(
+      side,
+      reason,
+      candidate,
+      to_block,
+      chosen + [option],
+      untried,
+      best?.size else limit,
+    )
     if found is not none { best = found }
   }
 
@@ -216,23 +223,23 @@ pub fn cells_read(side: Side, reason: Reason) -> List<Cell> {
 
 pub fn bears_on(mark: Mark, cells: [Cell]) -> Bool {
   match mark {
-    :written(note) => cells.any(cell => cell == note.cell or are_in_line(cell, note.cell))
-    :crossed(note) => cells.has(note.cell)
+    :written(own) => cells.any(cell => cell == own.cell or are_in_line(cell, own.cell))
+    :crossed(own) => cells.has(own.cell)
   }
 }
 
 fn has_covered(marks: [Mark]) -> Bool {
-  marks.any(mark => mark is :written(note) and marks.any(other => other.removes(note)))
+  marks.any(mark => mark is :written(own) and marks.any(other => other.removes(own)))
 }
 
 // Each choice of digits that keeps the deduction from breaking, so long as they're all left.
-fn ways_through(side: Side, reason: Reason) -> List<List<Note>> {
+fn ways_through(side: Side, reason: Reason) -> List<List<Candidate>> {
   if reason is :only_place(line, digit) {
-    return line.cells(side).map(cell => [Note { cell, digit }])
+    return line.cells(side).map(cell => [Candidate { cell, digit }])
   }
 
   cells = reason.cells()
   ways_to_fill(side, Candidates.everything(side), cells)
     .filter(way => reason.cites()?.holds_in(way) else true)
-    .map(way => cells.map(cell => Note { cell, digit: way.at(cell) }))
+    .map(way => cells.map(cell => Candidate { cell, digit: way.at(cell) }))
 }

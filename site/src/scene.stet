@@ -34,8 +34,8 @@ pub data SceneCell {
 
 pub fn SceneCell.spoken(self) -> Text {
   guesses = @guesses.map(mark => match mark {
-    :written(note) => "; the written {note.digit} is a guess"
-    :crossed(note) => "; crossing out {note.digit} is a guess"
+    :written(own) => "; the written {own.digit} is a guess"
+    :crossed(own) => "; crossing out {own.digit} is a guess"
   })
 
   "{cell_name(@cell)}, {@content.spoken()}{if @is_mine { ", mine" } else { "" }}{guesses.join("")}"
@@ -82,7 +82,7 @@ pub fn penciled(side: Side, clues: [Clue], cited: [Clue], notes: Notes) -> Scene
 
 pub fn Scene.show_guesses(edit self, guesses: [Mark]) {
   for edit shown in @cells {
-    shown.guesses = guesses.filter(it => it.note().cell == shown.cell)
+    shown.guesses = guesses.filter(it => it.cell() == shown.cell)
   }
 }
 
@@ -199,7 +199,7 @@ pub fn Scene.show_accounts(edit self, accounts: [Account]) {
     @spotlight(ruling.reason, :lit)
     @show_needs(ruling.needs)
     for line in ruling.reason.lines() {
-      if line.has(account.note.cell) { lines.push_unique(line) }
+      if line.has(account.candidate.cell) { lines.push_unique(line) }
     }
 
     for edit shown in @clues {
@@ -211,9 +211,7 @@ pub fn Scene.show_accounts(edit self, accounts: [Account]) {
 }
 
 fn Scene.show_needs(edit self, needs: [Mark]) {
-  for edit shown in @cells {
-    shown.needed += needs.filter(it => it.note().cell == shown.cell)
-  }
+  for edit shown in @cells { shown.needed += needs.filter(it => it.cell() == shown.cell) }
 }
 
 // Gives a tone to the cells and the lines that a deduction is about.

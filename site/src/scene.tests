@@ -1,4 +1,4 @@
-import ./helpers { cell, candidates_of }
+import ./helpers { candidates_of, cell }
 import ./reason { follow }
 
 fn pictured(reason: Reason, candidates: Str) -> Scene {
@@ -37,8 +37,10 @@ test "whatever notes were saved, a cell has each of the grid's digits at most on
     :candidates(left, struck) = shown.content else continue
     digits = left + struck
     expect digits.all(digit => digit <= side) and Set.of(digits).size == digits.size
-    for note in notes.crossed {
-      if note.cell == shown.cell and note.digit <= side { expect struck.has(note.digit) }
+    for candidate in notes.crossed {
+      if candidate.cell == shown.cell and candidate.digit <= side {
+        expect struck.has(candidate.digit)
+      }
     }
   }
 }

@@ -1,7 +1,7 @@
 // Lists the ways of filling a few cells, and strikes out the candidates that none of them leaves
 // room for. A way is a grid in which only those cells have been filled.
-import ./grid { Cell, Digit, Grid, Line, Side, are_in_line, is_inside, max_side }
 import ./candidates { Candidates }
+import ./grid { Cell, Digit, Grid, Line, Side, are_in_line, is_inside, max_side }
 
 pub spec fn agree_on(cells: [Cell], way: Grid, grid: Grid) -> Bool {
   every cell in cells { way.at(cell) == grid.at(cell) }

@@ -67,7 +67,7 @@ view Answer(account: Account, game: session) {
 
   <div class="answer">
     <p>
-      <strong>"Not {account.note.digit}. "</strong>
+      <strong>"Not {account.candidate.digit}. "</strong>
       <Words sentence={account.sentence(game.ledger.side)}/>
     </p>
     <Leads needs={account.needs()} clue={account.cites()} game={game} on.choose={go_on(value)}/>
@@ -77,7 +77,7 @@ view Answer(account: Account, game: session) {
 // The marks that something needs, each of which leads to its own reason, and the clue that it uses.
 pub view Leads(needs: [Mark], clue: Clue?, game: session, on.choose: Mark) {
   guesses = game.ledger.guesses
-  in_order = needs.sorted_by(it => (not guesses.has(it), it.note().cell, it.note().digit))
+  in_order = needs.sorted_by(it => (not guesses.has(it), it.cell(), it.digit()))
 
   <div class="leads">
     if not needs.is_empty() { <span>"It needs"</span> }
