@@ -130,7 +130,7 @@ saves those answers rightly, is only tested.
   gets one, on which pencil marks have no say (work.stet). The page has no other way to the judge.
 - **Every proof's steps are valid.** It starts from a blank grid, each step strikes out only digits
   that the basic rules, that step's clue and the earlier steps forbid, and it ends in a
-  contradiction (argument.stet, reason.stet). It uses no clue that the winning selection lacks.
+  contradiction (argument.stet, deduction.stet). It uses no clue that the winning selection lacks.
 - **A rejection's grid keeps as many of the written digits as any grid can** that obeys the basic rules
   and the cited clues, so it keeps them all if they fit. With nothing written, it's the grid that the
   judge found (work.stet, closest.stet). That the same clues and digits always give the same grid, and
@@ -231,7 +231,7 @@ penciling, model and reader.
 | Part | Files |
 |-|-|
 | The rules, and judging | grid, clue, solver, verdict, puzzle, and closest, which builds a rejection's grid |
-| Proofs | candidates, ways, reason, argument, and explain and narrate, which find and word them |
+| Proofs | candidates, ways, deduction, argument, and explain and narrate, which find and word them |
 | Puzzles | books, exercises, compose, scatter, place |
 | The player's work | notes, work, hint, honors, listing, keys, and session and progress, which hold the state |
 | Guesses, reasons and breaks | ruling, ledger, account, breakage |

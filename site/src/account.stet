@@ -14,7 +14,7 @@ pub type Subject = cell(Cell) | mark(Mark)
 pub data Account { key candidate: Candidate, ruling: Ruling? }
 
 pub fn Account.needs(self) -> List<Mark> { @ruling?.needs else [] }
-pub fn Account.cites(self) -> Clue? { @ruling?.reason.cites() }
+pub fn Account.cites(self) -> Clue? { @ruling?.deduction.cites() }
 
 pub fn accounts_of(ledger: Ledger, subject: Subject) -> List<Account> {
   // Every reason is true, and its marks are the player's own.
@@ -33,7 +33,7 @@ pub fn accounts_of(ledger: Ledger, subject: Subject) -> List<Account> {
       and every account in result {
         account.ruling is some(ruling)
           and ledger.stands_behind(ruling)
-          and has_none_to_spare(ledger.side, ruling.reason, ruling.needs, ruling.candidate)
+          and has_none_to_spare(ledger.side, ruling.deduction, ruling.needs, ruling.candidate)
           and every need in ruling.needs { not ledger.guesses.has(need) }
       }
   }
@@ -80,5 +80,5 @@ pub fn Account.sentence(self, side: Side) -> Sentence {
     }
   }
 
-  narrate_one(side, ruling.reason, left_by(side, ruling.needs), @candidate)
+  narrate_one(side, ruling.deduction, left_by(side, ruling.needs), @candidate)
 }

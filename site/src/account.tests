@@ -1,10 +1,10 @@
 import random
 import ./books { clues_of }
+import ./deduction { follow }
 import ./grid { are_in_line, cells_of }
 import ./helpers { barely_impossible, cell }
 import ./penciling { board_of, marks_named, modeled, names_of, notes_of, play }
 import ./reader { Reader }
-import ./reason { follow }
 
 // What's said of a cell in Proposition 1, with the marks that each answer lists.
 fn why(marks: Str, name: Str) -> List<Text> {
@@ -47,7 +47,7 @@ test "a crossing takes the shorter way back, past a written digit" {
 }
 
 fn rules_out(side: Side, ruling: Ruling, marks: [Mark]) -> Bool {
-  follow(side, ruling.reason, board_of(side, marks)) is some(after)
+  follow(side, ruling.deduction, board_of(side, marks)) is some(after)
     and not after.allows(ruling.candidate.cell, ruling.candidate.digit)
 }
 
@@ -67,7 +67,7 @@ fn check_words(side: Side, account: Account) {
   expect reader.left[candidate.cell].has(candidate.digit)
   reader.read(words)
   expect not reader.left[candidate.cell].has(candidate.digit) and not reader.is_convinced
-  if account.ruling?.reason is some(:clue(clue)) {
+  if account.ruling?.deduction is some(:clue(clue)) {
     expect words.ends_with(
       " {clue.label()}, {cell_name(candidate.cell)} can't be {candidate.digit}."
     )

@@ -63,7 +63,7 @@ view Exercise(book: Book, seed: Seed) {
     (level, number) = (book, seed)
     composed = await worker.run(() => draft_exercise(level, number))
     draft = composed else draft_exercise(level, number)
-    @puzzle = Puzzle.argued(level.recipe().side, draft.clues, draft.reasons)
+    @puzzle = Puzzle.argued(level.recipe().side, draft.clues, draft.deductions)
       else panic("every exercise is a puzzle")
   }
 

@@ -159,14 +159,14 @@ test "an exercise is composed from its address, and can be won" {
 test "a 5 by 5 exercise rejects, and is won, with the proof that its composer measured" {
   set_time_limit(5m)
   draft = draft_exercise(:fourth, 22)
-  puzzle = Puzzle.argued(5, draft.clues, draft.reasons) else panic("it's a puzzle")
+  puzzle = Puzzle.argued(5, draft.clues, draft.deductions) else panic("it's a puzzle")
   tab = open_tab("/?book=IV&exercise=22")
   wait(1s)
   try_clues(tab, labels(puzzle.core[1..]))
   grid = grid_in(tab, ".easel", 5)
   expect latin_squares(5).has(grid) and broken_by(grid, puzzle.core) == [0]
   try_clues(tab, labels(puzzle.core[..1]))
-  expect tab.count(css(".steps li")) == draft.reasons.size and 11 <= draft.reasons.size <= 16
+  expect tab.count(css(".steps li")) == draft.deductions.size and 11 <= draft.deductions.size <= 16
 }
 
 test "the contents offer a new exercise, and leaving while it's composed does no harm" {

@@ -1,40 +1,40 @@
 // An argument is a chain of deductions that starts from a blank grid and ends in a contradiction.
 import ./candidates { Candidates }
 import ./clue { Clue, is_impossible, is_solution }
+import ./deduction { Deduction, follow, is_sound }
 import ./grid { Grid, Side }
-import ./reason { Reason, follow, is_sound }
 
 // `after` is none for the step that meets the contradiction.
-pub data Step { reason: Reason, before: Candidates, after: Candidates? }
+pub data Step { deduction: Deduction, before: Candidates, after: Candidates? }
 
 pub type Argument { pub readonly side: Side, pub readonly steps: List<Step> }
   claim @steps.size > 0 and @steps[0].before == Candidates.everything(@side)
   claim every i in 1..@steps.size { @steps[i - 1].after == some(@steps[i].before) }
-  claim every step in @steps { is_sound(@side, step.reason, step.before, step.after) }
+  claim every step in @steps { is_sound(@side, step.deduction, step.before, step.after) }
   claim @steps[@steps.size - 1].after is none
 
-// Follows the reasons as far as the first contradiction. Returns none if they don't reach one.
-pub fn Argument.check(side: Side, reasons: [Reason]) -> Argument? {
+// Follows the deductions as far as the first contradiction. Returns none if they don't reach one.
+pub fn Argument.check(side: Side, deductions: [Deduction]) -> Argument? {
   claim if result is some(argument) { argument.side == side }
 
   var steps = List<Step>(), candidates = Candidates.everything(side)
-  for reason in reasons {
-    after = follow(side, reason, candidates)
-    steps.push(Step { reason, before: candidates, after })
+  for deduction in deductions {
+    after = follow(side, deduction, candidates)
+    steps.push(Step { deduction, before: candidates, after })
     candidates = after else return Argument { side, steps }
   }
 
   none
 }
 
-pub fn Argument.reasons(self) -> List<Reason> { @steps.map(step => step.reason) }
+pub fn Argument.deductions(self) -> List<Deduction> { @steps.map(step => step.deduction) }
 
 pub fn Argument.rests_on(self, clues: [Clue]) -> Bool {
   claim result == every step in @steps {
-    if step.reason.cites() is some(clue) { clues.has(clue) }
+    if step.deduction.cites() is some(clue) { clues.has(clue) }
   }
 
-  @steps.all(step => step.reason.rests_on(clues))
+  @steps.all(step => step.deduction.rests_on(clues))
 }
 
 pub proof fn is_conclusive(argument: Argument, clues: [Clue]) {

@@ -2,29 +2,29 @@
 import ./account { accounts_of }
 import ./candidates { Candidates }
 import ./clue { Clue, is_impossible, is_solution }
+import ./deduction { Deduction }
 import ./grid { Grid }
 import ./ledger { Ledger, way_back_holds }
 import ./notes { Mark, left_by }
 import ./puzzle { Puzzle }
-import ./reason { Reason }
 import ./ruling { fits, has_none_to_spare, pared }
 
 // `left` is what the break's words go by, which for a real one leaves out the guesses.
-pub data Breakage { reason: Reason, is_real: Bool, left: Candidates, needs: List<Mark> }
+pub data Breakage { deduction: Deduction, is_real: Bool, left: Candidates, needs: List<Mark> }
 
 pub fn breakage_of(puzzle: Puzzle, ledger: Ledger) -> Breakage? {
   // No grid fits the marks that are listed and the one clue, if any, that's said to break.
   claim if result is some(it) {
-    every grid: Grid { not fits(puzzle.side, it.reason, it.needs, grid) }
+    every grid: Grid { not fits(puzzle.side, it.deduction, it.needs, grid) }
   }
 
-  claim if result is some(it) { has_none_to_spare(puzzle.side, it.reason, it.needs, none) }
+  claim if result is some(it) { has_none_to_spare(puzzle.side, it.deduction, it.needs, none) }
 
   // A break is real whenever the marks that follow break, and then it lists no others.
   spec real = puzzle.break_in(left_by(puzzle.side, ledger.following))
   claim (result is some(it) and it.is_real) == (real is not none)
   claim if result is some(it) and it.is_real {
-    real == it.reason and every need in it.needs { ledger.following.has(need) }
+    real == it.deduction and every need in it.needs { ledger.following.has(need) }
   }
 
   if break_among(puzzle, ledger.following, true) is some(real) { return real }
@@ -35,17 +35,17 @@ pub fn breakage_of(puzzle: Puzzle, ledger: Ledger) -> Breakage? {
 }
 
 fn break_among(puzzle: Puzzle, marks: [Mark], is_real: Bool) -> Breakage? {
-  claim result?.reason == puzzle.break_in(left_by(puzzle.side, marks))
+  claim result?.deduction == puzzle.break_in(left_by(puzzle.side, marks))
   claim if result is some(it) {
     it.is_real == is_real
-      and has_none_to_spare(puzzle.side, it.reason, it.needs, none)
+      and has_none_to_spare(puzzle.side, it.deduction, it.needs, none)
       and (every need in it.needs { marks.has(need) })
-      and every grid: Grid { not fits(puzzle.side, it.reason, it.needs, grid) }
+      and every grid: Grid { not fits(puzzle.side, it.deduction, it.needs, grid) }
   }
 
   left = left_by(puzzle.side, marks)
-  reason = try puzzle.break_in(left)
-  Breakage { reason, is_real, left, needs: pared(puzzle.side, reason, marks, none) }
+  deduction = try puzzle.break_in(left)
+  Breakage { deduction, is_real, left, needs: pared(puzzle.side, deduction, marks, none) }
 }
 
 // What a real break says about the clues that led to it.
@@ -92,11 +92,11 @@ fn Met.add(edit self, marks: [Mark], clue: Clue?) {
 
 // Goes back through every mark that's listed.
 fn way_back(ledger: Ledger, breakage: Breakage) -> Met {
-  claim result.has(breakage.needs, breakage.reason.cites())
+  claim result.has(breakage.needs, breakage.deduction.cites())
   claim every mark in result.marks { result.has_all_behind(ledger, mark) }
 
   var met = Met {}, at = 0
-  met.add(breakage.needs, breakage.reason.cites())
+  met.add(breakage.needs, breakage.deduction.cites())
   while at < met.marks.size {
     accounts = accounts_of(ledger, :mark(met.marks[at]))
     for account in accounts { met.add(account.needs(), account.cites()) }
@@ -112,7 +112,7 @@ pub proof fn way_back_is_impossible(puzzle: Puzzle, ledger: Ledger, marks: [Mark
   require ledger.side == puzzle.side
   require breakage_of(puzzle, ledger) is some(it)
     and it.is_real
-    and it.reason.rests_on(clues)
+    and it.deduction.rests_on(clues)
     and every need in it.needs { marks.has(need) }
   require every mark in marks { accounts_of(ledger, :mark(mark)) returns _ }
   require every mark in marks {

@@ -1,17 +1,17 @@
 import random
 import ./account { accounts_of }
 import ./clue { Clue }
+import ./deduction { follow }
 import ./helpers { proposition }
 import ./hint { pencil_in }
 import ./model { faults_of }
 import ./penciling { board_of, every_candidate, notes_of, play }
-import ./reason { follow }
 import ./work { Work }
 
 // The clues that a player meets who goes back from the break through every mark that's listed.
 fn clues_met(ledger: Ledger, breakage: Breakage) -> List<Clue> {
   var met = List<Clue>(), marks = copy breakage.needs, at = 0
-  if breakage.reason.cites() is some(clue) { met.push(clue) }
+  if breakage.deduction.cites() is some(clue) { met.push(clue) }
   while at < marks.size {
     for account in accounts_of(ledger, :mark(marks[at])) {
       if account.cites() is some(clue) { met.push_unique(clue) }
@@ -50,20 +50,20 @@ test "after any pencil work, a break is of the right kind, and lists just the ma
     ledger = Ledger(puzzle.side, puzzle.clues, notes)
     real = puzzle.break_in(board_of(puzzle.side, ledger.following))
     found = breakage_of(puzzle, ledger)
-    expect found?.reason
+    expect found?.deduction
       == if real is none { puzzle.break_in(board_of(puzzle.side, marks)) } else { real }
     breakage = found else continue
     kinds.add(breakage.is_real)
     expect breakage.is_real == (real is not none)
     expect breakage.is_real == breakage.needs.all(mark => ledger.following.has(mark))
 
-    expect follow(puzzle.side, breakage.reason, board_of(puzzle.side, breakage.needs)) is none
+    expect follow(puzzle.side, breakage.deduction, board_of(puzzle.side, breakage.needs)) is none
     for need in breakage.needs {
       // A guess is needed even with all the marks that follow.
       others = breakage.needs + if ledger.guesses.has(need) { ledger.following } else { [] }
       rest = others.filter(it => it != need)
       expect marks.has(need)
-      expect follow(puzzle.side, breakage.reason, board_of(puzzle.side, rest)) is not none
+      expect follow(puzzle.side, breakage.deduction, board_of(puzzle.side, rest)) is not none
     }
 
     if breakage.is_real {

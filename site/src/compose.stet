@@ -39,7 +39,7 @@ fn attempt(edit rng: Rng, recipe: Recipe) -> Puzzle? {
 
   // This is the argument that was measured. One that's found from that order may be much longer.
   argument = in_reading_order(try explain(recipe.side, core))
-  Puzzle.argued(recipe.side, clues, argument.reasons())
+  Puzzle.argued(recipe.side, clues, argument.deductions())
 }
 
 // Starts from the flaw, and keeps adding a true clue that spoils the latest solution. A clue that

@@ -63,8 +63,8 @@ view Workings(puzzle: Puzzle, place: Place, game: session) {
       var sketch = penciled(puzzle.side, puzzle.clues, game.cited, game.notes)
       sketch.show_guesses(game.ledger.guesses)
       if game.trail.is_empty() {
-        if game.hint is some(:deduce(step)) { sketch.spotlight(step.reason, :lit) }
-        if game.breakage is some(breakage) { sketch.show_break(breakage.reason, breakage.needs) }
+        if game.hint is some(:deduce(step)) { sketch.spotlight(step.deduction, :lit) }
+        if game.breakage is some(breakage) { sketch.show_break(breakage.deduction, breakage.needs) }
       } else {
         sketch.show_accounts(game.accounts)
       }

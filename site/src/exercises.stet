@@ -3,15 +3,15 @@
 import ./books { Book }
 import ./clue { Clue }
 import ./compose { compose }
-import ./reason { Reason }
+import ./deduction { Deduction }
 
 pub const last_seed = 999_999
 pub type Seed = Int where 1 <= it <= last_seed
 
 // What a worker hands back. The page checks all of it again, to make a Puzzle.
-pub data Draft { clues: List<Clue>, reasons: List<Reason> }
+pub data Draft { clues: List<Clue>, deductions: List<Deduction> }
 
 pub fn draft_exercise(book: Book, seed: Seed) -> Draft {
   puzzle = compose(book.recipe(), seed)
-  Draft { clues: puzzle.clues, reasons: puzzle.argument.reasons() }
+  Draft { clues: puzzle.clues, deductions: puzzle.argument.deductions() }
 }

@@ -9,7 +9,7 @@ import ./scatter { has_room }
 // Opens an exercise as the page does.
 fn exercise(book: Book, seed: Seed) -> Puzzle {
   draft = draft_exercise(book, seed)
-  Puzzle.argued(book.recipe().side, draft.clues, draft.reasons) else panic("it isn't a puzzle")
+  Puzzle.argued(book.recipe().side, draft.clues, draft.deductions) else panic("it isn't a puzzle")
 }
 
 fn check_exercise(book: Book, seed: Seed) {

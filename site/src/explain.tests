@@ -4,7 +4,7 @@ import ./solver { solve }
 test "a chain that's too long is followed from one end to the other" {
   argument = explain(3, clues("A1 < B1, B1 < B2, B2 < C2")) else panic("there's an argument")
   expect argument.steps.size == 3
-  expect argument.steps.all(step => step.reason is :clue(_))
+  expect argument.steps.all(step => step.deduction is :clue(_))
 }
 
 test "a bystander is left out of the argument" {
@@ -16,8 +16,8 @@ test "a bystander is left out of the argument" {
 test "in reading order, a pair is used straight after it's found" {
   core = clues("E1 + E2 = 3, A4 + A5 + B5 = 10, B4 + C4 = 4, E4 < D4")
   steps = in_reading_order(explain(5, core) else panic("there's an argument")).steps
-  found = steps.find_where(step => step.reason == :clue(core[0])) else panic("it's needed")
-  expect steps[found + 1].reason == :crowded([cell("E1"), cell("E2")], :column(4))
+  found = steps.find_where(step => step.deduction == :clue(core[0])) else panic("it's needed")
+  expect steps[found + 1].deduction == :crowded([cell("E1"), cell("E2")], :column(4))
 }
 
 expect explain(4, clues("A1 + B1 = 3, B1 < C1")) is none

@@ -1,10 +1,9 @@
 // Sorts a player's marks into those that follow and those that are guesses.
 import ./candidates { Candidate }
 import ./clue { Clue, is_solution }
-import ./explain { reasons_by_ease }
+import ./deduction { Deduction, deductions_by_plainness }
 import ./grid { Grid, Side, is_inside }
 import ./notes { Mark, Notes }
-import ./reason { Reason }
 import ./ruling {
   Ruling, bears_on, cells_read, has_none_to_spare, ruling_by_writing, rulings_by, shortest_ruling,
 }
@@ -46,7 +45,8 @@ pub fn Ledger.new(side: Side, clues: [Clue], notes: Notes) -> Ledger {
     notes.marks(side).has(mark) == (result.following.has(mark) or result.guesses.has(mark))
   }
 
-  deductions = reasons_by_ease(side, clues).map(reason => (reason, cells_read(side, reason)))
+  deductions =
+    deductions_by_plainness(side, clues).map(deduction => (deduction, cells_read(side, deduction)))
   var entries = Map<Candidate, Entry>(), following = List<Mark>(), guesses = notes.marks(side)
   var wanted = Set.of(guesses.flat_map(mark => to_rule_out(side, mark))).keys()
   var newest = List<Mark>(), steps = 0
@@ -57,10 +57,14 @@ pub fn Ledger.new(side: Side, clues: [Clue], notes: Notes) -> Ledger {
 
     // On a blank grid it takes a clue to find anything, and after that it takes a new mark.
     worth_trying = deductions
-      .filter(((reason, cells)) => {
-        if steps == 0 { reason.cites() is not none } else { newest.any(it => bears_on(it, cells)) }
+      .filter(((deduction, cells)) => {
+        if steps == 0 {
+          deduction.cites() is not none
+        } else {
+          newest.any(it => bears_on(it, cells))
+        }
       })
-      .map(((reason, _)) => reason)
+      .map(((deduction, _)) => deduction)
     record(side, edit entries, following, one_round(side, worth_trying, following, wanted), steps)
     steps += 1
     newest = guesses.filter(mark => is_shown(side, entries, mark, steps))
@@ -108,7 +112,7 @@ pub fn Ledger.ruling_on(self, candidate: Candidate) -> Ruling? {
   claim if result is some(ruling) {
     ruling.candidate == candidate
       and @stands_behind(ruling)
-      and has_none_to_spare(@side, ruling.reason, ruling.needs, candidate)
+      and has_none_to_spare(@side, ruling.deduction, ruling.needs, candidate)
   }
 
   entry = try @entries.get(candidate)
@@ -118,11 +122,11 @@ pub fn Ledger.ruling_on(self, candidate: Candidate) -> Ruling? {
   // The first ruling that was found is the plainest, and with one mark or none it can't be beaten.
   var best = entry.ruling.pared(@side)
   if best.needs.size <= 1 { return best }
-  for reason in reasons_by_ease(@side, @clues) {
+  for deduction in deductions_by_plainness(@side, @clues) {
     invariant best.candidate == candidate and best.is_drawn_from(@side, earlier)
-    invariant has_none_to_spare(@side, best.reason, best.needs, candidate)
+    invariant has_none_to_spare(@side, best.deduction, best.needs, candidate)
 
-    if shortest_ruling(@side, reason, earlier, candidate, best.needs.size) is some(shorter) {
+    if shortest_ruling(@side, deduction, earlier, candidate, best.needs.size) is some(shorter) {
       best = shorter
     }
   }
@@ -161,7 +165,12 @@ fn is_shown(side: Side, entries: Map<Candidate, Entry>, mark: Mark, steps: Int) 
 }
 
 // A ruling for each of the `wanted` digits that the marks rule out in one step.
-fn one_round(side: Side, deductions: [Reason], marks: [Mark], wanted: [Candidate]) -> List<Ruling> {
+fn one_round(
+  side: Side,
+  deductions: [Deduction],
+  marks: [Mark],
+  wanted: [Candidate],
+) -> List<Ruling> {
   claim every ruling in result { ruling.is_drawn_from(side, marks) }
 
   var found = List<Ruling>(), open = List<Candidate>()
@@ -172,8 +181,8 @@ fn one_round(side: Side, deductions: [Reason], marks: [Mark], wanted: [Candidate
     }
   }
 
-  for reason in deductions {
-    for ruling in rulings_by(side, reason, marks, open) {
+  for deduction in deductions {
+    for ruling in rulings_by(side, deduction, marks, open) {
       open.retain(it => it != ruling.candidate)
       found.push(ruling)
     }
@@ -201,7 +210,7 @@ pub spec fn Ledger.leads_only_to(self, marks: [Mark], clues: [Clue]) -> Bool {
 
 pub spec fn Ledger.keeps_within(self, ruling: Ruling, marks: [Mark], clues: [Clue]) -> Bool {
   @stands_behind(ruling)
-    and ruling.reason.rests_on(clues)
+    and ruling.deduction.rests_on(clues)
     and every need in ruling.needs { marks.has(need) }
 }
 

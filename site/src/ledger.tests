@@ -1,12 +1,12 @@
 import random { Rng }
 import ./books { clues_of }
+import ./deduction { follow }
 import ./grid { are_in_line, cells_of }
 import ./helpers { barely_impossible, clues }
 import ./notes { left_by }
 import ./penciling {
   choices_up_to, every_candidate, marks_named, modeled, names_of, notes_of, play,
 }
-import ./reason { follow }
 
 // The guesses among these marks, in Proposition 1.
 fn guessed(marks: Str) -> Text {
@@ -97,11 +97,13 @@ fn better_than(ledger: Ledger, given: Ruling) -> Ruling? {
   }
 
   var most = given.needs.size
-  for reason in reasons_by_ease(side, ledger.clues) {
+  for deduction in deductions_by_plainness(side, ledger.clues) {
     // A plainer deduction is better with as many marks, and any other has to have fewer.
-    if reason == given.reason { most -= 1 }
-    cells = reason.cells() + if reason is :only_place(line, _) { line.cells(side) } else { [] }
-    if not cells.has(candidate.cell) and not reason.lines().any(line => line.has(candidate.cell)) {
+    if deduction == given.deduction { most -= 1 }
+    cells = deduction.cells()
+      + if deduction is :only_place(line, _) { line.cells(side) } else { [] }
+    if not cells.has(candidate.cell)
+        and not deduction.lines().any(line => line.has(candidate.cell)) {
       continue
     }
 
@@ -111,9 +113,9 @@ fn better_than(ledger: Ledger, given: Ruling) -> Ruling? {
       )
     )
     for needs in choices_up_to(near, most) {
-      after = follow(side, reason, left_by(side, needs)) else continue
+      after = follow(side, deduction, left_by(side, needs)) else continue
       if not after.allows(candidate.cell, candidate.digit) {
-        return Ruling { candidate, reason, needs }
+        return Ruling { candidate, deduction, needs }
       }
     }
   }

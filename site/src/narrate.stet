@@ -2,8 +2,8 @@
 import ./argument { Step }
 import ./candidates { Candidate, Candidates }
 import ./clue { Clue }
+import ./deduction { Deduction }
 import ./grid { Cell, Digit, Side, cell_name, cells_of }
-import ./reason { Reason }
 
 // The sentence is in three parts, so that the clue in the middle can be drawn as a clue.
 pub data Sentence { opening: Text, clue: Clue? = none, closing: Text = "" }
@@ -12,28 +12,34 @@ pub fn Sentence.plain(self) -> Text { "{@opening}{@clue?.label() else ""}{@closi
 
 pub fn narrate(side: Side, step: Step) -> Sentence {
   match step.after {
-    some(after) => deduction(side, step.reason, step.before, after)
-    none => contradiction(side, step.reason, step.before)
+    some(after) => finding(side, step.deduction, step.before, after)
+    none => contradiction(side, step.deduction, step.before)
   }
 }
 
 // Words a deduction as far as it rules out one digit, though it may rule out more. So a clue's
 // sentence doesn't say what's left in the cell, which would offer digits that the clue forbids.
-pub fn narrate_one(side: Side, reason: Reason, before: Candidates, lost: Candidate) -> Sentence {
+pub fn narrate_one(
+  side: Side,
+  deduction: Deduction,
+  before: Candidates,
+  lost: Candidate,
+) -> Sentence {
   var after = before
   after.strike(lost.cell, lost.digit)
-  sentence = deduction(side, reason, before, after)
-  if reason is not :clue(_) { return sentence }
+  sentence = finding(side, deduction, before, after)
+  if deduction is not :clue(_) { return sentence }
   Sentence { ..sentence, closing: ", {cell_name(lost.cell)} can't be {lost.digit}." }
 }
 
-fn deduction(side: Side, reason: Reason, before: Candidates, after: Candidates) -> Sentence {
+// Says what a deduction that doesn't break has ruled out.
+fn finding(side: Side, deduction: Deduction, before: Candidates, after: Candidates) -> Sentence {
   changed = cells_of(side).filter(cell => before.digits(cell) != after.digits(cell))
   lost = before.digits_among(changed).filter(
     digit => changed.any(cell => before.allows(cell, digit) and not after.allows(cell, digit))
   )
 
-  match reason {
+  match deduction {
     :clue(clue) => {
       known = premises(side, before, clue.cells())
       opening = if known == "" { "By " } else { "We know that {known}. So by " }
@@ -46,7 +52,7 @@ fn deduction(side: Side, reason: Reason, before: Candidates, after: Candidates) 
       Sentence { opening, clue, closing }
     }
     :settled(cell) => {
-      lines = listed(reason.lines().map(line => line.label()), " or ")
+      lines = listed(deduction.lines().map(line => line.label()), " or ")
       premise = contents(side, before, [cell])
       Sentence { opening: "As {premise}, no other cell in {lines} is {any_of(lost)}." }
     }
@@ -61,9 +67,9 @@ fn deduction(side: Side, reason: Reason, before: Candidates, after: Candidates) 
   }
 }
 
-// Says why the candidates can't be right, given that following the reason from them breaks.
-pub fn contradiction(side: Side, reason: Reason, candidates: Candidates) -> Sentence {
-  match reason {
+// Says why the candidates can't be right, given that following the deduction from them breaks.
+pub fn contradiction(side: Side, deduction: Deduction, candidates: Candidates) -> Sentence {
+  match deduction {
     :clue(clue) | :reserved(clue, _) => {
       known = premises(side, candidates, clue.cells())
       lead = if known == "" { "There's" } else { "Now {known}, so there's" }

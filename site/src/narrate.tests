@@ -1,17 +1,17 @@
 import random { Rng }
+import ./deduction { follow }
 import ./grid { lines_of }
 import ./helpers { candidates_of, cell, clue_about, clues }
 import ./reader { Reader }
-import ./reason { follow }
 import ./scatter { random_grid }
 
 // The words for a step on a 4 by 4 grid, of which only the top row has lost candidates.
-fn said(reason: Reason, top_row: Str) -> Text {
+fn said(deduction: Deduction, top_row: Str) -> Text {
   before = candidates_of("{top_row} / . . . . / . . . . / . . . .")
-  narrate(4, Step { reason, before, after: follow(4, reason, before) }).plain()
+  narrate(4, Step { deduction, before, after: follow(4, deduction, before) }).plain()
 }
 
-fn by_clue(label: Str) -> Reason { :clue(clues(label)[0]) }
+fn by_clue(label: Str) -> Deduction { :clue(clues(label)[0]) }
 
 test "a clue's step says what was known, and what follows" {
   expect said(by_clue("A1 + B1 = 7"), ". . . .") == "By A1 + B1 = 7, A1 and B1 are each 3 or 4."
@@ -49,8 +49,11 @@ test "each kind of contradiction is spelled out" {
 test "on a 5 by 5 grid, three crowded cells are all named, and so is every digit that's left" {
   rest = "/ . . . . . / . . . . . / . . . . . / . . . . ."
   before = candidates_of("12 23 . 13 . {rest}")
-  words = [Reason.crowded([cell("A1"), cell("B1"), cell("D1")], :row(0)), by_clue("B1 < C1")].map(
-    reason => narrate(5, Step { reason, before, after: follow(5, reason, before) }).plain()
+  words = [
+    Deduction.crowded([cell("A1"), cell("B1"), cell("D1")], :row(0)),
+    by_clue("B1 < C1"),
+  ].map(
+    deduction => narrate(5, Step { deduction, before, after: follow(5, deduction, before) }).plain()
   )
   expect words == [
     "Between them, A1, B1 and D1 use up 1, 2 and 3. So no other cell in row 1 is 1, 2 or 3.",
@@ -71,7 +74,7 @@ test "those random steps reach every kind of deduction and of contradiction" {
   for _ in 0..4000 {
     step = random_step(edit rng, 5)
     if check_words(5, step) {
-      kinds.add((kind_of(step.reason), step.reason.cells().size, step.after is none))
+      kinds.add((kind_of(step.deduction), step.deduction.cells().size, step.after is none))
     }
   }
 
@@ -89,7 +92,7 @@ fn check_words(side: Side, step: Step) -> Bool {
 
   reader.read(narrate(side, step).plain())
   expect reader.is_convinced == (step.after is none)
-  expect reader.used.join(", ") == (step.reason.cites()?.label() else "")
+  expect reader.used.join(", ") == (step.deduction.cites()?.label() else "")
   if step.after is some(after) {
     for it in cells_of(side) {
       expect reader.left[it] == after.digits(it).map(digit => Int(digit))
@@ -99,8 +102,8 @@ fn check_words(side: Side, step: Step) -> Bool {
   true
 }
 
-fn kind_of(reason: Reason) -> Text {
-  match reason {
+fn kind_of(deduction: Deduction) -> Text {
+  match deduction {
     :clue(_) => "clue"
     :reserved(..) => "reserved"
     :settled(_) => "settled"
@@ -120,7 +123,7 @@ fn random_step(edit rng: Rng, side: Side) -> Step {
 
   line = rng.sample(lines_of(side), 1)[0]
   clue = clue_about(edit rng, side, random_grid(edit rng, side))
-  reason: Reason = match rng.below(5) {
+  deduction: Deduction = match rng.below(5) {
     0 => :clue(clue)
     1 => :reserved(clue, lines_of(side).max_by(it => clue.cells().count(c => it.has(c))) else line)
     2 => :settled(rng.sample(cells_of(side), 1)[0])
@@ -128,5 +131,5 @@ fn random_step(edit rng: Rng, side: Side) -> Step {
     else => :only_place(line, 1 + rng.below(side))
   }
 
-  Step { reason, before, after: follow(side, reason, before) }
+  Step { deduction, before, after: follow(side, deduction, before) }
 }

@@ -3,11 +3,10 @@
 import random { Rng }
 import ./candidates { Candidate, Candidates }
 import ./clue { Clue }
-import ./explain { reasons_by_ease }
+import ./deduction { Deduction, deductions_by_plainness, follow }
 import ./grid { Cell, Side, are_in_line, cell_name, cells_of }
 import ./helpers { cell }
 import ./notes { Mark, Notes }
-import ./reason { Reason, follow }
 
 // Reads marks such as "A2-1 B1=4", which has 1 crossed out in A2 and 4 written in B1.
 pub fn marks_named(text: Str) -> List<Mark> {
@@ -66,7 +65,7 @@ pub data Modeled { marks: Map<Mark, Int> = Map(), digits: Map<Candidate, Int> = 
 
 pub fn modeled(side: Side, clues: [Clue], marks: [Mark]) -> Modeled {
   var known = Modeled {}, choices: List<List<Mark>> = [[]], untried = copy choices
-  deductions = reasons_by_ease(side, clues)
+  deductions = deductions_by_plainness(side, clues)
   for steps in 0..=marks.size {
     for choice in untried {
       for candidate in ruled_out_from(side, deductions, choice) {
@@ -96,9 +95,9 @@ pub fn modeled(side: Side, clues: [Clue], marks: [Mark]) -> Modeled {
   known
 }
 
-fn ruled_out_from(side: Side, deductions: [Reason], marks: [Mark]) -> List<Candidate> {
+fn ruled_out_from(side: Side, deductions: [Deduction], marks: [Mark]) -> List<Candidate> {
   before = board_of(side, marks)
-  afters = Set.of(deductions.filter_map(reason => follow(side, reason, before))).keys()
+  afters = Set.of(deductions.filter_map(deduction => follow(side, deduction, before))).keys()
   every_candidate(side).filter(candidate => {
     marks.any(
       mark => mark is :written(it)
@@ -116,7 +115,7 @@ pub fn every_candidate(side: Side) -> List<Candidate> {
 
 // Pencils as a player does, who mostly takes a sound step near the last and goes on past a break.
 pub fn play(edit rng: Rng, side: Side, clues: [Clue], strokes: Int) -> List<Mark> {
-  deductions = reasons_by_ease(side, clues)
+  deductions = deductions_by_plainness(side, clues)
   var notes = Notes {}, last = rng.sample(clues, 1)[0].cells()[0]
   for _ in 0..strokes {
     some_marks = notes.marks(side).filter(_ => rng.below(6) > 0)

@@ -2,9 +2,9 @@
 import ./argument { Argument, is_conclusive }
 import ./candidates { Candidates }
 import ./clue { Clue, all_inside, is_impossible, is_solution }
-import ./explain { explain, in_reading_order, reasons_by_ease }
+import ./deduction { Deduction, deductions_by_plainness, follow, is_sound }
+import ./explain { explain, in_reading_order }
 import ./grid { Grid, Side }
-import ./reason { Reason, follow, is_sound }
 import ./solver { solve }
 import ./verdict { Verdict, judge, without }
 
@@ -40,11 +40,11 @@ pub fn Puzzle.of(side: Side, clues: [Clue]) -> Puzzle? {
 }
 
 // The same, with an argument that's been found already. Returns none if that doesn't hold up.
-pub fn Puzzle.argued(side: Side, clues: [Clue], reasons: [Reason]) -> Puzzle? {
+pub fn Puzzle.argued(side: Side, clues: [Clue], deductions: [Deduction]) -> Puzzle? {
   claim if result is some(puzzle) { puzzle.side == side and puzzle.clues == clues }
 
   core = try core_of(side, clues)
-  argument = try Argument.check(side, reasons)
+  argument = try Argument.check(side, deductions)
   if not argument.rests_on(core) { return none }
   Puzzle { side, clues, core, argument }
 }
@@ -93,19 +93,19 @@ pub fn Puzzle.may_try(self, cited: [Clue]) -> Bool {
 
 // The break to show for these candidates: the plainest that names no spare clue, or else the
 // plainest.
-pub fn Puzzle.break_in(self, candidates: Candidates) -> Reason? {
+pub fn Puzzle.break_in(self, candidates: Candidates) -> Deduction? {
   // No grid fits the candidates and the one clue, if any, that's said to break.
-  claim if result is some(reason) { is_sound(@side, reason, candidates, none) }
+  claim if result is some(deduction) { is_sound(@side, deduction, candidates, none) }
 
   // Candidates break whenever one deduction shows it, whichever of the puzzle's clues that takes.
-  spec deductions = reasons_by_ease(@side, @clues)
+  spec deductions = deductions_by_plainness(@side, @clues)
   claim match result {
-    some(reason) => deductions.has(reason) and follow(@side, reason, candidates) is none
-    none => every reason in deductions { follow(@side, reason, candidates) is not none }
+    some(deduction) => deductions.has(deduction) and follow(@side, deduction, candidates) is none
+    none => every deduction in deductions { follow(@side, deduction, candidates) is not none }
   }
 
   // A player is only pointed at a spare clue if every break would point at one.
-  claim if result is some(reason) and reason.cites() is some(named) and not @core.has(named) {
+  claim if result is some(deduction) and deduction.cites() is some(named) and not @core.has(named) {
     every other in deductions {
       if follow(@side, other, candidates) is none {
         other.cites() is some(clue) and not @core.has(clue)
@@ -113,9 +113,9 @@ pub fn Puzzle.break_in(self, candidates: Candidates) -> Reason? {
     }
   }
 
-  breaks =
-    reasons_by_ease(@side, @clues).filter(reason => follow(@side, reason, candidates) is none)
-  breaks.first_where(reason => reason.rests_on(@core)) else breaks.first()
+  breaks = deductions_by_plainness(@side, @clues)
+    .filter(deduction => follow(@side, deduction, candidates) is none)
+  breaks.first_where(deduction => deduction.rests_on(@core)) else breaks.first()
 }
 
 // Tries the cited clues by themselves. The rest of the puzzle has no say.

@@ -31,10 +31,10 @@ test "nor are clues of which one is given twice" {
 
 test "an argument that's handed in has to reach a contradiction, from the core alone" {
   given = clues("A1 + B1 = 3, C1 < B1, A1 < B1")
-  reasons = Puzzle.of(4, given)?.argument.reasons() else panic("it's sound")
-  expect Puzzle.argued(4, given, reasons)?.core == some(given[..2])
-  expect Puzzle.argued(4, given, reasons[..reasons.size - 1]) is none
-  expect Puzzle.argued(4, given, [Reason.clue(given[2])] + reasons) is none
+  deductions = Puzzle.of(4, given)?.argument.deductions() else panic("it's sound")
+  expect Puzzle.argued(4, given, deductions)?.core == some(given[..2])
+  expect Puzzle.argued(4, given, deductions[..deductions.size - 1]) is none
+  expect Puzzle.argued(4, given, [Deduction.clue(given[2])] + deductions) is none
 }
 
 test "after any pencil work, the break is the core's plainest, or else the plainest of all" {
@@ -48,8 +48,8 @@ test "after any pencil work, the break is the core's plainest, or else the plain
       (cell, digit) = (rng.sample(cells_of(puzzle.side), 1)[0], 1 + rng.below(puzzle.side))
       if rng.below(4) == 0 { notes.write(cell, digit) } else { notes.cross(cell, digit) }
       candidates = notes.candidates(puzzle.side)
-      if find_break(puzzle.side, puzzle.core, candidates) is some(reason) {
-        expect puzzle.break_in(candidates) == reason
+      if find_break(puzzle.side, puzzle.core, candidates) is some(deduction) {
+        expect puzzle.break_in(candidates) == deduction
       } else {
         expect puzzle.break_in(candidates) == find_break(puzzle.side, puzzle.clues, candidates)
       }

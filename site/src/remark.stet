@@ -45,7 +45,7 @@ view Break(side: Side, breakage: Breakage, game: session) {
       <strong>
         if breakage.is_real { "Something broke. " } else { "This break rests on a guess. " }
       </strong>
-      <Words sentence={contradiction(side, breakage.reason, breakage.left)}/>
+      <Words sentence={contradiction(side, breakage.deduction, breakage.left)}/>
       match game.advice {
         some(:cite(_)) => " Cite the clues that led here."
         some(
@@ -57,7 +57,7 @@ view Break(side: Side, breakage: Breakage, game: session) {
   </p>
   <Leads
     needs={breakage.needs}
-    clue={if breakage.is_real { breakage.reason.cites() } else { none }}
+    clue={if breakage.is_real { breakage.deduction.cites() } else { none }}
     game={game}
     on.choose={ask(value)}
   />

@@ -1,23 +1,23 @@
 // Finds what one deduction can rule out, from some of a player's marks.
 import ./candidates { Candidate, Candidates }
+import ./deduction { Deduction, follow }
 import ./grid { Cell, Grid, Side, are_in_line }
 import ./notes { Mark, left_by }
-import ./reason { Reason, follow }
 import ./ways { ways_to_fill }
 
 // A digit that's ruled out of a cell, by a deduction that starts from these marks and no others.
-pub data Ruling { candidate: Candidate, reason: Reason, needs: List<Mark> }
+pub data Ruling { candidate: Candidate, deduction: Deduction, needs: List<Mark> }
 
 // Whether the grid obeys the basic rules, the deduction's clue, if it has one, and these marks.
-pub spec fn fits(side: Side, reason: Reason, marks: [Mark], grid: Grid) -> Bool {
+pub spec fn fits(side: Side, deduction: Deduction, marks: [Mark], grid: Grid) -> Bool {
   grid.obeys_basic_rules(side)
-    and (if reason.cites() is some(clue) { clue.holds_in(grid) })
+    and (if deduction.cites() is some(clue) { clue.holds_in(grid) })
     and every mark in marks { mark.is_true_of(side, grid) }
 }
 
 pub spec fn Ruling.is_true(self, side: Side) -> Bool {
   every grid: Grid {
-    if fits(side, @reason, @needs, grid) { Mark.crossed(@candidate).is_true_of(side, grid) }
+    if fits(side, @deduction, @needs, grid) { Mark.crossed(@candidate).is_true_of(side, grid) }
   }
 }
 
@@ -29,30 +29,35 @@ pub spec fn Ruling.is_drawn_from(self, side: Side, marks: [Mark]) -> Bool {
 // The same ruling, with no mark that it could do without.
 pub fn Ruling.pared(self, side: Side) -> Ruling {
   claim result.candidate == @candidate and if @is_true(side) { result.is_drawn_from(side, @needs) }
-  claim has_none_to_spare(side, result.reason, result.needs, @candidate)
+  claim has_none_to_spare(side, result.deduction, result.needs, @candidate)
 
-  Ruling { ..self, needs: pared(side, @reason, @needs, @candidate) }
+  Ruling { ..self, needs: pared(side, @deduction, @needs, @candidate) }
 }
 
 // Whether the deduction, from just these marks, rules the digit out. With no digit, whether it
 // breaks.
-pub fn reaches(side: Side, reason: Reason, marks: [Mark], goal: Candidate?) -> Bool {
+pub fn reaches(side: Side, deduction: Deduction, marks: [Mark], goal: Candidate?) -> Bool {
   claim every grid: Grid {
-    if result and fits(side, reason, marks, grid) {
+    if result and fits(side, deduction, marks, grid) {
       goal is some(candidate) and Mark.crossed(candidate).is_true_of(side, grid)
     }
   }
 
-  match follow(side, reason, left_by(side, marks)) {
+  match follow(side, deduction, left_by(side, marks)) {
     some(after) => goal is some(candidate) and not after.allows(candidate.cell, candidate.digit)
     none => goal is none
   }
 }
 
 // Without any one of the marks, the deduction no longer rules the digit out, or no longer breaks.
-pub spec fn has_none_to_spare(side: Side, reason: Reason, marks: [Mark], goal: Candidate?) -> Bool {
+pub spec fn has_none_to_spare(
+  side: Side,
+  deduction: Deduction,
+  marks: [Mark],
+  goal: Candidate?,
+) -> Bool {
   every i in 0..marks.size {
-    after = follow(side, reason, left_by(side, all_but(marks, i)))
+    after = follow(side, deduction, left_by(side, all_but(marks, i)))
     match goal {
       some(candidate) => if after is some(left) { left.allows(candidate.cell, candidate.digit) }
       none => after is not none
@@ -70,15 +75,15 @@ fn all_but(marks: [Mark], position: Size) -> List<Mark> {
 }
 
 // Drops every mark that the deduction can reach its goal without, trying the last ones first.
-pub fn pared(side: Side, reason: Reason, marks: [Mark], goal: Candidate?) -> List<Mark> {
+pub fn pared(side: Side, deduction: Deduction, marks: [Mark], goal: Candidate?) -> List<Mark> {
   claim every mark in result { marks.has(mark) }
   claim result == marks or every grid: Grid {
-    if fits(side, reason, result, grid) {
+    if fits(side, deduction, result, grid) {
       goal is some(candidate) and Mark.crossed(candidate).is_true_of(side, grid)
     }
   }
 
-  claim has_none_to_spare(side, reason, result, goal)
+  claim has_none_to_spare(side, deduction, result, goal)
 
   var kept: List<Mark> = marks
 
@@ -88,11 +93,11 @@ pub fn pared(side: Side, reason: Reason, marks: [Mark], goal: Candidate?) -> Lis
     for i in reverse 0..count {
       invariant i <= kept.size <= count and every mark in kept { marks.has(mark) }
       invariant if kept.size == count {
-        every tried in i..count { not reaches(side, reason, all_but(kept, tried), goal) }
+        every tried in i..count { not reaches(side, deduction, all_but(kept, tried), goal) }
       }
 
       rest = all_but(kept, i)
-      if reaches(side, reason, rest, goal) { kept = rest }
+      if reaches(side, deduction, rest, goal) { kept = rest }
     }
 
     if kept.size == count { return kept }
@@ -101,45 +106,55 @@ pub fn pared(side: Side, reason: Reason, marks: [Mark], goal: Candidate?) -> Lis
 
 // What a written digit takes from its row and column.
 pub fn ruling_by_writing(written: Candidate, candidate: Candidate) -> Ruling {
-  Ruling { candidate, reason: :settled(written.cell), needs: [:written(written)] }
+  Ruling { candidate, deduction: :settled(written.cell), needs: [:written(written)] }
 }
 
 // A ruling for each of the `wanted` digits that the deduction rules out from some of the marks.
 // Callers leave out any digit that one of the marks removes by itself.
-pub fn rulings_by(side: Side, reason: Reason, marks: [Mark], wanted: [Candidate]) -> List<Ruling> {
+pub fn rulings_by(
+  side: Side,
+  deduction: Deduction,
+  marks: [Mark],
+  wanted: [Candidate],
+) -> List<Ruling> {
   claim every ruling in result {
     wanted.has(ruling.candidate) and ruling.is_drawn_from(side, marks)
   }
 
-  (cells, lines) = (cells_read(side, reason), reason.lines())
+  (cells, lines) = (cells_read(side, deduction), deduction.lines())
   in_reach = wanted.filter(it => cells.has(it.cell) or lines.any(line => line.has(it.cell)))
   if in_reach.is_empty() { return [] }
   near = marks.filter(mark => bears_on(mark, cells))
 
   // More marks rule out more, until the deduction breaks or a written digit covers another mark.
-  if not has_covered(near) and rulings_from(side, reason, near, in_reach) is some(found) {
+  if not has_covered(near) and rulings_from(side, deduction, near, in_reach) is some(found) {
     return found
   }
 
   // Marks from which it doesn't break leave it some way through, so try the most that leave each.
-  ways_through(side, reason).flat_map(way => {
+  ways_through(side, deduction).flat_map(way => {
     fitting = near.filter(mark => way.all(it => not mark.removes(it) or near.has(:written(it))))
-    rulings_from(side, reason, fitting, in_reach) else []
+    rulings_from(side, deduction, fitting, in_reach) else []
   })
 }
 
 // Returns none if the deduction breaks, which rules nothing out.
-fn rulings_from(side: Side, reason: Reason, needs: [Mark], wanted: [Candidate]) -> List<Ruling>? {
+fn rulings_from(
+  side: Side,
+  deduction: Deduction,
+  needs: [Mark],
+  wanted: [Candidate],
+) -> List<Ruling>? {
   claim if result is some(rulings) {
     every ruling in rulings {
       wanted.has(ruling.candidate) and ruling.is_drawn_from(side, needs)
     }
   }
 
-  after = try follow(side, reason, left_by(side, needs))
+  after = try follow(side, deduction, left_by(side, needs))
   wanted
     .filter(it => not after.allows(it.cell, it.digit))
-    .map(candidate => Ruling { candidate, reason, needs })
+    .map(candidate => Ruling { candidate, deduction, needs })
 }
 
 // The deduction's ruling on the digit that needs the fewest of the marks, if that's under `limit`.
@@ -147,7 +162,7 @@ fn rulings_from(side: Side, reason: Reason, needs: [Mark], wanted: [Candidate]) 
 // cells would do without the rest, but then a plainer deduction needs no more marks.
 pub fn shortest_ruling(
   side: Side,
-  reason: Reason,
+  deduction: Deduction,
   marks: [Mark],
   candidate: Candidate,
   limit: Size,
@@ -155,17 +170,17 @@ pub fn shortest_ruling(
   claim if result is some(ruling) {
     ruling.candidate == candidate
       and ruling.is_drawn_from(side, marks)
-      and has_none_to_spare(side, ruling.reason, ruling.needs, candidate)
+      and has_none_to_spare(side, ruling.deduction, ruling.needs, candidate)
   }
 
-  rulings = rulings_by(side, reason, marks, [candidate])
+  rulings = rulings_by(side, deduction, marks, [candidate])
   if rulings.is_empty() { return none }
-  to_block =
-    ways_through(side, reason).filter(way => not way.any(it => Mark.written(it).removes(candidate)))
-  needs = try fewest_marks(side, reason, candidate, to_block, [], marks, limit)
+  to_block = ways_through(side, deduction)
+    .filter(way => not way.any(it => Mark.written(it).removes(candidate)))
+  needs = try fewest_marks(side, deduction, candidate, to_block, [], marks, limit)
 
   // Paring favors the marks that come first, so it settles a tie if it gets down to as few.
-  (rulings + [Ruling { candidate, reason, needs }])
+  (rulings + [Ruling { candidate, deduction, needs }])
     .map(ruling => ruling.pared(side))
     .min_by(ruling => ruling.needs.size)
 }
@@ -174,7 +189,7 @@ pub fn shortest_ruling(
 // makes fewer than `limit` in all. It has to block each way through that leaves room for the digit.
 fn fewest_marks(
   side: Side,
-  reason: Reason,
+  deduction: Deduction,
   candidate: Candidate,
   to_block: [List<Candidate>],
   chosen: [Mark],
@@ -182,7 +197,7 @@ fn fewest_marks(
   limit: Size,
 ) -> List<Mark>? {
   claim if result is some(needs) {
-    Ruling { candidate, reason, needs }.is_true(side)
+    Ruling { candidate, deduction, needs }.is_true(side)
       and every need in needs { chosen.has(need) or others.has(need) }
   }
 
@@ -191,11 +206,11 @@ fn fewest_marks(
   options = if to_block.first_where(way => way.all(it => left.allows(it.cell, it.digit)))
       is some(way) {
     others.filter(mark => way.any(it => mark.removes(it)))
-  } else if reaches(side, reason, chosen, candidate) {
+  } else if reaches(side, deduction, chosen, candidate) {
     return chosen
   } else {
     // Only a written digit can mend a break, by putting back what another mark took from its cell.
-    others.filter(mark => mark is :written(own) and cells_read(side, reason).has(own.cell))
+    others.filter(mark => mark is :written(own) and cells_read(side, deduction).has(own.cell))
   }
 
   var best: List<Mark>? = none, untried: List<Mark> = others
@@ -203,7 +218,7 @@ fn fewest_marks(
     untried.retain(mark => mark != option)
     found = fewest_marks(
       side,
-      reason,
+      deduction,
       candidate,
       to_block,
       chosen + [option],
@@ -217,8 +232,8 @@ fn fewest_marks(
 }
 
 // The cells whose marks make a difference to the deduction.
-pub fn cells_read(side: Side, reason: Reason) -> List<Cell> {
-  if reason is :only_place(line, _) { line.cells(side) } else { reason.cells() }
+pub fn cells_read(side: Side, deduction: Deduction) -> List<Cell> {
+  if deduction is :only_place(line, _) { line.cells(side) } else { deduction.cells() }
 }
 
 pub fn bears_on(mark: Mark, cells: [Cell]) -> Bool {
@@ -233,13 +248,13 @@ fn has_covered(marks: [Mark]) -> Bool {
 }
 
 // Each choice of digits that keeps the deduction from breaking, so long as they're all left.
-fn ways_through(side: Side, reason: Reason) -> List<List<Candidate>> {
-  if reason is :only_place(line, digit) {
+fn ways_through(side: Side, deduction: Deduction) -> List<List<Candidate>> {
+  if deduction is :only_place(line, digit) {
     return line.cells(side).map(cell => [Candidate { cell, digit }])
   }
 
-  cells = reason.cells()
+  cells = deduction.cells()
   ways_to_fill(side, Candidates.everything(side), cells)
-    .filter(way => reason.cites()?.holds_in(way) else true)
+    .filter(way => deduction.cites()?.holds_in(way) else true)
     .map(way => cells.map(cell => Candidate { cell, digit: way.at(cell) }))
 }

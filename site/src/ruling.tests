@@ -1,12 +1,12 @@
 import random
-import ./explain { reasons_by_ease }
+import ./deduction { deductions_by_plainness }
 import ./helpers { barely_impossible, clues }
 import ./penciling { board_of, choices_of, every_candidate, marks_named, notes_of }
 
-fn check_against_every_choice(side: Side, reason: Reason, marks: [Mark]) {
+fn check_against_every_choice(side: Side, deduction: Deduction, marks: [Mark]) {
   wanted = every_candidate(side).filter(it => not marks.any(mark => mark.removes(it)))
-  afters = choices_of(marks).filter_map(choice => follow(side, reason, board_of(side, choice)))
-  expect Set.of(rulings_by(side, reason, marks, wanted).map(ruling => ruling.candidate))
+  afters = choices_of(marks).filter_map(choice => follow(side, deduction, board_of(side, choice)))
+  expect Set.of(rulings_by(side, deduction, marks, wanted).map(ruling => ruling.candidate))
     == Set.of(wanted.filter(it => afters.any(after => not after.allows(it.cell, it.digit))))
 }
 
@@ -15,8 +15,8 @@ test "a deduction rules out all that it can from any choice of the marks, and no
   var rng = random.new(seed)
   drawn = rng.sample(every_candidate(3), 7)
     .map(it => if rng.below(3) == 0 { Mark.written(it) } else { :crossed(it) })
-  for reason in reasons_by_ease(3, barely_impossible(3, seed)) {
-    check_against_every_choice(3, reason, notes_of(drawn).marks(3))
+  for deduction in deductions_by_plainness(3, barely_impossible(3, seed)) {
+    check_against_every_choice(3, deduction, notes_of(drawn).marks(3))
   }
 }
 
@@ -26,9 +26,9 @@ test "two written digits that clash can both be needed" {
 }
 
 test "of two marks that would each do, the shortest ruling has the one that paring keeps" {
-  (reason, marks) = (Reason.clue(clues("A1 + B1 + A2 = 6")[0]), marks_named("A2=3 C1=1"))
+  (deduction, marks) = (Deduction.clue(clues("A1 + B1 + A2 = 6")[0]), marks_named("A2=3 C1=1"))
   candidate = Candidate { cell: 0, digit: 4 }
-  expect marks.all(mark => reaches(4, reason, [mark], candidate))
-  expect shortest_ruling(4, reason, marks, candidate, 2)?.needs == marks_named("A2=3")
-  expect shortest_ruling(4, reason, marks, candidate, 1) is none
+  expect marks.all(mark => reaches(4, deduction, [mark], candidate))
+  expect shortest_ruling(4, deduction, marks, candidate, 2)?.needs == marks_named("A2=3")
+  expect shortest_ruling(4, deduction, marks, candidate, 1) is none
 }

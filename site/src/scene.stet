@@ -3,10 +3,10 @@
 import ./account { Account }
 import ./argument { Step }
 import ./clue { Clue, is_solution }
+import ./deduction { Deduction }
 import ./grid { Cell, Digit, Grid, Line, Side, cell_name, cells_of }
 import ./notes { Mark, Notes }
 import ./puzzle { Puzzle }
-import ./reason { Reason }
 
 pub type Tone = plain | lit | dimmed | broken
 
@@ -160,21 +160,21 @@ pub fn illustrate(side: Side, core: [Clue], step: Step) -> Scene {
   var scene = bare(side, core, [])
   tone: Tone = if step.after is none { :broken } else { :lit }
   for edit shown in scene.clues {
-    shown.tone = if step.reason.cites() == shown.clue { tone } else { :dimmed }
+    shown.tone = if step.deduction.cites() == shown.clue { tone } else { :dimmed }
   }
 
   for edit shown in scene.cells {
     before = step.before.digits(shown.cell)
     left = step.after?.digits(shown.cell) else copy before
     struck = before.filter(digit => not left.has(digit))
-    is_examined = step.reason.cells().has(shown.cell)
-      or (step.reason is :only_place(line, _) and line.has(shown.cell))
+    is_examined = step.deduction.cells().has(shown.cell)
+      or (step.deduction is :only_place(line, _) and line.has(shown.cell))
 
     if struck.is_empty() and not is_examined { shown.tone = :dimmed }
     if left.size < side or is_examined { shown.content = candidates_or_digit(left, struck) }
   }
 
-  scene.spotlight(step.reason, tone)
+  scene.spotlight(step.deduction, tone)
   scene
 }
 
@@ -183,11 +183,11 @@ fn candidates_or_digit(left: [Digit], struck: [Digit]) -> Content {
 }
 
 // Shows where the pencil work has broken. A cited clue stays lit, or citing it wouldn't show.
-pub fn Scene.show_break(edit self, reason: Reason, needs: [Mark]) {
-  @spotlight(reason, :broken)
+pub fn Scene.show_break(edit self, deduction: Deduction, needs: [Mark]) {
+  @spotlight(deduction, :broken)
   @show_needs(needs)
   for edit shown in @clues {
-    if reason.cites() == shown.clue and shown.tone != :lit { shown.tone = :broken }
+    if deduction.cites() == shown.clue and shown.tone != :lit { shown.tone = :broken }
   }
 }
 
@@ -196,9 +196,9 @@ pub fn Scene.show_accounts(edit self, accounts: [Account]) {
   var lines = List<Line>()
   for account in accounts {
     ruling = account.ruling else continue
-    @spotlight(ruling.reason, :lit)
+    @spotlight(ruling.deduction, :lit)
     @show_needs(ruling.needs)
-    for line in ruling.reason.lines() {
+    for line in ruling.deduction.lines() {
       if line.has(account.candidate.cell) { lines.push_unique(line) }
     }
 
@@ -215,14 +215,14 @@ fn Scene.show_needs(edit self, needs: [Mark]) {
 }
 
 // Gives a tone to the cells and the lines that a deduction is about.
-pub fn Scene.spotlight(edit self, reason: Reason, tone: Tone) {
+pub fn Scene.spotlight(edit self, deduction: Deduction, tone: Tone) {
   for edit shown in @cells {
-    if reason.cells().has(shown.cell) { shown.tone = tone }
+    if deduction.cells().has(shown.cell) { shown.tone = tone }
   }
 
   // An empty cell is a contradiction by itself, whatever its row and column hold.
-  if reason is :settled(_) and tone == :broken { return }
-  @lines = reason.lines().map(line => SceneLine { line, tone })
+  if deduction is :settled(_) and tone == :broken { return }
+  @lines = deduction.lines().map(line => SceneLine { line, tone })
 }
 
 fn only_lit(clues: [Clue], lit: [Clue]) -> List<SceneClue> {

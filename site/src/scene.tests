@@ -1,11 +1,11 @@
+import ./deduction { follow }
 import ./helpers { candidates_of, cell }
-import ./reason { follow }
 
-fn pictured(reason: Reason, candidates: Str) -> Scene {
+fn pictured(deduction: Deduction, candidates: Str) -> Scene {
   illustrate(3, [], Step {
-    reason,
+    deduction,
     before: candidates_of(candidates),
-    after: follow(3, reason, candidates_of(candidates)),
+    after: follow(3, deduction, candidates_of(candidates)),
   })
 }
 

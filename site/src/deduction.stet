@@ -1,10 +1,12 @@
 // The kinds of deduction that a person makes with a pencil.
 import ./candidates { Candidates }
 import ./clue { Cage, Clue }
-import ./grid { Cell, Digit, Grid, Line, Side, column_of, is_inside, max_side, row_of }
+import ./grid {
+  Cell, Digit, Grid, Line, Side, cells_of, column_of, is_inside, lines_of, max_side, row_of,
+}
 import ./ways { is_among, keep_used, reserve, ways_to_fill }
 
-pub type Reason =
+pub type Deduction =
   // A clue rules out digits in its own cells.
   | clue(Clue)
   // However a clue is satisfied it puts some digit in a line, so the rest of the line can't have
@@ -17,7 +19,7 @@ pub type Reason =
   // A line has one place left for a digit.
   | only_place(Line, Digit)
 
-pub fn Reason.cites(self) -> Clue? {
+pub fn Deduction.cites(self) -> Clue? {
   match self {
     :clue(clue) | :reserved(clue, _) => clue
     else => none
@@ -25,12 +27,12 @@ pub fn Reason.cites(self) -> Clue? {
 }
 
 // Whether the deduction needs no clue but these.
-pub fn Reason.rests_on(self, clues: [Clue]) -> Bool {
+pub fn Deduction.rests_on(self, clues: [Clue]) -> Bool {
   @cites().map(clue => clues.has(clue)) else true
 }
 
 // The cells that the deduction starts from.
-pub fn Reason.cells(self) -> List<Cell> {
+pub fn Deduction.cells(self) -> List<Cell> {
   match self {
     :clue(clue) | :reserved(clue, _) => clue.cells()
     :settled(cell) => [cell]
@@ -40,7 +42,7 @@ pub fn Reason.cells(self) -> List<Cell> {
 }
 
 // The rows and columns whose basic rule it relies on.
-pub fn Reason.lines(self) -> List<Line> {
+pub fn Deduction.lines(self) -> List<Line> {
   match self {
     :clue(_) => []
     :settled(cell) => [:row(row_of(cell)), :column(column_of(cell))]
@@ -48,21 +50,26 @@ pub fn Reason.lines(self) -> List<Line> {
   }
 }
 
-// Going from `before` to `after` loses no grid that obeys the basic rules and the reason's clue. If
-// `after` is none, there was no such grid to lose.
-pub spec fn is_sound(side: Side, reason: Reason, before: Candidates, after: Candidates?) -> Bool {
+// Going from `before` to `after` loses no grid that obeys the basic rules and the deduction's clue.
+// If `after` is none, there was no such grid to lose.
+pub spec fn is_sound(
+  side: Side,
+  deduction: Deduction,
+  before: Candidates,
+  after: Candidates?,
+) -> Bool {
   every grid: Grid {
-    if before.admit(side, grid) and (if reason.cites() is some(clue) { clue.holds_in(grid) }) {
+    if before.admit(side, grid) and (if deduction.cites() is some(clue) { clue.holds_in(grid) }) {
       after is some(left) and left.admit(side, grid)
     }
   }
 }
 
 // Returns the candidates that are left after the deduction, or none if it meets a contradiction.
-pub fn follow(side: Side, reason: Reason, candidates: Candidates) -> Candidates? {
-  claim is_sound(side, reason, candidates, result)
+pub fn follow(side: Side, deduction: Deduction, candidates: Candidates) -> Candidates? {
+  claim is_sound(side, deduction, candidates, result)
 
-  match reason {
+  match deduction {
     :clue(clue) =>
       keep_used(side, candidates, try ways_to_satisfy(side, candidates, clue), clue.cells())
     :reserved(clue, line) =>
@@ -123,4 +130,29 @@ proof fn has_every_digit(side: Side, grid: Grid, line: Line, digit: Digit) {
   claim any cell in line.cells(side) { grid.at(cell) == digit }
 
   pigeonhole_in_range(line.cells(side), cell => grid.at(cell), 1, side + 1)
+}
+
+// Every deduction that could apply, from the plainest, which a person would see first. This order
+// is what "plainest" means, for a reason, a break and a step of a proof alike.
+pub fn deductions_by_plainness(side: Side, clues: [Clue]) -> List<Deduction> {
+  lines = lines_of(side)
+  cells_of(side).map(cell => Deduction.settled(cell))
+    + clues.map(clue => Deduction.clue(clue))
+    + lines.flat_map(line => crowds(side, line, 2))
+    + clues.flat_map(clue => reservations(lines, clue))
+    + lines.flat_map(line => List.filled_by(side, i => Deduction.only_place(line, i + 1)))
+    + lines.flat_map(line => crowds(side, line, 3))
+}
+
+fn reservations(lines: [Line], clue: Clue) -> List<Deduction> {
+  lines
+    .filter(line => clue.cells().count(cell => line.has(cell)) >= 2)
+    .map(line => Deduction.reserved(clue, line))
+}
+
+// A deduction for each choice of `count` cells of the line.
+fn crowds(side: Side, line: Line, count: Int) -> List<Deduction> {
+  var groups: List<List<Cell>> = [[]]
+  for cell in line.cells(side) { groups += groups.map(group => group + [cell]) }
+  groups.filter(group => group.size == count).map(group => Deduction.crowded(group, line))
 }

@@ -1,6 +1,8 @@
 import ./helpers { candidates_of, cell, clues }
 
-fn after(reason: Reason, rows: Str) -> Candidates? { follow(4, reason, candidates_of(rows)) }
+fn after(deduction: Deduction, rows: Str) -> Candidates? {
+  follow(4, deduction, candidates_of(rows))
+}
 
 const blank = ". . . . / . . . . / . . . . / . . . ."
 
@@ -15,7 +17,7 @@ test "a sum that turns a corner may repeat a digit at its ends" {
 }
 
 test "an inequality trims both of its cells, or breaks" {
-  less = Reason.clue(clues("A1 < B1")[0])
+  less = Deduction.clue(clues("A1 < B1")[0])
   expect after(less, "234 . . . / . . . . / . . . . / . . . .")
     == candidates_of("23 34 . . / . . . . / . . . . / . . . .")
   expect after(less, "34 123 . . / . . . . / . . . . / . . . .") is none
@@ -34,7 +36,7 @@ test "a settled cell clears its row and its column" {
 }
 
 test "two cells with two digits between them use both up, and with one they break" {
-  pair = Reason.crowded([cell("A1"), cell("A3")], :column(0))
+  pair = Deduction.crowded([cell("A1"), cell("A3")], :column(0))
   expect after(pair, "12 . . . / . . . . / 12 . . . / . . . .")
     == candidates_of("12 . . . / 34 . . . / 12 . . . / 34 . . .")
   expect after(pair, "2 . . . / . . . . / 2 . . . / . . . .") is none
