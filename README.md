@@ -234,7 +234,7 @@ penciling, model and reader.
 | Proofs | candidates, ways, deduction, argument, and explain and narrate, which find and word them |
 | Puzzles | books, exercises, compose, scatter, place |
 | The player's work | notes, work, hint, honors, listing, keys, and session and progress, which hold the state |
-| Guesses, reasons and breaks | ruling, ledger, account, breakage |
+| Guesses, reasons and breaks | reason, ledger, account, breakage |
 | Pictures | scene, shapes, board, easel |
 | Screens | app, frame, desk, pad, remark, why, words, proof_page, contents, help, leaflet |
 

@@ -5,24 +5,24 @@ import ./grid { Cell, Side, cell_name, column_of, row_of }
 import ./ledger { Ledger, to_rule_out }
 import ./narrate { Sentence, narrate_one }
 import ./notes { Mark, left_by }
-import ./ruling { Ruling, has_none_to_spare, ruling_by_writing }
+import ./reason { Reason, needs_them_all, reason_by_writing }
 
 // A player asks about a cell, and goes on to ask about the marks that the answer lists.
 pub type Subject = cell(Cell) | mark(Mark)
 
-// Why one digit is gone from a cell. With no ruling, it's a guess.
-pub data Account { key candidate: Candidate, ruling: Ruling? }
+// Why one digit is gone from a cell. With no reason, it's a guess.
+pub data Account { key candidate: Candidate, reason: Reason? }
 
-pub fn Account.needs(self) -> List<Mark> { @ruling?.needs else [] }
-pub fn Account.cites(self) -> Clue? { @ruling?.deduction.cites() }
+pub fn Account.needs(self) -> List<Mark> { @reason?.needs else [] }
+pub fn Account.cites(self) -> Clue? { @reason?.deduction.cites() }
 
 pub fn accounts_of(ledger: Ledger, subject: Subject) -> List<Account> {
   // Every reason is true, and its marks are the player's own.
   claim every account in result {
-    if account.ruling is some(ruling) {
-      ruling.candidate == account.candidate
-        and ruling.is_true(ledger.side)
-        and every need in ruling.needs { ledger.following.has(need) or ledger.guesses.has(need) }
+    if account.reason is some(reason) {
+      reason.candidate == account.candidate
+        and reason.is_true(ledger.side)
+        and every need in reason.needs { ledger.following.has(need) or ledger.guesses.has(need) }
     }
   }
 
@@ -31,10 +31,10 @@ pub fn accounts_of(ledger: Ledger, subject: Subject) -> List<Account> {
   claim if subject is :mark(mark) and ledger.following.has(mark) {
     result.map(account => account.candidate) == to_rule_out(ledger.side, mark)
       and every account in result {
-        account.ruling is some(ruling)
-          and ledger.stands_behind(ruling)
-          and has_none_to_spare(ledger.side, ruling.deduction, ruling.needs, ruling.candidate)
-          and every need in ruling.needs { not ledger.guesses.has(need) }
+        account.reason is some(reason)
+          and ledger.stands_behind(reason)
+          and needs_them_all(ledger.side, reason.deduction, reason.needs, reason.candidate)
+          and every need in reason.needs { not ledger.guesses.has(need) }
       }
   }
 
@@ -46,7 +46,7 @@ pub fn accounts_of(ledger: Ledger, subject: Subject) -> List<Account> {
 
 fn accounts_of_mark(ledger: Ledger, mark: Mark) -> List<Account> {
   to_rule_out(ledger.side, mark)
-    .map(candidate => Account { candidate, ruling: ledger.ruling_on(candidate) })
+    .map(candidate => Account { candidate, reason: ledger.reason_for(candidate) })
 }
 
 fn accounts_of_cell(ledger: Ledger, cell: Cell) -> List<Account> {
@@ -59,9 +59,9 @@ fn accounts_of_cell(ledger: Ledger, cell: Cell) -> List<Account> {
   for digit in 1..ledger.side + 1 {
     candidate = Candidate { cell, digit }
     if marks.has(:crossed(candidate)) {
-      accounts.push(Account { candidate, ruling: ledger.ruling_on(candidate) })
+      accounts.push(Account { candidate, reason: ledger.reason_for(candidate) })
     } else if marks.first_where(it => it.removes(candidate)) is some(:written(taker)) {
-      accounts.push(Account { candidate, ruling: ruling_by_writing(taker, candidate) })
+      accounts.push(Account { candidate, reason: reason_by_writing(taker, candidate) })
     }
   }
 
@@ -69,16 +69,16 @@ fn accounts_of_cell(ledger: Ledger, cell: Cell) -> List<Account> {
 }
 
 pub fn Account.sentence(self, side: Side) -> Sentence {
-  ruling = @ruling else return Sentence {
+  reason = @reason else return Sentence {
     opening: "That's a guess. No one step gets there from the marks that follow.",
   }
 
-  if ruling.needs is [:written(taker)] and ruling == ruling_by_writing(taker, @candidate) {
+  if reason.needs is [:written(taker)] and reason == reason_by_writing(taker, @candidate) {
     line = if row_of(taker.cell) == row_of(@candidate.cell) { "row" } else { "column" }
     return Sentence {
       opening: "A {taker.digit} is written in {cell_name(taker.cell)}, in the same {line}.",
     }
   }
 
-  narrate_one(side, ruling.deduction, left_by(side, ruling.needs), @candidate)
+  narrate_one(side, reason.deduction, left_by(side, reason.needs), @candidate)
 }

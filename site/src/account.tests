@@ -46,9 +46,9 @@ test "a crossing takes the shorter way back, past a written digit" {
   expect why("B2=2 D2-2", "D2") == ["2: A 2 is written in B2, in the same row. [B2=2]"]
 }
 
-fn rules_out(side: Side, ruling: Ruling, marks: [Mark]) -> Bool {
-  follow(side, ruling.deduction, board_of(side, marks)) is some(after)
-    and not after.allows(ruling.candidate.cell, ruling.candidate.digit)
+fn rules_out(side: Side, reason: Reason, marks: [Mark]) -> Bool {
+  follow(side, reason.deduction, board_of(side, marks)) is some(after)
+    and not after.allows(reason.candidate.cell, reason.candidate.digit)
 }
 
 // A reader who knows only the listed marks has to agree that the digit is gone.
@@ -67,7 +67,7 @@ fn check_words(side: Side, account: Account) {
   expect reader.left[candidate.cell].has(candidate.digit)
   reader.read(words)
   expect not reader.left[candidate.cell].has(candidate.digit) and not reader.is_convinced
-  if account.ruling?.deduction is some(:clue(clue)) {
+  if account.reason?.deduction is some(:clue(clue)) {
     expect words.ends_with(
       " {clue.label()}, {cell_name(candidate.cell)} can't be {candidate.digit}."
     )
@@ -83,11 +83,11 @@ fn go_back(ledger: Ledger, mark: Mark, edit seen: Map<Mark, Int>) -> Int {
   if seen.get(mark) is some(steps) { return steps }
   var longest = 0
   for account in accounts_of(ledger, :mark(mark)) {
-    ruling = account.ruling else panic("a mark that follows has a reason")
+    reason = account.reason else panic("a mark that follows has a reason")
     check_words(ledger.side, account)
-    for need in ruling.needs {
+    for need in reason.needs {
       expect ledger.following.has(need)
-      expect not rules_out(ledger.side, ruling, ruling.needs.filter(it => it != need))
+      expect not rules_out(ledger.side, reason, reason.needs.filter(it => it != need))
       longest = max(longest, 1 + go_back(ledger, need, edit seen))
     }
   }
@@ -105,12 +105,12 @@ fn check_accounts(side: Side, clues: [Clue], marks: [Mark]) -> Map<Mark, Int> {
         .filled_by(side, i => Candidate { cell: it, digit: i + 1 })
         .filter(candidate => not board.allows(it, candidate.digit))
     for account in accounts {
-      if account.ruling is not none { check_words(side, account) }
+      if account.reason is not none { check_words(side, account) }
     }
   }
 
   for mark in ledger.guesses {
-    expect accounts_of(ledger, :mark(mark)).any(account => account.ruling is none)
+    expect accounts_of(ledger, :mark(mark)).any(account => account.reason is none)
   }
 
   var seen = Map<Mark, Int>()

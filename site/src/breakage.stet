@@ -7,7 +7,7 @@ import ./grid { Grid }
 import ./ledger { Ledger, way_back_holds }
 import ./notes { Mark, left_by }
 import ./puzzle { Puzzle }
-import ./ruling { fits, has_none_to_spare, pared }
+import ./reason { fits, needs_them_all, pared }
 
 // `left` is what the break's words go by, which for a real one leaves out the guesses.
 pub data Breakage { deduction: Deduction, is_real: Bool, left: Candidates, needs: List<Mark> }
@@ -18,7 +18,7 @@ pub fn breakage_of(puzzle: Puzzle, ledger: Ledger) -> Breakage? {
     every grid: Grid { not fits(puzzle.side, it.deduction, it.needs, grid) }
   }
 
-  claim if result is some(it) { has_none_to_spare(puzzle.side, it.deduction, it.needs, none) }
+  claim if result is some(it) { needs_them_all(puzzle.side, it.deduction, it.needs, none) }
 
   // A break is real whenever the marks that follow break, and then it lists no others.
   spec real = puzzle.break_in(left_by(puzzle.side, ledger.following))
@@ -38,7 +38,7 @@ fn break_among(puzzle: Puzzle, marks: [Mark], is_real: Bool) -> Breakage? {
   claim result?.deduction == puzzle.break_in(left_by(puzzle.side, marks))
   claim if result is some(it) {
     it.is_real == is_real
-      and has_none_to_spare(puzzle.side, it.deduction, it.needs, none)
+      and needs_them_all(puzzle.side, it.deduction, it.needs, none)
       and (every need in it.needs { marks.has(need) })
       and every grid: Grid { not fits(puzzle.side, it.deduction, it.needs, grid) }
   }
@@ -52,19 +52,19 @@ fn break_among(puzzle: Puzzle, marks: [Mark], is_real: Bool) -> Breakage? {
 pub type Advice = cite(List<Clue>) | too_many(count: Size, handful: Int)
 
 pub fn advice_on(puzzle: Puzzle, ledger: Ledger, breakage: Breakage) -> Advice? {
-  spec is_shown = ledger.side == puzzle.side and breakage_of(puzzle, ledger) == some(breakage)
+  spec is_on_screen = ledger.side == puzzle.side and breakage_of(puzzle, ledger) == some(breakage)
   claim (result is not none) == breakage.is_real
 
   // A player who is told to cite some clues has room for them all, and they're impossible.
   claim if result is some(:cite(clues)) { clues.size <= puzzle.handful() }
-  claim if result is some(:cite(clues)) and is_shown { is_impossible(puzzle.side, clues) }
+  claim if result is some(:cite(clues)) and is_on_screen { is_impossible(puzzle.side, clues) }
   claim if result is some(:too_many(count, handful)) { count > handful == puzzle.handful() }
 
   if not breakage.is_real { return none }
   met = way_back(ledger, breakage)
   if met.clues.size > puzzle.handful() { return :too_many(met.clues.size, puzzle.handful()) }
-  prove if is_shown { is_impossible(puzzle.side, met.clues) } by {
-    if is_shown { way_back_is_impossible(puzzle, ledger, met.marks, met.clues) }
+  prove if is_on_screen { is_impossible(puzzle.side, met.clues) } by {
+    if is_on_screen { way_back_is_impossible(puzzle, ledger, met.marks, met.clues) }
   }
 
   :cite(met.clues)
@@ -127,9 +127,9 @@ pub proof fn way_back_is_impossible(puzzle: Puzzle, ledger: Ledger, marks: [Mark
   sound = marks.filter(mark => ledger.following.has(mark))
   prove every mark in sound {
     every account in accounts_of(ledger, :mark(mark)) {
-      account.ruling is some(ruling)
-        and ruling.candidate == account.candidate
-        and ledger.keeps_within(ruling, sound, clues)
+      account.reason is some(reason)
+        and reason.candidate == account.candidate
+        and ledger.keeps_within(reason, sound, clues)
     }
   }
 

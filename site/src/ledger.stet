@@ -4,12 +4,12 @@ import ./clue { Clue, is_solution }
 import ./deduction { Deduction, deductions_by_plainness }
 import ./grid { Grid, Side, is_inside }
 import ./notes { Mark, Notes }
-import ./ruling {
-  Ruling, bears_on, cells_read, has_none_to_spare, ruling_by_writing, rulings_by, shortest_ruling,
+import ./reason {
+  Reason, bears_on, cells_read, needs_them_all, reason_by_writing, reasons_by, shortest_reason,
 }
 
-// `steps` is the length of the longest way back from the ruling, which is 0 if it needs no marks.
-data Entry { ruling: Ruling, steps: Size }
+// `steps` is the length of the longest way back from the reason, which is 0 if it needs no marks.
+data Entry { reason: Reason, steps: Size }
 
 // It's given all of a puzzle's clues, and never told which are spare.
 pub type Ledger {
@@ -28,12 +28,12 @@ spec fn is_ruled(side: Side, entries: Map<Candidate, Entry>, mark: Mark) -> Bool
     and every candidate in to_rule_out(side, mark) { entries.has(candidate) }
 }
 
-// Each ruling is true, and needs only marks that follow in fewer steps.
+// Each reason is true, and needs only marks that follow in fewer steps.
 spec fn are_grounded(side: Side, entries: Map<Candidate, Entry>, following: [Mark]) -> Bool {
   every candidate, entry in entries {
-    entry.ruling.candidate == candidate
-      and entry.ruling.is_drawn_from(side, following)
-      and every need in entry.ruling.needs { is_shown(side, entries, need, entry.steps) }
+    entry.reason.candidate == candidate
+      and entry.reason.is_drawn_from(side, following)
+      and every need in entry.reason.needs { follows_in_under(side, entries, need, entry.steps) }
   }
 }
 
@@ -52,7 +52,7 @@ pub fn Ledger.new(side: Side, clues: [Clue], notes: Notes) -> Ledger {
   var newest = List<Mark>(), steps = 0
   loop {
     invariant every mark in following {
-      not guesses.has(mark) and is_shown(side, entries, mark, steps)
+      not guesses.has(mark) and follows_in_under(side, entries, mark, steps)
     }
 
     // On a blank grid it takes a clue to find anything, and after that it takes a new mark.
@@ -67,7 +67,7 @@ pub fn Ledger.new(side: Side, clues: [Clue], notes: Notes) -> Ledger {
       .map(((deduction, _)) => deduction)
     record(side, edit entries, following, one_round(side, worth_trying, following, wanted), steps)
     steps += 1
-    newest = guesses.filter(mark => is_shown(side, entries, mark, steps))
+    newest = guesses.filter(mark => follows_in_under(side, entries, mark, steps))
     if newest.is_empty() { return Ledger { side, clues, entries, following, guesses } }
     wanted.retain(it => not entries.has(it))
     guesses.retain(mark => not newest.has(mark))
@@ -75,58 +75,58 @@ pub fn Ledger.new(side: Side, clues: [Clue], notes: Notes) -> Ledger {
   }
 }
 
-// A digit keeps the first ruling that's found for it.
+// A digit keeps the first reason that's found for it.
 fn record(
   side: Side,
   edit entries: Map<Candidate, Entry>,
   marks: [Mark],
-  rulings: [Ruling],
+  reasons: [Reason],
   steps: Size,
 ) {
-  proved require every ruling in rulings { ruling.is_drawn_from(side, marks) }
-  proved require every mark in marks { is_shown(side, entries, mark, steps) }
+  proved require every reason in reasons { reason.is_drawn_from(side, marks) }
+  proved require every mark in marks { follows_in_under(side, entries, mark, steps) }
   proved require are_grounded(side, entries, marks)
   claim are_grounded(side, entries, marks)
-  claim every mark in marks { is_shown(side, entries, mark, steps) }
+  claim every mark in marks { follows_in_under(side, entries, mark, steps) }
 
-  for ruling in rulings {
+  for reason in reasons {
     invariant are_grounded(side, entries, marks)
-    invariant every mark in marks { is_shown(side, entries, mark, steps) }
+    invariant every mark in marks { follows_in_under(side, entries, mark, steps) }
 
-    if not entries.has(ruling.candidate) { entries[ruling.candidate] = Entry { ruling, steps } }
+    if not entries.has(reason.candidate) { entries[reason.candidate] = Entry { reason, steps } }
   }
 }
 
-// Whether the ruling is true, and needs only marks that follow in fewer steps than its own digit is
+// Whether the reason is true, and needs only marks that follow in fewer steps than its own digit is
 // ruled out in. So going back always ends.
-pub spec fn Ledger.stands_behind(self, ruling: Ruling) -> Bool {
-  ruling.is_drawn_from(@side, @following)
-    and @entries.get(ruling.candidate) is some(entry)
-    and every need in ruling.needs { is_shown(@side, @entries, need, entry.steps) }
+pub spec fn Ledger.stands_behind(self, reason: Reason) -> Bool {
+  reason.is_drawn_from(@side, @following)
+    and @entries.get(reason.candidate) is some(entry)
+    and every need in reason.needs { follows_in_under(@side, @entries, need, entry.steps) }
 }
 
-// Why a mark's digit is ruled out, if it is. Of the rulings with the fewest steps back, it's the
+// Why a mark's digit is ruled out, if it is. Of the reasons with the fewest steps back, it's the
 // plainest of those that need the fewest marks.
-pub fn Ledger.ruling_on(self, candidate: Candidate) -> Ruling? {
+pub fn Ledger.reason_for(self, candidate: Candidate) -> Reason? {
   claim (result is not none) == @entries.has(candidate)
-  claim if result is some(ruling) {
-    ruling.candidate == candidate
-      and @stands_behind(ruling)
-      and has_none_to_spare(@side, ruling.deduction, ruling.needs, candidate)
+  claim if result is some(reason) {
+    reason.candidate == candidate
+      and @stands_behind(reason)
+      and needs_them_all(@side, reason.deduction, reason.needs, candidate)
   }
 
   entry = try @entries.get(candidate)
-  earlier = @following.filter(mark => is_shown(@side, @entries, mark, entry.steps))
-  prove entry.ruling.is_drawn_from(@side, earlier)
+  earlier = @following.filter(mark => follows_in_under(@side, @entries, mark, entry.steps))
+  prove entry.reason.is_drawn_from(@side, earlier)
 
-  // The first ruling that was found is the plainest, and with one mark or none it can't be beaten.
-  var best = entry.ruling.pared(@side)
+  // The first reason that was found is the plainest, and with one mark or none it can't be beaten.
+  var best = entry.reason.pared(@side)
   if best.needs.size <= 1 { return best }
   for deduction in deductions_by_plainness(@side, @clues) {
     invariant best.candidate == candidate and best.is_drawn_from(@side, earlier)
-    invariant has_none_to_spare(@side, best.deduction, best.needs, candidate)
+    invariant needs_them_all(@side, best.deduction, best.needs, candidate)
 
-    if shortest_ruling(@side, deduction, earlier, candidate, best.needs.size) is some(shorter) {
+    if shortest_reason(@side, deduction, earlier, candidate, best.needs.size) is some(shorter) {
       best = shorter
     }
   }
@@ -154,7 +154,7 @@ pub fn to_rule_out(side: Side, mark: Mark) -> List<Candidate> {
 }
 
 // Whether the mark follows, in fewer than this many steps back.
-fn is_shown(side: Side, entries: Map<Candidate, Entry>, mark: Mark, steps: Int) -> Bool {
+fn follows_in_under(side: Side, entries: Map<Candidate, Entry>, mark: Mark, steps: Int) -> Bool {
   claim result
     == (is_inside(side, mark.cell()) and every candidate in to_rule_out(side, mark) {
       entries.get(candidate) is some(entry) and entry.steps < steps
@@ -164,27 +164,27 @@ fn is_shown(side: Side, entries: Map<Candidate, Entry>, mark: Mark, steps: Int) 
     and to_rule_out(side, mark).all(it => entries.get(it) is some(entry) and entry.steps < steps)
 }
 
-// A ruling for each of the `wanted` digits that the marks rule out in one step.
+// A reason for each of the `wanted` digits that the marks rule out in one step.
 fn one_round(
   side: Side,
   deductions: [Deduction],
   marks: [Mark],
   wanted: [Candidate],
-) -> List<Ruling> {
-  claim every ruling in result { ruling.is_drawn_from(side, marks) }
+) -> List<Reason> {
+  claim every reason in result { reason.is_drawn_from(side, marks) }
 
-  var found = List<Ruling>(), open = List<Candidate>()
+  var found = List<Reason>(), open = List<Candidate>()
   for candidate in wanted {
     match marks.first_where(mark => mark is :written(_) and mark.removes(candidate)) {
-      some(mark) => found.push(ruling_by_writing(mark.candidate(), candidate))
+      some(mark) => found.push(reason_by_writing(mark.candidate(), candidate))
       none => open.push(candidate)
     }
   }
 
   for deduction in deductions {
-    for ruling in rulings_by(side, deduction, marks, open) {
-      open.retain(it => it != ruling.candidate)
-      found.push(ruling)
+    for reason in reasons_by(side, deduction, marks, open) {
+      open.retain(it => it != reason.candidate)
+      found.push(reason)
     }
   }
 
@@ -197,21 +197,21 @@ pub fn without_guesses(side: Side, clues: [Clue], take notes: Notes) -> Notes {
   notes
 }
 
-// Whether these marks all follow, by rulings that need no other mark, and no clue but these.
+// Whether these marks all follow, by reasons that need no other mark, and no clue but these.
 pub spec fn Ledger.leads_only_to(self, marks: [Mark], clues: [Clue]) -> Bool {
   every mark in marks {
     @following.has(mark) and every candidate in to_rule_out(@side, mark) {
-      any ruling: Ruling {
-        ruling.candidate == candidate and @keeps_within(ruling, marks, clues)
+      any reason: Reason {
+        reason.candidate == candidate and @keeps_within(reason, marks, clues)
       }
     }
   }
 }
 
-pub spec fn Ledger.keeps_within(self, ruling: Ruling, marks: [Mark], clues: [Clue]) -> Bool {
-  @stands_behind(ruling)
-    and ruling.deduction.rests_on(clues)
-    and every need in ruling.needs { marks.has(need) }
+pub spec fn Ledger.keeps_within(self, reason: Reason, marks: [Mark], clues: [Clue]) -> Bool {
+  @stands_behind(reason)
+    and reason.deduction.rests_on(clues)
+    and every need in reason.needs { marks.has(need) }
 }
 
 // A mark that follows is true of any grid that satisfies the clues on its way back.
@@ -220,13 +220,13 @@ pub proof fn way_back_holds(ledger: Ledger, marks: [Mark], clues: [Clue], grid: 
   claim every mark in marks { mark.is_true_of(ledger.side, grid) }
 
   prove every mark in marks { mark.is_true_of(ledger.side, grid) } by {
-    prove every ruling: Ruling {
-      if ledger.keeps_within(ruling, marks, clues) {
-        Mark.crossed(ruling.candidate).is_true_of(ledger.side, grid)
+    prove every reason: Reason {
+      if ledger.keeps_within(reason, marks, clues) {
+        Mark.crossed(reason.candidate).is_true_of(ledger.side, grid)
       }
     } by {
-      if ledger.keeps_within(ruling, marks, clues) {
-        ruling_holds(ledger, marks, clues, grid, ruling)
+      if ledger.keeps_within(reason, marks, clues) {
+        reason_holds(ledger, marks, clues, grid, reason)
       }
     }
 
@@ -235,14 +235,14 @@ pub proof fn way_back_holds(ledger: Ledger, marks: [Mark], clues: [Clue], grid: 
 }
 
 // By induction on the steps back.
-proof fn ruling_holds(ledger: Ledger, marks: [Mark], clues: [Clue], grid: Grid, ruling: Ruling) {
+proof fn reason_holds(ledger: Ledger, marks: [Mark], clues: [Clue], grid: Grid, reason: Reason) {
   require ledger.leads_only_to(marks, clues) and is_solution(ledger.side, clues, grid)
-  require ledger.keeps_within(ruling, marks, clues)
-  claim Mark.crossed(ruling.candidate).is_true_of(ledger.side, grid)
-  decreases ledger.entries.get(ruling.candidate)?.steps else 0
+  require ledger.keeps_within(reason, marks, clues)
+  claim Mark.crossed(reason.candidate).is_true_of(ledger.side, grid)
+  decreases ledger.entries.get(reason.candidate)?.steps else 0
 
-  prove every need in ruling.needs { need.is_true_of(ledger.side, grid) } by {
-    prove every earlier: Ruling {
+  prove every need in reason.needs { need.is_true_of(ledger.side, grid) } by {
+    prove every earlier: Reason {
       if to_rule_out(ledger.side, need).has(earlier.candidate)
           and ledger.keeps_within(earlier, marks, clues) {
         Mark.crossed(earlier.candidate).is_true_of(ledger.side, grid)
@@ -250,7 +250,7 @@ proof fn ruling_holds(ledger: Ledger, marks: [Mark], clues: [Clue], grid: Grid, 
     } by {
       if to_rule_out(ledger.side, need).has(earlier.candidate)
           and ledger.keeps_within(earlier, marks, clues) {
-        ruling_holds(ledger, marks, clues, grid, earlier)
+        reason_holds(ledger, marks, clues, grid, earlier)
       }
     }
 

@@ -84,15 +84,15 @@ fn crowded_ledger(edit rng: Rng, side: Side, given: [Clue]) -> Ledger {
 }
 
 // A better reason than the one that's given, from trying each deduction on each choice of marks.
-fn better_than(ledger: Ledger, given: Ruling) -> Ruling? {
+fn better_than(ledger: Ledger, given: Reason) -> Reason? {
   (side, candidate) = (ledger.side, given.candidate)
   steps = ledger.entries.get(candidate)?.steps else panic("it's ruled out")
-  earlier = ledger.following.filter(mark => is_shown(side, ledger.entries, mark, steps))
+  earlier = ledger.following.filter(mark => follows_in_under(side, ledger.entries, mark, steps))
   if earlier.first_where(mark => mark.removes(candidate)) is some(taker) {
     return if given.needs == [taker] {
       none
     } else {
-      ruling_by_writing(taker.candidate(), candidate)
+      reason_by_writing(taker.candidate(), candidate)
     }
   }
 
@@ -115,7 +115,7 @@ fn better_than(ledger: Ledger, given: Ruling) -> Ruling? {
     for needs in choices_up_to(near, most) {
       after = follow(side, deduction, left_by(side, needs)) else continue
       if not after.allows(candidate.cell, candidate.digit) {
-        return Ruling { candidate, deduction, needs }
+        return Reason { candidate, deduction, needs }
       }
     }
   }
@@ -127,8 +127,8 @@ fn check_ties(side: Side, given: [Clue], seed: Int) {
   var rng = random.new(seed)
   ledger = crowded_ledger(edit rng, side, given)
   for candidate, _ in ledger.entries {
-    ruling = ledger.ruling_on(candidate) else panic("it's ruled out")
-    expect better_than(ledger, ruling) is none
+    reason = ledger.reason_for(candidate) else panic("it's ruled out")
+    expect better_than(ledger, reason) is none
   }
 }
 

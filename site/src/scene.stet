@@ -195,10 +195,10 @@ pub fn Scene.show_break(edit self, deduction: Deduction, needs: [Mark]) {
 pub fn Scene.show_accounts(edit self, accounts: [Account]) {
   var lines = List<Line>()
   for account in accounts {
-    ruling = account.ruling else continue
-    @spotlight(ruling.deduction, :lit)
-    @show_needs(ruling.needs)
-    for line in ruling.deduction.lines() {
+    reason = account.reason else continue
+    @spotlight(reason.deduction, :lit)
+    @show_needs(reason.needs)
+    for line in reason.deduction.lines() {
       if line.has(account.candidate.cell) { lines.push_unique(line) }
     }
 

@@ -6,7 +6,7 @@ import ./notes { Mark, left_by }
 import ./ways { ways_to_fill }
 
 // A digit that's ruled out of a cell, by a deduction that starts from these marks and no others.
-pub data Ruling { candidate: Candidate, deduction: Deduction, needs: List<Mark> }
+pub data Reason { candidate: Candidate, deduction: Deduction, needs: List<Mark> }
 
 // Whether the grid obeys the basic rules, the deduction's clue, if it has one, and these marks.
 pub spec fn fits(side: Side, deduction: Deduction, marks: [Mark], grid: Grid) -> Bool {
@@ -15,23 +15,23 @@ pub spec fn fits(side: Side, deduction: Deduction, marks: [Mark], grid: Grid) ->
     and every mark in marks { mark.is_true_of(side, grid) }
 }
 
-pub spec fn Ruling.is_true(self, side: Side) -> Bool {
+pub spec fn Reason.is_true(self, side: Side) -> Bool {
   every grid: Grid {
     if fits(side, @deduction, @needs, grid) { Mark.crossed(@candidate).is_true_of(side, grid) }
   }
 }
 
-// Whether the ruling is true, and starts from none but these marks.
-pub spec fn Ruling.is_drawn_from(self, side: Side, marks: [Mark]) -> Bool {
+// Whether the reason is true, and starts from none but these marks.
+pub spec fn Reason.is_drawn_from(self, side: Side, marks: [Mark]) -> Bool {
   @is_true(side) and every need in @needs { marks.has(need) }
 }
 
-// The same ruling, with no mark that it could do without.
-pub fn Ruling.pared(self, side: Side) -> Ruling {
+// The same reason, with no mark that it could do without.
+pub fn Reason.pared(self, side: Side) -> Reason {
   claim result.candidate == @candidate and if @is_true(side) { result.is_drawn_from(side, @needs) }
-  claim has_none_to_spare(side, result.deduction, result.needs, @candidate)
+  claim needs_them_all(side, result.deduction, result.needs, @candidate)
 
-  Ruling { ..self, needs: pared(side, @deduction, @needs, @candidate) }
+  Reason { ..self, needs: pared(side, @deduction, @needs, @candidate) }
 }
 
 // Whether the deduction, from just these marks, rules the digit out. With no digit, whether it
@@ -50,7 +50,7 @@ pub fn reaches(side: Side, deduction: Deduction, marks: [Mark], goal: Candidate?
 }
 
 // Without any one of the marks, the deduction no longer rules the digit out, or no longer breaks.
-pub spec fn has_none_to_spare(
+pub spec fn needs_them_all(
   side: Side,
   deduction: Deduction,
   marks: [Mark],
@@ -83,7 +83,7 @@ pub fn pared(side: Side, deduction: Deduction, marks: [Mark], goal: Candidate?) 
     }
   }
 
-  claim has_none_to_spare(side, deduction, result, goal)
+  claim needs_them_all(side, deduction, result, goal)
 
   var kept: List<Mark> = marks
 
@@ -105,20 +105,20 @@ pub fn pared(side: Side, deduction: Deduction, marks: [Mark], goal: Candidate?) 
 }
 
 // What a written digit takes from its row and column.
-pub fn ruling_by_writing(written: Candidate, candidate: Candidate) -> Ruling {
-  Ruling { candidate, deduction: :settled(written.cell), needs: [:written(written)] }
+pub fn reason_by_writing(written: Candidate, candidate: Candidate) -> Reason {
+  Reason { candidate, deduction: :settled(written.cell), needs: [:written(written)] }
 }
 
-// A ruling for each of the `wanted` digits that the deduction rules out from some of the marks.
+// A reason for each of the `wanted` digits that the deduction rules out from some of the marks.
 // Callers leave out any digit that one of the marks removes by itself.
-pub fn rulings_by(
+pub fn reasons_by(
   side: Side,
   deduction: Deduction,
   marks: [Mark],
   wanted: [Candidate],
-) -> List<Ruling> {
-  claim every ruling in result {
-    wanted.has(ruling.candidate) and ruling.is_drawn_from(side, marks)
+) -> List<Reason> {
+  claim every reason in result {
+    wanted.has(reason.candidate) and reason.is_drawn_from(side, marks)
   }
 
   (cells, lines) = (cells_read(side, deduction), deduction.lines())
@@ -127,62 +127,62 @@ pub fn rulings_by(
   near = marks.filter(mark => bears_on(mark, cells))
 
   // More marks rule out more, until the deduction breaks or a written digit covers another mark.
-  if not has_covered(near) and rulings_from(side, deduction, near, in_reach) is some(found) {
+  if not has_covered(near) and reasons_from(side, deduction, near, in_reach) is some(found) {
     return found
   }
 
   // Marks from which it doesn't break leave it some way through, so try the most that leave each.
   ways_through(side, deduction).flat_map(way => {
     fitting = near.filter(mark => way.all(it => not mark.removes(it) or near.has(:written(it))))
-    rulings_from(side, deduction, fitting, in_reach) else []
+    reasons_from(side, deduction, fitting, in_reach) else []
   })
 }
 
 // Returns none if the deduction breaks, which rules nothing out.
-fn rulings_from(
+fn reasons_from(
   side: Side,
   deduction: Deduction,
   needs: [Mark],
   wanted: [Candidate],
-) -> List<Ruling>? {
-  claim if result is some(rulings) {
-    every ruling in rulings {
-      wanted.has(ruling.candidate) and ruling.is_drawn_from(side, needs)
+) -> List<Reason>? {
+  claim if result is some(reasons) {
+    every reason in reasons {
+      wanted.has(reason.candidate) and reason.is_drawn_from(side, needs)
     }
   }
 
   after = try follow(side, deduction, left_by(side, needs))
   wanted
     .filter(it => not after.allows(it.cell, it.digit))
-    .map(candidate => Ruling { candidate, deduction, needs })
+    .map(candidate => Reason { candidate, deduction, needs })
 }
 
-// The deduction's ruling on the digit that needs the fewest of the marks, if that's under `limit`.
-// None of the marks may remove the digit by itself. A crowd's ruling may be missed if some of its
+// The deduction's reason for the digit that needs the fewest of the marks, if that's under `limit`.
+// None of the marks may remove the digit by itself. A crowd's reason may be missed if some of its
 // cells would do without the rest, but then a plainer deduction needs no more marks.
-pub fn shortest_ruling(
+pub fn shortest_reason(
   side: Side,
   deduction: Deduction,
   marks: [Mark],
   candidate: Candidate,
   limit: Size,
-) -> Ruling? {
-  claim if result is some(ruling) {
-    ruling.candidate == candidate
-      and ruling.is_drawn_from(side, marks)
-      and has_none_to_spare(side, ruling.deduction, ruling.needs, candidate)
+) -> Reason? {
+  claim if result is some(reason) {
+    reason.candidate == candidate
+      and reason.is_drawn_from(side, marks)
+      and needs_them_all(side, reason.deduction, reason.needs, candidate)
   }
 
-  rulings = rulings_by(side, deduction, marks, [candidate])
-  if rulings.is_empty() { return none }
+  reasons = reasons_by(side, deduction, marks, [candidate])
+  if reasons.is_empty() { return none }
   to_block = ways_through(side, deduction)
     .filter(way => not way.any(it => Mark.written(it).removes(candidate)))
   needs = try fewest_marks(side, deduction, candidate, to_block, [], marks, limit)
 
   // Paring favors the marks that come first, so it settles a tie if it gets down to as few.
-  (rulings + [Ruling { candidate, deduction, needs }])
-    .map(ruling => ruling.pared(side))
-    .min_by(ruling => ruling.needs.size)
+  (reasons + [Reason { candidate, deduction, needs }])
+    .map(reason => reason.pared(side))
+    .min_by(reason => reason.needs.size)
 }
 
 // Adds to `chosen` the fewest of the `others` with which the deduction rules the digit out, if that
@@ -197,7 +197,7 @@ fn fewest_marks(
   limit: Size,
 ) -> List<Mark>? {
   claim if result is some(needs) {
-    Ruling { candidate, deduction, needs }.is_true(side)
+    Reason { candidate, deduction, needs }.is_true(side)
       and every need in needs { chosen.has(need) or others.has(need) }
   }
 

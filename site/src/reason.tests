@@ -6,7 +6,7 @@ import ./penciling { board_of, choices_of, every_candidate, marks_named, notes_o
 fn check_against_every_choice(side: Side, deduction: Deduction, marks: [Mark]) {
   wanted = every_candidate(side).filter(it => not marks.any(mark => mark.removes(it)))
   afters = choices_of(marks).filter_map(choice => follow(side, deduction, board_of(side, choice)))
-  expect Set.of(rulings_by(side, deduction, marks, wanted).map(ruling => ruling.candidate))
+  expect Set.of(reasons_by(side, deduction, marks, wanted).map(reason => reason.candidate))
     == Set.of(wanted.filter(it => afters.any(after => not after.allows(it.cell, it.digit))))
 }
 
@@ -25,10 +25,10 @@ test "two written digits that clash can both be needed" {
   check_against_every_choice(5, :clue(clues("A1 + B1 + A2 = 8")[0]), marks_named("A2=2 B2=2"))
 }
 
-test "of two marks that would each do, the shortest ruling has the one that paring keeps" {
+test "of two marks that would each do, the shortest reason has the one that paring keeps" {
   (deduction, marks) = (Deduction.clue(clues("A1 + B1 + A2 = 6")[0]), marks_named("A2=3 C1=1"))
   candidate = Candidate { cell: 0, digit: 4 }
   expect marks.all(mark => reaches(4, deduction, [mark], candidate))
-  expect shortest_ruling(4, deduction, marks, candidate, 2)?.needs == marks_named("A2=3")
-  expect shortest_ruling(4, deduction, marks, candidate, 1) is none
+  expect shortest_reason(4, deduction, marks, candidate, 2)?.needs == marks_named("A2=3")
+  expect shortest_reason(4, deduction, marks, candidate, 1) is none
 }
