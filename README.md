@@ -164,9 +164,9 @@ below, a mark is *needed* if the page's deduction fails without it.
 - **There's a real break exactly when a deduction breaks on the marks that are said to follow.** It
   lists no guess, and names a spare clue only if every real break would (puzzle.stet, breakage.stet).
 - **The clues met on the whole way back from a real break are impossible by themselves**
-  (breakage.stet). They may include spare ones.
+  (way_back.stet). They may include spare ones.
 - **When a break says to cite clues, they fit in a handful and are impossible.** Any other real break
-  gives a count that's over a handful (breakage.stet). That these are just the clues that a player
+  gives a count that's over a handful (advice.stet). That these are just the clues that a player
   meets, once each, and that citing them on the page wins, are only tested.
 
 ### Drawing
@@ -234,7 +234,7 @@ penciling, model and reader.
 | Proofs | candidates, ways, deduction, argument, and explain and narrate, which find and word them |
 | Puzzles | books, exercises, compose, scatter, place |
 | The player's work | notes, work, hint, honors, listing, keys, and session and progress, which hold the state |
-| Guesses, reasons and breaks | reason, ledger, account, breakage |
+| Guesses, reasons and breaks | reason, ledger, account, breakage, way_back, advice |
 | Pictures | scene, shapes, board, easel |
 | Screens | app, frame, desk, pad, remark, why, words, proof_page, contents, help, leaflet |
 

@@ -1,5 +1,6 @@
 import random
 import ./account { accounts_of }
+import ./advice { advice_on }
 import ./clue { Clue }
 import ./deduction { follow }
 import ./helpers { proposition }

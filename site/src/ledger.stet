@@ -1,21 +1,21 @@
 // Sorts a player's marks into those that follow and those that are guesses.
 import ./candidates { Candidate }
-import ./clue { Clue, is_solution }
+import ./clue { Clue }
 import ./deduction { Deduction, deductions_by_plainness }
-import ./grid { Grid, Side, is_inside }
+import ./grid { Side, is_inside }
 import ./notes { Mark, Notes }
 import ./reason {
   Reason, bears_on, cells_read, needs_them_all, reason_by_writing, reasons_by, shortest_reason,
 }
 
 // `steps` is the length of the longest way back from the reason, which is 0 if it needs no marks.
-data Entry { reason: Reason, steps: Size }
+pub data Entry { reason: Reason, steps: Size }
 
 // It's given all of a puzzle's clues, and never told which are spare.
 pub type Ledger {
   pub readonly side: Side,
   pub readonly clues: List<Clue>,
-  entries: Map<Candidate, Entry>,
+  pub readonly entries: Map<Candidate, Entry>,
   // From the fewest steps back to the most.
   pub readonly following: List<Mark>,
   pub readonly guesses: List<Mark>,
@@ -154,7 +154,12 @@ pub fn to_rule_out(side: Side, mark: Mark) -> List<Candidate> {
 }
 
 // Whether the mark follows, in fewer than this many steps back.
-fn follows_in_under(side: Side, entries: Map<Candidate, Entry>, mark: Mark, steps: Int) -> Bool {
+pub fn follows_in_under(
+  side: Side,
+  entries: Map<Candidate, Entry>,
+  mark: Mark,
+  steps: Int,
+) -> Bool {
   claim result
     == (is_inside(side, mark.cell()) and every candidate in to_rule_out(side, mark) {
       entries.get(candidate) is some(entry) and entry.steps < steps
@@ -195,74 +200,4 @@ fn one_round(
 pub fn without_guesses(side: Side, clues: [Clue], take notes: Notes) -> Notes {
   notes.rub_out(Ledger(side, clues, notes).guesses)
   notes
-}
-
-// Whether these marks all follow, by reasons that need no other mark, and no clue but these.
-pub spec fn Ledger.leads_only_to(self, marks: [Mark], clues: [Clue]) -> Bool {
-  every mark in marks {
-    @following.has(mark) and every candidate in to_rule_out(@side, mark) {
-      any reason: Reason {
-        reason.candidate == candidate and @keeps_within(reason, marks, clues)
-      }
-    }
-  }
-}
-
-pub spec fn Ledger.keeps_within(self, reason: Reason, marks: [Mark], clues: [Clue]) -> Bool {
-  @stands_behind(reason)
-    and reason.deduction.rests_on(clues)
-    and every need in reason.needs { marks.has(need) }
-}
-
-// A mark that follows is true of any grid that satisfies the clues on its way back.
-pub proof fn way_back_holds(ledger: Ledger, marks: [Mark], clues: [Clue], grid: Grid) {
-  require ledger.leads_only_to(marks, clues) and is_solution(ledger.side, clues, grid)
-  claim every mark in marks { mark.is_true_of(ledger.side, grid) }
-
-  prove every mark in marks { mark.is_true_of(ledger.side, grid) } by {
-    prove every reason: Reason {
-      if ledger.keeps_within(reason, marks, clues) {
-        Mark.crossed(reason.candidate).is_true_of(ledger.side, grid)
-      }
-    } by {
-      if ledger.keeps_within(reason, marks, clues) {
-        reason_holds(ledger, marks, clues, grid, reason)
-      }
-    }
-
-    is_all_that_is_left(ledger.side, mark, grid)
-  }
-}
-
-// By induction on the steps back.
-proof fn reason_holds(ledger: Ledger, marks: [Mark], clues: [Clue], grid: Grid, reason: Reason) {
-  require ledger.leads_only_to(marks, clues) and is_solution(ledger.side, clues, grid)
-  require ledger.keeps_within(reason, marks, clues)
-  claim Mark.crossed(reason.candidate).is_true_of(ledger.side, grid)
-  decreases ledger.entries.get(reason.candidate)?.steps else 0
-
-  prove every need in reason.needs { need.is_true_of(ledger.side, grid) } by {
-    prove every earlier: Reason {
-      if to_rule_out(ledger.side, need).has(earlier.candidate)
-          and ledger.keeps_within(earlier, marks, clues) {
-        Mark.crossed(earlier.candidate).is_true_of(ledger.side, grid)
-      }
-    } by {
-      if to_rule_out(ledger.side, need).has(earlier.candidate)
-          and ledger.keeps_within(earlier, marks, clues) {
-        reason_holds(ledger, marks, clues, grid, earlier)
-      }
-    }
-
-    is_all_that_is_left(ledger.side, need, grid)
-  }
-}
-
-proof fn is_all_that_is_left(side: Side, mark: Mark, grid: Grid) {
-  require grid.obeys_basic_rules(side) and is_inside(side, mark.cell())
-  require every candidate in to_rule_out(side, mark) { grid.at(candidate.cell) != candidate.digit }
-  claim mark.is_true_of(side, grid)
-
-  cell = mark.cell()
-  prove not to_rule_out(side, mark).has(Candidate { cell, digit: grid.at(cell) })
 }

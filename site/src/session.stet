@@ -3,7 +3,8 @@ import storage
 import extra/undo
 import widgets/toasts
 import ./account { Subject, accounts_of }
-import ./breakage { advice_on, breakage_of }
+import ./advice { advice_on }
+import ./breakage { breakage_of }
 import ./clue { Clue }
 import ./grid { Cell, moved }
 import ./hint { Hint, is_hint_left, next_hint, pencil_in }
