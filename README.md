@@ -210,7 +210,7 @@ below, a mark is *needed* if the page's deduction fails without it.
   with a model that tries every deduction from every choice of marks (penciling.tests). The reader
   checks the reasons' words, knowing only the marks that they list.
 - **That a reason lists the fewest marks, and is then the plainest.** On crowded grids, every deduction
-  is tried from every choice of marks that would beat it (ledger.tests).
+  is tried from every choice of marks that would beat it (best_reason.tests).
 - That hints agree with the board and lead to a real break, after any one guess or random pencil work.
 - That a proof which has emptied a cell ends by saying so.
 - That the pencil stays quick. test/penciling.mjs fills 5 by 5 grids with marks in Chromium, where a
@@ -234,7 +234,7 @@ penciling, model and reader.
 | Proofs | candidates, ways, deduction, argument, and explain and narrate, which find and word them |
 | Puzzles | books, exercises, compose, scatter, place |
 | The player's work | notes, work, hint, honors, listing, keys, and session and progress, which hold the state |
-| Guesses, reasons and breaks | reason, ledger, account, breakage, way_back, advice |
+| Guesses, reasons and breaks | reason, ledger, best_reason, account, breakage, way_back, advice |
 | Pictures | scene, shapes, board, easel |
 | Screens | app, frame, desk, pad, remark, why, words, proof_page, contents, help, leaflet |
 

@@ -1,4 +1,5 @@
 // The answers to "Why?", which account for each digit that's gone.
+import ./best_reason { best_reason }
 import ./candidates { Candidate }
 import ./clue { Clue }
 import ./grid { Cell, Side, cell_name, column_of, row_of }
@@ -46,7 +47,7 @@ pub fn accounts_of(ledger: Ledger, subject: Subject) -> List<Account> {
 
 fn accounts_of_mark(ledger: Ledger, mark: Mark) -> List<Account> {
   to_rule_out(ledger.side, mark)
-    .map(candidate => Account { candidate, reason: ledger.reason_for(candidate) })
+    .map(candidate => Account { candidate, reason: best_reason(ledger, candidate) })
 }
 
 fn accounts_of_cell(ledger: Ledger, cell: Cell) -> List<Account> {
@@ -59,7 +60,7 @@ fn accounts_of_cell(ledger: Ledger, cell: Cell) -> List<Account> {
   for digit in 1..ledger.side + 1 {
     candidate = Candidate { cell, digit }
     if marks.has(:crossed(candidate)) {
-      accounts.push(Account { candidate, reason: ledger.reason_for(candidate) })
+      accounts.push(Account { candidate, reason: best_reason(ledger, candidate) })
     } else if marks.first_where(it => it.removes(candidate)) is some(:written(taker)) {
       accounts.push(Account { candidate, reason: reason_by_writing(taker, candidate) })
     }

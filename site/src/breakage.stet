@@ -5,7 +5,7 @@ import ./grid { Grid }
 import ./ledger { Ledger }
 import ./notes { Mark, left_by }
 import ./puzzle { Puzzle }
-import ./reason { fits, needs_them_all, pared }
+import ./reason { fits, needs_them_all, needed_among }
 
 // `left` is what the break's words go by, which for a real one leaves out the guesses.
 pub data Breakage { deduction: Deduction, is_real: Bool, left: Candidates, needs: List<Mark> }
@@ -43,5 +43,5 @@ fn break_among(puzzle: Puzzle, marks: [Mark], is_real: Bool) -> Breakage? {
 
   left = left_by(puzzle.side, marks)
   deduction = try puzzle.break_in(left)
-  Breakage { deduction, is_real, left, needs: pared(puzzle.side, deduction, marks, none) }
+  Breakage { deduction, is_real, left, needs: needed_among(puzzle.side, deduction, marks, none) }
 }

@@ -4,11 +4,10 @@ import ./clue { Clue }
 import ./deduction { Deduction, deductions_by_plainness }
 import ./grid { Side, is_inside }
 import ./notes { Mark, Notes }
-import ./reason {
-  Reason, bears_on, cells_read, needs_them_all, reason_by_writing, reasons_by, shortest_reason,
-}
+import ./reason { Reason, bears_on, cells_read, reason_by_writing, reasons_by }
 
 // `steps` is the length of the longest way back from the reason, which is 0 if it needs no marks.
+// The reason is the plainest with that few, but may list more marks than `best_reason` would.
 pub data Entry { reason: Reason, steps: Size }
 
 // It's given all of a puzzle's clues, and never told which are spare.
@@ -16,7 +15,7 @@ pub type Ledger {
   pub readonly side: Side,
   pub readonly clues: List<Clue>,
   pub readonly entries: Map<Candidate, Entry>,
-  // From the fewest steps back to the most.
+  // From the fewest steps back to the most, and then in the order of `Notes.marks`.
   pub readonly following: List<Mark>,
   pub readonly guesses: List<Mark>,
 }
@@ -105,35 +104,6 @@ pub spec fn Ledger.stands_behind(self, reason: Reason) -> Bool {
     and every need in reason.needs { follows_in_under(@side, @entries, need, entry.steps) }
 }
 
-// Why a mark's digit is ruled out, if it is. Of the reasons with the fewest steps back, it's the
-// plainest of those that need the fewest marks.
-pub fn Ledger.reason_for(self, candidate: Candidate) -> Reason? {
-  claim (result is not none) == @entries.has(candidate)
-  claim if result is some(reason) {
-    reason.candidate == candidate
-      and @stands_behind(reason)
-      and needs_them_all(@side, reason.deduction, reason.needs, candidate)
-  }
-
-  entry = try @entries.get(candidate)
-  earlier = @following.filter(mark => follows_in_under(@side, @entries, mark, entry.steps))
-  prove entry.reason.is_drawn_from(@side, earlier)
-
-  // The first reason that was found is the plainest, and with one mark or none it can't be beaten.
-  var best = entry.reason.pared(@side)
-  if best.needs.size <= 1 { return best }
-  for deduction in deductions_by_plainness(@side, @clues) {
-    invariant best.candidate == candidate and best.is_drawn_from(@side, earlier)
-    invariant needs_them_all(@side, best.deduction, best.needs, candidate)
-
-    if shortest_reason(@side, deduction, earlier, candidate, best.needs.size) is some(shorter) {
-      best = shorter
-    }
-  }
-
-  best
-}
-
 // The digits that have to be ruled out for the mark to follow.
 pub fn to_rule_out(side: Side, mark: Mark) -> List<Candidate> {
   claim every candidate: Candidate {
@@ -169,7 +139,8 @@ pub fn follows_in_under(
     and to_rule_out(side, mark).all(it => entries.get(it) is some(entry) and entry.steps < steps)
 }
 
-// A reason for each of the `wanted` digits that the marks rule out in one step.
+// A reason for each of the `wanted` digits that the marks rule out in one step. It's by a written
+// digit if one will do, or else by the first of the deductions that will.
 fn one_round(
   side: Side,
   deductions: [Deduction],

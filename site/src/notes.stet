@@ -73,7 +73,8 @@ pub fn Mark.removes(self, candidate: Candidate) -> Bool {
   }
 }
 
-// Each mark once, in an order that doesn't depend on when it was made.
+// Each mark once, whenever it was made. The written digits come first, and each kind is in reading
+// order.
 pub fn Notes.marks(self, side: Side) -> List<Mark> {
   claim every mark: Mark {
     result.has(mark) == match mark {

@@ -26,14 +26,6 @@ pub spec fn Reason.is_drawn_from(self, side: Side, marks: [Mark]) -> Bool {
   @is_true(side) and every need in @needs { marks.has(need) }
 }
 
-// The same reason, with no mark that it could do without.
-pub fn Reason.pared(self, side: Side) -> Reason {
-  claim result.candidate == @candidate and if @is_true(side) { result.is_drawn_from(side, @needs) }
-  claim needs_them_all(side, result.deduction, result.needs, @candidate)
-
-  Reason { ..self, needs: pared(side, @deduction, @needs, @candidate) }
-}
-
 // Whether the deduction, from just these marks, rules the digit out. With no digit, whether it
 // breaks.
 pub fn reaches(side: Side, deduction: Deduction, marks: [Mark], goal: Candidate?) -> Bool {
@@ -74,8 +66,14 @@ fn all_but(marks: [Mark], position: Size) -> List<Mark> {
   marks[..position] + marks[position + 1..]
 }
 
-// Drops every mark that the deduction can reach its goal without, trying the last ones first.
-pub fn pared(side: Side, deduction: Deduction, marks: [Mark], goal: Candidate?) -> List<Mark> {
+// Drops every mark that the deduction can reach its goal without. It tries the last ones first, so
+// of two marks that would each do, the earlier is kept.
+pub fn needed_among(
+  side: Side,
+  deduction: Deduction,
+  marks: [Mark],
+  goal: Candidate?,
+) -> List<Mark> {
   claim every mark in result { marks.has(mark) }
   claim result == marks or every grid: Grid {
     if fits(side, deduction, result, grid) {
@@ -157,80 +155,6 @@ fn reasons_from(
     .map(candidate => Reason { candidate, deduction, needs })
 }
 
-// The deduction's reason for the digit that needs the fewest of the marks, if that's under `limit`.
-// None of the marks may remove the digit by itself. A crowd's reason may be missed if some of its
-// cells would do without the rest, but then a plainer deduction needs no more marks.
-pub fn shortest_reason(
-  side: Side,
-  deduction: Deduction,
-  marks: [Mark],
-  candidate: Candidate,
-  limit: Size,
-) -> Reason? {
-  claim if result is some(reason) {
-    reason.candidate == candidate
-      and reason.is_drawn_from(side, marks)
-      and needs_them_all(side, reason.deduction, reason.needs, candidate)
-  }
-
-  reasons = reasons_by(side, deduction, marks, [candidate])
-  if reasons.is_empty() { return none }
-  to_block = ways_through(side, deduction)
-    .filter(way => not way.any(it => Mark.written(it).removes(candidate)))
-  needs = try fewest_marks(side, deduction, candidate, to_block, [], marks, limit)
-
-  // Paring favors the marks that come first, so it settles a tie if it gets down to as few.
-  (reasons + [Reason { candidate, deduction, needs }])
-    .map(reason => reason.pared(side))
-    .min_by(reason => reason.needs.size)
-}
-
-// Adds to `chosen` the fewest of the `others` with which the deduction rules the digit out, if that
-// makes fewer than `limit` in all. It has to block each way through that leaves room for the digit.
-fn fewest_marks(
-  side: Side,
-  deduction: Deduction,
-  candidate: Candidate,
-  to_block: [List<Candidate>],
-  chosen: [Mark],
-  others: [Mark],
-  limit: Size,
-) -> List<Mark>? {
-  claim if result is some(needs) {
-    Reason { candidate, deduction, needs }.is_true(side)
-      and every need in needs { chosen.has(need) or others.has(need) }
-  }
-
-  if chosen.size >= limit { return none }
-  left = left_by(side, chosen)
-  options = if to_block.first_where(way => way.all(it => left.allows(it.cell, it.digit)))
-      is some(way) {
-    others.filter(mark => way.any(it => mark.removes(it)))
-  } else if reaches(side, deduction, chosen, candidate) {
-    return chosen
-  } else {
-    // Only a written digit can mend a break, by putting back what another mark took from its cell.
-    others.filter(mark => mark is :written(own) and cells_read(side, deduction).has(own.cell))
-  }
-
-  var best: List<Mark>? = none, untried: List<Mark> = others
-  for option in options {
-    untried.retain(mark => mark != option)
-    found = fewest_marks(
-      side,
-      deduction,
-      candidate,
-      to_block,
-      chosen + [option],
-      untried,
-      best?.size else limit,
-    )
-    if found is not none { best = found }
-  }
-
-  best
-}
-
 // The cells whose marks make a difference to the deduction.
 pub fn cells_read(side: Side, deduction: Deduction) -> List<Cell> {
   if deduction is :only_place(line, _) { line.cells(side) } else { deduction.cells() }
@@ -248,7 +172,7 @@ fn has_covered(marks: [Mark]) -> Bool {
 }
 
 // Each choice of digits that keeps the deduction from breaking, so long as they're all left.
-fn ways_through(side: Side, deduction: Deduction) -> List<List<Candidate>> {
+pub fn ways_through(side: Side, deduction: Deduction) -> List<List<Candidate>> {
   if deduction is :only_place(line, digit) {
     return line.cells(side).map(cell => [Candidate { cell, digit }])
   }

@@ -24,11 +24,3 @@ test "a deduction rules out all that it can from any choice of the marks, and no
 test "two written digits that clash can both be needed" {
   check_against_every_choice(5, :clue(clues("A1 + B1 + A2 = 8")[0]), marks_named("A2=2 B2=2"))
 }
-
-test "of two marks that would each do, the shortest reason has the one that paring keeps" {
-  (deduction, marks) = (Deduction.clue(clues("A1 + B1 + A2 = 6")[0]), marks_named("A2=3 C1=1"))
-  candidate = Candidate { cell: 0, digit: 4 }
-  expect marks.all(mark => reaches(4, deduction, [mark], candidate))
-  expect shortest_reason(4, deduction, marks, candidate, 2)?.needs == marks_named("A2=3")
-  expect shortest_reason(4, deduction, marks, candidate, 1) is none
-}
