@@ -1,47 +1,24 @@
 // The screen on which a puzzle is worked: the board, and beside it the clues to cite.
 import icons { Icon }
-import widgets/shortcuts
 import ./candidates { Candidate }
 import ./closest { kept_by }
 import ./clue { Clue }
 import ./easel { Easel, focus_cell }
 import ./frame { Frame }
 import ./grid { Grid, Side }
-import ./keys { commands }
+import ./keyboard { keyboard }
 import ./pad { Pad }
 import ./place { Place }
 import ./proof_page { Proof }
 import ./puzzle { Puzzle }
 import ./scene { penciled, satisfied }
 import ./session { session }
-import ./why { focus_after, focus_reasons }
 
 pub view Desk(puzzle: Puzzle, place: Place) {
   live game = session(place, puzzle)
+  live keys = keyboard(puzzle.side, @game)
 
-  var listener = shortcuts.Listener()
-
-  fn press(key: KeyEvent) {
-    if @game.verdict is not none { return }
-    offered = commands(puzzle.side, @game.cursor is not none, not @game.trail.is_empty())
-    stroke = @listener.press(key, offered) else return
-
-    // A second press takes a mark back, so a key that's held counts once.
-    if key.repeat and stroke is :write(_) | :cross(_) { return }
-    left = @game.trail.last()
-    @game.run(stroke)
-    match stroke {
-      :ask => focus_reasons()
-      :go_back => focus_after(left, @game.trail, @game.cursor)
-      else => {
-        // The reasons may have had the focus, if the stroke has put them away.
-        has_closed = left is not none and @game.trail.is_empty()
-        if (stroke is :move(..) or has_closed) and @game.cursor is some(cell) { focus_cell(cell) }
-      }
-    }
-  }
-
-  <Frame place={place} on.keydown={press(event)}>
+  <Frame place={place} on.keydown={@keys.press(event)}>
     if @game.verdict is some(verdict) and verdict.is_win() {
       <Proof
         puzzle={puzzle}

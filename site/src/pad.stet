@@ -1,11 +1,12 @@
 // The pencil's buttons.
 import icons { Icon }
+import ./asking { ask_about_chosen_cell }
 import ./grid { Side, cell_name }
 import ./keys { crossing_key }
 import ./notes { Notes }
 import ./remark { Remark }
 import ./session { session }
-import ./why { Reasons, focus_reasons }
+import ./why { Reasons }
 
 pub view Pad(side: Side, game: session) {
   <section class="pad">
@@ -68,13 +69,12 @@ view Tools(game: session) {
 view Guesses(game: session) {
   count = game.ledger.guesses.size
 
-  fn ask() {
-    game.run(:ask)
-    focus_reasons()
-  }
-
   <div class="tools">
-    <button class="ghost small" disabled={game.cursor is none} on.click={ask()}>
+    <button
+      class="ghost small"
+      disabled={game.cursor is none}
+      on.click={ask_about_chosen_cell(game)}
+    >
       <Icon name={icons.message_circle_question}/>"Why?"
     </button>
     <span class="guess-count" class.has-some={count > 0} role="status">

@@ -1,11 +1,11 @@
 // What the page has to say about the pencil work: a hint that was asked for, or a contradiction.
 import icons { Icon }
+import ./asking { ask }
 import ./breakage { Breakage }
 import ./grid { Side }
 import ./narrate { contradiction, narrate }
-import ./notes { Mark }
 import ./session { session }
-import ./why { Leads, focus_reasons }
+import ./why { Leads }
 import ./words { Words }
 
 pub view Remark(side: Side, game: session) {
@@ -25,7 +25,7 @@ pub view Remark(side: Side, game: session) {
     }
     if game.breakage is some(breakage) {
       <Break side={side} breakage={breakage} game={game}/>
-    } else if game.hint is none and game.trail.is_empty() {
+    } else if game.hint is none and not game.is_asking {
       <p class="advice">
         "Cross out the digits that the clues forbid, and keep going until something breaks."
       </p>
@@ -34,11 +34,6 @@ pub view Remark(side: Side, game: session) {
 }
 
 view Break(side: Side, breakage: Breakage, game: session) {
-  fn ask(mark: Mark) {
-    game.ask(:mark(mark))
-    focus_reasons()
-  }
-
   <p class="breakage is-absurd" class.is-real={breakage.is_real}>
     <Icon name={icons.zap}/>
     <span>
@@ -59,6 +54,6 @@ view Break(side: Side, breakage: Breakage, game: session) {
     needs={breakage.needs}
     clue={if breakage.is_real { breakage.deduction.cites() } else { none }}
     game={game}
-    on.choose={ask(value)}
+    on.choose={ask(game, :mark(value))}
   />
 }

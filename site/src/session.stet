@@ -56,6 +56,7 @@ pub helper session(place: Place, puzzle: Puzzle) {
 
   pub live has_hint = is_hint_left(puzzle, @ledger, @cited)
 
+  pub live is_asking = not @trail.is_empty()
   pub live accounts = @trail.last().map(subject => accounts_of(@ledger, subject)) else []
 
   // A verdict is never stored, so it can't outlast the selection that it's about.
@@ -92,9 +93,7 @@ pub helper session(place: Place, puzzle: Puzzle) {
   pub fn run(stroke: Stroke) {
     match (stroke, @cursor) {
       (:undo | :redo, _) => retrace(stroke)
-      (:go_back, _) => @trail.pop()
       (_, none) => {}
-      (:ask, some(cell)) => ask(:cell(cell))
       (:write(digit), some(cell)) => pencil(it => it.write(cell, digit))
       (:cross(digit), some(cell)) => pencil(it => it.cross(cell, digit))
       (:erase, some(cell)) => pencil(it => it.erase(cell))
@@ -102,6 +101,7 @@ pub helper session(place: Place, puzzle: Puzzle) {
     }
   }
 
+  // Views call these by way of asking.stet, which moves the focus too.
   pub fn ask(subject: Subject) {
     @trail = [subject]
     @questioned = @notes
@@ -109,6 +109,7 @@ pub helper session(place: Place, puzzle: Puzzle) {
   }
 
   pub fn go_on(mark: Mark) { @trail.push(:mark(mark)) }
+  pub fn go_back() { _ = @trail.pop() }
   pub fn stop_asking() { @trail = [] }
 
   pub fn erase_all() { pencil(it => it = Notes {}) }

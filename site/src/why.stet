@@ -1,27 +1,12 @@
 // The answer to "Why?", from which a player goes on to each mark that it lists, and comes back.
 import icons { Icon }
 import ./account { Account, Subject }
+import ./asking { go_back, go_on, stop_asking }
 import ./clue { Clue }
-import ./easel { focus_cell }
-import ./grid { Cell, cell_name }
+import ./grid { cell_name }
 import ./notes { Mark }
 import ./session { session }
 import ./words { Words }
-
-pub fn focus_reasons() {
-  Window.scroll_into_view("easel")
-  Window.focus("reasons")
-}
-
-// Gives the focus back to whatever led to the subject that has just been left.
-pub fn focus_after(left: Subject?, trail: [Subject], cursor: Cell?) {
-  if left is some(:mark(mark)) {
-    within = if trail.is_empty() { ".remarks" } else { ".reasons" }
-    Window.focus_match("{within} [data-mark=\"{mark.label()}\"]", 0)
-  } else if cursor is some(cell) {
-    focus_cell(cell)
-  }
-}
 
 pub view Reasons(subject: Subject, game: session) {
   title = match subject {
@@ -29,28 +14,20 @@ pub view Reasons(subject: Subject, game: session) {
     :mark(mark) => "Why {mark.label()}"
   }
 
-  fn go_back() {
-    left = game.trail.last()
-    game.run(:go_back)
-    focus_after(left, game.trail, game.cursor)
-  }
-
-  fn close() {
-    first = game.trail.first()
-    game.stop_asking()
-    focus_after(first, game.trail, game.cursor)
-  }
-
   // Each subject gets an element of its own, so that a screen reader hears the focus come to it.
   <section key={subject} id="reasons" class="reasons" tabindex="-1" aria-label={title}>
     <header>
       <h4>{title}</h4>
       if subject is :mark(_) {
-        <button class="ghost small" on.click={go_back()}>
+        <button class="ghost small" on.click={go_back(game)}>
           <Icon name={icons.arrow_left}/>"Back"
         </button>
       }
-      <button class="ghost small icon" aria-label="Put the reasons away" on.click={close()}>
+      <button
+        class="ghost small icon"
+        aria-label="Put the reasons away"
+        on.click={stop_asking(game)}
+      >
         <Icon name={icons.x}/>
       </button>
     </header>
@@ -60,17 +37,17 @@ pub view Reasons(subject: Subject, game: session) {
 }
 
 view Answer(account: Account, game: session) {
-  fn go_on(mark: Mark) {
-    game.go_on(mark)
-    focus_reasons()
-  }
-
   <div class="answer">
     <p>
       <strong>"Not {account.candidate.digit}. "</strong>
       <Words sentence={account.sentence(game.ledger.side)}/>
     </p>
-    <Leads needs={account.needs()} clue={account.cites()} game={game} on.choose={go_on(value)}/>
+    <Leads
+      needs={account.needs()}
+      clue={account.cites()}
+      game={game}
+      on.choose={go_on(game, value)}
+    />
   </div>
 }
 
