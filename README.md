@@ -236,7 +236,7 @@ penciling, model and reader.
 | The player's work | notes, work, hint, honors, listing, keys, and session and progress, which hold the state |
 | Guesses, reasons and breaks | reason, ledger, best_reason, account, breakage, way_back, advice |
 | Pictures | scene, shapes, board, easel |
-| Screens | app, frame, desk, keyboard, asking, pad, remark, why, words, proof_page, contents, help, leaflet |
+| Screens | app, frame, desk, keyboard, asking, pad, remark, why, citations, rejection, words, proof_page, contents, help, leaflet |
 
 It uses Stet's look, icons, dialog, toasts, shortcuts and extra/undo. It leaves the shortcuts' help
 sheet, which would give each digit's two keys a row apiece, and list_keys, which moves along a list

@@ -1,16 +1,13 @@
 // The screen on which a puzzle is worked: the board, and beside it the clues to cite.
-import icons { Icon }
-import ./candidates { Candidate }
-import ./closest { kept_by }
-import ./clue { Clue }
-import ./easel { Easel, focus_cell }
+import ./citations { Citations }
+import ./easel { Easel }
 import ./frame { Frame }
-import ./grid { Grid, Side }
 import ./keyboard { keyboard }
 import ./pad { Pad }
 import ./place { Place }
 import ./proof_page { Proof }
 import ./puzzle { Puzzle }
+import ./rejection { Rejection }
 import ./scene { penciled, satisfied }
 import ./session { session }
 
@@ -70,78 +67,6 @@ view Workings(puzzle: Puzzle, place: Place, game: session) {
         <Rejection side={puzzle.side} grid={grid} game={game}/>
       }
     </div>
-    <Citations puzzle={puzzle} game={game} counterexample={game.counterexample}/>
+    <Citations puzzle={puzzle} game={game}/>
   </main>
-}
-
-view Rejection(side: Side, grid: Grid, game: session) {
-  fn resume() {
-    game.resume()
-    focus_cell(game.cursor else 0)
-  }
-
-  <section class="rejection" role="alert">
-    <h3>"Not impossible yet."</h3>
-    <p>
-      "The grid on the board obeys the basic rules and every clue that you cited. "
-      {what_it_keeps(grid, game.notes.written_in(side))}
-      "To rule it out, you'll need a clue that it breaks."
-    </p>
-    <button on.click={resume()}><Icon name={icons.pencil}/>"Back to my pencil marks"</button>
-  </section>
-}
-
-fn what_it_keeps(grid: Grid, written: [Candidate]) -> Text {
-  if written.is_empty() { return "" }
-  kept = kept_by(grid, written)
-  if kept == 0 {
-    return "It keeps no digit that you wrote. No such grid can. "
-  }
-
-  count = "It keeps {kept.with_noun("digit", "digits")} that you wrote. "
-  if kept == written.size {
-    count
-  } else {
-    "{count}No such grid can keep more, so it replaces the rest. "
-  }
-}
-
-view Citations(puzzle: Puzzle, game: session, counterexample: Grid?) {
-  fn try_cited() {
-    game.try_cited()
-    Window.scroll_into_view("easel")
-  }
-
-  <section class="citations">
-    <h3>
-      "Cite the clues to blame"
-      <span class="aside tally">"{game.cited.size} of at most {puzzle.handful()}"</span>
-    </h3>
-    <ul>
-      for clue in puzzle.clues key clue {
-        <li><Citation clue={clue} game={game} counterexample={counterexample}/></li>
-      }
-    </ul>
-    <button class="primary" disabled={not game.can_try} on.click={try_cited()}>
-      "These can't all be true"
-    </button>
-  </section>
-}
-
-// Beside a counterexample, a cited clue shows the digits that make it true.
-view Citation(clue: Clue, game: session, counterexample: Grid?) {
-  is_cited = game.cited.has(clue)
-
-  <button
-    class="plain citation"
-    class.is-dimmed={counterexample is not none and not is_cited}
-    class.is-pointed={game.pointed == clue}
-    aria-pressed={is_cited}
-    on.click={game.toggle(clue)}
-    on.pointerenter={game.point_at(clue)}
-    on.pointerleave={game.point_at(none)}
-  >
-    <span>{clue.label()}</span>
-    if is_cited and counterexample is some(grid) { <small>"{clue.worked_out(grid)} ✓"</small> }
-  </button>
 }
