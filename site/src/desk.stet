@@ -8,7 +8,7 @@ import ./place { Place }
 import ./proof_page { Proof }
 import ./puzzle { Puzzle }
 import ./rejection { Rejection }
-import ./scene { penciled, satisfied }
+import ./scene { Situation, at_desk }
 import ./session { session }
 
 pub view Desk(puzzle: Puzzle, place: Place) {
@@ -31,21 +31,16 @@ pub view Desk(puzzle: Puzzle, place: Place) {
 }
 
 view Workings(puzzle: Puzzle, place: Place, game: session) {
-  live scene = match game.counterexample {
-    some(grid) => satisfied(puzzle, game.cited, grid, game.notes)
-    none => {
-      var sketch = penciled(puzzle.side, puzzle.clues, game.cited, game.notes)
-      sketch.show_guesses(game.ledger.guesses)
-      if game.trail.is_empty() {
-        if game.hint is some(:deduce(step)) { sketch.spotlight(step.deduction, :lit) }
-        if game.breakage is some(breakage) { sketch.show_break(breakage.deduction, breakage.needs) }
-      } else {
-        sketch.show_accounts(game.accounts)
-      }
-
-      sketch
-    }
-  }
+  live scene = at_desk(puzzle, Situation {
+    cited: game.cited,
+    notes: game.notes,
+    guesses: game.ledger.guesses,
+    counterexample: game.counterexample,
+    is_asking: game.is_asking,
+    accounts: game.accounts,
+    hint: game.hint,
+    breakage: game.breakage,
+  })
 
   <main class="desk">
     <header>

@@ -2,9 +2,11 @@
 // is lit and what is dimmed gets decided here, where it can be tested without a browser.
 import ./account { Account }
 import ./argument { Step }
+import ./breakage { Breakage }
 import ./clue { Clue, is_solution }
 import ./deduction { Deduction }
 import ./grid { Cell, Digit, Grid, Line, Side, cell_name, cells_of }
+import ./hint { Hint }
 import ./notes { Mark, Notes }
 import ./puzzle { Puzzle }
 
@@ -61,7 +63,36 @@ pub fn bare(side: Side, clues: [Clue], cited: [Clue]) -> Scene {
   }
 }
 
-// The player's own pencil work. A cell about which nothing is known has its candidates dimmed.
+// All that the board at the desk might have to show.
+pub data Situation {
+  cited: List<Clue> = [],
+  notes: Notes = Notes {},
+  guesses: List<Mark> = [],
+  counterexample: Grid? = none,
+  is_asking: Bool = false,
+  accounts: List<Account> = [],
+  hint: Hint? = none,
+  breakage: Breakage? = none,
+}
+
+// A rejection's grid hides everything else. Otherwise the reasons are lit while they're open, and a
+// hint and a break only when they aren't.
+pub fn at_desk(puzzle: Puzzle, now: Situation) -> Scene {
+  if now.counterexample is some(grid) { return satisfied(puzzle, now.cited, grid, now.notes) }
+
+  var scene = penciled(puzzle.side, puzzle.clues, now.cited, now.notes)
+  scene.show_guesses(now.guesses)
+  if now.is_asking {
+    scene.show_accounts(now.accounts)
+  } else {
+    if now.hint is some(:deduce(step)) { scene.spotlight(step.deduction, :lit) }
+    if now.breakage is some(breakage) { scene.show_break(breakage.deduction, breakage.needs) }
+  }
+
+  scene
+}
+
+// The player's own notes. A cell about which nothing is known has its candidates dimmed.
 pub fn penciled(side: Side, clues: [Clue], cited: [Clue], notes: Notes) -> Scene {
   candidates = notes.candidates(side)
   digits: List<Digit> = List.filled_by(side, i => i + 1)
@@ -103,7 +134,7 @@ spec fn Scene.picks_out(self, clues: [Clue], chosen: [Clue]) -> Bool {
 }
 
 // The answer to a rejected selection. The other clues had no say in its grid, so they're dimmed.
-pub fn satisfied(puzzle: Puzzle, cited: [Clue], grid: Grid, notes: Notes) -> Scene {
+fn satisfied(puzzle: Puzzle, cited: [Clue], grid: Grid, notes: Notes) -> Scene {
   require is_solution(puzzle.side, cited, grid)
   claim result.shows(puzzle.side, grid) and result.picks_out(puzzle.clues, cited)
 
@@ -183,7 +214,7 @@ fn candidates_or_digit(left: [Digit], struck: [Digit]) -> Content {
 }
 
 // Shows where the pencil work has broken. A cited clue stays lit, or citing it wouldn't show.
-pub fn Scene.show_break(edit self, deduction: Deduction, needs: [Mark]) {
+fn Scene.show_break(edit self, deduction: Deduction, needs: [Mark]) {
   @spotlight(deduction, :broken)
   @show_needs(needs)
   for edit shown in @clues {
@@ -215,7 +246,7 @@ fn Scene.show_needs(edit self, needs: [Mark]) {
 }
 
 // Gives a tone to the cells and the lines that a deduction is about.
-pub fn Scene.spotlight(edit self, deduction: Deduction, tone: Tone) {
+fn Scene.spotlight(edit self, deduction: Deduction, tone: Tone) {
   for edit shown in @cells {
     if deduction.cells().has(shown.cell) { shown.tone = tone }
   }

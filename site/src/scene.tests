@@ -1,5 +1,8 @@
+import ./breakage { breakage_of }
 import ./deduction { follow }
-import ./helpers { candidates_of, cell }
+import ./helpers { candidates_of, cell, proposition }
+import ./ledger { Ledger }
+import ./penciling { marks_named, notes_of }
 
 fn pictured(deduction: Deduction, candidates: Str) -> Scene {
   illustrate(3, [], Step {
@@ -43,4 +46,23 @@ test "whatever notes were saved, a cell has each of the grid's digits at most on
       }
     }
   }
+}
+
+test "at the desk, a break is lit over a hint, and neither is while the reasons are open" {
+  puzzle = proposition(1)
+  notes = notes_of(marks_named("A2-1 B2-3 B2-4"))
+  breakage = breakage_of(puzzle, Ledger(4, puzzle.clues, notes))
+  hinted = Situation { notes, hint: :deduce(puzzle.argument.steps[0]) }
+  expect cells_toned(at_desk(puzzle, hinted), :lit) == ["A1", "A2"]
+
+  broken = at_desk(puzzle, Situation { ..hinted, breakage })
+  expect cells_toned(broken, :lit) == ["A1"] and cells_toned(broken, :broken) == ["A2", "B2"]
+
+  // That's so even if the cell that was asked about has lost nothing.
+  asking = at_desk(puzzle, Situation { ..hinted, breakage, is_asking: true })
+  expect asking == penciled(4, puzzle.clues, [], notes)
+}
+
+fn cells_toned(scene: Scene, tone: Tone) -> List<Text> {
+  scene.cells.filter(shown => shown.tone == tone).map(shown => cell_name(shown.cell))
 }
