@@ -12,7 +12,7 @@ import ./shapes {
 pub view Figure(scene: Scene, label: Str, ...svg) {
   <Sheet side={scene.side} role="img" aria-label={label} ...>
     <Ground scene={scene}/>
-    for shown in scene.clues { <Badge shown={shown}/> }
+    for shown in scene.clues { <Seal shown={shown}/> }
   </Sheet>
 }
 
@@ -20,7 +20,7 @@ pub view Sheet(side: Side, children: view(), ...svg) {
   <svg class="board" viewBox={view_box(side)} ...>children()</svg>
 }
 
-// Everything but the clues' badges, which go on top.
+// Everything but the clues' seals, which go on top.
 pub view Ground(scene: Scene) {
   length = scene.side * cell_size
 
@@ -139,8 +139,9 @@ view Crossing(shown: SceneCell, digit: Digit, ...g) {
   </g>
 }
 
-// A sum's total, in the corner of its cage, or an inequality's sign, on the edge between its cells.
-pub view Badge(shown: SceneClue, ...g) {
+// A clue's seal is a sum's badge, in the corner of its cage, or an inequality's sign, on the edge
+// between its cells.
+pub view Seal(shown: SceneClue, ...g) {
   (place, reach) = (seal_place(shown.clue), reach_of(shown.clue))
 
   <g

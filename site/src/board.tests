@@ -80,8 +80,7 @@ test "the contents draw each proposition at its own size" {
   }
 }
 
-// Each crossing in the cell has to be clear of the written digit's ring, and of every sign and
-// badge.
+// Each crossing in the cell has to be clear of the written digit's ring, and of every seal.
 fn check_uncovered(tab: BrowserTab, cell: Str, count: Int) {
   crossings = tab.bounding_boxes(css(".easel [data-cell={cell}] .struck .ring"))
   covers = tab.bounding_boxes(

@@ -1,5 +1,5 @@
 // The picture that the player works on.
-import ./board { Badge, Ground, Sheet }
+import ./board { Ground, Seal, Sheet }
 import ./grid { Cell, Side, cell_name }
 import ./scene { Scene, SceneCell }
 import ./session { session }
@@ -7,13 +7,13 @@ import ./shapes { candidate_place, corner_of }
 
 pub fn focus_cell(cell: Cell) { Window.focus("cell-{cell_name(cell)}") }
 
-// The list of clues does for the keyboard what the badges do for the pointer.
+// The list of clues does for the keyboard what the seals do for the pointer.
 pub view Easel(scene: Scene, game: session) {
   <Sheet side={scene.side} class="is-live" role="group" aria-label="The grid">
     <Ground scene={scene}/>
     for shown in scene.cells { <Target side={scene.side} shown={shown} game={game}/> }
     for shown in scene.clues {
-      <Badge
+      <Seal
         shown={shown}
         class.is-pointed={game.pointed == shown.clue}
         role="presentation"

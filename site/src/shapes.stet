@@ -16,7 +16,7 @@ const badge_inset = 17
 const badge_reach = 22
 const sign_reach = 21
 
-// A lit badge or sign has a ring round its reach, and this is how far the ring's stroke sticks out.
+// A lit seal has a ring round its reach, and this is how far the ring's stroke sticks out.
 const halo = 2
 
 // The room that a crossing takes under a written digit, with its ring.
@@ -28,7 +28,7 @@ spec fn are_apart(a: Point, x: Int, y: Int, distance: Int) -> Bool {
   (a.x - x) * (a.x - x) + (a.y - y) * (a.y - y) >= distance * distance
 }
 
-// Whether a disc is inside its cell, and clear of every sign and badge that the cell or its
+// Whether a disc is inside its cell, and clear of every seal that the cell or its
 // neighbors could have, even if they're all lit.
 spec fn is_in_the_clear(center: Point, radius: Int) -> Bool {
   middle = cell_size / 2
@@ -58,7 +58,7 @@ fn edge_between(a: Cell, b: Cell) -> Point {
   Point { x: (from.x + to.x + cell_size) / 2, y: (from.y + to.y + cell_size) / 2 }
 }
 
-// The middle of a sum's badge, or of an inequality's sign.
+// The middle of a clue's seal, which is a sum's badge or an inequality's sign.
 pub fn seal_place(clue: Clue) -> Point {
   match clue {
     :sum(cage, _) => {
