@@ -1,3 +1,6 @@
+/* The claim in shapes.stet, that no seal hides a covered crossing, goes by the sizes there. Giving
+   .ring or .halo a stroke-width here would undo it, and so would a font that outgrows its ring. */
+
 .board { display: block; width: 100%; height: auto; overflow: visible; user-select: none; }
 text { text-anchor: middle; dominant-baseline: central; fill: var(--ink); }
 
@@ -19,7 +22,7 @@ text { text-anchor: middle; dominant-baseline: central; fill: var(--ink); }
 .seal.is-dimmed { --face: var(--ghost-wash); --edge: var(--ghost); --symbol: var(--ghost-ink); }
 .seal text { font: 700 19px var(--font-figures); fill: var(--symbol); }
 .reach { fill: transparent; }
-.halo { fill: var(--blue-wash); stroke: var(--blue); stroke-width: 4; }
+.halo { fill: var(--blue-wash); stroke: var(--blue); }
 .face { fill: var(--face); stroke: var(--edge); stroke-width: 2; }
 
 .sign {
@@ -55,8 +58,8 @@ text { text-anchor: middle; dominant-baseline: central; fill: var(--ink); }
 
 /* A guess has a dashed ring and leans, so that it doesn't take color to see one. A mark that a
    reason or a break needs is bold, on a disc. */
-.ring { fill: none; stroke: var(--blue); stroke-width: 2; }
-.ring.is-needed { fill: var(--sheet); stroke-width: 3; }
+.ring { fill: none; stroke: var(--blue); }
+.ring.is-needed { fill: var(--sheet); }
 .ring.is-guess { stroke: var(--guess); stroke-dasharray: 4.5 3.2; }
 .ring.is-guess.is-needed { fill: var(--guess-wash); }
 

@@ -1,11 +1,13 @@
-// Draws a scene in SVG.
+// Draws a scene in SVG. The sizes of rings, halos and covered crossings come from shapes.stet,
+// where a claim relies on them.
 import ./candidates { Candidate }
 import ./grid { Digit, Side, cell_name, column_name }
 import ./notes { Mark }
 import ./scene { Scene, SceneCell, SceneClue }
 import ./shapes {
-  band_path, cage_path, candidate_place, cell_size, corner_of, covered_place, raised_place,
-  reach_of, rules_path, seal_place, sign_angle, view_box,
+  band_path, cage_path, candidate_place, cell_size, corner_of, covered_transform,
+  crossing_ring_radius, digit_ring_center, digit_ring_radius, halo_stroke, raised_transform,
+  reach_of, ring_stroke, rules_path, seal_place, sign_angle, view_box,
 }
 
 // A picture that's only for looking at.
@@ -44,7 +46,12 @@ pub view Ground(scene: Scene) {
   for shown in scene.clues {
     if not shown.is_used { continue }
     place = seal_place(shown.clue)
-    <circle class="halo" r={reach_of(shown.clue)} transform="translate({place.x} {place.y})"/>
+    <circle
+      class="halo"
+      r={reach_of(shown.clue)}
+      stroke-width={halo_stroke}
+      transform="translate({place.x} {place.y})"
+    />
   }
   for shown in scene.cells { <CellContents side={scene.side} shown={shown}/> }
 }
@@ -94,17 +101,17 @@ view Written(side: Side, shown: SceneCell, digit: Digit) {
   mark = Mark.written(Candidate { cell: shown.cell, digit })
   (is_guess, is_needed) = (shown.guesses.has(mark), shown.needed.has(mark))
   covered = (shown.guesses + shown.needed).filter(it => it is :crossed(_)).map(it => it.digit())
-  raised = "translate({raised_place.x} {raised_place.y}) scale(0.64) translate(-50 -51)"
 
-  <g transform={if covered.is_empty() { none } else { some(raised) }}>
+  <g transform={if covered.is_empty() { none } else { some(raised_transform()) }}>
     if is_guess or is_needed {
       <circle
         class="ring"
         class.is-guess={is_guess}
         class.is-needed={is_needed}
-        cx="50"
-        cy="51"
-        r="25"
+        cx={digit_ring_center.x}
+        cy={digit_ring_center.y}
+        r={digit_ring_radius}
+        stroke-width={ring_stroke(is_needed)}
       />
     }
     if shown.is_mine { <path class="underline" d="M34 77H66"/> }
@@ -121,8 +128,7 @@ view Written(side: Side, shown: SceneCell, digit: Digit) {
   </g>
   for crossed in 1..=side {
     if not covered.has(crossed) { continue }
-    place = covered_place(side, crossed)
-    <Crossing shown={shown} digit={crossed} transform="translate({place.x} {place.y}) scale(0.7)"/>
+    <Crossing shown={shown} digit={crossed} transform={covered_transform(side, crossed)}/>
   }
 }
 
@@ -132,7 +138,13 @@ view Crossing(shown: SceneCell, digit: Digit, ...g) {
 
   <g class="candidate struck" class.is-guess={is_guess} class.is-needed={is_needed} ...>
     if is_guess or is_needed {
-      <circle class="ring" class.is-guess={is_guess} class.is-needed={is_needed} r="11"/>
+      <circle
+        class="ring"
+        class.is-guess={is_guess}
+        class.is-needed={is_needed}
+        r={crossing_ring_radius}
+        stroke-width={ring_stroke(is_needed)}
+      />
     }
     <text>"{digit}"</text>
     <path d="M-8 9L8 -9"/>
@@ -140,7 +152,7 @@ view Crossing(shown: SceneCell, digit: Digit, ...g) {
 }
 
 // A clue's seal is a sum's badge, in the corner of its cage, or an inequality's sign, on the edge
-// between its cells.
+// between its cells. Its face has to stay inside its reach, which is all that the claim allows for.
 pub view Seal(shown: SceneClue, ...g) {
   (place, reach) = (seal_place(shown.clue), reach_of(shown.clue))
 

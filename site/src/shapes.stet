@@ -11,18 +11,41 @@ const frame_width = 4
 const cage_inset = 7
 const cage_radius = 12
 
+pub data Point { x: Int, y: Int }
+
+// The board is drawn from the sizes below, and `covered_crossings_can_be_read` is proved from them.
+// So change them here, and give none of them in board.stet or board.css.
+
 // How far a sum's badge is from its cell's corner, and how far a badge or a sign can be pressed.
 const badge_inset = 17
 const badge_reach = 22
 const sign_reach = 21
 
-// A lit seal has a ring round its reach, and this is how far the ring's stroke sticks out.
-const halo = 2
+// A seal that a reason uses has a halo round its reach.
+pub const halo_stroke = 4
 
-// The room that a crossing takes under a written digit, with its ring.
-const covered_radius = 9
+// A mark that's a guess, or is needed, has a ring round it.
+pub const digit_ring_center = Point { x: 50, y: 51 }
+pub const digit_ring_radius = 25
+pub const crossing_ring_radius = 11
 
-pub data Point { x: Int, y: Int }
+pub fn ring_stroke(is_needed: Bool) -> Int {
+  if is_needed { 3 } else { 2 }
+}
+
+// When the crossings under a written digit show, they shrink, and the digit shrinks and moves up.
+const covered_percent = 70
+const raised_percent = 64
+const raised_place = Point { x: 50, y: 42 }
+
+// The room that each of those then takes, to the outer edge of its ring.
+const covered_radius = room_for(crossing_ring_radius, covered_percent)
+const raised_radius = room_for(digit_ring_radius, raised_percent)
+
+fn room_for(ring_radius: Int, percent: Int) -> Int {
+  width = 2 * ring_radius + max(ring_stroke(true), ring_stroke(false))
+  (width * percent).ceil_div(200)
+}
 
 spec fn are_apart(a: Point, x: Int, y: Int, distance: Int) -> Bool {
   (a.x - x) * (a.x - x) + (a.y - y) * (a.y - y) >= distance * distance
@@ -31,7 +54,7 @@ spec fn are_apart(a: Point, x: Int, y: Int, distance: Int) -> Bool {
 // Whether a disc is inside its cell, and clear of every seal that the cell or its
 // neighbors could have, even if they're all lit.
 spec fn is_in_the_clear(center: Point, radius: Int) -> Bool {
-  middle = cell_size / 2
+  (middle, halo) = (cell_size / 2, (halo_stroke + 1) / 2)
   radius <= center.x <= cell_size - radius
     and radius <= center.y <= cell_size - radius
     and every near in [0, cell_size] {
@@ -130,15 +153,24 @@ pub fn candidate_place(side: Side, digit: Digit) -> Point {
 
 // Where a crossing goes when a written digit has taken its place. They make an arch under the digit
 // and over any sign below, with the first and the last in the cell's corners.
-pub fn covered_place(side: Side, digit: Digit) -> Point {
+fn covered_place(side: Side, digit: Digit) -> Point {
   if digit == 1 { return Point { x: 17, y: 82 } }
   if digit == side { return Point { x: 83, y: 82 } }
   Point { x: 50 + (2 * digit - side - 1) * covered_radius, y: 68 }
 }
 
-// A written digit shrinks and moves up here, to make room for that arch.
-pub const raised_place = Point { x: 50, y: 42 }
-const raised_radius = 17
+pub fn covered_transform(side: Side, digit: Digit) -> Text {
+  shrunk_at(covered_place(side, digit), covered_percent)
+}
+
+pub fn raised_transform() -> Text {
+  from = digit_ring_center
+  "{shrunk_at(raised_place, raised_percent)} translate({-from.x} {-from.y})"
+}
+
+fn shrunk_at(place: Point, percent: Int) -> Text {
+  "translate({place.x} {place.y}) scale({F64(percent) / 100.0})"
+}
 
 pub proof fn covered_crossings_can_be_read(side: Side, digit: Digit) {
   require digit <= side
