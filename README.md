@@ -207,7 +207,7 @@ below, a mark is *needed* if the page's deduction fails without it.
   key, counting the three that were replaced.
 - That a handful is fewer than all of a puzzle's clues.
 - **That the marks which follow are just the ones that should,** in the fewest steps. They're compared
-  with a model that tries every deduction from every choice of marks (penciling.tests). The reader
+  with a model that tries every deduction from every choice of marks (ledger_model.tests). The reader
   checks the reasons' words, knowing only the marks that they list.
 - **That a reason lists the fewest marks, and is then the plainest.** On crowded grids, every deduction
   is tried from every choice of marks that would beat it (best_reason.tests).
@@ -225,8 +225,8 @@ below, a mark is *needed* if the page's deduction fails without it.
 
 ## The code
 
-It's all in site/src, with each file's tests and styles beside it. The tests share helpers, playing,
-penciling, model and reader.
+It's all in site/src, with each file's tests and styles beside it. The tests share helpers,
+page_helpers, mark_helpers, model, ledger_model and reader.
 
 | Part | Files |
 |-|-|

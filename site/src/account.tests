@@ -3,7 +3,8 @@ import ./books { clues_of }
 import ./deduction { follow }
 import ./grid { are_in_line, cells_of }
 import ./helpers { barely_impossible, cell }
-import ./penciling { board_of, marks_named, modeled, names_of, notes_of, play }
+import ./ledger_model { board_of, modeled }
+import ./mark_helpers { marks_named, names_of, notes_of, random_marks }
 import ./reader { Reader }
 
 // What's said of a cell in Proposition 1, with the marks that each answer lists.
@@ -52,7 +53,7 @@ fn rules_out(side: Side, reason: Reason, marks: [Mark]) -> Bool {
 }
 
 // A reader who knows only the listed marks has to agree that the digit is gone.
-fn check_words(side: Side, account: Account) {
+fn check_account_words(side: Side, account: Account) {
   (candidate, words) = (account.candidate, account.sentence(side).plain())
   if words.contains(" is written in ") {
     [:written(taker)] = account.needs() else panic("it lists the written digit alone")
@@ -77,18 +78,18 @@ fn check_words(side: Side, account: Account) {
 }
 
 // Checks the answers for a mark and for all that they list, and returns the longest way back.
-fn go_back(ledger: Ledger, mark: Mark, edit seen: Map<Mark, Int>) -> Int {
+fn check_way_back(ledger: Ledger, mark: Mark, edit seen: Map<Mark, Int>) -> Int {
   max_depth 200
 
   if seen.get(mark) is some(steps) { return steps }
   var longest = 0
   for account in accounts_of(ledger, :mark(mark)) {
     reason = account.reason else panic("a mark that follows has a reason")
-    check_words(ledger.side, account)
+    check_account_words(ledger.side, account)
     for need in reason.needs {
       expect ledger.following.has(need)
       expect not rules_out(ledger.side, reason, reason.needs.filter(it => it != need))
-      longest = max(longest, 1 + go_back(ledger, need, edit seen))
+      longest = max(longest, 1 + check_way_back(ledger, need, edit seen))
     }
   }
 
@@ -105,7 +106,7 @@ fn check_accounts(side: Side, clues: [Clue], marks: [Mark]) -> Map<Mark, Int> {
         .filled_by(side, i => Candidate { cell: it, digit: i + 1 })
         .filter(candidate => not board.allows(it, candidate.digit))
     for account in accounts {
-      if account.reason is not none { check_words(side, account) }
+      if account.reason is not none { check_account_words(side, account) }
     }
   }
 
@@ -114,7 +115,7 @@ fn check_accounts(side: Side, clues: [Clue], marks: [Mark]) -> Map<Mark, Int> {
   }
 
   var seen = Map<Mark, Int>()
-  for mark in ledger.following { _ = go_back(ledger, mark, edit seen) }
+  for mark in ledger.following { _ = check_way_back(ledger, mark, edit seen) }
   seen
 }
 
@@ -122,7 +123,7 @@ test "on a 3 by 3 grid, each way back is true, and as short as the model's" (see
   set_time_limit(120s)
   var rng = random.new(seed)
   clues = barely_impossible(3, seed)
-  marks = play(edit rng, 3, clues, 10)
+  marks = random_marks(edit rng, 3, clues, 10)
   expect check_accounts(3, clues, marks) == modeled(3, clues, marks).marks
 }
 
@@ -132,6 +133,10 @@ test "in every proposition, a crowded grid's digits are all accounted for, truly
   var rng = random.new(number)
   side = if number <= 12 { 4 } else { 5 }
   for strokes in [20, 60, 120] {
-    _ = check_accounts(side, clues_of(number), play(edit rng, side, clues_of(number), strokes))
+    _ = check_accounts(
+      side,
+      clues_of(number),
+      random_marks(edit rng, side, clues_of(number), strokes),
+    )
   }
 }

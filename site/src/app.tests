@@ -3,7 +3,7 @@ import test_tabs { BrowserTab, css, open_tab, wait }
 import ./helpers { proposition }
 import ./honors { Honors }
 import ./model { broken_by, latin_squares }
-import ./playing { choose, cited, first_core, grid_in, labels, pencil, submit, try_clues }
+import ./page_helpers { choose, cited, first_core, grid_in, labels, pencil, submit, try_clues }
 
 with test_tabs
 

@@ -3,8 +3,8 @@ import ./books { clues_of }
 import ./clue { Clue }
 import ./deduction { follow }
 import ./grid { are_in_line, cells_of }
-import ./helpers { barely_impossible, clues }
-import ./penciling { choices_up_to, every_candidate, marks_named, notes_of }
+import ./helpers { barely_impossible, clues, every_candidate }
+import ./mark_helpers { choices_up_to, marks_named, notes_of }
 import ./reason { reason_by_writing }
 
 test "of two marks that would each do, the shortest reason has the one that paring keeps" {

@@ -1,5 +1,5 @@
 import test_tabs { BrowserTab, css, open_tab }
-import ./playing { choose, guesses, marks_drawn, pencil }
+import ./page_helpers { choose, guesses, marks_drawn, pencil }
 
 with test_tabs
 

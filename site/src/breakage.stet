@@ -5,7 +5,7 @@ import ./grid { Grid }
 import ./ledger { Ledger }
 import ./notes { Mark, left_by }
 import ./puzzle { Puzzle }
-import ./reason { fits, needs_them_all, needed_among }
+import ./reason { fits, needed_among, needs_them_all }
 
 // `left` is what the break's words go by, which for a real one leaves out the guesses.
 pub data Breakage { deduction: Deduction, is_real: Bool, left: Candidates, needs: List<Mark> }

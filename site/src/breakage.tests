@@ -3,10 +3,11 @@ import ./account { accounts_of }
 import ./advice { advice_on }
 import ./clue { Clue }
 import ./deduction { follow }
-import ./helpers { proposition }
+import ./helpers { every_candidate, proposition }
 import ./hint { pencil_in }
+import ./ledger_model { board_of }
+import ./mark_helpers { notes_of, random_marks }
 import ./model { faults_of }
-import ./penciling { board_of, every_candidate, notes_of, play }
 import ./work { Work }
 
 // The clues that a player meets who goes back from the break through every mark that's listed.
@@ -36,7 +37,7 @@ test "after any pencil work, a break is of the right kind, and lists just the ma
 
     // Some of the proof's own steps and some wild digits are mixed in, to bring both kinds of
     // break.
-    var notes = notes_of(play(edit rng, puzzle.side, puzzle.clues, size * size / 2))
+    var notes = notes_of(random_marks(edit rng, puzzle.side, puzzle.clues, size * size / 2))
     for step in puzzle.argument.steps {
       if rng.below(14) < size and step.after is not none {
         pencil_in(puzzle.side, step, edit notes)

@@ -1,6 +1,6 @@
 import test_tabs { css, open_tab }
 import ./helpers { clues, proposition }
-import ./playing { cited, clues_in, first_core, press_clues, submit }
+import ./page_helpers { cited, clues_in, first_core, press_clues, submit }
 
 with test_tabs
 

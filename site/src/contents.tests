@@ -1,7 +1,7 @@
 import json
 import test_tabs { BrowserTab, css, open_blank_tab, open_tab, wait }
 import ./honors { Honors }
-import ./playing { candidates_in, choose, cited, press_clues, try_clues }
+import ./page_helpers { candidates_in, choose, cited, press_clues, try_clues }
 
 with test_tabs
 

@@ -1,6 +1,6 @@
 import test_tabs { BrowserTab, becomes_true, css, open_tab }
 import ./helpers { cell }
-import ./playing { candidates_in, choose, guesses, submit, try_clues }
+import ./page_helpers { candidates_in, choose, guesses, submit, try_clues }
 
 with test_tabs
 

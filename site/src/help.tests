@@ -1,6 +1,6 @@
 import test_tabs { css, open_tab }
 import ./helpers { clues }
-import ./playing { candidates_in, choose }
+import ./page_helpers { candidates_in, choose }
 
 test "the example's core is the one that the words describe" {
   expect example()?.core == some(clues("A1 + B1 = 5, B1 < C1"))

@@ -1,6 +1,6 @@
 import random { Rng }
 import ./books { Number, book_of, clues_of }
-import ./candidates { Candidates }
+import ./candidates { Candidate, Candidates }
 import ./clue { Clue, parse_clues }
 import ./grid { Cell, Grid, Side, are_adjacent, cell_at, cells_of, parse_cell }
 import ./model { Reading, latin_squares }
@@ -85,4 +85,8 @@ pub fn candidates_of(text: Str) -> Candidates {
   }
 
   candidates
+}
+
+pub fn every_candidate(side: Side) -> List<Candidate> {
+  cells_of(side).flat_map(it => List.filled_by(side, i => Candidate { cell: it, digit: i + 1 }))
 }

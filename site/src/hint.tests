@@ -2,11 +2,11 @@ import random
 import ./books { book_of, clues_of }
 import ./explain { find_break }
 import ./helpers { cell, proposition }
-import ./penciling { marks_named, notes_of, play }
+import ./mark_helpers { marks_named, notes_of, random_marks }
 
 // Takes hints for as long as they're deductions, and returns how many there were. After each, the
 // board has to show all that the proof knows by then, since the hint's words rely on that.
-fn take_hints(puzzle: Puzzle, edit notes: Notes) -> Int {
+fn count_checked_hints(puzzle: Puzzle, edit notes: Notes) -> Int {
   var count = 0, ledger = Ledger(puzzle.side, puzzle.clues, notes)
   while next_hint(puzzle, notes, []) is some(:deduce(step)) {
     expect is_hint_left(puzzle, ledger, puzzle.core)
@@ -34,7 +34,7 @@ test "hints lead from a blank grid to a break, and then name each clue to blame"
   puzzle = Puzzle.of(book_of(number).recipe().side, clues_of(number)) else panic("it's a puzzle")
   var notes = Notes {}
   expect find_break(puzzle.side, puzzle.clues, notes.candidates(puzzle.side)) is none
-  expect take_hints(puzzle, edit notes) == puzzle.argument.steps.size - 1
+  expect count_checked_hints(puzzle, edit notes) == puzzle.argument.steps.size - 1
   expect Ledger(puzzle.side, puzzle.clues, notes).guesses == []
   expect find_break(puzzle.side, puzzle.clues, notes.candidates(puzzle.side)) is not none
 
@@ -50,12 +50,12 @@ test "a hint rubs out a guess that it rules out, and leaves the others" {
   var notes = Notes {}
   notes.write(cell("A1"), 4)
   notes.write(cell("D4"), 2)
-  expect take_hints(puzzle, edit notes) == 2
+  expect count_checked_hints(puzzle, edit notes) == 2
   expect notes.written.keys() == [cell("D4")]
 }
 
 fn expect_hints_to_break(puzzle: Puzzle, take notes: Notes) {
-  _ = take_hints(puzzle, edit notes)
+  _ = count_checked_hints(puzzle, edit notes)
   expect find_break(puzzle.side, puzzle.clues, notes.candidates(puzzle.side)) is not none
 }
 
@@ -92,7 +92,7 @@ test "so they do after work that mostly follows, with digits written in place of
   puzzle = proposition(number)
   var rng = random.new(number)
   for strokes in 1..12 {
-    marks = play(edit rng, puzzle.side, puzzle.core, strokes * 6)
+    marks = random_marks(edit rng, puzzle.side, puzzle.core, strokes * 6)
     expect_hints_to_break(puzzle, notes_of(marks))
 
     // The written digits that follow stay, with as few of the crossings as will keep them so.
@@ -127,5 +127,5 @@ test "a guess doesn't make a hint skip a step, and a digit that follows does" {
 test "a hint rubs out a guess that's written over an earlier step's crossing" {
   puzzle = proposition(1)
   var notes = notes_of(marks_named("A1-4 A2-1 A2=1"))
-  expect take_hints(puzzle, edit notes) == 1 and notes.written.is_empty()
+  expect count_checked_hints(puzzle, edit notes) == 1 and notes.written.is_empty()
 }

@@ -1,7 +1,8 @@
 import random
 import ./books { clues_of }
 import ./helpers { barely_impossible }
-import ./penciling { marks_named, modeled, names_of, notes_of, play }
+import ./ledger_model { modeled }
+import ./mark_helpers { marks_named, names_of, notes_of, random_marks }
 
 // The guesses among these marks, in Proposition 1.
 fn guessed(marks: Str) -> Text {
@@ -52,7 +53,7 @@ test "on a 3 by 3 grid, the marks that follow are the model's, in as few steps" 
   set_time_limit(5m)
   var rng = random.new(seed)
   given = barely_impossible(3, seed)
-  check_against_model(3, given, play(edit rng, 3, given, 11))
+  check_against_model(3, given, random_marks(edit rng, 3, given, 11))
 }
 
 test "so they are in every proposition" {
@@ -60,5 +61,5 @@ test "so they are in every proposition" {
   number = each(1..=24)
   var rng = random.new(number)
   side = if number <= 12 { 4 } else { 5 }
-  check_against_model(side, clues_of(number), play(edit rng, side, clues_of(number), 11))
+  check_against_model(side, clues_of(number), random_marks(edit rng, side, clues_of(number), 11))
 }

@@ -66,14 +66,14 @@ test "from any candidates, a step's words are true, and tell a reader all that i
 ) {
   var rng = random.new(seed)
   side = each(3, 4, 5)
-  for _ in 0..20 { _ = check_words(side, random_step(edit rng, side)) }
+  for _ in 0..20 { _ = check_step_words(side, random_step(edit rng, side)) }
 }
 
 test "those random steps reach every kind of deduction and of contradiction" {
   var rng = random.new(1), kinds = Set<(Text, Int, Bool)>()
   for _ in 0..4000 {
     step = random_step(edit rng, 5)
-    if check_words(5, step) {
+    if check_step_words(5, step) {
       kinds.add((kind_of(step.deduction), step.deduction.cells().size, step.after is none))
     }
   }
@@ -83,7 +83,7 @@ test "those random steps reach every kind of deduction and of contradiction" {
 }
 
 // Returns false for a step that does no work, which is never shown.
-fn check_words(side: Side, step: Step) -> Bool {
+fn check_step_words(side: Side, step: Step) -> Bool {
   if step.after == some(step.before) { return false }
   var reader = Reader(side)
   for it in cells_of(side) {

@@ -1,5 +1,5 @@
 import test_tabs { BrowserTab, css, open_tab }
-import ./playing { candidates_in, choose, guesses, pencil, submit, try_clues }
+import ./page_helpers { candidates_in, choose, guesses, pencil, submit, try_clues }
 
 with test_tabs
 

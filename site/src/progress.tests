@@ -5,7 +5,9 @@ import ./candidates { Candidate }
 import ./grid { cell_at }
 import ./helpers { proposition }
 import ./notes { Notes }
-import ./playing { candidates_in, choose, cited, first_core, labels, pencil, submit, try_clues }
+import ./page_helpers {
+  candidates_in, choose, cited, first_core, labels, pencil, submit, try_clues,
+}
 import ./work { Work }
 
 with test_tabs

@@ -1,7 +1,7 @@
 import test_tabs { BrowserTab, css, open_tab }
 import ./helpers { clues, proposition }
 import ./model { latin_squares }
-import ./playing {
+import ./page_helpers {
   candidates_in, cells_drawn, cited, clues_in, first_core, grid_in, labels, submit, try_clues,
 }
 import ./reader { Reader }

@@ -1,11 +1,13 @@
 import random
 import ./deduction { deductions_by_plainness }
-import ./helpers { barely_impossible, clues }
-import ./penciling { board_of, choices_of, every_candidate, marks_named, notes_of }
+import ./helpers { barely_impossible, clues, every_candidate }
+import ./ledger_model { board_of }
+import ./mark_helpers { choices_up_to, marks_named, notes_of }
 
 fn check_against_every_choice(side: Side, deduction: Deduction, marks: [Mark]) {
   wanted = every_candidate(side).filter(it => not marks.any(mark => mark.removes(it)))
-  afters = choices_of(marks).filter_map(choice => follow(side, deduction, board_of(side, choice)))
+  afters = choices_up_to(marks, marks.size)
+    .filter_map(choice => follow(side, deduction, board_of(side, choice)))
   expect Set.of(reasons_by(side, deduction, marks, wanted).map(reason => reason.candidate))
     == Set.of(wanted.filter(it => afters.any(after => not after.allows(it.cell, it.digit))))
 }

@@ -1,7 +1,7 @@
 import test_tabs { BrowserTab, css, open_tab }
 import ./helpers { cell, clues, grid_of, proposition }
 import ./model { broken_by, index_of, latin_squares }
-import ./playing {
+import ./page_helpers {
   cited, clues_in, first_core, grid_in, guesses, labels, mine, pencil, press_clues, submit,
   try_clues,
 }

@@ -1,5 +1,5 @@
 import test_tabs { BrowserTab, css, open_tab, wait }
-import ./playing {
+import ./page_helpers {
   candidates_in, cells_drawn, choose, cited, guesses, marks_drawn, pencil, press_clues, submit,
   try_clues,
 }
@@ -201,14 +201,14 @@ test "in every proposition, hints from a blank grid make no guess, and reach a r
   expect tab.count(css(".breakage.is-real")) == 1
 }
 
-fn take_hints(number: Int, count: Int) -> BrowserTab {
+fn open_after_hints(number: Int, count: Int) -> BrowserTab {
   tab = open_tab("/?proposition={number}")
   for _ in 0..count { tab.click("Hint") }
   tab
 }
 
 test "a break that more than a handful led to says so, and doesn't say to cite them" {
-  tab = take_hints(18, 10)
+  tab = open_after_hints(18, 10)
   expect tab.texts(css(".breakage")) == [
     "Something broke. Now row 5 needs a 1, and has no place left for one. "
       + "8 clues led here, and a handful is 7. Not all of them are needed.",
@@ -217,13 +217,13 @@ test "a break that more than a handful led to says so, and doesn't say to cite t
   expect tab.is_visible("A handful here is 7 clues. Drop one to cite another.")
   expect tab.texts(css(".tally")) == ["7 of at most 7"]
 
-  expect take_hints(8, 7)
+  expect open_after_hints(8, 7)
     .texts(css(".breakage"))[0]
     .ends_with(". 7 clues led here, and a handful is 6. Not all of them are needed.")
 }
 
 test "a break that exactly a handful led to says to cite them, and they win" {
-  tab = take_hints(11, 8)
+  tab = open_after_hints(11, 8)
   expect tab.texts(css(".breakage"))[0].ends_with(". Cite the clues that led here.")
   try_clues(tab, "A3 + A4 = 6, B3 + C3 = 4, D2 + D3 = 5, B3 < A3, D2 < D1, C4 < C3, A4 < B4")
   expect tab.texts(css(".credit")) == [
@@ -233,7 +233,7 @@ test "a break that exactly a handful led to says to cite them, and they win" {
 
 // Presses each mark that's listed in `within`, and all that they list, and notes the clues on
 // offer.
-fn go_back(tab: BrowserTab, within: Str, edit seen: Set<Text>, edit met: Set<Text>) {
+fn press_every_need(tab: BrowserTab, within: Str, edit seen: Set<Text>, edit met: Set<Text>) {
   max_depth 100
 
   for button in tab.texts(css("{within} .cite")) { met.add(button.trim_prefix("Cite ")) }
@@ -242,7 +242,7 @@ fn go_back(tab: BrowserTab, within: Str, edit seen: Set<Text>, edit met: Set<Tex
     seen.add(mark)
     answer = first_answer_with(tab, within, mark)
     tab.click(css("{answer} .need", text: mark))
-    go_back(tab, ".reasons", edit seen, edit met)
+    press_every_need(tab, ".reasons", edit seen, edit met)
     tab.click("Back")
   }
 }
@@ -260,7 +260,7 @@ test "a player who does as a break says wins, and any other is told how many clu
   tab = open_tab("/?proposition={each(7..=18)}")
   while tab.count(css(".breakage")) == 0 { tab.click("Hint") }
   var seen = Set<Text>(), met = Set<Text>()
-  go_back(tab, ".remarks", edit seen, edit met)
+  press_every_need(tab, ".remarks", edit seen, edit met)
   remark = tab.texts(css(".breakage"))[0]
   if remark.ends_with(". Cite the clues that led here.") {
     for label in met { tab.click(label) }

@@ -2,7 +2,7 @@ import ./breakage { breakage_of }
 import ./deduction { follow }
 import ./helpers { candidates_of, cell, proposition }
 import ./ledger { Ledger }
-import ./penciling { marks_named, notes_of }
+import ./mark_helpers { marks_named, notes_of }
 
 fn pictured(deduction: Deduction, candidates: Str) -> Scene {
   illustrate(3, [], Step {

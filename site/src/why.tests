@@ -1,5 +1,5 @@
 import test_tabs { BrowserTab, css, open_tab }
-import ./playing { choose, cited, guesses, marks_drawn, pencil, press_clues, try_clues }
+import ./page_helpers { choose, cited, guesses, marks_drawn, pencil, press_clues, try_clues }
 
 with test_tabs
 
