@@ -2,7 +2,7 @@ import random
 import ./books { clues_of }
 import ./deduction { follow }
 import ./grid { are_in_line, cells_of }
-import ./helpers { barely_impossible, cell }
+import ./helpers { barely_impossible, cell, side_of }
 import ./ledger_model { board_of, modeled }
 import ./mark_helpers { marks_named, names_of, notes_of, random_marks }
 import ./reader { Reader }
@@ -131,7 +131,7 @@ test "in every proposition, a crowded grid's digits are all accounted for, truly
   set_time_limit(120s)
   number = each(1..=24)
   var rng = random.new(number)
-  side = if number <= 12 { 4 } else { 5 }
+  side = side_of(number)
   for strokes in [20, 60, 120] {
     _ = check_accounts(
       side,

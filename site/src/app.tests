@@ -61,8 +61,7 @@ test "an address that names no puzzle says so" {
 
 test "/index.html opens the page, with the work that was saved at /" {
   tab = open_tab("/?proposition=3")
-  choose(tab, "A1")
-  tab.click("Write 2")
+  pencil(tab, "A1=2")
   tab.visit("/index.html?proposition=3")
   expect tab.texts(css("h2")) == ["Proposition 3. This grid has no solution."]
   expect tab.texts(css("[data-cell=A1] .digit")) == ["2"]
@@ -226,9 +225,9 @@ test "nothing that's pressed at random breaks the page" {
 test "every proposition can be won on the page, and each step of its proof has a figure" {
   set_time_limit(5m)
   number = each(1..=24)
-  puzzle = Puzzle.of(book_of(number).recipe().side, clues_of(number)) else panic("it's a puzzle")
+  puzzle = proposition(number)
   tab = open_tab("/?proposition={number}")
-  try_clues(tab, puzzle.core.map(clue => clue.label()).join(", "))
+  try_clues(tab, labels(puzzle.core))
   expect tab.count(css(".steps li svg")) == puzzle.argument.steps.size
   expect tab.count(css(".steps .absurd")) == 1
 

@@ -3,7 +3,7 @@ import ./books { clues_of }
 import ./clue { Clue }
 import ./deduction { follow }
 import ./grid { are_in_line, cells_of }
-import ./helpers { barely_impossible, clues, every_candidate }
+import ./helpers { barely_impossible, clues, every_candidate, side_of }
 import ./mark_helpers { choices_up_to, marks_named, notes_of }
 import ./reason { reason_by_writing }
 
@@ -83,7 +83,7 @@ test "no reason with as few steps back lists fewer marks, or is plainer and list
   set_time_limit(5m)
   seed = each(0..72)
   number = 1 + seed % 24
-  check_ties(if number <= 12 { 4 } else { 5 }, clues_of(number), seed)
+  check_ties(side_of(number), clues_of(number), seed)
 }
 
 test "nor is there a better reason on a 3 by 3 grid" (seed: u16) {

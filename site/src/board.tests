@@ -1,5 +1,6 @@
 import test_tabs { BrowserTab, css, open_tab }
-import ./page_helpers { choose, guesses, marks_drawn, pencil }
+import ./helpers { side_of }
+import ./page_helpers { guesses, marks_drawn, pencil }
 
 with test_tabs
 
@@ -7,11 +8,7 @@ test "a digit is drawn in the cell that was pressed, and a break outlines its ow
   tab = open_tab("/")
   expect tab.attribute(css("[data-cell=D2]"), "transform") == "translate(300 100)"
   expect tab.attribute(css("g:has(> #cell-D2)"), "transform") == "translate(300 100)"
-  for cell in ["D1", "D3"] {
-    choose(tab, cell)
-    tab.click("Write 4")
-  }
-
+  pencil(tab, "D1=4 D3=4")
   expect tab.attribute(css(".band.is-broken"), "d") == "M300 0H400V400H300z"
   expect tab.attribute(css(".band-edge.is-broken"), "d") == "M300 0H400V400H300z"
 }
@@ -20,9 +17,10 @@ test "the clues that a player reads off each proposition's board are the ones in
   set_time_limit(5m)
   number = each(1..=24)
   tab = open_tab("/?proposition={number}")
-  axes = if number <= 12 { "A 1 B 2 C 3 D 4" } else { "A 1 B 2 C 3 D 4 E 5" }
-  expect tab.texts(css(".axes text")).join(" ") == axes
-  expect tab.has_text(css(".desk header"), "should hold 1 to {axes[axes.size - 1..]} once")
+  side = side_of(number)
+  expect tab.texts(css(".axes text")).join(" ")
+    == ["A 1", "B 2", "C 3", "D 4", "E 5"][..side].join(" ")
+  expect tab.has_text(css(".desk header"), "should hold 1 to {side} once")
 
   listed = tab.texts(css(".citation"))
   expect tab.count(css(".seal")) == listed.size
@@ -76,7 +74,7 @@ test "the contents draw each proposition at its own size" {
   tab.click("Contents")
   for number in 1..=24 {
     expect tab.count(css("a[aria-label='Proposition {number}'] .cell"))
-      == if number <= 12 { 16 } else { 25 }
+      == side_of(number) * side_of(number)
   }
 }
 

@@ -1,5 +1,5 @@
+import ./helpers { proposition }
 import ./model { faults_of }
-import ./puzzle { Puzzle }
 import ./scatter { has_room }
 
 expect Book.all.flat_map(book => book.numbers()) == List.filled_by(24, i => i + 1)
@@ -8,7 +8,7 @@ expect Book.third.numbers().all(number => book_of(number) == :third)
 test "each proposition is a puzzle of its book's depth, and its core earns the extra credit" {
   number = each(1..=proposition_count)
   recipe = book_of(number).recipe()
-  puzzle = Puzzle.of(recipe.side, clues_of(number)) else panic("it isn't a puzzle")
+  puzzle = proposition(number)
   expect recipe.core.has(puzzle.core.size) and recipe.steps.has(puzzle.argument.steps.size)
   expect puzzle.clues.size == if number <= 3 { recipe.clues - 1 } else { recipe.clues }
   expect puzzle.handful() < puzzle.clues.size
@@ -19,7 +19,7 @@ test "each proposition is a puzzle of its book's depth, and its core earns the e
 test "every Latin square breaks a clue of a proposition's core, and each is some square's only fault" {
   set_time_limit(5m)
   number = each(1..=proposition_count)
-  puzzle = Puzzle.of(book_of(number).recipe().side, clues_of(number)) else panic("it's a puzzle")
+  puzzle = proposition(number)
   faults = faults_of(puzzle.side, puzzle.clues)
   for broken in faults { expect broken.any(i => puzzle.core.has(puzzle.clues[i])) }
   for i, clue in puzzle.clues { expect faults.has([i]) == puzzle.core.has(clue) }

@@ -1,7 +1,7 @@
 import json
 import test_tabs { BrowserTab, css, open_blank_tab, open_tab, wait }
 import ./honors { Honors }
-import ./page_helpers { candidates_in, choose, cited, press_clues, try_clues }
+import ./page_helpers { candidates_in, cited, pencil, press_clues, try_clues }
 
 with test_tabs
 
@@ -34,8 +34,7 @@ test "the contents list an exercise for as long as it has a mark, a citation or 
   visit_exercise(tab, 7)
   try_clues(tab, "C2 + D2 + C3 = 6, B2 < C2, C2 < C3, C1 + D1 = 5")
   visit_exercise(tab, 300)
-  choose(tab, "C3")
-  tab.click("Cross out 2")
+  pencil(tab, "C3-2")
   visit_exercise(tab, 1000)
   tab.click("A2 < A1")
   visit_exercise(tab, 8)

@@ -13,6 +13,11 @@ pub fn proposition(number: Number) -> Puzzle {
   Puzzle.of(book_of(number).recipe().side, clues_of(number)) else panic("it isn't a puzzle")
 }
 
+// The tests know a proposition's size for themselves, so that a slip in a book's recipe shows.
+pub fn side_of(number: Number) -> Side {
+  if number <= 12 { 4 } else { 5 }
+}
+
 // Reads a grid that's written row by row, as in "123 231 312".
 pub fn grid_of(rows: Str) -> Grid {
   var grid = Grid {}

@@ -1,5 +1,4 @@
 import random
-import ./books { book_of, clues_of }
 import ./explain { find_break }
 import ./helpers { cell, proposition }
 import ./mark_helpers { marks_named, notes_of, random_marks }
@@ -31,7 +30,7 @@ fn count_checked_hints(puzzle: Puzzle, edit notes: Notes) -> Int {
 
 test "hints lead from a blank grid to a break, and then name each clue to blame" {
   number = each(1..=24)
-  puzzle = Puzzle.of(book_of(number).recipe().side, clues_of(number)) else panic("it's a puzzle")
+  puzzle = proposition(number)
   var notes = Notes {}
   expect find_break(puzzle.side, puzzle.clues, notes.candidates(puzzle.side)) is none
   expect count_checked_hints(puzzle, edit notes) == puzzle.argument.steps.size - 1
@@ -46,7 +45,7 @@ test "hints lead from a blank grid to a break, and then name each clue to blame"
 }
 
 test "a hint rubs out a guess that it rules out, and leaves the others" {
-  puzzle = Puzzle.of(4, clues_of(1)) else panic("it's a puzzle")
+  puzzle = proposition(1)
   var notes = Notes {}
   notes.write(cell("A1"), 4)
   notes.write(cell("D4"), 2)

@@ -1,6 +1,6 @@
 import random
 import ./books { clues_of }
-import ./helpers { barely_impossible }
+import ./helpers { barely_impossible, side_of }
 import ./ledger_model { modeled }
 import ./mark_helpers { marks_named, names_of, notes_of, random_marks }
 
@@ -60,6 +60,6 @@ test "so they are in every proposition" {
   set_time_limit(5m)
   number = each(1..=24)
   var rng = random.new(number)
-  side = if number <= 12 { 4 } else { 5 }
+  side = side_of(number)
   check_against_model(side, clues_of(number), random_marks(edit rng, side, clues_of(number), 11))
 }

@@ -55,8 +55,7 @@ test "crossing out a digit rubs out the one that's written there, and one Undo b
 
 test "erasing everything can be undone, and redone" {
   tab = open_tab("/")
-  choose(tab, "A3")
-  tab.click("Cross out 1")
+  pencil(tab, "A3-1")
   tab.click("Erase all")
   expect candidates_in(tab, ".easel", "A3") == "1234"
   tab.click("Undo")
@@ -67,8 +66,7 @@ test "erasing everything can be undone, and redone" {
 
 test "pencil marks have no say in a verdict, and can't be changed while it hides them" {
   tab = open_tab("/")
-  choose(tab, "A1")
-  tab.click("Write 4")
+  pencil(tab, "A1=4")
   tab.click("A1 < A2")
   tab.click(submit)
   expect tab.is_visible("Not impossible yet.")

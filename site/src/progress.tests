@@ -14,10 +14,7 @@ with test_tabs
 
 test "pencil marks and cited clues outlast a reload, and belong to their own puzzle" {
   tab = open_tab("/?proposition=1")
-  choose(tab, "B2")
-  tab.click("Cross out 3")
-  choose(tab, "D4")
-  tab.click("Write 1")
+  pencil(tab, "B2-3 D4=1")
   tab.click("A1 < A2")
   tab.reload()
   expect candidates_in(tab, ".easel", "B2") == "124" and tab.texts(css(".digit")) == ["1"]
@@ -72,8 +69,7 @@ test "two tabs share their work, and neither keeps a verdict or an Undo that's o
   one.click("Hint")
   try_clues(one, "A1 < A2")
   two.click("A2 < B2")
-  choose(two, "D4")
-  two.click("Cross out 2")
+  pencil(two, "D4-2")
   expect cited(one) == "A1 < A2, A2 < B2" and not one.is_visible("Not impossible yet.")
   expect ["A1", "D4"].map(cell => candidates_in(one, ".easel", cell)) == ["123", "134"]
   expect one.is_disabled("Undo")

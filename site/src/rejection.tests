@@ -1,5 +1,5 @@
 import test_tabs { BrowserTab, css, open_tab }
-import ./helpers { cell, clues, grid_of, proposition }
+import ./helpers { cell, clues, grid_of, proposition, side_of }
 import ./model { broken_by, index_of, latin_squares }
 import ./page_helpers {
   cited, clues_in, first_core, grid_in, guesses, labels, mine, pencil, press_clues, submit,
@@ -48,7 +48,7 @@ test "in every proposition, a handful that lacks one clue to blame is shown a wh
   try_clues(tab, labels(chosen))
   expect tab.is_visible("Not impossible yet.")
 
-  side = if number <= 12 { 4 } else { 5 }
+  side = side_of(number)
   grid = grid_in(tab, ".easel", side)
   expect latin_squares(side).has(grid) and broken_by(grid, chosen) == []
 

@@ -1,7 +1,6 @@
 import test_tabs { BrowserTab, css, open_tab, wait }
 import ./page_helpers {
-  candidates_in, cells_drawn, choose, cited, guesses, marks_drawn, pencil, press_clues, submit,
-  try_clues,
+  candidates_in, cells_drawn, cited, guesses, marks_drawn, pencil, press_clues, submit, try_clues,
 }
 import ./reader { Reader }
 
@@ -9,11 +8,9 @@ with test_tabs
 
 test "a contradiction is pointed out when the pencil reaches it, and goes when it's undone" {
   tab = open_tab("/")
-  choose(tab, "B2")
-  tab.click("Write 2")
-  choose(tab, "A2")
+  pencil(tab, "B2=2")
   expect tab.count(css(".breakage")) == 0
-  tab.click("Cross out 1")
+  pencil(tab, "A2-1")
   expect tab.texts(css(".breakage")) == [
     "Something broke. Now A2 is 3 or 4, and B2 is 2, so there's no way to make A2 < B2. "
       + "Cite the clues that led here.",
@@ -68,8 +65,7 @@ test "on a 5 by 5 grid, a reader can follow the hints to the break, and they're 
 
 test "a hint that rubs out a guess doesn't say one thing while the board shows another" {
   tab = open_tab("/?proposition=6")
-  choose(tab, "B4")
-  tab.click("Write 4")
+  pencil(tab, "B4=4")
   while tab.count(css(".easel .digit")) == 1 { tab.click("Hint") }
   expect tab.texts(css(".hint"))
     == ["We know that B4 can't be 1. So by B3 + B4 = 3, B3 is 1, and B4 is 2."]
@@ -92,8 +88,7 @@ test "hints don't end on a break that blames a bystander" {
 
 test "a bystander that's the only thing to break is shown as any other clue would be" {
   tab = open_tab("/?proposition=1")
-  choose(tab, "C1")
-  tab.click("Write 4")
+  pencil(tab, "C1=4")
   expect tab.texts(css(".breakage")) == [
     "This break rests on a guess. Now C1 is 4, and D1 can't be 4, so there's no way to make C1 < D1.",
   ]
