@@ -103,7 +103,7 @@ fn expect_alike(top: BrowserTab, file: BrowserTab) {
   expect file.screen().replace("/index.html", "/") == top.screen()
 }
 
-test "no other path opens the page" {
+test "no path but / and /index.html opens the page" {
   tab = open_tab("/{each("index", "index.htm", "other.html", "a/index.html")}?proposition=3")
   expect tab.is_visible("There's nothing at this address.")
 }
@@ -203,7 +203,7 @@ test "a rejection doesn't move the clues" {
   expect tab.is_visible("Not impossible yet.") and tab.bounding_box("C1 < D1") == before
 }
 
-test "nor does the longest message, even on a small phone" {
+test "a rejection's longest message takes no more room than the pad, even on a small phone" {
   set_time_limit(120s)
   tab = open_tab("/")
   tab.resize(each(340, 820, 1280), 900)

@@ -86,7 +86,9 @@ test "no reason with as few steps back lists fewer marks, or is plainer and list
   check_ties(side_of(number), clues_of(number), seed)
 }
 
-test "nor is there a better reason on a 3 by 3 grid" (seed: u16) {
+test "on a 3 by 3 grid, no reason beats the one that's given, by fewer marks or by being plainer" (
+  seed: u16,
+) {
   set_time_limit(5m)
   check_ties(3, barely_impossible(3, seed), seed)
 }

@@ -14,7 +14,7 @@ fn built_on(side: Side, cited: [Clue], written: Grid) -> Grid {
   closest(side, cited, notes.written_in(side), solve(side, cited) else panic("they're possible"))
 }
 
-test "digits that fit are all kept" {
+test "written digits that fit the cited clues are all kept" {
   grid = built_on(4, clues("B1 + B2 = 3, A2 < B2"), grid_of("4030 0000 2300 0000"))
   expect grid == grid_of("4132 1243 2314 3421")
 }
@@ -24,7 +24,7 @@ test "with nothing written, or nothing that can be kept, the solver's grid stand
   expect built_on(4, clues("A1 < A2"), written) == grid_of("1234 2413 3142 4321")
 }
 
-test "one slip costs one digit, even in the first cell" {
+test "one slip costs just one of the written digits, even in the first cell" {
   grid = built_on(4, clues("A2 < B2"), grid_of("2132 1243 2314 3421"))
   expect grid == grid_of("4132 1243 2314 3421")
 }
@@ -46,7 +46,9 @@ test "a 5 by 5 that's been filled with repeats keeps one of each" {
   expect agreements(built_on(5, clues("E4 < E5"), written), written).size == 5
 }
 
-test "no Latin square that satisfies the clues keeps more" (seed: u16) {
+test "no Latin square that satisfies the clues keeps more written digits than the closest" (
+  seed: u16,
+) {
   set_time_limit(5m)
   side = each(3, 4, 5)
   squares = latin_squares(side)

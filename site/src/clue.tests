@@ -12,7 +12,7 @@ test "a label reads back as its clue" (clue: Clue) {
   expect parse_clues(clue.label()) == some([clue])
 }
 
-test "anything else is refused" {
+test "text that isn't a list of clues' labels is refused" {
   expect parse_clues(each("", "A1", "A1 = 3", "A1 + B1", "A1 < Z9", "A1+B1+C1+D1 = 10")) is none
 }
 

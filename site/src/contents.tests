@@ -66,7 +66,7 @@ test "the contents list an exercise for as long as it has a mark, a citation or 
   expect tab.attribute(css("[aria-current=page]"), "aria-label") == "Exercise 59, extra credit"
 }
 
-test "what's saved already is listed at once, under its own book" {
+test "an exercise that's saved already is listed at once, under its own book" {
   set_time_limit(120s)
   tab = open_blank_tab()
   tab.store(:local, "honors", `{"by_key":{"exercise-IV-7":"proved","proposition-2":"proved"}}`)

@@ -64,7 +64,7 @@ test "an exercise's number always gives the same clues" {
     == "C1 + C2 = 7, A3 + B3 = 5, C3 + D3 + D4 = 9, A2 < A1, C3 < C2, C4 < C3, D4 < D3, B4 < A4"
 }
 
-test "so does the last exercise of each of the other books" {
+test "the last exercise of each of Books II to IV always has the same clues" {
   set_time_limit(5m)
   (book, expected) = each(
     (

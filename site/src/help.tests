@@ -2,7 +2,7 @@ import test_tabs { css, open_tab }
 import ./helpers { clues }
 import ./page_helpers { candidates_in, choose }
 
-test "the example's core is the one that the words describe" {
+test "the core of the help's example is the one that its words describe" {
   expect example()?.core == some(clues("A1 + B1 = 5, B1 < C1"))
 }
 

@@ -70,7 +70,9 @@ test "after any one guess, the hints agree with the board, and lead to a break" 
   }
 }
 
-test "so they do after any pencil work, right or wrong" (seed: u16) {
+test "after any pencil work, right or wrong, the hints agree with the board, and lead to a break" (
+  seed: u16,
+) {
   set_time_limit(120s)
   var rng = random.new(seed)
   puzzle = proposition(1 + rng.below(24))
@@ -85,7 +87,7 @@ test "so they do after any pencil work, right or wrong" (seed: u16) {
   }
 }
 
-test "so they do after work that mostly follows, with digits written in place of crossings" {
+test "hints agree with the board and lead to a break when written digits stand in for crossings" {
   set_time_limit(5m)
   number = each(1..=24)
   puzzle = proposition(number)

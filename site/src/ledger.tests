@@ -56,7 +56,7 @@ test "on a 3 by 3 grid, the marks that follow are the model's, in as few steps" 
   check_against_model(3, given, random_marks(edit rng, 3, given, 11))
 }
 
-test "so they are in every proposition" {
+test "in every proposition, the marks that follow are the model's, in as few steps" {
   set_time_limit(5m)
   number = each(1..=24)
   var rng = random.new(number)

@@ -104,7 +104,7 @@ fn renamed(stack: [Int], names: [Int]) -> Grid {
   grid
 }
 
-test "the list has as many squares as are known to exist, and the basic rules allow each" {
+test "the model has as many Latin squares as are known to exist, and the basic rules allow each" {
   set_time_limit(120s)
   (side, count) = each((3, 12), (4, 576), (5, 161_280))
   squares = latin_squares(side)

@@ -69,7 +69,7 @@ test "from any candidates, a step's words are true, and tell a reader all that i
   for _ in 0..20 { _ = check_step_words(side, random_step(edit rng, side)) }
 }
 
-test "those random steps reach every kind of deduction and of contradiction" {
+test "the tests' random steps reach every kind of deduction and of contradiction" {
   var rng = random.new(1), kinds = Set<(Text, Int, Bool)>()
   for _ in 0..4000 {
     step = random_step(edit rng, 5)

@@ -202,7 +202,7 @@ test "a guess that a written digit covers is still drawn, and what follows there
   expect candidates_in(tab, ".easel", "B1") == "124"
 }
 
-test "rubbing out goes by marks that the tab had missed" {
+test "rubbing out the guesses goes by marks that the tab had missed" {
   tab = open_tab("/?proposition=1")
   pencil(tab, "B2-2")
   theirs =

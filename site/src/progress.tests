@@ -108,7 +108,7 @@ test "a tab that missed another's pencil work doesn't write over it" {
     and candidates_in(tab, ".easel", "D4") == "234"
 }
 
-test "nor does its Undo" {
+test "Undo in a tab that missed another's pencil work doesn't write over it" {
   tab = open_tab("/?proposition=1")
   tab.click("Hint")
   tab.store(:local, "work/proposition-1", `{"notes": {"written": [[18, 2]]}}`, is_heard: false)
@@ -277,7 +277,7 @@ test "a puzzle can be won when the browser has no room to save it" {
   expect tab.texts(css("h2")) == ["Proposition 1. Proved impossible."]
 }
 
-test "and the pencil and Undo still work there" {
+test "the pencil and Undo work when the browser has no room to save" {
   tab = open_tab("/?proposition=1")
   choose(tab, "D4")
   tab.press("q")
@@ -286,7 +286,7 @@ test "and the pencil and Undo still work there" {
   expect candidates_in(tab, ".easel", "D4") == "34"
 }
 
-test "and so do hints, which lose none of the marks that couldn't be saved" {
+test "hints work when the browser has no room, and lose none of the marks that couldn't be saved" {
   tab = open_tab("/?proposition=1")
   choose(tab, "D4")
   tab.press("q")

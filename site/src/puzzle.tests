@@ -17,15 +17,15 @@ test "clues that have a solution aren't a puzzle" {
   expect Puzzle.of(4, clues("A1 + B1 = 3, B1 < C1")) is none
 }
 
-test "nor are clues that can be refuted in two ways" {
+test "clues that can be refuted in two ways aren't a puzzle" {
   expect Puzzle.of(4, clues("A1 + B1 = 3, C1 < B1, D1 < A1")) is none
 }
 
-test "nor are clues that are off the grid" {
+test "clues that are off the grid aren't a puzzle" {
   expect Puzzle.of(3, clues("A1 + B1 = 3, C1 < B1, D1 < D2")) is none
 }
 
-test "nor are clues of which one is given twice" {
+test "clues of which one is given twice aren't a puzzle" {
   expect Puzzle.of(4, clues("A1 + B1 = 3, C1 < B1, C1 < B1")) is none
 }
 

@@ -120,7 +120,7 @@ test "a break that rests on a guess singles it out, and doesn't say to cite anyt
   expect tab.texts(css(".answer p")).map(it => it.contains("a guess")) == [true, true, false]
 }
 
-test "it lists the marks that follow too, after the guesses" {
+test "a break that rests on a guess lists the marks that follow too, after the guesses" {
   tab = open_tab("/?proposition=1")
   pencil(tab, "B2=2 D2=1")
   expect needs(tab) == ["D2 is 1 (a guess)", "B2 is 2"]
@@ -250,7 +250,7 @@ fn first_answer_with(tab: BrowserTab, within: Str, mark: Str) -> Text {
     else within
 }
 
-test "a player who does as a break says wins, and any other is told how many clues they'd meet" {
+test "a player wins who cites what a break says to, and any other break counts the clues they'd meet" {
   set_time_limit(5m)
   tab = open_tab("/?proposition={each(7..=18)}")
   while tab.count(css(".breakage")) == 0 { tab.click("Hint") }

@@ -35,7 +35,7 @@ test "a reason is worded and lit, and leads on to the mark that it needs, and ba
   expect tab.count(css(".reasons, .is-used, .is-needed")) == 0 and tab.is_focused(css("#cell-B2"))
 }
 
-test "the keyboard goes there and back too" {
+test "the keyboard opens the reasons, goes on to a mark's, and comes back" {
   tab = open_tab("/?proposition=1")
   tab.press("y")
   expect shown(tab) == []
@@ -165,7 +165,7 @@ test "any change to the marks puts the reasons away for good, from either tab" {
   expect shown(tab) == [] and guesses(tab) == "D3-1"
 }
 
-test "another tab's citing leaves them, and so does erasing a cell that has no marks" {
+test "the reasons stay when another tab cites a clue, or a cell that has no marks is erased" {
   (tab, other) = (open_tab("/?proposition=1"), open_tab("/?proposition=1"))
   pencil(tab, "A2-1")
   ask(tab, "A2")
