@@ -79,12 +79,13 @@ fn is_deep_enough(recipe: Recipe, core: [Clue]) -> Bool {
     and recipe.steps.has(argument.steps.size)
 }
 
-// Adds decoys to the core, but none that would let a player do without one of the core's clues.
-fn disguise(recipe: Recipe, core: [Clue], decoys: [Clue]) -> List<Clue>? {
+// Adds spare clues to the core, but none that would let a player do without one of the core's
+// clues.
+fn disguise(recipe: Recipe, core: [Clue], spares: [Clue]) -> List<Clue>? {
   var clues: List<Clue> = core
-  for decoy in decoys {
-    if not has_room(clues, decoy) or has_enough_like(recipe, clues, decoy) { continue }
-    more = clues + [decoy]
+  for spare in spares {
+    if not has_room(clues, spare) or has_enough_like(recipe, clues, spare) { continue }
+    more = clues + [spare]
     if core.all(
       needed => solve_inside(recipe.side, more.filter(clue => clue != needed)) is not none
     ) {
@@ -98,8 +99,8 @@ fn disguise(recipe: Recipe, core: [Clue], decoys: [Clue]) -> List<Clue>? {
 }
 
 // Inequalities are easier to fit in than sums, and would crowd them out if they were allowed to.
-fn has_enough_like(recipe: Recipe, clues: [Clue], decoy: Clue) -> Bool {
-  decoy is :less(..) and clues.count(clue => clue is :less(..)) >= recipe.clues * 2 / 3
+fn has_enough_like(recipe: Recipe, clues: [Clue], spare: Clue) -> Bool {
+  spare is :less(..) and clues.count(clue => clue is :less(..)) >= recipe.clues * 2 / 3
 }
 
 fn solve_inside(side: Side, clues: [Clue]) -> Grid? {

@@ -7,7 +7,7 @@ test "a chain that's too long is followed from one end to the other" {
   expect argument.steps.all(step => step.deduction is :clue(_))
 }
 
-test "a bystander is left out of the argument" {
+test "a spare clue is left out of the argument" {
   argument = explain(4, clues("A4 < B4, A1 + B1 = 3, C1 < B1")) else panic("there's an argument")
   expect argument.rests_on(clues("A1 + B1 = 3, C1 < B1"))
   expect not argument.rests_on(clues("A1 + B1 = 3"))

@@ -11,7 +11,7 @@ pub type Hint = deduce(Step) | blame(Clue)
 
 // The first step that the marks that follow lack, or else a clue that has yet to be cited.
 pub fn next_hint(puzzle: Puzzle, notes: Notes, cited: [Clue]) -> Hint? {
-  // A hint never blames a bystander, and hints don't run out until the cited clues would win.
+  // A hint never blames a spare clue, and hints don't run out until the cited clues would win.
   claim match result {
     some(:deduce(step)) => puzzle.argument.steps.has(step)
     some(:blame(clue)) => puzzle.core.has(clue) and not cited.has(clue)

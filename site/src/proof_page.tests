@@ -64,20 +64,20 @@ test "a spare clue is dimmed and costs the extra credit, until it's dropped" {
 
 test "on a 5 by 5 grid, two spare clues are both dimmed, and only the core is lit" {
   puzzle = proposition(19)
-  decoys = puzzle.clues.filter(clue => not puzzle.core.has(clue))
+  spares = puzzle.clues.filter(clue => not puzzle.core.has(clue))
   tab = open_tab("/?proposition=19")
-  try_clues(tab, labels(puzzle.core + decoys[..2]))
-  expect tab.texts(css(".premises .is-spare")).join(", ") == labels(decoys[..2])
+  try_clues(tab, labels(puzzle.core + spares[..2]))
+  expect tab.texts(css(".premises .is-spare")).join(", ") == labels(spares[..2])
   expect tab.count(css("header .cell")) == 25
   expect clues_in(tab, "header", "lit", puzzle.clues) == puzzle.core
-  expect clues_in(tab, "header", "dimmed", puzzle.clues) == decoys
+  expect clues_in(tab, "header", "dimmed", puzzle.clues) == spares
   expect tab.count(css(".is-gold")) == 0 and tab.count(css(".escapes")) == 0
   expect tab.texts(css(".credit")) == [
     "The proof has no use for the dimmed clues. Cite only what's needed to earn the extra credit.",
   ]
 
   tab.click("Back to the grid")
-  try_clues(tab, labels(decoys[..2]))
+  try_clues(tab, labels(spares[..2]))
   expect tab.count(css(".is-gold")) == 2 and tab.texts(css(".credit")) == [extra_credit]
 }
 

@@ -42,8 +42,8 @@ test "in every proposition, a handful that lacks one clue to blame is shown a wh
   number = each(1..=24)
   puzzle = proposition(number)
   missed = puzzle.core[number % puzzle.core.size]
-  decoys = puzzle.clues.filter(clue => not puzzle.core.has(clue))[..3]
-  chosen = puzzle.clues.filter(clue => clue != missed and (puzzle.core + decoys).has(clue))
+  spares = puzzle.clues.filter(clue => not puzzle.core.has(clue))[..3]
+  chosen = puzzle.clues.filter(clue => clue != missed and (puzzle.core + spares).has(clue))
   tab = open_tab("/?proposition={number}")
   try_clues(tab, labels(chosen))
   expect tab.is_visible("Not impossible yet.")

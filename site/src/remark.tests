@@ -72,7 +72,7 @@ test "a hint that rubs out a guess doesn't say one thing while the board shows a
   expect ["B3", "B4"].map(cell => candidates_in(tab, ".easel", cell)) == ["1", "2"]
 }
 
-test "hints don't end on a break that blames a bystander" {
+test "hints don't end on a break that blames a spare clue" {
   tab = open_tab("/?book=I&exercise=59")
   wait(1s)
   for _ in 0..3 { tab.click("Hint") }
@@ -86,7 +86,7 @@ test "hints don't end on a break that blames a bystander" {
   expect tab.count(css(".seal.is-broken, .cage.is-broken, .cell.is-broken")) == 0
 }
 
-test "a bystander that's the only thing to break is shown as any other clue would be" {
+test "a spare clue that's the only thing to break is shown as any other clue would be" {
   tab = open_tab("/?proposition=1")
   pencil(tab, "C1=4")
   expect tab.texts(css(".breakage")) == [

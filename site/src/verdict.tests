@@ -14,7 +14,7 @@ test "a selection with nothing to spare is tight" {
   expect judge(4, clues("A1 + B1 = 2")) is :tight([_])
 }
 
-test "a selection with a bystander is loose, wherever that comes" {
+test "a selection with a spare clue is loose, wherever that comes" {
   expect judge(4, clues("A4 < B4, {chain}")) == :loose(0)
   expect judge(4, clues("{chain}, A4 < B4")) == :loose(2)
 }
