@@ -1,245 +1,224 @@
 # Prove It Impossible
 
-A puzzle page on which every grid has no solution. Each is a small Latin square with sums and
-inequalities, one of which is a lie. Your job is to find the few clues that can't all be true.
+This is a puzzle page for solvers who like the moment of contradiction. Each puzzle is a small grid
+with sums and inequalities for clues, and it has no solution. Your job is to find the few clues that
+can't all be true. If you do, you get an illustrated proof, with extra credit if none can be
+dropped.
 
-1. **Pencil in what follows,** until something breaks. Choose a cell, and use the pad or the keys:
-   1 to 5 write a digit, Q to T cross one out, and the arrows move. Hint takes one step for you.
-   A mark in a dashed ring is a guess, and Why?, or Y, says why a cell's digits are gone.
-2. **Cite the clues to blame,** from the list or by their badges on the grid.
-3. **Try them.** If they can all be true, you're shown a grid in which they are, built on the digits
-   that you wrote, with the other clues dimmed. If they can't, you get an illustrated proof, and extra
-   credit if none can be dropped.
+There are 24 *propositions* in four books, and each book can compose new *exercises*. Every puzzle
+has an address to share, and your work is kept in your browser.
 
-There are 24 propositions in four books, and each book can compose new exercises. Every puzzle has an
-address to share. Your work is kept in your browser, and the contents lead back to it.
+## Run it, and win a puzzle
 
-It's written in Stet, whose pages are experimental. It has only been tried in Chromium.
+The page is written in Stet, whose pages are experimental, and has only been tried in Chromium. With
+Stet and node 22.15 or later installed, run this in the project's folder.
 
-    stet run --watch    # serves it at http://127.0.0.1:8080
-    stet prove          # proves the claims
-    stet test --scripts # runs the tests, some of which need Chromium
-    stet release        # writes the site to site/dist, to be served at the top of a site
+    stet run --watch
 
-## The rules that it keeps
+1. Open <http://127.0.0.1:8080/?proposition=1>, in a browser that hasn't played it. Each row and
+   column should hold 1 to 4 once. Columns have letters and rows have numbers, so A2 is under A1.
+2. In the list of clues, press **A1 < A2** and **A2 < B2** to cite them. Then press **These can't
+   all be true**. The page says "Not impossible yet.", and shows a grid in which A1, A2 and B2 are
+   1, 2 and 3.
+3. Press **Back to my pencil marks**. A2 is more than A1, so it isn't 1. Click A2, and type Q to
+   cross out its 1. The keys Q to T cross out the digits that 1 to 5 write.
+4. B1 and B2 add up to 3, so B2 isn't 3 or 4. Click B2, and type E and R. The page says "Something
+   broke. Now A2 can't be 1, and B2 is 1 or 2, so there's no way to make A2 < B2."
+5. Under that, press **B2 isn't 3** to see its reason, and then press **Cite B1 + B2 = 3**.
+6. Press **These can't all be true** again. You get a proof in three steps, and the page says "Extra
+   credit. Not one of your clues can be dropped."
 
-The *basic rules* are that each cell of an n by n grid holds a digit from 1 to n, and that no digit
-repeats in a row or a column.
+In the other puzzles, **Hint** takes a step for you, and **Why?** says why a cell's digits are gone.
+
+## Terms
+
+- The *basic rules* are that each cell of an n by n grid holds a digit from 1 to n, and that no
+  digit repeats in a row or a column.
+- A puzzle's *core* is the clues that every winning selection contains. Any other clue is *spare*. A
+  *handful* is two more clues than the core has.
+- The *verdict* on a selection of cited clues is a rejection or a win. A rejection's grid is its
+  *counterexample*. A puzzle's *honor* records that it was proved, or earned the extra credit.
+- A *candidate* is a digit that a cell might hold. A *mark* is a crossing or a written digit, and a
+  player's *notes* are all their marks.
+- A *deduction* is one step of the kind that proofs use. It rules out candidates by the basic rules
+  and at most one clue, or else it meets a contradiction, which is a *break*.
+- A crossing *follows* if a deduction, with any of the puzzle's clues, rules its digit out from a
+  blank grid or from some other marks that follow. A written digit follows if every other digit of
+  its cell is ruled out like that, and then what it takes from its row and column counts too. Every
+  other mark is a *guess*. A break is *real* if the marks that follow break by themselves.
+- A *reason* says why one candidate is gone, by a deduction and the marks that it needs. The *way
+  back* from a reason or a break goes on to its marks' reasons, and then to theirs.
+- A clue's *seal* stands for it on the board, and is a sum's *badge* or an inequality's *sign*.
+
+## What's proved
+
+These hold for every grid and selection, whenever the code gives an answer.
+
+- **Verdicts are right.** Cited clues win exactly when they're impossible, which is when they have
+  the whole core, and earn the extra credit exactly when none can be dropped. One clue up to a
+  handful always gets a verdict, whatever the marks, and more than a handful never does.
+- **Every puzzle has no solution, and its proof is valid,** using no clue that the winner didn't
+  cite.
+- **A rejection's grid satisfies the cited clues,** and no such grid keeps more written digits. Its
+  picture lights just those clues, and marks as the player's just the digits that they wrote there.
+  A win's picture lights just the core.
+- **A hint is a step of the proof, or an uncited clue of the core,** and hints last until the whole
+  core is cited.
+- **Every reason and every break is true,** given its clue and the marks that it lists. A break, or
+  a reason for a mark that's said to follow, lists no mark that its deduction could do without. The
+  way back from such a mark meets no guess, and ends.
+- **A break that's called real lists no guess, and the clues on its way back are impossible.** It
+  names a spare clue only if every real break would, and says to cite clues only if they fit in a
+  handful.
+- **Only a win adds an honor, and no verdict lowers one.** A book lists just its exercises that have
+  an honor or some work, in the order that the rules give.
+- **The room for a written digit's crossings** is inside their cell, and clear of the digit, of each
+  other and of any seal.
+
+Two things are checked on every call instead. A puzzle's core and proof are checked as it's opened,
+and the claims above are about the puzzles that pass. A filled grid is checked before it's drawn.
+
+## What's only tested
+
+Take any rule that isn't listed above as only tested. These matter most.
+
+- **The page** passes in the right work, and then draws and saves the answers rightly. Tests win all
+  24 propositions, and are rejected in each.
+- **The basic rules and the clues mean what a player would think.** Verdicts are compared with a
+  separate list of all the Latin squares.
+- **The sentences are true.** A reader that has only the words works each one out.
+- **Every proposition, and a few exercises from each book, pass the check on opening.** Nothing
+  proves that composing ends, though it did for the first 20,000 of each book.
+- **Deductions rule out all that they should,** no mark that follows is called a guess, and Why?
+  gives the best reason for every missing digit. Slow models try every deduction from every choice
+  of marks.
+- **The right break is shown,** and the clues that it counts are just those that a player meets.
+- **Hints pencil in no guess,** and lead to a real break.
+- **The page is quick,** and works without WebAssembly or a worker. In Chromium, a press usually
+  takes 5 ms, a slow rejection under a tenth of a second, and an exercise from Book IV about half a
+  second.
+
+## The rules
+
+### These must always hold
 
 - A selection wins only when those clues alone are impossible under the basic rules.
 - A rejected selection comes with a filled grid that satisfies it.
 - Extra credit requires that removing any single clue makes the selection solvable.
 
-The owner has decided these since.
+### Puzzles and winning
 
-- A *mark* is a crossing or a written digit. A crossing *follows* if one of the deductions that proofs
-  use, with any of the puzzle's clues, rules its digit out from a blank grid or from some other marks
-  that follow. A written digit follows if every other digit of its cell is ruled out like that, and
-  then what it takes from its row and column counts too. The marks' order doesn't matter.
-- Every other mark is a *guess*. Guesses are ringed, named for a screen reader and counted. "Rub out
-  guesses" removes them and nothing else, as one step for Undo. They have no say in a verdict.
-- Why? accounts for each digit that's gone from the chosen cell: by a deduction, by a digit written in
-  its row or column, or as a guess. Every reason is true, lists no mark that it could do without, and
-  has the fewest steps back, whichever clues are spare. No mark that follows rests on a guess, and
-  going back always ends. A reason's clue can be cited from there, but the page never cites.
-- When Why? says that a clue takes a digit from one of its own cells, it ends on just that digit, as
-  in "A2 can't be 3". So it never offers a digit that the clue forbids. Hints and proofs say what's
-  left in the cell.
-- Changing a mark puts the reasons away, and asking saves nothing. While a rejection's grid shows,
-  guesses and reasons wait.
-- A *break* is a contradiction in the pencil marks, and is always true. It's *real* if the marks that
-  follow break by themselves, and the clues met on the whole way back from it are then impossible by
-  themselves. Any other says which guesses it rests on, and doesn't say to cite anything.
-- A real break says to cite the clues that led to it only if they fit in a handful, counting its own
-  clue. Otherwise it says how many they are and how many a handful is, but not which are spare.
-- A real break is shown ahead of any other. Within each kind, the page shows the plainest that names
-  no spare clue. If they all name one, it shows the plainest, and doesn't say that its clue is spare.
-- A rejection's grid starts from the player's written digits, guesses included, and crossings play no
-  part. The digits that it keeps are underlined, called "mine" for a screen reader and counted in the
-  message, and aren't ringed as guesses. With nothing written, the grid is the judge's own, and the
-  message counts nothing. The same clues and written digits always give the same grid.
-- A digit that's shown as the player's is one that they wrote in that cell, and trying clues never
-  changes the pencil marks. Proofs and the extra credit's grids take no notice of written digits.
-- Hints go by the marks that follow, and what a hint has just penciled in is never a guess.
-- A proof that has emptied a cell ends by saying just that.
-- A cell that gets the keyboard's focus is the chosen cell. Tab passes the grid in one stop, and
-  leaves a rejection's grid on show. Until a cell is chosen, the arrows scroll the page.
-- `/index.html` does all that `/` does, with the same saved work. No other path opens the page,
-  though the router ignores a slash at the end.
-- The page needs no WebAssembly. In a hardened browser, the propositions play as usual, and an exercise
-  opens with its usual clues, though with no JIT that can take ten seconds or more.
-- Under each book, the contents list its exercises that have a pencil mark, a cited clue or an honor,
-  from any tab. The unproved come first, and each group is by rising number. Listing them composes
-  nothing, and the score counts propositions alone.
-- An exercise may repeat a proposition, since its address has to keep its clues. No two propositions
-  share more than three clues.
-- No puzzle shows work or an honor that belongs to another. So what was saved for the first
-  Propositions 22 to 24, which were replaced, doesn't carry over.
-
-The brief left these open, and they were decided here.
-
-- A *handful* is two more clues than are needed. Without a limit, citing every clue would always win.
-- Each puzzle has one *core*, the clues that every winning selection contains. So there's no
-  shortcut, and the proof never has to guess.
+- Each puzzle has one core, so there's no shortcut, and its proof never has to guess. A proof that
+  has emptied a cell ends by saying just that.
+- At most a handful may be cited, and that's fewer than all the clues, which would always win.
 - A sum that turns a corner may repeat a digit at its two ends.
 - Hints and retries cost nothing. A win with spare clues shows which they are, and dropping them
   still earns the extra credit.
-- With no puzzle in its address, the page opens the first proposition that's unproved, and takes
-  that one's address.
-- A hint rubs out a written digit that it rules out, or that the proof has ruled out on the way to it.
-  Any step that the digit was hiding comes first.
+- Marks have no say in a verdict, a proof or the extra credit's grids, and trying clues never
+  changes a mark.
+- No two propositions share more than three clues. An exercise may repeat a proposition, since its
+  address has to keep its clues.
+
+### A rejection's grid
+
+- It keeps as many of the written digits, guesses included, as any grid can that obeys the basic
+  rules and the cited clues, which may be none. It depends only on those clues and digits, and not
+  on crossings, the order of the work, or which digits are guesses. With nothing written, it's the
+  first that the solver finds.
+- The digits that it keeps are underlined and called "mine" for a screen reader, and no others are.
+  If any were written, the message counts those kept, and says that no grid keeps more if some
+  weren't.
+- It hides the marks, so guesses, reasons and the pencil's keys wait until it's put away. Enter or
+  Space on a cell does that, and Tab leaves it on show.
+
+### Marks, guesses and hints
+
+- Whether a mark follows doesn't depend on the order of the marks. A deduction that breaks rules
+  nothing out, though the same one may from fewer marks.
+- Guesses are ringed, named for a screen reader and counted. "Rub out guesses" removes them and
+  nothing else, as one step for Undo.
 - Crossing out a digit rubs out the one that's written in that cell.
-- Undo doesn't outlast a reload, even after Erase all.
-- A deduction that breaks rules nothing out, though the same one may from fewer marks.
+- A crossing that a written digit covers is still a mark. It's drawn under the digit while it's a
+  guess, or while a reason or a break needs it. The digit then shrinks, so that no seal covers the
+  crossing. The halo round a lit seal goes behind every mark.
+- Hints go by the marks that follow, and what a hint has just penciled in is never a guess. A hint
+  rubs out a written digit that it rules out, or that the proof has ruled out on the way to it. Any
+  step that the digit was hiding comes first.
+- A cell that gets the keyboard's focus is the chosen cell, and Tab passes the grid in one stop.
+  Until a cell is chosen, the arrows scroll the page.
+
+### Why?
+
+- Why? gives an *account* of each digit that's gone from the chosen cell: by a deduction, by a digit
+  written in its row or column, or as a guess. A digit that's gone only because of a written one is
+  put down to that, even if a clue rules it out too.
+- Every reason is true, lists no mark that it could do without, and has the fewest steps back,
+  whichever clues are spare. No mark that follows rests on a guess, and the way back always ends.
 - *Steps back* are counted along the longest way back. Of reasons that tie, the one that lists the
   fewest marks is given, and then the plainest.
-- A digit that's gone only because of a written one is put down to that, even if a clue rules it out too.
-- A crossing that a written digit covers is still a mark. It's drawn under the digit while it's a
-  guess, or while a reason or a break needs it.
-  The digit then shrinks to make room, so that no sign or badge covers the crossing, lit or not. The
-  ring round a lit clue goes behind every mark.
-- The reasons stay while another cell is chosen. Escape goes back one, and from the first closes them.
-- Written digits may clash with each other or with the cited clues. A rejection's grid still obeys the
-  basic rules and those clues, and keeps as many of the digits as any such grid can, which may be none.
-  The message then says that no grid keeps more. Which of two equally good grids is shown doesn't
-  depend on the order of writing or citing, or on which digits are guesses.
-- A rejection's grid hides the pencil marks, so the pencil's keys wait until it's put away, even if a
-  cell has the focus. Enter or Space on that cell does it.
-- The contents go by what's saved. Work that the browser has no room for isn't listed, and the page
-  says that it couldn't be saved.
+- When a clue takes a digit from one of its own cells, the reason ends on just that digit, as in "A2
+  can't be 3", so it never offers one that the clue forbids.
+- A reason's clue can be cited from there, but the page never cites, and asking saves nothing.
+- The reasons stay while another cell is chosen, and changing a mark puts them away. Escape goes
+  back one, and from the first closes them.
+
+### Breaks
+
+- A break is always true, and a real one is shown ahead of any other. Within each kind, the page
+  shows the plainest that names no spare clue, or else the plainest, without saying that its clue is
+  spare.
+- The clues on the whole way back from a real break, counting its own, are impossible by themselves.
+  It says to cite them only if they fit in a handful. Otherwise it says how many they are and how
+  many a handful is, but not which are spare.
+- A break that isn't real says which guesses it rests on, and doesn't say to cite anything.
+
+### Addresses, browsers and saved work
+
+- With no puzzle in its address, the page opens the first proposition that's unproved, and takes
+  that one's address.
+- `/index.html` does all that `/` does, with the same saved work. No other path opens the page,
+  though a slash at the end is ignored.
+- The page needs no WebAssembly. In a hardened browser with no JIT, an exercise can take ten seconds
+  or more to open.
+- No puzzle shows work or an honor that belongs to another. So what was saved for the first
+  Propositions 22 to 24, which were replaced, doesn't carry over.
+- Undo doesn't outlast a reload, even after Erase all.
+- Under each book, the contents list its exercises that have a saved mark, a saved citation or an
+  honor, from any tab, and compose none to do so. The unproved come first, and each group is by
+  rising number. The score counts propositions alone.
+- If the browser has no room for some work, the page says that it couldn't be saved.
 
 ## Limits
 
 - Marks that can't be saved last only while their puzzle is open.
 - A win's spare clues are dimmed, and aren't named for a screen reader.
-
-## What's proved
-
-These hold for every grid and every selection, whenever the code gives an answer. They're about the
-answers that the code works out. That the page passes in the right work, and then words, draws and
-saves those answers rightly, is only tested.
-
-### Verdicts
-
-- **The three rules above** (verdict.stet, solver.stet). Also, impossible clues are never rejected, a
-  win without extra credit really has a clue to spare, and judging ends. The basic rules and the
-  clues are each stated a second time, and the code is proved to agree (grid.stet, clue.stet).
-- **Every puzzle has no solution.** A selection from it is impossible exactly when it has the whole
-  core, and earns the extra credit exactly when it has nothing else (puzzle.stet).
-- **More than a handful gets no verdict,** even from saved work. One clue up to a handful always
-  gets one, on which pencil marks have no say (work.stet). The page has no other way to the judge.
-- **Every proof's steps are valid.** It starts from a blank grid, each step strikes out only digits
-  that the basic rules, that step's clue and the earlier steps forbid, and it ends in a
-  contradiction (argument.stet, deduction.stet). It uses no clue that the winning selection lacks.
-- **A rejection's grid keeps as many of the written digits as any grid can** that obeys the basic rules
-  and the cited clues, so it keeps them all if they fit. With nothing written, it's the grid that the
-  judge found (work.stet, closest.stet). That the same clues and digits always give the same grid, and
-  the message's count, are only tested.
-- **A rejection's picture** has the whole grid, with the cited clues lit and the others dimmed. A digit
-  is marked as the player's exactly when they wrote it in that cell, and never as a guess (scene.stet).
-- **A win's picture** lights just the core. The extra credit's pictures have their whole grids, with no
-  digit marked as the player's (scene.stet). Which clue each shows as broken is only tested.
-
-### Hints, reasons and breaks
-
-It's proved that a deduction never rules out too much. That it rules out all that it should, and that
-the page tries all the right deductions, with the puzzle's clues and no others, is only tested. So
-below, a mark is *needed* if the page's deduction fails without it.
-
-- **A hint** is a step of the puzzle's proof, or a clue of the core that hasn't been cited, and
-  hints don't run out before the whole core is cited (hint.stet). Which step comes next, what it
-  pencils in and that this is never a guess, and when its button is on, are only tested.
-- **Every mark is either a guess or follows,** and rubbing out a list of marks removes just those
-  (ledger.stet, notes.stet). That no mark which follows is called a guess is only tested.
-- **Every reason is true:** no grid that obeys the basic rules, its clue and its listed marks has the
-  digit (account.stet).
-- **A mark that's said to follow has reasons that rest on no guess.** They list only marks that are
-  needed, and going back from them ends (ledger.stet, account.stet). That's proved of the answer about
-  a listed mark. Why?'s first answer, about a whole cell, is only proved to be true. That it accounts
-  for every missing digit, and that a reason has the fewest steps back and then the fewest marks, are
-  only tested.
-- **Every break is true:** no grid obeys the basic rules, its listed marks and the clue, if any, that
-  it names. Each of those marks is needed (breakage.stet). That the plainest break is chosen, and that
-  one which rests on a guess is found and lists the right guesses, are only tested.
-- **There's a real break exactly when a deduction breaks on the marks that are said to follow.** It
-  lists no guess, and names a spare clue only if every real break would (puzzle.stet, breakage.stet).
-- **The clues met on the whole way back from a real break are impossible by themselves**
-  (way_back.stet). They may include spare ones.
-- **When a break says to cite clues, they fit in a handful and are impossible.** Any other real break
-  gives a count that's over a handful (advice.stet). That these are just the clues that a player
-  meets, once each, and that citing them on the page wins, are only tested.
-
-### Drawing
-
-- **The places for a written digit's crossings** are inside their cell, and clear of each other, of the
-  digit, and of any sign or badge, even a lit one (shapes.stet). That they're drawn there, and that
-  everything is the size that the claim allows for, is only tested.
-
-### Honors and the contents
-
-- **Recording a verdict** adds an honor only for a win, adds extra credit only for a selection with
-  nothing to spare, and never lowers an honor (honors.stet).
-- **A book's list of exercises** has just those with an honor or with work that isn't blank, once
-  each, the unproved first and each group by rising number (listing.stet).
-
-## What's checked as it runs
-
-- Each time that a puzzle is opened, its core is worked out and its proof is followed, including a
-  proof that came from the composer. What's proved above is about the puzzles that pass. That the
-  propositions and the exercises do pass is only tested.
-- A filled grid is checked against the basic rules and its clues before it's drawn.
-
-## What's only tested
-
-- **That the rules are the right ones.** The solver, the judge, a rejection's grid and every
-  proposition's core are compared with a separate list of all the Latin squares, of sides 3, 4 and 5
-  (model.tests).
-- **That the sentences are true.** A reader that has only the words works each one out for itself
-  (reader.tests). It reads random steps of every kind and size, every proposition's proof, and the
-  hints on 5 by 5 grids. It objects to a conclusion that offers a digit which its clue forbids, and
-  the figures have to show what it knows.
-- **That the page shows what was judged,** and gives the honor to the right puzzle. Page tests win
-  all 24 propositions, are rejected in each, and read each one's clues back off its board.
-- **That exercises follow their book's recipe** for clues, depth and length of proof, and that an
-  address keeps its clues. The tests try a few from each book. Nothing proves that composing ends,
-  though it did for the first 20,000 of each book.
-- That no two propositions share more than three clues, and that no two puzzles are saved under one
-  key, counting the three that were replaced.
-- That a handful is fewer than all of a puzzle's clues.
-- **That the marks which follow are just the ones that should,** in the fewest steps. They're compared
-  with a model that tries every deduction from every choice of marks (ledger_model.tests). The reader
-  checks the reasons' words, knowing only the marks that they list.
-- **That a reason lists the fewest marks, and is then the plainest.** On crowded grids, every deduction
-  is tried from every choice of marks that would beat it (best_reason.tests).
-- That hints agree with the board and lead to a real break, after any one guess or random pencil work.
-- That a proof which has emptied a cell ends by saying so.
-- That the pencil stays quick. test/penciling.mjs fills 5 by 5 grids with marks in Chromium, where a
-  press has usually taken 5 ms, and at worst about 35.
-- That the page works without WebAssembly (test/hardened.mjs). With a JIT, Book IV's exercises have
-  usually opened in a quarter of a second in Chromium, and without one in three seconds.
-- That trying clues leaves the pencil marks, their saved copy and Undo as they were.
-- That a rejection comes quickly. test/rejection.mjs times the slowest written digits that a search
-  turned up on 5 by 5 grids, which have taken 10 to 90 ms in Chromium.
-- Pencil marks, how guesses, reasons and breaks are shown, Undo, held keys, the focus, addresses,
-  saving and two tabs at once, including a tab that has missed the other's saves.
+- The keys that cross out go by the letter that's typed, so some keyboard layouts need the pad.
 
 ## The code
 
-It's all in site/src, with each file's tests and styles beside it. The tests share helpers,
-page_helpers, mark_helpers, model, ledger_model and reader.
+    stet prove           # proves the claims
+    stet test --scripts  # runs the tests, some of which need Chromium
+    stet release         # writes the site to site/dist, to be served at the top of a site
+
+The code is in site/src, with each claim beside its function, and each file's tests and styles
+beside it. Stet reserves "break" and "proof", so the code calls those a `Breakage` and an
+`Argument`.
 
 | Part | Files |
 |-|-|
-| The rules, and judging | grid, clue, solver, verdict, puzzle, and closest, which builds a rejection's grid |
+| Judging | grid, clue, solver, verdict, puzzle, and closest, which builds a rejection's grid |
 | Proofs | candidates, ways, deduction, argument, and explain and narrate, which find and word them |
 | Puzzles | books, exercises, compose, scatter, place |
-| The player's work | notes, work, hint, honors, listing, keys, and session and progress, which hold the state |
-| Guesses, reasons and breaks | reason, ledger, best_reason, account, breakage, way_back, advice |
-| Pictures | scene, shapes, board, easel |
-| Screens | app, frame, desk, keyboard, asking, pad, remark, why, citations, rejection, words, proof_page, contents, help, leaflet |
+| The player's work | notes, work, hint, honors, listing, and session and progress, which hold the state |
+| Guesses and reasons | reason, ledger, which finds the guesses, best_reason, which settles ties, and account, which answers Why? |
+| Breaks | breakage, way_back, advice |
+| Pictures | scene, which decides what's lit, shapes, which has the sizes, board, easel |
+| The desk | desk, pad, remark, why, citations, rejection, words, and keys, keyboard and asking for the keys and the focus |
+| Other screens | app, frame, proof_page, contents, help, leaflet |
+| The tests' helpers | helpers, mark_helpers, page_helpers, and test/support for the scripts |
+| The tests' slow models | model, ledger_model and reader, which have to stay apart from the code that they check |
 
-It uses Stet's look, icons, dialog, toasts, shortcuts and extra/undo. It leaves the shortcuts' help
-sheet, which would give each digit's two keys a row apiece, and list_keys, which moves along a list
-and not over a grid. It also leaves tree_view for the reasons, which are several lines each and share
-their marks, and are read one step at a time beside the board. The colors are after Oliver
-Byrne's edition of Euclid.
+The page uses Stet's look, icons, dialog, toasts, shortcuts and extra/undo. It leaves the shortcuts'
+help sheet, which would give each digit's two keys a row apiece, and list_keys, which moves along a
+list and not over a grid. It also leaves tree_view for the reasons, which share their marks and are
+read one step at a time. The colors are after Oliver Byrne's edition of Euclid.

@@ -29,6 +29,28 @@ test "the contents lead to any proposition, and Back returns" {
   expect tab.texts(css("h2")) == ["Proposition 2. This grid has no solution."]
 }
 
+test "README.md's example goes from a rejection to the extra credit, just as it says" {
+  tab = open_tab("/?proposition=1")
+  try_clues(tab, "A1 < A2, A2 < B2")
+  expect tab.is_visible("Not impossible yet.")
+  expect tab.texts(css(".citation small")) == ["1 < 2 ✓", "2 < 3 ✓"]
+  tab.click("Back to my pencil marks")
+  choose(tab, "A2")
+  tab.press("q")
+  choose(tab, "B2")
+  for key in ["e", "r"] { tab.press(key) }
+  expect tab.texts(css(".breakage")) == [
+    "Something broke. Now A2 can't be 1, and B2 is 1 or 2, so there's no way to make A2 < B2. "
+      + "Cite the clues that led here.",
+  ]
+  tab.click("B2 isn't 3")
+  expect tab.texts(css(".answer p")) == ["Not 3. By B1 + B2 = 3, B2 can't be 3."]
+  tab.click("Cite B1 + B2 = 3")
+  tab.click(submit)
+  expect tab.count(css(".steps li")) == 3
+  expect tab.texts(css(".credit")) == ["Extra credit. Not one of your clues can be dropped."]
+}
+
 test "a proof leads on to the next puzzle" {
   tab = open_tab("/")
   try_clues(tab, first_core)
